@@ -1,0 +1,44 @@
+// The stored data, and the rules that every change to it follows.
+import url
+import server/saved_state { Tx }
+import server/store
+import ./access { Role }
+
+pub type Side = Int where 1 <= it <= 100_000
+
+// The server never fetches this. It's passed on to workers, whose tools may open it.
+pub type PictureUrl = Text
+  where it.size <= 2_000 and is_web_address(it), "must be an http or https URL"
+
+pub fn is_web_address(text: Str) -> Bool {
+  parts = url.parse(text) else return false
+  scheme = parts.normalized_scheme() else return false
+  (scheme == "http" or scheme == "https") and parts.raw_host is some(host) and not host.is_empty()
+}
+
+pub data Picture { url: Text, width: Side, height: Side }
+
+pub data PictureIndexes { url: store.Index<Text> }
+
+pub PictureIndexes is store.Indexes<Text, Picture> {
+  fn add_keys(edit self, _id: Text, picture: Picture) { @url.add_unique(picture.url) }
+}
+
+pub type State {
+  pub pictures: store.Table<Text, Picture, store.InMemory, PictureIndexes> = store.Table(),
+}
+
+pub State is store.Tables
+
+pub const database = saved_state.Database<State>.new()
+
+pub State is saved_state.Stored {
+  keeps_members = true
+
+  fn rules(before: State, after: State, edit tx: Tx) {
+    State { pictures } = after  // A new table won't compile until it's listed here.
+
+    by_manager = pictures.all_changes(before.pictures, (_, _, _) => tx.role == Role.manager.rank)
+    tx.guard_rule("only a manager adds or removes a picture", by_manager)
+  }
+}
