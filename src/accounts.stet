@@ -1,15 +1,29 @@
 // Workers' accounts. Nobody signs up, since one person with two accounts could agree with
 // themselves.
-import server/http { Anyone, NoLimit, Request, Response, SignedIn }
+import json { Json }
+import server/http { Anyone, Created, NoLimit, Reply, Request, Response, SignedIn }
 import server/members
 import server/verbs { Verbs }
+import ./access { Manager, Role }
+import ./paging
 import ./state { database }
 
 pub fn add_routes(edit router: http.Router<Text>) {
   router.write("POST /logout", log_out)
+  router.read("GET /workers", list)
+  router.write("POST /workers/:id/disable", disable)
+  router.write("POST /workers/:id/enable", enable)
 
-  // Hashing a password needs a longer time limit.
-  router.with(members.slow, group => { group.write("POST /login", log_in) })
+  // These hash a password, so they get a longer time limit.
+  router.with(members.slow, group => {
+    group.write("POST /login", log_in)
+
+    // `sensitive` keeps a hash of the request, and so of its password, from being stored.
+    group.with(http.Options { sensitive: true }, secret => {
+      secret.write("POST /workers", add)
+      secret.write("PUT /workers/:id/password", set_password)
+    })
+  })
 }
 
 // server/members limits logins itself.
@@ -19,4 +33,54 @@ fn log_in(_: Anyone<NoLimit>, request: Request) -> Response {
 
 fn log_out(caller: SignedIn<Text>, request: Request) -> Response {
   members.log_out(request, caller, database)
+}
+
+data NewWorker is Json { name: Text, password: Text, role: Role }
+data WorkerView is Json { id: Text, name: Text, role: Role, is_disabled: Bool }
+
+fn add(caller: Manager, request: Request, new: NewWorker) -> Response {
+  hash = members.hash_password(new.password, database)
+  database.write(request, caller, (_, tx) => {
+    member = members.add_account(edit tx, new.name, hash, database).to_member()
+    members.set_role(edit tx, member.id, new.role.rank, members.as_staff(caller), database)
+    Created(WorkerView { id: member.id, name: member.name, role: new.role, is_disabled: false })
+      .respond()
+  })
+}
+
+fn list(_: Manager, wanted: paging.Wanted) -> paging.Page<WorkerView> {
+  page = database.members().list(wanted.from, wanted.limit)
+  items = page.items.map(member => WorkerView {
+    id: member.id,
+    name: member.name,
+    role: access.role_of(member.role),
+    is_disabled: member.disabled,
+  })
+
+  paging.Page { items, next: page.next }
+}
+
+data NewPassword is Json { password: Text }
+
+// Someone who forgets their password keeps their account, and so still counts as one labeler.
+fn set_password(caller: Manager, request: Request, id: Str, new: NewPassword) -> Response {
+  hash = members.hash_password(new.password, database)
+  database.write(request, caller, (_, tx) => {
+    members.set_password(edit tx, id, hash, members.as_staff(caller), database)
+    http.empty(204)
+  })
+}
+
+fn disable(caller: Manager, request: Request, id: Str) -> Response {
+  database.write(request, caller, (_, tx) => {
+    members.disable(edit tx, id, members.as_staff(caller), database)
+    http.empty(204)
+  })
+}
+
+fn enable(caller: Manager, request: Request, id: Str) -> Response {
+  database.write(request, caller, (_, tx) => {
+    members.enable(edit tx, id, members.as_staff(caller), database)
+    http.empty(204)
+  })
 }

@@ -43,3 +43,47 @@ test "a picture needs a manager, a web address and a size" {
     expect post_picture(meg, "https://example.com/a.jpg", 900, 100_001).status() == 400
   })
 }
+
+fn post_worker(manager: TestClient, name: Str, role: Str) -> Reply {
+  body = json.object().put("name", name).put("password", "{name} password").put("role", role)
+  manager.post("/workers", body.finish())
+}
+
+fn hire(manager: TestClient, name: Str, role: Str) -> TestClient {
+  expect post_worker(manager, name, role).status() == 201
+  log_in(name)
+}
+
+test "only a manager adds workers, and each has the role that they were given" {
+  with_server(() => {
+    meg = log_in("meg")
+    (ann, rex, max) =
+      (hire(meg, "ann", "labeler"), hire(meg, "rex", "reviewer"), hire(meg, "max", "manager"))
+    expect post_worker(ann, "bo", "labeler").status() == 403
+    expect post_worker(rex, "bo", "labeler").status() == 403
+    expect post_worker(meg, "ann", "reviewer").status() == 409
+    expect post_worker(meg, "bo", "owner").status() == 400
+
+    first = max.get("/workers?limit=3")
+    expect [0, 1, 2].map(at => first.text_at("items.{at}.role"))
+      == ["manager", "labeler", "reviewer"]
+    expect max.get("/workers?from={first.text_at("next")}").text_at("items.0.name") == "max"
+  })
+}
+
+test "a manager shuts a worker out, lets them back in and replaces their password" {
+  with_server(() => {
+    meg = log_in("meg")
+    id = post_worker(meg, "ann", "labeler").text_at("id")
+    ann = log_in("ann")
+    expect meg.post("/workers/{id}/disable", "").status() == 204
+    expect ann.post("/logout", "").status() == 401
+    expect try_login("ann", "ann password").status() == 403
+
+    expect meg.post("/workers/{id}/enable", "").status() == 204
+    expect meg.put("/workers/{id}/password", `{"password":"another one"}`).status() == 204
+    expect try_login("ann", "ann password").status() == 401
+    expect try_login("ann", "another one").status() == 200
+    expect meg.post("/workers/nobody/disable", "").status() == 404
+  })
+}
