@@ -87,3 +87,19 @@ test "a manager shuts a worker out, lets them back in and replaces their passwor
     expect meg.post("/workers/nobody/disable", "").status() == 404
   })
 }
+
+test "a picture is cut into tiles, unless there would be too many" {
+  with_server(() => {
+    meg = log_in("meg")
+    id = post_picture(meg, "https://example.com/a.jpg", 961, 500).text_at("id")
+    expect meg.get("/pictures/{id}").int_at("tiles") == 3
+    expect meg.get("/pictures").text_at("items.0.id") == id
+    expect meg.get("/pictures/none").status() == 404
+
+    expect post_picture(meg, "https://example.com/b.jpg", 7_232, 7_232).int_at("tiles") == 256
+    expect post_picture(meg, "https://example.com/c.jpg", 7_233, 7_232).text_at("error")
+      == "too_many_tiles"
+    wide = `{"url":"https://example.com/d.jpg","width":900,"height":500,"overlap":257}`
+    expect meg.post("/pictures", wide).text_at("error") == "bad_overlap"
+  })
+}

@@ -4,22 +4,85 @@ import json { Json }
 import server/http { Created, Reply, Request, Response }
 import server/verbs { Verbs }
 import ./access { Manager }
-import ./state { database, Picture, PictureUrl, Side }
+import ./geometry { Length }
+import ./paging
+import ./state { database, Picture, PictureUrl }
+import ./tiling { Grid, Overlap, TileSize, max_tiles }
 
-pub fn add_routes(edit router: http.Router<Text>) { router.write("POST /pictures", add) }
+pub fn add_routes(edit router: http.Router<Text>) {
+  router.write("POST /pictures", add)
+  router.read("GET /pictures", list)
+  router.read("GET /pictures/:id", show)
+}
 
-data NewPicture is Json { url: PictureUrl, width: Side, height: Side }
-data PictureView is Json { id: Text, url: Text, width: Int, height: Int }
+data NewPicture is Json {
+  url: PictureUrl,
+  width: Length,
+  height: Length,
+  tile_size: TileSize = 512,
+  overlap: Overlap = 64,
+}
+
+fn NewPicture.grid(self) -> Grid {
+  if 2 * @overlap > @tile_size {
+    fail error.bad_request("overlap can be at most half of tile_size", code: "bad_overlap")
+  }
+
+  grid = Grid { width: @width, height: @height, tile_size: @tile_size, overlap: @overlap }
+  if grid.tile_count() > max_tiles {
+    fail error.bad_request(
+      "that makes over {max_tiles} tiles, so use a larger tile_size",
+      code: "too_many_tiles",
+    )
+  }
+
+  grid
+}
+
+data PictureView is Json {
+  id: Text,
+  url: Text,
+  width: Int,
+  height: Int,
+  tile_size: Int,
+  overlap: Int,
+  tiles: Int,
+}
+
+fn view(id: Str, picture: Picture) -> PictureView {
+  Grid { width, height, tile_size, overlap } = picture.grid
+  PictureView {
+    id,
+    url: picture.url,
+    width,
+    height,
+    tile_size,
+    overlap,
+    tiles: picture.grid.tile_count(),
+  }
+}
 
 fn add(caller: Manager, request: Request, new: NewPicture) -> Response {
+  picture = Picture { url: new.url, grid: new.grid() }
   database.write(request, caller, (state, tx) => {
     id = tx.new_id()
-    picture = Picture { url: new.url, width: new.width, height: new.height }
     if state.pictures.has_conflict(id, picture) {
       fail error.conflict("a picture with that URL has been added already", code: "duplicate_url")
     }
 
     state.pictures.insert(id, picture)
-    Created(PictureView { id, url: new.url, width: new.width, height: new.height }).respond()
+    Created(view(id, picture)).respond()
   })
+}
+
+fn list(_: Manager, request: Request, wanted: paging.Wanted) -> paging.Page<PictureView> {
+  database.read(request, state => {
+    paging.reply(
+      state.pictures.all().page(wanted.from, wanted.limit, (id, picture) => view(id, picture))
+    )
+  })
+}
+
+fn show(_: Manager, request: Request, id: Str) -> PictureView {
+  database.read(request, state => view(id, error.found(state.pictures.get(id))))
 }

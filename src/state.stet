@@ -3,8 +3,7 @@ import url
 import server/saved_state { Tx }
 import server/store
 import ./access { Role }
-
-pub type Side = Int where 1 <= it <= 100_000
+import ./tiling { Grid }
 
 // The server never fetches this. It's passed on to workers, whose tools may open it.
 pub type PictureUrl = Text
@@ -16,7 +15,7 @@ pub fn is_web_address(text: Str) -> Bool {
   (scheme == "http" or scheme == "https") and parts.raw_host is some(host) and not host.is_empty()
 }
 
-pub data Picture { url: Text, width: Side, height: Side }
+pub data Picture { url: Text, grid: Grid }
 
 pub data PictureIndexes { url: store.Index<Text> }
 

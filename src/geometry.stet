@@ -1,0 +1,73 @@
+// Rectangles in whole pixels. Nothing here uses a float, so no answer depends on rounding.
+import json { Json }
+
+pub const max_side = 100_000
+
+pub type Coordinate = Int where 0 <= it <= max_side
+pub type Length = Int where 1 <= it <= max_side
+
+// Pixels of the whole picture. `left` and `top` are in it, and `right` and `bottom` are just past
+// it.
+pub data Rect { left: Coordinate, top: Coordinate, right: Coordinate, bottom: Coordinate }
+  where left < right and top < bottom
+
+// A rectangle as it's sent and received, measured from the top left corner of some region.
+pub data Box { x: Coordinate, y: Coordinate, width: Length, height: Length }
+pub Box is Json
+
+pub spec fn Rect.has_pixel(self, x: Int, y: Int) -> Bool {
+  @left <= x < @right and @top <= y < @bottom
+}
+
+pub spec fn Box.has_pixel(self, x: Int, y: Int) -> Bool {
+  @x <= x < @x + @width and @y <= y < @y + @height
+}
+
+pub fn Rect.width(self) -> Length { @right - @left }
+
+pub fn Rect.height(self) -> Length { @bottom - @top }
+
+pub fn Rect.contains(self, other: Rect) -> Bool {
+  @left <= other.left and other.right <= @right and @top <= other.top and other.bottom <= @bottom
+}
+
+// Converts a box that was drawn in this region to the whole picture's pixels. Returns none if it
+// sticks out of the region.
+pub fn Rect.place(self, box: Box) -> Rect? {
+  claim (result is not none)
+    == (box.x + box.width <= @right - @left and box.y + box.height <= @bottom - @top)
+  claim if result is some(placed) {
+    every x: Int, y: Int { placed.has_pixel(@left + x, @top + y) == box.has_pixel(x, y) }
+  }
+
+  claim if result is some(placed) { @contains(placed) and @locate(placed) == box }
+
+  if box.x + box.width > @width() or box.y + box.height > @height() { return none }
+  (left, top) = (@left + box.x, @top + box.y)
+  Rect { left, top, right: left + box.width, bottom: top + box.height }
+}
+
+// The reverse of `place`.
+pub fn Rect.locate(self, inner: Rect) -> Box {
+  require @contains(inner)
+  claim every x: Int, y: Int {
+    result.has_pixel(x, y) == inner.has_pixel(@left + x, @top + y)
+  }
+
+  Box { x: inner.left - @left, y: inner.top - @top, width: inner.width(), height: inner.height() }
+}
+
+// This rectangle, measured from the picture's corner.
+pub fn Rect.to_box(self) -> Box {
+  claim every x: Int, y: Int { result.has_pixel(x, y) == @has_pixel(x, y) }
+
+  Box { x: @left, y: @top, width: @width(), height: @height() }
+}
+
+test "a box is placed exactly, and only if it's inside the region" {
+  region = Rect { left: 448, top: 100, right: 900, bottom: 500 }
+  expect region.place(Box { x: 2, y: 3, width: 450, height: 397 })
+    == some(Rect { left: 450, top: 103, right: 900, bottom: 500 })
+  expect region.place(Box { x: 2, y: 3, width: 451, height: 397 }) is none
+  expect region.place(Box { x: 2, y: 3, width: 450, height: 398 }) is none
+}

@@ -1,0 +1,61 @@
+// How a picture is cut into overlapping tiles. They're numbered from 0, a row at a time.
+import ./geometry { Length, Rect }
+
+pub const max_tiles = 256
+
+pub type TileSize = Int where 64 <= it <= 16_384
+pub type Overlap = Int where 16 <= it <= 8_192
+
+// An overlap of at most half a tile means that a tile meets only the eight around it.
+pub data Grid { width: Length, height: Length, tile_size: TileSize, overlap: Overlap }
+  where 2 * overlap <= tile_size
+
+// The distance from one tile's corner to the next's.
+fn Grid.stride(self) -> Int { @tile_size - @overlap }
+
+// The fewest tiles that reach the end of a side. The last is cut short at the picture's edge.
+fn Grid.tiles_along(self, side: Length) -> Length {
+  claim (result - 1) * @stride() < side <= (result - 1) * @stride() + @tile_size
+
+  if side <= @tile_size { 1 } else { (side - @overlap).ceil_div(@stride()) }
+}
+
+pub fn Grid.columns(self) -> Length { @tiles_along(@width) }
+
+pub fn Grid.rows(self) -> Length { @tiles_along(@height) }
+
+pub fn Grid.tile_count(self) -> Size { @columns() * @rows() }
+
+pub fn Grid.picture(self) -> Rect { Rect { left: 0, top: 0, right: @width, bottom: @height } }
+
+pub fn Grid.tile(self, number: Int) -> Rect {
+  require 0 <= number < @tile_count()
+  claim @picture().contains(result)
+
+  (left, top) = (number % @columns() * @stride(), number / @columns() * @stride())
+  Rect { left, top, right: min(left + @tile_size, @width), bottom: min(top + @tile_size, @height) }
+}
+
+// The number of a tile that has this pixel, which shows that there is one.
+pub spec fn Grid.tile_at(self, x: Int, y: Int) -> Int {
+  min(y / @stride(), @rows() - 1) * @columns() + min(x / @stride(), @columns() - 1)
+}
+
+pub proof fn every_pixel_is_in_a_tile(grid: Grid, x: Int, y: Int) {
+  require grid.picture().has_pixel(x, y)
+  claim 0 <= grid.tile_at(x, y) < grid.tile_count()
+  claim grid.tile(grid.tile_at(x, y)).has_pixel(x, y)
+}
+
+test "tiles overlap, and stop at the picture's edge" {
+  grid = Grid { width: 961, height: 960, tile_size: 512, overlap: 64 }
+  expect (grid.columns(), grid.rows()) == (3, 2)
+  expect grid.tile(0) == Rect { left: 0, top: 0, right: 512, bottom: 512 }
+  expect grid.tile(1) == Rect { left: 448, top: 0, right: 960, bottom: 512 }
+  expect grid.tile(5) == Rect { left: 896, top: 448, right: 961, bottom: 960 }
+}
+
+test "a picture that fits in one tile gets one" {
+  grid = Grid { width: each(1, 64, 512), height: each(1, 512), tile_size: 512, overlap: 64 }
+  expect grid.tile_count() == 1 and grid.tile(0) == grid.picture()
+}
