@@ -1,6 +1,8 @@
 // Who may do what. A handler's first parameter is one of the callers here.
+import error
 import json { Json }
 import server/http
+import server/verbs
 
 // The server's library knows a role by its rank. An account's role never changes.
 pub table Role | rank: Int {
@@ -16,3 +18,15 @@ pub fn role_of(rank: Int) -> Role {
 }
 
 pub type Manager = http.Staff<Text>
+
+// A higher role doesn't include this one, so that nobody reviews their own boxes.
+pub check Labeler { pub readonly caller: http.SignedIn<Text> }
+
+pub Labeler is verbs.Caller<Text> {
+  checks = ["labeler"]
+
+  fn admit(take by: http.SignedIn<Text>, _given: (), edit _tx: verbs.NoDatabase) -> Labeler {
+    if by.role != Role.labeler.rank { fail error.forbidden("only a labeler may do that") }
+    Labeler { caller: by }
+  }
+}

@@ -11,12 +11,14 @@ import server/members
 import server/saved_state
 import ./access { Role }
 import ./accounts
+import ./labeling
 import ./pictures
 import ./state { database }
 
 fn add_routes(edit router: http.Router<Text>) {
   accounts.add_routes(edit router)
   pictures.add_routes(edit router)
+  labeling.add_routes(edit router)
   router.health("/healthz", () => true)
 }
 

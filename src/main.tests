@@ -1,5 +1,6 @@
 // These tests run the real server on a simulated network, disk and clock.
 import json
+import tasks
 import server/scenarios { Reply, TestClient, anonymous, as_user, kill, start }
 
 with scenarios
@@ -101,5 +102,46 @@ test "a picture is cut into tiles, unless there would be too many" {
       == "too_many_tiles"
     wide = `{"url":"https://example.com/d.jpg","width":900,"height":500,"overlap":257}`
     expect meg.post("/pictures", wide).text_at("error") == "bad_overlap"
+  })
+}
+
+fn add_picture(manager: TestClient, width: Int, height: Int) -> Text {
+  post_picture(manager, "https://example.com/{width}x{height}.jpg", width, height).text_at("id")
+}
+
+fn hire_labelers(manager: TestClient, names: [Str]) -> List<TestClient> {
+  names.map(name => hire(manager, name, "labeler"))
+}
+
+fn claim_tile(labeler: TestClient) -> Reply { labeler.post("/tiles/claim", "") }
+
+test "a tile goes to two labelers, who hold one each until they give it back" {
+  with_server(() => {
+    meg = log_in("meg")
+    (ann, bo, cy) =
+      (hire(meg, "ann", "labeler"), hire(meg, "bo", "labeler"), hire(meg, "cy", "labeler"))
+    expect claim_tile(ann).status() == 204
+    id = add_picture(meg, 900, 500)
+    expect [ann, ann, bo].map(labeler => claim_tile(labeler).int_at("tile")) == [0, 0, 0]
+
+    second = claim_tile(cy)
+    expect second.text_at("picture") == id
+      and second.text_at("url") == "https://example.com/900x500.jpg"
+    expect second.json_at("region") == `{"x":448,"y":0,"width":452,"height":500}`
+
+    for labeler in [ann, cy] { expect labeler.delete("/tiles/claim").status() == 204 }
+    expect [cy, ann].map(labeler => claim_tile(labeler).int_at("tile")) == [0, 1]
+    expect claim_tile(meg).status() == 403
+      and claim_tile(hire(meg, "rex", "reviewer")).status() == 403
+  })
+}
+
+test "when four labelers claim the only tile at once, two get it" {
+  with_server(() => {
+    meg = log_in("meg")
+    labelers = hire_labelers(meg, ["ann", "bo", "cy", "di"])
+    _ = add_picture(meg, 500, 500)
+    statuses = simulate(only: [], () => tasks.map_index(4, at => claim_tile(labelers[at]).status()))
+    expect statuses.sorted() == [200, 200, 204, 204]
   })
 }

@@ -6,8 +6,11 @@ import server/verbs { Verbs }
 import ./access { Manager }
 import ./geometry { Length }
 import ./paging
+import ./queue { Job }
 import ./state { database, Picture, PictureUrl }
 import ./tiling { Grid, Overlap, TileSize, max_tiles }
+
+const labelers_per_tile = 2
 
 pub fn add_routes(edit router: http.Router<Text>) {
   router.write("POST /pictures", add)
@@ -71,6 +74,10 @@ fn add(caller: Manager, request: Request, new: NewPicture) -> Response {
     }
 
     state.pictures.insert(id, picture)
+    for tile in 0..picture.grid.tile_count() {
+      state.tile_jobs.insert((id, tile), Job(labelers_per_tile))
+    }
+
     Created(view(id, picture)).respond()
   })
 }

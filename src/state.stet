@@ -3,6 +3,7 @@ import url
 import server/saved_state { Tx }
 import server/store
 import ./access { Role }
+import ./queue { Queue }
 import ./tiling { Grid }
 
 // The server never fetches this. It's passed on to workers, whose tools may open it.
@@ -25,6 +26,7 @@ pub PictureIndexes is store.Indexes<Text, Picture> {
 
 pub type State {
   pub pictures: store.Table<Text, Picture, store.InMemory, PictureIndexes> = store.Table(),
+  pub tile_jobs: Queue = store.Table(),  // the tiles that still need a labeler
 }
 
 pub State is store.Tables
@@ -35,7 +37,7 @@ pub State is saved_state.Stored {
   keeps_members = true
 
   fn rules(before: State, after: State, edit tx: Tx) {
-    State { pictures } = after  // A new table won't compile until it's listed here.
+    State { pictures, tile_jobs: _ } = after  // A new table won't compile until it's listed here.
 
     by_manager = pictures.all_changes(before.pictures, (_, _, _) => tx.role == Role.manager.rank)
     tx.guard_rule("only a manager adds or removes a picture", by_manager)

@@ -1,0 +1,102 @@
+// Work that's waiting for people: who has done each job, and who holds it now.
+import server/store
+
+// After this long, someone else may take a worker's place. Until they do, the worker keeps it.
+pub const lease = 30m
+
+pub data Hold { worker: Text, until: Moment }
+
+pub type Places = Int where 1 <= it <= 2
+
+// A job has a place for each of the different workers that it needs.
+pub type Job {
+  pub readonly places: Places,
+  pub readonly done_by: List<Text> = [],
+  pub readonly holds: List<Hold> = [],
+}
+  claim @done_by.size + @holds.size <= @places
+  // Nobody does a job twice.
+  claim @done_by.size < 2 or @done_by[0] != @done_by[1]
+  // allow(slow-guard): a job has at most two places.
+  claim every hold in @holds { not @done_by.has(hold.worker) }
+
+pub Job is store.Row, Equal
+
+pub fn Job.new(places: Places) -> Job { Job { places } }
+
+pub fn Job.is_held_by(self, worker: Str) -> Bool { @holds.any(hold => hold.worker == worker) }
+
+// Gives the worker a place, or renews the one that they hold. Returns false if they can't have one.
+pub fn Job.claim(edit self, worker: Str, now: Moment) -> Bool {
+  claim if result { @is_held_by(worker) } else { self == old self }
+  claim @done_by == old @done_by and @places == old @places
+
+  // Nobody loses their place before their time is up.
+  claim every hold in old @holds {
+    if now < hold.until { @is_held_by(hold.worker) }
+  }
+
+  if @done_by.has(worker) { return false }
+  var others = @holds.filter(hold => hold.worker != worker)
+  if @done_by.size + others.size == @places {
+    _ = others.remove(others.find_where(hold => hold.until <= now) else return false)
+  }
+
+  others.push(Hold { worker, until: now + lease })
+  @holds = others
+  true
+}
+
+pub fn Job.release(edit self, worker: Str) { @holds.retain(hold => hold.worker != worker) }
+
+// A picture's id, and the number of one of its tiles or spots.
+pub type JobKey = (Text, Int)
+
+pub data JobIndexes { holder: store.Index<Text>, started_by: store.Index<Text> }
+
+const nobody = ""
+
+pub JobIndexes is store.Indexes<JobKey, Job> {
+  fn add_keys(edit self, _key: JobKey, job: Job) {
+    for hold in job.holds { @holder.add_unique(hold.worker) }
+    @started_by.add(job.done_by.first() else nobody)
+  }
+}
+
+// The jobs that aren't finished. A worker holds at most one of them.
+pub type Queue = store.Table<JobKey, Job, store.InMemory, JobIndexes>
+
+// Claims the job that the worker holds already, or else one that somebody else has done once, or
+// else the oldest new one. So pictures get finished, and not just started.
+pub fn claim_next(edit queue: Queue, worker: Str, now: Moment) -> JobKey? {
+  (key, job) = try next_claimed(queue, worker, now)
+  queue.put(key, job)
+  key
+}
+
+// These walks leave out the jobs that the worker has done, however many there are. So the search
+// only has to skip those that other people hold.
+fn next_claimed(queue: Queue, worker: Str, now: Moment) -> (JobKey, Job)? {
+  first_claimed(queue.all_by(it => it.holder).from(worker).through(worker), worker, now)
+    else first_claimed(queue.all_by(it => it.started_by).after(nobody).before(worker), worker, now)
+    else first_claimed(queue.all_by(it => it.started_by).after(worker), worker, now)
+    else first_claimed(queue.all_by(it => it.started_by).through(nobody), worker, now)
+}
+
+type Walk = store.Iter<JobKey, Job, store.InMemory, store.ByIndex<Text>>
+
+// The first of these jobs that the worker can claim, as it is once they have.
+fn first_claimed(take jobs: Walk, worker: Str, now: Moment) -> (JobKey, Job)? {
+  for row in take jobs {
+    var job = row.value()
+    if job.claim(worker, now) { return (row.key(), job) }
+  }
+
+  none
+}
+
+// Gives back the job that the worker holds, if there is one.
+pub fn release(edit queue: Queue, worker: Str) {
+  (key, _) = queue.find(it => it.holder, worker) else return
+  _ = queue.update(key, job => job.release(worker))
+}
