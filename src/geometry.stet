@@ -47,6 +47,18 @@ pub fn Rect.place(self, box: Box) -> Rect? {
   Rect { left, top, right: left + box.width, bottom: top + box.height }
 }
 
+// Places every box, or returns none if any sticks out.
+pub fn Rect.place_all(self, boxes: [Box]) -> List<Rect>? {
+  claim (result is not none) == boxes.all(box => @place(box) is not none)
+  claim if result is some(rects) {
+    rects.size == boxes.size and every at in 0..boxes.size { @place(boxes[at]) == some(rects[at]) }
+  }
+
+  var rects = List<Rect>()
+  for box in boxes { rects.push(try @place(box)) }
+  rects
+}
+
 // The reverse of `place`.
 pub fn Rect.locate(self, inner: Rect) -> Box {
   require @contains(inner)

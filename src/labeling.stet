@@ -1,15 +1,17 @@
 // The routes by which labelers claim tiles and report what they drew.
+import error
 import json { Json }
 import server/http { Request, Response }
 import server/verbs { Verbs }
 import ./access { Labeler }
-import ./geometry { Box }
+import ./geometry { Box, Rect }
 import ./queue
-import ./state { database }
+import ./state { database, Report }
 
 pub fn add_routes(edit router: http.Router<Text>) {
   router.write("POST /tiles/claim", claim_tile)
   router.write("DELETE /tiles/claim", release_tile)
+  router.write("POST /pictures/:id/tiles/:tile/report", report)
 }
 
 data TileView is Json { picture: Text, tile: Int, url: Text, region: Box, held_until: Moment }
@@ -35,4 +37,23 @@ fn release_tile(labeler: Labeler, request: Request) -> Response {
     queue.release(edit state.tile_jobs, tx.user_id)
     http.empty(204)
   })
+}
+
+pub const max_boxes_per_report = 200
+
+data NewReport is Json { boxes: List<Box> }
+  where boxes.size <= max_boxes_per_report, "can have at most 200 boxes"
+
+fn report(labeler: Labeler, request: Request, id: Str, tile: Int, new: NewReport) -> Response {
+  database.write(request, labeler.caller, (state, tx) => {
+    picture = error.found(state.pictures.get(id))
+    queue.finish(edit state.tile_jobs, (id, tile), tx.user_id)
+    rects = picture.grid.tile(tile).place_all(new.boxes) else fail outside_region()
+    state.reports.insert((id, tile, tx.user_id), Report { rects })
+    http.empty(204)
+  })
+}
+
+pub fn outside_region() -> error.Error {
+  error.bad_request("a box sticks out of the job's region", code: "outside_region")
 }

@@ -1,7 +1,7 @@
 // These tests run the real server on a simulated network, disk and clock.
 import json
 import tasks
-import server/scenarios { Reply, TestClient, anonymous, as_user, kill, start }
+import server/scenarios { Reply, TestClient, anonymous, as_user, kill, move_clock, start }
 
 with scenarios
 
@@ -143,5 +143,80 @@ test "when four labelers claim the only tile at once, two get it" {
     _ = add_picture(meg, 500, 500)
     statuses = simulate(only: [], () => tasks.map_index(4, at => claim_tile(labelers[at]).status()))
     expect statuses.sorted() == [200, 200, 204, 204]
+  })
+}
+
+// A box's x, y, width and height.
+type Drawn = (Int, Int, Int, Int)
+
+fn boxes_json(boxes: [Drawn]) -> Text {
+  items = boxes.map(((x, y, w, h)) => "\{\"x\":{x},\"y\":{y},\"width\":{w},\"height\":{h}}")
+  "\{\"boxes\":[{items.join(",")}]}"
+}
+
+fn post_report(labeler: TestClient, id: Str, tile: Int, boxes: [Drawn]) -> Reply {
+  labeler.post("/pictures/{id}/tiles/{tile}/report", boxes_json(boxes))
+}
+
+// Claims the next tile, which has to be this one, and reports these boxes.
+fn label(labeler: TestClient, id: Str, tile: Int, boxes: [Drawn]) {
+  expect claim_tile(labeler).int_at("tile") == tile
+  expect post_report(labeler, id, tile, boxes).status() == 204
+}
+
+test "a tile is finished by two different labelers" {
+  with_server(() => {
+    meg = log_in("meg")
+    (ann, bo) = (hire(meg, "ann", "labeler"), hire(meg, "bo", "labeler"))
+    id = add_picture(meg, 900, 500)
+    label(bo, id, 0, [(10, 10, 50, 50)])
+    expect post_report(bo, id, 0, []).text_at("error") == "not_held"
+    label(ann, id, 0, [])
+    expect meg.get("/pictures/{id}").int_at("tiles_left") == 1
+
+    label(ann, id, 1, [])
+    expect claim_tile(ann).status() == 204
+    label(bo, id, 1, [])
+    expect meg.get("/pictures/{id}").int_at("tiles_left") == 0
+  })
+}
+
+test "a bad report is refused whole, and the labeler keeps the tile" {
+  with_server(() => {
+    meg = log_in("meg")
+    ann = hire(meg, "ann", "labeler")
+    id = add_picture(meg, 400, 300)
+    expect post_report(ann, id, 0, []).status() == 409
+    expect claim_tile(ann).status() == 200
+    for tile in [-1, 1, Int.max_value()] { expect post_report(ann, id, tile, []).status() == 409 }
+    expect post_report(ann, "none", 0, []).status() == 404
+
+    for bad in [
+      (-1, 0, 5, 5),
+      (0, 0, 0, 5),
+      (1, 0, 400, 5),
+      (0, 1, 5, 300),
+      (0, 0, 5, Int.max_value()),
+    ] {
+      expect post_report(ann, id, 0, [(0, 0, 5, 5), bad]).status() == 400
+    }
+
+    expect post_report(ann, id, 0, List.filled(201, (0, 0, 5, 5))).status() == 400
+    expect post_report(ann, id, 0, List.filled(200, (0, 0, 400, 300))).status() == 204
+  })
+}
+
+test "a late report counts, unless someone has taken its place" {
+  with_server(() => {
+    meg = log_in("meg")
+    (ann, bo, cy) =
+      (hire(meg, "ann", "labeler"), hire(meg, "bo", "labeler"), hire(meg, "cy", "labeler"))
+    id = add_picture(meg, 400, 300)
+    expect [ann, bo, cy].map(labeler => claim_tile(labeler).status()) == [200, 200, 204]
+
+    move_clock(31m)
+    label(cy, id, 0, [])
+    expect post_report(ann, id, 0, []).text_at("error") == "not_held"
+    expect post_report(bo, id, 0, []).status() == 204
   })
 }

@@ -7,7 +7,7 @@ import ./access { Manager }
 import ./geometry { Length }
 import ./paging
 import ./queue { Job }
-import ./state { database, Picture, PictureUrl }
+import ./state { database, Picture, PictureUrl, State }
 import ./tiling { Grid, Overlap, TileSize, max_tiles }
 
 const labelers_per_tile = 2
@@ -50,9 +50,10 @@ data PictureView is Json {
   tile_size: Int,
   overlap: Int,
   tiles: Int,
+  tiles_left: Int,
 }
 
-fn view(id: Str, picture: Picture) -> PictureView {
+fn view(state: State, id: Str, picture: Picture) -> PictureView {
   Grid { width, height, tile_size, overlap } = picture.grid
   PictureView {
     id,
@@ -62,6 +63,7 @@ fn view(id: Str, picture: Picture) -> PictureView {
     tile_size,
     overlap,
     tiles: picture.grid.tile_count(),
+    tiles_left: state.tile_jobs.count_under(id),
   }
 }
 
@@ -78,18 +80,19 @@ fn add(caller: Manager, request: Request, new: NewPicture) -> Response {
       state.tile_jobs.insert((id, tile), Job(labelers_per_tile))
     }
 
-    Created(view(id, picture)).respond()
+    Created(view(state, id, picture)).respond()
   })
 }
 
 fn list(_: Manager, request: Request, wanted: paging.Wanted) -> paging.Page<PictureView> {
   database.read(request, state => {
     paging.reply(
-      state.pictures.all().page(wanted.from, wanted.limit, (id, picture) => view(id, picture))
+      state.pictures.all()
+        .page(wanted.from, wanted.limit, (id, picture) => view(state, id, picture))
     )
   })
 }
 
 fn show(_: Manager, request: Request, id: Str) -> PictureView {
-  database.read(request, state => view(id, error.found(state.pictures.get(id))))
+  database.read(request, state => view(state, id, error.found(state.pictures.get(id))))
 }

@@ -1,4 +1,5 @@
 // Work that's waiting for people: who has done each job, and who holds it now.
+import error
 import server/store
 
 // After this long, someone else may take a worker's place. Until they do, the worker keeps it.
@@ -48,6 +49,17 @@ pub fn Job.claim(edit self, worker: Str, now: Moment) -> Bool {
 }
 
 pub fn Job.release(edit self, worker: Str) { @holds.retain(hold => hold.worker != worker) }
+
+// Records that the worker has done the job. Returns false unless they hold a place.
+pub fn Job.finish(edit self, worker: Str) -> Bool {
+  claim result == (old self).is_held_by(worker)
+  claim @done_by == if result { old @done_by + [worker] } else { old @done_by }
+
+  if not @is_held_by(worker) { return false }
+  @holds.retain(hold => hold.worker != worker)
+  @done_by.push(worker)
+  true
+}
 
 // A picture's id, and the number of one of its tiles or spots.
 pub type JobKey = (Text, Int)
@@ -99,4 +111,16 @@ fn first_claimed(take jobs: Walk, worker: Str, now: Moment) -> (JobKey, Job)? {
 pub fn release(edit queue: Queue, worker: Str) {
   (key, _) = queue.find(it => it.holder, worker) else return
   _ = queue.update(key, job => job.release(worker))
+}
+
+// Records that the worker has done a job that they hold. It leaves the queue once nobody else is
+// needed.
+pub fn finish(edit queue: Queue, key: JobKey, worker: Str) {
+  var job = queue.get(key) else fail not_held()
+  if not job.finish(worker) { fail not_held() }
+  if job.done_by.size == job.places { queue.remove(key) } else { queue.put(key, job) }
+}
+
+fn not_held() -> error.Error {
+  error.conflict("you don't hold that job, so claim another", code: "not_held")
 }

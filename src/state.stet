@@ -3,6 +3,7 @@ import url
 import server/saved_state { Tx }
 import server/store
 import ./access { Role }
+import ./geometry { Rect }
 import ./queue { Queue }
 import ./tiling { Grid }
 
@@ -24,9 +25,15 @@ pub PictureIndexes is store.Indexes<Text, Picture> {
   fn add_keys(edit self, _id: Text, picture: Picture) { @url.add_unique(picture.url) }
 }
 
+// What one labeler drew in one tile, in the whole picture's pixels.
+pub data Report { rects: List<Rect> }
+
 pub type State {
   pub pictures: store.Table<Text, Picture, store.InMemory, PictureIndexes> = store.Table(),
   pub tile_jobs: Queue = store.Table(),  // the tiles that still need a labeler
+
+  // By picture, tile and labeler. Nothing records which of a tile's reports came first.
+  pub reports: store.Table<(Text, Int, Text), Report, store.OnDisk> = store.Table(),
 }
 
 pub State is store.Tables
@@ -37,9 +44,17 @@ pub State is saved_state.Stored {
   keeps_members = true
 
   fn rules(before: State, after: State, edit tx: Tx) {
-    State { pictures, tile_jobs: _ } = after  // A new table won't compile until it's listed here.
+    // A new table won't compile until it's listed here.
+    State { pictures, tile_jobs: _, reports } = after
 
     by_manager = pictures.all_changes(before.pictures, (_, _, _) => tx.role == Role.manager.rank)
     tx.guard_rule("only a manager adds or removes a picture", by_manager)
+
+    by_holder = reports.all_changes(before.reports, ((id, tile, labeler), old_report, _) => {
+      is_held = before.tile_jobs.get((id, tile)) is some(job) and job.is_held_by(labeler)
+      old_report is none and is_held and labeler == tx.user_id and tx.role == Role.labeler.rank
+    })
+
+    tx.guard_rule("a report is made once, by a labeler who holds its tile", by_holder)
   }
 }
