@@ -11,6 +11,8 @@ pub type Length = Int where 1 <= it <= max_side
 pub data Rect { left: Coordinate, top: Coordinate, right: Coordinate, bottom: Coordinate }
   where left < right and top < bottom
 
+pub const everywhere = Rect { left: 0, top: 0, right: max_side, bottom: max_side }
+
 // A rectangle as it's sent and received, measured from the top left corner of some region.
 pub data Box { x: Coordinate, y: Coordinate, width: Length, height: Length }
 pub Box is Json
@@ -29,6 +31,40 @@ pub fn Rect.height(self) -> Length { @bottom - @top }
 
 pub fn Rect.contains(self, other: Rect) -> Bool {
   @left <= other.left and other.right <= @right and @top <= other.top and other.bottom <= @bottom
+}
+
+pub fn Rect.area(self) -> Int { @width() * @height() }
+
+pub fn Rect.shared_area(self, other: Rect) -> Int {
+  claim 0 <= result <= @area() and result <= other.area()
+
+  width = min(@right, other.right) - max(@left, other.left)
+  height = min(@bottom, other.bottom) - max(@top, other.top)
+  if width > 0 and height > 0 { width * height } else { 0 }
+}
+
+pub fn Rect.overlaps(self, other: Rect) -> Bool {
+  @left < other.right and other.left < @right and @top < other.bottom and other.top < @bottom
+}
+
+// Whether at least half of this rectangle is inside the other.
+pub fn Rect.is_mostly_in(self, other: Rect) -> Bool { 2 * @shared_area(other) >= @area() }
+
+// The smallest rectangle around all of these.
+pub fn hull(rects: [Rect]) -> Rect {
+  require not rects.is_empty()
+
+  var around = rects[0]
+  for rect in rects {
+    around = Rect {
+      left: min(around.left, rect.left),
+      top: min(around.top, rect.top),
+      right: max(around.right, rect.right),
+      bottom: max(around.bottom, rect.bottom),
+    }
+  }
+
+  around
 }
 
 // Converts a box that was drawn in this region to the whole picture's pixels. Returns none if it

@@ -36,6 +36,20 @@ pub fn Grid.tile(self, number: Int) -> Rect {
   Rect { left, top, right: min(left + @tile_size, @width), bottom: min(top + @tile_size, @height) }
 }
 
+// A box that ends within this many pixels of a tile's edge is taken to be cut off by it.
+const edge_margin = 4
+
+// The part of a tile in which a box isn't cut off. The picture's own edges cut nothing.
+pub fn Grid.interior(self, number: Int) -> Rect {
+  Rect { left, top, right, bottom } = @tile(number)
+  Rect {
+    left: if left == 0 { left } else { left + edge_margin },
+    top: if top == 0 { top } else { top + edge_margin },
+    right: if right == @width { right } else { right - edge_margin },
+    bottom: if bottom == @height { bottom } else { bottom - edge_margin },
+  }
+}
+
 // The number of a tile that has this pixel, which shows that there is one.
 pub spec fn Grid.tile_at(self, x: Int, y: Int) -> Int {
   min(y / @stride(), @rows() - 1) * @columns() + min(x / @stride(), @columns() - 1)

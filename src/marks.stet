@@ -1,0 +1,43 @@
+// A box that a labeler drew, and how alike two boxes are when a tile's edge may have cut either.
+import ./geometry { Rect, everywhere }
+import ./tiling { Grid }
+
+// `number` is the box's position in its report.
+pub data MarkId { tile: Int, labeler: Text, number: Int }
+
+// A box that's cut off says nothing about what lies beyond the cut. `window` is the part of the
+// picture that it does speak for, which ends at each side that's cut.
+pub data Mark { id: MarkId, rect: Rect, window: Rect }
+
+pub fn Mark.new(grid: Grid, take id: MarkId, rect: Rect) -> Mark {
+  claim result.id == id and result.rect == rect
+
+  interior = grid.interior(id.tile)
+  window = Rect {
+    left: if rect.left < interior.left { rect.left } else { everywhere.left },
+    top: if rect.top < interior.top { rect.top } else { everywhere.top },
+    right: if rect.right > interior.right { rect.right } else { everywhere.right },
+    bottom: if rect.bottom > interior.bottom { rect.bottom } else { everywhere.bottom },
+  }
+
+  Mark { id, rect, window }
+}
+
+// Marks with the same key were drawn by one labeler in one tile.
+pub fn Mark.report(self) -> (Int, Text) { (@id.tile, @id.labeler) }
+
+// Likeness is the area that two boxes share, in thousandths of the area that they cover together.
+// From `related` up they may be about the same apple, and from `alike` up they agree.
+pub const related = 100
+pub const alike = 500
+
+// Each box is only compared as far as the other's window goes.
+fn likeness_within(a: Rect, a_window: Rect, b: Rect, b_window: Rect) -> Int {
+  if not a.overlaps(b) { return 0 }
+  shared = a.shared_area(b)
+  1_000 * shared / (a.shared_area(b_window) + b.shared_area(a_window) - shared)
+}
+
+pub fn Mark.likeness(self, other: Mark) -> Int {
+  likeness_within(@rect, @window, other.rect, other.window)
+}
