@@ -50,6 +50,16 @@ pub fn Rect.overlaps(self, other: Rect) -> Bool {
 // Whether at least half of this rectangle is inside the other.
 pub fn Rect.is_mostly_in(self, other: Rect) -> Bool { 2 * @shared_area(other) >= @area() }
 
+// The rectangle that's halfway between two, rounded outward.
+pub fn average(a: Rect, b: Rect) -> Rect {
+  Rect {
+    left: (a.left + b.left) / 2,
+    top: (a.top + b.top) / 2,
+    right: (a.right + b.right).ceil_div(2),
+    bottom: (a.bottom + b.bottom).ceil_div(2),
+  }
+}
+
 // The smallest rectangle around all of these.
 pub fn hull(rects: [Rect]) -> Rect {
   require not rects.is_empty()

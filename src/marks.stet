@@ -41,3 +41,16 @@ fn likeness_within(a: Rect, a_window: Rect, b: Rect, b_window: Rect) -> Int {
 pub fn Mark.likeness(self, other: Mark) -> Int {
   likeness_within(@rect, @window, other.rect, other.window)
 }
+
+// How like the mark is to the box around a whole apple.
+pub fn Mark.likeness_to(self, apple: Rect) -> Int {
+  likeness_within(@rect, @window, apple, everywhere)
+}
+
+// Whether this is a fair drawing of what its tile shows of the apple. A thin slice of a round apple
+// is much shorter than the apple, so a slice only has to lie inside it.
+pub fn Mark.fits(self, grid: Grid, apple: Rect) -> Bool {
+  if @likeness_to(apple) >= alike { return true }
+  is_slice = @window != everywhere and not apple.is_mostly_in(grid.tile(@id.tile))
+  is_slice and @rect.is_mostly_in(apple)
+}

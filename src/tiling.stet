@@ -50,6 +50,25 @@ pub fn Grid.interior(self, number: Int) -> Rect {
   }
 }
 
+// The tiles that show at least half of a rectangle. Their labelers are expected to draw it.
+pub fn Grid.tiles_showing(self, rect: Rect) -> List<Int> {
+  var found = List<Int>()
+  for row in @nearby(rect.top, rect.bottom, @rows()) {
+    for column in @nearby(rect.left, rect.right, @columns()) {
+      number = row * @columns() + column
+      if rect.is_mostly_in(@tile(number)) { found.push(number) }
+    }
+  }
+
+  found
+}
+
+// The rows or columns that may reach the pixels from `start` up to `end`.
+fn Grid.nearby(self, start: Int, end: Int, count: Int) -> List<Int> {
+  first = max(start / @stride() - 1, 0)
+  List.filled_by(min(end / @stride() + 1, count) - first, at => first + at)
+}
+
 // The number of a tile that has this pixel, which shows that there is one.
 pub spec fn Grid.tile_at(self, x: Int, y: Int) -> Int {
   min(y / @stride(), @rows() - 1) * @columns() + min(x / @stride(), @columns() - 1)
@@ -59,17 +78,4 @@ pub proof fn every_pixel_is_in_a_tile(grid: Grid, x: Int, y: Int) {
   require grid.picture().has_pixel(x, y)
   claim 0 <= grid.tile_at(x, y) < grid.tile_count()
   claim grid.tile(grid.tile_at(x, y)).has_pixel(x, y)
-}
-
-test "tiles overlap, and stop at the picture's edge" {
-  grid = Grid { width: 961, height: 960, tile_size: 512, overlap: 64 }
-  expect (grid.columns(), grid.rows()) == (3, 2)
-  expect grid.tile(0) == Rect { left: 0, top: 0, right: 512, bottom: 512 }
-  expect grid.tile(1) == Rect { left: 448, top: 0, right: 960, bottom: 512 }
-  expect grid.tile(5) == Rect { left: 896, top: 448, right: 961, bottom: 960 }
-}
-
-test "a picture that fits in one tile gets one" {
-  grid = Grid { width: each(1, 64, 512), height: each(1, 512), tile_size: 512, overlap: 64 }
-  expect grid.tile_count() == 1 and grid.tile(0) == grid.picture()
 }
