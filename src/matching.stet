@@ -1,0 +1,94 @@
+// Turns all of a picture's reports into spots.
+import ./geometry { Rect }
+import ./grouping
+import ./marks { Mark, MarkId }
+import ./spots { Spot }
+import ./tiling { Grid }
+
+pub data Drawing { labeler: Text, rects: List<Rect> }
+
+// A tile's two drawings, in the order of their labelers' ids. So matching can't tell which came
+// first.
+pub type Pair { pub readonly first: Drawing, pub readonly second: Drawing }
+  claim @first.labeler < @second.labeler
+
+pub fn Pair.new(take a: Drawing, take b: Drawing) -> Pair {
+  require a.labeler != b.labeler
+
+  if a.labeler < b.labeler { Pair { first: a, second: b } } else { Pair { first: b, second: a } }
+}
+
+pub proof fn who_reports_first_is_forgotten(a: Drawing, b: Drawing) {
+  require a.labeler != b.labeler
+  claim identical(Pair(a, b), Pair(b, a))
+}
+
+spec fn Drawing.has_box(self, id: MarkId) -> Bool {
+  id.labeler == @labeler and 0 <= id.number < @rects.size
+}
+
+// Whether a report has a box with this id.
+pub spec fn was_drawn(tiles: [Pair], id: MarkId) -> Bool {
+  0 <= id.tile < tiles.size
+    and (tiles[id.tile].first.has_box(id) or tiles[id.tile].second.has_box(id))
+}
+
+pub fn match_picture(grid: Grid, tiles: [Pair]) -> List<Spot> {
+  require tiles.size == grid.tile_count()
+
+  // Each drawn box is in exactly one spot, and nothing else is in any.
+  claim every id: MarkId {
+    result.sum(spot => spot.marks.count(mark => mark.id == id))
+      == if was_drawn(tiles, id) { 1 } else { 0 }
+  }
+
+  groups = grouping.group(all_marks(grid, tiles))
+  var found = List<Spot>()
+  for at, marks in groups {
+    invariant every id: MarkId {
+      found.sum(spot => spot.marks.count(mark => mark.id == id))
+        == groups[..at].sum(group => group.count(mark => mark.id == id))
+    }
+
+    found.push(Spot(grid, marks))
+  }
+
+  found
+}
+
+fn all_marks(grid: Grid, tiles: [Pair]) -> List<Mark> {
+  claim every id: MarkId {
+    result.count(mark => mark.id == id) == if was_drawn(tiles, id) { 1 } else { 0 }
+  }
+
+  var marks = List<Mark>()
+  for tile, pair in tiles {
+    invariant every id: MarkId {
+      marks.count(mark => mark.id == id)
+        == if id.tile < tile and was_drawn(tiles, id) { 1 } else { 0 }
+    }
+
+    marks.append(pair.first.marks(grid, tile))
+    marks.append(pair.second.marks(grid, tile))
+  }
+
+  marks
+}
+
+fn Drawing.marks(self, grid: Grid, tile: Int) -> List<Mark> {
+  claim every id: MarkId {
+    result.count(mark => mark.id == id) == if id.tile == tile and @has_box(id) { 1 } else { 0 }
+  }
+
+  var marks = List<Mark>()
+  for number, rect in @rects {
+    invariant every id: MarkId {
+      marks.count(mark => mark.id == id)
+        == if id.tile == tile and @has_box(id) and id.number < number { 1 } else { 0 }
+    }
+
+    marks.push(Mark(grid, MarkId { tile, labeler: @labeler, number }, rect))
+  }
+
+  marks
+}
