@@ -5,6 +5,7 @@ import server/http { Request, Response }
 import server/verbs { Verbs }
 import ./access { Labeler }
 import ./geometry { Box, Rect }
+import ./matcher
 import ./queue
 import ./state { database, Report }
 
@@ -50,6 +51,7 @@ fn report(labeler: Labeler, request: Request, id: Str, tile: Int, new: NewReport
     queue.finish(edit state.tile_jobs, (id, tile), tx.user_id)
     rects = picture.grid.tile(tile).place_all(new.boxes) else fail outside_region()
     state.reports.insert((id, tile, tx.user_id), Report { rects })
+    matcher.start_if_labeled(state, edit tx, id)
     http.empty(204)
   })
 }

@@ -13,6 +13,7 @@ import server/saved_state_disk
 import ./access { Role }
 import ./accounts
 import ./labeling
+import ./matcher
 import ./pictures
 import ./state { database }
 
@@ -20,6 +21,7 @@ fn add_routes(edit router: http.Router<Text>) {
   accounts.add_routes(edit router)
   pictures.add_routes(edit router)
   labeling.add_routes(edit router)
+  matcher.add_routes(edit router)
   router.health("/healthz", () => true)
 }
 

@@ -1,7 +1,9 @@
 // These tests run the real server on a simulated network, disk and clock.
 import json
 import tasks
-import server/scenarios { Reply, TestClient, anonymous, as_user, kill, move_clock, start }
+import server/scenarios {
+  Reply, TestClient, anonymous, as_user, becomes_true, kill, move_clock, start,
+}
 
 with scenarios
 
@@ -218,5 +220,59 @@ test "a late report counts, unless someone has taken its place" {
     label(cy, id, 0, [])
     expect post_report(ann, id, 0, []).text_at("error") == "not_held"
     expect post_report(bo, id, 0, []).status() == 204
+  })
+}
+
+fn status_of(manager: TestClient, id: Str) -> Text {
+  manager.get("/pictures/{id}").text_at("status")
+}
+
+fn wait_for_matching(manager: TestClient, id: Str) {
+  expect becomes_true(5m, () => status_of(manager, id) != "matching")
+}
+
+// The agreed boxes, as in "10,20,30,40".
+fn agreed(manager: TestClient, id: Str) -> List<Text> {
+  reply = manager.get("/pictures/{id}/boxes")
+  List.filled_by(reply.int_at("apples.size"), at => {
+    ["x", "y", "width", "height"].map(field => reply.text_at("apples.{at}.box.{field}")).join(",")
+  })
+}
+
+test "the team gets the same boxes whichever labeler reports first" {
+  ann_is_first = each(true, false)
+  with_server(() => {
+    meg = log_in("meg")
+    (ann, bo) = (hire(meg, "ann", "labeler"), hire(meg, "bo", "labeler"))
+    id = add_picture(meg, 900, 500)
+    for is_ann in [ann_is_first, not ann_is_first] {
+      expect status_of(meg, id) == "labeling" and agreed(meg, id).is_empty()
+      if is_ann {
+        label(ann, id, 0, [(10, 20, 50, 60), (400, 100, 112, 150)])
+        label(ann, id, 1, [(0, 100, 120, 150), (402, 440, 50, 60)])
+      } else {
+        label(bo, id, 0, [(402, 100, 110, 150), (12, 22, 50, 60)])
+        label(bo, id, 1, [(402, 440, 50, 60), (0, 100, 124, 150)])
+      }
+    }
+
+    wait_for_matching(meg, id)
+    expect status_of(meg, id) == "done"
+    expect agreed(meg, id) == ["11,21,50,60", "401,100,169,150", "850,440,50,60"]
+    expect meg.get("/pictures/{id}/boxes").int_at("apples.1.support.size") == 4
+    expect ann.get("/pictures/{id}/boxes").status() == 403
+  })
+}
+
+test "a disputed apple isn't among the agreed boxes" {
+  with_server(() => {
+    meg = log_in("meg")
+    id = add_picture(meg, 400, 300)
+    label(hire(meg, "ann", "labeler"), id, 0, [(10, 10, 50, 50), (100, 10, 50, 50)])
+    label(hire(meg, "bo", "labeler"), id, 0, [(10, 10, 50, 50)])
+    wait_for_matching(meg, id)
+    expect status_of(meg, id) == "reviewing"
+      and meg.get("/pictures/{id}").int_at("disputes_left") == 1
+    expect agreed(meg, id) == ["10,10,50,50"]
   })
 }

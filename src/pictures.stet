@@ -4,7 +4,8 @@ import json { Json }
 import server/http { Created, Reply, Request, Response }
 import server/verbs { Verbs }
 import ./access { Manager }
-import ./geometry { Length }
+import ./geometry { Box, Length }
+import ./marks { MarkId }
 import ./paging
 import ./queue { Job }
 import ./state { database, Picture, PictureUrl, State }
@@ -16,6 +17,7 @@ pub fn add_routes(edit router: http.Router<Text>) {
   router.write("POST /pictures", add)
   router.read("GET /pictures", list)
   router.read("GET /pictures/:id", show)
+  router.read("GET /pictures/:id/boxes", agreed_boxes)
 }
 
 data NewPicture is Json {
@@ -42,6 +44,14 @@ fn NewPicture.grid(self) -> Grid {
   grid
 }
 
+type Status = labeling | matching | reviewing | done
+
+fn status_of(state: State, id: Str) -> Status {
+  if state.tile_jobs.count_under(id) > 0 { return :labeling }
+  if not state.is_matched(id) { return :matching }
+  if state.dispute_jobs.count_under(id) > 0 { :reviewing } else { :done }
+}
+
 data PictureView is Json {
   id: Text,
   url: Text,
@@ -50,7 +60,9 @@ data PictureView is Json {
   tile_size: Int,
   overlap: Int,
   tiles: Int,
+  status: Status,
   tiles_left: Int,
+  disputes_left: Int,
 }
 
 fn view(state: State, id: Str, picture: Picture) -> PictureView {
@@ -63,7 +75,9 @@ fn view(state: State, id: Str, picture: Picture) -> PictureView {
     tile_size,
     overlap,
     tiles: picture.grid.tile_count(),
+    status: status_of(state, id),
     tiles_left: state.tile_jobs.count_under(id),
+    disputes_left: state.dispute_jobs.count_under(id),
   }
 }
 
@@ -95,4 +109,26 @@ fn list(_: Manager, request: Request, wanted: paging.Wanted) -> paging.Page<Pict
 
 fn show(_: Manager, request: Request, id: Str) -> PictureView {
   database.read(request, state => view(state, id, error.found(state.pictures.get(id))))
+}
+
+data AppleView { box: Box, support: List<MarkId> }
+
+// The picture's status says whether more boxes may come.
+data Results is Json { picture: PictureView, apples: List<AppleView> }
+
+fn agreed_boxes(_: Manager, request: Request, id: Str) -> Results {
+  database.read(request, state => {
+    picture = view(state, id, error.found(state.pictures.get(id)))
+    var apples = List<AppleView>()
+    for row in state.spots.all().under(id) {
+      for apple in row.value().apples() {
+        apples.push(AppleView {
+          box: apple.rect.to_box(),
+          support: apple.support.map(mark => mark.id),
+        })
+      }
+    }
+
+    Results { picture, apples }
+  })
 }

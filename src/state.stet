@@ -5,6 +5,7 @@ import server/store
 import ./access { Role }
 import ./geometry { Rect }
 import ./queue { Queue }
+import ./spots { Spot }
 import ./tiling { Grid }
 
 // The server never fetches this. It's passed on to workers, whose tools may open it.
@@ -17,7 +18,7 @@ pub fn is_web_address(text: Str) -> Bool {
   (scheme == "http" or scheme == "https") and parts.raw_host is some(host) and not host.is_empty()
 }
 
-pub data Picture { url: Text, grid: Grid }
+pub data Picture { url: Text, grid: Grid, is_matched: Bool = false }
 
 pub data PictureIndexes { url: store.Index<Text> }
 
@@ -34,20 +35,30 @@ pub type State {
 
   // By picture, tile and labeler. Nothing records which of a tile's reports came first.
   pub reports: store.Table<(Text, Int, Text), Report, store.OnDisk> = store.Table(),
+
+  // By picture and number. A picture's spots are all added in one change.
+  pub spots: store.Table<(Text, Int), Spot, store.OnDisk> = store.Table(),
+  pub dispute_jobs: Queue = store.Table(),  // the spots that still need a reviewer
 }
 
 pub State is store.Tables
+
+pub fn State.is_matched(self, id: Str) -> Bool { @pictures.get(id)?.is_matched == true }
 
 pub const database = saved_state.Database<State>.new()
 
 pub State is saved_state.Stored {
   keeps_members = true
+  keeps_jobs = true
 
   fn rules(before: State, after: State, edit tx: Tx) {
     // A new table won't compile until it's listed here.
-    State { pictures, tile_jobs: _, reports } = after
+    State { pictures, tile_jobs, reports, spots, dispute_jobs: _ } = after
 
-    by_manager = pictures.all_changes(before.pictures, (_, _, _) => tx.role == Role.manager.rank)
+    by_manager = pictures.all_changes(before.pictures, (_, old_picture, new_picture) => {
+      (old_picture is not none and new_picture is not none) or tx.role == Role.manager.rank
+    })
+
     tx.guard_rule("only a manager adds or removes a picture", by_manager)
 
     by_holder = reports.all_changes(before.reports, ((id, tile, labeler), old_report, _) => {
@@ -56,5 +67,14 @@ pub State is saved_state.Stored {
     })
 
     tx.guard_rule("a report is made once, by a labeler who holds its tile", by_holder)
+
+    matched_once = spots.all_changes(before.spots, ((id, _), old_spot, _) => {
+      old_spot is none
+        and not before.is_matched(id)
+        and after.is_matched(id)
+        and tile_jobs.count_under(id) == 0
+    })
+
+    tx.guard_rule("a picture is matched once, after all its tiles are done", matched_once)
   }
 }
