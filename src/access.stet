@@ -19,6 +19,9 @@ pub fn role_of(rank: Int) -> Role {
 
 pub type Manager = http.Staff<Text>
 
+// A reviewer or a manager.
+pub type Reviewer = verbs.HasRole<Text, 1>
+
 // A higher role doesn't include this one, so that nobody reviews their own boxes.
 pub check Labeler { pub readonly caller: http.SignedIn<Text> }
 

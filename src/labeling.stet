@@ -40,7 +40,7 @@ fn release_tile(labeler: Labeler, request: Request) -> Response {
   })
 }
 
-pub const max_boxes_per_report = 200
+const max_boxes_per_report = 200
 
 data NewReport is Json { boxes: List<Box> }
   where boxes.size <= max_boxes_per_report, "can have at most 200 boxes"
@@ -49,13 +49,10 @@ fn report(labeler: Labeler, request: Request, id: Str, tile: Int, new: NewReport
   database.write(request, labeler.caller, (state, tx) => {
     picture = error.found(state.pictures.get(id))
     queue.finish(edit state.tile_jobs, (id, tile), tx.user_id)
-    rects = picture.grid.tile(tile).place_all(new.boxes) else fail outside_region()
+    rects = picture.grid.tile(tile).place_all(new.boxes)
+      else fail error.bad_request("a box sticks out of the tile", code: "outside_tile")
     state.reports.insert((id, tile, tx.user_id), Report { rects })
     matcher.start_if_labeled(state, edit tx, id)
     http.empty(204)
   })
-}
-
-pub fn outside_region() -> error.Error {
-  error.bad_request("a box sticks out of the job's region", code: "outside_region")
 }

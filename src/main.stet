@@ -15,6 +15,7 @@ import ./accounts
 import ./labeling
 import ./matcher
 import ./pictures
+import ./reviewing
 import ./state { database }
 
 fn add_routes(edit router: http.Router<Text>) {
@@ -22,6 +23,7 @@ fn add_routes(edit router: http.Router<Text>) {
   pictures.add_routes(edit router)
   labeling.add_routes(edit router)
   matcher.add_routes(edit router)
+  reviewing.add_routes(edit router)
   router.health("/healthz", () => true)
 }
 

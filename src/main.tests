@@ -276,3 +276,85 @@ test "a disputed apple isn't among the agreed boxes" {
     expect agreed(meg, id) == ["10,10,50,50"]
   })
 }
+
+fn claim_dispute(reviewer: TestClient) -> Reply { reviewer.post("/disputes/claim", "") }
+
+fn settle(reviewer: TestClient, job: Reply, boxes: [Drawn]) -> Reply {
+  path = "/pictures/{job.text_at("picture")}/disputes/{job.int_at("dispute")}/verdict"
+  reviewer.post(path, boxes_json(boxes))
+}
+
+// Adds a picture of one tile, and has two new labelers report these boxes.
+fn matched_picture(manager: TestClient, ann: [Drawn], bo: [Drawn]) -> Text {
+  id = add_picture(manager, 400, 300)
+  label(hire(manager, "ann", "labeler"), id, 0, ann)
+  label(hire(manager, "bo", "labeler"), id, 0, bo)
+  wait_for_matching(manager, id)
+  id
+}
+
+test "a reviewer is asked only about the spot where one saw two apples and another saw one" {
+  with_server(() => {
+    meg = log_in("meg")
+    rex = hire(meg, "rex", "reviewer")
+    both = [(50, 50, 40, 40), (300, 200, 40, 40)]
+    id = matched_picture(
+      meg,
+      both + [(100, 50, 100, 50)],
+      both + [(100, 50, 60, 50), (160, 50, 40, 50)],
+    )
+    expect claim_dispute(log_in("ann")).status() == 403
+
+    job = claim_dispute(rex)
+    expect job.text_at("reason") == "count" and job.int_at("drawings.size") == 2
+    expect job.json_at("region") == `{"x":68,"y":18,"width":164,"height":114}`
+    expect job.json_at("agreed_nearby") == `[{"x":50,"y":50,"width":40,"height":40}]`
+    expect claim_dispute(meg).status() == 204
+    expect settle(meg, job, []).text_at("error") == "not_held"
+
+    expect settle(rex, job, [(100, 50, 50, 50), (150, 50, 50, 50)]).status() == 204
+    expect settle(rex, job, []).text_at("error") == "not_held"
+    expect status_of(meg, id) == "done" and claim_dispute(rex).status() == 204
+    expect agreed(meg, id) == ["50,50,40,40", "300,200,40,40", "100,50,50,50", "150,50,50,50"]
+
+    // Ann's box is as like one apple as the other, and supports just the first.
+    results = meg.get("/pictures/{id}/boxes")
+    expect [2, 3].map(at => results.int_at("apples.{at}.support.size")) == [2, 1]
+    expect results.text_at("apples.3.reviewer") == meg.get("/workers").text_at("items.1.id")
+  })
+}
+
+test "a verdict can't stray from its dispute or count an apple twice" {
+  with_server(() => {
+    meg = log_in("meg")
+    id = matched_picture(meg, [(50, 50, 50, 50), (90, 50, 50, 50)], [(50, 50, 50, 50)])
+    job = claim_dispute(meg)
+    expect job.text_at("reason") == "missed"
+    expect settle(meg, job, [(90, 50, 311, 50)]).text_at("error") == "outside_picture"
+    expect settle(meg, job, [(140, 50, 50, 50)]).text_at("error") == "outside_dispute"
+    expect settle(meg, job, [(90, 50, 50, 50), (92, 50, 50, 50)]).text_at("error")
+      == "duplicate_box"
+    expect settle(meg, job, [(52, 50, 50, 50)]).text_at("error") == "already_agreed"
+
+    expect meg.delete("/disputes/claim").status() == 204
+    expect settle(meg, job, []).text_at("error") == "not_held"
+    expect settle(meg, claim_dispute(meg), []).status() == 204
+    expect status_of(meg, id) == "done" and agreed(meg, id) == ["50,50,50,50"]
+  })
+}
+
+test "two reviewers who draw the same apple at once add it once" {
+  with_server(() => {
+    meg = log_in("meg")
+    reviewers = [meg, hire(meg, "rex", "reviewer")]
+    id = matched_picture(meg, [(50, 50, 25, 50)], [(75, 50, 25, 50)])
+    jobs = reviewers.map(reviewer => claim_dispute(reviewer))
+    expect jobs.all(job => job.int_at("disputed_nearby.size") == 1)
+
+    statuses = simulate(only: [], () => {
+      tasks.map_index(2, at => settle(reviewers[at], jobs[at], [(50, 50, 50, 50)]).status())
+    })
+
+    expect statuses.sorted() == [204, 409] and agreed(meg, id) == ["50,50,50,50"]
+  })
+}

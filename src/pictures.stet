@@ -111,7 +111,7 @@ fn show(_: Manager, request: Request, id: Str) -> PictureView {
   database.read(request, state => view(state, id, error.found(state.pictures.get(id))))
 }
 
-data AppleView { box: Box, support: List<MarkId> }
+data AppleView { box: Box, support: List<MarkId>, reviewer: Text? }
 
 // The picture's status says whether more boxes may come.
 data Results is Json { picture: PictureView, apples: List<AppleView> }
@@ -125,6 +125,7 @@ fn agreed_boxes(_: Manager, request: Request, id: Str) -> Results {
         apples.push(AppleView {
           box: apple.rect.to_box(),
           support: apple.support.map(mark => mark.id),
+          reviewer: apple.reviewer,
         })
       }
     }

@@ -2,10 +2,13 @@
 import server/store
 import ./agreement { Reason }
 import ./geometry { Rect }
-import ./marks { Mark }
+import ./marks { Mark, MarkId }
 import ./tiling { Grid }
 
-pub type Outcome = agreed(Rect) | disputed(Reason)
+// A reviewer's boxes. `supported` has an entry for each mark, which is the box that it supports.
+pub data Verdict { reviewer: Text, rects: List<Rect>, supported: List<Size?> }
+
+pub type Outcome = agreed(Rect) | disputed(Reason) | reviewed(Verdict)
 
 // The fields can only be set here, so that no other code can call a box agreed.
 pub type Spot { pub readonly marks: List<Mark>, pub readonly outcome: Outcome }
@@ -28,14 +31,63 @@ pub fn Spot.new(grid: Grid, take marks: List<Mark>) -> Spot {
   Spot { marks, outcome }
 }
 
-// An agreed box, and the marks that support it.
-pub data Apple { rect: Rect, support: List<Mark> }
+// Settles a dispute with the apples that a reviewer sees there, which may be none.
+pub fn Spot.review(edit self, grid: Grid, reviewer: Str, rects: [Rect]) {
+  require @outcome is :disputed(_)
+  claim @marks == old @marks
+  claim @outcome is :reviewed(verdict) and verdict.reviewer == reviewer and verdict.rects == rects
+
+  supported = @marks.map(mark => best_fit(grid, mark, rects))
+  @outcome = :reviewed(Verdict { reviewer, rects, supported })
+}
+
+fn best_fit(grid: Grid, mark: Mark, rects: [Rect]) -> Size? {
+  var best: Size? = none
+  for at, rect in rects {
+    if not mark.rect.overlaps(rect) or not mark.fits(grid, rect) { continue }
+    if best is some(rival) and mark.likeness_to(rects[rival]) >= mark.likeness_to(rect) { continue }
+    best = at
+  }
+
+  best
+}
+
+// An agreed box, the marks that support it, and the reviewer who drew it if one did.
+pub data Apple { rect: Rect, support: List<Mark>, reviewer: Text? }
 
 pub fn Spot.apples(self) -> List<Apple> {
-  claim every apple in result { has_two_labelers(apple.support) }
+  claim every apple in result {
+    apple.reviewer is not none or has_two_labelers(apple.support)
+  }
+
+  // No mark supports two apples.
+  claim every id: MarkId {
+    times_used(result, id) <= @marks.count(mark => mark.id == id)
+  }
 
   match @outcome {
-    :agreed(rect) => [Apple { rect, support: @marks }]
+    :agreed(rect) => [Apple { rect, support: @marks, reviewer: none }]
     :disputed(_) => []
+    :reviewed(verdict) => verdict.apples(@marks)
   }
+}
+
+pub spec fn times_used(apples: [Apple], id: MarkId) -> Int {
+  apples.sum(apple => apple.support.count(mark => mark.id == id))
+}
+
+fn Verdict.apples(self, marks: [Mark]) -> List<Apple> {
+  claim every apple in result { apple.reviewer is not none }
+  claim every id: MarkId { times_used(result, id) <= marks.count(mark => mark.id == id) }
+
+  var apples = @rects.map(rect => Apple { rect, support: [], reviewer: @reviewer })
+  for at, mark in marks {
+    invariant every id: MarkId {
+      times_used(apples, id) <= marks[..at].count(other => other.id == id)
+    }
+
+    if @supported[at] is some(chosen) { apples[chosen].support.push(mark) }
+  }
+
+  apples
 }

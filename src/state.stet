@@ -69,12 +69,20 @@ pub State is saved_state.Stored {
     tx.guard_rule("a report is made once, by a labeler who holds its tile", by_holder)
 
     matched_once = spots.all_changes(before.spots, ((id, _), old_spot, _) => {
-      old_spot is none
-        and not before.is_matched(id)
-        and after.is_matched(id)
-        and tile_jobs.count_under(id) == 0
+      old_spot is not none
+        or (not before.is_matched(id) and after.is_matched(id) and tile_jobs.count_under(id) == 0)
     })
 
     tx.guard_rule("a picture is matched once, after all its tiles are done", matched_once)
+
+    by_reviewer = spots.all_changes(before.spots, (key, old_spot, new_spot) => {
+      spot = new_spot else return false
+      :reviewed(verdict) = spot.outcome else return old_spot is none
+      is_open = old_spot is some(was) and was.outcome is :disputed(_) and was.marks == spot.marks
+      is_held = before.dispute_jobs.get(key) is some(job) and job.is_held_by(tx.user_id)
+      is_open and is_held and verdict.reviewer == tx.user_id and tx.role >= Role.reviewer.rank
+    })
+
+    tx.guard_rule("a spot changes only when the reviewer who holds it settles it", by_reviewer)
   }
 }

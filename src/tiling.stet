@@ -50,6 +50,16 @@ pub fn Grid.interior(self, number: Int) -> Rect {
   }
 }
 
+// A rectangle with a margin around it, as far as the picture goes.
+pub fn Grid.around(self, rect: Rect, margin: Size) -> Rect {
+  Rect {
+    left: max(rect.left - margin, 0),
+    top: max(rect.top - margin, 0),
+    right: min(rect.right + margin, @width),
+    bottom: min(rect.bottom + margin, @height),
+  }
+}
+
 // The tiles that show at least half of a rectangle. Their labelers are expected to draw it.
 pub fn Grid.tiles_showing(self, rect: Rect) -> List<Int> {
   var found = List<Int>()
