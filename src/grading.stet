@@ -1,0 +1,107 @@
+// Compares what each labeler drew in a spot with the apples that were settled on there.
+import json { Json }
+import ./geometry { Rect }
+import ./marks { Mark, related }
+import ./tiling { Grid }
+
+pub type Mistake =
+  | missed  // an apple that they were shown at least half of, and didn't draw
+  | extra   // a box with no apple
+  | merged  // a box around several apples
+  | split   // one of several boxes on one apple
+  | too_large
+  | too_small
+  | misplaced  // a box of about the right size, in the wrong place
+
+pub Mistake is Json
+
+// A box, or an apple that was missed. It was good if there's no mistake.
+pub data Grade { labeler: Text, mistake: Mistake? }
+
+// `elsewhere` is the apples of other spots, which a reviewer can't draw again. `labelers` has each
+// tile's labelers, including those who drew nothing here.
+pub fn grade(
+  grid: Grid,
+  marks: [Mark],
+  apples: [Rect],
+  elsewhere: [Rect],
+  labelers: fn(Int) -> List<Text>,
+) -> List<Grade> {
+  var grades = List<Grade>(), noticed = Set<((Int, Text), Size)>()
+  for report in marks.chunks_by(mark => mark.report()) {
+    aims = report.map(mark => aim_of(grid, mark, apples))
+    for at, mark in report {
+      covered = covered_by(mark, aims[at], aims, apples)
+      for apple in covered { noticed.add((mark.report(), apple)) }
+      mistake: Mistake? = match covered {
+        [] => if elsewhere.any(apple => mark.fits(grid, apple)) { none } else { :extra }
+        [only] => if aims.count(aim => aim == some(only)) > 1 {
+          :split
+        } else {
+          flaw(grid, mark, apples[only])
+        }
+        else => :merged
+      }
+
+      grades.push(Grade { labeler: mark.id.labeler, mistake })
+    }
+  }
+
+  for at, apple in apples {
+    for tile in grid.tiles_showing(apple) {
+      for labeler in labelers(tile) {
+        if not noticed.has(((tile, labeler), at)) {
+          grades.push(Grade { labeler, mistake: :missed })
+        }
+      }
+    }
+  }
+
+  grades
+}
+
+// The apple that a mark was most likely meant for.
+fn aim_of(grid: Grid, mark: Mark, apples: [Rect]) -> Size? {
+  best = try apples.find_max_by(apple => mark.likeness_to(apple))
+  if mark.likeness_to(apples[best]) >= related or mark.fits(grid, apples[best]) {
+    best
+  } else {
+    none
+  }
+}
+
+// That apple, and any inside the mark that the labeler drew no box for.
+fn covered_by(mark: Mark, aim: Size?, aims: [Size?], apples: [Rect]) -> List<Size> {
+  var covered = List<Size>()
+  for at, apple in apples {
+    if aim == some(at) or (apple.is_mostly_in(mark.rect) and not aims.has(some(at))) {
+      covered.push(at)
+    }
+  }
+
+  covered
+}
+
+fn flaw(grid: Grid, mark: Mark, apple: Rect) -> Mistake? {
+  if mark.fits(grid, apple) { return none }
+  (drawn, shown) = (mark.rect.area(), apple.shared_area(mark.window))
+  if 2 * drawn >= 3 * shown {
+    :too_large
+  } else if 3 * drawn <= 2 * shown {
+    :too_small
+  } else {
+    :misplaced
+  }
+}
+
+// One labeler's record. A box is counted once its spot is settled.
+pub data Tally { tiles: Int = 0, good: Int = 0, mistakes: Map<Mistake, Int> = Map() }
+
+pub fn Tally.add(edit self, mistake: Mistake?) {
+  if mistake is some(kind) { @mistakes.increment(kind) } else { @good += 1 }
+}
+
+// The kinds of mistake that were made, with the commonest first.
+pub fn Tally.typical(self) -> List<(Mistake, Int)> {
+  Mistake.all.filter_map(kind => (kind, try @mistakes.get(kind))).sorted_by(((_, count)) => -count)
+}
