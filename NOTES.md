@@ -13,4 +13,4 @@ SPEC.md is a brief, so these were decided here, and the owner may want them othe
 4. A box in a tile lands on exactly the same pixels of the whole picture, and every pixel is in a tile.
 5. A reviewer is asked about whatever the labelers disagree on, and nothing else.
 6. No labeler sees another's boxes, does the same tile twice, or reviews.
-7. Work that was accepted is kept, is never changed, and counts once.
+7. Work that was accepted is never changed, counts once, and is kept unless a manager withdraws its unfinished picture.

@@ -6,6 +6,7 @@ import server/verbs { Verbs }
 import ./access { Labeler }
 import ./geometry { Box, Rect }
 import ./matcher
+import ./mistakes
 import ./queue
 import ./state { database, Report }
 
@@ -52,6 +53,7 @@ fn report(labeler: Labeler, request: Request, id: Str, tile: Int, new: NewReport
     rects = picture.grid.tile(tile).place_all(new.boxes)
       else fail error.bad_request("a box sticks out of the tile", code: "outside_tile")
     state.reports.insert((id, tile, tx.user_id), Report { rects })
+    mistakes.count_tile(edit state, tx.user_id)
     matcher.start_if_labeled(state, edit tx, id)
     http.empty(204)
   })

@@ -14,6 +14,7 @@ import ./access { Role }
 import ./accounts
 import ./labeling
 import ./matcher
+import ./mistakes
 import ./pictures
 import ./reviewing
 import ./state { database }
@@ -24,6 +25,7 @@ fn add_routes(edit router: http.Router<Text>) {
   labeling.add_routes(edit router)
   matcher.add_routes(edit router)
   reviewing.add_routes(edit router)
+  mistakes.add_routes(edit router)
   router.health("/healthz", () => true)
 }
 

@@ -358,3 +358,54 @@ test "two reviewers who draw the same apple at once add it once" {
     expect statuses.sorted() == [204, 409] and agreed(meg, id) == ["50,50,50,50"]
   })
 }
+
+fn id_of(manager: TestClient, name: Str) -> Text {
+  workers = manager.get("/workers")
+  for at in 0..workers.int_at("items.size") {
+    if workers.text_at("items.{at}.name") == name { return workers.text_at("items.{at}.id") }
+  }
+
+  panic("nobody is called {name}")
+}
+
+fn tally_of(manager: TestClient, name: Str) -> Reply {
+  manager.get("/workers/{id_of(manager, name)}/mistakes")
+}
+
+test "the team gets each labeler's typical mistakes, once a reviewer has said who was right" {
+  with_server(() => {
+    meg = log_in("meg")
+    plain = [(10, 10, 40, 40)]
+    touching = [(100, 50, 50, 50), (150, 50, 50, 50)]
+    hidden = [(10, 200, 40, 40), (100, 200, 40, 40)]
+    _ = matched_picture(meg, plain[..] + touching + hidden, plain[..] + [(100, 50, 100, 50)])
+    expect tally_of(meg, "bo").body == `{"name":"bo","tiles":1,"good_boxes":1,"mistakes":[]}`
+
+    for apples in [touching[..], hidden[..1], hidden[1..]] {
+      expect settle(meg, claim_dispute(meg), apples).status() == 204
+    }
+
+    expect tally_of(meg, "ann").body == `{"name":"ann","tiles":1,"good_boxes":5,"mistakes":[]}`
+    expect tally_of(meg, "bo").json_at("mistakes")
+      == `[{"kind":"missed","count":2},{"kind":"merged","count":1}]`
+    expect tally_of(meg, "meg").status() == 404
+  })
+}
+
+test "a picture can be withdrawn until its last tile is labeled" {
+  with_server(() => {
+    meg = log_in("meg")
+    done = matched_picture(meg, [], [])
+    expect meg.delete("/pictures/{done}").text_at("error") == "already_labeled"
+
+    (ann, bo) = (log_in("ann"), log_in("bo"))
+    id = add_picture(meg, 900, 500)
+    label(ann, id, 0, [(10, 10, 40, 40)])
+    expect claim_tile(bo).status() == 200
+    expect meg.delete("/pictures/{id}").status() == 204
+    expect post_report(bo, id, 0, []).status() == 404 and claim_tile(bo).status() == 204
+    expect meg.delete("/pictures/{id}").status() == 404
+
+    label(ann, add_picture(meg, 900, 500), 0, [])
+  })
+}

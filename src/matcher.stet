@@ -7,6 +7,7 @@ import server/jobs
 import server/saved_state { Tx }
 import server/store
 import ./matching { Drawing, Pair }
+import ./mistakes
 import ./queue { Job }
 import ./spots { Spot }
 import ./state { database, State }
@@ -46,6 +47,7 @@ fn reports_of(state: State, id: Str) -> (Grid, List<Pair>) {
 
 fn save(edit state: State, edit _tx: Tx, id: Text, found: List<Spot>) {
   _ = state.pictures.update(id, picture => { picture.is_matched = true })
+  mistakes.count_agreed(edit state, found)
   for number, spot in found {
     state.spots.insert((id, number), spot)
     if spot.outcome is :disputed(_) { state.dispute_jobs.insert((id, number), Job(1)) }

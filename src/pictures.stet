@@ -17,6 +17,7 @@ pub fn add_routes(edit router: http.Router<Text>) {
   router.write("POST /pictures", add)
   router.read("GET /pictures", list)
   router.read("GET /pictures/:id", show)
+  router.write("DELETE /pictures/:id", withdraw)
   router.read("GET /pictures/:id/boxes", agreed_boxes)
 }
 
@@ -109,6 +110,21 @@ fn list(_: Manager, request: Request, wanted: paging.Wanted) -> paging.Page<Pict
 
 fn show(_: Manager, request: Request, id: Str) -> PictureView {
   database.read(request, state => view(state, id, error.found(state.pictures.get(id))))
+}
+
+// A picture that nobody can open would otherwise stay at the head of the queue for good.
+fn withdraw(caller: Manager, request: Request, id: Str) -> Response {
+  database.write(request, caller, (state, _) => {
+    _ = error.found(state.pictures.get(id))
+    if status_of(state, id) is not :labeling {
+      fail error.conflict("every tile of that picture has been labeled", code: "already_labeled")
+    }
+
+    state.pictures.remove(id)
+    _ = state.tile_jobs.remove_range(:under(id))
+    _ = state.reports.remove_range(:under(id))
+    http.empty(204)
+  })
 }
 
 data AppleView { box: Box, support: List<MarkId>, reviewer: Text? }

@@ -7,6 +7,7 @@ import server/verbs { Verbs }
 import ./access { Reviewer }
 import ./agreement { Reason }
 import ./geometry { Box, Rect, hull }
+import ./mistakes
 import ./queue { JobKey }
 import ./spots { Spot }
 import ./state { database, State }
@@ -111,7 +112,9 @@ fn settle(
     rects = grid.picture().place_all(new.boxes)
       else fail error.bad_request("a box sticks out of the picture", code: "outside_picture")
 
-    check_verdict(spot, rects, neighbors(state, key, grid.picture()).agreed)
+    agreed = neighbors(state, key, grid.picture()).agreed
+    check_verdict(spot, rects, agreed)
+    mistakes.count_reviewed(edit state, id, grid, spot.marks, rects, agreed)
     spot.review(grid, tx.user_id, rects)
     state.spots.put(key, spot)
     http.empty(204)

@@ -4,6 +4,7 @@ import server/saved_state { Tx }
 import server/store
 import ./access { Role }
 import ./geometry { Rect }
+import ./grading { Tally }
 import ./queue { Queue }
 import ./spots { Spot }
 import ./tiling { Grid }
@@ -38,7 +39,8 @@ pub type State {
 
   // By picture and number. A picture's spots are all added in one change.
   pub spots: store.Table<(Text, Int), Spot, store.OnDisk> = store.Table(),
-  pub dispute_jobs: Queue = store.Table(),  // the spots that still need a reviewer
+  pub dispute_jobs: Queue = store.Table(),                // the spots that still need a reviewer
+  pub tallies: store.Table<Text, Tally> = store.Table(),  // by labeler
 }
 
 pub State is store.Tables
@@ -53,7 +55,7 @@ pub State is saved_state.Stored {
 
   fn rules(before: State, after: State, edit tx: Tx) {
     // A new table won't compile until it's listed here.
-    State { pictures, tile_jobs, reports, spots, dispute_jobs: _ } = after
+    State { pictures, tile_jobs, reports, spots, dispute_jobs: _, tallies: _ } = after
 
     by_manager = pictures.all_changes(before.pictures, (_, old_picture, new_picture) => {
       (old_picture is not none and new_picture is not none) or tx.role == Role.manager.rank
@@ -61,12 +63,19 @@ pub State is saved_state.Stored {
 
     tx.guard_rule("only a manager adds or removes a picture", by_manager)
 
-    by_holder = reports.all_changes(before.reports, ((id, tile, labeler), old_report, _) => {
-      is_held = before.tile_jobs.get((id, tile)) is some(job) and job.is_held_by(labeler)
-      old_report is none and is_held and labeler == tx.user_id and tx.role == Role.labeler.rank
-    })
+    by_holder = reports.all_changes(
+      before.reports,
+      ((id, tile, labeler), old_report, new_report) => {
+        if new_report is none { return not pictures.has(id) and not before.is_matched(id) }
+        is_held = before.tile_jobs.get((id, tile)) is some(job) and job.is_held_by(labeler)
+        old_report is none and is_held and labeler == tx.user_id and tx.role == Role.labeler.rank
+      },
+    )
 
-    tx.guard_rule("a report is made once, by a labeler who holds its tile", by_holder)
+    tx.guard_rule(
+      "a report is made by its tile's holder, and stays unless its picture is withdrawn",
+      by_holder,
+    )
 
     matched_once = spots.all_changes(before.spots, ((id, _), old_spot, _) => {
       old_spot is not none

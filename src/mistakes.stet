@@ -1,0 +1,66 @@
+// Keeps each labeler's tally, and shows it to the team. A spot is counted in the change that
+// settles it.
+import error
+import json { Json }
+import server/http { Request }
+import server/verbs { Verbs }
+import ./access { Manager, Role }
+import ./geometry { Rect }
+import ./grading { Grade, Mistake, Tally }
+import ./marks { Mark }
+import ./spots { Spot }
+import ./state { database, State }
+import ./tiling { Grid }
+
+pub fn add_routes(edit router: http.Router<Text>) { router.read("GET /workers/:id/mistakes", show) }
+
+fn tally_of(state: State, labeler: Str) -> Tally { state.tallies.get(labeler) else Tally {} }
+
+pub fn count_tile(edit state: State, labeler: Str) {
+  var tally = tally_of(state, labeler)
+  tally.tiles += 1
+  state.tallies.put(labeler, tally)
+}
+
+// Labelers only agree if nobody made a mistake.
+pub fn count_agreed(edit state: State, spots: [Spot]) {
+  agreed = spots.filter(spot => spot.outcome is :agreed(_))
+  count(edit state, agreed.flat_map(spot => spot.marks.map(mark => Grade {
+    labeler: mark.id.labeler,
+    mistake: none,
+  })))
+}
+
+pub fn count_reviewed(
+  edit state: State,
+  id: Str,
+  grid: Grid,
+  marks: [Mark],
+  apples: [Rect],
+  elsewhere: [Rect],
+) {
+  grades = grading.grade(grid, marks, apples, elsewhere, tile => {
+    state.reports.all().under((id, tile)).keys().map(key => key.2)
+  })
+
+  count(edit state, grades)
+}
+
+fn count(edit state: State, grades: [Grade]) {
+  for labeler, theirs in grades.group_by(grade => grade.labeler) {
+    var tally = tally_of(state, labeler)
+    for grade in theirs { tally.add(grade.mistake) }
+    state.tallies.put(labeler, tally)
+  }
+}
+
+data MistakeView { kind: Mistake, count: Int }
+data TallyView is Json { name: Text, tiles: Int, good_boxes: Int, mistakes: List<MistakeView> }
+
+fn show(_: Manager, request: Request, id: Str) -> TallyView {
+  member = error.found(database.members().get(id))
+  if member.role != Role.labeler.rank { fail error.not_found("that worker isn't a labeler") }
+  tally = database.read(request, state => tally_of(state, id))
+  mistakes = tally.typical().map(((kind, times)) => MistakeView { kind, count: times })
+  TallyView { name: member.name, tiles: tally.tiles, good_boxes: tally.good, mistakes }
+}
