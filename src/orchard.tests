@@ -1,0 +1,130 @@
+// Matching is tried on made-up orchards, where the real apples are known. They're round, hide each
+// other and straddle the tiles, and the labelers' hands shake.
+import random
+import ./geometry { Rect }
+import ./matching { Drawing, Pair }
+import ./spots { Spot }
+import ./tiling { Grid }
+
+const grid = Grid { width: 1_850, height: 1_400, tile_size: 512, overlap: 64 }
+
+data Apple { x: Int, y: Int, radius: Int }
+
+// 200 apples, from 30 to 140 pixels wide.
+fn plant(edit rng: random.Rng) -> List<Apple> {
+  var apples = List<Apple>()
+  while apples.size < 200 {
+    radius = rng.between(15, 70)
+    new = Apple { x: rng.below(grid.width), y: rng.below(grid.height), radius }
+    if apples.all(other => new.is_clear_of(other)) { apples.push(new) }
+  }
+
+  apples
+}
+
+// The centers are at least seven tenths as far apart as those of apples that just touch.
+fn Apple.is_clear_of(self, other: Apple) -> Bool {
+  100 * ((@x - other.x).pow(2) + (@y - other.y).pow(2)) >= 49 * (@radius + other.radius).pow(2)
+}
+
+// The tightest box around the part of the apple that's in a region.
+fn Apple.seen_in(self, region: Rect) -> Rect? {
+  (dx, dy) = (@x.clamp(region.left, region.right) - @x, @y.clamp(region.top, region.bottom) - @y)
+  if dx * dx + dy * dy >= @radius * @radius { return none }
+  (wide, tall) = ((@radius * @radius - dy * dy).isqrt(), (@radius * @radius - dx * dx).isqrt())
+  clipped(@x - wide, @y - tall, @x + wide, @y + tall, region)
+}
+
+fn Apple.rect(self) -> Rect {
+  @seen_in(grid.picture()) else panic("its center is in the picture")
+}
+
+fn clipped(left: Int, top: Int, right: Int, bottom: Int, region: Rect) -> Rect? {
+  (x0, y0) = (max(left, region.left), max(top, region.top))
+  (x1, y1) = (min(right, region.right), min(bottom, region.bottom))
+  if x0 < x1 and y0 < y1 { Rect { left: x0, top: y0, right: x1, bottom: y1 } } else { none }
+}
+
+// Each side is off by up to 2 pixels, and half of the slices under 10 pixels thick are overlooked.
+fn draw(edit rng: random.Rng, labeler: Str, apples: [Apple], tile: Rect) -> Drawing {
+  var rects = List<Rect>()
+  for apple in apples {
+    seen = apple.seen_in(tile) else continue
+    if min(seen.width(), seen.height()) < 10
+        and 3 * seen.area() < apple.rect().area()
+        and rng.chance(0.5) {
+      continue
+    }
+
+    off = List.filled_by(4, _ => rng.between(-2, 2))
+    rects.push(
+      clipped(
+        seen.left + off[0],
+        seen.top + off[1],
+        seen.right + off[2],
+        seen.bottom + off[3],
+        tile,
+      ) else continue
+    )
+  }
+
+  Drawing { labeler, rects }
+}
+
+fn matched(edit rng: random.Rng, ann_sees: [Apple], bo_sees: [Apple]) -> List<Spot> {
+  tiles = List.filled_by(grid.tile_count(), tile => {
+    Pair(
+      draw(edit rng, "ann", ann_sees, grid.tile(tile)),
+      draw(edit rng, "bo", bo_sees, grid.tile(tile)),
+    )
+  })
+
+  matching.match_picture(grid, tiles)
+}
+
+fn is_close(a: Rect, b: Rect) -> Bool {
+  [a.left - b.left, a.top - b.top, a.right - b.right, a.bottom - b.bottom].all(
+    off => off.abs() <= 2
+  )
+}
+
+// Each agreed box has to be a different one of these apples, and the others have to be disputed.
+// Returns how many were agreed.
+fn check_against(apples: [Apple], spots: [Spot]) -> Int {
+  var agreed = Set<Int>()
+  for found in spots.flat_map(spot => spot.apples()) {
+    at = apples.find_where(apple => is_close(apple.rect(), found.rect))
+      else panic("no apple is at {found.rect}")
+    expect not agreed.has(at)
+    agreed.add(at)
+  }
+
+  disputed = spots.filter(spot => spot.outcome is :disputed(_)).flat_map(spot => spot.marks)
+  for at, apple in apples {
+    expect agreed.has(at) or disputed.any(mark => mark.fits(grid, apple.rect()))
+  }
+
+  agreed.size
+}
+
+test "careful labelers agree on nearly every apple, and on nothing else" {
+  var rng = random.new(1), agreed = 0
+  for _ in 0..100 {
+    apples = plant(edit rng)
+    agreed += check_against(apples, matched(edit rng, apples, apples))
+  }
+
+  expect agreed >= 19_800  // of 20,000
+}
+
+test "an apple that only one labeler sees is never agreed, and never lost" {
+  var rng = random.new(2), agreed = 0
+  for _ in 0..100 {
+    apples = plant(edit rng)
+    spots = matched(edit rng, apples[10..], apples[..190])
+    _ = check_against(apples, spots)
+    agreed += check_against(apples[10..190], spots)
+  }
+
+  expect agreed >= 17_460  // of the 18,000 that both see
+}
