@@ -1,8 +1,10 @@
 // These tests run the real server on a simulated network, disk and clock.
 import json
 import tasks
+import server/access_test { Customer }
+import server/request_search
 import server/scenarios {
-  Reply, TestClient, anonymous, as_user, becomes_true, kill, move_clock, start,
+  Reply, TestClient, anonymous, as_user, becomes_true, kill, move_clock, start, wait,
 }
 
 with scenarios
@@ -408,4 +410,104 @@ test "a picture can be withdrawn until its last tile is labeled" {
 
     label(ann, add_picture(meg, 900, 500), 0, [])
   })
+}
+
+fn with_key(client: TestClient) -> TestClient {
+  client.with_header("idempotency-key", "the same key")
+}
+
+// These two run many times, with a crash, a power loss or a disk fault at each write in turn.
+test "whatever fails, two reports at once are each counted once, and the picture gets matched" {
+  set_time_limit(5m)
+  with_server(() => {
+    meg = log_in("meg")
+    labelers = hire_labelers(meg, ["ann", "bo"])
+    id = add_picture(meg, 400, 300)
+    for labeler in labelers { expect claim_tile(labeler).status() == 200 }
+    boxes = [(10, 10, 40, 40)]
+    replies = simulate(() => {
+      sent = tasks.map_index(2, at => post_report(with_key(labelers[at]), id, 0, boxes))
+      wait(2s)  // Matching runs meanwhile.
+      sent
+    })
+
+    // Only those who heard no yes try again, so an accepted report that was lost would show.
+    for at, reply in replies {
+      if reply.end is not :status(204) {
+        expect post_report(with_key(labelers[at]), id, 0, boxes).status() == 204
+      }
+    }
+
+    wait_for_matching(meg, id)
+    expect status_of(meg, id) == "done" and agreed(meg, id) == ["10,10,40,40"]
+    for name in ["ann", "bo"] {
+      expect tally_of(meg, name).int_at("tiles") == 1
+        and tally_of(meg, name).int_at("good_boxes") == 1
+    }
+  })
+}
+
+test "whatever fails, a verdict is counted once" {
+  set_time_limit(5m)
+  with_server(() => {
+    meg = log_in("meg")
+    boxes = [(10, 10, 40, 40)]
+    id = matched_picture(meg, boxes, [])
+    job = claim_dispute(meg)
+    reply = simulate(() => settle(with_key(meg), job, boxes))
+    if reply.end is :status(204) { expect status_of(meg, id) == "done" }
+
+    expect settle(with_key(meg), job, boxes).status() == 204
+    expect status_of(meg, id) == "done" and agreed(meg, id) == ["10,10,40,40"]
+    expect tally_of(meg, "bo").json_at("mistakes") == `[{"kind":"missed","count":1}]`
+  })
+}
+
+// Takes a picture through every stage, and leaves a tile and a dispute held. The two tests below
+// find each route by themselves, and copy these requests.
+fn set_up_team(name: Str) -> Customer {
+  meg = log_in("meg")
+  boss = hire(meg, "{name}-boss", "manager")
+  rex = hire(boss, "{name}-rex", "reviewer")
+  labelers = hire_labelers(boss, ["{name}-ann", "{name}-bo"])
+  id = post_picture(boss, "https://example.com/{name}.jpg", 400, 300).text_at("id")
+  for at, labeler in labelers {
+    job = claim_tile(labeler)
+    boxes = [(10, 10, 40, 40), (100 + 100 * at, 0, 40, 40)]
+    _ = post_report(labeler, job.text_at("picture"), job.int_at("tile"), boxes)
+  }
+
+  wait_for_matching(boss, id)
+  expect settle(rex, claim_dispute(rex), [(100, 0, 140, 20), (100, 20, 140, 20)]).status() == 204
+  _ = claim_dispute(rex)
+  next = json.object().put("url", "https://example.com/{name}-next.jpg").put("tile_size", 400)
+  _ = boss.post("/pictures", next.put("width", 400).put("height", 300).finish())
+  spare = post_worker(boss, "{name}-spare", "labeler").text_at("id")
+  _ = boss.put("/workers/{spare}/password", `{"password":"another one"}`)
+  for labeler in labelers { _ = claim_tile(labeler) }
+  Customer {
+    people: [boss, rex, labelers[0], labelers[1]],
+    refused: [
+      (
+        labelers[0],
+        "/* except /tiles/claim /pictures/:id/tiles/:tile/report /login /logout /healthz",
+      ),
+      (
+        rex,
+        "/* except /disputes/claim /pictures/:id/disputes/:dispute/verdict /login /logout /healthz",
+      ),
+      (boss, "/tiles/claim"),
+      (boss, "/pictures/:id/tiles/:tile/report"),
+    ],
+  }
+}
+
+test "each role is refused by every route but its own" {
+  set_time_limit(5m)
+  access_test.run(with_server, set_up_team, [:shared("/*")])
+}
+
+test "no sequence of requests breaks a rule or causes a panic" (seed: request_search.Seed) {
+  set_time_limit(5m)
+  request_search.run(with_server, seed, set_up_team)
 }
