@@ -27,30 +27,41 @@ pub fn grade(
   elsewhere: [Rect],
   labelers: fn(Int) -> List<Text>,
 ) -> List<Grade> {
-  var grades = List<Grade>(), noticed = Set<((Int, Text), Size)>()
+  var grades = List<Grade>(), noticed = Set<((Int, Text), Rect)>()
   for report in marks.chunks_by(mark => mark.report()) {
-    aims = report.map(mark => aim_of(grid, mark, apples))
+    // A spot can span the picture, so each mark is compared only with the apples in its tile.
+    tile = grid.tile(report[0].id.tile)
+    near = apples.filter(apple => apple.overlaps(tile))
+    others = elsewhere.filter(apple => apple.overlaps(tile))
+
+    aims = report.map(mark => aim_of(grid, mark, near))
+    unaimed = near.filter(apple => not aims.has(some(apple)))
+    var seen = Set<Rect>()
     for at, mark in report {
-      covered = covered_by(mark, aims[at], aims, apples)
-      for apple in covered { noticed.add((mark.report(), apple)) }
+      // A mark also covers any apple inside it that the labeler drew no box for.
+      var covered = unaimed.filter(apple => apple.is_mostly_in(mark.rect))
+      if aims[at] is some(aim) { covered.push(aim) }
+      seen.extend(covered)
       mistake: Mistake? = match covered {
-        [] => if elsewhere.any(apple => mark.fits(grid, apple)) { none } else { :extra }
+        [] => if others.any(apple => mark.fits(grid, apple)) { none } else { :extra }
         [only] => if aims.count(aim => aim == some(only)) > 1 {
           :split
         } else {
-          flaw(grid, mark, apples[only])
+          flaw(grid, mark, only)
         }
         else => :merged
       }
 
       grades.push(Grade { labeler: mark.id.labeler, mistake })
     }
+
+    for apple in seen { noticed.add((report[0].report(), apple)) }
   }
 
-  for at, apple in apples {
+  for apple in apples {
     for tile in grid.tiles_showing(apple) {
       for labeler in labelers(tile) {
-        if not noticed.has(((tile, labeler), at)) {
+        if not noticed.has(((tile, labeler), apple)) {
           grades.push(Grade { labeler, mistake: :missed })
         }
       }
@@ -61,25 +72,9 @@ pub fn grade(
 }
 
 // The apple that a mark was most likely meant for.
-fn aim_of(grid: Grid, mark: Mark, apples: [Rect]) -> Size? {
-  best = try apples.find_max_by(apple => mark.likeness_to(apple))
-  if mark.likeness_to(apples[best]) >= related or mark.fits(grid, apples[best]) {
-    best
-  } else {
-    none
-  }
-}
-
-// That apple, and any inside the mark that the labeler drew no box for.
-fn covered_by(mark: Mark, aim: Size?, aims: [Size?], apples: [Rect]) -> List<Size> {
-  var covered = List<Size>()
-  for at, apple in apples {
-    if aim == some(at) or (apple.is_mostly_in(mark.rect) and not aims.has(some(at))) {
-      covered.push(at)
-    }
-  }
-
-  covered
+fn aim_of(grid: Grid, mark: Mark, apples: [Rect]) -> Rect? {
+  best = try apples.max_by(apple => mark.likeness_to(apple))
+  if mark.likeness_to(best) >= related or mark.fits(grid, best) { best } else { none }
 }
 
 fn flaw(grid: Grid, mark: Mark, apple: Rect) -> Mistake? {

@@ -2,6 +2,7 @@
 // report's change, since a crowded picture would hold up every other writer.
 import cores
 import error
+import tasks
 import server/http
 import server/jobs
 import server/saved_state { Tx }
@@ -18,7 +19,8 @@ data Matches {}  // Each job holds a picture's id.
 Matches is jobs.Queue { name = "matches" }
 
 pub fn add_routes(edit router: http.Router<Text>) {
-  options = jobs.Options { max_concurrent: 2 }
+  // The most crowded picture that the limits allow takes a few seconds.
+  options = jobs.Options { max_concurrent: 2, limits: tasks.Limits { cpu: :total(60s) } }
   router.background(() => Matches {}.run(database, :exact, find_spots, save, options))
 }
 

@@ -5,7 +5,6 @@ import json { Json }
 import server/http { Request }
 import server/verbs { Verbs }
 import ./access { Manager, Role }
-import ./geometry { Rect }
 import ./grading { Grade, Mistake, Tally }
 import ./marks { Mark }
 import ./spots { Spot }
@@ -31,22 +30,7 @@ pub fn count_agreed(edit state: State, spots: [Spot]) {
   })))
 }
 
-pub fn count_reviewed(
-  edit state: State,
-  id: Str,
-  grid: Grid,
-  marks: [Mark],
-  apples: [Rect],
-  elsewhere: [Rect],
-) {
-  grades = grading.grade(grid, marks, apples, elsewhere, tile => {
-    state.reports.all().under((id, tile)).keys().map(key => key.2)
-  })
-
-  count(edit state, grades)
-}
-
-fn count(edit state: State, grades: [Grade]) {
+pub fn count(edit state: State, grades: [Grade]) {
   for labeler, theirs in grades.group_by(grade => grade.labeler) {
     var tally = tally_of(state, labeler)
     for grade in theirs { tally.add(grade.mistake) }

@@ -121,6 +121,6 @@ pub fn finish(edit queue: Queue, key: JobKey, worker: Str) {
   if job.done_by.size == job.places { queue.remove(key) } else { queue.put(key, job) }
 }
 
-fn not_held() -> error.Error {
+pub fn not_held() -> error.Error {
   error.conflict("you don't hold that job, so claim another", code: "not_held")
 }

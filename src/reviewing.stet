@@ -7,15 +7,20 @@ import server/verbs { Verbs }
 import ./access { Reviewer }
 import ./agreement { Reason }
 import ./geometry { Box, Rect, hull }
+import ./grading { Grade }
 import ./mistakes
 import ./queue { JobKey }
 import ./spots { Spot }
 import ./state { database, State }
 
 pub fn add_routes(edit router: http.Router<Text>) {
-  router.write("POST /disputes/claim", claim_dispute)
   router.write("DELETE /disputes/claim", release_dispute)
-  router.write("POST /pictures/:id/disputes/:dispute/verdict", settle)
+
+  // These read every spot of a picture, which at the largest comes near the usual limit.
+  router.with(http.Options { cpu: 1s, max_body: 262_144 }, group => {
+    group.write("POST /disputes/claim", claim_dispute)
+    group.write("POST /pictures/:id/disputes/:dispute/verdict", settle)
+  })
 }
 
 // How many pixels a reviewer is shown around the disputed boxes.
@@ -47,7 +52,7 @@ fn dispute_view(state: State, key: JobKey, held_until: Moment) -> DisputeView {
   picture = state.pictures.get(key.0) else panic("a job's picture exists")
   spot = state.spots.get(key) else panic("a job's spot exists")
   :disputed(reason) = spot.outcome else panic("a settled spot has no job")
-  region = picture.grid.around(hull(spot.marks.map(mark => mark.rect)), margin)
+  region = picture.grid.around(spot.extent(), margin)
   others = neighbors(state, key, region)
   DisputeView {
     picture: key.0,
@@ -104,25 +109,32 @@ fn settle(
   dispute: Int,
   new: NewVerdict,
 ) -> Response {
-  database.write(request, reviewer.caller, (state, tx) => {
-    key: JobKey = (id, dispute)
-    grid = error.found(state.pictures.get(id)).grid
-    queue.finish(edit state.dispute_jobs, key, tx.user_id)
-    var spot = state.spots.get(key) else panic("a job's spot exists")
-    rects = grid.picture().place_all(new.boxes)
-      else fail error.bad_request("a box sticks out of the picture", code: "outside_picture")
+  key: JobKey = (id, dispute)
 
-    agreed = neighbors(state, key, grid.picture()).agreed
-    check_verdict(spot, rects, agreed)
-    mistakes.count_reviewed(edit state, id, grid, spot.marks, rects, agreed)
-    spot.review(grid, tx.user_id, rects)
-    state.spots.put(key, spot)
+  // A large spot takes a second to grade, so that's done before the change. A disputed spot stays
+  // the same for as long as it has a job, which the change checks.
+  prepared = database.read(request, state => prepare(state, key, reviewer.caller.id, new.boxes))
+  database.write(request, reviewer.caller, (state, tx) => {
+    settlement = prepared else fail queue.not_held()
+    queue.finish(edit state.dispute_jobs, key, tx.user_id)
+    check_not_agreed(state, key, settlement.rects)
+    state.spots.put(key, settlement.spot)
+    mistakes.count(edit state, settlement.grades)
     http.empty(204)
   })
 }
 
-// Refuses boxes that aren't about this dispute, or that would count an apple twice.
-fn check_verdict(spot: Spot, rects: [Rect], agreed: [Rect]) {
+data Settlement { rects: List<Rect>, spot: Spot, grades: List<Grade> }
+
+// Returns none unless the reviewer holds the dispute. That doesn't fail, so that a repeat of a
+// request that worked still gets its first reply.
+fn prepare(state: State, key: JobKey, reviewer: Str, boxes: [Box]) -> Settlement? {
+  grid = error.found(state.pictures.get(key.0)).grid
+  if not (try state.dispute_jobs.get(key)).is_held_by(reviewer) { return none }
+  var spot = state.spots.get(key) else panic("a job's spot exists")
+  rects = grid.picture().place_all(boxes)
+    else fail error.bad_request("a box sticks out of the picture", code: "outside_picture")
+
   for at, rect in rects {
     if not spot.marks.any(mark => mark.rect.overlaps(rect)) {
       fail error.bad_request("box {at} touches none of the disputed boxes", code: "outside_dispute")
@@ -131,10 +143,23 @@ fn check_verdict(spot: Spot, rects: [Rect], agreed: [Rect]) {
     if rects[..at].any(earlier => is_duplicate(earlier, rect)) {
       fail error.bad_request("box {at} repeats an earlier one", code: "duplicate_box")
     }
+  }
 
-    if agreed.any(other => is_duplicate(other, rect)) {
-      fail error.conflict("box {at} has been agreed already", code: "already_agreed")
-    }
+  spot.review(grid, reviewer, rects)
+  elsewhere = neighbors(state, key, spot.extent()).agreed
+  grades = grading.grade(grid, spot.marks, rects, elsewhere, tile => {
+    state.reports.all().under((key.0, tile)).keys().map(report => report.2)
+  })
+
+  Settlement { rects, spot, grades }
+}
+
+// Two disputes may be about the same apple, and whoever draws it second is refused.
+fn check_not_agreed(state: State, key: JobKey, rects: [Rect]) {
+  if rects.is_empty() { return }
+  agreed = neighbors(state, key, hull(rects)).agreed
+  if rects.find_where(rect => agreed.any(other => is_duplicate(other, rect))) is some(at) {
+    fail error.conflict("box {at} has been agreed already", code: "already_agreed")
   }
 }
 

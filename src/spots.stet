@@ -1,7 +1,7 @@
 // A spot is a group of marks, and what has been decided about it.
 import server/store
 import ./agreement { Reason }
-import ./geometry { Rect }
+import ./geometry { Rect, hull }
 import ./marks { Mark, MarkId }
 import ./tiling { Grid }
 
@@ -30,6 +30,8 @@ pub fn Spot.new(grid: Grid, take marks: List<Mark>) -> Spot {
 
   Spot { marks, outcome }
 }
+
+pub fn Spot.extent(self) -> Rect { hull(@marks.map(mark => mark.rect)) }
 
 // Settles a dispute with the apples that a reviewer sees there, which may be none.
 pub fn Spot.review(edit self, grid: Grid, reviewer: Str, rects: [Rect]) {

@@ -1,0 +1,150 @@
+// Takes the largest pictures that the limits allow through the built server: 256 tiles, with 200
+// boxes in each report. One has as many disputes as it can, and in the other every box is in one
+// dispute.
+import exec
+import json { Json }
+import settings
+import tasks
+import web
+
+data Login is Json { name: Text, password: Text }
+data NewWorker is Json { name: Text, password: Text, role: Text }
+data Session is Json { token: Text }
+data NewPicture is Json { url: Text, width: Int, height: Int, tile_size: Int, overlap: Int }
+data Picture is Json { id: Text, status: Text, tiles: Int, disputes_left: Int }
+data Box is Json { x: Int, y: Int, width: Int, height: Int }
+data Boxes is Json { boxes: List<Box> }
+data Tile is Json { tile: Int }
+data Dispute is Json { picture: Text, dispute: Int, drawings: List<Boxes> }
+data Apple is Json { box: Box }
+data Results is Json { apples: List<Apple> }
+
+const password = "a long password"
+
+fn start() -> exec.Child {
+  program = settings.program("PROGRAM") else panic("PROGRAM isn't set")
+  options = exec.Start {
+    output: :pipe,
+    error: :inherit,
+    overrides: exec.any_environment(),
+    env: [
+      exec.Variable { name: "MANAGER_NAME", value: "meg" },
+      exec.Variable { name: "MANAGER_PASSWORD", value: password },
+    ],
+  }
+
+  :started(server) = exec.start(program, options) else panic("the server didn't start")
+  if Exec.stream(server, :output)?.next() is none { panic("the server didn't start") }
+  server
+}
+
+fn log_in(name: Str) -> web.Client {
+  url = settings.url("URL") else panic("URL isn't set")
+  var api = web.Client { site: web.site(url) }
+  token = api.post_json<Session>("/login", json.encode(Login { name, password })).token
+  api.auth = web.bearer_from_secret(copy token, url)
+  api
+}
+
+fn hire(meg: web.Client, name: Str) -> web.Client {
+  _ = meg.post("/workers", :json(json.encode(NewWorker { name, password, role: "labeler" })))
+  log_in(name)
+}
+
+fn timed<T: Owned, E>(what: Str, work: fn() -> T fails E) -> T fails E {
+  began = Clock.monotonic()
+  result = work()
+  Console.print("{what}: {Clock.monotonic() - began}")
+  result
+}
+
+// Labels a new picture, in which `draw` gives each labeler's boxes by number, and waits for
+// matching.
+fn label(
+  meg: web.Client,
+  labelers: [web.Client],
+  name: Str,
+  overlap: Int,
+  draw: fn(Int, Int) -> Box,
+) -> Picture {
+  side = 16 * (512 - overlap) + overlap
+  new = NewPicture {
+    url: "https://example.com/{name}.jpg",
+    width: side,
+    height: side,
+    tile_size: 512,
+    overlap,
+  }
+
+  id = meg.post_json<Picture>("/pictures", json.encode(new)).id
+  for who, labeler in labelers {
+    body = json.encode(Boxes { boxes: List.filled_by(200, number => draw(who, number)) })
+    for _ in 0..256 {
+      tile = labeler.post_json<Tile>("/tiles/claim", json.object().finish()).tile
+      _ = labeler.post("/pictures/{id}/tiles/{tile}/report", :json(body))
+    }
+  }
+
+  timed("matching {name}", () => {
+    for _ in 0..1_200 {
+      picture = meg.get_json<Picture>("/pictures/{id}")
+      if picture.status != "matching" { return picture }
+      _ = tasks.sleep(100ms)
+    }
+
+    panic("{name} wasn't matched")
+  })
+}
+
+fn claim(meg: web.Client) -> Dispute {
+  timed("claiming", () => meg.post_json<Dispute>("/disputes/claim", json.object().finish()))
+}
+
+fn settle(meg: web.Client, job: Dispute, take boxes: List<Box>) {
+  path: Url = "/pictures/{job.picture}/disputes/{job.dispute}/verdict"
+  _ = timed("settling", () => meg.post(path, :json(json.encode(Boxes { boxes }))))
+}
+
+fn expect_apples(meg: web.Client, picture: Picture, count: Int) {
+  found = timed("fetching", () => meg.get_json<Results>("/pictures/{picture.id}/boxes").apples.size)
+  if found != count { panic("there are {found} apples, and not {count}") }
+}
+
+// Small boxes that touch no other, away from where the tiles overlap.
+fn dot(number: Int, shift: Int) -> Box {
+  Box { x: 100 + number % 20 * 15, y: 100 + number / 20 * 30 + shift, width: 10, height: 10 }
+}
+
+fn main() {
+  var server = start()
+  meg = log_in("meg")
+  labelers = [hire(meg, "ann"), hire(meg, "bo")]
+
+  agreed = label(meg, labelers, "agreed", 64, (_, number) => dot(number, 0))
+  expect_apples(meg, agreed, 51_200)
+
+  tangled =
+    label(meg, labelers, "tangled", 256, (_, _) => Box { x: 0, y: 0, width: 512, height: 512 })
+  tangle = claim(meg)
+  if tangle.drawings.sum(drawing => drawing.boxes.size) != 102_400 { panic("a box was lost") }
+  settle(meg, tangle, List.filled_by(1_000, at => Box {
+    x: at % 40 * 100,
+    y: at / 40 * 160,
+    width: 100,
+    height: 100,
+  }))
+
+  expect_apples(meg, tangled, 1_000)
+
+  disputed = label(meg, labelers, "disputed", 64, (who, number) => dot(number, 15 * who))
+  if disputed.disputes_left != 102_400 { panic("a dispute was lost") }
+  job = claim(meg)
+  settle(meg, job, job.drawings[0].boxes)
+
+  // It's all really on the disk.
+  _ = exec.stop(server, :kill, 0s)
+  server = timed("restarting", () => start())
+  expect_apples(meg, agreed, 51_200)
+  expect_apples(meg, disputed, 1)
+  if exec.stop(server, :term, 30s) is not :exited(0) { panic("the server didn't stop cleanly") }
+}
