@@ -19,8 +19,14 @@ data Matches {}  // Each job holds a picture's id.
 Matches is jobs.Queue { name = "matches" }
 
 pub fn add_routes(edit router: http.Router<Text>) {
-  // The most crowded picture that the limits allow takes a few seconds.
-  options = jobs.Options { max_concurrent: 2, limits: tasks.Limits { cpu: :total(60s) } }
+  // The most crowded picture that the limits allow takes a few seconds. Nothing else could
+  // finish a picture whose job was given up.
+  options = jobs.Options {
+    max_concurrent: 2,
+    give_up: :not_ever,
+    limits: tasks.Limits { cpu: :total(60s) },
+  }
+
   router.background(() => Matches {}.run(database, :exact, find_spots, save, options))
 }
 

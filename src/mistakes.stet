@@ -6,10 +6,8 @@ import server/http { Request }
 import server/verbs { Verbs }
 import ./access { Manager, Role }
 import ./grading { Grade, Mistake, Tally }
-import ./marks { Mark }
 import ./spots { Spot }
 import ./state { database, State }
-import ./tiling { Grid }
 
 pub fn add_routes(edit router: http.Router<Text>) { router.read("GET /workers/:id/mistakes", show) }
 
