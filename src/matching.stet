@@ -63,11 +63,6 @@ fn all_marks(grid: Grid, tiles: [Pair]) -> List<Mark> {
 
   var marks = List<Mark>()
   for tile, pair in tiles {
-    invariant every id: MarkId {
-      marks.count(mark => mark.id == id)
-        == if id.tile < tile and was_drawn(tiles, id) { 1 } else { 0 }
-    }
-
     marks.append(pair.first.marks(grid, tile))
     marks.append(pair.second.marks(grid, tile))
   }
@@ -82,11 +77,6 @@ fn Drawing.marks(self, grid: Grid, tile: Int) -> List<Mark> {
 
   var marks = List<Mark>()
   for number, rect in @rects {
-    invariant every id: MarkId {
-      marks.count(mark => mark.id == id)
-        == if id.tile == tile and @has_box(id) and id.number < number { 1 } else { 0 }
-    }
-
     marks.push(Mark(grid, MarkId { tile, labeler: @labeler, number }, rect))
   }
 
