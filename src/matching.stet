@@ -33,7 +33,7 @@ pub spec fn was_drawn(tiles: [Pair], id: MarkId) -> Bool {
     and (tiles[id.tile].first.has_box(id) or tiles[id.tile].second.has_box(id))
 }
 
-pub fn match_picture(grid: Grid, tiles: [Pair]) -> List<Spot> {
+pub fn match_picture(grid: Grid, tiles: [Pair]) -> List<Spot> uses nothing {
   require tiles.size == grid.tile_count()
 
   // Each drawn box is in exactly one spot, and nothing else is in any.

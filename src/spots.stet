@@ -60,7 +60,11 @@ pub data Apple { rect: Rect, support: List<Mark>, reviewer: Text? }
 
 pub fn Spot.apples(self) -> List<Apple> {
   claim every apple in result {
-    apple.reviewer is not none or has_two_labelers(apple.support)
+    match @outcome {
+      :agreed(rect) => apple.rect == rect and has_two_labelers(apple.support)
+      :disputed(_) => false
+      :reviewed(verdict) => verdict.gave(apple)
+    }
   }
 
   // No mark supports two apples.
@@ -79,8 +83,12 @@ pub spec fn times_used(apples: [Apple], id: MarkId) -> Int {
   apples.sum(apple => apple.support.count(mark => mark.id == id))
 }
 
+pub spec fn Verdict.gave(self, apple: Apple) -> Bool {
+  apple.reviewer == some(@reviewer) and @rects.has(apple.rect)
+}
+
 fn Verdict.apples(self, marks: [Mark]) -> List<Apple> {
-  claim every apple in result { apple.reviewer is not none }
+  claim every apple in result { @gave(apple) }
   claim every id: MarkId { times_used(result, id) <= marks.count(mark => mark.id == id) }
 
   var apples = @rects.map(rect => Apple { rect, support: [], reviewer: @reviewer })
