@@ -5,6 +5,7 @@ SPEC.md is a brief, so these were decided here, and the owner may want them othe
 - **Who may work?** Only people whom a manager has given an account, since anyone who could sign up twice could agree with themselves. A server holds one team.
 - **How alike are two boxes of the same apple?** They share at least half of their union.
 - **Does a majority settle a disagreement?** No. Where tiles overlap, three labelers may draw an apple that a fourth left out, and that still goes to a reviewer.
+- **When is a picture matched?** Once all of its tiles are done, so it takes at least two labelers, and there are no boxes or disputes until then.
 
 ## What must always hold
 1. An agreed box was drawn by two different labelers, or by a reviewer.
@@ -14,3 +15,33 @@ SPEC.md is a brief, so these were decided here, and the owner may want them othe
 5. A reviewer is asked about whatever the labelers disagree on, and nothing else.
 6. No labeler sees another's boxes, does the same tile twice, or reviews.
 7. Work that was accepted is never changed, counts once, and is kept unless a manager withdraws its unfinished picture.
+
+## Other rules
+Pictures and accounts
+- A side is at most 100,000 pixels. `tile_size` is 64 to 16,384, and `overlap` is from 16 to half of that. The last row and column of tiles stop at the picture's edge.
+- A URL is http or https, is never fetched, and can be added only once as it's spelled.
+- A role never changes. A disabled worker's reports still count.
+
+Claims
+- A worker holds one job at a time. Claiming again returns it, and renews it for 30 minutes.
+- After that someone else may take the place. Until they do, a late answer is accepted.
+- A labeler gets a tile that someone else has done, if there is one, and otherwise the oldest free one. Disputes go oldest picture first.
+- An answer that's refused saves nothing, and the worker keeps the job.
+
+Matching
+- A box that ends less than 4 pixels from an edge between tiles is cut off. Boxes are compared only as far as such a cut.
+- A box joins the most alike box of each other report, if they share a tenth of their union, and either it's that box's best match too or half of it lies inside that box. In a tie it joins them all.
+- A spot is agreed if no report has two boxes in it, both labelers of each tile that shows half of the apple drew alike boxes, no side is left cut off, and every box fits the result. A smaller slice may be drawn or left out.
+- The agreed box is the smallest around each tile's average of its two alike boxes, rounded outward.
+
+Reviewing
+- A reviewer isn't told who drew what. The `region` is the disputed boxes with 32 pixels around them, and a verdict may go beyond it.
+- Each box of a verdict has to touch a disputed box. It's refused if it shares seven tenths of its union with another in the verdict, or with one that's agreed already.
+- A verdict is final. Each disputed box supports the reviewer's box that it fits best, the first in a tie, or none.
+
+Mistakes
+- A box counts once its spot is settled, and an apple in two tiles counts in each. Every box of an agreed spot is good.
+- Nobody has `missed` an apple unless their tile showed half of it. Each of the boxes on one apple is a `split`.
+- A box that doesn't fit its apple is `too_large` from 3/2 of its area, `too_small` up to 2/3, and otherwise `misplaced`.
+- A box that fits an apple which was agreed in another spot is good, and not `extra`.
+- Tiles of a withdrawn picture stay in a labeler's count of `tiles`.
