@@ -41,3 +41,54 @@ test "the commonest mistake comes first" {
   for mistake in [some(Mistake.missed), none, some(:split), some(:split)] { tally.add(mistake) }
   expect tally.good == 1 and tally.typical() == [(:split, 2), (:missed, 1)]
 }
+
+test "a box that doesn't fit is too large from 3/2 of its apple's area, and too small up to 2/3" {
+  apple = span(100, 220)
+  expect graded([span(170, 350)], [apple]) == ["too_large"]
+  expect graded([span(170, 349)], [apple]) == ["misplaced"]
+  expect graded([span(170, 251)], [apple]) == ["misplaced"]
+  expect graded([span(170, 250)], [apple]) == ["too_small"]
+
+  // Only 60 pixels of this apple are on the box's side of the cut.
+  cut = span(452, 700)
+  expect graded([span(380, 512)], [cut]) == ["too_large"]
+}
+
+test "a box fits from half of the union, and is meant for an apple from a tenth" {
+  apple = span(100, 200)
+  expect graded([span(100, 150)], [apple]) == ["good"]
+  expect graded([span(100, 149)], [apple]) == ["too_small"]
+  expect graded([span(100, 110)], [apple]) == ["too_small"]
+  expect graded([span(100, 109)], [apple]) == ["extra", "missed"]
+}
+
+test "a box takes in a second apple from half of it" {
+  apples = [span(100, 200), span(200, 300)]
+  expect graded([span(100, 250)], apples) == ["merged"]
+  expect graded([span(100, 249)], apples) == ["good", "missed"]
+}
+
+test "an apple is missed from when its tile shows half of it" {
+  expect graded([], [span(462, 562)]) == ["missed"]
+  expect graded([], [span(463, 563)]).is_empty()
+}
+
+test "a slice of an apple is good, however little of it there is" {
+  slice = Rect { left: 509, top: 148, right: 512, bottom: 152 }
+  expect graded([slice], [span(509, 609)]) == ["good"]
+}
+
+test "another spot's apple excuses only a box that fits it" {
+  expect graded([span(100, 149)], [], [span(100, 200)]) == ["extra"]
+}
+
+test "an apple that two tiles show is graded in each, for each labeler" {
+  apple = span(460, 500)
+  marks = drawn(0, "ann", [apple]) + drawn(1, "bo", [apple])
+  expect grade(two_tiles, marks, [apple], [], _ => ["ann", "bo"]) == [
+    Grade { labeler: "ann", mistake: none },
+    Grade { labeler: "bo", mistake: none },
+    Grade { labeler: "bo", mistake: :missed },
+    Grade { labeler: "ann", mistake: :missed },
+  ]
+}

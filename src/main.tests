@@ -345,6 +345,32 @@ test "a verdict can't stray from its dispute or count an apple twice" {
   })
 }
 
+test "a verdict's box is a duplicate from seven tenths of the union" {
+  with_server(() => {
+    meg = log_in("meg")
+    apple = (0, 0, 100, 50)
+    id = matched_picture(meg, [apple, (0, 40, 100, 100)], [apple])
+    job = claim_dispute(meg)
+    below = (0, 60, 100, 50)
+    expect settle(meg, job, [below, (0, 60, 70, 50)]).text_at("error") == "duplicate_box"
+    expect settle(meg, job, [below, (0, 0, 70, 50)]).text_at("error") == "already_agreed"
+    expect settle(meg, job, [below, (0, 60, 69, 50), (0, 0, 69, 50)]).status() == 204
+    expect agreed(meg, id) == ["0,0,100,50", "0,60,100,50", "0,60,69,50", "0,0,69,50"]
+  })
+}
+
+test "a verdict has up to 1,000 boxes" {
+  with_server(() => {
+    meg = log_in("meg")
+    id = matched_picture(meg, [(0, 0, 400, 300)], [])
+    job = claim_dispute(meg)
+    boxes: List<Drawn> = List.filled_by(1_001, at => (at % 40 * 10, at / 40 * 10, 10, 10))
+    expect settle(meg, job, boxes).status() == 400
+    expect settle(meg, job, boxes[1..]).status() == 204
+    expect meg.get("/pictures/{id}/boxes").int_at("apples.size") == 1_000
+  })
+}
+
 test "two reviewers who draw the same apple at once add it once" {
   with_server(() => {
     meg = log_in("meg")
@@ -391,6 +417,20 @@ test "the team gets each labeler's typical mistakes, once a reviewer has said wh
     expect tally_of(meg, "bo").json_at("mistakes")
       == `[{"kind":"missed","count":2},{"kind":"merged","count":1}]`
     expect tally_of(meg, "meg").status() == 404
+  })
+}
+
+test "a box is good, and not extra, if a reviewer drew its apple in another spot" {
+  with_server(() => {
+    meg = log_in("meg")
+
+    // Each drew one half of the apple, so their boxes are in different spots.
+    _ = matched_picture(meg, [(50, 50, 25, 50)], [(75, 50, 25, 50)])
+    expect settle(meg, claim_dispute(meg), [(50, 50, 50, 50)]).status() == 204
+    expect settle(meg, claim_dispute(meg), []).status() == 204
+    expect tally_of(meg, "ann").int_at("good_boxes") == 1
+    expect tally_of(meg, "bo").int_at("good_boxes") == 1
+    expect not tally_of(meg, "bo").contains("extra")
   })
 }
 
