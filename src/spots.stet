@@ -39,14 +39,40 @@ pub fn Spot.review(edit self, grid: Grid, reviewer: Str, rects: [Rect]) {
   require @outcome is :disputed(_)
   claim @marks == old @marks
   claim @outcome is :reviewed(verdict) and verdict.reviewer == reviewer and verdict.rects == rects
+  claim @outcome is :reviewed(verdict)
+    and verdict.supported.size == @marks.size
+    and every at, mark in @marks { verdict.supported[at] == best_fit(grid, mark, rects) }
 
   supported = @marks.map(mark => best_fit(grid, mark, rects))
   @outcome = :reviewed(Verdict { reviewer, rects, supported })
 }
 
+spec fn could_support(grid: Grid, mark: Mark, rect: Rect) -> Bool {
+  mark.rect.overlaps(rect) and mark.fits(grid, rect)
+}
+
+// Of the boxes that the mark fits, it supports the most alike, and the first of those in a tie. It
+// supports none only if it fits none.
+spec fn is_best_fit(grid: Grid, mark: Mark, rects: [Rect], choice: Size?) -> Bool {
+  chosen = choice else return every rect in rects { not could_support(grid, mark, rect) }
+  chosen < rects.size and could_support(grid, mark, rects[chosen]) and every at, rival in rects {
+    if could_support(grid, mark, rival) {
+      if at < chosen {
+        mark.likeness_to(rival) < mark.likeness_to(rects[chosen])
+      } else {
+        mark.likeness_to(rival) <= mark.likeness_to(rects[chosen])
+      }
+    }
+  }
+}
+
 fn best_fit(grid: Grid, mark: Mark, rects: [Rect]) -> Size? {
+  claim is_best_fit(grid, mark, rects, result)
+
   var best: Size? = none
   for at, rect in rects {
+    invariant is_best_fit(grid, mark, rects[..at], best)
+
     if not mark.rect.overlaps(rect) or not mark.fits(grid, rect) { continue }
     if best is some(rival) and mark.likeness_to(rects[rival]) >= mark.likeness_to(rect) { continue }
     best = at
@@ -89,6 +115,16 @@ pub spec fn Verdict.gave(self, apple: Apple) -> Bool {
 
 fn Verdict.apples(self, marks: [Mark]) -> List<Apple> {
   claim every apple in result { @gave(apple) }
+
+  // Each of the reviewer's boxes is an apple, with just the marks that chose it.
+  claim result.size == @rects.size
+  claim every number, apple in result {
+    apple.rect == @rects[number] and every mark: Mark {
+      apple.support.has(mark)
+        == any at in 0..marks.size { marks[at] == mark and @supported[at] == some(number) }
+    }
+  }
+
   claim every id: MarkId { times_used(result, id) <= marks.count(mark => mark.id == id) }
 
   var apples = @rects.map(rect => Apple { rect, support: [], reviewer: @reviewer })
