@@ -1,4 +1,5 @@
-// The routes by which labelers claim tiles and report what they drew.
+// The routes by which labelers claim tiles and report what they drew. Each handler only passes its
+// inputs to a function that privacy.stet's proof covers, so put any new logic there.
 import error
 import json { Json }
 import server/http { Request, Response }
@@ -8,7 +9,7 @@ import ./geometry { Box, Rect }
 import ./matcher
 import ./mistakes
 import ./queue
-import ./state { database, Report }
+import ./state { database, Report, State }
 
 pub fn add_routes(edit router: http.Router<Text>) {
   router.write("POST /tiles/claim", claim_tile)
@@ -19,26 +20,29 @@ pub fn add_routes(edit router: http.Router<Text>) {
 data TileView is Json { picture: Text, tile: Int, url: Text, region: Box, held_until: Moment }
 
 fn claim_tile(labeler: Labeler, request: Request) -> Response {
-  database.write(request, labeler.caller, (state, tx) => {
-    (id, tile) =
-      queue.claim_next(edit state.tile_jobs, tx.user_id, tx.now) else return http.empty(204)
-    picture = state.pictures.get(id) else panic("a job's picture exists")
-    region = picture.grid.tile(tile).to_box()
-    http.json_of(200, TileView {
-      picture: id,
-      tile,
-      url: picture.url,
-      region,
-      held_until: tx.now + queue.lease,
-    })
+  database.write(request, labeler.caller, (state, tx) => give_tile(edit state, tx.user_id, tx.now))
+}
+
+pub fn give_tile(edit state: State, labeler: Str, now: Moment) -> Response {
+  (id, tile) = queue.claim_next(edit state.tile_jobs, labeler, now) else return http.empty(204)
+  picture = state.pictures.get(id) else panic("a job's picture exists")
+  region = picture.grid.tile(tile).to_box()
+  http.json_of(200, TileView {
+    picture: id,
+    tile,
+    url: picture.url,
+    region,
+    held_until: now + queue.lease,
   })
 }
 
 fn release_tile(labeler: Labeler, request: Request) -> Response {
-  database.write(request, labeler.caller, (state, tx) => {
-    queue.release(edit state.tile_jobs, tx.user_id)
-    http.empty(204)
-  })
+  database.write(request, labeler.caller, (state, tx) => take_back_tile(edit state, tx.user_id))
+}
+
+pub fn take_back_tile(edit state: State, labeler: Str) -> Response {
+  queue.release(edit state.tile_jobs, labeler)
+  http.empty(204)
 }
 
 const max_boxes_per_report = 200
@@ -48,13 +52,24 @@ data NewReport is Json { boxes: List<Box> }
 
 fn report(labeler: Labeler, request: Request, id: Str, tile: Int, new: NewReport) -> Response {
   database.write(request, labeler.caller, (state, tx) => {
-    picture = error.found(state.pictures.get(id))
-    queue.finish(edit state.tile_jobs, (id, tile), tx.user_id)
-    rects = picture.grid.tile(tile).place_all(new.boxes)
-      else fail error.bad_request("a box sticks out of the tile", code: "outside_tile")
-    state.reports.insert((id, tile, tx.user_id), Report { rects })
-    mistakes.count_tile(edit state, tx.user_id)
+    reply = accept_report(edit state, tx.user_id, id, tile, new.boxes)
     matcher.start_if_labeled(state, edit tx, id)
-    http.empty(204)
+    reply
   })
+}
+
+pub fn accept_report(
+  edit state: State,
+  labeler: Str,
+  id: Str,
+  tile: Int,
+  boxes: [Box],
+) -> Response {
+  picture = error.found(state.pictures.get(id))
+  queue.finish(edit state.tile_jobs, (id, tile), labeler)
+  rects = picture.grid.tile(tile).place_all(boxes)
+    else fail error.bad_request("a box sticks out of the tile", code: "outside_tile")
+  state.reports.insert((id, tile, labeler), Report { rects })
+  mistakes.count_tile(edit state, labeler)
+  http.empty(204)
 }

@@ -16,6 +16,7 @@ import ./labeling
 import ./matcher
 import ./mistakes
 import ./pictures
+import ./privacy
 import ./reviewing
 import ./state { database }
 

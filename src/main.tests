@@ -6,6 +6,7 @@ import server/request_search
 import server/scenarios {
   Reply, TestClient, anonymous, as_user, becomes_true, kill, move_clock, start, wait,
 }
+import server/two_worlds
 
 with scenarios
 
@@ -449,6 +450,59 @@ test "a picture can be withdrawn until its last tile is labeled" {
     expect meg.delete("/pictures/{id}").status() == 404
 
     label(ann, add_picture(meg, 900, 500), 0, [])
+  })
+}
+
+test "nothing that a labeler is sent depends on what another drew" {
+  set_time_limit(2m)
+  two_worlds.run(with_server, worlds => {
+    meg = log_in("meg")
+    (ann, bo, cy) =
+      (hire(meg, "ann", "labeler"), hire(meg, "bo", "labeler"), hire(meg, "cy", "labeler"))
+    id = add_picture(meg, 900, 500)
+    apple = (460, 20, 40, 40)
+    expect claim_tile(ann).status() == 200
+    _ = worlds.secretly_either(
+      owner: meg,
+      outsiders: [bo, cy],
+      () => post_report(ann, id, 0, [apple]),
+      () => post_report(ann, id, 0, [(10, 10, 30, 30), (100, 100, 30, 30)]),
+    )
+
+    // Bo gets Ann's tile, and Cy the one that overlaps it.
+    expect [bo, cy].map(labeler => claim_tile(labeler).int_at("tile")) == [0, 1]
+    expect post_report(bo, id, 0, [(460, 20, 60, 40)]).status() == 400
+    expect post_report(bo, id, 0, [apple]).status() == 204
+    expect post_report(cy, id, 1, [(12, 20, 40, 40)]).status() == 204
+    label(bo, id, 1, [(12, 20, 40, 40)])
+
+    // By now, the picture is done in one world and has disputes in the other.
+    wait(1m)
+    for labeler in [bo, cy] {
+      expect claim_tile(labeler).status() == 204
+      expect labeler.post("/pictures/{id}/disputes/0/verdict", boxes_json([])).status() == 403
+    }
+
+    _ = add_picture(meg, 400, 300)
+    expect claim_tile(bo).status() == 200
+  })
+}
+
+test "a tile's second labeler is sent just the tile, and a reviewer isn't told who drew what" {
+  with_server(() => {
+    meg = log_in("meg")
+    (ann, bo) = (hire(meg, "ann", "labeler"), hire(meg, "bo", "labeler"))
+    id = add_picture(meg, 400, 300)
+    label(ann, id, 0, [(10, 20, 30, 40)])
+    job = claim_tile(bo)
+    expect json.parse(job.body).root().entries().map(entry => entry.name)
+      == ["picture", "tile", "url", "region", "held_until"]
+    expect post_report(bo, id, 0, [(10, 20, 90, 40)]).status() == 204
+
+    wait_for_matching(meg, id)
+    dispute = claim_dispute(hire(meg, "rex", "reviewer"))
+    expect dispute.int_at("drawings.size") == 2
+    expect not dispute.contains(id_of(meg, "ann")) and not dispute.contains(id_of(meg, "bo"))
   })
 }
 
