@@ -327,6 +327,38 @@ test "a reviewer is asked only about the spot where one saw two apples and anoth
   })
 }
 
+test "each kind of dispute goes to a reviewer, and the picture isn't done until all are settled" {
+  with_server(() => {
+    meg = log_in("meg")
+    (ann, bo) = (hire(meg, "ann", "labeler"), hire(meg, "bo", "labeler"))
+    id = add_picture(meg, 900, 500)
+    missed = (10, 10, 40, 40)
+    whole = (10, 100, 80, 40)
+    wide = (10, 200, 90, 40)
+    cut = (300, 300, 212, 40)
+    label(ann, id, 0, [missed, whole, wide, cut])
+    label(bo, id, 0, [(10, 100, 40, 40), (50, 100, 40, 40), (10, 200, 40, 40), cut])
+    for labeler in [ann, bo] { label(labeler, id, 1, []) }
+    wait_for_matching(meg, id)
+
+    for at, (reason, apple) in [
+      ("missed", missed),
+      ("count", whole),
+      ("outline", wide),
+      ("cut_off", cut),
+    ] {
+      expect status_of(meg, id) == "reviewing" and agreed(meg, id).size == at
+      expect meg.get("/pictures/{id}").int_at("disputes_left") == 4 - at
+      job = claim_dispute(meg)
+      expect job.text_at("reason") == reason
+      expect settle(meg, job, [apple]).status() == 204
+    }
+
+    expect status_of(meg, id) == "done" and claim_dispute(meg).status() == 204
+    expect agreed(meg, id) == ["10,10,40,40", "10,100,80,40", "10,200,90,40", "300,300,212,40"]
+  })
+}
+
 test "a verdict can't stray from its dispute or count an apple twice" {
   with_server(() => {
     meg = log_in("meg")

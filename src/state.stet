@@ -5,7 +5,7 @@ import server/store
 import ./access { Role }
 import ./geometry { Rect }
 import ./grading { Tally }
-import ./queue { Queue }
+import ./queue { Job, Queue }
 import ./spots { Spot }
 import ./tiling { Grid }
 
@@ -63,6 +63,14 @@ pub State is saved_state.Stored {
 
     tx.guard_rule("only a manager adds or removes a picture", by_manager)
 
+    in_order = pictures.all_changes(before.pictures, (id, old_picture, new_picture) => {
+      was = old_picture else return not after.is_matched(id)
+      picture = new_picture else return before.tile_jobs.count_under(id) > 0
+      picture == Picture { ..was, is_matched: true } and tile_jobs.count_under(id) == 0
+    })
+
+    tx.guard_rule("a picture is withdrawn only before its last report, or matched after", in_order)
+
     by_holder = reports.all_changes(
       before.reports,
       ((id, tile, labeler), old_report, new_report) => {
@@ -93,5 +101,59 @@ pub State is saved_state.Stored {
     })
 
     tx.guard_rule("a spot changes only when the reviewer who holds it settles it", by_reviewer)
+
+    tx.guard_rule("a tile is queued until it has two reports", are_tiles_queued(before, after))
+    tx.guard_rule("a spot is queued just while it's disputed", are_disputes_queued(before, after))
   }
 }
+
+fn are_tiles_queued(before: State, after: State) -> Bool {
+  by_picture = after.pictures.all_changes(before.pictures, (id, old_picture, new_picture) => {
+    picture = new_picture
+      else return after.tile_jobs.count_under(id) == 0 and after.reports.count_under(id) == 0
+    old_picture is not none
+      or every tile in 0..picture.grid.tile_count() { after.tile_jobs.has((id, tile)) }
+  })
+
+  by_job = after.tile_jobs.all_changes(before.tile_jobs, ((id, tile), old_job, new_job) => {
+    is_same_but_for_holds(old_job, new_job) or after.is_tile_accounted_for(id, tile)
+  })
+
+  by_report = after.reports.all_changes(before.reports, ((id, tile, _), _, _) => {
+    after.is_tile_accounted_for(id, tile)
+  })
+
+  by_picture and by_job and by_report
+}
+
+// Claiming a job or giving it back needs no look at the disk.
+fn is_same_but_for_holds(old_job: Job?, new_job: Job?) -> Bool {
+  old_job?.places == new_job?.places and old_job?.done_by == new_job?.done_by
+}
+
+// A tile either has both of its reports, or has a job that knows who has reported so far.
+fn State.is_tile_accounted_for(self, id: Str, tile: Int) -> Bool {
+  reported = @reports.count_under((id, tile))
+  exists = @pictures.get(id) is some(picture) and 0 <= tile < picture.grid.tile_count()
+  job = @tile_jobs.get((id, tile)) else return reported == if exists { 2 } else { 0 }
+  exists
+    and job.places == 2
+    and reported == job.done_by.size < 2
+    and job.done_by.all(labeler => @reports.has((id, tile, labeler)))
+}
+
+fn are_disputes_queued(before: State, after: State) -> Bool {
+  by_spot = after.spots.all_changes(before.spots, (key, _, spot) => {
+    after.dispute_jobs.has(key) == is_disputed(spot)
+  })
+
+  by_job = after.dispute_jobs.all_changes(before.dispute_jobs, (key, old_job, new_job) => {
+    if is_same_but_for_holds(old_job, new_job) { return true }
+    job = new_job else return not is_disputed(after.spots.get(key))
+    job.places == 1 and job.done_by.is_empty() and is_disputed(after.spots.get(key))
+  })
+
+  by_spot and by_job
+}
+
+fn is_disputed(spot: Spot?) -> Bool { spot is some(found) and found.outcome is :disputed(_) }

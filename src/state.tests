@@ -1,11 +1,15 @@
 // These tests break each rule in `State.rules` on purpose. The routes never do, so nothing else
 // would notice if a rule were weakened or removed.
 import ./helpers { drawn, span, two_tiles }
-import ./queue { Job }
 
-fn held_by(worker: Str) -> Job {
-  var job = Job(2)
-  expect job.claim(worker, Moment.epoch())
+// A job that these workers have done, and that `holder` holds now.
+fn job_of(places: queue.Places, done_by: [Str], holder: Str) -> Job {
+  var job = Job(places)
+  for worker in done_by {
+    expect job.claim(worker, Moment.epoch()) and job.finish(worker)
+  }
+
+  expect job.claim(holder, Moment.epoch())
   job
 }
 
@@ -19,87 +23,193 @@ fn reviewed_by(reviewer: Str, labeler: Str = "ann") -> Spot {
   spot
 }
 
-// In picture "new", Bo has reported the tile that Ann holds. "labeled" is waiting to be matched. In
-// "matched", spot 0 is agreed, and Rex holds the dispute about spot 1.
+const blank = Report { rects: [] }
+
+// In picture "new", Bo has reported the tile that Ann holds, and Cy holds the other. "labeled" is
+// waiting to be matched. In "matched", spot 0 is agreed, and Rex holds the dispute about spot 1.
 fn example() -> State {
   var state = State {}
   for id in ["new", "labeled", "matched"] {
     state.pictures.insert(id, Picture { url: id, grid: two_tiles, is_matched: id == "matched" })
-    state.reports.insert((id, 0, "bo"), Report { rects: [] })
+    state.reports.insert((id, 0, "bo"), blank)
+    if id == "new" { continue }
+    for (tile, labeler) in [(0, "ann"), (1, "ann"), (1, "bo")] {
+      state.reports.insert((id, tile, labeler), blank)
+    }
   }
 
-  state.tile_jobs.insert(("new", 0), held_by("ann"))
+  state.tile_jobs.insert(("new", 0), job_of(2, ["bo"], "ann"))
+  state.tile_jobs.insert(("new", 1), job_of(2, [], "cy"))
   state.spots.insert(("matched", 0), spot_of(["ann", "bo"]))
   state.spots.insert(("matched", 1), spot_of(["ann"]))
-  state.dispute_jobs.insert(("matched", 1), held_by("rex"))
+  state.dispute_jobs.insert(("matched", 1), job_of(1, [], "rex"))
   state
 }
 
-fn is_allowed(worker: Str, role: Role, make_edit: fn(edit State)) -> Bool {
+// The name of the first rule that the edit breaks, or "" if it's allowed. A test names the rule, so
+// that one rule can't hide the loss of another.
+fn broken_by(worker: Str, role: Role, make_edit: fn(edit State)) -> Text {
   before = example()
   var after = copy before, tx = saved_state.fake_tx(worker, Moment.epoch(), role.rank)
   make_edit(edit after)
   saved_state.run_rules(before, after, edit tx)
-  tx.broken_rule is none
+  if tx.broken_rule is some(rule) { "{rule}" } else { "" }
 }
 
-test "only a manager removes a picture" {
+fn State.withdraw(edit self, id: Str) {
+  @pictures.remove(id)
+  _ = @tile_jobs.remove_range(:under(id))
+  _ = @reports.remove_range(:under(id))
+}
+
+fn State.set_matched(edit self, id: Str, is_matched: Bool = true) {
+  expect @pictures.update(id, picture => { picture.is_matched = is_matched })
+}
+
+// Adds the picture "next", with a job for each of its first few tiles.
+fn State.add_next(edit self, jobs: Int = 2, places: queue.Places = 2) {
+  @pictures.insert("next", Picture { url: "next", grid: two_tiles })
+  for tile in 0..jobs { @tile_jobs.insert(("next", tile), Job(places)) }
+}
+
+test "only a manager adds or removes a picture" {
   role = each(Role.all)
-  expect is_allowed("meg", role, state => state.pictures.remove("new")) == (role == :manager)
+  rule = if role == :manager { "" } else { "only a manager adds or removes a picture" }
+  expect broken_by("meg", role, state => state.withdraw("new")) == rule
+  expect broken_by("meg", role, state => state.add_next()) == rule
+}
+
+test "a picture is withdrawn only before its last report, or matched after" {
+  rule = "a picture is withdrawn only before its last report, or matched after"
+  expect broken_by("meg", :manager, state => state.withdraw(each("labeled", "matched"))) == rule
+  expect broken_by("", :labeler, state => state.set_matched("labeled")) == ""
+  expect broken_by("", :labeler, state => state.set_matched("new")) == rule
+  expect broken_by("", :labeler, state => state.set_matched("matched", false)) == rule
+
+  other = Picture { url: "labeled", grid: Grid { ..two_tiles, width: 900 }, is_matched: true }
+  expect broken_by("meg", :manager, state => state.pictures.put("labeled", other)) == rule
+  expect broken_by("meg", :manager, state => {
+    state.add_next()
+    state.set_matched("next")
+  }) == rule
+}
+
+const by_holder = "a report is made by its tile's holder, and stays unless its picture is withdrawn"
+
+// Saves Ann's report, and finishes the tile.
+fn State.report_as_ann(edit self, tile: Int) {
+  @reports.put(("new", tile, "ann"), Report { rects: [span(0, 10)] })
+  @tile_jobs.remove(("new", tile))
 }
 
 test "a report is made by a labeler who holds the tile, in their own name" {
-  report = Report { rects: [span(0, 10)] }
-  expect is_allowed("ann", :labeler, state => state.reports.put(("new", 0, "ann"), report))
-  expect not is_allowed("ann", :reviewer, state => state.reports.put(("new", 0, "ann"), report))
-  expect not is_allowed("cy", :labeler, state => state.reports.put(("new", 0, "ann"), report))
-  expect not is_allowed("ann", :labeler, state => state.reports.put(("new", 1, "ann"), report))
+  expect broken_by("ann", :labeler, state => state.report_as_ann(0)) == ""
+  expect broken_by("ann", :reviewer, state => state.report_as_ann(0)) == by_holder
+  expect broken_by("cy", :labeler, state => state.report_as_ann(0)) == by_holder
+  expect broken_by("ann", :labeler, state => state.report_as_ann(1)) == by_holder
 }
 
-test "a report isn't changed, and only goes along with an unmatched picture" {
+test "a report isn't changed, and only goes along with its picture" {
   report = Report { rects: [span(0, 10)] }
-  expect not is_allowed("bo", :labeler, state => state.reports.put(("new", 0, "bo"), report))
-  expect not is_allowed("meg", :manager, state => state.reports.remove(("new", 0, "bo")))
-
-  id = each("new", "matched")
-  is_withdrawn = is_allowed("meg", :manager, state => {
-    state.pictures.remove(id)
-    state.reports.remove((id, 0, "bo"))
-  })
-
-  expect is_withdrawn == (id == "new")
+  key = ("new", 0, "bo")
+  expect broken_by("bo", :labeler, state => state.reports.put(key, report)) == by_holder
+  expect broken_by("meg", :manager, state => state.reports.remove(key)) == by_holder
 }
 
 test "a picture is matched once, after all its tiles are done" {
-  id = each("new", "labeled", "matched")
-  is_saved = is_allowed("", :labeler, state => {
-    _ = state.pictures.update(id, picture => { picture.is_matched = true })
-    state.spots.insert((id, 2), spot_of(["ann"]))
+  (id, sets_matched) = (each("new", "labeled", "matched"), each(true, false))
+  broken = broken_by("", :labeler, state => {
+    if sets_matched { state.set_matched(id) }
+    state.spots.insert((id, 2), spot_of(["ann", "bo"]))
   })
 
-  expect is_saved == (id == "labeled")
+  expect broken == match (id, sets_matched) {
+    ("labeled", true) => ""
+    ("new", true) => "a picture is withdrawn only before its last report, or matched after"
+    else => "a picture is matched once, after all its tiles are done"
+  }
+}
+
+fn State.settle(edit self, number: Int, take spot: Spot) {
+  @spots.put(("matched", number), spot)
+  @dispute_jobs.remove(("matched", number))
 }
 
 test "a spot changes only when the reviewer who holds it settles it" {
-  expect is_allowed("rex", :reviewer, state => state.spots.put(("matched", 1), reviewed_by("rex")))
-  expect not is_allowed(
-    "rex",
-    :labeler,
-    state => state.spots.put(("matched", 1), reviewed_by("rex")),
-  )
-  expect not is_allowed(
-    "meg",
-    :manager,
-    state => state.spots.put(("matched", 1), reviewed_by("meg")),
-  )
+  rule = "a spot changes only when the reviewer who holds it settles it"
+  expect broken_by("rex", :reviewer, state => state.settle(1, reviewed_by("rex"))) == ""
+  expect broken_by("rex", :labeler, state => state.settle(1, reviewed_by("rex"))) == rule
+  expect broken_by("meg", :manager, state => state.settle(1, reviewed_by("meg"))) == rule
   for spot in [reviewed_by("meg"), reviewed_by("rex", labeler: "bo"), spot_of(["ann", "bo"])] {
-    expect not is_allowed("rex", :reviewer, state => state.spots.put(("matched", 1), spot))
+    expect broken_by("rex", :reviewer, state => state.settle(1, spot)) == rule
   }
 
-  expect not is_allowed(
+  expect broken_by("rex", :reviewer, state => state.settle(0, reviewed_by("rex"))) == rule
+  expect broken_by("meg", :manager, state => state.spots.remove(("matched", 0))) == rule
+}
+
+const tiles_queued = "a tile is queued until it has two reports"
+
+test "a picture comes and goes with a job for each of its tiles" {
+  expect broken_by("meg", :manager, state => state.add_next(jobs: each(1, 3))) == tiles_queued
+  expect broken_by("meg", :manager, state => state.add_next(places: 1)) == tiles_queued
+
+  leaves_jobs = each(true, false)
+  broken = broken_by("meg", :manager, state => {
+    state.pictures.remove("new")
+    state.tile_jobs.remove(("new", 0))
+    if leaves_jobs {
+      state.reports.remove(("new", 0, "bo"))
+    } else {
+      state.tile_jobs.remove(("new", 1))
+    }
+  })
+
+  expect broken == tiles_queued
+}
+
+test "a tile leaves the queue with its second report, and not before or after" {
+  expect broken_by("ann", :labeler, state => state.tile_jobs.remove(("new", 0))) == tiles_queued
+  expect broken_by("ann", :labeler, state => state.reports.put(("new", 0, "ann"), blank))
+    == tiles_queued
+  expect broken_by("cy", :labeler, state => state.tile_jobs.put(("labeled", 0), Job(2)))
+    == tiles_queued
+
+  // Cy makes the first report of a tile, whose job has to say so.
+  done_by = each<Str?>(none, "cy", "di")
+  broken = broken_by("cy", :labeler, state => {
+    state.reports.put(("new", 1, "cy"), blank)
+    state.tile_jobs.remove(("new", 1))
+    if done_by is some(labeler) { state.tile_jobs.put(("new", 1), job_of(2, [labeler], "ed")) }
+  })
+
+  expect broken == if done_by == "cy" { "" } else { tiles_queued }
+}
+
+const disputes_queued = "a spot is queued just while it's disputed"
+
+test "matching queues each disputed spot for one reviewer, and no agreed one" {
+  (is_agreed, places) = (each(true, false), each(0, 1, 2))
+  broken = broken_by("", :labeler, state => {
+    state.set_matched("labeled")
+    state.spots.insert(
+      ("labeled", 0),
+      if is_agreed { spot_of(["ann", "bo"]) } else { spot_of(["ann"]) },
+    )
+    if places > 0 { state.dispute_jobs.insert(("labeled", 0), Job(places)) }
+  })
+
+  expect broken == if places == (if is_agreed { 0 } else { 1 }) { "" } else { disputes_queued }
+}
+
+test "a dispute leaves the queue with its verdict, and not before or after" {
+  key = ("matched", 1)
+  expect broken_by("rex", :reviewer, state => state.dispute_jobs.remove(key)) == disputes_queued
+  expect broken_by("rex", :reviewer, state => state.spots.put(key, reviewed_by("rex")))
+    == disputes_queued
+  expect broken_by(
     "rex",
     :reviewer,
-    state => state.spots.put(("matched", 0), reviewed_by("rex")),
-  )
-  expect not is_allowed("meg", :manager, state => state.spots.remove(("matched", 0)))
+    state => state.dispute_jobs.put(("matched", each(0, 2)), Job(1)),
+  ) == disputes_queued
 }
