@@ -12,6 +12,8 @@ pub fn group(marks: [Mark]) -> List<List<Mark>> {
     result.sum(group => group.count(mark => mark.id == id)) == marks.count(mark => mark.id == id)
   }
 
+  claim every group in result, mark in group { marks.has(mark) }
+
   group_of = group_numbers(marks)
   marks.group_by(mark => group_of.get(mark.id) else panic("every mark has a group")).values()
 }

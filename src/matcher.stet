@@ -7,10 +7,9 @@ import server/http
 import server/jobs
 import server/saved_state { Tx }
 import server/store
-import ./matching { Drawing, Pair }
+import ./matching { Drawing, Matching, Pair }
 import ./mistakes
 import ./queue { Job }
-import ./spots { Spot }
 import ./state { database, State }
 import ./tiling { Grid }
 
@@ -34,29 +33,54 @@ pub fn start_if_labeled(state: State, edit tx: Tx, id: Str) {
   if state.tile_jobs.count_under(id) == 0 { Matches {}.add(edit tx, id, id) }
 }
 
-fn find_spots(job: jobs.Job<Text>) -> List<Spot> {
+fn find_spots(job: jobs.Job<Text>) -> Matching {
   (grid, tiles) = store.read_state(database.state(), state => reports_of(state, job.value))
-  cores.compute(() => matching.match_picture(grid, tiles))
-    else fail error.unavailable("matching was interrupted")
+  cores.compute(() => Matching(grid, tiles)) else fail error.unavailable("matching was interrupted")
+}
+
+// Whether the pair is the tile's saved reports, and the tile has no others.
+pub spec fn is_saved(state: State, id: Str, tile: Int, pair: Pair) -> Bool {
+  every labeler: Text {
+    match state.reports.row((id, tile, labeler)) {
+      some(report) => (labeler == pair.first.labeler and report.rects == pair.first.rects)
+        or (labeler == pair.second.labeler and report.rects == pair.second.rects)
+      none => labeler != pair.first.labeler and labeler != pair.second.labeler
+    }
+  }
 }
 
 fn reports_of(state: State, id: Str) -> (Grid, List<Pair>) {
-  picture = state.pictures.get(id) else panic("a labeled picture isn't removed")
-  tiles = List.filled_by(picture.grid.tile_count(), tile => {
-    drawings = state.reports.all()
-      .under((id, tile))
-      .map(row => Drawing { labeler: row.key().2, rects: row.value().rects })
-    [a, b] = drawings else panic("a finished tile has two reports")
-    Pair(a, b)
-  })
+  claim state.pictures.row(id) is some(picture) and picture.grid == result.0
+  claim result.1.size == result.0.tile_count()
+  claim every tile, pair in result.1 { is_saved(state, id, tile, pair) }
 
+  picture = state.pictures.get(id) else panic("a labeled picture isn't removed")
+  var tiles = List<Pair>()
+  for tile in 0..picture.grid.tile_count() { tiles.push(pair_of(state, id, tile)) }
   (picture.grid, tiles)
 }
 
-fn save(edit state: State, edit _tx: Tx, id: Text, found: List<Spot>) {
+fn pair_of(state: State, id: Str, tile: Int) -> Pair {
+  claim is_saved(state, id, tile, result)
+
+  [(a, by_a), (b, by_b)] =
+    state.reports.all().under((id, tile)).to_list() else panic("a finished tile has two reports")
+  Pair(Drawing { labeler: a.2, rects: by_a.rects }, Drawing { labeler: b.2, rects: by_b.rects })
+}
+
+fn save(edit state: State, edit _tx: Tx, id: Text, found: Matching) {
+  // The reports were read before this change. No route edits those of a labeled picture, but it's
+  // this test that lets a proof tie the spots to them.
+  (grid, tiles) = reports_of(state, id)
+  if grid != found.grid or tiles != found.tiles {
+    panic("a labeled picture's reports don't change")
+  }
+
+  if state.is_matched(id) { panic("a picture has one job to match it") }
+
   _ = state.pictures.update(id, picture => { picture.is_matched = true })
-  mistakes.count_agreed(edit state, found)
-  for number, spot in found {
+  mistakes.count_agreed(edit state, found.spots)
+  for number, spot in found.spots {
     state.spots.insert((id, number), spot)
     if spot.outcome is :disputed(_) { state.dispute_jobs.insert((id, number), Job(1)) }
   }

@@ -33,6 +33,38 @@ pub spec fn was_drawn(tiles: [Pair], id: MarkId) -> Bool {
     and (tiles[id.tile].first.has_box(id) or tiles[id.tile].second.has_box(id))
 }
 
+// Whether the mark is one of the reports' boxes, on the very same pixels.
+pub spec fn is_as_drawn(tiles: [Pair], mark: Mark) -> Bool {
+  0 <= mark.id.tile < tiles.size
+    and (tiles[mark.id.tile].first.has_mark(mark) or tiles[mark.id.tile].second.has_mark(mark))
+}
+
+spec fn Drawing.has_mark(self, mark: Mark) -> Bool {
+  @has_box(mark.id) and @rects[mark.id.number] == mark.rect
+}
+
+// Spots, together with the reports that they were found in. Only `Matching.new` can make one, so
+// what's proved of matching is still known in the change that saves it.
+pub type Matching {
+  pub readonly grid: Grid,
+  pub readonly tiles: List<Pair>,
+  pub readonly spots: List<Spot>,
+}
+  claim every id: MarkId {
+    @spots.sum(spot => spot.marks.count(mark => mark.id == id))
+      == if was_drawn(@tiles, id) { 1 } else { 0 }
+  }
+  claim every spot in @spots, mark in spot.marks { is_as_drawn(@tiles, mark) }
+  claim every spot in @spots { spot.outcome is not :reviewed(_) }
+
+pub fn Matching.new(grid: Grid, take tiles: List<Pair>) -> Matching {
+  claim result.grid == grid and result.tiles == old tiles
+  claim result.spots == match_picture(grid, old tiles)
+
+  spots = match_picture(grid, tiles)
+  Matching { grid, tiles, spots }
+}
+
 pub fn match_picture(grid: Grid, tiles: [Pair]) -> List<Spot> uses nothing {
   require tiles.size == grid.tile_count()
 
@@ -41,6 +73,9 @@ pub fn match_picture(grid: Grid, tiles: [Pair]) -> List<Spot> uses nothing {
     result.sum(spot => spot.marks.count(mark => mark.id == id))
       == if was_drawn(tiles, id) { 1 } else { 0 }
   }
+
+  claim every spot in result, mark in spot.marks { is_as_drawn(tiles, mark) }
+  claim every spot in result { spot.outcome is not :reviewed(_) }
 
   groups = grouping.group(all_marks(grid, tiles))
   var found = List<Spot>()
@@ -61,6 +96,8 @@ fn all_marks(grid: Grid, tiles: [Pair]) -> List<Mark> {
     result.count(mark => mark.id == id) == if was_drawn(tiles, id) { 1 } else { 0 }
   }
 
+  claim every mark in result { is_as_drawn(tiles, mark) }
+
   var marks = List<Mark>()
   for tile, pair in tiles {
     marks.append(pair.first.marks(grid, tile))
@@ -74,6 +111,8 @@ fn Drawing.marks(self, grid: Grid, tile: Int) -> List<Mark> {
   claim every id: MarkId {
     result.count(mark => mark.id == id) == if id.tile == tile and @has_box(id) { 1 } else { 0 }
   }
+
+  claim every mark in result { mark.id.tile == tile and @has_mark(mark) }
 
   var marks = List<Mark>()
   for number, rect in @rects {

@@ -21,7 +21,7 @@ pub fn has_two_labelers(marks: [Mark]) -> Bool {
 }
 
 pub fn Spot.new(grid: Grid, take marks: List<Mark>) -> Spot {
-  claim result.marks == old marks
+  claim result.marks == old marks and result.outcome is not :reviewed(_)
   claim if result.outcome is :agreed(apple) { agreement.judge(grid, old marks) == :agreed(apple) }
 
   outcome: Outcome = match agreement.judge(grid, marks) {
