@@ -65,11 +65,30 @@ pub fn accept_report(
   tile: Int,
   boxes: [Box],
 ) -> Response {
+  claim if succeeds and (old state).tile_jobs_are_valid() { state.tile_jobs_are_valid() }
+  claim if succeeds and (old state).is_valid() { state.no_tile_is_skipped() }
+
   picture = error.found(state.pictures.get(id))
   queue.finish(edit state.tile_jobs, (id, tile), labeler)
   rects = picture.grid.tile(tile).place_all(boxes)
     else fail error.bad_request("a box sticks out of the tile", code: "outside_tile")
   state.reports.insert((id, tile, labeler), Report { rects })
   mistakes.count_tile(edit state, labeler)
+  prove every other: Text, number: Int, who: Text {
+    if (old state).has_report(other, number, who) { state.has_report(other, number, who) }
+  }
+
+  prove state.has_report(id, tile, labeler)
+  prove if (old state).tile_jobs_are_valid() and state.tile_jobs.row((id, tile)) is none {
+    (old state).tile_jobs.row((id, tile)) is some(job)
+      and job.done_by.size == 1
+      and job.done_by[0] != labeler
+      and state.has_report(id, tile, job.done_by[0])
+  }
+
+  prove if (old state).tile_jobs_are_valid() and state.tile_jobs.row((id, tile)) is none {
+    state.has_two_reports(id, tile)
+  }
+
   http.empty(204)
 }

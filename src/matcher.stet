@@ -76,7 +76,9 @@ fn save(edit state: State, edit _tx: Tx, id: Text, found: Matching) {
     panic("a labeled picture's reports don't change")
   }
 
-  if state.is_matched(id) { panic("a picture has one job to match it") }
+  if state.is_matched(id) or state.tile_jobs.count_under(id) > 0 {
+    panic("a picture gets one job to match it, with its last report")
+  }
 
   _ = state.pictures.update(id, picture => { picture.is_matched = true })
   mistakes.count_agreed(edit state, found.spots)

@@ -7,7 +7,7 @@ import ./access { Manager }
 import ./geometry { Box, Length }
 import ./marks { MarkId }
 import ./paging
-import ./queue { Job }
+import ./queue { Job, Queue }
 import ./state { database, Picture, PictureUrl, State }
 import ./tiling { Grid, Overlap, TileSize, max_tiles }
 
@@ -48,6 +48,19 @@ fn NewPicture.grid(self) -> Grid {
 type Status = labeling | matching | reviewing | done
 
 fn status_of(state: State, id: Str) -> Status {
+  // A picture isn't done while a tile lacks a report, or a spot waits for a reviewer.
+  claim if state.is_valid() and result is not :labeling {
+    every tile: Int {
+      if state.has_tile(id, tile) { state.has_two_reports(id, tile) }
+    }
+  }
+
+  claim if state.is_valid() and result is :done {
+    state.is_matched(id) and every number: Int {
+      state.spots.row((id, number))?.outcome is not some(:disputed(_))
+    }
+  }
+
   if state.tile_jobs.count_under(id) > 0 { return :labeling }
   if not state.is_matched(id) { return :matching }
   if state.dispute_jobs.count_under(id) > 0 { :reviewing } else { :done }
@@ -91,12 +104,21 @@ fn add(caller: Manager, request: Request, new: NewPicture) -> Response {
     }
 
     state.pictures.insert(id, picture)
-    for tile in 0..picture.grid.tile_count() {
-      state.tile_jobs.insert((id, tile), Job(labelers_per_tile))
-    }
-
+    queue_tiles(edit state.tile_jobs, id, picture.grid.tile_count())
     Created(view(state, id, picture)).respond()
   })
+}
+
+fn queue_tiles(edit jobs: Queue, id: Str, count: Size) {
+  claim every other: Text, tile: Int {
+    if other == id and 0 <= tile < count {
+      jobs.row((other, tile)) is some(job) and job.places == 2 and job.done_by.is_empty()
+    } else {
+      identical(jobs.row((other, tile)), (old jobs).row((other, tile)))
+    }
+  }
+
+  for tile in 0..count { jobs.insert((id, tile), Job(labelers_per_tile)) }
 }
 
 fn list(_: Manager, request: Request, wanted: paging.Wanted) -> paging.Page<PictureView> {
@@ -120,11 +142,23 @@ fn withdraw(caller: Manager, request: Request, id: Str) -> Response {
       fail error.conflict("every tile of that picture has been labeled", code: "already_labeled")
     }
 
-    state.pictures.remove(id)
-    _ = state.tile_jobs.remove_range(:under(id))
-    _ = state.reports.remove_range(:under(id))
+    remove_picture(edit state, id)
     http.empty(204)
   })
+}
+
+fn remove_picture(edit state: State, id: Str) {
+  claim every other: Text, tile: Int, labeler: Text {
+    state.has_report(other, tile, labeler)
+      == (other != id and (old state).has_report(other, tile, labeler))
+  }
+
+  claim if (old state).tile_jobs_are_valid() { state.tile_jobs_are_valid() }
+  claim if (old state).no_tile_is_skipped() { state.no_tile_is_skipped() }
+
+  state.pictures.remove(id)
+  _ = state.tile_jobs.remove_range(:under(id))
+  _ = state.reports.remove_range(:under(id))
 }
 
 data AppleView { box: Box, support: List<MarkId>, reviewer: Text? }

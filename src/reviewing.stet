@@ -125,6 +125,7 @@ fn settle(
 }
 
 data Settlement { rects: List<Rect>, spot: Spot, grades: List<Grade> }
+  where spot.outcome is :reviewed(_)
 
 // Returns none unless the reviewer holds the dispute. That doesn't fail, so that a repeat of a
 // request that worked still gets its first reply.

@@ -1,4 +1,6 @@
 // The stored data, and the rules that every change to it follows.
+part validity
+
 import url
 import server/saved_state { Tx }
 import server/store
@@ -71,12 +73,18 @@ pub State is saved_state.Stored {
 
     tx.guard_rule("a picture is withdrawn only before its last report, or matched after", in_order)
 
+    by_labeler = reports.all_changes(before.reports, (_, _, new_report) => {
+      new_report is none or tx.role == Role.labeler.rank
+    })
+
+    tx.guard_rule("only a labeler reports", by_labeler)
+
     by_holder = reports.all_changes(
       before.reports,
       ((id, tile, labeler), old_report, new_report) => {
         if new_report is none { return not pictures.has(id) and not before.is_matched(id) }
         is_held = before.tile_jobs.get((id, tile)) is some(job) and job.is_held_by(labeler)
-        old_report is none and is_held and labeler == tx.user_id and tx.role == Role.labeler.rank
+        old_report is none and is_held and labeler == tx.user_id
       },
     )
 
@@ -102,8 +110,21 @@ pub State is saved_state.Stored {
 
     tx.guard_rule("a spot changes only when the reviewer who holds it settles it", by_reviewer)
 
-    tx.guard_rule("a tile is queued until it has two reports", are_tiles_queued(before, after))
-    tx.guard_rule("a spot is queued just while it's disputed", are_disputes_queued(before, after))
+    tiles_queued = are_tiles_queued(before, after)
+    tx.guard_rule("a tile is queued until it has two reports", tiles_queued)
+
+    disputes_queued = are_disputes_queued(before, after)
+    tx.guard_rule("a spot is queued just while it's disputed", disputes_queued)
+
+    // A verdict is prepared before its change, so a proof takes `by_reviewer` from its guard.
+    if not tx.skips_proof and by_reviewer {
+      proved require if before.is_valid() { in_order }
+      proved require if before.is_valid() { by_holder }
+      proved require if before.is_valid() { matched_once }
+      proved require if before.is_valid() { after.tile_jobs_are_valid() }
+      proved require if before.is_valid() { after.no_tile_is_skipped() }
+      proved require if before.is_valid() { after.disputes_are_valid() }
+    }
   }
 }
 

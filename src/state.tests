@@ -104,7 +104,7 @@ fn State.report_as_ann(edit self, tile: Int) {
 
 test "a report is made by a labeler who holds the tile, in their own name" {
   expect broken_by("ann", :labeler, state => state.report_as_ann(0)) == ""
-  expect broken_by("ann", :reviewer, state => state.report_as_ann(0)) == by_holder
+  expect broken_by("ann", :reviewer, state => state.report_as_ann(0)) == "only a labeler reports"
   expect broken_by("cy", :labeler, state => state.report_as_ann(0)) == by_holder
   expect broken_by("ann", :labeler, state => state.report_as_ann(1)) == by_holder
 }

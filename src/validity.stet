@@ -1,0 +1,56 @@
+// What's true of all the saved rows together. A new server starts out so, and `State.rules` proves
+// that every route and job keeps it so. Nothing here runs.
+part of state
+
+pub spec fn State.is_valid(self) -> Bool {
+  @tile_jobs_are_valid() and @no_tile_is_skipped() and @disputes_are_valid()
+}
+
+pub proof fn new_state_is_valid() { claim State {}.is_valid() }
+
+pub spec fn State.has_tile(self, id: Str, tile: Int) -> Bool {
+  @pictures.row(id) is some(picture) and 0 <= tile < picture.grid.tile_count()
+}
+
+pub spec fn State.has_report(self, id: Str, tile: Int, labeler: Str) -> Bool {
+  @reports.row((id, tile, labeler)) is not none
+}
+
+// A tile's job knows who has reported so far, and every report is of a tile that exists.
+pub spec fn State.tile_jobs_are_valid(self) -> Bool {
+  every id: Text, tile: Int {
+    if @tile_jobs.row((id, tile)) is some(job) {
+      @has_tile(id, tile)
+        and not @is_matched(id)
+        and job.places == 2
+        and job.done_by.size < 2
+        and every labeler: Text { @has_report(id, tile, labeler) == job.done_by.has(labeler) }
+    } else {
+      @has_tile(id, tile) or every labeler: Text { not @has_report(id, tile, labeler) }
+    }
+  }
+}
+
+pub spec fn State.has_two_reports(self, id: Str, tile: Int) -> Bool {
+  any a: Text, b: Text {
+    a != b and @has_report(id, tile, a) and @has_report(id, tile, b)
+  }
+}
+
+// A tile is in the queue until two different labelers have reported it.
+pub spec fn State.no_tile_is_skipped(self) -> Bool {
+  every id: Text, tile: Int {
+    if @has_tile(id, tile) and @tile_jobs.row((id, tile)) is none { @has_two_reports(id, tile) }
+  }
+}
+
+// The reviewers' queue has the disputed spots, and nothing else.
+pub spec fn State.disputes_are_valid(self) -> Bool {
+  every id: Text, number: Int {
+    spot = @spots.row((id, number))
+    job = @dispute_jobs.row((id, number))
+    (job is not none) == is_disputed(spot)
+      and (if job is some(open) { open.places == 1 and open.done_by.is_empty() })
+      and (if spot is not none { @is_matched(id) })
+  }
+}
