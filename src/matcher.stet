@@ -7,6 +7,7 @@ import server/http
 import server/jobs
 import server/saved_state { Tx }
 import server/store
+import ./marks { MarkId }
 import ./matching { Drawing, Matching, Pair }
 import ./mistakes
 import ./queue { Job }
@@ -69,6 +70,16 @@ fn pair_of(state: State, id: Str, tile: Int) -> Pair {
 }
 
 fn save(edit state: State, edit _tx: Tx, id: Text, found: Matching) {
+  // The picture's spots are those that matching finds in its saved reports, and no others.
+  claim every tile, pair in found.tiles { is_saved(state, id, tile, pair) }
+  claim if (old state).is_valid() {
+    every number: Int { state.spots.row((id, number)) == found.spots.get(number) }
+  }
+
+  claim if (old state).is_valid() { state.spots_are_as_drawn() }
+  claim if (old state).is_valid() { state.no_box_is_in_two_spots() }
+  claim if (old state).is_valid() { state.no_box_is_lost() }
+
   // The reports were read before this change. No route edits those of a labeled picture, but it's
   // this test that lets a proof tie the spots to them.
   (grid, tiles) = reports_of(state, id)
@@ -85,5 +96,27 @@ fn save(edit state: State, edit _tx: Tx, id: Text, found: Matching) {
   for number, spot in found.spots {
     state.spots.insert((id, number), spot)
     if spot.outcome is :disputed(_) { state.dispute_jobs.insert((id, number), Job(1)) }
+  }
+
+  prove every other: Text, number: Int, box: MarkId {
+    if other != id {
+      state.times_in_spot(other, number, box) == (old state).times_in_spot(other, number, box)
+    }
+  }
+
+  prove every box: MarkId {
+    if (old state).is_valid() and state.drawn_box(id, box) is not none {
+      any number: Int { state.times_in_spot(id, number, box) > 0 }
+    }
+  } by {
+    prove state.has_report(id, box.tile, box.labeler)
+    prove state.has_tile(id, box.tile)
+    prove is_saved(state, id, box.tile, found.tiles[box.tile])
+    prove matching.was_drawn(found.tiles, box)
+    prove found.spots.any(spot => spot.marks.count(mark => mark.id == box) > 0)
+    if found.spots.find_where(spot => spot.marks.count(mark => mark.id == box) > 0)
+        is some(number) {
+      prove state.times_in_spot(id, number, box) > 0
+    }
   }
 }

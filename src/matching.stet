@@ -56,10 +56,10 @@ pub type Matching {
   }
   claim every spot in @spots, mark in spot.marks { is_as_drawn(@tiles, mark) }
   claim every spot in @spots { spot.outcome is not :reviewed(_) }
+  claim @spots == match_picture(@grid, @tiles)
 
 pub fn Matching.new(grid: Grid, take tiles: List<Pair>) -> Matching {
   claim result.grid == grid and result.tiles == old tiles
-  claim result.spots == match_picture(grid, old tiles)
 
   spots = match_picture(grid, tiles)
   Matching { grid, tiles, spots }

@@ -118,10 +118,17 @@ fn settle(
     settlement = prepared else fail queue.not_held()
     queue.finish(edit state.dispute_jobs, key, tx.user_id)
     check_not_agreed(state, key, settlement.rects)
-    state.spots.put(key, settlement.spot)
+    replace_spot(edit state, key, settlement.spot)
     mistakes.count(edit state, settlement.grades)
     http.empty(204)
   })
+}
+
+// Tests the marks again, since a proof can't tell that the spot was read from the same row.
+fn replace_spot(edit state: State, key: JobKey, take settled: Spot) {
+  spot = state.spots.get(key) else panic("a job's spot exists")
+  if spot.marks != settled.marks { panic("a spot's marks don't change") }
+  state.spots.put(key, settled)
 }
 
 data Settlement { rects: List<Rect>, spot: Spot, grades: List<Grade> }

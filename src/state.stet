@@ -7,6 +7,7 @@ import server/store
 import ./access { Role }
 import ./geometry { Rect }
 import ./grading { Tally }
+import ./marks { MarkId }
 import ./queue { Job, Queue }
 import ./spots { Spot }
 import ./tiling { Grid }
@@ -116,14 +117,20 @@ pub State is saved_state.Stored {
     disputes_queued = are_disputes_queued(before, after)
     tx.guard_rule("a spot is queued just while it's disputed", disputes_queued)
 
-    // A verdict is prepared before its change, so a proof takes `by_reviewer` from its guard.
-    if not tx.skips_proof and by_reviewer {
+    // These never run, and are proved of every route and job.
+    if not tx.skips_proof {
       proved require if before.is_valid() { in_order }
       proved require if before.is_valid() { by_holder }
       proved require if before.is_valid() { matched_once }
+
+      // One line for each part of `is_valid`, which is too large to prove at once.
       proved require if before.is_valid() { after.tile_jobs_are_valid() }
       proved require if before.is_valid() { after.no_tile_is_skipped() }
       proved require if before.is_valid() { after.disputes_are_valid() }
+      proved require if before.is_valid() { after.spots_are_as_drawn() }
+      proved require if before.is_valid() { after.no_box_is_in_two_spots() }
+      proved require if before.is_valid() { after.no_box_is_lost() }
+      proved require if before.is_valid() { after.is_valid() }  // in case a part isn't listed
     }
   }
 }

@@ -3,7 +3,12 @@
 part of state
 
 pub spec fn State.is_valid(self) -> Bool {
-  @tile_jobs_are_valid() and @no_tile_is_skipped() and @disputes_are_valid()
+  @tile_jobs_are_valid()
+    and @no_tile_is_skipped()
+    and @disputes_are_valid()
+    and @spots_are_as_drawn()
+    and @no_box_is_in_two_spots()
+    and @no_box_is_lost()
 }
 
 pub proof fn new_state_is_valid() { claim State {}.is_valid() }
@@ -52,5 +57,42 @@ pub spec fn State.disputes_are_valid(self) -> Bool {
     (job is not none) == is_disputed(spot)
       and (if job is some(open) { open.places == 1 and open.done_by.is_empty() })
       and (if spot is not none { @is_matched(id) })
+  }
+}
+
+// The saved box that has this id, in the whole picture's pixels.
+pub spec fn State.drawn_box(self, id: Str, box: MarkId) -> Rect? {
+  (try @reports.row((id, box.tile, box.labeler))).rects.get(box.number)
+}
+
+pub spec fn State.times_in_spot(self, id: Str, number: Int, box: MarkId) -> Int {
+  spot = @spots.row((id, number)) else return 0
+  spot.marks.count(mark => mark.id == box)
+}
+
+// A spot has only boxes that were reported, on the very same pixels.
+pub spec fn State.spots_are_as_drawn(self) -> Bool {
+  every id: Text, number: Int {
+    if @spots.row((id, number)) is some(spot) {
+      every mark in spot.marks { @drawn_box(id, mark.id) == some(mark.rect) }
+    }
+  }
+}
+
+pub spec fn State.no_box_is_in_two_spots(self) -> Bool {
+  every id: Text, box: MarkId, number: Int {
+    @times_in_spot(id, number, box) <= 1 and every other: Int {
+      if other != number {
+        @times_in_spot(id, number, box) + @times_in_spot(id, other, box) <= 1
+      }
+    }
+  }
+}
+
+pub spec fn State.no_box_is_lost(self) -> Bool {
+  every id: Text, box: MarkId {
+    if @is_matched(id) and @drawn_box(id, box) is not none {
+      any number: Int { @times_in_spot(id, number, box) > 0 }
+    }
   }
 }
