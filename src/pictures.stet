@@ -4,10 +4,10 @@ import json { Json }
 import server/http { Created, Reply, Request, Response }
 import server/verbs { Verbs }
 import ./access { Manager }
-import ./geometry { Box, Length }
-import ./marks { MarkId }
+import ./geometry { Length }
 import ./paging
 import ./queue { Job, Queue }
+import ./results
 import ./state { database, Picture, PictureUrl, State }
 import ./tiling { Grid, Overlap, TileSize, max_tiles }
 
@@ -161,25 +161,12 @@ fn remove_picture(edit state: State, id: Str) {
   _ = state.reports.remove_range(:under(id))
 }
 
-data AppleView { box: Box, support: List<MarkId>, reviewer: Text? }
-
 // The picture's status says whether more boxes may come.
-data Results is Json { picture: PictureView, apples: List<AppleView> }
+data Results is Json { picture: PictureView, apples: List<results.AppleView> }
 
 fn agreed_boxes(_: Manager, request: Request, id: Str) -> Results {
-  database.read(request, state => {
-    picture = view(state, id, error.found(state.pictures.get(id)))
-    var apples = List<AppleView>()
-    for row in state.spots.all().under(id) {
-      for apple in row.value().apples() {
-        apples.push(AppleView {
-          box: apple.rect.to_box(),
-          support: apple.support.map(mark => mark.id),
-          reviewer: apple.reviewer,
-        })
-      }
-    }
-
-    Results { picture, apples }
+  database.read(request, state => Results {
+    picture: view(state, id, error.found(state.pictures.get(id))),
+    apples: results.agreed_apples(state, id),
   })
 }
