@@ -8,7 +8,7 @@ import ./access { Labeler }
 import ./geometry { Box, Rect }
 import ./matcher
 import ./mistakes
-import ./queue
+import ./queue { JobKey }
 import ./state { database, Report, State }
 
 pub fn add_routes(edit router: http.Router<Text>) {
@@ -65,6 +65,32 @@ pub fn accept_report(
   tile: Int,
   boxes: [Box],
 ) -> Response {
+  // A report is accepted just if its labeler holds the tile, and every box is inside it.
+  claim succeeds
+    == (holds(old state, (id, tile), labeler)
+      and old state.pictures.row(id) is some(picture)
+      and every box in boxes { picture.grid.tile(tile).place(box) is not none })
+
+  // Each box is saved on exactly the same pixels of the picture, and no other report changes.
+  claim if succeeds {
+    state.pictures.row(id) is some(picture)
+      and state.reports.row((id, tile, labeler)) is some(report)
+      and report.rects.size == boxes.size
+      and every at, box in boxes { picture.grid.tile(tile).place(box) == some(report.rects[at]) }
+  }
+
+  claim if succeeds {
+    state.reports.differs_only_at(old state.reports, (id, tile, labeler))
+  }
+
+  // It ends this labeler's hold, and nobody else's.
+  claim if succeeds {
+    every key: JobKey, worker: Text {
+      holds(state, key, worker)
+        == (holds(old state, key, worker) and (key != (id, tile) or worker != labeler))
+    }
+  }
+
   claim if succeeds and (old state).tile_jobs_are_valid() { state.tile_jobs_are_valid() }
   claim if succeeds and (old state).is_valid() { state.no_tile_is_skipped() }
 
@@ -91,4 +117,8 @@ pub fn accept_report(
   }
 
   http.empty(204)
+}
+
+pub spec fn holds(state: State, key: JobKey, labeler: Str) -> Bool {
+  state.tile_jobs.row(key) is some(job) and job.is_held_by(labeler)
 }

@@ -15,6 +15,7 @@ import ./accounts
 import ./labeling
 import ./matcher
 import ./mistakes
+import ./order
 import ./pictures
 import ./privacy
 import ./reviewing

@@ -40,7 +40,7 @@ fn find_spots(job: jobs.Job<Text>) -> Matching {
 }
 
 // Whether the pair is the tile's saved reports, and the tile has no others.
-pub spec fn is_saved(state: State, id: Str, tile: Int, pair: Pair) -> Bool {
+spec fn is_saved(state: State, id: Str, tile: Int, pair: Pair) -> Bool {
   every labeler: Text {
     match state.reports.row((id, tile, labeler)) {
       some(report) => (labeler == pair.first.labeler and report.rects == pair.first.rects)
@@ -69,9 +69,16 @@ fn pair_of(state: State, id: Str, tile: Int) -> Pair {
   Pair(Drawing { labeler: a.2, rects: by_a.rects }, Drawing { labeler: b.2, rects: by_b.rects })
 }
 
+// Whether it was made from the picture's grid and all of its saved reports.
+pub spec fn is_matching_of(state: State, id: Str, found: Matching) -> Bool {
+  state.pictures.row(id)?.grid == some(found.grid)
+    and found.tiles.size == found.grid.tile_count()
+    and every tile, pair in found.tiles { is_saved(state, id, tile, pair) }
+}
+
 fn save(edit state: State, edit _tx: Tx, id: Text, found: Matching) {
   // The picture's spots are those that matching finds in its saved reports, and no others.
-  claim every tile, pair in found.tiles { is_saved(state, id, tile, pair) }
+  claim is_matching_of(state, id, found)
   claim if (old state).is_valid() {
     every number: Int { state.spots.row((id, number)) == found.spots.get(number) }
   }
