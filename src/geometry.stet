@@ -37,6 +37,7 @@ pub fn Rect.area(self) -> Int { @width() * @height() }
 
 pub fn Rect.shared_area(self, other: Rect) -> Int {
   claim 0 <= result <= @area() and result <= other.area()
+  claim (result > 0) == @overlaps(other)
 
   width = min(@right, other.right) - max(@left, other.left)
   height = min(@bottom, other.bottom) - max(@top, other.top)
@@ -44,6 +45,11 @@ pub fn Rect.shared_area(self, other: Rect) -> Int {
 }
 
 pub fn Rect.overlaps(self, other: Rect) -> Bool {
+  // Rectangles that only touch don't overlap. If they share any pixel, they share this one.
+  spec x = max(@left, other.left)
+  spec y = max(@top, other.top)
+  claim result == (@has_pixel(x, y) and other.has_pixel(x, y))
+
   @left < other.right and other.left < @right and @top < other.bottom and other.top < @bottom
 }
 
@@ -128,4 +134,11 @@ test "a box is placed exactly, and only if it's inside the region" {
     == some(Rect { left: 450, top: 103, right: 900, bottom: 500 })
   expect region.place(Box { x: 2, y: 3, width: 451, height: 397 }) is none
   expect region.place(Box { x: 2, y: 3, width: 450, height: 398 }) is none
+}
+
+test "rectangles that only touch don't overlap" {
+  middle = Rect { left: 10, top: 10, right: 20, bottom: 20 }
+  (left, top) = (each(0, 1, 19, 20), each(0, 1, 19, 20))
+  other = Rect { left, top, right: left + 10, bottom: top + 10 }
+  expect middle.overlaps(other) == (left % 20 != 0 and top % 20 != 0)
 }
