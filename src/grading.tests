@@ -92,3 +92,7 @@ test "an apple that two tiles show is graded in each, for each labeler" {
     Grade { labeler: "ann", mistake: :missed },
   ]
 }
+
+test "a box isn't extra if it's a piece of another spot's apple" {
+  expect graded([span(480, 512)], [], [span(480, 600)]) == ["good"]
+}

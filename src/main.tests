@@ -107,6 +107,7 @@ test "a picture is cut into tiles, unless there would be too many" {
       == "too_many_tiles"
     wide = `{"url":"https://example.com/d.jpg","width":900,"height":500,"overlap":257}`
     expect meg.post("/pictures", wide).text_at("error") == "bad_overlap"
+    expect meg.post("/pictures", wide.replace("257", "256")).status() == 201
   })
 }
 
@@ -262,7 +263,9 @@ test "the team gets the same boxes whichever labeler reports first" {
     wait_for_matching(meg, id)
     expect status_of(meg, id) == "done"
     expect agreed(meg, id) == ["11,21,50,60", "401,100,169,150", "850,440,50,60"]
-    expect meg.get("/pictures/{id}/boxes").int_at("apples.1.support.size") == 4
+    results = meg.get("/pictures/{id}/boxes")
+    expect results.int_at("apples.1.support.size") == 4
+    expect [0, 1, 2, 3].map(at => results.int_at("apples.1.support.{at}.number")) == [1, 0, 0, 1]
     expect ann.get("/pictures/{id}/boxes").status() == 403
   })
 }
@@ -349,6 +352,9 @@ test "each kind of dispute goes to a reviewer, and the picture isn't done until 
     ] {
       expect status_of(meg, id) == "reviewing" and agreed(meg, id).size == at
       expect meg.get("/pictures/{id}").int_at("disputes_left") == 4 - at
+
+      // Ann's boxes are all right, but each counts only once it's settled.
+      expect tally_of(meg, "ann").int_at("good_boxes") == at
       job = claim_dispute(meg)
       expect job.text_at("reason") == reason
       expect settle(meg, job, [apple]).status() == 204
@@ -356,6 +362,70 @@ test "each kind of dispute goes to a reviewer, and the picture isn't done until 
 
     expect status_of(meg, id) == "done" and claim_dispute(meg).status() == 204
     expect agreed(meg, id) == ["10,10,40,40", "10,100,80,40", "10,200,90,40", "300,300,212,40"]
+    expect tally_of(meg, "ann").body == `{"name":"ann","tiles":2,"good_boxes":4,"mistakes":[]}`
+  })
+}
+
+fn box_json(box: Drawn) -> Text {
+  json.object().put("x", box.0).put("y", box.1).put("width", box.2).put("height", box.3).finish()
+}
+
+fn list_json(boxes: [Drawn]) -> Text { "[{boxes.map(box => box_json(box)).join(",")}]" }
+
+test "a dispute across two tiles is shown, supported and graded in the picture's pixels" {
+  with_server(() => {
+    meg = log_in("meg")
+    team = hire_labelers(meg, ["ann", "bo", "cy", "di"])
+    id = add_picture(meg, 900, 500)
+
+    // Di alone leaves out an apple that both tiles show. Ann alone draws two other boxes.
+    apple = (460, 450, 40, 40)
+    near = (420, 410, 20, 20)
+    label(team[0], id, 0, [apple, near, (10, 10, 20, 20)])
+    label(team[1], id, 0, [(462, 450, 40, 40)])
+    label(team[2], id, 1, [(12, 452, 40, 40)])
+    label(team[3], id, 1, [])
+    wait_for_matching(meg, id)
+
+    job = claim_dispute(meg)
+    expect job.text_at("reason") == "missed"
+    expect job.text_at("url") == "https://example.com/900x500.jpg"
+    expect job.json_at("region") == box_json((428, 418, 106, 82))
+    expect [0, 1, 2].map(at => job.json_at("drawings.{at}.tile"))
+      == [(0, 0, 512, 500), (0, 0, 512, 500), (448, 0, 452, 500)].map(tile => box_json(tile))
+    expect [0, 1, 2].map(at => job.json_at("drawings.{at}.boxes"))
+      == [apple, (462, 450, 40, 40), (460, 452, 40, 40)].map(box => list_json([box]))
+    expect job.json_at("disputed_nearby") == list_json([near])
+
+    expect settle(meg, job, [apple]).status() == 204
+    results = meg.get("/pictures/{id}/boxes")
+    expect results.int_at("apples.0.support.size") == 3
+    expect results.json_at("apples.0.support.2")
+      == json.object().put("tile", 1).put("labeler", id_of(meg, "cy")).put("number", 0).finish()
+    expect ["ann", "bo", "cy", "di"].map(name => tally_of(meg, name).int_at("good_boxes"))
+      == [1, 1, 1, 0]
+    expect ["ann", "bo", "cy"].all(name => tally_of(meg, name).int_at("mistakes.size") == 0)
+    expect tally_of(meg, "di").json_at("mistakes") == `[{"kind":"missed","count":1}]`
+    expect claim_dispute(meg).json_at("agreed_nearby") == list_json([apple])
+  })
+}
+
+test "no box of a verdict can be drawn again, in it or in a later one" {
+  with_server(() => {
+    meg = log_in("meg")
+    _ = matched_picture(meg, [(0, 0, 50, 90)], [(50, 0, 50, 90)])
+    boxes: List<Drawn> = [(0, 0, 100, 30), (0, 30, 100, 30), (0, 60, 100, 30)]
+    first = claim_dispute(meg)
+    for box in boxes {
+      expect settle(meg, first, boxes + [box]).text_at("error") == "duplicate_box"
+    }
+
+    expect settle(meg, first, boxes).status() == 204
+
+    second = claim_dispute(meg)
+    for box in boxes {
+      expect settle(meg, second, [box]).text_at("error") == "already_agreed"
+    }
   })
 }
 

@@ -28,3 +28,10 @@ test "the tiles that show a rectangle are those that a full search finds" (
   all = List.filled_by(grid.tile_count(), number => Int(number))
   expect grid.tiles_showing(rect) == all.filter(number => rect.is_mostly_in(grid.tile(number)))
 }
+
+test "a margin stops at each of the picture's edges" {
+  grid = Grid { width: 100, height: 90, tile_size: 64, overlap: 16 }
+  rect = Rect { left: 20, top: 25, right: 75, bottom: 70 }
+  expect grid.around(rect, 10) == Rect { left: 10, top: 15, right: 85, bottom: 80 }
+  expect grid.around(rect, 32) == grid.picture()
+}
