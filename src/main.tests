@@ -608,6 +608,59 @@ test "a tile's second labeler is sent just the tile, and a reviewer isn't told w
   })
 }
 
+test "a last report and a withdrawal at once leave the picture whole, or gone" {
+  with_server(() => {
+    meg = log_in("meg")
+    (ann, bo) = (hire(meg, "ann", "labeler"), hire(meg, "bo", "labeler"))
+    id = add_picture(meg, 400, 300)
+    boxes = [(10, 10, 40, 40)]
+    label(ann, id, 0, boxes)
+    expect claim_tile(bo).status() == 200
+
+    report_at = each(0, 1)
+    statuses = simulate(only: [], () => tasks.map_index(2, at => {
+      if at == report_at {
+        post_report(bo, id, 0, boxes).status()
+      } else {
+        meg.delete("/pictures/{id}").status()
+      }
+    }))
+
+    if statuses[report_at] == 204 {
+      expect statuses.sorted() == [204, 409]
+      wait_for_matching(meg, id)
+      expect agreed(meg, id) == ["10,10,40,40"]
+    } else {
+      expect statuses.sorted() == [204, 404] and meg.get("/pictures/{id}").status() == 404
+    }
+  })
+}
+
+test "of two verdicts that a reviewer sends at once, one counts" {
+  with_server(() => {
+    meg = log_in("meg")
+    id = matched_picture(meg, [(10, 10, 40, 40)], [])
+    job = claim_dispute(meg)
+    statuses = simulate(only: [], () => {
+      tasks.map_index(2, at => settle(meg, job, [(10 + at, 10, 40, 40)]).status())
+    })
+
+    expect statuses.sorted() == [204, 409]
+    expect agreed(meg, id) == [if statuses[0] == 204 { "10,10,40,40" } else { "11,10,40,40" }]
+    expect tally_of(meg, "bo").json_at("mistakes") == `[{"kind":"missed","count":1}]`
+  })
+}
+
+test "a job says that it's held for 30 minutes" {
+  with_server(() => {
+    meg = log_in("meg")
+    _ = matched_picture(meg, [(10, 10, 40, 40)], [])
+    expect claim_dispute(meg).is_time_near("held_until", 30m)
+    _ = add_picture(meg, 900, 500)
+    expect claim_tile(log_in("ann")).is_time_near("held_until", 30m)
+  })
+}
+
 fn with_key(client: TestClient) -> TestClient {
   client.with_header("idempotency-key", "the same key")
 }
