@@ -10,7 +10,8 @@ pub type Call = claim_tile | release_tile | report(id: Text, tile: Int, boxes: L
 
 type Outcome = replied(Response) | refused(error.Error)
 
-fn reply_to(edit state: State, labeler: Str, now: Moment, call: Call) -> Response {
+// These two are inline so that the prover follows both runs through them.
+inline fn reply_to(edit state: State, labeler: Str, now: Moment, call: Call) -> Response {
   match call {
     :claim_tile => labeling.give_tile(edit state, labeler, now)
     :release_tile => labeling.take_back_tile(edit state, labeler)
@@ -18,7 +19,7 @@ fn reply_to(edit state: State, labeler: Str, now: Moment, call: Call) -> Respons
   }
 }
 
-fn outcome_of(edit state: State, labeler: Str, now: Moment, call: Call) -> Outcome {
+inline fn outcome_of(edit state: State, labeler: Str, now: Moment, call: Call) -> Outcome {
   :replied(reply_to(edit state, labeler, now, call) catch refusal { return :refused(refusal) })
 }
 
