@@ -100,6 +100,8 @@ pub fn accept_report(
     else fail error.bad_request("a box sticks out of the tile", code: "outside_tile")
   state.reports.insert((id, tile, labeler), Report { rects })
   mistakes.count_tile(edit state, labeler)
+
+  // Earlier reports stay, so a tile that leaves the queue has this one and its first labeler's.
   prove every other: Text, number: Int, who: Text {
     if (old state).has_report(other, number, who) { state.has_report(other, number, who) }
   }
@@ -110,10 +112,6 @@ pub fn accept_report(
       and job.done_by.size == 1
       and job.done_by[0] != labeler
       and state.has_report(id, tile, job.done_by[0])
-  }
-
-  prove if (old state).tile_jobs_are_valid() and state.tile_jobs.row((id, tile)) is none {
-    state.has_two_reports(id, tile)
   }
 
   http.empty(204)

@@ -105,6 +105,7 @@ fn save(edit state: State, edit _tx: Tx, id: Text, found: Matching) {
     if spot.outcome is :disputed(_) { state.dispute_jobs.insert((id, number), Job(1)) }
   }
 
+  // No box is lost: other pictures keep their spots, and matching put each of this one's in a spot.
   prove every other: Text, number: Int, box: MarkId {
     if other != id {
       state.times_in_spot(other, number, box) == (old state).times_in_spot(other, number, box)

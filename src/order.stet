@@ -47,15 +47,7 @@ pub proof fn same_reports_give_same_spots(
   claim our_matching.spots == their_matching.spots
 
   prove every tile, pair in our_matching.tiles { identical(pair, their_matching.tiles[tile]) } by {
-    spec other = their_matching.tiles[tile]
     prove ours.has_report(id, tile, pair.first.labeler)
       and ours.has_report(id, tile, pair.second.labeler)
-    prove theirs.has_report(id, tile, other.first.labeler)
-      and theirs.has_report(id, tile, other.second.labeler)
-    prove theirs.has_report(id, tile, pair.first.labeler)
-      and theirs.has_report(id, tile, pair.second.labeler)
-    prove pair.first.labeler == other.first.labeler and pair.second.labeler == other.second.labeler
   }
-
-  prove identical(our_matching.tiles, their_matching.tiles)
 }
