@@ -40,7 +40,9 @@ fn start() -> exec.Child {
 
 fn log_in(name: Str) -> web.Client {
   url = settings.url("URL") else panic("URL isn't set")
-  var api = web.Client { site: web.site(url) }
+
+  // The tangled verdict takes 5 s, and more in a quick build. This is the server's own limit.
+  var api = web.Client { site: web.site(url), timeout: 30s }
   token = api.post_json<Session>("/login", json.encode(Login { name, password })).token
   api.auth = web.bearer_from_secret(copy token, url)
   api
