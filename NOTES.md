@@ -6,6 +6,7 @@ SPEC.md is a brief, so these were decided here, and the owner may want them othe
 - **How alike are two boxes of the same apple?** They share at least half of their union.
 - **Does a majority settle a disagreement?** No. Where tiles overlap, three labelers may draw an apple that a fourth left out, and that still goes to a reviewer.
 - **When is a picture matched?** Once all of its tiles are done, so it takes at least two labelers, and there are no boxes or disputes until then.
+- **Does a later verdict change an earlier grade?** No. A box is graded when its own spot is settled, so it stays `extra` even if a reviewer draws its apple in another spot afterward.
 
 ## What must always hold
 1. An agreed box was drawn by two different labelers, or by a reviewer.

@@ -56,19 +56,31 @@ A box is `{x, y, width, height}` in whole pixels. **A report's boxes are measure
 A dispute's `reason` is `count` (two apples against one), `missed` (someone drew nothing there), `outline` (the boxes differ too much) or `cut_off` (the apple runs off a tile, and the rest of it isn't agreed). A mistake is `missed`, `extra`, `merged`, `split`, `too_large`, `too_small` or `misplaced`. NOTES.md has the exact rules.
 
 ## How sure it is
-**Proved, for every input:**
-- Each agreed box has a reviewer, or is supported by boxes from two different labelers.
-- Matching puts each drawn box in exactly one spot, and within a spot no box supports two apples.
-- Matching is given exactly the same input whichever of a tile's labelers reported first, and it depends on nothing else.
-- A box that's inside its tile converts to exactly the same pixels of the picture, and any other is refused. Every pixel is in some tile.
-- A spot is never agreed without a reviewer if one labeler drew two of its boxes in the same tile.
-- A job never has more workers than it needs, or is done twice by one of them, and nobody's claim takes another's place before its time is up.
+The numbers are those of the rules in NOTES.md.
 
-**Checked at every change to the data:** a report comes from the labeler who holds the tile, and is never edited. A picture is matched once, after all its tiles. A spot changes only once, when the reviewer who holds it settles it.
+**Proved, for every input:**
+- (1, 2) Each apple that's listed for `GET /pictures/:id/boxes` has a reviewer, or is supported by saved boxes from two different labelers. No saved box supports two of them. They are the settled spots' boxes, pixel for pixel, and none is left out.
+- (2) Once a picture is matched, each of its saved boxes is in exactly one spot, as it was saved, and a spot has no others. A disputed box supports the reviewer's box that it fits best.
+- (3) Two reports are accepted and saved alike in either order. Matching saves just the spots that it finds in the saved reports, and the same reports give the same spots.
+- (4) A report is accepted just if its labeler holds the tile and every box is inside it. Each box is then saved on exactly the same pixels of the picture. Every pixel is in some tile.
+- (5) The reviewers' queue has every disputed spot, and nothing else. A tile stays in its queue until two different labelers have reported it. So a picture that's `done` has two reports of each tile, and no open dispute.
+- (5) A spot is never agreed without a reviewer if one labeler drew two of its boxes in the same tile.
+- (6) What a labeler is told on claiming, giving back or reporting a tile doesn't depend on anyone's saved boxes, or on any spot or tally. That includes refusals, but not how long a reply takes.
+- (6) A job never has more workers than it needs, or is done twice by one of them, and nobody's claim takes another's place before its time is up.
+- (7) A report comes from the worker who holds the tile, and is never edited. It's only removed with its picture, and a picture only before its last report. A picture is matched once, after all its tiles.
+
+**Where the proofs stop:**
+- src/validity.stet says what's true of the saved rows. That's proved of a new server and of every route and job, and most of the above rests on it. Nothing checks it of the data that an earlier version saved.
+- The proofs about a report and a reply are of the functions that the handlers call. They don't cover signing in, JSON, the line in which a handler passes its inputs on, or a labeler's route that isn't listed in src/privacy.stet. They take the store's word for what it does.
+- They say nothing of a call that panics, which saves nothing. Matching and a verdict are worked out before their change, which checks each time that the boxes that they went by are still the saved ones, and panics if not.
+- "Fits" and "alike" are whatever src/marks.stet says, which is only tested.
+
+**Checked at every change to the data:** only a manager adds or withdraws a picture, and only a labeler reports. A spot changes only once, when a reviewer or a manager who holds it settles it in their own name. Rule 7's proved part and the state of both queues are checked again too.
 
 **Only tested:**
-- That the right boxes are grouped, joined and agreed. On made-up orchards with shaky labelers, over 99% of the apples are agreed within 2 pixels, none wrongly, and the rest go to a reviewer.
+- Which boxes are grouped, which spots are disputed and why, and where an agreed box lies. Matching is compared with a plain version of NOTES.md on 6,000 small pictures. Apples that everyone drew exactly are agreed exactly. On made-up orchards with shaky labelers, over 99% of the apples are agreed within 2 pixels, none wrongly, and the rest go to a reviewer.
 - That the labelers' names and the order of their boxes make no difference to what's agreed.
-- That the routes pass the right data to and from the proved code, how mistakes are graded, and what each role may call.
-- That accepted work survives crashes and disk faults, and counts once.
+- Which job a worker gets, what a reviewer is shown, which verdicts are refused, and how mistakes are graded and counted.
+- That the handlers pass the right data to and from the proved code, and what each role may call. Two servers that differ only in one labeler's boxes send the other labelers the same replies.
+- That a labeled picture does get matched, and that accepted work survives crashes, disk faults and races, and counts once.
 - The largest pictures, of 102,400 boxes, which test/largest.stet takes through the built server.
