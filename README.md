@@ -60,9 +60,9 @@ The numbers are those of the rules in NOTES.md.
 
 **Proved, for every input:**
 - (1, 2) Each apple that's listed for `GET /pictures/:id/boxes` has a reviewer, or is supported by saved boxes from two different labelers. No saved box supports two of them. They are the settled spots' boxes, pixel for pixel, and none is left out.
-- (2) Once a picture is matched, each of its saved boxes is in exactly one spot, as it was saved, and a spot has no others. A disputed box supports the reviewer's box that it fits best.
+- (2) Once a picture is matched, each of its saved boxes is in exactly one spot, as it was saved, and a spot has no others. A verdict gives each disputed box to the reviewer's box that it fits best. That a reviewed apple's `support` then lists all of those is only tested.
 - (3) Two reports are accepted and saved alike in either order. Matching saves just the spots that it finds in the saved reports, and the same reports give the same spots.
-- (4) A report is accepted just if its labeler holds the tile and every box is inside it. Each box is then saved on exactly the same pixels of the picture. Every pixel is in some tile.
+- (4) A labeler's report of up to 200 boxes is accepted just if they hold the tile and every box is inside it. Each box is then saved on exactly the same pixels of the picture. Every pixel is in some tile.
 - (5) The reviewers' queue has every disputed spot, and nothing else. A tile stays in its queue until two different labelers have reported it. So a picture that's `done` has two reports of each tile, and no open dispute.
 - (5) A spot is never agreed without a reviewer if one labeler drew two of its boxes in the same tile.
 - (6) What a labeler is told on claiming, giving back or reporting a tile doesn't depend on anyone's saved boxes, or on any spot or tally. That includes refusals, but not how long a reply takes.
