@@ -1,5 +1,6 @@
 import random
 import ./geometry { Box }
+import ./helpers { two_tiles }
 
 // Four tiles, with so few places for a box that many boxes tie, overlap and touch an edge.
 const small = Grid { width: 112, height: 112, tile_size: 64, overlap: 16 }
@@ -46,4 +47,28 @@ test "neither the labelers' names nor the order of their boxes changes the resul
   var shuffled = copy sketches, rng = random.new(seed)
   rng.shuffle(edit shuffled)
   expect findings("ann", "bo", sketches) == findings("bo", "ann", shuffled)
+}
+
+// The apples that are agreed if both labelers of each tile draw these boxes.
+fn agreed(left: [Rect], right: [Rect]) -> List<Rect> {
+  tiles = [left, right].map(rects => {
+    Pair(Drawing { labeler: "ann", rects }, Drawing { labeler: "bo", rects })
+  })
+
+  match_picture(two_tiles, tiles).flat_map(spot => spot.apples()).map(apple => apple.rect)
+}
+
+test "two round apples that both cross the overlap aren't joined crosswise" {
+  // One is from 285 to 515, and the other from 445 to 675. Each tile shows a slice of the far one.
+  left = [
+    Rect { left: 285, top: 135, right: 512, bottom: 365 },
+    Rect { left: 445, top: 146, right: 512, bottom: 354 },
+  ]
+
+  right = [
+    Rect { left: 448, top: 146, right: 515, bottom: 354 },
+    Rect { left: 448, top: 135, right: 675, bottom: 365 },
+  ]
+
+  expect agreed(left, right) == []
 }
