@@ -10,11 +10,11 @@ const grid = Grid { width: 1_850, height: 1_400, tile_size: 512, overlap: 64 }
 
 data Apple { x: Int, y: Int, radius: Int }
 
-// 200 apples, from 30 to 140 pixels wide.
-fn plant(edit rng: random.Rng) -> List<Apple> {
+// Apples from 30 pixels wide up to `widest`.
+fn plant(edit rng: random.Rng, count: Int = 200, widest: Int = 140) -> List<Apple> {
   var apples = List<Apple>()
-  while apples.size < 200 {
-    radius = rng.between(15, 70)
+  while apples.size < count {
+    radius = rng.between(15, widest / 2)
     new = Apple { x: rng.below(grid.width), y: rng.below(grid.height), radius }
     if apples.all(other => new.is_clear_of(other)) { apples.push(new) }
   }
@@ -71,15 +71,20 @@ fn draw(edit rng: random.Rng, labeler: Str, apples: [Apple], tile: Rect) -> Draw
   Drawing { labeler, rects }
 }
 
-fn matched(edit rng: random.Rng, ann_sees: [Apple], bo_sees: [Apple]) -> List<Spot> {
-  tiles = List.filled_by(grid.tile_count(), tile => {
+fn matched(
+  edit rng: random.Rng,
+  ann_sees: [Apple],
+  bo_sees: [Apple],
+  cuts: Grid = grid,
+) -> List<Spot> {
+  tiles = List.filled_by(cuts.tile_count(), tile => {
     Pair(
-      draw(edit rng, "ann", ann_sees, grid.tile(tile)),
-      draw(edit rng, "bo", bo_sees, grid.tile(tile)),
+      draw(edit rng, "ann", ann_sees, cuts.tile(tile)),
+      draw(edit rng, "bo", bo_sees, cuts.tile(tile)),
     )
   })
 
-  matching.match_picture(grid, tiles)
+  matching.match_picture(cuts, tiles)
 }
 
 fn is_close(a: Rect, b: Rect) -> Bool {
@@ -90,7 +95,7 @@ fn is_close(a: Rect, b: Rect) -> Bool {
 
 // Each agreed box has to be a different one of these apples, and the others have to be disputed.
 // Returns how many were agreed.
-fn check_against(apples: [Apple], spots: [Spot]) -> Int {
+fn check_against(apples: [Apple], spots: [Spot], cuts: Grid = grid) -> Int {
   var agreed = Set<Int>()
   for found in spots.flat_map(spot => spot.apples()) {
     at = apples.find_where(apple => is_close(apple.rect(), found.rect))
@@ -101,7 +106,7 @@ fn check_against(apples: [Apple], spots: [Spot]) -> Int {
 
   disputed = spots.filter(spot => spot.outcome is :disputed(_)).flat_map(spot => spot.marks)
   for at, apple in apples {
-    expect agreed.has(at) or disputed.any(mark => mark.fits(grid, apple.rect()))
+    expect agreed.has(at) or disputed.any(mark => mark.fits(cuts, apple.rect()))
   }
 
   agreed.size
@@ -127,4 +132,18 @@ test "an apple that only one labeler sees is never agreed, and never lost" {
   }
 
   expect agreed >= 17_460  // of the 18,000 that both see
+}
+
+// Apples that are several times as wide as the overlap cross it side by side, so that both tiles
+// show a piece of each. NOTES.md has the open question about still wider ones.
+test "the agreed boxes are real apples, for apples up to ten times as wide as the overlap" {
+  (overlap, count, widest) = each((16, 150, 160), (32, 50, 320), (64, 40, 400), (64, 16, 640))
+  cuts = Grid { ..grid, overlap }
+  var rng = random.new(3), agreed = 0
+  for _ in 0..1_000 {
+    apples = plant(edit rng, count, widest)
+    agreed += check_against(apples, matched(edit rng, apples, apples, cuts), cuts)
+  }
+
+  expect agreed >= 900 * count
 }
