@@ -7,6 +7,7 @@ SPEC.md is a brief, so these were decided here, and the owner may want them othe
 - **Does a majority settle a disagreement?** No. Where tiles overlap, three labelers may draw an apple that a fourth left out, and that still goes to a reviewer.
 - **When is a picture matched?** Once all of its tiles are done, so it takes at least two labelers, and there are no boxes or disputes until then.
 - **Does a later verdict change an earlier grade?** No. A box is graded when its own spot is settled, so it stays `extra` even if a reviewer draws its apple in another spot afterward.
+- **May the overlap be narrow for the apples?** Yes, from 16 pixels, though it should be at least a tenth of the widest apple. Below that, two apples that hide each other at a tile's edge can be agreed as one. Ruling that out would send several in a hundred ordinary apples to a reviewer.
 
 ## What must always hold
 1. An agreed box was drawn by two different labelers, or by a reviewer.
@@ -32,6 +33,7 @@ Claims
 Matching
 - A box that ends less than 4 pixels from an edge between tiles is cut off. Boxes are compared only as far as such a cut.
 - A box joins the most alike box of each other report, if they share a tenth of their union, and either it's that box's best match too or half of it lies inside that box. In a tie it joins them all.
+- Alike boxes from different tiles always join if both are cut off. So two apples that cross the same part of an overlap go to a reviewer.
 - A spot is agreed if no report has two boxes in it, both labelers of each tile that shows half of the apple drew alike boxes, no side is left cut off, and every box fits the result. A smaller slice may be drawn or left out.
 - The agreed box is the smallest around each tile's average of its two alike boxes, rounded outward.
 

@@ -45,7 +45,7 @@ A box is `{x, y, width, height}` in whole pixels. **A report's boxes are measure
 | | `POST /pictures/:id/tiles/:tile/report` | `{boxes}`, up to 200: each apple in the region, or as much of it as shows |
 | Reviewer or manager | `POST /disputes/claim` | Gets `{picture, dispute, url, region, reason, drawings, agreed_nearby, disputed_nearby, held_until}`, or 204. The nearby boxes belong to other spots, and aren't to be drawn. `DELETE` gives it back |
 | | `POST /pictures/:id/disputes/:dispute/verdict` | `{boxes}`, up to 1,000: the apples that are really there, which may be none |
-| Manager | `POST /pictures` | `{url, width, height}`, and optionally `tile_size` (512) and `overlap` (64), for up to 256 tiles |
+| Manager | `POST /pictures` | `{url, width, height}`, and optionally `tile_size` (512) and `overlap` (64), for up to 256 tiles. Keep `overlap` at a tenth of the widest apple or more |
 | | `GET /pictures`, `GET /pictures/:id` | Progress. `status` goes through `labeling`, `matching`, `reviewing` and `done` |
 | | `GET /pictures/:id/boxes` | The `apples` so far, each with its `box`, the drawn boxes that `support` it, and its `reviewer` if it had one |
 | | `DELETE /pictures/:id` | Withdraws a picture that's still being labeled, with its reports |

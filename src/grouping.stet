@@ -4,7 +4,7 @@
 // equally like it, it's linked to them all. So no tie is broken by a name or by an order.
 import graph
 import ./geometry { hull }
-import ./marks { Mark, MarkId, related }
+import ./marks { Mark, MarkId, alike, related }
 
 // Each report's marks have to be next to each other.
 pub fn group(marks: [Mark]) -> List<List<Mark>> {
@@ -59,14 +59,21 @@ fn links(ours: [Mark], theirs: [Mark]) -> List<Link> {
   }
 
   found.retain(link => {
-    (our, their) = (ours[link.a].rect, theirs[link.b].rect)
+    (our, their) = (ours[link.a], theirs[link.b])
+    if could_continue(our, their, link.likeness) { return true }
     match (link.likeness == our_best[link.a], link.likeness == their_best[link.b]) {
       (true, true) => true
-      (true, false) => our.is_mostly_in(their)
-      (false, true) => their.is_mostly_in(our)
+      (true, false) => our.rect.is_mostly_in(their.rect)
+      (false, true) => their.rect.is_mostly_in(our.rect)
       (false, false) => false
     }
   })
 
   found
+}
+
+// Two tiles' pieces are compared only where the tiles overlap. If two apples both cross that, a
+// piece is often more like the other apple's than its own, so the best match can't be trusted.
+fn could_continue(a: Mark, b: Mark, likeness: Int) -> Bool {
+  a.id.tile != b.id.tile and a.is_cut() and b.is_cut() and likeness >= alike
 }

@@ -23,6 +23,8 @@ pub fn Mark.new(grid: Grid, take id: MarkId, rect: Rect) -> Mark {
   Mark { id, rect, window }
 }
 
+pub fn Mark.is_cut(self) -> Bool { @window != everywhere }
+
 // Marks with the same key were drawn by one labeler in one tile.
 pub fn Mark.report(self) -> (Int, Text) { (@id.tile, @id.labeler) }
 
@@ -51,6 +53,6 @@ pub fn Mark.likeness_to(self, apple: Rect) -> Int {
 // is much shorter than the apple, so a slice only has to lie inside it.
 pub fn Mark.fits(self, grid: Grid, apple: Rect) -> Bool {
   if @likeness_to(apple) >= alike { return true }
-  is_slice = @window != everywhere and not apple.is_mostly_in(grid.tile(@id.tile))
+  is_slice = @is_cut() and not apple.is_mostly_in(grid.tile(@id.tile))
   is_slice and @rect.is_mostly_in(apple)
 }

@@ -55,9 +55,10 @@ fn thousandths(a: Sides, b: Sides) -> Int {
 
 fn likeness(a: Drawn, b: Drawn) -> Int { thousandths(b.part_of(a.sides), a.part_of(b.sides)) }
 
+fn Drawn.is_piece(self) -> Bool { [0, 1, 2, 3].any(side => is_cut(@tile, @sides, side)) }
+
 fn Drawn.fits(self, apple: Sides) -> Bool {
-  is_slice = [0, 1, 2, 3].any(side => is_cut(@tile, @sides, side))
-    and not is_half_in(apple, tile_sides(@tile))
+  is_slice = @is_piece() and not is_half_in(apple, tile_sides(@tile))
   thousandths(@sides, @part_of(apple)) >= 500 or (is_slice and is_half_in(@sides, apple))
 }
 
@@ -68,6 +69,7 @@ fn is_best_match(all: [Drawn], a: Drawn, b: Drawn) -> Bool {
 }
 
 fn joins(all: [Drawn], a: Drawn, b: Drawn) -> Bool {
+  if a.tile != b.tile and a.is_piece() and b.is_piece() and likeness(a, b) >= 500 { return true }
   not is_same_report(a, b)
     and likeness(a, b) >= 100
     and is_best_match(all, a, b)
