@@ -53,3 +53,14 @@ test "a slice may be drawn or left out, but has to lie on the apple" {
   expect judged(apple, apple, [slice], [slice]) == :agreed(apple[0])
   expect judged(apple, apple, [span(448, 500)]) == :disputed(:outline)
 }
+
+test "two tiles that show different apples don't make one box around both" {
+  // Each tile's labelers drew their own apple, and left out the slice of the other.
+  (left, right) = ([span(300, 500)], [span(448, 600)])
+  expect judged(left, left, right, right) == :disputed(:outline)
+}
+
+test "a slice that ends well before a cut isn't the rest of the apple" {
+  (left, slice) = ([span(300, 512)], [span(448, 458)])
+  expect judged(left, left, slice, slice) == :disputed(:cut_off)
+}
