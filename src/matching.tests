@@ -1,6 +1,6 @@
 import random
 import ./geometry { Box }
-import ./helpers { two_tiles }
+import ./helpers { span, two_tiles }
 
 // Four tiles, with so few places for a box that many boxes tie, overlap and touch an edge.
 const small = Grid { width: 112, height: 112, tile_size: 64, overlap: 16 }
@@ -71,4 +71,41 @@ test "two round apples that both cross the overlap aren't joined crosswise" {
   ]
 
   expect agreed(left, right) == []
+}
+
+// What a tile shows of each apple, leaving out every slice that may be left out.
+fn without_slices(apples: [Rect], tile: Int) -> List<Rect> {
+  region = two_tiles.tile(tile)
+  apples
+    .filter(apple => apple.is_mostly_in(region))
+    .map(apple => span(max(apple.left, region.left), min(apple.right, region.right)))
+}
+
+// If both apples ran off their tiles, the boxes would be just those of one long apple.
+test "if slices are left out, two apples aren't joined as long as one is seen to end" {
+  for end in 440..=560 by 4 {
+    for start in 400..=520 by 4 {
+      if end > 508 and start < 452 { continue }
+      for width in [130, 160, 220, 300] {
+        apples = [span(end - width, end), span(start, start + width)]
+        for found in agreed(without_slices(apples, 0), without_slices(apples, 1)) {
+          expect apples.has(found)
+        }
+      }
+    }
+  }
+}
+
+test "an agreed box ends within 4 pixels of where somebody saw an apple end" (seed: u64) {
+  var rng = random.new(seed)
+  for _ in 0..50 {
+    left = span(rng.between(380, 470), min(rng.between(471, 530), 512))
+    right = span(max(rng.between(430, 489), 448), rng.between(490, 580))
+    starts: List<Int> = if right.left >= 452 { [left.left, right.left] } else { [left.left] }
+    ends: List<Int> = if left.right <= 508 { [left.right, right.right] } else { [right.right] }
+    for found in agreed([left], [right]) {
+      expect starts.any(start => (start - found.left).abs() <= 4)
+      expect ends.any(end => (end - found.right).abs() <= 4)
+    }
+  }
 }
