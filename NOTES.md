@@ -35,6 +35,7 @@ Matching
 - A box joins the most alike box of each other report, if they share a tenth of their union, and either it's that box's best match too or half of it lies inside that box. In a tie it joins them all.
 - Alike boxes from different tiles always join if both are cut off. So two apples that cross the same part of an overlap go to a reviewer.
 - A spot is agreed if no report has two boxes in it, both labelers of each tile that shows half of the apple drew alike boxes, no side is left cut off, and every box fits the result. A smaller slice may be drawn or left out.
+- A side is left cut off unless a tile that doesn't cut it has an average within 4 pixels of it. Where two tiles of a row or a column have averages that overlap, they have to be alike, or one has to be cut off and lie half inside the other.
 - The agreed box is the smallest around each tile's average of its two alike boxes, rounded outward.
 
 Reviewing

@@ -62,6 +62,8 @@ fn Drawn.fits(self, apple: Sides) -> Bool {
   thousandths(@sides, @part_of(apple)) >= 500 or (is_slice and is_half_in(@sides, apple))
 }
 
+fn Drawn.is_slice_of(self, other: Drawn) -> Bool { @is_piece() and is_half_in(@sides, other.sides) }
+
 fn is_same_report(a: Drawn, b: Drawn) -> Bool { a.tile == b.tile and a.labeler == b.labeler }
 
 fn is_best_match(all: [Drawn], a: Drawn, b: Drawn) -> Bool {
@@ -103,11 +105,14 @@ fn outcome_of(spot: [Drawn]) -> Text {
     return if by_tile.any(both => both.size == 2) { "outline" } else { "missed" }
   }
 
-  var apple: Sides = [112, 112, 0, 0]
-  for pair in pairs {
+  averages = pairs.map(pair => {
     sum = [0, 1, 2, 3].map(side => pair[0].sides[side] + pair[1].sides[side])
-    apple = around(apple, [sum[0] / 2, sum[1] / 2, (sum[2] + 1) / 2, (sum[3] + 1) / 2])
-  }
+    sides: Sides = [sum[0] / 2, sum[1] / 2, (sum[2] + 1) / 2, (sum[3] + 1) / 2]
+    Drawn { tile: pair[0].tile, labeler: "", sides }
+  })
+
+  var apple: Sides = [112, 112, 0, 0]
+  for average in averages { apple = around(apple, average.sides) }
 
   for tile, both in by_tile {
     if not is_half_in(apple, tile_sides(tile)) { continue }
@@ -115,8 +120,20 @@ fn outcome_of(spot: [Drawn]) -> Text {
     if not pairs.has(both) { return "outline" }
   }
 
-  if [0, 1, 2, 3].any(side => pairs.all(pair => is_cut(pair[0].tile, apple, side))) {
-    return "cut_off"
+  for side in 0..4 {
+    is_seen = averages.any(average => {
+      not is_cut(average.tile, apple, side) and (average.sides[side] - apple[side]).abs() <= 4
+    })
+
+    if not is_seen { return "cut_off" }
+  }
+
+  for a in averages {
+    for b in averages {
+      is_diagonal = a.tile + b.tile == 3
+      if is_diagonal or area(common(a.sides, b.sides)) == 0 or likeness(a, b) >= 500 { continue }
+      if not a.is_slice_of(b) and not b.is_slice_of(a) { return "outline" }
+    }
   }
 
   if spot.all(box => box.fits(apple)) { "{apple}" } else { "outline" }

@@ -50,6 +50,23 @@ pub fn Grid.interior(self, number: Int) -> Rect {
   }
 }
 
+// Where a box in this tile shows that its apple may end: about at its own sides, unless they're
+// cut.
+pub fn Grid.reach(self, number: Int, rect: Rect) -> Rect {
+  interior = @interior(number)
+  Rect {
+    left: max(rect.left - edge_margin, interior.left),
+    top: max(rect.top - edge_margin, interior.top),
+    right: min(rect.right + edge_margin, interior.right),
+    bottom: min(rect.bottom + edge_margin, interior.bottom),
+  }
+}
+
+// Whether two tiles are in the same row or the same column.
+pub fn Grid.are_in_line(self, a: Int, b: Int) -> Bool {
+  a / @columns() == b / @columns() or a % @columns() == b % @columns()
+}
+
 // A rectangle with a margin around it, as far as the picture goes.
 pub fn Grid.around(self, rect: Rect, margin: Size) -> Rect {
   Rect {
