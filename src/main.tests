@@ -537,6 +537,36 @@ test "a box is good, and not extra, if a reviewer drew its apple in another spot
   })
 }
 
+test "nobody has missed an apple that they drew in another spot" {
+  with_server(() => {
+    meg = log_in("meg")
+    _ = matched_picture(meg, [(50, 50, 25, 50)], [(75, 50, 25, 50)])
+    expect settle(meg, claim_dispute(meg), [(50, 50, 50, 50)]).status() == 204
+    expect settle(meg, claim_dispute(meg), []).status() == 204
+    for name in ["ann", "bo"] { expect tally_of(meg, name).json_at("mistakes") == "[]" }
+  })
+}
+
+test "a slice of another spot's apple isn't a split of this spot's" {
+  with_server(() => {
+    meg = log_in("meg")
+    (ann, bo) = (hire(meg, "ann", "labeler"), hire(meg, "bo", "labeler"))
+    id = add_picture(meg, 900, 500)
+
+    // The right tile shows a thin slice of a large apple, just where a small one lies over it.
+    small = (440, 234, 36, 36)
+    for labeler in [ann, bo] {
+      label(labeler, id, 0, [(154, 100, 300, 300), small])
+      label(labeler, id, 1, [(0, 238, 6, 28), (0, 234, 28, 36)])
+    }
+
+    wait_for_matching(meg, id)
+    expect agreed(meg, id) == ["154,100,300,300"]
+    expect settle(meg, claim_dispute(meg), [small]).status() == 204
+    expect tally_of(meg, "ann").json_at("mistakes") == "[]"
+  })
+}
+
 test "a picture can be withdrawn until its last tile is labeled" {
   with_server(() => {
     meg = log_in("meg")
