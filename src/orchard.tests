@@ -6,12 +6,12 @@ import ./matching { Drawing, Pair }
 import ./spots { Spot }
 import ./tiling { Grid }
 
-const grid = Grid { width: 1_850, height: 1_400, tile_size: 512, overlap: 64 }
+pub const grid = Grid { width: 1_850, height: 1_400, tile_size: 512, overlap: 64 }
 
-data Apple { x: Int, y: Int, radius: Int }
+pub data Apple { x: Int, y: Int, radius: Int }
 
 // Apples from 30 pixels wide up to `widest`.
-fn plant(edit rng: random.Rng, count: Int = 200, widest: Int = 140) -> List<Apple> {
+pub fn plant(edit rng: random.Rng, count: Int = 200, widest: Int = 140) -> List<Apple> {
   var apples = List<Apple>()
   while apples.size < count {
     radius = rng.between(15, widest / 2)
@@ -28,14 +28,14 @@ fn Apple.is_clear_of(self, other: Apple) -> Bool {
 }
 
 // The tightest box around the part of the apple that's in a region.
-fn Apple.seen_in(self, region: Rect) -> Rect? {
+pub fn Apple.seen_in(self, region: Rect) -> Rect? {
   (dx, dy) = (@x.clamp(region.left, region.right) - @x, @y.clamp(region.top, region.bottom) - @y)
   if dx * dx + dy * dy >= @radius * @radius { return none }
   (wide, tall) = ((@radius * @radius - dy * dy).isqrt(), (@radius * @radius - dx * dx).isqrt())
   clipped(@x - wide, @y - tall, @x + wide, @y + tall, region)
 }
 
-fn Apple.rect(self) -> Rect {
+pub fn Apple.rect(self) -> Rect {
   @seen_in(grid.picture()) else panic("its center is in the picture")
 }
 
