@@ -6,7 +6,7 @@ SPEC.md is a brief, so these were decided here, and the owner may want them othe
 - **How alike are two boxes of the same apple?** They share at least half of their union.
 - **Does a majority settle a disagreement?** No. Where tiles overlap, three labelers may draw an apple that a fourth left out, and that still goes to a reviewer.
 - **When is a picture matched?** Once all of its tiles are done, so it takes at least two labelers, and there are no boxes or disputes until then.
-- **Does a later verdict change an earlier grade?** No. A box is graded when its own spot is settled, so it stays `extra` even if a reviewer draws its apple in another spot afterward.
+- **Does a later verdict change an earlier grade?** No. A box is graded when its own spot is settled, so it stays `extra` or `split` even if a reviewer draws its apple in another spot afterward.
 - **May the overlap be narrow for the apples?** Yes, from 16 pixels, though it should be at least a tenth of the widest apple. Below that, two apples that hide each other at a tile's edge can be agreed as one. Ruling that out would send several in a hundred ordinary apples to a reviewer.
 
 ## What must always hold
@@ -45,7 +45,8 @@ Reviewing
 
 Mistakes
 - A box counts once its spot is settled, and an apple in two tiles counts in each. Every box of an agreed spot is good.
-- Nobody has `missed` an apple unless their tile showed half of it. Each of the boxes on one apple is a `split`.
+- Nobody has `missed` an apple unless their tile showed half of it, nor if a box of theirs in another spot fits it and supports no apple.
+- Each of the boxes on one apple is a `split`, unless it fits another apple for which the spot has no box from that report.
 - A box that doesn't fit its apple is `too_large` from 3/2 of its area, `too_small` up to 2/3, and otherwise `misplaced`.
-- A box that fits an apple which was agreed in another spot is good, and not `extra`.
+- A box is graded against an apple that it fits if there is one, even if that was agreed in another spot.
 - Tiles of a withdrawn picture stay in a labeler's count of `tiles`.

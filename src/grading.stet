@@ -18,13 +18,15 @@ pub Mistake is Json
 // A box, or an apple that was missed. It was good if there's no mistake.
 pub data Grade { labeler: Text, mistake: Mistake? }
 
-// `elsewhere` is the apples of other spots, which a reviewer can't draw again. `labelers` has each
-// tile's labelers, including those who drew nothing here.
+// `elsewhere` is the apples of other spots, which a reviewer can't draw again, and `spare` is those
+// spots' marks that support no apple. `labelers` has each tile's labelers, including those who drew
+// nothing here.
 pub fn grade(
   grid: Grid,
   marks: [Mark],
   apples: [Rect],
   elsewhere: [Rect],
+  spare: [Mark],
   labelers: fn(Int) -> List<Text>,
 ) -> List<Grade> {
   var grades = List<Grade>(), noticed = Set<((Int, Text), Rect)>()
@@ -34,7 +36,7 @@ pub fn grade(
     near = apples.filter(apple => apple.overlaps(tile))
     others = elsewhere.filter(apple => apple.overlaps(tile))
 
-    aims = report.map(mark => aim_of(grid, mark, near))
+    aims = aims_of(grid, report, near, others)
     unaimed = near.filter(apple => not aims.has(some(apple)))
     var seen = Set<Rect>()
     for at, mark in report {
@@ -43,7 +45,7 @@ pub fn grade(
       if aims[at] is some(aim) { covered.push(aim) }
       seen.extend(covered)
       mistake: Mistake? = match covered {
-        [] => if others.any(apple => mark.fits(grid, apple)) { none } else { :extra }
+        [] => :extra
         [only] => if aims.count(aim => aim == some(only)) > 1 {
           :split
         } else {
@@ -58,12 +60,14 @@ pub fn grade(
     for apple in seen { noticed.add((report[0].report(), apple)) }
   }
 
+  spare_by_report = spare.group_by(mark => mark.report())
   for apple in apples {
     for tile in grid.tiles_showing(apple) {
       for labeler in labelers(tile) {
-        if not noticed.has(((tile, labeler), apple)) {
-          grades.push(Grade { labeler, mistake: :missed })
-        }
+        is_drawn = noticed.has(((tile, labeler), apple))
+          or (spare_by_report.get((tile, labeler)) is some(theirs)
+            and theirs.any(mark => mark.fits(grid, apple)))
+        if not is_drawn { grades.push(Grade { labeler, mistake: :missed }) }
       }
     }
   }
@@ -71,10 +75,27 @@ pub fn grade(
   grades
 }
 
-// The apple that a mark was most likely meant for.
-fn aim_of(grid: Grid, mark: Mark, apples: [Rect]) -> Rect? {
+// The apple that each mark of one report was meant for. A slice can lie inside two apples, so a
+// mark that shares its apple with another moves to one that it fits and that has no mark yet.
+fn aims_of(grid: Grid, report: [Mark], apples: [Rect], elsewhere: [Rect]) -> List<Rect?> {
+  var aims = report.map(mark => aim_of(grid, mark, apples, elsewhere))
+  var free = (apples + elsewhere).filter(apple => not aims.has(some(apple)))
+  for at, mark in report {
+    found = free.find_where(apple => mark.fits(grid, apple)) else continue
+    if aims.count(aim => aim == aims[at]) > 1 { aims[at] = free.remove(found) }
+  }
+
+  aims
+}
+
+// The apple that a mark was most likely meant for. That's one that it fits if there is any, which
+// may be another spot's.
+fn aim_of(grid: Grid, mark: Mark, apples: [Rect], elsewhere: [Rect]) -> Rect? {
+  fitting = apples.filter(apple => mark.fits(grid, apple))
+    + elsewhere.filter(apple => mark.fits(grid, apple))
+  if not fitting.is_empty() { return fitting.max_by(apple => mark.likeness_to(apple)) }
   best = try apples.max_by(apple => mark.likeness_to(apple))
-  if mark.likeness_to(best) >= related or mark.fits(grid, best) { best } else { none }
+  if mark.likeness_to(best) >= related { best } else { none }
 }
 
 fn flaw(grid: Grid, mark: Mark, apple: Rect) -> Mistake? {

@@ -2,7 +2,7 @@ import ./helpers { drawn, span, two_tiles }
 
 // Ann's grades in the left tile, where the apples are these.
 fn graded(rects: [Rect], apples: [Rect], elsewhere: [Rect] = []) -> List<Text> {
-  grade(two_tiles, drawn(0, "ann", rects), apples, elsewhere, tile => if tile == 0 {
+  grade(two_tiles, drawn(0, "ann", rects), apples, elsewhere, [], tile => if tile == 0 {
     ["ann"]
   } else {
     []
@@ -85,7 +85,7 @@ test "another spot's apple excuses only a box that fits it" {
 test "an apple that two tiles show is graded in each, for each labeler" {
   apple = span(460, 500)
   marks = drawn(0, "ann", [apple]) + drawn(1, "bo", [apple])
-  expect grade(two_tiles, marks, [apple], [], _ => ["ann", "bo"]) == [
+  expect grade(two_tiles, marks, [apple], [], [], _ => ["ann", "bo"]) == [
     Grade { labeler: "ann", mistake: none },
     Grade { labeler: "bo", mistake: none },
     Grade { labeler: "bo", mistake: :missed },
@@ -95,4 +95,19 @@ test "an apple that two tiles show is graded in each, for each labeler" {
 
 test "a box isn't extra if it's a piece of another spot's apple" {
   expect graded([span(480, 512)], [], [span(480, 600)]) == ["good"]
+}
+
+test "a slice that lies inside two apples is for the one that has no other box" {
+  (large, small) = (span(490, 800), span(480, 530))
+  slice = Rect { left: 490, top: 140, right: 512, bottom: 160 }
+  expect graded([span(480, 512), slice], [large, small]) == ["good", "good"]
+  expect graded([span(480, 512), slice], [small], [large]) == ["good", "good"]
+  expect graded([span(480, 512), slice], [small]) == ["split", "split"]
+}
+
+test "a box in another spot excuses only its own labeler, and only for an apple that it fits" {
+  apple = span(100, 200)
+  spare = drawn(0, "ann", [span(100, 150)]) + drawn(0, "bo", [span(100, 149)])
+  expect grade(two_tiles, [], [apple], [], spare, _ => ["ann", "bo", "cy"])
+    == ["bo", "cy"].map(labeler => Grade { labeler, mistake: :missed })
 }

@@ -547,6 +547,17 @@ test "nobody has missed an apple that they drew in another spot" {
   })
 }
 
+test "a box that was settled as extra stays so, but its apple wasn't missed too" {
+  with_server(() => {
+    meg = log_in("meg")
+    _ = matched_picture(meg, [(50, 50, 25, 50)], [(75, 50, 25, 50)])
+    expect settle(meg, claim_dispute(meg), []).status() == 204
+    expect settle(meg, claim_dispute(meg), [(50, 50, 50, 50)]).status() == 204
+    expect ["ann", "bo"].map(name => tally_of(meg, name).json_at("mistakes"))
+      == [`[{"kind":"extra","count":1}]`, "[]"]
+  })
+}
+
 test "a slice of another spot's apple isn't a split of this spot's" {
   with_server(() => {
     meg = log_in("meg")

@@ -8,6 +8,7 @@ import ./access { Reviewer }
 import ./agreement { Reason }
 import ./geometry { Box, Rect, hull }
 import ./grading { Grade }
+import ./marks { Mark }
 import ./mistakes
 import ./queue { JobKey }
 import ./spots { Spot }
@@ -65,12 +66,13 @@ fn dispute_view(state: State, key: JobKey, held_until: Moment) -> DisputeView {
       boxes: marks.map(mark => mark.rect.to_box()),
     }),
     agreed_nearby: others.agreed.map(rect => rect.to_box()),
-    disputed_nearby: others.disputed.map(rect => rect.to_box()),
+    disputed_nearby: others.disputed.map(mark => mark.rect.to_box()),
     held_until,
   }
 }
 
-data Neighbors { agreed: List<Rect> = [], disputed: List<Rect> = [] }
+// `unused` is the marks that a verdict gave to none of its boxes.
+data Neighbors { agreed: List<Rect> = [], disputed: List<Mark> = [], unused: List<Mark> = [] }
 
 // The boxes of the picture's other spots that reach into the region.
 fn neighbors(state: State, key: JobKey, region: Rect) -> Neighbors {
@@ -80,13 +82,19 @@ fn neighbors(state: State, key: JobKey, region: Rect) -> Neighbors {
     spot = row.value()
     match spot.outcome {
       :agreed(rect) => found.agreed.push(rect)
-      :reviewed(verdict) => found.agreed.extend(verdict.rects)
-      :disputed(_) => for mark in spot.marks { found.disputed.push(mark.rect) }
+      :reviewed(verdict) => {
+        found.agreed.extend(verdict.rects)
+        for at, mark in spot.marks {
+          if verdict.supported[at] is none and mark.rect.overlaps(region) {
+            found.unused.push(mark)
+          }
+        }
+      }
+      :disputed(_) => found.disputed.append(spot.marks.filter(mark => mark.rect.overlaps(region)))
     }
   }
 
   found.agreed.retain(rect => rect.overlaps(region))
-  found.disputed.retain(rect => rect.overlaps(region))
   found
 }
 
@@ -154,8 +162,9 @@ fn prepare(state: State, key: JobKey, reviewer: Str, boxes: [Box]) -> Settlement
   }
 
   spot.review(grid, reviewer, rects)
-  elsewhere = neighbors(state, key, spot.extent()).agreed
-  grades = grading.grade(grid, spot.marks, rects, elsewhere, tile => {
+  others = neighbors(state, key, hull(rects + [spot.extent()]))
+  spare = others.disputed + others.unused
+  grades = grading.grade(grid, spot.marks, rects, others.agreed, spare, tile => {
     state.reports.all().under((key.0, tile)).keys().map(report => report.2)
   })
 
