@@ -649,6 +649,22 @@ test "a tile's second labeler is sent just the tile, and a reviewer isn't told w
   })
 }
 
+test "the order of a dispute's drawings doesn't show who was hired first" {
+  ann_is_wide = each(true, false)
+  with_server(() => {
+    meg = log_in("meg")
+    narrow = [(10, 20, 30, 40)]
+    wide = [(10, 20, 90, 40)]
+    _ = if ann_is_wide {
+      matched_picture(meg, wide, narrow)
+    } else {
+      matched_picture(meg, narrow, wide)
+    }
+
+    expect claim_dispute(meg).json_at("drawings.0.boxes") == list_json(narrow)
+  })
+}
+
 test "a last report and a withdrawal at once leave the picture whole, or gone" {
   with_server(() => {
     meg = log_in("meg")
