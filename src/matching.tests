@@ -22,8 +22,7 @@ fn rects_in(tile: Int, sketches: [Sketch]) -> List<Rect> {
   })
 }
 
-// What was found in each spot, without the names or the order.
-fn findings(first: Str, second: Str, sketches: [Sketch]) -> List<Text> {
+fn spots_from(first: Str, second: Str, sketches: [Sketch]) -> List<Spot> {
   tiles = List.filled_by(
     4,
     tile => Pair(
@@ -36,6 +35,11 @@ fn findings(first: Str, second: Str, sketches: [Sketch]) -> List<Text> {
   )
 
   match_picture(small, tiles)
+}
+
+// What was found in each spot, without the names or the order.
+fn findings(first: Str, second: Str, sketches: [Sketch]) -> List<Text> {
+  spots_from(first, second, sketches)
     .map(spot => "{spot.outcome} {spot.marks.map(mark => "{mark.id.tile} {mark.rect}").sorted()}")
     .sorted()
 }
@@ -108,4 +112,15 @@ test "an agreed box ends within 4 pixels of where somebody saw an apple end" (se
       expect ends.any(end => (end - found.right).abs() <= 4)
     }
   }
+}
+
+// A reviewer is sent a spot's number, its boxes and its neighbors in the order that they have here.
+test "the order of the spots and of their boxes doesn't depend on who drew what" (
+  sketches: List<Sketch>,
+) {
+  expect in_order(spots_from("ann", "bo", sketches)) == in_order(spots_from("bo", "ann", sketches))
+}
+
+fn in_order(spots: [Spot]) -> List<List<(Int, Rect)>> {
+  spots.map(spot => spot.marks.map(mark => (mark.id.tile, mark.rect)))
 }
