@@ -39,7 +39,7 @@ Matching
 - The agreed box is the smallest around each tile's average of its two alike boxes, rounded outward.
 
 Reviewing
-- A reviewer isn't told who drew what. The `region` is the disputed boxes with 32 pixels around them, and a verdict may go beyond it.
+- A reviewer isn't told who drew what, and the order of the disputes and their drawings goes by the boxes alone. The `region` is the disputed boxes with 32 pixels around them, and a verdict may go beyond it.
 - Each box of a verdict has to touch a disputed box. It's refused if it shares seven tenths of its union with another in the verdict, or with one that's agreed already.
 - A verdict is final. Each disputed box supports the reviewer's box that it fits best, the first in a tie, or none.
 

@@ -100,11 +100,17 @@ fn all_marks(grid: Grid, tiles: [Pair]) -> List<Mark> {
 
   var marks = List<Mark>()
   for tile, pair in tiles {
-    marks.append(pair.first.marks(grid, tile))
-    marks.append(pair.second.marks(grid, tile))
+    // Reviewers see this order, so it goes by what was drawn, and not by who drew it.
+    is_swapped = pair.second.sides() < pair.first.sides()
+    marks.append((if is_swapped { pair.second } else { pair.first }).marks(grid, tile))
+    marks.append((if is_swapped { pair.first } else { pair.second }).marks(grid, tile))
   }
 
   marks
+}
+
+fn Drawing.sides(self) -> List<(Int, Int, Int, Int)> {
+  @rects.map(rect => (rect.left, rect.top, rect.right, rect.bottom))
 }
 
 fn Drawing.marks(self, grid: Grid, tile: Int) -> List<Mark> {
