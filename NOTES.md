@@ -7,7 +7,11 @@ SPEC.md is a brief, so these were decided here, and the owner may want them othe
 - **Does a majority settle a disagreement?** No. Where tiles overlap, three labelers may draw an apple that a fourth left out, and that still goes to a reviewer.
 - **When is a picture matched?** Once all of its tiles are done, so it takes at least two labelers, and there are no boxes or disputes until then.
 - **Does a later verdict change an earlier grade?** No. A box is graded when its own spot is settled, so it stays `extra` or `split` even if a reviewer draws its apple in another spot afterward.
-- **May the overlap be narrow for the apples?** Yes, from 16 pixels, though it should be at least a tenth of the widest apple. Below that, two apples that hide each other at a tile's edge can be agreed as one. Ruling that out would send several in a hundred ordinary apples to a reviewer.
+- **May the overlap be narrow for the apples?** Yes, from 16 pixels, though it should be at least a tenth of the widest apple. Below that, two apples that hide each other at a tile's edge can be agreed as one. A stricter rule would send more ordinary apples to a reviewer.
+- **Is a box that stops 4 pixels or more from a tile's edge a whole apple?** Yes. So if all four labelers stop that short, a wide apple can be agreed as two. A wider margin would call more whole apples cut off.
+- **Does everyone have to draw a slice?** No. So if two apples both cross an overlap and all four labelers leave out the far one, the two are agreed as one.
+- **Can a job be skipped?** No. Whoever gives one back gets it again. A labeled picture can't be withdrawn, so if its URL stops working, its disputes stay first in every reviewer's queue until they're settled.
+- **Can a manager be shut out?** No, and nobody can change a manager's password, even they. So one who leaves, or whose password leaks, keeps all access.
 
 ## What must always hold
 1. An agreed box was drawn by two different labelers, or by a reviewer.
@@ -21,7 +25,7 @@ SPEC.md is a brief, so these were decided here, and the owner may want them othe
 ## Other rules
 Pictures and accounts
 - A side is at most 100,000 pixels. `tile_size` is 64 to 16,384, and `overlap` is from 16 to half of that. The last row and column of tiles stop at the picture's edge.
-- A URL is http or https, is never fetched, and can be added only once as it's spelled.
+- A URL is http or https, has up to 2,000 bytes with any space or accent percent-encoded, is never fetched, and can be added only once as it's spelled.
 - A role never changes. A disabled worker's reports still count.
 
 Claims

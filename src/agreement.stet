@@ -22,7 +22,7 @@ pub fn are_paired(a: Mark, b: Mark) -> Bool {
 pub fn judge(grid: Grid, marks: [Mark]) -> Finding {
   claim if result is :agreed(_) { marks.any(a => marks.any(b => are_paired(a, b))) }
 
-  // No labeler's drawing is overruled, and two apples that someone told apart never become one.
+  // Every box in the group fits the agreed one, and no report has two boxes in it.
   claim if result is :agreed(apple) {
     every mark in marks { mark.fits(grid, apple) }
   }
