@@ -1,17 +1,7 @@
 # Notes
 
 ## Open questions
-SPEC.md is a brief, so these were decided here, and the owner may want them otherwise.
-- **Who may work?** Only people whom a manager has given an account, since anyone who could sign up twice could agree with themselves. A server holds one team.
-- **How alike are two boxes of the same apple?** They share at least half of their union.
-- **Does a majority settle a disagreement?** No. Where tiles overlap, three labelers may draw an apple that a fourth left out, and that still goes to a reviewer.
-- **When is a picture matched?** Once all of its tiles are done, so it takes at least two labelers, and there are no boxes or disputes until then.
-- **Does a later verdict change an earlier grade?** No. A box is graded when its own spot is settled, so it stays `extra` or `split` even if a reviewer draws its apple in another spot afterward.
-- **May the overlap be narrow for the apples?** Yes, from 16 pixels, though it should be at least a tenth of the widest apple. Below that, two apples that hide each other at a tile's edge can be agreed as one. A stricter rule would send more ordinary apples to a reviewer.
-- **Is a box that stops 4 pixels or more from a tile's edge a whole apple?** Yes. So if all four labelers stop that short, a wide apple can be agreed as two. A wider margin would call more whole apples cut off.
-- **Does everyone have to draw a slice?** No. So if two apples both cross an overlap and all four labelers leave out the far one, the two are agreed as one.
-- **Can a job be skipped?** No. Whoever gives one back gets it again. A labeled picture can't be withdrawn, so if its URL stops working, its disputes stay first in every reviewer's queue until they're settled.
-- **Can a manager be shut out?** No, and nobody can change a manager's password, even they. So one who leaves, or whose password leaks, keeps all access.
+None.
 
 ## What must always hold
 1. An agreed box was drawn by two different labelers, or by a reviewer.
@@ -24,7 +14,9 @@ SPEC.md is a brief, so these were decided here, and the owner may want them othe
 
 ## Other rules
 Pictures and accounts
+- Only people whom a manager has given an account may work, since anyone who could sign up twice could agree with themselves. A server holds one team.
 - A side is at most 100,000 pixels. `tile_size` is 64 to 16,384, and `overlap` is from 16 to half of that. The last row and column of tiles stop at the picture's edge.
+- An overlap is accepted even if it's too narrow for the apples.
 - A URL is http or https, has up to 2,000 bytes with any space or accent percent-encoded, is never fetched, and can be added only once as it's spelled.
 - A role never changes. A disabled worker's reports still count.
 
@@ -32,13 +24,17 @@ Claims
 - A worker holds one job at a time. Claiming again returns it, and renews it for 30 minutes.
 - After that someone else may take the place. Until they do, a late answer is accepted.
 - A labeler gets a tile that someone else has done, if there is one, and otherwise the oldest free one. Disputes go oldest picture first.
+- Giving a job back doesn't skip it, so the next claim may return it again.
 - An answer that's refused saves nothing, and the worker keeps the job.
 
 Matching
-- A box that ends less than 4 pixels from an edge between tiles is cut off. Boxes are compared only as far as such a cut.
+- A picture is matched once all of its tiles are done. So it takes at least two labelers, and has no boxes or disputes until then.
+- Two boxes are alike if they share at least half of their union.
+- A majority settles nothing. Where tiles overlap, an apple that three labelers drew and a fourth left out still goes to a reviewer.
+- A box that ends less than 4 pixels from an edge between tiles is cut off, and one that stops any shorter is a whole apple. Boxes are compared only as far as such a cut.
 - A box joins the most alike box of each other report, if they share a tenth of their union, and either it's that box's best match too or half of it lies inside that box. In a tie it joins them all.
 - Alike boxes from different tiles always join if both are cut off. So two apples that cross the same part of an overlap go to a reviewer.
-- A spot is agreed if no report has two boxes in it, both labelers of each tile that shows half of the apple drew alike boxes, no side is left cut off, and every box fits the result. A smaller slice may be drawn or left out.
+- A spot is agreed if no report has two boxes in it, both labelers of each tile that shows half of the apple drew alike boxes, no side is left cut off, and every box fits the result. Nobody has to draw a smaller slice.
 - A side is left cut off unless a tile that doesn't cut it has an average within 4 pixels of it. Where two tiles of a row or a column have averages that overlap, they have to be alike, or one has to be cut off and lie half inside the other.
 - The agreed box is the smallest around each tile's average of its two alike boxes, rounded outward.
 
@@ -49,6 +45,7 @@ Reviewing
 
 Mistakes
 - A box counts once its spot is settled, and an apple in two tiles counts in each. Every box of an agreed spot is good.
+- A later verdict changes no earlier grade. A box stays `extra` or `split` even if a reviewer draws its apple in another spot afterward.
 - Nobody has `missed` an apple unless their tile showed half of it, nor if a box of theirs in another spot fits it and supports no apple.
 - Each of the boxes on one apple is a `split`, unless it fits another apple for which the spot has no box from that report.
 - A box that doesn't fit its apple is `too_large` from 3/2 of its area, `too_small` up to 2/3, and otherwise `misplaced`.

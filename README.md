@@ -55,6 +55,12 @@ A box is `{x, y, width, height}` in whole pixels. **A report's boxes are measure
 
 A dispute's `reason` is `count` (two apples against one), `missed` (someone drew nothing there), `outline` (the boxes differ too much) or `cut_off` (the apple runs off a tile, and the rest of it isn't agreed). A mistake is `missed`, `extra`, `merged`, `split`, `too_large`, `too_small` or `misplaced`. NOTES.md has the exact rules.
 
+## When a wrong box can be agreed
+The boxes alone can't settle these three cases at a tile's edge, so no reviewer is asked.
+- **The overlap is under a tenth of an apple's width.** Two apples that hide each other at the edge can then be agreed as one. The default of 64 is enough for apples of up to 640 pixels.
+- **All four labelers stop 4 pixels or more short of the edge.** Their boxes count as whole apples, so one wide apple can be agreed as two.
+- **Two apples both cross an overlap, and all four labelers leave out the slice of the far one.** That looks just like one long apple, so the two are agreed as one.
+
 ## How sure it is
 The numbers are those of the rules in NOTES.md.
 
@@ -78,7 +84,7 @@ The numbers are those of the rules in NOTES.md.
 **Checked at every change to the data:** only a manager adds or withdraws a picture, and only a labeler reports. A spot changes only once, when a reviewer or a manager who holds it settles it in their own name. Rule 7's proved part and the state of both queues are checked again too.
 
 **Only tested:**
-- Which boxes are grouped, which spots are disputed and why, and where an agreed box lies. Matching is compared with a plain version of NOTES.md on 6,000 small pictures. Apples that everyone drew exactly are agreed exactly. On made-up orchards with shaky labelers, over 99% of the apples are agreed within 2 pixels, none wrongly, and the rest go to a reviewer. None is agreed wrongly with larger apples either, up to ten times as wide as the overlap. NOTES.md's open questions have the cases in which a wrong box can be.
+- Which boxes are grouped, which spots are disputed and why, and where an agreed box lies. Matching is compared with a plain version of NOTES.md on 6,000 small pictures. Apples that everyone drew exactly are agreed exactly. On made-up orchards with shaky labelers, over 99% of the apples are agreed within 2 pixels, none wrongly, and the rest go to a reviewer. None is agreed wrongly with larger apples either, up to ten times as wide as the overlap. The cases in which a wrong box can be are listed above.
 - That the labelers' names and the order of their boxes make no difference to what's agreed, and that the order of the disputes doesn't show who drew what.
 - Which job a worker gets, the `region` that a labeler is told, what a reviewer is shown, which verdicts are refused, and how mistakes are graded and counted. Labelers who draw exactly get no mistakes, if each apple is drawn in the first dispute that has a piece of it.
 - That the handlers pass the right data to and from the proved code, and what each role may call. Two servers that differ only in one labeler's boxes send the other labelers the same replies.

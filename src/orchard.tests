@@ -135,7 +135,7 @@ test "an apple that only one labeler sees is never agreed, and never lost" {
 }
 
 // Apples that are several times as wide as the overlap cross it side by side, so that both tiles
-// show a piece of each. NOTES.md has the open question about still wider ones.
+// show a piece of each. README.md says what can go wrong with still wider ones.
 test "the agreed boxes are real apples, for apples up to ten times as wide as the overlap" {
   (overlap, count, widest) = each((16, 150, 160), (32, 50, 320), (64, 40, 400), (64, 16, 640))
   cuts = Grid { ..grid, overlap }
