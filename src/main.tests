@@ -596,6 +596,93 @@ test "a picture can be withdrawn until its last tile is labeled" {
   })
 }
 
+fn add_named(manager: TestClient, name: Str) -> Text {
+  post_picture(manager, "https://example.com/{name}.jpg", 500, 400).text_at("id")
+}
+
+fn pause(manager: TestClient, id: Str) -> Reply { manager.post("/pictures/{id}/pause", "") }
+
+fn resume(manager: TestClient, id: Str) -> Reply { manager.post("/pictures/{id}/resume", "") }
+
+fn is_paused(manager: TestClient, id: Str) -> Bool {
+  json.decode<Bool>(manager.get("/pictures/{id}").json_at("is_paused"))
+}
+
+fn is_dispute(job: Reply, id: Str, number: Int) -> Bool {
+  job.text_at("picture") == id and job.int_at("dispute") == number
+}
+
+test "reviewers get past a paused picture, even after a restart, until it's resumed" {
+  with_server(() => {
+    meg = log_in("meg")
+    (ann, bo, rex) =
+      (hire(meg, "ann", "labeler"), hire(meg, "bo", "labeler"), hire(meg, "rex", "reviewer"))
+    (a, b) = (add_named(meg, "a"), add_named(meg, "b"))
+    for id in [a, b] {
+      label(ann, id, 0, [(100, 50, 50, 50), (300, 50, 50, 50)])
+      label(bo, id, 0, [])
+      wait_for_matching(meg, id)
+    }
+
+    lost = claim_dispute(rex)
+    expect is_dispute(lost, a, 0)
+    expect pause(meg, a).status() == 204
+    refusal = settle(rex, lost, [])
+    expect refusal.status() == 409 and refusal.text_at("error") == "not_held"
+    next = claim_dispute(rex)
+    expect is_dispute(next, b, 0)
+    expect status_of(meg, a) == "reviewing"
+      and meg.get("/pictures/{a}").int_at("disputes_left") == 2
+    expect is_paused(meg, a) and not is_paused(meg, b)
+
+    expect settle(rex, next, []).status() == 204
+    kill()
+    start([])
+    expect is_paused(meg, a) and is_dispute(claim_dispute(rex), b, 1)
+    expect rex.delete("/disputes/claim").status() == 204
+    expect resume(meg, a).status() == 204
+    expect is_dispute(claim_dispute(rex), a, 0)
+  })
+}
+
+test "a pause keeps a tile's report, and its labeler doesn't get the tile again" {
+  with_server(() => {
+    meg = log_in("meg")
+    (ann, bo) = (hire(meg, "ann", "labeler"), hire(meg, "bo", "labeler"))
+    id = add_named(meg, "a")
+    label(ann, id, 0, [(100, 50, 50, 50)])
+    expect pause(meg, id).status() == 204 and pause(meg, id).status() == 204
+    expect claim_tile(bo).status() == 204
+
+    expect resume(meg, id).status() == 204
+    expect claim_tile(ann).status() == 204
+    label(bo, id, 0, [(100, 50, 50, 50)])
+    wait_for_matching(meg, id)
+    expect status_of(meg, id) == "done" and agreed(meg, id) == ["100,50,50,50"]
+    results = meg.get("/pictures/{id}/boxes")
+    expect results.int_at("apples.0.support.size") == 2
+    expect [0, 1].map(at => results.text_at("apples.0.support.{at}.labeler")).sorted()
+      == [id_of(meg, "ann"), id_of(meg, "bo")].sorted()
+  })
+}
+
+test "only a manager pauses or resumes a picture, and a paused one can be withdrawn" {
+  with_server(() => {
+    meg = log_in("meg")
+    id = add_named(meg, "a")
+    for worker in [hire(meg, "rex", "reviewer"), hire(meg, "ann", "labeler")] {
+      expect pause(worker, id).status() == 403 and resume(worker, id).status() == 403
+    }
+
+    expect pause(meg, "none").status() == 404 and resume(meg, "none").status() == 404
+    expect pause(meg, id).status() == 204 and meg.delete("/pictures/{id}").status() == 204
+
+    again = post_picture(meg, "https://example.com/a.jpg", 500, 400)
+    expect again.status() == 201 and again.json_at("is_paused") == "false"
+    expect claim_tile(log_in("ann")).text_at("picture") == again.text_at("id")
+  })
+}
+
 test "nothing that a labeler is sent depends on what another drew" {
   set_time_limit(2m)
   two_worlds.run(with_server, worlds => {
