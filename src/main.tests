@@ -1,5 +1,6 @@
 // These tests run the real server on a simulated network, disk and clock.
 import json
+import random
 import tasks
 import server/access_test { Customer }
 import server/request_search
@@ -680,6 +681,151 @@ test "only a manager pauses or resumes a picture, and a paused one can be withdr
     again = post_picture(meg, "https://example.com/a.jpg", 500, 400)
     expect again.status() == 201 and again.json_at("is_paused") == "false"
     expect claim_tile(log_in("ann")).text_at("picture") == again.text_at("id")
+  })
+}
+
+table Kind | field: Str | places: Int {
+  tiles    | "tile"     | 2
+  disputes | "dispute"  | 1
+}
+
+data Work { kind: Kind, picture: Text, number: Int }
+
+// The rules for claims and pauses, as plain lists. Each picture has two tiles, and each report has
+// a box that nobody else drew, which makes four disputes.
+data Board {
+  pictures: List<Text>,
+  paused: Set<Text> = Set(),
+  holds: List<(Work, Text)> = [],
+  done: List<(Work, Text)> = [],
+}
+
+fn Board.times_done(self, work: Work) -> Int { @done.count(entry => entry.0 == work) }
+
+fn Board.unfinished(self, kind: Kind, picture: Str) -> List<Work> {
+  if kind == :disputes and not @unfinished(:tiles, picture).is_empty() { return [] }
+  List
+    .filled_by(if kind == :tiles { 2 } else { 4 }, number => Work { kind, picture, number })
+    .filter(work => @times_done(work) < kind.places)
+}
+
+// The jobs that a claim may return. Which of the started ones it picks is left open.
+fn Board.choices(self, kind: Kind, worker: Text) -> List<Work> {
+  if @holds.first_where(hold => hold.1 == worker) is some(hold) { return [hold.0] }
+  free = @pictures
+    .filter(id => not @paused.has(id))
+    .flat_map(id => @unfinished(kind, id))
+    .filter(work => not @done.has((work, worker)))
+    .filter(work => @times_done(work) + @holds.count(hold => hold.0 == work) < kind.places)
+  started = free.filter(work => @times_done(work) > 0)
+  if started.is_empty() { copy free.first_items(1) } else { started }
+}
+
+// `last` is the job that they were last given, which they may have lost since.
+data Worker { name: Text, client: TestClient, kind: Kind, box: Drawn, last: Work? = none }
+
+fn Board.claim(edit self, edit worker: Worker) -> Bool {
+  choices = @choices(worker.kind, worker.name)
+  job = worker.client.post("/{worker.kind.name}/claim", "")
+  expect job.status() == if choices.is_empty() { 204 } else { 200 }
+  if choices.is_empty() { return false }
+
+  number = job.int_at(worker.kind.field)
+  work = Work { kind: worker.kind, picture: job.text_at("picture"), number }
+  expect choices.has(work)
+  @holds.push_unique((work, worker.name))
+  worker.last = work
+  true
+}
+
+fn Board.answer(edit self, manager: TestClient, worker: Worker) {
+  work = worker.last else return
+  reply = match work.kind {
+    :tiles => post_report(worker.client, work.picture, work.number, [worker.box])
+    :disputes => {
+      worker.client.post("/pictures/{work.picture}/disputes/{work.number}/verdict", boxes_json([]))
+    }
+  }
+
+  if @holds.find((work, worker.name)) is some(at) {
+    expect reply.status() == 204
+    @done.push(@holds.remove(at))
+    wait_for_matching(manager, work.picture)
+  } else {
+    expect reply.status() == 409 and reply.text_at("error") == "not_held"
+  }
+}
+
+fn Board.set_paused(edit self, manager: TestClient, id: Text, wanted: Bool) {
+  if wanted {
+    expect pause(manager, id).status() == 204
+    @paused.add(id)
+    @holds.retain(hold => hold.0.picture != id)
+  } else {
+    expect resume(manager, id).status() == 204
+    @paused.retain(other => other != id)
+  }
+
+  @check_progress(manager)
+}
+
+fn Board.check_progress(self, manager: TestClient) {
+  list = manager.get("/pictures")
+  for at, id in @pictures {
+    (tiles, disputes) = (@unfinished(:tiles, id).size, @unfinished(:disputes, id).size)
+    expect list.json_at("items.{at}.is_paused") == "{@paused.has(id)}"
+    expect list.int_at("items.{at}.tiles_left") == tiles
+    expect list.int_at("items.{at}.disputes_left") == disputes
+    expect list.text_at("items.{at}.status")
+      == if tiles > 0 { "labeling" } else if disputes > 0 { "reviewing" } else { "done" }
+    expect manager.get("/pictures/{id}/boxes").json_at("picture") == list.json_at("items.{at}")
+  }
+}
+
+test "whatever is paused, everyone gets just the other pictures' jobs, and no work is lost" {
+  set_time_limit(5m)
+  seed = each(0..12)
+  with_server(() => {
+    meg = log_in("meg")
+    var rng = random.new(u64(seed)), workers = List<Worker>()
+    for at, name in ["ann", "bo", "cy", "rex", "sue"] {
+      kind: Kind = if at < 3 { :tiles } else { :disputes }
+      client = hire(meg, name, if kind == :tiles { "labeler" } else { "reviewer" })
+      workers.push(Worker { name, client, kind, box: (100, 50 * at, 20, 20) })
+    }
+
+    var board = Board { pictures: List.filled_by(4, at => add_picture(meg, 900, 400 + at)) }
+    for _ in 0..200 {
+      edit worker = workers[rng.below(5)]
+      match rng.below(40) {
+        0 => {
+          kill()
+          start([])
+        }
+        1..=8 => board.set_paused(meg, copy board.pictures[rng.below(4)], rng.below(2) == 0)
+        9..=10 => {
+          expect worker.client.delete("/{worker.kind.name}/claim").status() == 204
+          board.holds.retain(hold => hold.1 != worker.name)
+        }
+        11..=24 => board.answer(meg, worker)
+        else => _ = board.claim(edit worker)
+      }
+    }
+
+    // Once everything is resumed, it all gets done, and each report has counted once.
+    for id in copy board.pictures { board.set_paused(meg, id, false) }
+    for edit worker in workers {
+      while board.claim(edit worker) { board.answer(meg, worker) }
+    }
+
+    expect board.pictures.all(id => status_of(meg, id) == "done")
+    for name in ["ann", "bo", "cy"] {
+      reports = board.done.count(entry => entry.1 == name)
+      expect tally_of(meg, name).int_at("tiles") == reports
+      if reports > 0 {
+        expect tally_of(meg, name).int_at("mistakes.0.count") == reports
+      }
+    }
   })
 }
 
