@@ -11,6 +11,7 @@ None.
 5. A reviewer is asked about whatever the labelers disagree on, and nothing else.
 6. No labeler sees another's boxes, does the same tile twice, or reviews.
 7. Work that was accepted is never changed, counts once, and is kept unless a manager withdraws its unfinished picture.
+8. Nobody is given a job of a paused picture, even after a restart. Pausing and resuming lose no accepted work, and let nobody do a tile twice.
 
 ## Other rules
 Pictures and accounts
@@ -24,7 +25,9 @@ Claims
 - A worker holds one job at a time. Claiming again returns it, and renews it for 30 minutes.
 - After that someone else may take the place. Until they do, a late answer is accepted.
 - A labeler gets a tile that someone else has done, if there is one, and otherwise the oldest free one. Disputes go oldest picture first.
-- Giving a job back doesn't skip it, so the next claim may return it again.
+- Giving a job back doesn't skip it, so the next claim may return it again. A manager can pause its picture.
+- A job that's lost at a pause has to be claimed again, even once its picture is resumed.
+- A claim that repeats an `idempotency-key` gets its first reply again, and holds nothing new, even if that picture has been paused since.
 - An answer that's refused saves nothing, and the worker keeps the job.
 
 Matching

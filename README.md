@@ -46,14 +46,17 @@ A box is `{x, y, width, height}` in whole pixels. **A report's boxes are measure
 | Reviewer or manager | `POST /disputes/claim` | Gets `{picture, dispute, url, region, reason, drawings, agreed_nearby, disputed_nearby, held_until}`, or 204. The nearby boxes belong to other spots, and aren't to be drawn. `DELETE` gives it back |
 | | `POST /pictures/:id/disputes/:dispute/verdict` | `{boxes}`, up to 1,000: the apples that are really there, which may be none |
 | Manager | `POST /pictures` | `{url, width, height}`, and optionally `tile_size` (512) and `overlap` (64), for up to 256 tiles. Keep `overlap` at a tenth of the widest apple or more |
-| | `GET /pictures`, `GET /pictures/:id` | Progress. `status` goes through `labeling`, `matching`, `reviewing` and `done` |
+| | `GET /pictures`, `GET /pictures/:id` | Progress. `status` goes through `labeling`, `matching`, `reviewing` and `done`, and `is_paused` says whether it's set aside |
 | | `GET /pictures/:id/boxes` | The `apples` so far, each with its `box`, the drawn boxes that `support` it, and its `reviewer` if it had one |
 | | `DELETE /pictures/:id` | Withdraws a picture that's still being labeled, with its reports |
+| | `POST /pictures/:id/pause`, `POST /pictures/:id/resume` | Sets a picture aside, as when its URL stops working, or brings it back |
 | | `GET /workers/:id/mistakes` | A labeler's `tiles`, `good_boxes` and `mistakes`, with the commonest first |
 | | `POST /workers`, `GET /workers` | `{name, password, role}`, where the role is `labeler`, `reviewer` or `manager` |
 | | `POST /workers/:id/disable`, `POST /workers/:id/enable`, `PUT /workers/:id/password` | Shuts a labeler or a reviewer out, lets them back, or sets their `{password}` |
 
 A dispute's `reason` is `count` (two apples against one), `missed` (someone drew nothing there), `outline` (the boxes differ too much) or `cut_off` (the apple runs off a tile, and the rest of it isn't agreed). A mistake is `missed`, `extra`, `merged`, `split`, `too_large`, `too_small` or `misplaced`. NOTES.md has the exact rules.
+
+None of a paused picture's tiles or disputes is handed out, and whoever held one gets 409 `not_held` for their answer. Its status, counts and boxes stay as they are, and it's still matched if its tiles are done. Once it's resumed, its jobs have their old places in the order.
 
 ## When a wrong box can be agreed
 The boxes alone can't settle these three cases at a tile's edge, so no reviewer is asked.
@@ -81,7 +84,7 @@ The numbers are those of the rules in NOTES.md.
 - They say nothing of a call that panics, which saves nothing. Matching and a verdict are worked out before their change, which checks each time that the boxes that they went by are still the saved ones, and panics if not.
 - "Fits" and "alike" are whatever src/marks.stet says, which is only tested.
 
-**Checked at every change to the data:** only a manager adds or withdraws a picture, and only a labeler reports. A spot changes only once, when a reviewer or a manager who holds it settles it in their own name. Rule 7's proved part and the state of both queues are checked again too.
+**Checked at every change to the data:** only a manager adds, pauses, resumes or withdraws a picture, and only a labeler reports. Nobody holds a job of a paused picture. A spot changes only once, when a reviewer or a manager who holds it settles it in their own name. Rule 7's proved part and the state of both queues are checked again too.
 
 **Only tested:**
 - Which boxes are grouped, which spots are disputed and why, and where an agreed box lies. Matching is compared with a plain version of NOTES.md on 6,000 small pictures. Apples that everyone drew exactly are agreed exactly. On made-up orchards with shaky labelers, over 99% of the apples are agreed within 2 pixels, none wrongly, and the rest go to a reviewer. None is agreed wrongly with larger apples either, up to ten times as wide as the overlap. The cases in which a wrong box can be are listed above.

@@ -24,7 +24,8 @@ fn claim_tile(labeler: Labeler, request: Request) -> Response {
 }
 
 pub fn give_tile(edit state: State, labeler: Str, now: Moment) -> Response {
-  (id, tile) = queue.claim_next(edit state.tile_jobs, labeler, now) else return http.empty(204)
+  (id, tile) =
+    queue.claim_next(edit state.tile_jobs, state.pictures, labeler, now) else return http.empty(204)
   picture = state.pictures.get(id) else panic("a job's picture exists")
   region = picture.grid.tile(tile).to_box()
   http.json_of(200, TileView {

@@ -926,6 +926,69 @@ test "a last report and a withdrawal at once leave the picture whole, or gone" {
   })
 }
 
+test "a last report and a pause at once lose no work, and a paused picture is still matched" {
+  with_server(() => {
+    meg = log_in("meg")
+    (ann, bo) = (hire(meg, "ann", "labeler"), hire(meg, "bo", "labeler"))
+    id = add_picture(meg, 400, 300)
+    boxes = [(10, 10, 40, 40)]
+    label(ann, id, 0, boxes + [(100, 10, 40, 40)])
+    expect claim_tile(bo).status() == 200
+
+    report_at = each(0, 1)
+    replies = simulate(only: [], () => tasks.map_index(2, at => {
+      if at == report_at { post_report(bo, id, 0, boxes) } else { pause(meg, id) }
+    }))
+
+    expect replies[1 - report_at].status() == 204
+    if replies[report_at].status() == 204 {
+      wait_for_matching(meg, id)
+      expect is_paused(meg, id) and status_of(meg, id) == "reviewing"
+      expect agreed(meg, id) == ["10,10,40,40"] and claim_dispute(meg).status() == 204
+      expect meg.delete("/pictures/{id}").text_at("error") == "already_labeled"
+      expect resume(meg, id).status() == 204
+    } else {
+      expect replies[report_at].text_at("error") == "not_held"
+      expect status_of(meg, id) == "labeling" and resume(meg, id).status() == 204
+      label(bo, id, 0, boxes)
+      wait_for_matching(meg, id)
+    }
+
+    // Spot 0 is the agreed apple.
+    expect is_dispute(claim_dispute(meg), id, 1) and tally_of(meg, "bo").int_at("tiles") == 1
+  })
+}
+
+test "whatever fails, a pause, a verdict and a claim at once leave nobody with a paused job" {
+  set_time_limit(5m)
+  with_server(() => {
+    meg = log_in("meg")
+    (rex, sue) = (hire(meg, "rex", "reviewer"), hire(meg, "sue", "reviewer"))
+    id = matched_picture(meg, [(10, 10, 40, 40), (100, 10, 40, 40)], [])
+    job = claim_dispute(rex)
+    replies = simulate(() => tasks.map_index(3, at => match at {
+      0 => settle(rex, job, [(10, 10, 40, 40)])
+      1 => pause(meg, id)
+      else => claim_dispute(sue)
+    }))
+
+    if replies[1].end is not :status(204) { expect pause(meg, id).status() == 204 }
+    expect is_paused(meg, id)
+    for reviewer in [rex, sue] {
+      expect claim_dispute(reviewer).status() == 204
+      for number in 0..2 {
+        reply = reviewer.post("/pictures/{id}/disputes/{number}/verdict", boxes_json([]))
+        expect reply.text_at("error") == "not_held"
+      }
+    }
+
+    settled = agreed(meg, id).size
+    if replies[0].end is :status(204) { expect settled == 1 }
+    if replies[0].end is :status(409) { expect settled == 0 }
+    expect resume(meg, id).status() == 204 and is_dispute(claim_dispute(rex), id, settled)
+  })
+}
+
 test "of two verdicts that a reviewer sends at once, one counts" {
   with_server(() => {
     meg = log_in("meg")

@@ -18,6 +18,8 @@ pub fn add_routes(edit router: http.Router<Text>) {
   router.read("GET /pictures", list)
   router.read("GET /pictures/:id", show)
   router.write("DELETE /pictures/:id", withdraw)
+  router.write("POST /pictures/:id/pause", pause)
+  router.write("POST /pictures/:id/resume", resume)
   router.read("GET /pictures/:id/boxes", agreed_boxes)
 }
 
@@ -75,6 +77,7 @@ data PictureView is Json {
   overlap: Int,
   tiles: Int,
   status: Status,
+  is_paused: Bool,
   tiles_left: Int,
   disputes_left: Int,
 }
@@ -90,6 +93,7 @@ fn view(state: State, id: Str, picture: Picture) -> PictureView {
     overlap,
     tiles: picture.grid.tile_count(),
     status: status_of(state, id),
+    is_paused: picture.is_paused,
     tiles_left: state.tile_jobs.count_under(id),
     disputes_left: state.dispute_jobs.count_under(id),
   }
@@ -134,7 +138,28 @@ fn show(_: Manager, request: Request, id: Str) -> PictureView {
   database.read(request, state => view(state, id, error.found(state.pictures.get(id))))
 }
 
-// A picture that nobody can open would otherwise stay at the head of the queue for good.
+// A picture that nobody can open would otherwise stay at the head of a queue for good.
+fn pause(caller: Manager, request: Request, id: Str) -> Response {
+  database.write(request, caller, (state, _) => {
+    set_paused(edit state, id, true)
+    queue.release_picture(edit state.tile_jobs, id)
+    queue.release_picture(edit state.dispute_jobs, id)
+    http.empty(204)
+  })
+}
+
+fn resume(caller: Manager, request: Request, id: Str) -> Response {
+  database.write(request, caller, (state, _) => {
+    set_paused(edit state, id, false)
+    http.empty(204)
+  })
+}
+
+fn set_paused(edit state: State, id: Str, is_paused: Bool) {
+  picture = error.found(state.pictures.get(id))
+  state.pictures.put(id, Picture { ..picture, is_paused })
+}
+
 fn withdraw(caller: Manager, request: Request, id: Str) -> Response {
   database.write(request, caller, (state, _) => {
     _ = error.found(state.pictures.get(id))

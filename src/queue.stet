@@ -1,6 +1,7 @@
 // Work that's waiting for people: who has done each job, and who holds it now.
 import error
 import server/store
+import ./state { Pictures }
 
 // After this long, someone else may take a worker's place. Until they do, the worker keeps it.
 pub const lease = 30m
@@ -64,14 +65,17 @@ pub fn Job.finish(edit self, worker: Str) -> Bool {
 // A picture's id, and the number of one of its tiles or spots.
 pub type JobKey = (Text, Int)
 
-pub data JobIndexes { holder: store.Index<Text>, started_by: store.Index<Text> }
+pub data JobIndexes { holder: store.Index<Text>, started_by: store.Index<(Text, Text)> }
 
 const nobody = ""
 
+// Who has done the job so far, and its picture.
+fn started_key(key: JobKey, job: Job) -> (Text, Text) { (job.done_by.first() else nobody, key.0) }
+
 pub JobIndexes is store.Indexes<JobKey, Job> {
-  fn add_keys(edit self, _key: JobKey, job: Job) {
+  fn add_keys(edit self, key: JobKey, job: Job) {
     for hold in job.holds { @holder.add_unique(hold.worker) }
-    @started_by.add(job.done_by.first() else nobody)
+    @started_by.add(started_key(key, job))
   }
 }
 
@@ -79,29 +83,43 @@ pub JobIndexes is store.Indexes<JobKey, Job> {
 pub type Queue = store.Table<JobKey, Job, store.InMemory, JobIndexes>
 
 // Claims the job that the worker holds already, or else one that somebody else has done once, or
-// else the oldest new one. So pictures get finished, and not just started.
-pub fn claim_next(edit queue: Queue, worker: Str, now: Moment) -> JobKey? {
-  (key, job) = try next_claimed(queue, worker, now)
+// else the oldest new one. So pictures get finished, and not just started. A paused picture's jobs
+// keep their places, and are passed over.
+pub fn claim_next(edit queue: Queue, pictures: Pictures, worker: Str, now: Moment) -> JobKey? {
+  (key, job) = try next_claimed(queue, pictures, worker, now)
   queue.put(key, job)
   key
 }
 
 // These walks leave out the jobs that the worker has done, however many there are. So the search
-// only has to skip those that other people hold.
-fn next_claimed(queue: Queue, worker: Str, now: Moment) -> (JobKey, Job)? {
-  first_claimed(queue.all_by(it => it.holder).from(worker).through(worker), worker, now)
-    else first_claimed(queue.all_by(it => it.started_by).after(nobody).before(worker), worker, now)
-    else first_claimed(queue.all_by(it => it.started_by).after(worker), worker, now)
-    else first_claimed(queue.all_by(it => it.started_by).through(nobody), worker, now)
+// only has to skip paused pictures, and the jobs that other people hold.
+fn next_claimed(queue: Queue, pictures: Pictures, worker: Str, now: Moment) -> (JobKey, Job)? {
+  jobs = queue.all_by(it => it.started_by)
+  renewed(queue, worker, now)
+    else first_claimed(jobs.after(nobody).before(worker), pictures, worker, now)
+    else first_claimed(jobs.after(worker), pictures, worker, now)
+    else first_claimed(jobs.through(nobody), pictures, worker, now)
 }
 
-type Walk = store.Iter<JobKey, Job, store.InMemory, store.ByIndex<Text>>
+fn renewed(queue: Queue, worker: Str, now: Moment) -> (JobKey, Job)? {
+  (key, held) = try queue.find(it => it.holder, worker)
+  var job = held
+  if job.claim(worker, now) { (key, job) } else { none }
+}
+
+type Walk = store.Iter<JobKey, Job, store.InMemory, store.ByIndex<(Text, Text)>>
 
 // The first of these jobs that the worker can claim, as it is once they have.
-fn first_claimed(take jobs: Walk, worker: Str, now: Moment) -> (JobKey, Job)? {
-  for row in take jobs {
+fn first_claimed(jobs: Walk, pictures: Pictures, worker: Str, now: Moment) -> (JobKey, Job)? {
+  var rest = copy jobs
+  while rest.next() is some(row) {
+    key = row.key()
     var job = row.value()
-    if job.claim(worker, now) { return (row.key(), job) }
+    if state.is_paused(pictures, key.0) {
+      rest = jobs.after(started_key(key, job))  // One picture may have 100,000 disputes.
+    } else if job.claim(worker, now) {
+      return (key, job)
+    }
   }
 
   none
@@ -111,6 +129,20 @@ fn first_claimed(take jobs: Walk, worker: Str, now: Moment) -> (JobKey, Job)? {
 pub fn release(edit queue: Queue, worker: Str) {
   (key, _) = queue.find(it => it.holder, worker) else return
   _ = queue.update(key, job => job.release(worker))
+}
+
+// Takes each of a picture's jobs from whoever holds it.
+pub fn release_picture(edit queue: Queue, id: Str) {
+  for key in held_jobs(queue, id) { _ = queue.update(key, job => job.holds.clear()) }
+}
+
+pub fn held_jobs(queue: Queue, id: Str) -> List<JobKey> {
+  var keys = List<JobKey>()
+  for row in queue.all().under(id) {
+    if not row.value().holds.is_empty() { keys.push(row.key()) }
+  }
+
+  keys
 }
 
 // Records that the worker has done a job that they hold. It leaves the queue once nobody else is

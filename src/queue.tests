@@ -1,4 +1,6 @@
 import random
+import ./helpers { two_tiles }
+import ./state { Picture }
 
 const noon = Moment.epoch() + 12h
 
@@ -18,7 +20,13 @@ test "claiming again renews a place" {
 
 // The rules for claims in NOTES.md, as plain lists. Holds are in the order that they were made.
 data Held { key: JobKey, worker: Text, since: Moment }
-data Model { places: Places, holds: List<Held> = [], done: List<(JobKey, Text)> = [] }
+
+data Model {
+  places: Places,
+  paused: Set<Text> = Set(),
+  holds: List<Held> = [],
+  done: List<(JobKey, Text)> = [],
+}
 
 fn Model.held_by(self, worker: Str) -> JobKey? {
   @holds.first_where(hold => hold.worker == worker)?.key
@@ -37,7 +45,7 @@ fn Model.late_hold(self, key: JobKey, now: Moment) -> Size? {
 // The jobs that a claim may return. Which of the started ones it picks is left open.
 fn Model.choices(self, keys: [JobKey], worker: Str, now: Moment) -> List<JobKey> {
   if @held_by(worker) is some(key) { return [key] }
-  free = keys.filter(key => {
+  free = keys.filter(key => not @paused.has(key.0)).filter(key => {
     not @done.has((key, copy worker)) and (not @is_full(key) or @late_hold(key, now) is not none)
   })
 
@@ -60,10 +68,11 @@ test "a queue hands out and takes back jobs as a plain list does" (seed: u64, pl
   keys: List<JobKey> = List.filled_by(6, at => ("picture {at / 3}", at % 3))
   var rng = random.new(seed), now = noon, queue: Queue = store.Table(), model = Model { places }
   for key in keys { queue.insert(key, Job(places)) }
+  var pictures: Pictures = store.Table()
 
   for _ in 0..80 {
     worker = ["ann", "bo", "cy", "di", "ed"][rng.below(5)]
-    match rng.below(10) {
+    match rng.below(11) {
       0 => now += [10m, 30m - 1ms, 30m][rng.below(3)]
       1 => {
         release(edit queue, worker)
@@ -79,9 +88,20 @@ test "a queue hands out and takes back jobs as a plain list does" (seed: u64, pl
           model.done.push((key, worker))
         }
       }
+      5 => {
+        (id, is_paused) = (keys[rng.below(6)].0, rng.below(3) == 0)
+        pictures.put(id, Picture { url: id, grid: two_tiles, is_paused })
+        if is_paused {
+          release_picture(edit queue, id)
+          model.paused.add(id)
+          model.holds.retain(hold => hold.key.0 != id)
+        } else {
+          model.paused.retain(other => other != id)
+        }
+      }
       else => {
         choices = model.choices(keys, worker, now)
-        if claim_next(edit queue, worker, now) is some(key) {
+        if claim_next(edit queue, pictures, worker, now) is some(key) {
           expect choices.has(key)
           model.hold(key, worker, now)
         } else {

@@ -44,7 +44,8 @@ data DisputeView is Json {
 
 fn claim_dispute(reviewer: Reviewer, request: Request) -> Response {
   database.write(request, reviewer.caller, (state, tx) => {
-    key = queue.claim_next(edit state.dispute_jobs, tx.user_id, tx.now) else return http.empty(204)
+    key = queue.claim_next(edit state.dispute_jobs, state.pictures, tx.user_id, tx.now)
+      else return http.empty(204)
     http.json_of(200, dispute_view(state, key, tx.now + queue.lease))
   })
 }

@@ -38,7 +38,8 @@ test "labelers who drew every apple exactly make no mistakes, however the spots 
   for _ in 0..200 {
     apples = orchard.plant(edit rng, count, widest)
     var state = drawn_exactly(apples)
-    while queue.claim_next(edit state.dispute_jobs, "rex", Moment.epoch()) is some(key) {
+    while queue.claim_next(edit state.dispute_jobs, state.pictures, "rex", Moment.epoch())
+        is some(key) {
       settlement =
         prepare(state, key, "rex", right_verdict(state, key, apples)) else panic("Rex holds it")
       expect settlement.grades.filter(grade => grade.mistake is not none) == []

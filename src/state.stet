@@ -22,7 +22,7 @@ pub fn is_web_address(text: Str) -> Bool {
   (scheme == "http" or scheme == "https") and parts.raw_host is some(host) and not host.is_empty()
 }
 
-pub data Picture { url: Text, grid: Grid, is_matched: Bool = false }
+pub data Picture { url: Text, grid: Grid, is_matched: Bool = false, is_paused: Bool = false }
 
 pub data PictureIndexes { url: store.Index<Text> }
 
@@ -30,11 +30,15 @@ pub PictureIndexes is store.Indexes<Text, Picture> {
   fn add_keys(edit self, _id: Text, picture: Picture) { @url.add_unique(picture.url) }
 }
 
+pub type Pictures = store.Table<Text, Picture, store.InMemory, PictureIndexes>
+
+pub fn is_paused(pictures: Pictures, id: Str) -> Bool { pictures.get(id)?.is_paused == true }
+
 // What one labeler drew in one tile, in the whole picture's pixels.
 pub data Report { rects: List<Rect> }
 
 pub type State {
-  pub pictures: store.Table<Text, Picture, store.InMemory, PictureIndexes> = store.Table(),
+  pub pictures: Pictures = store.Table(),
   pub tile_jobs: Queue = store.Table(),  // the tiles that still need a labeler
 
   // By picture, tile and labeler. Nothing records which of a tile's reports came first.
@@ -58,7 +62,7 @@ pub State is saved_state.Stored {
 
   fn rules(before: State, after: State, edit tx: Tx) {
     // A new table won't compile until it's listed here.
-    State { pictures, tile_jobs, reports, spots, dispute_jobs: _, tallies: _ } = after
+    State { pictures, tile_jobs, reports, spots, dispute_jobs, tallies: _ } = after
 
     by_manager = pictures.all_changes(before.pictures, (_, old_picture, new_picture) => {
       (old_picture is not none and new_picture is not none) or tx.role == Role.manager.rank
@@ -66,9 +70,16 @@ pub State is saved_state.Stored {
 
     tx.guard_rule("only a manager adds or removes a picture", by_manager)
 
+    paused_by_manager = pictures.all_changes(before.pictures, (_, old_picture, new_picture) => {
+      old_picture?.is_paused == new_picture?.is_paused or tx.role == Role.manager.rank
+    })
+
+    tx.guard_rule("only a manager pauses or resumes a picture", paused_by_manager)
+
     in_order = pictures.all_changes(before.pictures, (id, old_picture, new_picture) => {
       was = old_picture else return not after.is_matched(id)
       picture = new_picture else return before.tile_jobs.count_under(id) > 0
+      if picture == Picture { ..was, is_paused: picture.is_paused } { return true }
       picture == Picture { ..was, is_matched: true } and tile_jobs.count_under(id) == 0
     })
 
@@ -116,6 +127,10 @@ pub State is saved_state.Stored {
 
     disputes_queued = are_disputes_queued(before, after)
     tx.guard_rule("a spot is queued just while it's disputed", disputes_queued)
+
+    none_held = are_paused_jobs_free(before, after, before.tile_jobs, tile_jobs)
+      and are_paused_jobs_free(before, after, before.dispute_jobs, dispute_jobs)
+    tx.guard_rule("nobody holds a job of a paused picture", none_held)
 
     // These never run, and are proved of every route and job.
     if not tx.skips_proof {
@@ -182,6 +197,19 @@ fn are_disputes_queued(before: State, after: State) -> Bool {
   })
 
   by_spot and by_job
+}
+
+fn are_paused_jobs_free(before: State, after: State, old_jobs: Queue, jobs: Queue) -> Bool {
+  by_picture = after.pictures.all_changes(before.pictures, (id, _, _) => {
+    not is_paused(after.pictures, id) or queue.held_jobs(jobs, id).is_empty()
+  })
+
+  by_job = jobs.all_changes(old_jobs, ((id, _), _, new_job) => {
+    job = new_job else return true
+    job.holds.is_empty() or not is_paused(after.pictures, id)
+  })
+
+  by_picture and by_job
 }
 
 fn is_disputed(spot: Spot?) -> Bool { spot is some(found) and found.outcome is :disputed(_) }

@@ -49,7 +49,10 @@ fn example() -> State {
 // The name of the first rule that the edit breaks, or "" if it's allowed. A test names the rule, so
 // that one rule can't hide the loss of another.
 fn broken_by(worker: Str, role: Role, make_edit: fn(edit State)) -> Text {
-  before = example()
+  broken_from(example(), worker, role, make_edit)
+}
+
+fn broken_from(before: State, worker: Str, role: Role, make_edit: fn(edit State)) -> Text {
   var after = copy before, tx = saved_state.fake_tx(worker, Moment.epoch(), role.rank)
   make_edit(edit after)
   saved_state.run_rules(before, after, edit tx)
@@ -91,6 +94,37 @@ test "a picture is withdrawn only before its last report, or matched after" {
   expect broken_by("meg", :manager, state => {
     state.add_next()
     state.set_matched("next")
+  }) == rule
+}
+
+fn State.set_paused(edit self, id: Str) {
+  expect @pictures.update(id, picture => { picture.is_paused = true })
+}
+
+test "only a manager pauses or resumes a picture" {
+  role = each(Role.all)
+  rule = if role == :manager { "" } else { "only a manager pauses or resumes a picture" }
+  expect broken_by("meg", role, state => state.set_paused("labeled")) == rule
+}
+
+test "nobody keeps or gets a job of a paused picture" {
+  rule = "nobody holds a job of a paused picture"
+  (id, releases) = (each("new", "matched"), each(true, false))
+  broken = broken_by("meg", :manager, state => {
+    state.set_paused(id)
+    if releases {
+      queue.release_picture(edit state.tile_jobs, id)
+      queue.release_picture(edit state.dispute_jobs, id)
+    }
+  })
+
+  expect broken == if releases { "" } else { rule }
+
+  var before = example()
+  before.set_paused(id)
+  expect broken_from(before, "di", :reviewer, state => {
+    state.tile_jobs.put(("new", 1), job_of(2, [], "di"))
+    state.dispute_jobs.put(("matched", 1), job_of(1, [], "di"))
   }) == rule
 }
 

@@ -102,6 +102,11 @@ fn claim(meg: web.Client) -> Dispute {
   timed("claiming", () => meg.post_json<Dispute>("/disputes/claim", json.object().finish()))
 }
 
+fn expect_no_dispute(meg: web.Client) {
+  reply = timed("claiming nothing", () => meg.post("/disputes/claim", :empty))
+  if reply.status != 204 { panic("a paused picture's dispute was handed out") }
+}
+
 fn settle(meg: web.Client, job: Dispute, take boxes: List<Box>) {
   path: Url = "/pictures/{job.picture}/disputes/{job.dispute}/verdict"
   _ = timed("settling", () => meg.post(path, :json(json.encode(Boxes { boxes }))))
@@ -143,10 +148,17 @@ fn main() {
   job = claim(meg)
   settle(meg, job, job.drawings[0].boxes)
 
+  _ = claim(meg)
+  _ = timed("pausing", () => meg.post("/pictures/{disputed.id}/pause", :empty))
+  expect_no_dispute(meg)
+
   // It's all really on the disk.
   _ = exec.stop(server, :kill, 0s)
   server = timed("restarting", () => start())
   expect_apples(meg, agreed, 51_200)
   expect_apples(meg, disputed, 1)
+  expect_no_dispute(meg)
+  _ = timed("resuming", () => meg.post("/pictures/{disputed.id}/resume", :empty))
+  if claim(meg).dispute != job.dispute + 1 { panic("a resumed dispute lost its place") }
   if exec.stop(server, :term, 30s) is not :exited(0) { panic("the server didn't stop cleanly") }
 }
