@@ -95,6 +95,54 @@ test "a manager shuts a worker out, lets them back in and replaces their passwor
   })
 }
 
+fn disable(manager: TestClient, id: Str) -> Reply { manager.post("/workers/{id}/disable", "") }
+
+fn enable(manager: TestClient, id: Str) -> Reply { manager.post("/workers/{id}/enable", "") }
+
+test "a manager shuts another out and lets them back, but not themselves" {
+  with_server(() => {
+    meg = log_in("meg")
+    (max, rex) = (hire(meg, "max", "manager"), hire(meg, "rex", "reviewer"))
+    id = id_of(meg, "max")
+    expect disable(meg, id).status() == 204
+    expect max.get("/pictures").status() == 401
+    refusal = try_login("max", "max password")
+    expect refusal.status() == 403 and refusal.text_at("error") == "shut_out"
+    expect disable(meg, id_of(meg, "meg")).status() == 403
+
+    expect enable(meg, id).status() == 204
+    expect try_login("max", "max password").status() == 200
+    expect meg.put("/workers/{id}/password", `{"password":"another one"}`).status() == 403
+    expect disable(rex, id).status() == 403
+  })
+}
+
+fn change_password(worker: TestClient, old_password: Str, password: Str) -> Reply {
+  body = json.object().put("old_password", old_password).put("password", password)
+  worker.put("/password", body.finish())
+}
+
+// Every role gets 204 or 403 here, and it changes nothing if they hold no tile.
+fn is_signed_in(worker: TestClient) -> Bool { worker.delete("/tiles/claim").status() != 401 }
+
+test "anyone changes their own password, which ends their earlier tokens" {
+  name = each("meg", "ann", "rex")
+  with_server(() => {
+    meg = log_in("meg")
+    _ = (hire(meg, "ann", "labeler"), hire(meg, "rex", "reviewer"))
+    earlier = [log_in(name), log_in(name)]
+    expect change_password(earlier[0], "a wrong guess", "another one").status() == 403
+    expect earlier.all(worker => is_signed_in(worker))
+
+    reply = change_password(earlier[0], "{name} password", "another one")
+    expect reply.status() == 200
+    expect is_signed_in(as_user(name).with_login(reply, "token"))
+    expect not earlier.any(worker => is_signed_in(worker))
+    expect try_login(name, "another one").status() == 200
+    expect try_login(name, "{name} password").status() == 401
+  })
+}
+
 test "a picture is cut into tiles, unless there would be too many" {
   with_server(() => {
     meg = log_in("meg")
