@@ -143,6 +143,147 @@ test "anyone changes their own password, which ends their earlier tokens" {
   })
 }
 
+test "any account can be shut out and let back, by any manager but its own" {
+  roles = ["labeler", "reviewer", "manager"]
+  (caller_role, target_role) = (each(roles), each<Str?>(none, "labeler", "reviewer", "manager"))
+  with_server(() => {
+    meg = log_in("meg")
+    caller = hire(meg, "cal", caller_role)
+    name = if target_role is none { "cal" } else { "tam" }
+    target = if target_role is some(role) { hire(meg, name, role) } else { log_in(name) }
+    id = id_of(meg, name)
+    may = caller_role == "manager" and name != "cal"
+
+    for _ in 0..2 {
+      expect disable(caller, id).status() == if may { 204 } else { 403 }
+    }
+
+    kill()
+    start([])
+    expect is_signed_in(target) == not may
+    expect try_login(name, "{name} password").status() == if may { 403 } else { 200 }
+
+    for _ in 0..2 {
+      expect enable(caller, id).status() == if may { 204 } else { 403 }
+    }
+
+    expect is_signed_in(target) == not may and is_signed_in(log_in(name))
+
+    // Whoever could set a manager's password could give verdicts in their name.
+    may_reset = may and target_role != "manager"
+    reset = caller.put("/workers/{id}/password", `{"password":"another one"}`)
+    expect reset.status() == if may_reset { 204 } else { 403 }
+    expect try_login(name, "another one").status() == if may_reset { 200 } else { 401 }
+  })
+}
+
+test "whatever fails, managers who disable each other at once leave one of them enabled" {
+  set_time_limit(5m)
+  count = each(2, 3)
+  with_server(() => {
+    meg = log_in("meg")
+    names = ["meg", "max", "mo"][..count]
+    managers = names.map(name => if name == "meg" { copy meg } else { hire(meg, name, "manager") })
+    ids = names.map(name => id_of(meg, name))
+    replies = simulate(() => {
+      tasks.map_index(count, at => disable(managers[at], ids[(at + 1) % count]))
+    })
+
+    expect managers.any(manager => manager.get("/workers").status() == 200)
+    for at, reply in replies {
+      is_out = not is_signed_in(managers[(at + 1) % count])
+      if reply.end is :status(204) { expect is_out }
+      if reply.end is :status(401) | :status(403) { expect not is_out }
+    }
+
+    // Somebody was first, and nothing stood in their way.
+    expect not replies.all(reply => reply.end is :status(401) | :status(403))
+  })
+}
+
+test "a disabled manager's verdicts stay, and they give no more" {
+  with_server(() => {
+    meg = log_in("meg")
+    max = hire(meg, "max", "manager")
+    id = matched_picture(meg, [(10, 10, 40, 40), (100, 10, 40, 40)], [])
+    expect settle(max, claim_dispute(max), [(10, 10, 40, 40)]).status() == 204
+    job = claim_dispute(max)
+    expect disable(meg, id_of(meg, "max")).status() == 204
+    expect settle(max, job, [(100, 10, 40, 40)]).status() == 401
+    expect agreed(meg, id) == ["10,10,40,40"]
+    expect meg.get("/pictures/{id}/boxes").text_at("apples.0.reviewer") == id_of(meg, "max")
+  })
+}
+
+// These are README.md's steps.
+test "whoever runs the server regains control from its only manager" {
+  with_server(() => {
+    meg = log_in("meg")
+    ann = hire(meg, "ann", "labeler")
+    start(["MANAGER_NAME=ann", "MANAGER_PASSWORD=another one"])
+    expect ann.get("/workers").status() == 403 and try_login("ann", "another one").status() == 401
+
+    start(["MANAGER_NAME=max", "MANAGER_PASSWORD=max password"])
+    max = log_in("max")
+    expect disable(max, id_of(max, "meg")).status() == 204 and not is_signed_in(meg)
+
+    start(["MANAGER_NAME=meg", "MANAGER_PASSWORD=meg password"])
+    expect try_login("meg", "meg password").status() == 403
+  })
+}
+
+test "a new password is accepted just if an account could be made with it" {
+  password = each(
+    "",
+    "kx7#qpz",
+    "kx7#qpzw",
+    "äöüäöüä",
+    "password",
+    "        ",
+    "a\tb\nc password",
+    "meg password",
+    "kx7#qpzw".repeat(512),
+    "kx7#qpzw".repeat(512) + "!",
+  )
+
+  with_server(() => {
+    meg = log_in("meg")
+    body = json.object().put("name", "ann").put("password", password).put("role", "labeler")
+    is_good = meg.post("/workers", body.finish()).status() == 201
+    expect change_password(meg, "meg password", password).status()
+      == if is_good { 200 } else { 400 }
+    expect is_signed_in(meg) == not is_good
+
+    // MANAGER_PASSWORD doesn't bring the old one back.
+    start([])
+    expect try_login("meg", if is_good { password } else { "meg password" }).status() == 200
+  })
+}
+
+test "a thief who acts as a password is changed keeps nothing, unless theirs is the change" {
+  thief_logs_in = each(true, false)
+  with_server(() => {
+    (meg, thief) = (log_in("meg"), log_in("meg"))
+    replies = simulate(only: [], () => tasks.map_index(2, at => {
+      if at == 0 {
+        change_password(meg, "meg password", "another one")
+      } else if thief_logs_in {
+        try_login("meg", "meg password")
+      } else {
+        change_password(thief, "meg password", "a stolen one")
+      }
+    }))
+
+    has_access = replies.map(reply => {
+      reply.status() == 200 and is_signed_in(as_user("meg").with_login(reply, "token"))
+    })
+
+    meg_won = thief_logs_in or replies[0].status() == 200
+    expect has_access == [meg_won, not meg_won] and not is_signed_in(thief)
+    expect try_login("meg", if meg_won { "another one" } else { "a stolen one" }).status() == 200
+  })
+}
+
 test "a picture is cut into tiles, unless there would be too many" {
   with_server(() => {
     meg = log_in("meg")
