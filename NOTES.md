@@ -12,6 +12,7 @@ None.
 6. No labeler sees another's boxes, does the same tile twice, or reviews.
 7. Work that was accepted is never changed, counts once, and is kept unless a manager withdraws its unfinished picture.
 8. Nobody is given a job of a paused picture, even after a restart. Pausing and resuming lose no accepted work, and let nobody do a tile twice.
+9. Disabling never leaves the team without an enabled manager, even if two disable each other at once.
 
 ## Other rules
 Pictures and accounts
@@ -20,6 +21,8 @@ Pictures and accounts
 - An overlap is accepted even if it's too narrow for the apples.
 - A URL is http or https, has up to 2,000 bytes with any space or accent percent-encoded, is never fetched, and can be added only once as it's spelled.
 - A role never changes. A disabled worker's reports still count.
+- Disabling someone leaves their verdicts, the accounts that they added, and any job that they hold until its 30 minutes are up.
+- A password has 8 to 4,096 characters, and isn't a well-known one. On `PUT /password`, a bad new one gets 400, and a wrong old one 403 `bad_password`.
 
 Claims
 - A worker holds one job at a time. Claiming again returns it, and renews it for 30 minutes.

@@ -35,12 +35,19 @@ call $meg GET /pictures/$id/boxes
 call $meg GET /workers/$bo_id/mistakes
 ```
 
+## If the only manager is lost or can't be trusted
+1. Stop the server, and start it on the same data with a `MANAGER_NAME` that no account has, and a new `MANAGER_PASSWORD`. That adds a manager. A name that's taken adds nobody, and doesn't reset a password or enable anyone. Leave `HOST` unset and use a `PORT` that no proxy passes on, so that the old manager can't disable the new one first.
+2. Log in as the new manager, find the old one in `GET /workers`, and `POST /workers/:id/disable` them. That ends their tokens too.
+3. If they can't be trusted, disable any account that you don't know, and set new passwords for the labelers and reviewers, since a manager may know those. Have any other manager whom they added change theirs.
+4. Start the server as usual.
+
 ## Routes
 A box is `{x, y, width, height}` in whole pixels. **A report's boxes are measured from the corner of its tile's `region`, and every other box from the picture's corner.** A list takes `limit`, and `from` for the `next` of the page before. A write may have an `idempotency-key` header, which makes it safe to retry. An error is `{error, message}`.
 
 | Who | Route | What it does |
 |-|-|-|
 | Anyone | `POST /login`, `GET /healthz` | `{name, password}` gets a bearer `token`, which `POST /logout` ends |
+| Any worker | `PUT /password` | `{old_password, password}` changes their own, ends all their tokens, and gets a new `token` |
 | Labeler | `POST /tiles/claim` | Gets `{picture, tile, url, region, held_until}`, or 204 if there's no work. `DELETE` gives it back |
 | | `POST /pictures/:id/tiles/:tile/report` | `{boxes}`, up to 200: each apple in the region, or as much of it as shows |
 | Reviewer or manager | `POST /disputes/claim` | Gets `{picture, dispute, url, region, reason, drawings, agreed_nearby, disputed_nearby, held_until}`, or 204. The nearby boxes belong to other spots, and aren't to be drawn. `DELETE` gives it back |
@@ -52,7 +59,8 @@ A box is `{x, y, width, height}` in whole pixels. **A report's boxes are measure
 | | `POST /pictures/:id/pause`, `POST /pictures/:id/resume` | Sets a picture aside, as when its URL stops working, or brings it back |
 | | `GET /workers/:id/mistakes` | A labeler's `tiles`, `good_boxes` and `mistakes`, with the commonest first |
 | | `POST /workers`, `GET /workers` | `{name, password, role}`, where the role is `labeler`, `reviewer` or `manager` |
-| | `POST /workers/:id/disable`, `POST /workers/:id/enable`, `PUT /workers/:id/password` | Shuts a labeler or a reviewer out, lets them back, or sets their `{password}` |
+| | `POST /workers/:id/disable`, `POST /workers/:id/enable` | Shuts anyone else out, even another manager, or lets them back |
+| | `PUT /workers/:id/password` | Sets a labeler's or a reviewer's `{password}` |
 
 A dispute's `reason` is `count` (two apples against one), `missed` (someone drew nothing there), `outline` (the boxes differ too much) or `cut_off` (the apple runs off a tile, and the rest of it isn't agreed). A mistake is `missed`, `extra`, `merged`, `split`, `too_large`, `too_small` or `misplaced`. NOTES.md has the exact rules.
 
@@ -84,7 +92,7 @@ The numbers are those of the rules in NOTES.md.
 - They say nothing of a call that panics, which saves nothing. Matching and a verdict are worked out before their change, which checks each time that the boxes that they went by are still the saved ones, and panics if not.
 - "Fits" and "alike" are whatever src/marks.stet says, which is only tested.
 
-**Checked at every change to the data:** only a manager adds, pauses, resumes or withdraws a picture, and only a labeler reports. Nobody holds a job of a paused picture. A spot changes only once, when a reviewer or a manager who holds it settles it in their own name. Rule 7's proved part and the state of both queues are checked again too.
+**Checked at every change to the data:** only a manager adds, pauses, resumes or withdraws a picture, and only a labeler reports. Nobody holds a job of a paused picture. A manager is still enabled after their own change, so the team always has one. A spot changes only once, when a reviewer or a manager who holds it settles it in their own name. Rule 7's proved part and the state of both queues are checked again too.
 
 **Only tested:**
 - Which boxes are grouped, which spots are disputed and why, and where an agreed box lies. Matching is compared with a plain version of NOTES.md on 6,000 small pictures. Apples that everyone drew exactly are agreed exactly. On made-up orchards with shaky labelers, over 99% of the apples are agreed within 2 pixels, none wrongly, and the rest go to a reviewer. None is agreed wrongly with larger apples either, up to ten times as wide as the overlap. The cases in which a wrong box can be are listed above.

@@ -2,6 +2,7 @@
 import error
 import json { Json }
 import server/http
+import server/members
 import server/verbs
 
 // The server's library knows a role by its rank. An account's role never changes.
@@ -18,6 +19,16 @@ pub fn role_of(rank: Int) -> Role {
 }
 
 pub type Manager = http.Staff<Text>
+
+// A manager may disable or enable anyone else, where `members.as_staff` would leave out managers.
+// The store refuses a change whose caller has been disabled meanwhile, so one manager always stays.
+pub fn permission_to_disable(manager: Manager, id: Str) -> members.Permission {
+  if id == manager.id {
+    fail error.forbidden("you can't disable or enable yourself", code: "outranked")
+  }
+
+  members.allowed_by_app()
+}
 
 // A reviewer or a manager.
 pub type Reviewer = verbs.HasRole<Text, 1>

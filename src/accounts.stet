@@ -1,6 +1,7 @@
 // Workers' accounts. Nobody signs up, since one person with two accounts could agree with
 // themselves.
 import json { Json }
+import server/account { Password }
 import server/http { Anyone, Created, NoLimit, Reply, Request, Response, SignedIn }
 import server/members
 import server/verbs { Verbs }
@@ -17,6 +18,7 @@ pub fn add_routes(edit router: http.Router<Text>) {
   // These hash a password, so they get a longer time limit.
   router.with(members.slow, group => {
     group.write("POST /login", log_in)
+    group.write("PUT /password", change_password)
 
     // `sensitive` keeps a hash of the request, and so of its password, from being stored.
     group.with(http.Options { sensitive: true }, secret => {
@@ -33,6 +35,16 @@ fn log_in(_: Anyone<NoLimit>, request: Request) -> Response {
 
 fn log_out(caller: SignedIn<Text>, request: Request) -> Response {
   members.log_out(request, caller, database)
+}
+
+data PasswordChange is Json { old_password: Password, password: Password }
+
+// The library ends all of the caller's sessions, and adds a new token to the reply.
+fn change_password(caller: SignedIn<Text>, request: Request, change: PasswordChange) -> Response {
+  PasswordChange { old_password, password } = change
+  members.new_password(request, caller, old_password, password, database, (_, member) => {
+    member.to_response()
+  })
 }
 
 data NewWorker is Json { name: Text, password: Text, role: Role }
@@ -73,14 +85,14 @@ fn set_password(caller: Manager, request: Request, id: Str, new: NewPassword) ->
 
 fn disable(caller: Manager, request: Request, id: Str) -> Response {
   database.write(request, caller, (_, tx) => {
-    members.disable(edit tx, id, members.as_staff(caller), database)
+    members.disable(edit tx, id, access.permission_to_disable(caller, id), database)
     http.empty(204)
   })
 }
 
 fn enable(caller: Manager, request: Request, id: Str) -> Response {
   database.write(request, caller, (_, tx) => {
-    members.enable(edit tx, id, members.as_staff(caller), database)
+    members.enable(edit tx, id, access.permission_to_disable(caller, id), database)
     http.empty(204)
   })
 }

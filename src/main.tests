@@ -1275,17 +1275,19 @@ fn set_up_team(name: Str) -> Customer {
   _ = boss.post("/pictures", next.put("width", 400).put("height", 300).finish())
   spare = post_worker(boss, "{name}-spare", "labeler").text_at("id")
   _ = boss.put("/workers/{spare}/password", `{"password":"another one"}`)
+  leaver = hire(boss, "{name}-leaver", "reviewer")
+  _ = change_password(leaver, "{name}-leaver password", "another one")
   for labeler in labelers { _ = claim_tile(labeler) }
   Customer {
     people: [boss, rex, labelers[0], labelers[1]],
     refused: [
       (
         labelers[0],
-        "/* except /tiles/claim /pictures/:id/tiles/:tile/report /login /logout /healthz",
+        "/* except /tiles/claim /pictures/:id/tiles/:tile/report /login /logout /password /healthz",
       ),
       (
         rex,
-        "/* except /disputes/claim /pictures/:id/disputes/:dispute/verdict /login /logout /healthz",
+        "/* except /disputes/claim /pictures/:id/disputes/:dispute/verdict /login /logout /password /healthz",
       ),
       (boss, "/tiles/claim"),
       (boss, "/pictures/:id/tiles/:tile/report"),

@@ -64,6 +64,10 @@ pub State is saved_state.Stored {
     // A new table won't compile until it's listed here.
     State { pictures, tile_jobs, reports, spots, dispute_jobs, tallies: _ } = after
 
+    // Only a manager disables anyone, so this leaves the team at least one.
+    stays_enabled = tx.role != Role.manager.rank or tx.members.get(tx.user_id)?.disabled != true
+    tx.guard_rule("a manager is still enabled after their own change", stays_enabled)
+
     by_manager = pictures.all_changes(before.pictures, (_, old_picture, new_picture) => {
       (old_picture is not none and new_picture is not none) or tx.role == Role.manager.rank
     })

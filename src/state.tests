@@ -1,5 +1,6 @@
 // These tests break each rule in `State.rules` on purpose. The routes never do, so nothing else
 // would notice if a rule were weakened or removed.
+import server/members
 import ./helpers { drawn, span, two_tiles }
 
 // A job that these workers have done, and that `holder` holds now.
@@ -73,6 +74,21 @@ fn State.set_matched(edit self, id: Str, is_matched: Bool = true) {
 fn State.add_next(edit self, jobs: Int = 2, places: queue.Places = 2) {
   @pictures.insert("next", Picture { url: "next", grid: two_tiles })
   for tile in 0..jobs { @tile_jobs.insert(("next", tile), Job(places)) }
+}
+
+test "a manager is still enabled after their own change" {
+  var setup = saved_state.fake_tx("", Moment.epoch())
+  ids = ["meg", "max"].map(name => {
+    members.add_account(edit setup, name, members.no_password(), database).to_member().id
+  })
+
+  var tx = saved_state.fake_tx(ids[0], Moment.epoch(), Role.manager.rank)
+  tx.members = setup.members
+  is_self = each(true, false)
+  members.disable(edit tx, ids[if is_self { 0 } else { 1 }], members.allowed_by_app(), database)
+  saved_state.run_rules(State {}, State {}, edit tx)
+  expect tx.broken_rule.map(rule => "{rule}")
+    == if is_self { some("a manager is still enabled after their own change") } else { none }
 }
 
 test "only a manager adds or removes a picture" {
