@@ -460,6 +460,23 @@ test "the team gets the same boxes whichever labeler reports first" {
   })
 }
 
+test "a box in a lower row is saved where its labelers were sent" {
+  with_server(() => {
+    meg = log_in("meg")
+    id = add_picture(meg, 900, 900)
+    regions = [(0, 0, 512, 512), (448, 0, 452, 512), (0, 448, 512, 452), (448, 448, 452, 452)]
+    for labeler in hire_labelers(meg, ["ann", "bo"]) {
+      for tile, region in regions {
+        expect claim_tile(labeler).json_at("region") == box_json(region)
+        label(labeler, id, tile, if tile == 3 { [(100, 120, 30, 40)] } else { [] })
+      }
+    }
+
+    wait_for_matching(meg, id)
+    expect agreed(meg, id) == ["548,568,30,40"]
+  })
+}
+
 test "a disputed apple isn't among the agreed boxes" {
   with_server(() => {
     meg = log_in("meg")
