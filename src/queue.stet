@@ -74,6 +74,10 @@ fn started_key(key: JobKey, job: Job) -> (Text, Text) { (job.done_by.first() els
 
 pub JobIndexes is store.Indexes<JobKey, Job> {
   fn add_keys(edit self, key: JobKey, job: Job) {
+    claim every worker: Text {
+      @holder.has(worker) == ((old self).holder.has(worker) or job.is_held_by(worker))
+    }
+
     for hold in job.holds { @holder.add_unique(hold.worker) }
     @started_by.add(started_key(key, job))
   }
@@ -86,9 +90,40 @@ pub type Queue = store.Table<JobKey, Job, store.InMemory, JobIndexes>
 // else the oldest new one. So pictures get finished, and not just started. A paused picture's jobs
 // keep their places, and are passed over.
 pub fn claim_next(edit queue: Queue, pictures: Pictures, worker: Str, now: Moment) -> JobKey? {
+  claim if result is some(key) {
+    queue.differs_only_at(old queue, key)
+      and queue.row(key) is some(job)
+      and is_claimed((old queue).row(key), job, worker)
+  } else {
+    identical(queue, old queue)
+  }
+
+  // Nobody is given a job of a paused picture.
+  claim if has_no_paused_holds(old queue, pictures) and result is some(key) {
+    not state.is_paused(pictures, key.0)
+  }
+
   (key, job) = try next_claimed(queue, pictures, worker, now)
   queue.put(key, job)
   key
+}
+
+// Whether the job has the same work done as before, and the worker holds it.
+spec fn is_claimed(before: Job?, job: Job, worker: Str) -> Bool {
+  before is some(was)
+    and job.places == was.places
+    and job.done_by == was.done_by
+    and job.is_held_by(worker)
+}
+
+pub spec fn is_held(queue: Queue, key: JobKey) -> Bool {
+  queue.row(key) is some(job) and not job.holds.is_empty()
+}
+
+pub spec fn has_no_paused_holds(queue: Queue, pictures: Pictures) -> Bool {
+  every id: Text, number: Int {
+    if state.is_paused(pictures, id) { not is_held(queue, (id, number)) }
+  }
 }
 
 // These walks leave out the jobs that the worker has done, however many there are. So the search
@@ -111,8 +146,16 @@ type Walk = store.Iter<JobKey, Job, store.InMemory, store.ByIndex<(Text, Text)>>
 
 // The first of these jobs that the worker can claim, as it is once they have.
 fn first_claimed(jobs: Walk, pictures: Pictures, worker: Str, now: Moment) -> (JobKey, Job)? {
+  claim if result is some((key, job)) {
+    is_claimed(jobs.plan.rows.get(key), job, worker) and not state.is_paused(pictures, key.0)
+  }
+
   var rest = copy jobs
   while rest.next() is some(row) {
+    invariant every key: JobKey {
+      if rest.plan.rows.has(key) { identical(rest.plan.rows.get(key), jobs.plan.rows.get(key)) }
+    }
+
     key = row.key()
     var job = row.value()
     if state.is_paused(pictures, key.0) {
@@ -133,12 +176,27 @@ pub fn release(edit queue: Queue, worker: Str) {
 
 // Takes each of a picture's jobs from whoever holds it.
 pub fn release_picture(edit queue: Queue, id: Str) {
+  claim every key: JobKey {
+    match ((old queue).row(key), queue.row(key)) {
+      (some(was), some(job)) => job.places == was.places
+        and job.done_by == was.done_by
+        and if key.0 == id { job.holds.is_empty() } else { job.holds == was.holds }
+      (was, job) => was is none and job is none
+    }
+  }
+
   for key in held_jobs(queue, id) { _ = queue.update(key, job => job.holds.clear()) }
 }
 
 pub fn held_jobs(queue: Queue, id: Str) -> List<JobKey> {
+  claim every key: JobKey { result.has(key) == (key.0 == id and is_held(queue, key)) }
+
   var keys = List<JobKey>()
   for row in queue.all().under(id) {
+    invariant every key: JobKey {
+      keys.has(key) == (key.0 == id and is_held(queue, key) and not _rest.rows_left().has(key))
+    }
+
     if not row.value().holds.is_empty() { keys.push(row.key()) }
   }
 

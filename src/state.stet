@@ -149,6 +149,7 @@ pub State is saved_state.Stored {
       proved require if before.is_valid() { after.spots_are_as_drawn() }
       proved require if before.is_valid() { after.no_box_is_in_two_spots() }
       proved require if before.is_valid() { after.no_box_is_lost() }
+      proved require if before.is_valid() { after.no_paused_job_is_held() }
       proved require if before.is_valid() { after.is_valid() }  // in case a part isn't listed
     }
   }

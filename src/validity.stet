@@ -9,6 +9,7 @@ pub spec fn State.is_valid(self) -> Bool {
     and @spots_are_as_drawn()
     and @no_box_is_in_two_spots()
     and @no_box_is_lost()
+    and @no_paused_job_is_held()
 }
 
 pub proof fn new_state_is_valid() { claim State {}.is_valid() }
@@ -95,4 +96,9 @@ pub spec fn State.no_box_is_lost(self) -> Bool {
       any number: Int { @times_in_spot(id, number, box) > 0 }
     }
   }
+}
+
+pub spec fn State.no_paused_job_is_held(self) -> Bool {
+  queue.has_no_paused_holds(@tile_jobs, @pictures)
+    and queue.has_no_paused_holds(@dispute_jobs, @pictures)
 }
