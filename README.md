@@ -79,7 +79,7 @@ The numbers are those of the rules in NOTES.md.
 - (1, 2) Each apple that's listed for `GET /pictures/:id/boxes` has a reviewer, or is supported by saved boxes from two different labelers. No saved box supports two of them. They are the settled spots' boxes, pixel for pixel, and none is left out.
 - (2) Once a picture is matched, each of its saved boxes is in exactly one spot, as it was saved, and a spot has no others. A verdict gives each disputed box to the reviewer's box that it fits best. That a reviewed apple's `support` then lists all of those is only tested.
 - (3) Two reports are accepted and saved alike in either order. Matching saves just the spots that it finds in the saved reports, and the same reports give the same spots.
-- (4) A labeler's report of up to 200 boxes is accepted just if they hold the tile and every box is inside it. Each box is then saved on exactly the same pixels of the picture. Every pixel is in some tile.
+- (4) A labeler's report of up to 200 boxes is accepted just if they hold the tile and every box is inside it. The `region` that they were told has just that tile's pixels. Each box is then saved on exactly the same pixels of the picture. Every pixel is in some tile.
 - (5) The reviewers' queue has every disputed spot, and nothing else. A tile stays in its queue until two different labelers have reported it. So a picture that's `done` has two reports of each tile, and no open dispute.
 - (5) A spot is never agreed without a reviewer if one labeler drew two of its boxes in the same tile. That a spot's boxes are all of the same apple is only tested.
 - (6) What a labeler is told on claiming, giving back or reporting a tile doesn't depend on anyone's saved boxes, or on any spot or tally. That includes refusals, but not how long a reply takes.
@@ -98,7 +98,7 @@ The numbers are those of the rules in NOTES.md.
 **Only tested:**
 - Which boxes are grouped, which spots are disputed and why, and where an agreed box lies. Matching is compared with a plain version of NOTES.md on 6,000 small pictures. Apples that everyone drew exactly are agreed exactly. On made-up orchards with shaky labelers, over 99% of the apples are agreed within 2 pixels, none wrongly, and the rest go to a reviewer. None is agreed wrongly with larger apples either, up to ten times as wide as the overlap. The cases in which a wrong box can be are listed above.
 - That the labelers' names and the order of their boxes make no difference to what's agreed, and that the order of the disputes doesn't show who drew what.
-- Which job a worker gets, the `region` that a labeler is told, what a reviewer is shown, which verdicts are refused, and how mistakes are graded and counted. Labelers who draw exactly get no mistakes, if each apple is drawn in the first dispute that has a piece of it.
+- Which job a worker gets, where each tile lies, what a reviewer is shown, which verdicts are refused, and how mistakes are graded and counted. Labelers who draw exactly get no mistakes, if each apple is drawn in the first dispute that has a piece of it.
 - That the handlers pass the right data to and from the proved code, and what each role may call. Two servers that differ only in one labeler's boxes send the other labelers the same replies.
 - That a labeled picture does get matched, and that accepted work survives crashes, disk faults and races, and counts once.
 - The largest pictures, of 102,400 boxes, which test/largest.stet takes through the built server.

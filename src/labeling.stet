@@ -19,11 +19,28 @@ pub fn add_routes(edit router: http.Router<Text>) {
 
 data TileView is Json { picture: Text, tile: Int, url: Text, region: Box, held_until: Moment }
 
+// Whether the region has just the pixels of the tile in which `accept_report` places the boxes.
+spec fn TileView.is_exact(self, state: State) -> Bool {
+  state.pictures.row(@picture) is some(picture)
+    and @url == picture.url
+    and 0 <= @tile < picture.grid.tile_count()
+    and every x: Int, y: Int {
+      @region.has_pixel(x, y) == picture.grid.tile(@tile).has_pixel(x, y)
+    }
+}
+
 fn claim_tile(labeler: Labeler, request: Request) -> Response {
   database.write(request, labeler.caller, (state, tx) => give_tile(edit state, tx.user_id, tx.now))
 }
 
 pub fn give_tile(edit state: State, labeler: Str, now: Moment) -> Response {
+  // The reply is of a tile that the labeler now holds, and shows where their boxes will be saved.
+  claim result.status == 204 or any view: TileView {
+    identical(result, http.json_of(200, view))
+      and holds(state, (view.picture, view.tile), labeler)
+      and view.is_exact(state)
+  }
+
   (id, tile) =
     queue.claim_next(edit state.tile_jobs, state.pictures, labeler, now) else return http.empty(204)
   picture = state.pictures.get(id) else panic("a job's picture exists")

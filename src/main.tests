@@ -477,6 +477,57 @@ test "a box in a lower row is saved where its labelers were sent" {
   })
 }
 
+// Where each tile starts along one side, and how long it is.
+fn cuts(side: Int, tile_size: Int, overlap: Int) -> List<(Int, Int)> {
+  var found = List<(Int, Int)>(), start = 0
+  while start + tile_size < side {
+    found.push((start, tile_size))
+    start += tile_size - overlap
+  }
+
+  found + [(start, side - start)]
+}
+
+test "in any grid, labelers and reviewers are sent to the pixels where the boxes are saved" {
+  seed = each(0..30)
+  with_server(() => {
+    var rng = random.new(u64(seed))
+    tile_size = 64 + rng.below(500)
+    overlap = 16 + rng.below(tile_size / 2 - 15)
+    (width, height) = (1 + rng.below(3 * tile_size), 1 + rng.below(3 * tile_size))
+    regions = cuts(height, tile_size, overlap).flat_map(((y, h)) => {
+      cuts(width, tile_size, overlap).map(((x, w)) => (x, y, w, h))
+    })
+
+    meg = log_in("meg")
+    (ann, bo) = (hire(meg, "ann", "labeler"), hire(meg, "bo", "labeler"))
+    new = json.object().put("url", "https://example.com/a.jpg").put("tile_size", tile_size)
+    body = new.put("overlap", overlap).put("width", width).put("height", height).finish()
+    id = meg.post("/pictures", body).text_at("id")
+
+    // Ann alone marks one pixel of one tile.
+    marked = rng.below(regions.size)
+    (x, y) = (rng.below(regions[marked].2), rng.below(regions[marked].3))
+    for tile, region in regions {
+      for labeler in [ann, bo] {
+        expect claim_tile(labeler).json_at("region") == box_json(region)
+      }
+
+      label(ann, id, tile, if tile == marked { [(x, y, 1, 1)] } else { [] })
+      label(bo, id, tile, [])
+    }
+
+    wait_for_matching(meg, id)
+    job = claim_dispute(meg)
+    (left, top) = (regions[marked].0 + x, regions[marked].1 + y)
+    expect job.json_at("drawings.0.tile") == box_json(regions[marked])
+    expect job.json_at("drawings.0.boxes") == list_json([(left, top, 1, 1)])
+    (from_x, from_y) = (max(left - 32, 0), max(top - 32, 0))
+    expect job.json_at("region")
+      == box_json((from_x, from_y, min(left + 33, width) - from_x, min(top + 33, height) - from_y))
+  })
+}
+
 test "a disputed apple isn't among the agreed boxes" {
   with_server(() => {
     meg = log_in("meg")
