@@ -100,5 +100,7 @@ The numbers are those of the rules in NOTES.md.
 - That the labelers' names and the order of their boxes make no difference to what's agreed, and that the order of the disputes doesn't show who drew what.
 - Which job a worker gets, where each tile lies, what a reviewer is shown, which verdicts are refused, and how mistakes are graded and counted. Labelers who draw exactly get no mistakes, if each apple is drawn in the first dispute that has a piece of it.
 - That the handlers pass the right data to and from the proved code, and what each role may call. Two servers that differ only in one labeler's boxes send the other labelers the same replies.
+- That pausing changes no status or count, that a claim finds the other pictures' jobs, and that resumed jobs have their old places. Random runs of the server are compared with a plain model.
+- Who may disable whom, changing a password, and the steps for regaining control. Managers who disable each other at once are tested with crashes too.
 - That a labeled picture does get matched, and that accepted work survives crashes, disk faults and races, and counts once.
 - The largest pictures, of 102,400 boxes, which test/largest.stet takes through the built server.

@@ -5,7 +5,8 @@ import tasks
 import server/access_test { Customer }
 import server/request_search
 import server/scenarios {
-  Reply, TestClient, anonymous, as_user, becomes_true, kill, move_clock, start, wait,
+  Reply, TestClient, anonymous, as_user, becomes_true, kill, move_clock, set_disk_fault, start,
+  wait,
 }
 import server/two_worlds
 
@@ -198,6 +199,25 @@ test "whatever fails, managers who disable each other at once leave one of them 
 
     // Somebody was first, and nothing stood in their way.
     expect not replies.all(reply => reply.end is :status(401) | :status(403))
+  })
+}
+
+test "a manager who is disabled while their request is under way disables nobody" {
+  with_server(() => {
+    meg = log_in("meg")
+    max = hire(meg, "max", "manager")
+    (meg_id, max_id) = (id_of(meg, "meg"), id_of(meg, "max"))
+
+    // Max's token is accepted while Meg's change is still being saved.
+    set_disk_fault(:slow(2s))
+    replies = tasks.map_index(2, at => {
+      if at == 0 { return disable(meg, max_id) }
+      wait(500ms)
+      disable(max, meg_id)
+    })
+
+    expect replies.map(reply => reply.status()) == [204, 401]
+    expect is_signed_in(meg) and not is_signed_in(max)
   })
 }
 
