@@ -85,7 +85,7 @@ The numbers are those of the rules in NOTES.md.
 - (6) What a labeler is told on claiming, giving back or reporting a tile doesn't depend on anyone's saved boxes, or on any spot or tally. That includes refusals, but not how long a reply takes.
 - (6) A job never has more workers than it needs, or is done twice by one of them, and nobody's claim takes another's place before its time is up.
 - (7) A report comes from the worker who holds the tile, and is never edited. It's only removed with its picture, and a picture only before its last report. A picture is matched once, after all its tiles.
-- (8) Nobody holds a job of a paused picture, and a claim never picks one. A pause ends the holds on that picture alone, and leaves who has done each job as it was. Rules 6 and 7 are proved of pausing and resuming too.
+- (8) Nobody holds a job of a paused picture, and a claim never picks one. A pause ends the holds on that picture alone, and leaves who has done each job as it was. What is proved of the other rules holds across pausing and resuming too.
 
 **Where the proofs stop:**
 - src/validity.stet says what's true of the saved rows. That's proved of a new server and of every route and job, and most of the above rests on it. Nothing checks it of the data that an earlier version saved.
