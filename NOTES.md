@@ -5,14 +5,17 @@ None.
 
 ## What must always hold
 1. An agreed box was drawn by two different labelers, or by a reviewer.
-2. A drawn box supports at most one apple, and no drawn box is lost.
+2. A drawn box supports at most one apple, and no drawn box is lost unless its report is rejected.
 3. Matching gives the same result whichever labeler reports first.
 4. A box in a tile lands on exactly the same pixels of the whole picture, and every pixel is in a tile.
 5. A reviewer is asked about whatever the labelers disagree on, and nothing else.
 6. No labeler sees another's boxes, does the same tile twice, or reviews.
-7. Work that was accepted is never changed, counts once, and is kept unless a manager withdraws its unfinished picture.
+7. Work that was accepted is never changed, counts once, and is kept unless a manager withdraws its unfinished picture or rejects a labeler's work in it.
 8. Nobody is given a job of a paused picture, even after a restart. Pausing and resuming lose no accepted work, and let nobody do a tile twice.
 9. Disabling never leaves the team without an enabled manager, even if two disable each other at once.
+10. Once a report is rejected, none of its boxes supports an apple or is shown to a reviewer, even if matching was under way or the server restarts.
+11. A rejection loses nobody else's report, and lets nobody do a tile twice. The rejected labeler is never given a tile of that picture again.
+12. However often a picture is matched, no box is counted twice in a labeler's mistakes.
 
 ## Other rules
 Pictures and accounts
@@ -30,7 +33,7 @@ Claims
 - A labeler gets a tile that someone else has done, if there is one, and otherwise the oldest free one. Disputes go oldest picture first.
 - Giving a job back doesn't skip it, so the next claim may return it again. A manager can pause its picture.
 - A job that's lost at a pause has to be claimed again, even once its picture is resumed.
-- A claim that repeats an `idempotency-key` gets its first reply again, and holds nothing new, even if that picture has been paused since.
+- A claim that repeats an `idempotency-key` gets its first reply again, and holds nothing new, even if that picture has been paused since. But a dispute of a picture that has had a rejection is shown as it is now, or gets 409 `not_held` if the reviewer doesn't hold it.
 - An answer that's refused saves nothing, and the worker keeps the job.
 
 Matching
@@ -47,7 +50,15 @@ Matching
 Reviewing
 - A reviewer isn't told who drew what, and the order of the disputes and their drawings goes by the boxes alone. The `region` is the disputed boxes with 32 pixels around them, and a verdict may go beyond it.
 - Each box of a verdict has to touch a disputed box. It's refused if it shares seven tenths of its union with another in the verdict, or with one that's agreed already.
-- A verdict is final. Each disputed box supports the reviewer's box that it fits best, the first in a tie, or none.
+- A verdict is final, unless its picture has a rejection. Each disputed box supports the reviewer's box that it fits best, the first in a tie, or none.
+
+Rejecting
+- A rejection is of all of one labeler's reports in one picture, and is for good. It works in any status, on a paused picture, and for a disabled labeler.
+- The picture is `labeling` again, with no apples and no disputes, and stays paused if it was. Each rejected report's place goes to another labeler, by the usual order of claims.
+- The rejected labeler loses any tile of the picture that they hold, and reviewers lose its disputes. Other labelers keep their tiles.
+- Holding a tile isn't a report, so rejecting someone who only holds one gets 409 `nothing_to_reject`, and they keep it.
+- Once every tile has two reports again, the picture is matched as if the rejected ones had never been sent. Its disputes are numbered afresh.
+- A verdict from the last matching stands if the new one has a spot with the same boxes of the same reports, unless one of its own boxes would now be refused as `already_agreed`. Every other verdict is dropped, and doesn't come back at a later matching.
 
 Mistakes
 - A box counts once its spot is settled, and an apple in two tiles counts in each. Every box of an agreed spot is good.
@@ -56,4 +67,6 @@ Mistakes
 - Each of the boxes on one apple is a `split`, unless it fits another apple for which the spot has no box from that report.
 - A box that doesn't fit its apple is `too_large` from 3/2 of its area, `too_small` up to 2/3, and otherwise `misplaced`.
 - A box is graded against an apple that it fits if there is one, even if that was agreed in another spot.
-- Tiles of a withdrawn picture stay in a labeler's count of `tiles`.
+- Tiles of a withdrawn picture, and rejected reports, stay in a labeler's count of `tiles`. The rejected ones also count in `rejected_tiles`.
+- A rejection takes the picture's grades from every labeler who isn't rejected in it, and they're graded afresh as its spots are settled again. Verdicts that stand are graded as if they were given just after the new matching, in the order of their spots.
+- A rejected labeler keeps the grades that they had, and gets no more from that picture.
