@@ -1,5 +1,6 @@
 // Workers' accounts. Nobody signs up, since one person with two accounts could agree with
 // themselves.
+import error
 import json { Json }
 import server/account { Password }
 import server/http { Anyone, Created, NoLimit, Reply, Request, Response, SignedIn }
@@ -70,6 +71,13 @@ fn list(_: Manager, wanted: paging.Wanted) -> paging.Page<WorkerView> {
   })
 
   paging.Page { items, next: page.next }
+}
+
+// Fails with 404 unless the id is a labeler's, who may be disabled.
+pub fn find_labeler(id: Str) -> members.Member {
+  member = error.found(database.members().get(id))
+  if member.role != Role.labeler.rank { fail error.not_found("that worker isn't a labeler") }
+  member
 }
 
 data NewPassword is Json { password: Text }

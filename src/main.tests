@@ -1106,6 +1106,40 @@ test "whatever is paused, everyone gets just the other pictures' jobs, and no wo
   })
 }
 
+fn ids_in(page: Reply) -> List<Text> {
+  List.filled_by(page.int_at("items.size"), at => page.text_at("items.{at}.id"))
+}
+
+fn pictures_of(manager: TestClient, name: Str, query: Str = "") -> Reply {
+  manager.get("/workers/{id_of(manager, name)}/pictures{query}")
+}
+
+test "a labeler's pictures are listed once each, oldest first, and a page at a time" {
+  with_server(() => {
+    meg = log_in("meg")
+    team = hire_labelers(meg, ["ann", "bo", "cy", "di"])
+    ids = List.filled_by(5, at => add_picture(meg, 900, 400 + at))
+    for at, id in ids {
+      for labeler in [team[0], team[1 + at % 2]] {
+        for tile in 0..2 { label(labeler, id, tile, []) }
+      }
+
+      wait_for_matching(meg, id)
+    }
+
+    expect pictures_of(meg, "ann").body == meg.get("/pictures").body
+    expect ids_in(pictures_of(meg, "bo")) == [ids[0], ids[2], ids[4]]
+    expect pictures_of(meg, "di").body == `{"items":[],"next":null}`
+
+    first = pictures_of(meg, "cy", "?limit=1")
+    last = pictures_of(meg, "cy", "?limit=1&from={first.text_at("next")}")
+    expect ids_in(first) == [ids[1]] and ids_in(last) == [ids[3]] and last.json_at("next") == "null"
+    expect pictures_of(meg, "cy", "?limit=0").status() == 400
+    expect pictures_of(meg, "meg").status() == 404
+    expect meg.get("/workers/nobody/pictures").status() == 404
+  })
+}
+
 test "nothing that a labeler is sent depends on what another drew" {
   set_time_limit(2m)
   two_worlds.run(with_server, worlds => {

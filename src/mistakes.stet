@@ -1,10 +1,10 @@
 // Keeps each labeler's tally, and shows it to the team. A spot is counted in the change that
 // settles it.
-import error
 import json { Json }
 import server/http { Request }
 import server/verbs { Verbs }
-import ./access { Manager, Role }
+import ./access { Manager }
+import ./accounts
 import ./grading { Grade, Mistake, Tally }
 import ./spots { Spot }
 import ./state { database, State }
@@ -40,8 +40,7 @@ data MistakeView { kind: Mistake, count: Int }
 data TallyView is Json { name: Text, tiles: Int, good_boxes: Int, mistakes: List<MistakeView> }
 
 fn show(_: Manager, request: Request, id: Str) -> TallyView {
-  member = error.found(database.members().get(id))
-  if member.role != Role.labeler.rank { fail error.not_found("that worker isn't a labeler") }
+  member = accounts.find_labeler(id)
   tally = database.read(request, state => tally_of(state, id))
   mistakes = tally.typical().map(((kind, times)) => MistakeView { kind, count: times })
   TallyView { name: member.name, tiles: tally.tiles, good_boxes: tally.good, mistakes }

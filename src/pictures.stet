@@ -4,6 +4,7 @@ import json { Json }
 import server/http { Created, Reply, Request, Response }
 import server/verbs { Verbs }
 import ./access { Manager }
+import ./accounts
 import ./geometry { Length }
 import ./paging
 import ./queue { Job, Queue }
@@ -21,6 +22,7 @@ pub fn add_routes(edit router: http.Router<Text>) {
   router.write("POST /pictures/:id/pause", pause)
   router.write("POST /pictures/:id/resume", resume)
   router.read("GET /pictures/:id/boxes", agreed_boxes)
+  router.read("GET /workers/:id/pictures", list_labeled_by)
 }
 
 data NewPicture is Json {
@@ -132,6 +134,32 @@ fn list(_: Manager, request: Request, wanted: paging.Wanted) -> paging.Page<Pict
         .page(wanted.from, wanted.limit, (id, picture) => view(state, id, picture))
     )
   })
+}
+
+// The pictures in which a labeler has a report.
+fn list_labeled_by(
+  _: Manager,
+  request: Request,
+  id: Str,
+  wanted: paging.Wanted,
+) -> paging.Page<PictureView> {
+  _ = accounts.find_labeler(id)
+  database.read(request, state => {
+    // Their next picture is looked up ahead, so the ones before it are passed without the disk.
+    var next = next_labeled_by(state, id, "")
+    paging.reply(
+      state.pictures.all().page<PictureView>(wanted.from, wanted.limit, (key, picture) => {
+        if (try next) < key { next = next_labeled_by(state, id, key) }
+        if next == some(key) { view(state, key, picture) } else { none }
+      })
+    )
+  })
+}
+
+// The first picture from this id on in which the labeler has a report.
+fn next_labeled_by(state: State, labeler: Str, id: Str) -> Text? {
+  theirs = state.reports.all_by(it => it.labeler_and_picture).under(labeler)
+  theirs.from((labeler, id)).limit(1).keys().first()?.0
 }
 
 fn show(_: Manager, request: Request, id: Str) -> PictureView {

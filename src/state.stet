@@ -37,12 +37,23 @@ pub fn is_paused(pictures: Pictures, id: Str) -> Bool { pictures.get(id)?.is_pau
 // What one labeler drew in one tile, in the whole picture's pixels.
 pub data Report { rects: List<Rect> }
 
+// A picture's id, the number of one of its tiles, and a labeler's id.
+pub type ReportKey = (Text, Int, Text)
+
+pub data ReportIndexes { labeler_and_picture: store.Index<(Text, Text)> }
+
+pub ReportIndexes is store.Indexes<ReportKey, Report> {
+  fn add_keys(edit self, key: ReportKey, _report: Report) {
+    @labeler_and_picture.add((key.2, key.0))
+  }
+}
+
 pub type State {
   pub pictures: Pictures = store.Table(),
   pub tile_jobs: Queue = store.Table(),  // the tiles that still need a labeler
 
-  // By picture, tile and labeler. Nothing records which of a tile's reports came first.
-  pub reports: store.Table<(Text, Int, Text), Report, store.OnDisk> = store.Table(),
+  // Nothing records which of a tile's reports came first.
+  pub reports: store.Table<ReportKey, Report, store.OnDisk, ReportIndexes> = store.Table(),
 
   // By picture and number. A picture's spots are all added in one change.
   pub spots: store.Table<(Text, Int), Spot, store.OnDisk> = store.Table(),
