@@ -111,7 +111,12 @@ fn flaw(grid: Grid, mark: Mark, apple: Rect) -> Mistake? {
 }
 
 // One labeler's record. A box is counted once its spot is settled.
-pub data Tally { tiles: Int = 0, good: Int = 0, mistakes: Map<Mistake, Int> = Map() }
+pub data Tally {
+  tiles: Int = 0,
+  rejected_tiles: Int = 0,
+  good: Int = 0,
+  mistakes: Map<Mistake, Int> = Map(),
+}
 
 pub fn Tally.add(edit self, mistake: Mistake?) {
   if mistake is some(kind) { @mistakes.increment(kind) } else { @good += 1 }

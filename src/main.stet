@@ -18,6 +18,7 @@ import ./mistakes
 import ./order
 import ./pictures
 import ./privacy
+import ./rejecting
 import ./reviewing
 import ./state { database }
 
@@ -28,6 +29,7 @@ fn add_routes(edit router: http.Router<Text>) {
   matcher.add_routes(edit router)
   reviewing.add_routes(edit router)
   mistakes.add_routes(edit router)
+  rejecting.add_routes(edit router)
   router.health("/healthz", () => true)
 }
 

@@ -640,7 +640,8 @@ test "each kind of dispute goes to a reviewer, and the picture isn't done until 
 
     expect status_of(meg, id) == "done" and claim_dispute(meg).status() == 204
     expect agreed(meg, id) == ["10,10,40,40", "10,100,80,40", "10,200,90,40", "300,300,212,40"]
-    expect tally_of(meg, "ann").body == `{"name":"ann","tiles":2,"good_boxes":4,"mistakes":[]}`
+    expect tally_of(meg, "ann").body
+      == `{"name":"ann","tiles":2,"rejected_tiles":0,"good_boxes":4,"mistakes":[]}`
   })
 }
 
@@ -788,13 +789,15 @@ test "the team gets each labeler's typical mistakes, once a reviewer has said wh
     touching = [(100, 50, 50, 50), (150, 50, 50, 50)]
     hidden = [(10, 200, 40, 40), (100, 200, 40, 40)]
     _ = matched_picture(meg, plain[..] + touching + hidden, plain[..] + [(100, 50, 100, 50)])
-    expect tally_of(meg, "bo").body == `{"name":"bo","tiles":1,"good_boxes":1,"mistakes":[]}`
+    expect tally_of(meg, "bo").body
+      == `{"name":"bo","tiles":1,"rejected_tiles":0,"good_boxes":1,"mistakes":[]}`
 
     for apples in [touching[..], hidden[..1], hidden[1..]] {
       expect settle(meg, claim_dispute(meg), apples).status() == 204
     }
 
-    expect tally_of(meg, "ann").body == `{"name":"ann","tiles":1,"good_boxes":5,"mistakes":[]}`
+    expect tally_of(meg, "ann").body
+      == `{"name":"ann","tiles":1,"rejected_tiles":0,"good_boxes":5,"mistakes":[]}`
     expect tally_of(meg, "bo").json_at("mistakes")
       == `[{"kind":"missed","count":2},{"kind":"merged","count":1}]`
     expect tally_of(meg, "meg").status() == 404
@@ -1137,6 +1140,134 @@ test "a labeler's pictures are listed once each, oldest first, and a page at a t
     expect pictures_of(meg, "cy", "?limit=0").status() == 400
     expect pictures_of(meg, "meg").status() == 404
     expect meg.get("/workers/nobody/pictures").status() == 404
+  })
+}
+
+fn post_rejection(manager: TestClient, id: Str, labeler: Str) -> Reply {
+  manager.post("/pictures/{id}/reject", json.object().put("labeler", labeler).finish())
+}
+
+fn reject(manager: TestClient, id: Str, name: Str) -> Reply {
+  reply = post_rejection(manager, id, id_of(manager, name))
+  expect reply.status() == 200 and reply.body == manager.get("/pictures/{id}").body
+  expect reply.text_at("status") == "labeling" and reply.int_at("disputes_left") == 0
+  expect agreed(manager, id).is_empty()
+  reply
+}
+
+data Team {
+  meg: TestClient,
+  ann: TestClient,
+  bo: TestClient,
+  cy: TestClient,
+  di: TestClient,
+  rex: TestClient,
+}
+
+fn with_team(scene: fn(Team)) {
+  with_server(() => {
+    meg = log_in("meg")
+    [ann, bo, cy, di] = hire_labelers(meg, ["ann", "bo", "cy", "di"]) else panic("four were hired")
+    scene(Team { meg, ann, bo, cy, di, rex: hire(meg, "rex", "reviewer") })
+  })
+}
+
+const p: Drawn = (100, 50, 50, 50)
+const q: Drawn = (300, 50, 50, 50)
+
+// Makes a picture's last report, in its first tile.
+fn label_last(manager: TestClient, labeler: TestClient, id: Str, boxes: [Drawn]) {
+  label(labeler, id, 0, boxes)
+  wait_for_matching(manager, id)
+}
+
+test "a rejected labeler loses their tile of that picture, and gets only other pictures'" {
+  with_team(Team { meg, ann, bo, cy, .. } => {
+    a = add_picture(meg, 900, 400)
+    label(bo, a, 0, [])
+    expect claim_tile(bo).int_at("tile") == 1
+    expect reject(meg, a, "bo").int_at("tiles_left") == 2
+    expect post_report(bo, a, 1, []).text_at("error") == "not_held"
+    expect claim_tile(bo).status() == 204
+
+    again = post_rejection(meg, a, id_of(meg, "bo"))
+    expect again.status() == 409 and again.text_at("error") == "nothing_to_reject"
+    expect tally_of(meg, "bo").int_at("rejected_tiles") == 1
+
+    b = add_named(meg, "b")
+    job = claim_tile(bo)
+    expect job.text_at("picture") == b and job.int_at("tile") == 0
+    for labeler in [ann, cy] {
+      for tile in 0..2 { label(labeler, a, tile, []) }
+    }
+
+    wait_for_matching(meg, a)
+    expect status_of(meg, a) == "done"
+  })
+}
+
+test "a rejection leaves everyone else's holds, and one that's refused changes nothing" {
+  with_team(Team { meg, ann, bo, cy, .. } => {
+    a = add_named(meg, "a")
+    label(bo, a, 0, [q])
+    expect claim_tile(ann).text_at("picture") == a
+    b = add_named(meg, "b")
+    expect claim_tile(bo).text_at("picture") == b
+    expect post_rejection(meg, a, id_of(meg, "ann")).text_at("error") == "nothing_to_reject"
+
+    _ = reject(meg, a, "bo")
+    expect post_report(ann, a, 0, [p]).status() == 204
+    label_last(meg, cy, a, [p])
+    expect agreed(meg, a) == ["100,50,50,50"] and post_report(bo, b, 0, []).status() == 204
+  })
+}
+
+test "a report that's rejected as its picture is matched supports nothing, even after a restart" {
+  with_team(Team { meg, ann, bo, cy, rex, .. } => {
+    id = add_picture(meg, 900, 400)
+    (left, right) = ([(480, 100, 32, 50)], [(32, 100, 60, 50)])
+    label(ann, id, 0, left)
+    label(ann, id, 1, right)
+    label(bo, id, 0, [])
+    label(cy, id, 1, right)
+    _ = reject(meg, id, "bo")
+    kill()
+    start([])
+
+    wait(1m)
+    expect status_of(meg, id) == "labeling" and meg.get("/pictures/{id}").int_at("tiles_left") == 1
+    expect agreed(meg, id).is_empty() and claim_dispute(rex).status() == 204
+    label_last(meg, cy, id, left)
+    expect agreed(meg, id) == ["480,100,60,50"]
+    expect meg.get("/pictures/{id}/boxes").int_at("apples.0.support.size") == 4
+  })
+}
+
+test "a rejection between pages skips no picture, and only a manager lists or rejects" {
+  with_team(Team { meg, ann, bo, rex, .. } => {
+    (a, b, c) = (add_named(meg, "a"), add_named(meg, "b"), add_named(meg, "c"))
+    for id in [a, b, c] { label(ann, id, 0, []) }
+    for id in [a, b] { label(bo, id, 0, []) }
+    first = pictures_of(meg, "bo", "?limit=1")
+    expect ids_in(first) == [a]
+    _ = reject(meg, a, "bo")
+    expect ids_in(pictures_of(meg, "bo", "?limit=1&from={first.text_at("next")}")) == [b]
+    expect ids_in(pictures_of(meg, "bo")) == [b] and ids_in(pictures_of(meg, "ann")) == [a, b, c]
+
+    bo_id = id_of(meg, "bo")
+    expect post_rejection(meg, c, bo_id).text_at("error") == "nothing_to_reject"
+    expect post_rejection(meg, "none", bo_id).status() == 404
+    for id in [id_of(meg, "rex"), "nobody"] {
+      expect post_rejection(meg, b, id).status() == 404
+      expect meg.get("/workers/{id}/pictures").status() == 404
+    }
+
+    for worker in [rex, ann] {
+      expect post_rejection(worker, b, bo_id).status() == 403
+      expect worker.get("/workers/{bo_id}/pictures").status() == 403
+    }
+
+    expect meg.delete("/pictures/{a}").status() == 204 and ids_in(pictures_of(meg, "ann")) == [b, c]
   })
 }
 

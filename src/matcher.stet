@@ -27,15 +27,24 @@ pub fn add_routes(edit router: http.Router<Text>) {
     limits: tasks.Limits { cpu: :total(60s) },
   }
 
-  router.background(() => Matches {}.run(database, :exact, find_spots, save, options))
+  router.background(() => Matches {}.run(database, :exact, find_spots, save_if_current, options))
 }
 
 pub fn start_if_labeled(state: State, edit tx: Tx, id: Str) {
   if state.tile_jobs.count_under(id) == 0 { Matches {}.add(edit tx, id, id) }
 }
 
-fn find_spots(job: jobs.Job<Text>) -> Matching {
-  (grid, tiles) = store.read_state(database.state(), state => reports_of(state, job.value))
+// A rejection can overtake a job, which then does nothing. The picture gets another with its last
+// report, so it may also have been matched by then, or withdrawn.
+fn is_waiting(state: State, id: Str) -> Bool {
+  state.pictures.has(id) and not state.is_matched(id) and state.tile_jobs.count_under(id) == 0
+}
+
+fn find_spots(job: jobs.Job<Text>) -> Matching? {
+  (grid, tiles) = try store.read_state(database.state(), state => {
+    if is_waiting(state, job.value) { some(reports_of(state, job.value)) } else { none }
+  })
+
   cores.compute(() => Matching(grid, tiles)) else fail error.unavailable("matching was interrupted")
 }
 
@@ -55,7 +64,7 @@ fn reports_of(state: State, id: Str) -> (Grid, List<Pair>) {
   claim result.1.size == result.0.tile_count()
   claim every tile, pair in result.1 { is_saved(state, id, tile, pair) }
 
-  picture = state.pictures.get(id) else panic("a labeled picture isn't removed")
+  picture = state.pictures.get(id) else panic("a waiting picture exists")
   var tiles = List<Pair>()
   for tile in 0..picture.grid.tile_count() { tiles.push(pair_of(state, id, tile)) }
   (picture.grid, tiles)
@@ -76,7 +85,17 @@ pub spec fn is_matching_of(state: State, id: Str, found: Matching) -> Bool {
     and every tile, pair in found.tiles { is_saved(state, id, tile, pair) }
 }
 
-fn save(edit state: State, edit _tx: Tx, id: Text, found: Matching) {
+// The reports were read before this change, and one may have been rejected since.
+fn save_if_current(edit state: State, edit _tx: Tx, id: Text, prepared: Matching?) {
+  found = prepared else return
+  if not is_waiting(state, id) { return }
+  (grid, tiles) = reports_of(state, id)
+  if grid == found.grid and tiles == found.tiles { save(edit state, id, found) }
+}
+
+fn save(edit state: State, id: Str, found: Matching) {
+  proved require is_waiting(state, id) and is_matching_of(state, id, found)
+
   // The picture's spots are those that matching finds in its saved reports, and no others.
   claim is_matching_of(state, id, found)
   claim if (old state).is_valid() {
@@ -86,17 +105,6 @@ fn save(edit state: State, edit _tx: Tx, id: Text, found: Matching) {
   claim if (old state).is_valid() { state.spots_are_as_drawn() }
   claim if (old state).is_valid() { state.no_box_is_in_two_spots() }
   claim if (old state).is_valid() { state.no_box_is_lost() }
-
-  // The reports were read before this change. No route edits those of a labeled picture, but it's
-  // this test that lets a proof tie the spots to them.
-  (grid, tiles) = reports_of(state, id)
-  if grid != found.grid or tiles != found.tiles {
-    panic("a labeled picture's reports don't change")
-  }
-
-  if state.is_matched(id) or state.tile_jobs.count_under(id) > 0 {
-    panic("a picture gets one job to match it, with its last report")
-  }
 
   _ = state.pictures.update(id, picture => { picture.is_matched = true })
   mistakes.count_agreed(edit state, found.spots)

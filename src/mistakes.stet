@@ -19,6 +19,12 @@ pub fn count_tile(edit state: State, labeler: Str) {
   state.tallies.put(labeler, tally)
 }
 
+pub fn count_rejected(edit state: State, labeler: Str, tiles: Int) {
+  var tally = tally_of(state, labeler)
+  tally.rejected_tiles += tiles
+  state.tallies.put(labeler, tally)
+}
+
 // Labelers only agree if nobody made a mistake.
 pub fn count_agreed(edit state: State, spots: [Spot]) {
   agreed = spots.filter(spot => spot.outcome is :agreed(_))
@@ -37,11 +43,24 @@ pub fn count(edit state: State, grades: [Grade]) {
 }
 
 data MistakeView { kind: Mistake, count: Int }
-data TallyView is Json { name: Text, tiles: Int, good_boxes: Int, mistakes: List<MistakeView> }
+
+data TallyView is Json {
+  name: Text,
+  tiles: Int,
+  rejected_tiles: Int,
+  good_boxes: Int,
+  mistakes: List<MistakeView>,
+}
 
 fn show(_: Manager, request: Request, id: Str) -> TallyView {
   member = accounts.find_labeler(id)
   tally = database.read(request, state => tally_of(state, id))
   mistakes = tally.typical().map(((kind, times)) => MistakeView { kind, count: times })
-  TallyView { name: member.name, tiles: tally.tiles, good_boxes: tally.good, mistakes }
+  TallyView {
+    name: member.name,
+    tiles: tally.tiles,
+    rejected_tiles: tally.rejected_tiles,
+    good_boxes: tally.good,
+    mistakes,
+  }
 }

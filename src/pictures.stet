@@ -49,7 +49,7 @@ fn NewPicture.grid(self) -> Grid {
   grid
 }
 
-type Status = labeling | matching | reviewing | done
+pub type Status = labeling | matching | reviewing | done
 
 fn status_of(state: State, id: Str) -> Status {
   // A picture isn't done while a tile lacks a report, or a spot waits for a reviewer.
@@ -70,7 +70,7 @@ fn status_of(state: State, id: Str) -> Status {
   if state.dispute_jobs.count_under(id) > 0 { :reviewing } else { :done }
 }
 
-data PictureView is Json {
+pub data PictureView is Json {
   id: Text,
   url: Text,
   width: Int,
@@ -84,7 +84,7 @@ data PictureView is Json {
   disputes_left: Int,
 }
 
-fn view(state: State, id: Str, picture: Picture) -> PictureView {
+pub fn view(state: State, id: Str, picture: Picture) -> PictureView {
   Grid { width, height, tile_size, overlap } = picture.grid
   PictureView {
     id,

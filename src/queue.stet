@@ -26,6 +26,9 @@ pub Job is store.Row, Equal
 
 pub fn Job.new(places: Places) -> Job { Job { places } }
 
+// A job for two workers, which this one has done.
+pub fn Job.half_done(worker: Str) -> Job { Job { places: 2, done_by: [worker] } }
+
 pub fn Job.is_held_by(self, worker: Str) -> Bool { @holds.any(hold => hold.worker == worker) }
 
 // Gives the worker a place, or renews the one that they hold. Returns false if they can't have one.
@@ -50,6 +53,12 @@ pub fn Job.claim(edit self, worker: Str, now: Moment) -> Bool {
 }
 
 pub fn Job.release(edit self, worker: Str) { @holds.retain(hold => hold.worker != worker) }
+
+// Frees the worker's place, whether they hold it or have done the job.
+pub fn Job.forget(edit self, worker: Str) {
+  @holds.retain(hold => hold.worker != worker)
+  @done_by.retain(other => other != worker)
+}
 
 // Records that the worker has done the job. Returns false unless they hold a place.
 pub fn Job.finish(edit self, worker: Str) -> Bool {
@@ -88,7 +97,7 @@ pub type Queue = store.Table<JobKey, Job, store.InMemory, JobIndexes>
 
 // Claims the job that the worker holds already, or else one that somebody else has done once, or
 // else the oldest new one. So pictures get finished, and not just started. A paused picture's jobs
-// keep their places, and are passed over.
+// keep their places, and are passed over, as are those of a picture that the worker is rejected in.
 pub fn claim_next(edit queue: Queue, pictures: Pictures, worker: Str, now: Moment) -> JobKey? {
   claim if result is some(key) {
     queue.differs_only_at(old queue, key)
@@ -127,7 +136,7 @@ pub spec fn has_no_paused_holds(queue: Queue, pictures: Pictures) -> Bool {
 }
 
 // These walks leave out the jobs that the worker has done, however many there are. So the search
-// only has to skip paused pictures, and the jobs that other people hold.
+// only has to skip the pictures that are closed to them, and the jobs that other people hold.
 fn next_claimed(queue: Queue, pictures: Pictures, worker: Str, now: Moment) -> (JobKey, Job)? {
   jobs = queue.all_by(it => it.started_by)
   renewed(queue, worker, now)
@@ -158,7 +167,7 @@ fn first_claimed(jobs: Walk, pictures: Pictures, worker: Str, now: Moment) -> (J
 
     key = row.key()
     var job = row.value()
-    if state.is_paused(pictures, key.0) {
+    if state.is_paused(pictures, key.0) or state.is_rejected(pictures, key.0, worker) {
       rest = jobs.after(started_key(key, job))  // One picture may have 100,000 disputes.
     } else if job.claim(worker, now) {
       return (key, job)

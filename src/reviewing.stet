@@ -12,7 +12,7 @@ import ./marks { Mark }
 import ./mistakes
 import ./queue { JobKey }
 import ./spots { Spot }
-import ./state { database, State }
+import ./state { database, Picture, State }
 
 pub fn add_routes(edit router: http.Router<Text>) {
   router.write("DELETE /disputes/claim", release_dispute)
@@ -120,17 +120,23 @@ fn settle(
 ) -> Response {
   key: JobKey = (id, dispute)
 
-  // A large spot takes a second to grade, so that's done before the change. A disputed spot stays
-  // the same for as long as it has a job, which the change checks.
+  // A large spot takes a second to grade, so that's done before the change.
   prepared = database.read(request, state => prepare(state, key, reviewer.caller.id, new.boxes))
   database.write(request, reviewer.caller, (state, tx) => {
-    settlement = prepared else fail queue.not_held()
-    queue.finish(edit state.dispute_jobs, key, tx.user_id)
-    check_not_agreed(state, key, settlement.rects)
-    replace_spot(edit state, key, settlement.spot)
-    mistakes.count(edit state, settlement.grades)
+    save_verdict(edit state, key, tx.user_id, prepared)
     http.empty(204)
   })
+}
+
+// A disputed spot stays the same for as long as it has a job, and its picture has no new rejection.
+fn save_verdict(edit state: State, key: JobKey, reviewer: Str, prepared: Settlement?) {
+  picture = error.found(state.pictures.get(key.0))
+  settlement = prepared else fail queue.not_held()
+  if settlement.rejected != picture.rejected { fail queue.not_held() }
+  queue.finish(edit state.dispute_jobs, key, reviewer)
+  check_not_agreed(state, key, settlement.rects)
+  replace_spot(edit state, key, settlement.spot)
+  mistakes.count(edit state, settlement.grades)
 }
 
 // Tests the marks again, since a proof can't tell that the spot was read from the same row.
@@ -140,13 +146,14 @@ fn replace_spot(edit state: State, key: JobKey, take settled: Spot) {
   state.spots.put(key, settled)
 }
 
-data Settlement { rects: List<Rect>, spot: Spot, grades: List<Grade> }
+// `rejected` is the picture's, as it was when the spot was read.
+data Settlement { rects: List<Rect>, spot: Spot, grades: List<Grade>, rejected: List<Text> }
   where spot.outcome is :reviewed(_)
 
 // Returns none unless the reviewer holds the dispute. That doesn't fail, so that a repeat of a
 // request that worked still gets its first reply.
 fn prepare(state: State, key: JobKey, reviewer: Str, boxes: [Box]) -> Settlement? {
-  grid = error.found(state.pictures.get(key.0)).grid
+  Picture { grid, rejected, .. } = try state.pictures.get(key.0)
   if not (try state.dispute_jobs.get(key)).is_held_by(reviewer) { return none }
   var spot = state.spots.get(key) else panic("a job's spot exists")
   rects = grid.picture().place_all(boxes)
@@ -169,7 +176,7 @@ fn prepare(state: State, key: JobKey, reviewer: Str, boxes: [Box]) -> Settlement
     state.reports.all().under((key.0, tile)).keys().map(report => report.2)
   })
 
-  Settlement { rects, spot, grades }
+  Settlement { rects, spot, grades, rejected }
 }
 
 // Two disputes may be about the same apple, and whoever draws it second is refused.

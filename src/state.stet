@@ -22,7 +22,13 @@ pub fn is_web_address(text: Str) -> Bool {
   (scheme == "http" or scheme == "https") and parts.raw_host is some(host) and not host.is_empty()
 }
 
-pub data Picture { url: Text, grid: Grid, is_matched: Bool = false, is_paused: Bool = false }
+pub data Picture {
+  url: Text,
+  grid: Grid,
+  is_matched: Bool = false,
+  is_paused: Bool = false,
+  rejected: List<Text> = [],  // the labelers whose reports were rejected, which only grows
+}
 
 pub data PictureIndexes { url: store.Index<Text> }
 
@@ -33,6 +39,10 @@ pub PictureIndexes is store.Indexes<Text, Picture> {
 pub type Pictures = store.Table<Text, Picture, store.InMemory, PictureIndexes>
 
 pub fn is_paused(pictures: Pictures, id: Str) -> Bool { pictures.get(id)?.is_paused == true }
+
+pub fn is_rejected(pictures: Pictures, id: Str, labeler: Str) -> Bool {
+  pictures.get(id) is some(picture) and picture.rejected.has(labeler)
+}
 
 // What one labeler drew in one tile, in the whole picture's pixels.
 pub data Report { rects: List<Rect> }
@@ -55,7 +65,8 @@ pub type State {
   // Nothing records which of a tile's reports came first.
   pub reports: store.Table<ReportKey, Report, store.OnDisk, ReportIndexes> = store.Table(),
 
-  // By picture and number. A picture's spots are all added in one change.
+  // By picture and number. A picture's spots are all added in one change, and a rejection removes
+  // them all.
   pub spots: store.Table<(Text, Int), Spot, store.OnDisk> = store.Table(),
   pub dispute_jobs: Queue = store.Table(),                // the spots that still need a reviewer
   pub tallies: store.Table<Text, Tally> = store.Table(),  // by labeler
@@ -91,10 +102,17 @@ pub State is saved_state.Stored {
 
     tx.guard_rule("only a manager pauses or resumes a picture", paused_by_manager)
 
+    rejected_by_manager = pictures.all_changes(before.pictures, (_, old_picture, new_picture) => {
+      old_picture?.rejected == new_picture?.rejected or tx.role == Role.manager.rank
+    })
+
+    tx.guard_rule("only a manager rejects a labeler", rejected_by_manager)
+
     in_order = pictures.all_changes(before.pictures, (id, old_picture, new_picture) => {
       was = old_picture else return not after.is_matched(id)
       picture = new_picture else return before.tile_jobs.count_under(id) > 0
       if picture == Picture { ..was, is_paused: picture.is_paused } { return true }
+      if is_rejection(was, picture) { return tile_jobs.count_under(id) > 0 }
       picture == Picture { ..was, is_matched: true } and tile_jobs.count_under(id) == 0
     })
 
@@ -109,14 +127,18 @@ pub State is saved_state.Stored {
     by_holder = reports.all_changes(
       before.reports,
       ((id, tile, labeler), old_report, new_report) => {
-        if new_report is none { return not pictures.has(id) and not before.is_matched(id) }
+        if new_report is none {
+          is_withdrawn = not pictures.has(id) and not before.is_matched(id)
+          return is_withdrawn or is_rejected(pictures, id, labeler)
+        }
+
         is_held = before.tile_jobs.get((id, tile)) is some(job) and job.is_held_by(labeler)
         old_report is none and is_held and labeler == tx.user_id
       },
     )
 
     tx.guard_rule(
-      "a report is made by its tile's holder, and stays unless its picture is withdrawn",
+      "a report is made by its tile's holder, and stays unless it's withdrawn or rejected",
       by_holder,
     )
 
@@ -128,7 +150,7 @@ pub State is saved_state.Stored {
     tx.guard_rule("a picture is matched once, after all its tiles are done", matched_once)
 
     by_reviewer = spots.all_changes(before.spots, (key, old_spot, new_spot) => {
-      spot = new_spot else return false
+      spot = new_spot else return not after.is_matched(key.0)
       :reviewed(verdict) = spot.outcome else return old_spot is none
       is_open = old_spot is some(was) and was.outcome is :disputed(_) and was.marks == spot.marks
       is_held = before.dispute_jobs.get(key) is some(job) and job.is_held_by(tx.user_id)
@@ -147,6 +169,9 @@ pub State is saved_state.Stored {
       and are_paused_jobs_free(before, after, before.dispute_jobs, dispute_jobs)
     tx.guard_rule("nobody holds a job of a paused picture", none_held)
 
+    rejected_are_out = are_rejected_out(before, after)
+    tx.guard_rule("a rejected labeler has no report, tile or spot in the picture", rejected_are_out)
+
     // These never run, and are proved of every route and job.
     if not tx.skips_proof {
       proved require if before.is_valid() { in_order }
@@ -164,6 +189,32 @@ pub State is saved_state.Stored {
       proved require if before.is_valid() { after.is_valid() }  // in case a part isn't listed
     }
   }
+}
+
+// Whether one more labeler is rejected, and the picture is to be matched again.
+fn is_rejection(was: Picture, picture: Picture) -> Bool {
+  labeler = picture.rejected.last() else return false
+  picture == Picture { ..was, is_matched: false, rejected: was.rejected + [labeler] }
+}
+
+fn are_rejected_out(before: State, after: State) -> Bool {
+  by_picture = after.pictures.all_changes(before.pictures, (id, old_picture, new_picture) => {
+    picture = new_picture else return true
+    if old_picture is none or old_picture?.rejected == some(picture.rejected) { return true }
+    jobs = after.tile_jobs.all().under(id).values()
+    after.spots.count_under(id) == 0 and picture.rejected.all(labeler => {
+      after.reports.count_by(it => it.labeler_and_picture, (labeler, id)) == 0
+        and not jobs.any(job => job.is_held_by(labeler))
+    })
+  })
+
+  // Only a tile's holder can report it.
+  by_job = after.tile_jobs.all_changes(before.tile_jobs, ((id, _), _, new_job) => {
+    job = new_job else return true
+    not job.holds.any(hold => is_rejected(after.pictures, id, hold.worker))
+  })
+
+  by_picture and by_job
 }
 
 fn are_tiles_queued(before: State, after: State) -> Bool {

@@ -2,6 +2,7 @@
 // would notice if a rule were weakened or removed.
 import server/members
 import ./helpers { drawn, span, two_tiles }
+import ./rejecting
 
 // A job that these workers have done, and that `holder` holds now.
 fn job_of(places: queue.Places, done_by: [Str], holder: Str) -> Job {
@@ -144,7 +145,8 @@ test "nobody keeps or gets a job of a paused picture" {
   }) == rule
 }
 
-const by_holder = "a report is made by its tile's holder, and stays unless its picture is withdrawn"
+const by_holder =
+  "a report is made by its tile's holder, and stays unless it's withdrawn or rejected"
 
 // Saves Ann's report, and finishes the tile.
 fn State.report_as_ann(edit self, tile: Int) {
@@ -159,7 +161,7 @@ test "a report is made by a labeler who holds the tile, in their own name" {
   expect broken_by("ann", :labeler, state => state.report_as_ann(1)) == by_holder
 }
 
-test "a report isn't changed, and only goes along with its picture" {
+test "a report isn't changed, and only goes with its picture or by a rejection" {
   report = Report { rects: [span(0, 10)] }
   key = ("new", 0, "bo")
   expect broken_by("bo", :labeler, state => state.reports.put(key, report)) == by_holder
@@ -262,4 +264,50 @@ test "a dispute leaves the queue with its verdict, and not before or after" {
     :reviewer,
     state => state.dispute_jobs.put(("matched", each(0, 2)), Job(1)),
   ) == disputes_queued
+}
+
+fn State.reject(edit self, id: Str, labeler: Str) {
+  _ = rejecting.reject_reports(edit self, id, labeler) catch _ { panic("they have a report") }
+}
+
+test "only a manager rejects a labeler, whatever the picture's status" {
+  (role, id) = (each(Role.all), each("new", "labeled", "matched"))
+  expect broken_by("meg", role, state => state.reject(id, "bo"))
+    == if role == :manager { "" } else { "only a manager rejects a labeler" }
+}
+
+test "a rejection is for good, and takes nobody else's report" {
+  var rejected = example()
+  rejected.reject("matched", "bo")
+  expect broken_from(rejected, "meg", :manager, state => {
+    expect state.pictures.update("matched", picture => { picture.rejected = [] })
+  }) == "a picture is withdrawn only before its last report, or matched after"
+
+  expect broken_by("meg", :manager, state => {
+    state.reject("matched", "bo")
+    state.reports.remove(("matched", 0, "ann"))
+    state.tile_jobs.put(("matched", 0), Job(2))
+  }) == by_holder
+}
+
+test "a rejected labeler keeps no report, tile or spot, and gets no tile later" {
+  rule = "a rejected labeler has no report, tile or spot in the picture"
+  kept = each("report", "tile", "spot")
+  expect broken_by("meg", :manager, state => {
+    state.reject("matched", "bo")
+    match kept {
+      "report" => {
+        state.reports.insert(("matched", 0, "bo"), blank)
+        state.tile_jobs.remove(("matched", 0))
+      }
+      "tile" => state.tile_jobs.put(("matched", 0), job_of(2, ["ann"], "bo"))
+      else => state.spots.insert(("matched", 0), spot_of(["ann", "bo"]))
+    }
+  }) == rule
+
+  var before = example()
+  before.reject("matched", "bo")
+  expect broken_from(before, "bo", :labeler, state => {
+    state.tile_jobs.put(("matched", 0), job_of(2, ["ann"], "bo"))
+  }) == rule
 }
