@@ -122,6 +122,16 @@ pub fn Tally.add(edit self, mistake: Mistake?) {
   if mistake is some(kind) { @mistakes.increment(kind) } else { @good += 1 }
 }
 
+pub fn Tally.remove(edit self, mistake: Mistake?) {
+  kind = mistake else {
+    @good -= 1
+    return
+  }
+
+  @mistakes.get_or_insert(kind, 0) -= 1
+  @mistakes.retain((_, count) => count != 0)
+}
+
 // The kinds of mistake that were made, with the commonest first.
 pub fn Tally.typical(self) -> List<(Mistake, Int)> {
   Mistake.all.filter_map(kind => (kind, try @mistakes.get(kind))).sorted_by(((_, count)) => -count)

@@ -1271,6 +1271,81 @@ test "a rejection between pages skips no picture, and only a manager lists or re
   })
 }
 
+// A labeler's grades, as in "2 good, 1 extra".
+fn grades_of(manager: TestClient, name: Str) -> Text {
+  tally = tally_of(manager, name)
+  var parts: List<Text> = ["{tally.int_at("good_boxes")} good"]
+  for at in 0..tally.int_at("mistakes.size") {
+    parts.push("{tally.int_at("mistakes.{at}.count")} {tally.text_at("mistakes.{at}.kind")}")
+  }
+
+  parts.join(", ")
+}
+
+// The names of the labelers whose boxes support a picture's first apple, and its reviewer's.
+fn behind_first_apple(manager: TestClient, id: Str) -> List<Str> {
+  apple = manager.get("/pictures/{id}/boxes").json_at("apples.0")
+  ["ann", "bo", "cy", "di", "rex"].filter(name => apple.contains(id_of(manager, name)))
+}
+
+test "a loose box is replaced once its labeler is rejected, and nobody's box counts twice" {
+  with_team(Team { meg, ann, bo, cy, .. } => {
+    id = add_named(meg, "a")
+    label(ann, id, 0, [p])
+    label_last(meg, bo, id, [(90, 40, 70, 70)])
+    expect status_of(meg, id) == "done" and agreed(meg, id) == ["95,45,60,60"]
+
+    expect reject(meg, id, "bo").int_at("tiles_left") == 1
+    expect claim_tile(ann).status() == 204 and claim_tile(bo).status() == 204
+    label_last(meg, cy, id, [p])
+    expect status_of(meg, id) == "done" and agreed(meg, id) == ["100,50,50,50"]
+    expect behind_first_apple(meg, id) == ["ann", "cy"]
+    for name in ["ann", "bo", "cy"] {
+      expect grades_of(meg, name) == "1 good" and tally_of(meg, name).int_at("tiles") == 1
+      expect tally_of(meg, name).int_at("rejected_tiles") == if name == "bo" { 1 } else { 0 }
+    }
+  })
+}
+
+test "both labelers of a paused picture can be rejected, even one who is disabled" {
+  with_team(Team { meg, ann, bo, cy, di, .. } => {
+    id = add_named(meg, "a")
+    label(ann, id, 0, [p])
+    label_last(meg, bo, id, [p])
+    expect status_of(meg, id) == "done" and pause(meg, id).status() == 204
+    expect disable(meg, id_of(meg, "ann")).status() == 204
+    for name in ["ann", "bo"] { _ = reject(meg, id, name) }
+    expect is_paused(meg, id) and claim_tile(cy).status() == 204
+
+    expect resume(meg, id).status() == 204 and claim_tile(bo).status() == 204
+    label(cy, id, 0, [q])
+    expect meg.get("/pictures/{id}").int_at("tiles_left") == 1
+    label_last(meg, di, id, [q])
+    expect agreed(meg, id) == ["300,50,50,50"]
+    expect grades_of(meg, "ann") == "1 good" and grades_of(meg, "bo") == "0 good"
+  })
+}
+
+test "a rejection takes back just the grades that were given, and just that picture's" {
+  with_team(Team { meg, ann, bo, rex, .. } => {
+    (a, b) = (add_named(meg, "a"), add_named(meg, "b"))
+    for id in [a, b] {
+      label(ann, id, 0, [(50, 50, 25, 50)])
+      label_last(meg, bo, id, [(75, 50, 25, 50)])
+    }
+
+    // In the first picture, Ann's box is good only because the second dispute is settled first.
+    (first, second) = (claim_dispute(rex), claim_dispute(meg))
+    expect settle(meg, second, [(50, 50, 50, 50)]).status() == 204
+    expect settle(rex, first, []).status() == 204
+    expect settle(rex, claim_dispute(rex), []).status() == 204
+    expect grades_of(meg, "ann") == "1 good, 1 extra"
+
+    _ = reject(meg, a, "bo")
+    expect grades_of(meg, "ann") == "0 good, 1 extra" and grades_of(meg, "bo") == "1 good"
+  })
+}
+
 test "nothing that a labeler is sent depends on what another drew" {
   set_time_limit(2m)
   two_worlds.run(with_server, worlds => {

@@ -107,7 +107,7 @@ fn save(edit state: State, id: Str, found: Matching) {
   claim if (old state).is_valid() { state.no_box_is_lost() }
 
   _ = state.pictures.update(id, picture => { picture.is_matched = true })
-  mistakes.count_agreed(edit state, found.spots)
+  mistakes.count(edit state, found.spots.flat_map(spot => spot.grades()))
   for number, spot in found.spots {
     state.spots.insert((id, number), spot)
     if spot.outcome is :disputed(_) { state.dispute_jobs.insert((id, number), Job(1)) }

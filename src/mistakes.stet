@@ -1,12 +1,11 @@
 // Keeps each labeler's tally, and shows it to the team. A spot is counted in the change that
-// settles it.
+// settles it, and taken back in the one that removes it.
 import json { Json }
 import server/http { Request }
 import server/verbs { Verbs }
 import ./access { Manager }
 import ./accounts
 import ./grading { Grade, Mistake, Tally }
-import ./spots { Spot }
 import ./state { database, State }
 
 pub fn add_routes(edit router: http.Router<Text>) { router.read("GET /workers/:id/mistakes", show) }
@@ -25,19 +24,21 @@ pub fn count_rejected(edit state: State, labeler: Str, tiles: Int) {
   state.tallies.put(labeler, tally)
 }
 
-// Labelers only agree if nobody made a mistake.
-pub fn count_agreed(edit state: State, spots: [Spot]) {
-  agreed = spots.filter(spot => spot.outcome is :agreed(_))
-  count(edit state, agreed.flat_map(spot => spot.marks.map(mark => Grade {
-    labeler: mark.id.labeler,
-    mistake: none,
-  })))
-}
-
 pub fn count(edit state: State, grades: [Grade]) {
   for labeler, theirs in grades.group_by(grade => grade.labeler) {
     var tally = tally_of(state, labeler)
     for grade in theirs { tally.add(grade.mistake) }
+    state.tallies.put(labeler, tally)
+  }
+}
+
+// Takes grades back from everyone but the labeler who is being rejected, whose grades are the
+// manager's evidence.
+pub fn take_back(edit state: State, grades: [Grade], rejected: Str) {
+  for labeler, theirs in grades.group_by(grade => grade.labeler) {
+    if labeler == rejected { continue }
+    var tally = tally_of(state, labeler)
+    for grade in theirs { tally.remove(grade.mistake) }
     state.tallies.put(labeler, tally)
   }
 }

@@ -42,7 +42,8 @@ pub fn reject_reports(edit state: State, id: Str, labeler: Str) -> Picture {
   picture = Picture { ..was, is_matched: false, rejected: was.rejected + [labeler] }
   state.pictures.put(id, picture)
   _ = state.dispute_jobs.remove_range(:under(id))
-  _ = state.spots.remove_range(:under(id))
+  spots = state.spots.remove_range(:under(id))
+  mistakes.take_back(edit state, spots.flat_map(((_, spot)) => spot.grades()), labeler)
   mistakes.count_rejected(edit state, labeler, rejected)
   picture
 }

@@ -7,7 +7,7 @@ import server/verbs { Verbs }
 import ./access { Reviewer }
 import ./agreement { Reason }
 import ./geometry { Box, Rect, hull }
-import ./grading { Grade }
+import ./grading
 import ./marks { Mark }
 import ./mistakes
 import ./queue { JobKey }
@@ -136,7 +136,7 @@ fn save_verdict(edit state: State, key: JobKey, reviewer: Str, prepared: Settlem
   queue.finish(edit state.dispute_jobs, key, reviewer)
   check_not_agreed(state, key, settlement.rects)
   replace_spot(edit state, key, settlement.spot)
-  mistakes.count(edit state, settlement.grades)
+  mistakes.count(edit state, settlement.spot.grades())
 }
 
 // Tests the marks again, since a proof can't tell that the spot was read from the same row.
@@ -147,7 +147,7 @@ fn replace_spot(edit state: State, key: JobKey, take settled: Spot) {
 }
 
 // `rejected` is the picture's, as it was when the spot was read.
-data Settlement { rects: List<Rect>, spot: Spot, grades: List<Grade>, rejected: List<Text> }
+data Settlement { rects: List<Rect>, spot: Spot, rejected: List<Text> }
   where spot.outcome is :reviewed(_)
 
 // Returns none unless the reviewer holds the dispute. That doesn't fail, so that a repeat of a
@@ -169,14 +169,14 @@ fn prepare(state: State, key: JobKey, reviewer: Str, boxes: [Box]) -> Settlement
     }
   }
 
-  spot.review(grid, reviewer, rects)
   others = neighbors(state, key, hull(rects + [spot.extent()]))
   spare = others.disputed + others.unused
   grades = grading.grade(grid, spot.marks, rects, others.agreed, spare, tile => {
     state.reports.all().under((key.0, tile)).keys().map(report => report.2)
   })
 
-  Settlement { rects, spot, grades, rejected }
+  spot.review(grid, reviewer, rects, grades)
+  Settlement { rects, spot, rejected }
 }
 
 // Two disputes may be about the same apple, and whoever draws it second is refused.

@@ -42,7 +42,7 @@ test "labelers who drew every apple exactly make no mistakes, however the spots 
         is some(key) {
       settlement =
         prepare(state, key, "rex", right_verdict(state, key, apples)) else panic("Rex holds it")
-      expect settlement.grades.filter(grade => grade.mistake is not none) == []
+      expect settlement.spot.grades().filter(grade => grade.mistake is not none) == []
       queue.finish(edit state.dispute_jobs, key, "rex")
       replace_spot(edit state, key, settlement.spot)
       disputes += 1

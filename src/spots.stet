@@ -2,11 +2,18 @@
 import server/store
 import ./agreement { Reason }
 import ./geometry { Rect, hull }
+import ./grading { Grade }
 import ./marks { Mark, MarkId }
 import ./tiling { Grid }
 
 // A reviewer's boxes. `supported` has an entry for each mark, which is the box that it supports.
-pub data Verdict { reviewer: Text, rects: List<Rect>, supported: List<Size?> }
+// `grades` is what it added to the labelers' tallies, which earlier versions didn't save.
+pub data Verdict {
+  reviewer: Text,
+  rects: List<Rect>,
+  supported: List<Size?>,
+  grades: List<Grade>? = none,
+}
 
 pub type Outcome = agreed(Rect) | disputed(Reason) | reviewed(Verdict)
 
@@ -35,7 +42,7 @@ pub fn Spot.new(grid: Grid, take marks: List<Mark>) -> Spot {
 pub fn Spot.extent(self) -> Rect { hull(@marks.map(mark => mark.rect)) }
 
 // Settles a dispute with the apples that a reviewer sees there, which may be none.
-pub fn Spot.review(edit self, grid: Grid, reviewer: Str, rects: [Rect]) {
+pub fn Spot.review(edit self, grid: Grid, reviewer: Str, rects: [Rect], grades: [Grade]) {
   require @outcome is :disputed(_)
   claim @marks == old @marks
   claim @outcome is :reviewed(verdict) and verdict.reviewer == reviewer and verdict.rects == rects
@@ -44,7 +51,16 @@ pub fn Spot.review(edit self, grid: Grid, reviewer: Str, rects: [Rect]) {
     and every at, mark in @marks { verdict.supported[at] == best_fit(grid, mark, rects) }
 
   supported = @marks.map(mark => best_fit(grid, mark, rects))
-  @outcome = :reviewed(Verdict { reviewer, rects, supported })
+  @outcome = :reviewed(Verdict { reviewer, rects, supported, grades })
+}
+
+// What the spot has added to the labelers' tallies. They only agree if nobody made a mistake.
+pub fn Spot.grades(self) -> List<Grade> {
+  match @outcome {
+    :agreed(_) => @marks.map(mark => Grade { labeler: mark.id.labeler, mistake: none })
+    :disputed(_) => []
+    :reviewed(verdict) => verdict.grades else []
+  }
 }
 
 spec fn could_support(grid: Grid, mark: Mark, rect: Rect) -> Bool {

@@ -3,7 +3,7 @@ import ./helpers { drawn, span, two_tiles }
 // Which of the reviewer's boxes is supported by a box that only Ann drew.
 fn supported_by(rect: Rect, verdict: [Rect]) -> List<Rect> {
   var spot = Spot(two_tiles, drawn(0, "ann", [rect]))
-  spot.review(two_tiles, "rex", verdict)
+  spot.review(two_tiles, "rex", verdict, [])
   expect spot.apples().map(apple => apple.rect) == verdict
   spot.apples().filter(apple => not apple.support.is_empty()).map(apple => apple.rect)
 }

@@ -21,7 +21,7 @@ fn spot_of(labelers: [Str]) -> Spot {
 
 fn reviewed_by(reviewer: Str, labeler: Str = "ann") -> Spot {
   var spot = spot_of([labeler])
-  spot.review(two_tiles, reviewer, [])
+  spot.review(two_tiles, reviewer, [], [])
   spot
 }
 
