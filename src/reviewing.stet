@@ -7,9 +7,8 @@ import server/verbs { Verbs }
 import ./access { Reviewer }
 import ./agreement { Reason }
 import ./geometry { Box, Rect, hull }
-import ./grading
-import ./marks { Mark }
 import ./mistakes
+import ./neighbors { Neighbors, is_duplicate }
 import ./queue { JobKey }
 import ./spots { Spot }
 import ./state { database, Picture, State }
@@ -55,7 +54,7 @@ fn dispute_view(state: State, key: JobKey, held_until: Moment) -> DisputeView {
   spot = state.spots.get(key) else panic("a job's spot exists")
   :disputed(reason) = spot.outcome else panic("a settled spot has no job")
   region = picture.grid.around(spot.extent(), margin)
-  others = neighbors(state, key, region)
+  others = neighbors_of(state, key, region)
   DisputeView {
     picture: key.0,
     dispute: key.1,
@@ -72,30 +71,13 @@ fn dispute_view(state: State, key: JobKey, held_until: Moment) -> DisputeView {
   }
 }
 
-// `unused` is the marks that a verdict gave to none of its boxes.
-data Neighbors { agreed: List<Rect> = [], disputed: List<Mark> = [], unused: List<Mark> = [] }
-
 // The boxes of the picture's other spots that reach into the region.
-fn neighbors(state: State, key: JobKey, region: Rect) -> Neighbors {
-  var found = Neighbors {}
+fn neighbors_of(state: State, key: JobKey, region: Rect) -> Neighbors {
+  var found = Neighbors { region }
   for row in state.spots.all().under(key.0) {
-    if row.key() == key { continue }
-    spot = row.value()
-    match spot.outcome {
-      :agreed(rect) => found.agreed.push(rect)
-      :reviewed(verdict) => {
-        found.agreed.extend(verdict.rects)
-        for at, mark in spot.marks {
-          if verdict.supported[at] is none and mark.rect.overlaps(region) {
-            found.unused.push(mark)
-          }
-        }
-      }
-      :disputed(_) => found.disputed.append(spot.marks.filter(mark => mark.rect.overlaps(region)))
-    }
+    if row.key() != key { found.add(row.value()) }
   }
 
-  found.agreed.retain(rect => rect.overlaps(region))
   found
 }
 
@@ -169,9 +151,8 @@ fn prepare(state: State, key: JobKey, reviewer: Str, boxes: [Box]) -> Settlement
     }
   }
 
-  others = neighbors(state, key, hull(rects + [spot.extent()]))
-  spare = others.disputed + others.unused
-  grades = grading.grade(grid, spot.marks, rects, others.agreed, spare, tile => {
+  others = neighbors_of(state, key, hull(rects + [spot.extent()]))
+  grades = others.grade(grid, spot, rects, tile => {
     state.reports.all().under((key.0, tile)).keys().map(report => report.2)
   })
 
@@ -182,14 +163,7 @@ fn prepare(state: State, key: JobKey, reviewer: Str, boxes: [Box]) -> Settlement
 // Two disputes may be about the same apple, and whoever draws it second is refused.
 fn check_not_agreed(state: State, key: JobKey, rects: [Rect]) {
   if rects.is_empty() { return }
-  agreed = neighbors(state, key, hull(rects)).agreed
-  if rects.find_where(rect => agreed.any(other => is_duplicate(other, rect))) is some(at) {
+  if neighbors_of(state, key, hull(rects)).find_agreed(rects) is some(at) {
     fail error.conflict("box {at} has been agreed already", code: "already_agreed")
   }
-}
-
-// This asks for seven tenths of the union, since apples that hide each other may share half of it.
-fn is_duplicate(a: Rect, b: Rect) -> Bool {
-  shared = a.shared_area(b)
-  10 * shared >= 7 * (a.area() + b.area() - shared)
 }
