@@ -1174,6 +1174,7 @@ fn with_team(scene: fn(Team)) {
 
 const p: Drawn = (100, 50, 50, 50)
 const q: Drawn = (300, 50, 50, 50)
+const r: Drawn = (100, 250, 50, 50)
 
 // Makes a picture's last report, in its first tile.
 fn label_last(manager: TestClient, labeler: TestClient, id: Str, boxes: [Drawn]) {
@@ -1343,6 +1344,92 @@ test "a rejection takes back just the grades that were given, and just that pict
 
     _ = reject(meg, a, "bo")
     expect grades_of(meg, "ann") == "0 good, 1 extra" and grades_of(meg, "bo") == "1 good"
+  })
+}
+
+test "a rejection ends the disputes, and only a verdict about the same boxes outlasts it" {
+  with_team(Team { meg, ann, bo, cy, rex, .. } => {
+    id = add_named(meg, "a")
+    label(ann, id, 0, [p, q, r])
+    label_last(meg, bo, id, [])
+    expect settle(rex, claim_dispute(rex), [p]).status() == 204
+    expect settle(rex, claim_dispute(rex), []).status() == 204
+    lost = claim_dispute(rex)
+    _ = reject(meg, id, "bo")
+    refusal = settle(rex, lost, [r])
+    expect refusal.status() == 409 and refusal.text_at("error") == "not_held"
+    expect claim_dispute(rex).status() == 204 and grades_of(meg, "ann") == "0 good"
+
+    kill()
+    start([])
+    label_last(meg, cy, id, [p])
+    expect agreed(meg, id) == ["100,50,50,50"] and behind_first_apple(meg, id) == ["ann", "cy"]
+    expect meg.get("/pictures/{id}").int_at("disputes_left") == 1
+    job = claim_dispute(rex)
+    expect job.json_at("drawings.0.boxes") == list_json([r])
+    expect settle(rex, job, [r]).status() == 204
+    expect ["ann", "bo", "cy"].map(name => grades_of(meg, name))
+      == ["2 good, 1 extra", "0 good, 1 missed", "1 good, 1 missed"]
+  })
+}
+
+test "a verdict stands through one rejection after another, and is graded once each time" {
+  with_team(Team { meg, ann, bo, cy, di, rex } => {
+    id = add_named(meg, "a")
+    label(ann, id, 0, [p])
+    label_last(meg, bo, id, [])
+    expect settle(rex, claim_dispute(rex), [(102, 52, 50, 50)]).status() == 204
+    for (name, next) in [("bo", cy), ("cy", di)] {
+      _ = reject(meg, id, name)
+      label_last(meg, next, id, [])
+      expect status_of(meg, id) == "done" and agreed(meg, id) == ["102,52,50,50"]
+      expect behind_first_apple(meg, id) == ["ann", "rex"]
+    }
+
+    expect grades_of(meg, "ann") == "1 good"
+    for name in ["bo", "cy", "di"] { expect grades_of(meg, name) == "0 good, 1 missed" }
+  })
+}
+
+test "a verdict doesn't stand if its apple is agreed now, and doesn't come back later" {
+  with_team(Team { meg, ann, bo, cy, di, rex } => {
+    id = add_named(meg, "a")
+    small = (145, 95, 30, 30)
+    label(ann, id, 0, [p, small])
+    label_last(meg, bo, id, [])
+    expect settle(rex, claim_dispute(rex), []).status() == 204
+    expect settle(rex, claim_dispute(rex), [p]).status() == 204
+    _ = reject(meg, id, "bo")
+    label_last(meg, cy, id, [p])
+    expect agreed(meg, id) == ["100,50,50,50"] and behind_first_apple(meg, id) == ["ann", "cy"]
+    expect claim_dispute(rex).json_at("drawings.0.boxes") == list_json([small])
+
+    _ = reject(meg, id, "cy")
+    label_last(meg, di, id, [])
+    expect agreed(meg, id).is_empty() and meg.get("/pictures/{id}").int_at("disputes_left") == 2
+  })
+}
+
+test "a verdict outlasts two rejections before the next matching, but not a withdrawal" {
+  withdraws = each(true, false)
+  with_team(Team { meg, ann, bo, cy, di, rex } => {
+    id = add_picture(meg, 900, 400)
+    label(ann, id, 0, [p])
+    label(ann, id, 1, [])
+    label(bo, id, 0, [])
+    label(cy, id, 1, [])
+    wait_for_matching(meg, id)
+    expect settle(rex, claim_dispute(rex), [p]).status() == 204
+    for name in ["bo", "cy"] { _ = reject(meg, id, name) }
+    if withdraws {
+      expect meg.delete("/pictures/{id}").status() == 204 and grades_of(meg, "ann") == "0 good"
+      expect tally_of(meg, "bo").int_at("rejected_tiles") == 1
+      label(bo, add_picture(meg, 900, 400), 0, [])
+    } else {
+      for tile in 0..2 { label(di, id, tile, []) }
+      wait_for_matching(meg, id)
+      expect status_of(meg, id) == "done" and behind_first_apple(meg, id) == ["ann", "rex"]
+    }
   })
 }
 

@@ -4,6 +4,7 @@ import ./tiling { Grid }
 
 // `number` is the box's position in its report.
 pub data MarkId { tile: Int, labeler: Text, number: Int }
+pub MarkId is Ordered
 
 // A box that's cut off says nothing about what lies beyond the cut. `window` is the part of the
 // picture that it does speak for, which ends at each side that's cut.

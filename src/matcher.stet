@@ -11,6 +11,7 @@ import ./marks { MarkId }
 import ./matching { Drawing, Matching, Pair }
 import ./mistakes
 import ./queue { Job }
+import ./standing { Settled }
 import ./state { database, State }
 import ./tiling { Grid }
 
@@ -40,12 +41,14 @@ fn is_waiting(state: State, id: Str) -> Bool {
   state.pictures.has(id) and not state.is_matched(id) and state.tile_jobs.count_under(id) == 0
 }
 
-fn find_spots(job: jobs.Job<Text>) -> Matching? {
-  (grid, tiles) = try store.read_state(database.state(), state => {
-    if is_waiting(state, job.value) { some(reports_of(state, job.value)) } else { none }
+fn find_spots(job: jobs.Job<Text>) -> Settled? {
+  id = job.value
+  ((grid, tiles), earlier) = try store.read_state(database.state(), state => {
+    if is_waiting(state, id) { some((reports_of(state, id), state.rulings_of(id))) } else { none }
   })
 
-  cores.compute(() => Matching(grid, tiles)) else fail error.unavailable("matching was interrupted")
+  cores.compute(() => Settled(Matching(grid, tiles), earlier))
+    else fail error.unavailable("matching was interrupted")
 }
 
 // Whether the pair is the tile's saved reports, and the tile has no others.
@@ -86,20 +89,23 @@ pub spec fn is_matching_of(state: State, id: Str, found: Matching) -> Bool {
 }
 
 // The reports were read before this change, and one may have been rejected since.
-fn save_if_current(edit state: State, edit _tx: Tx, id: Text, prepared: Matching?) {
-  found = prepared else return
+fn save_if_current(edit state: State, edit _tx: Tx, id: Text, prepared: Settled?) {
+  settled = prepared else return
   if not is_waiting(state, id) { return }
   (grid, tiles) = reports_of(state, id)
-  if grid == found.grid and tiles == found.tiles { save(edit state, id, found) }
+  if grid != settled.found.grid or tiles != settled.found.tiles { return }
+  if state.rulings_of(id) != settled.earlier { panic("rulings change only along with reports") }
+  save(edit state, id, settled)
 }
 
-fn save(edit state: State, id: Str, found: Matching) {
+fn save(edit state: State, id: Str, settled: Settled) {
+  spec found = settled.found
   proved require is_waiting(state, id) and is_matching_of(state, id, found)
 
   // The picture's spots are those that matching finds in its saved reports, and no others.
   claim is_matching_of(state, id, found)
   claim if (old state).is_valid() {
-    every number: Int { state.spots.row((id, number)) == found.spots.get(number) }
+    every number: Int { state.spots.row((id, number)) == settled.spots.get(number) }
   }
 
   claim if (old state).is_valid() { state.spots_are_as_drawn() }
@@ -107,8 +113,9 @@ fn save(edit state: State, id: Str, found: Matching) {
   claim if (old state).is_valid() { state.no_box_is_lost() }
 
   _ = state.pictures.update(id, picture => { picture.is_matched = true })
-  mistakes.count(edit state, found.spots.flat_map(spot => spot.grades()))
-  for number, spot in found.spots {
+  state.rulings.remove(id)
+  mistakes.count(edit state, settled.spots.flat_map(spot => spot.grades()))
+  for number, spot in settled.spots {
     state.spots.insert((id, number), spot)
     if spot.outcome is :disputed(_) { state.dispute_jobs.insert((id, number), Job(1)) }
   }

@@ -9,6 +9,7 @@ import ./accounts
 import ./mistakes
 import ./pictures
 import ./queue { Job }
+import ./standing
 import ./state { database, Picture, State }
 
 pub fn add_routes(edit router: http.Router<Text>) {
@@ -44,6 +45,10 @@ pub fn reject_reports(edit state: State, id: Str, labeler: Str) -> Picture {
   _ = state.dispute_jobs.remove_range(:under(id))
   spots = state.spots.remove_range(:under(id))
   mistakes.take_back(edit state, spots.flat_map(((_, spot)) => spot.grades()), labeler)
+
+  // A picture that wasn't matched keeps those that an earlier rejection set aside.
+  rulings = spots.filter_map(((_, spot)) => standing.ruling_of(spot))
+  if not rulings.is_empty() { state.rulings.insert(id, rulings) }
   mistakes.count_rejected(edit state, labeler, rejected)
   picture
 }

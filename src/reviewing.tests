@@ -2,16 +2,25 @@ import random
 import ./matching { Drawing, Pair }
 import ./orchard { Apple, grid }
 import ./queue { Job }
+import ./standing
 import ./state { Picture, Report }
 
 // A matched picture, in which Ann and Bo drew exactly what each tile shows.
 fn drawn_exactly(apples: [Apple]) -> State {
-  var state = State {}, tiles = List<Pair>()
-  state.pictures.insert("a", Picture { url: "a", grid, is_matched: true })
-  for tile in 0..grid.tile_count() {
+  drawn_by(tile => {
     rects = apples.filter_map(apple => apple.seen_in(grid.tile(tile)))
-    for labeler in ["ann", "bo"] { state.reports.insert(("a", tile, labeler), Report { rects }) }
-    tiles.push(Pair(Drawing { labeler: "ann", rects }, Drawing { labeler: "bo", rects }))
+    Pair(Drawing { labeler: "ann", rects }, Drawing { labeler: "bo", rects })
+  })
+}
+
+fn drawn_by(draw: fn(Int) -> Pair) -> State {
+  var state = State {}
+  tiles = List.filled_by(grid.tile_count(), draw)
+  state.pictures.insert("a", Picture { url: "a", grid, is_matched: true })
+  for tile, pair in tiles {
+    for drawing in [pair.first, pair.second] {
+      state.reports.insert(("a", tile, drawing.labeler), Report { rects: drawing.rects })
+    }
   }
 
   for number, spot in matching.match_picture(grid, tiles) {
@@ -50,4 +59,56 @@ test "labelers who drew every apple exactly make no mistakes, however the spots 
   }
 
   expect disputes >= 10
+}
+
+// Returns false if the verdict is refused.
+fn give_verdict(edit state: State, key: JobKey, rects: [Rect]) -> Bool {
+  var next = copy state
+  expect next.dispute_jobs.update(key, job => { expect job.claim("rex", Moment.epoch()) })
+  boxes = rects.map(rect => rect.to_box())
+  save_verdict(edit next, key, "rex", prepare(next, key, "rex", boxes)) catch refusal {
+    expect refusal.code == "already_agreed"
+    return false
+  }
+
+  state = next
+  true
+}
+
+test "verdicts that stand are refused and graded just as if they were given in order" {
+  var rng = random.new(2), stood = 0, refused = 0
+  for _ in 0..30 {
+    // Each labeler leaves out half of the apples, and draws some that aren't there.
+    apples = orchard.plant(edit rng, 60, 400) + orchard.plant(edit rng, 30, 400)
+    var state = drawn_by(tile => {
+      seen = apples.filter_map(apple => apple.seen_in(grid.tile(tile)))
+      Pair(
+        Drawing { labeler: "ann", rects: seen.filter(_ => rng.chance(0.6)) },
+        Drawing { labeler: "bo", rects: seen.filter(_ => rng.chance(0.6)) },
+      )
+    })
+
+    found = state.spots.all().values()
+    var rulings = List<standing.Ruling>()
+    for key in state.dispute_jobs.all().keys() {
+      if rng.chance(0.2) { continue }
+      marks = found[key.1].marks
+      var rects = List<Rect>()
+      for rect in apples.map(apple => apple.rect()) {
+        is_allowed = marks.any(mark => mark.rect.overlaps(rect))
+          and not rects.any(other => is_duplicate(other, rect))
+        if is_allowed and rng.chance(0.3) { rects.push(rect) }
+      }
+
+      if give_verdict(edit state, key, rects) { stood += 1 } else { refused += 1 }
+      boxes = marks.map(mark => mark.id).sorted()
+      rulings.push(standing.Ruling { boxes, reviewer: "rex", rects })
+    }
+
+    rng.shuffle(edit rulings)
+    expect standing.settle_again(grid, found, rulings, _ => ["ann", "bo"])
+      == state.spots.all().values()
+  }
+
+  expect stood >= 300 and refused >= 30
 }

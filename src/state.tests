@@ -63,6 +63,7 @@ fn broken_from(before: State, worker: Str, role: Role, make_edit: fn(edit State)
 
 fn State.withdraw(edit self, id: Str) {
   @pictures.remove(id)
+  @rulings.remove(id)
   _ = @tile_jobs.remove_range(:under(id))
   _ = @reports.remove_range(:under(id))
 }
@@ -310,4 +311,54 @@ test "a rejected labeler keeps no report, tile or spot, and gets no tile later" 
   expect broken_from(before, "bo", :labeler, state => {
     state.tile_jobs.put(("matched", 0), job_of(2, ["ann"], "bo"))
   }) == rule
+}
+
+const rulings_kept = "only a verdict from before a rejection stands, and just once"
+
+// Rex settled the dispute about Ann's box, and then Bo was rejected.
+fn with_ruling() -> State {
+  var state = example()
+  state.settle(1, reviewed_by("rex"))
+  state.reject("matched", "bo")
+  state
+}
+
+test "a rejection sets just the picture's verdicts aside, until it's matched or withdrawn" {
+  var before = example()
+  before.settle(1, reviewed_by("rex"))
+  expect broken_from(before, "meg", :manager, state => state.reject("matched", "bo")) == ""
+  expect broken_from(before, "meg", :manager, state => {
+    state.reject("matched", "bo")
+    state.rulings.put("matched", [])
+  }) == rulings_kept
+
+  expect broken_by("meg", :manager, state => state.rulings.put("new", [])) == rulings_kept
+  expect broken_from(with_ruling(), "meg", :manager, state => state.rulings.remove("matched"))
+    == rulings_kept
+  expect broken_from(with_ruling(), "meg", :manager, state => state.withdraw("matched")) == ""
+  expect broken_from(with_ruling(), "meg", :manager, state => {
+    rulings = state.rulings_of("matched")
+    state.withdraw("matched")
+    state.rulings.put("matched", rulings)
+  }) == rulings_kept
+}
+
+test "matching settles a spot only with a verdict that was set aside, about the same boxes" {
+  (reviewer, labeler, drops) = (each("rex", "meg"), each("ann", "cy"), each(true, false))
+  var before = with_ruling()
+  for tile in 0..2 {
+    before.reports.insert(("matched", tile, "cy"), blank)
+    before.tile_jobs.remove(("matched", tile))
+  }
+
+  expect broken_from(before, "", :labeler, state => {
+    state.set_matched("matched")
+    state.spots.insert(("matched", 0), reviewed_by(reviewer, labeler))
+    if drops { state.rulings.remove("matched") }
+  }) == if reviewer == "rex" and labeler == "ann" and drops { "" } else { rulings_kept }
+
+  expect broken_by("", :labeler, state => {
+    state.set_matched("labeled")
+    state.spots.insert(("labeled", 0), reviewed_by("rex"))
+  }) == "a spot changes only when the reviewer who holds it settles it"
 }

@@ -1,0 +1,107 @@
+// Gives a picture's earlier verdicts again, in the spots that a rejection left as they were.
+import ./geometry { Rect, hull }
+import ./marks { MarkId }
+import ./matching { Matching }
+import ./neighbors { Neighbors }
+import ./spots { Spot }
+import ./tiling { Grid }
+
+// A verdict, and the drawn boxes that it was about.
+pub data Ruling { boxes: List<MarkId>, reviewer: Text, rects: List<Rect> }
+
+pub fn ruling_of(spot: Spot) -> Ruling? {
+  :reviewed(verdict) = spot.outcome else return none
+  Ruling { boxes: boxes_of(spot), reviewer: verdict.reviewer, rects: verdict.rects }
+}
+
+fn boxes_of(spot: Spot) -> List<MarkId> { spot.marks.map(mark => mark.id).sorted() }
+
+// What matching found, and the same spots once the earlier rulings that stand have settled theirs.
+pub type Settled {
+  pub readonly found: Matching,
+  pub readonly earlier: List<Ruling>,
+  pub readonly spots: List<Spot>,
+}
+
+pub fn Settled.new(take found: Matching, take earlier: List<Ruling>) -> Settled {
+  spots = settle_again(found.grid, found.spots, earlier, tile => {
+    [found.tiles[tile].first.labeler, found.tiles[tile].second.labeler]
+  })
+
+  Settled { found, earlier, spots }
+}
+
+// Each ruling is checked and graded as a verdict would be, in the order of the spots. `labelers`
+// has each tile's.
+pub fn settle_again(
+  grid: Grid,
+  found: [Spot],
+  earlier: [Ruling],
+  labelers: fn(Int) -> List<Text>,
+) -> List<Spot> {
+  var spots = copy found
+  if earlier.is_empty() { return spots }
+  rulings = rulings_for(found, earlier)
+  atlas = Atlas(grid.tile_size, List.filled_by(found.size, number => {
+    extent_of(found[number], rulings[number].map(at => earlier[at].rects) else [])
+  }))
+
+  for number, spot in found {
+    ruling = earlier[rulings[number] else continue]
+    if spot.outcome is not :disputed(_) { continue }
+    var others = Neighbors { region: atlas.extents[number] }
+    for other in atlas.overlapping(number) { others.add(spots[other]) }
+    if others.find_agreed(ruling.rects) is not none { continue }
+    grades = others.grade(grid, spot, ruling.rects, labelers)
+    spots[number].review(grid, ruling.reviewer, ruling.rects, grades)
+  }
+
+  spots
+}
+
+// For each spot, the position of the ruling about just its boxes, if there is one.
+fn rulings_for(spots: [Spot], rulings: [Ruling]) -> List<Size?> {
+  var positions = Map<List<MarkId>, Size>()
+  for at, ruling in rulings { positions[ruling.boxes] = at }
+  spots.map(spot => positions.get(boxes_of(spot)))
+}
+
+// The smallest rectangle around a spot and the apples that it may get. An agreed box lies among its
+// marks.
+fn extent_of(spot: Spot, apples: [Rect]) -> Rect { hull(apples + [spot.extent()]) }
+
+// Finds the spots near another without a look at them all, since 100,000 verdicts may stand. The
+// picture is divided into squares, each of which lists the extents that reach into it.
+type Atlas { side: Int, extents: List<Rect>, squares: Map<(Int, Int), List<Size>> }
+
+fn Atlas.new(side: Int, take extents: List<Rect>) -> Atlas {
+  var squares = Map<(Int, Int), List<Size>>()
+  for number, extent in extents {
+    for square in squares_under(extent, side) { squares.get_or_insert(square, []).push(number) }
+  }
+
+  Atlas { side, extents, squares }
+}
+
+// The other extents that overlap this one, in order.
+fn Atlas.overlapping(self, number: Size) -> List<Size> {
+  extent = @extents[number]
+  var found = List<Size>()
+  for square in squares_under(extent, @side) {
+    listed = @squares.get(square) else panic("an extent is in each of its squares")
+    found.append(listed.filter(other => other != number and @extents[other].overlaps(extent)))
+  }
+
+  found.sort()
+  found.dedup()
+  found
+}
+
+fn squares_under(rect: Rect, side: Int) -> List<(Int, Int)> {
+  var squares = List<(Int, Int)>()
+  for row in rect.top / side..rect.bottom.ceil_div(side) {
+    for column in rect.left / side..rect.right.ceil_div(side) { squares.push((row, column)) }
+  }
+
+  squares
+}
