@@ -122,14 +122,31 @@ pub fn Tally.add(edit self, mistake: Mistake?) {
   if mistake is some(kind) { @mistakes.increment(kind) } else { @good += 1 }
 }
 
-pub fn Tally.remove(edit self, mistake: Mistake?) {
-  kind = mistake else {
-    @good -= 1
-    return
+// An earlier version's verdict may be regraded differently than it was counted. So where a box's
+// grade isn't here, another box's goes in its place, and the number of boxes stays right.
+pub fn Tally.take_back(edit self, grades: [Grade]) {
+  var boxes_left = 0
+  for grade in grades {
+    if not @remove(grade.mistake) and grade.mistake != some(:missed) { boxes_left += 1 }
   }
 
-  @mistakes.get_or_insert(kind, 0) -= 1
-  @mistakes.retain((_, count) => count != 0)
+  while boxes_left > 0 and @remove(none) { boxes_left -= 1 }
+  for kind in Mistake.all {
+    while kind != :missed and boxes_left > 0 and @remove(kind) { boxes_left -= 1 }
+  }
+}
+
+// Returns false if there's no such grade.
+fn Tally.remove(edit self, mistake: Mistake?) -> Bool {
+  if mistake is some(kind) {
+    count = @mistakes.get(kind) else return false
+    if count > 1 { @mistakes[kind] = count - 1 } else { _ = @mistakes.swap_remove(kind) }
+  } else {
+    if @good == 0 { return false }
+    @good -= 1
+  }
+
+  true
 }
 
 // The kinds of mistake that were made, with the commonest first.

@@ -111,3 +111,24 @@ test "a box in another spot excuses only its own labeler, and only for an apple 
   expect grade(two_tiles, [], [apple], [], spare, _ => ["ann", "bo", "cy"])
     == ["bo", "cy"].map(labeler => Grade { labeler, mistake: :missed })
 }
+
+test "taking grades back leaves no count negative, and one box fewer for each box" (
+  counted: List<Mistake?>,
+  guessed: List<Mistake?>,
+) {
+  var tally = Tally {}
+  for mistake in counted { tally.add(mistake) }
+  var exact = copy tally
+  for mistake in guessed { exact.add(mistake) }
+  grades = guessed.map(mistake => Grade { labeler: "ann", mistake })
+  exact.take_back(grades)
+  expect exact == tally
+
+  tally.take_back(grades)
+  expect tally.good >= 0 and tally.typical().all(((_, count)) => count > 0)
+  boxes =
+    tally.good + tally.typical().sum(((kind, count)) => if kind == :missed { 0 } else { count })
+  (had, taken) =
+    (counted.count(it => it != some(:missed)), guessed.count(it => it != some(:missed)))
+  expect boxes == max(had - taken, 0)
+}

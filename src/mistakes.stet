@@ -38,7 +38,7 @@ pub fn take_back(edit state: State, grades: [Grade], rejected: Str) {
   for labeler, theirs in grades.group_by(grade => grade.labeler) {
     if labeler == rejected { continue }
     var tally = tally_of(state, labeler)
-    for grade in theirs { tally.remove(grade.mistake) }
+    tally.take_back(theirs)
     state.tallies.put(labeler, tally)
   }
 }

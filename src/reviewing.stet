@@ -152,10 +152,7 @@ fn prepare(state: State, key: JobKey, reviewer: Str, boxes: [Box]) -> Settlement
   }
 
   others = neighbors_of(state, key, hull(rects + [spot.extent()]))
-  grades = others.grade(grid, spot, rects, tile => {
-    state.reports.all().under((key.0, tile)).keys().map(report => report.2)
-  })
-
+  grades = others.grade(grid, spot, rects, tile => state.labelers_of(key.0, tile))
   spot.review(grid, reviewer, rects, grades)
   Settlement { rects, spot, rejected }
 }

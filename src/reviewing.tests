@@ -62,10 +62,9 @@ test "labelers who drew every apple exactly make no mistakes, however the spots 
 }
 
 // Returns false if the verdict is refused.
-fn give_verdict(edit state: State, key: JobKey, rects: [Rect]) -> Bool {
+pub fn give_verdict(edit state: State, key: JobKey, boxes: [Box]) -> Bool {
   var next = copy state
   expect next.dispute_jobs.update(key, job => { expect job.claim("rex", Moment.epoch()) })
-  boxes = rects.map(rect => rect.to_box())
   save_verdict(edit next, key, "rex", prepare(next, key, "rex", boxes)) catch refusal {
     expect refusal.code == "already_agreed"
     return false
@@ -100,7 +99,8 @@ test "verdicts that stand are refused and graded just as if they were given in o
         if is_allowed and rng.chance(0.3) { rects.push(rect) }
       }
 
-      if give_verdict(edit state, key, rects) { stood += 1 } else { refused += 1 }
+      stands = give_verdict(edit state, key, rects.map(rect => rect.to_box()))
+      if stands { stood += 1 } else { refused += 1 }
       boxes = marks.map(mark => mark.id).sorted()
       rulings.push(standing.Ruling { boxes, reviewer: "rex", rects })
     }

@@ -24,3 +24,9 @@ test "a box supports no apple that it doesn't fit" {
   expect supported_by(span(100, 200), [span(100, 149), span(300, 400)]).is_empty()
   expect supported_by(span(100, 200), []).is_empty()
 }
+
+// Makes a verdict like one that an earlier version saved.
+pub fn forget_grades(edit spot: Spot) {
+  :reviewed(verdict) = spot.outcome else return
+  spot = Spot { marks: spot.marks, outcome: :reviewed(Verdict { ..verdict, grades: none }) }
+}

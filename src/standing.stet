@@ -3,15 +3,18 @@ import ./geometry { Rect, hull }
 import ./marks { MarkId }
 import ./matching { Matching }
 import ./neighbors { Neighbors }
-import ./spots { Spot }
+import ./spots { Spot, Verdict }
 import ./tiling { Grid }
 
 // A verdict, and the drawn boxes that it was about.
 pub data Ruling { boxes: List<MarkId>, reviewer: Text, rects: List<Rect> }
 
-pub fn ruling_of(spot: Spot) -> Ruling? {
-  :reviewed(verdict) = spot.outcome else return none
+pub fn Ruling.new(spot: Spot, verdict: Verdict) -> Ruling {
   Ruling { boxes: boxes_of(spot), reviewer: verdict.reviewer, rects: verdict.rects }
+}
+
+pub fn ruling_of(spot: Spot) -> Ruling? {
+  if spot.outcome is :reviewed(verdict) { Ruling(spot, verdict) } else { none }
 }
 
 fn boxes_of(spot: Spot) -> List<MarkId> { spot.marks.map(mark => mark.id).sorted() }

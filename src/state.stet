@@ -84,6 +84,10 @@ pub fn State.has_rejection(self, id: Str) -> Bool {
   @pictures.get(id) is some(picture) and not picture.rejected.is_empty()
 }
 
+pub fn State.labelers_of(self, id: Str, tile: Int) -> List<Text> {
+  @reports.all().under((id, tile)).keys().map(key => key.2)
+}
+
 pub fn State.rulings_of(self, id: Str) -> List<Ruling> { @rulings.get(id) else [] }
 
 pub const database = saved_state.Database<State>.new()

@@ -268,7 +268,7 @@ test "a dispute leaves the queue with its verdict, and not before or after" {
 }
 
 fn State.reject(edit self, id: Str, labeler: Str) {
-  _ = rejecting.reject_reports(edit self, id, labeler) catch _ { panic("they have a report") }
+  _ = rejecting.reject_reports(edit self, id, labeler, []) catch _ { panic("they have a report") }
 }
 
 test "only a manager rejects a labeler, whatever the picture's status" {
