@@ -1669,6 +1669,97 @@ test "whatever fails, a verdict is counted once" {
   })
 }
 
+test "a repeated claim shows no box that has been rejected since" {
+  with_team(Team { meg, ann, bo, cy, rex, .. } => {
+    id = add_named(meg, "a")
+    label(ann, id, 0, [])
+    label_last(meg, bo, id, [q])
+    first = claim_dispute(with_key(rex))
+    expect rex.delete("/disputes/claim").status() == 204
+    expect claim_dispute(with_key(rex)).body == first.body
+
+    _ = reject(meg, id, "bo")
+    expect claim_dispute(with_key(rex)).text_at("error") == "not_held"
+    label_last(meg, cy, id, [p])
+    expect claim_dispute(with_key(rex)).text_at("error") == "not_held"
+
+    // A reviewer whose reply was lost can still get it.
+    retrying = rex.with_header("idempotency-key", "another key")
+    second = claim_dispute(retrying)
+    expect claim_dispute(retrying).body == second.body
+    expect claim_dispute(with_key(rex)).json_at("drawings.0.boxes") == list_json([p])
+
+    _ = reject(meg, id, "cy")
+    expect meg.delete("/pictures/{id}").status() == 204
+    expect claim_dispute(retrying).text_at("error") == "not_held"
+    expect claim_dispute(with_key(meg)).status() == 204
+      and claim_dispute(with_key(meg)).status() == 204
+  })
+}
+
+test "whatever fails, a last report and a rejection at once leave no rejected box" {
+  set_time_limit(5m)
+  with_server(() => {
+    meg = log_in("meg")
+    [ann, bo, cy] = hire_labelers(meg, ["ann", "bo", "cy"]) else panic("three were hired")
+    (id, bo_id) = (add_named(meg, "a"), id_of(meg, "bo"))
+    label(bo, id, 0, [(90, 40, 70, 70), q])
+    expect claim_tile(ann).status() == 200
+    replies = simulate(() => {
+      sent = tasks.map_index(2, at => {
+        if at == 0 {
+          post_report(with_key(ann), id, 0, [p])
+        } else {
+          post_rejection(with_key(meg), id, bo_id)
+        }
+      })
+
+      wait(2s)  // Matching runs meanwhile.
+      sent
+    })
+
+    if replies[0].end is not :status(204) {
+      expect post_report(with_key(ann), id, 0, [p]).status() == 204
+    }
+
+    if replies[1].end is not :status(200) {
+      expect post_rejection(with_key(meg), id, bo_id).status() == 200
+    }
+
+    expect status_of(meg, id) == "labeling" and agreed(meg, id).is_empty()
+    expect claim_dispute(meg).status() == 204 and grades_of(meg, "ann") == "0 good"
+    label_last(meg, cy, id, [p])
+    expect status_of(meg, id) == "done" and agreed(meg, id) == ["100,50,50,50"]
+    expect grades_of(meg, "ann") == "1 good" and tally_of(meg, "bo").int_at("rejected_tiles") == 1
+  })
+}
+
+test "a verdict and two rejections at once count the verdict once, or not at all" {
+  set_time_limit(5m)
+  with_team(Team { meg, ann, bo, cy, rex, .. } => {
+    (id, bo_id) = (add_named(meg, "a"), id_of(meg, "bo"))
+    label(ann, id, 0, [p])
+    label_last(meg, bo, id, [])
+    job = claim_dispute(rex)
+    verdict_at = each(0, 2)
+    statuses = simulate(only: [], () => tasks.map_index(3, at => {
+      if at == verdict_at {
+        settle(rex, job, [p]).status()
+      } else {
+        post_rejection(meg, id, bo_id).status()
+      }
+    }))
+
+    stands = statuses[verdict_at] == 204
+    expect statuses.sorted() == [200, if stands { 204 } else { 409 }, 409]
+    expect grades_of(meg, "ann") == "0 good" and tally_of(meg, "bo").int_at("rejected_tiles") == 1
+    expect grades_of(meg, "bo") == if stands { "0 good, 1 missed" } else { "0 good" }
+    label_last(meg, cy, id, [])
+    expect status_of(meg, id) == if stands { "done" } else { "reviewing" }
+    expect grades_of(meg, "ann") == if stands { "1 good" } else { "0 good" }
+  })
+}
+
 // Takes a picture through every stage, and leaves a tile and a dispute held. The two tests below
 // find each route by themselves, and copy these requests.
 fn set_up_team(name: Str) -> Customer {
@@ -1686,6 +1777,13 @@ fn set_up_team(name: Str) -> Customer {
   wait_for_matching(boss, id)
   expect settle(rex, claim_dispute(rex), [(100, 0, 140, 20), (100, 20, 140, 20)]).status() == 204
   _ = claim_dispute(rex)
+
+  spoiled = add_named(boss, "{name}-spoiled")
+  careless = claim_tile(labelers[1])  // This may be of an earlier team's picture.
+  _ = post_report(labelers[1], careless.text_at("picture"), careless.int_at("tile"), [])
+  expect post_rejection(boss, careless.text_at("picture"), id_of(boss, "{name}-bo")).status() == 200
+  expect boss.delete("/pictures/{spoiled}").status() == 204
+
   next = json.object().put("url", "https://example.com/{name}-next.jpg").put("tile_size", 400)
   _ = boss.post("/pictures", next.put("width", 400).put("height", 300).finish())
   spare = post_worker(boss, "{name}-spare", "labeler").text_at("id")

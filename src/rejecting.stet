@@ -48,6 +48,7 @@ fn regrade_old_verdicts(state: State, id: Str) -> List<Grade> {
     }
   }
 
+  if old_rulings.is_empty() { return [] }
   labelers = List.filled_by(grid.tile_count(), tile => state.labelers_of(id, tile))
   standing
     .settle_again(grid, found, old_rulings, tile => labelers[tile])

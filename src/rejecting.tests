@@ -17,7 +17,7 @@ fn State.label(edit self, labeler: Str, boxes: [Box]) {
 }
 
 // A matched picture of one tile.
-fn labeled(ann: [Box], bo: [Box]) -> State {
+pub fn labeled(ann: [Box], bo: [Box]) -> State {
   var state = State {}
   state.pictures.insert("a", Picture { url: "a", grid: Grid { ..two_tiles, width: 500 } })
   state.tile_jobs.insert(("a", 0), Job(2))
@@ -40,6 +40,11 @@ fn State.forget_grades(edit self) {
 
 fn State.reject(edit self, labeler: Str) {
   _ = reject_reports(edit self, "a", labeler, regrade_old_verdicts(self, "a"))
+}
+
+pub fn reject_and_relabel(edit state: State, rejected: Str, labeler: Str, boxes: [Box]) {
+  state.reject(rejected)
+  state.label(labeler, boxes)
 }
 
 fn State.grades(self, labeler: Str) -> (Int, List<(grading.Mistake, Int)>) {

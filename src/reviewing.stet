@@ -42,11 +42,30 @@ data DisputeView is Json {
 }
 
 fn claim_dispute(reviewer: Reviewer, request: Request) -> Response {
-  database.write(request, reviewer.caller, (state, tx) => {
+  reply = database.write(request, reviewer.caller, (state, tx) => {
     key = queue.claim_next(edit state.dispute_jobs, state.pictures, tx.user_id, tx.now)
       else return http.empty(204)
     http.json_of(200, dispute_view(state, key, tx.now + queue.lease))
   })
+
+  if not reply.is_repeat or reply.status != 200 { return reply }
+  first = json.decode<FirstReply>(reply.bytes() else panic("a dispute is sent as JSON"))
+  database
+      .read(request, state => show_again(state, reviewer.caller.id, first))
+      .map(view => http.json_of(200, view))
+    else reply
+}
+
+data FirstReply is Json { picture: Text, dispute: Int, held_until: Moment }
+
+// A claim that repeats an idempotency key gets its first reply, whose boxes may have been rejected
+// since. Returns none if they can't have been, and otherwise the dispute as it is now.
+fn show_again(state: State, reviewer: Str, first: FirstReply) -> DisputeView? {
+  if state.pictures.has(first.picture) and not state.has_rejection(first.picture) { return none }
+  key: JobKey = (first.picture, first.dispute)
+  job = state.dispute_jobs.get(key) else fail queue.not_held()
+  if not job.is_held_by(reviewer) { fail queue.not_held() }
+  dispute_view(state, key, first.held_until)
 }
 
 fn dispute_view(state: State, key: JobKey, held_until: Moment) -> DisputeView {

@@ -1,7 +1,9 @@
 import random
+import ./matcher
 import ./matching { Drawing, Pair }
 import ./orchard { Apple, grid }
 import ./queue { Job }
+import ./rejecting
 import ./standing
 import ./state { Picture, Report }
 
@@ -111,4 +113,19 @@ test "verdicts that stand are refused and graded just as if they were given in o
   }
 
   expect stood >= 300 and refused >= 30
+}
+
+test "a verdict that was graded before a rejection isn't saved in the next matching" {
+  box = Box { x: 100, y: 50, width: 50, height: 50 }
+  var state = rejecting.labeled([box], [])
+  key = queue.claim_next(edit state.dispute_jobs, state.pictures, "rex", Moment.epoch())
+    else panic("there's a dispute")
+  late = prepare(state, key, "rex", [box])
+
+  // It's the same spot, and Rex holds it again, but it's Cy who has missed the apple now.
+  rejecting.reject_and_relabel(edit state, "bo", "cy", [])
+  matcher.match_now(edit state, "a")
+  expect queue.claim_next(edit state.dispute_jobs, state.pictures, "rex", Moment.epoch())
+    == some(key)
+  expect save_verdict(edit state, key, "rex", late) fails error.Error { status: 409, .. }
 }
