@@ -1,6 +1,6 @@
 // Takes the largest pictures that the limits allow through the built server: 256 tiles, with 200
 // boxes in each report. One has as many disputes as it can, and in the other every box is in one
-// dispute.
+// dispute. Then a labeler is rejected in each.
 import exec
 import json { Json }
 import settings
@@ -18,6 +18,12 @@ data Tile is Json { tile: Int }
 data Dispute is Json { picture: Text, dispute: Int, drawings: List<Boxes> }
 data Apple is Json { box: Box }
 data Results is Json { apples: List<Apple> }
+data Worker is Json { id: Text, name: Text }
+data Workers is Json { items: List<Worker> }
+data Pictures is Json { items: List<Picture> }
+data Rejection is Json { labeler: Text }
+data Mistake is Json { count: Int }
+data Tally is Json { good_boxes: Int, mistakes: List<Mistake> }
 
 const password = "a long password"
 
@@ -79,14 +85,19 @@ fn label(
   }
 
   id = meg.post_json<Picture>("/pictures", json.encode(new)).id
-  for who, labeler in labelers {
-    body = json.encode(Boxes { boxes: List.filled_by(200, number => draw(who, number)) })
-    for _ in 0..256 {
-      tile = labeler.post_json<Tile>("/tiles/claim", json.object().finish()).tile
-      _ = labeler.post("/pictures/{id}/tiles/{tile}/report", :json(body))
-    }
-  }
+  for who, labeler in labelers { report_all(labeler, id, number => draw(who, number)) }
+  wait_for_matching(meg, id, name)
+}
 
+fn report_all(labeler: web.Client, id: Str, draw: fn(Int) -> Box) {
+  body = json.encode(Boxes { boxes: List.filled_by(200, draw) })
+  for _ in 0..256 {
+    tile = labeler.post_json<Tile>("/tiles/claim", json.object().finish()).tile
+    _ = labeler.post("/pictures/{id}/tiles/{tile}/report", :json(body))
+  }
+}
+
+fn wait_for_matching(meg: web.Client, id: Str, name: Str) -> Picture {
   timed("matching {name}", () => {
     for _ in 0..1_200 {
       picture = meg.get_json<Picture>("/pictures/{id}")
@@ -104,7 +115,7 @@ fn claim(meg: web.Client) -> Dispute {
 
 fn expect_no_dispute(meg: web.Client) {
   reply = timed("claiming nothing", () => meg.post("/disputes/claim", :empty))
-  if reply.status != 204 { panic("a paused picture's dispute was handed out") }
+  if reply.status != 204 { panic("a dispute was handed out") }
 }
 
 fn settle(meg: web.Client, job: Dispute, take boxes: List<Box>) {
@@ -120,6 +131,27 @@ fn expect_apples(meg: web.Client, picture: Picture, count: Int) {
 // Small boxes that touch no other, away from where the tiles overlap.
 fn dot(number: Int, shift: Int) -> Box {
   Box { x: 100 + number % 20 * 15, y: 100 + number / 20 * 30 + shift, width: 10, height: 10 }
+}
+
+fn id_of(meg: web.Client, name: Str) -> Text {
+  workers = meg.get_json<Workers>("/workers").items
+  (workers.first_where(worker => worker.name == name) else panic("nobody is called {name}")).id
+}
+
+fn reject(meg: web.Client, picture: Picture, name: Str) {
+  body = json.encode(Rejection { labeler: id_of(meg, name) })
+  now = timed("rejecting", () => meg.post_json<Picture>("/pictures/{picture.id}/reject", body))
+  if now.status != "labeling" or now.disputes_left != 0 { panic("a rejection left a dispute") }
+  expect_apples(meg, picture, 0)
+}
+
+fn expect_work(meg: web.Client, name: Str, pictures: Int, grades: Int) {
+  id = id_of(meg, name)
+  listed = timed("listing", () => meg.get_json<Pictures>("/workers/{id}/pictures").items.size)
+  if listed != pictures { panic("{name} has {listed} pictures, and not {pictures}") }
+  tally = meg.get_json<Tally>("/workers/{id}/mistakes")
+  found = tally.good_boxes + tally.mistakes.sum(mistake => mistake.count)
+  if found != grades { panic("{name} has {found} grades, and not {grades}") }
 }
 
 fn main() {
@@ -160,5 +192,14 @@ fn main() {
   expect_no_dispute(meg)
   _ = timed("resuming", () => meg.post("/pictures/{disputed.id}/resume", :empty))
   if claim(meg).dispute != job.dispute + 1 { panic("a resumed dispute lost its place") }
+
+  for picture in [agreed, tangled, disputed] { reject(meg, picture, "bo") }
+  expect_no_dispute(meg)
+  expect_work(meg, "ann", pictures: 3, grades: 0)
+
+  // Started tiles go in the order of their pictures, so these are the first one's.
+  report_all(hire(meg, "cy"), agreed.id, number => dot(number, 0))
+  expect_apples(meg, wait_for_matching(meg, agreed.id, "agreed again"), 51_200)
+  expect_work(meg, "cy", pictures: 1, grades: 51_200)
   if exec.stop(server, :term, 30s) is not :exited(0) { panic("the server didn't stop cleanly") }
 }
