@@ -971,13 +971,73 @@ table Kind | field: Str | places: Int {
 
 data Work { kind: Kind, picture: Text, number: Int }
 
-// The rules for claims and pauses, as plain lists. Each picture has two tiles, and each report has
-// a box that nobody else drew, which makes four disputes.
+// The rules for claims, pauses and rejections, as plain lists. Each picture has two tiles, and each
+// report has a box that nobody else drew, which makes four disputes. Every verdict has no boxes.
 data Board {
   pictures: List<Text>,
   paused: Set<Text> = Set(),
   holds: List<(Work, Text)> = [],
   done: List<(Work, Text)> = [],
+  rejected: List<(Text, Text)> = [],    // each picture and labeler
+  thrown_out: List<(Work, Text)> = [],  // the reports that were rejected
+  set_aside: List<(Work, Text)> = [],   // the reports whose box had a verdict at a rejection
+  evidence: List<Text> = [],            // a rejected labeler, for each grade that they keep
+}
+
+// A matched picture's reports, in the order of the disputes about their boxes.
+fn Board.reports(self, picture: Str) -> List<(Work, Text)> {
+  @done
+    .filter(entry => entry.0.kind == :tiles and entry.0.picture == picture)
+    .sorted_by(entry => (entry.0.number, entry.1[..]))
+}
+
+// The reports whose box has a verdict.
+fn Board.graded(self, picture: Str) -> List<(Work, Text)> {
+  reports = @reports(picture)
+  @done
+    .filter(entry => entry.0.kind == :disputes and entry.0.picture == picture)
+    .map(entry => reports[entry.0.number])
+}
+
+fn Board.reject(edit self, manager: TestClient, id: Text, name: Text) {
+  theirs = @reports(id).filter(entry => entry.1 == name)
+  if theirs.is_empty() {
+    expect post_rejection(manager, id, id_of(manager, name)).text_at("error") == "nothing_to_reject"
+  } else {
+    _ = reject(manager, id, name)
+    graded = @graded(id)
+    @set_aside.extend(graded)
+    @evidence.append(graded.map(entry => entry.1).filter(labeler => labeler == name))
+    @done.retain(entry => entry.0.picture != id or (entry.0.kind == :tiles and entry.1 != name))
+    @holds.retain(hold => hold.0.picture != id or (hold.0.kind == :tiles and hold.1 != name))
+    @rejected.push((id, name))
+    @thrown_out.extend(theirs)
+  }
+
+  @check_progress(manager)
+}
+
+fn Board.settle_again(edit self, picture: Text) {
+  if not @unfinished(:tiles, picture).is_empty() { return }
+  for number, report in @reports(picture) {
+    if @set_aside.has(report) {
+      @done.push((Work { kind: :disputes, picture, number }, "earlier"))
+    }
+  }
+
+  @set_aside.retain(entry => entry.0.picture != picture)
+}
+
+fn Board.check_labeler(self, manager: TestClient, name: Text) {
+  rejected = @thrown_out.count(entry => entry.1 == name)
+  extra = @pictures.sum(id => @graded(id).count(entry => entry.1 == name))
+    + @evidence.count(labeler => labeler == name)
+  tally = tally_of(manager, name)
+  expect tally.int_at("tiles") == @done.count(entry => entry.1 == name) + rejected
+  expect tally.int_at("rejected_tiles") == rejected
+  expect grades_of(manager, name) == if extra == 0 { "0 good" } else { "0 good, {extra} extra" }
+  expect ids_in(pictures_of(manager, name))
+    == @pictures.filter(id => @reports(id).any(entry => entry.1 == name))
 }
 
 fn Board.times_done(self, work: Work) -> Int { @done.count(entry => entry.0 == work) }
@@ -993,7 +1053,7 @@ fn Board.unfinished(self, kind: Kind, picture: Str) -> List<Work> {
 fn Board.choices(self, kind: Kind, worker: Text) -> List<Work> {
   if @holds.first_where(hold => hold.1 == worker) is some(hold) { return [hold.0] }
   free = @pictures
-    .filter(id => not @paused.has(id))
+    .filter(id => not @paused.has(id) and not @rejected.has((id, worker)))
     .flat_map(id => @unfinished(kind, id))
     .filter(work => not @done.has((work, worker)))
     .filter(work => @times_done(work) + @holds.count(hold => hold.0 == work) < kind.places)
@@ -1002,7 +1062,13 @@ fn Board.choices(self, kind: Kind, worker: Text) -> List<Work> {
 }
 
 // `last` is the job that they were last given, which they may have lost since.
-data Worker { name: Text, client: TestClient, kind: Kind, box: Drawn, last: Work? = none }
+data Worker { name: Text, client: TestClient, kind: Kind, last: Work? = none }
+
+const labeler_names: List<Text> = ["ann", "bo", "cy", "di"]
+
+fn box_of(labeler: Str) -> Drawn {
+  (100, 50 * (labeler_names.find(labeler) else panic("only a labeler draws")), 20, 20)
+}
 
 fn Board.claim(edit self, edit worker: Worker) -> Bool {
   choices = @choices(worker.kind, worker.name)
@@ -1013,6 +1079,12 @@ fn Board.claim(edit self, edit worker: Worker) -> Bool {
   number = job.int_at(worker.kind.field)
   work = Work { kind: worker.kind, picture: job.text_at("picture"), number }
   expect choices.has(work)
+  if work.kind == :disputes {
+    (tile, labeler) = @reports(work.picture)[number]
+    (x, y, width, height) = box_of(labeler)
+    expect job.json_at("drawings.0.boxes") == list_json([(448 * tile.number + x, y, width, height)])
+  }
+
   @holds.push_unique((work, worker.name))
   worker.last = work
   true
@@ -1021,7 +1093,7 @@ fn Board.claim(edit self, edit worker: Worker) -> Bool {
 fn Board.answer(edit self, manager: TestClient, worker: Worker) {
   work = worker.last else return
   reply = match work.kind {
-    :tiles => post_report(worker.client, work.picture, work.number, [worker.box])
+    :tiles => post_report(worker.client, work.picture, work.number, [box_of(worker.name)])
     :disputes => {
       worker.client.post("/pictures/{work.picture}/disputes/{work.number}/verdict", boxes_json([]))
     }
@@ -1031,6 +1103,7 @@ fn Board.answer(edit self, manager: TestClient, worker: Worker) {
     expect reply.status() == 204
     @done.push(@holds.remove(at))
     wait_for_matching(manager, work.picture)
+    @settle_again(work.picture)
   } else {
     expect reply.status() == 409 and reply.text_at("error") == "not_held"
   }
@@ -1062,22 +1135,31 @@ fn Board.check_progress(self, manager: TestClient) {
   }
 }
 
-test "whatever is paused, everyone gets just the other pictures' jobs, and no work is lost" {
+fn Board.finish(edit self, manager: TestClient, edit workers: List<Worker>) {
+  for edit worker in workers {
+    while @claim(edit worker) { @answer(manager, worker) }
+  }
+
+  expect @pictures.all(id => status_of(manager, id) == "done")
+  for labeler in labeler_names { @check_labeler(manager, labeler) }
+}
+
+test "whatever is paused or rejected, everyone gets just the right jobs, and no other work is lost" {
   set_time_limit(5m)
   seed = each(0..12)
   with_server(() => {
     meg = log_in("meg")
     var rng = random.new(u64(seed)), workers = List<Worker>()
-    for at, name in ["ann", "bo", "cy", "rex", "sue"] {
-      kind: Kind = if at < 3 { :tiles } else { :disputes }
+    for at, name in labeler_names + ["rex", "sue"] {
+      kind: Kind = if at < 4 { :tiles } else { :disputes }
       client = hire(meg, name, if kind == :tiles { "labeler" } else { "reviewer" })
-      workers.push(Worker { name, client, kind, box: (100, 50 * at, 20, 20) })
+      workers.push(Worker { name, client, kind })
     }
 
     var board = Board { pictures: List.filled_by(4, at => add_picture(meg, 900, 400 + at)) }
-    for _ in 0..200 {
-      edit worker = workers[rng.below(5)]
-      match rng.below(40) {
+    for _ in 0..300 {
+      edit worker = workers[rng.below(6)]
+      match rng.below(42) {
         0 => {
           kill()
           start([])
@@ -1088,24 +1170,26 @@ test "whatever is paused, everyone gets just the other pictures' jobs, and no wo
           board.holds.retain(hold => hold.1 != worker.name)
         }
         11..=24 => board.answer(meg, worker)
+        25..=26 => {
+          // Two labelers have to be left, to finish the picture.
+          (id, name) = (copy board.pictures[rng.below(4)], labeler_names[rng.below(4)])
+          if board.rejected.count(entry => entry.0 == id) < 2 { board.reject(meg, id, name) }
+          for labeler in labeler_names { board.check_labeler(meg, labeler) }
+        }
         else => _ = board.claim(edit worker)
       }
     }
 
-    // Once everything is resumed, it all gets done, and each report has counted once.
+    // Once everything is resumed, it all gets done, and each report has counted once. So it does
+    // after a rejection in each finished picture that can spare a labeler.
     for id in copy board.pictures { board.set_paused(meg, id, false) }
-    for edit worker in workers {
-      while board.claim(edit worker) { board.answer(meg, worker) }
+    board.finish(meg, edit workers)
+    for id in copy board.pictures {
+      if board.rejected.count(entry => entry.0 == id) == 2 { continue }
+      board.reject(meg, id, board.reports(id)[rng.below(4)].1)
     }
 
-    expect board.pictures.all(id => status_of(meg, id) == "done")
-    for name in ["ann", "bo", "cy"] {
-      reports = board.done.count(entry => entry.1 == name)
-      expect tally_of(meg, name).int_at("tiles") == reports
-      if reports > 0 {
-        expect tally_of(meg, name).int_at("mistakes.0.count") == reports
-      }
-    }
+    board.finish(meg, edit workers)
   })
 }
 
