@@ -136,8 +136,8 @@ fn save(edit state: State, id: Str, settled: Settled) {
     prove state.has_tile(id, box.tile)
     prove is_saved(state, id, box.tile, found.tiles[box.tile])
     prove matching.was_drawn(found.tiles, box)
-    prove found.spots.any(spot => spot.marks.count(mark => mark.id == box) > 0)
-    if found.spots.find_where(spot => spot.marks.count(mark => mark.id == box) > 0)
+    prove settled.spots.any(spot => spot.marks.count(mark => mark.id == box) > 0)
+    if settled.spots.find_where(spot => spot.marks.count(mark => mark.id == box) > 0)
         is some(number) {
       prove state.times_in_spot(id, number, box) > 0
     }

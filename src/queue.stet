@@ -41,6 +41,10 @@ pub fn Job.claim(edit self, worker: Str, now: Moment) -> Bool {
     if now < hold.until { @is_held_by(hold.worker) }
   }
 
+  claim every other: Text {
+    if other != worker and @is_held_by(other) { (old self).is_held_by(other) }
+  }
+
   if @done_by.has(worker) { return false }
   var others = @holds.filter(hold => hold.worker != worker)
   if @done_by.size + others.size == @places {
@@ -56,8 +60,20 @@ pub fn Job.release(edit self, worker: Str) { @holds.retain(hold => hold.worker !
 
 // Frees the worker's place, whether they hold it or have done the job.
 pub fn Job.forget(edit self, worker: Str) {
+  claim @is_without(old self, worker)
+
   @holds.retain(hold => hold.worker != worker)
   @done_by.retain(other => other != worker)
+}
+
+pub spec fn Job.is_without(self, was: Job, worker: Str) -> Bool {
+  @places == was.places
+    and @done_by.size <= was.done_by.size
+    and @holds.size <= was.holds.size
+    and every other: Text {
+      @is_held_by(other) == (other != worker and was.is_held_by(other))
+        and @done_by.has(other) == (other != worker and was.done_by.has(other))
+    }
 }
 
 // Records that the worker has done the job. Returns false unless they hold a place.
@@ -112,6 +128,11 @@ pub fn claim_next(edit queue: Queue, pictures: Pictures, worker: Str, now: Momen
     not state.is_paused(pictures, key.0)
   }
 
+  // Nor one of a picture that they're rejected in.
+  claim if has_no_rejected_holds(old queue, pictures) and result is some(key) {
+    not state.is_rejected(pictures, key.0, worker)
+  }
+
   (key, job) = try next_claimed(queue, pictures, worker, now)
   queue.put(key, job)
   key
@@ -123,6 +144,9 @@ spec fn is_claimed(before: Job?, job: Job, worker: Str) -> Bool {
     and job.places == was.places
     and job.done_by == was.done_by
     and job.is_held_by(worker)
+    and every other: Text {
+      if other != worker and job.is_held_by(other) { was.is_held_by(other) }
+    }
 }
 
 pub spec fn is_held(queue: Queue, key: JobKey) -> Bool {
@@ -132,6 +156,14 @@ pub spec fn is_held(queue: Queue, key: JobKey) -> Bool {
 pub spec fn has_no_paused_holds(queue: Queue, pictures: Pictures) -> Bool {
   every id: Text, number: Int {
     if state.is_paused(pictures, id) { not is_held(queue, (id, number)) }
+  }
+}
+
+pub spec fn has_no_rejected_holds(queue: Queue, pictures: Pictures) -> Bool {
+  every id: Text, number: Int, worker: Text {
+    if state.is_rejected(pictures, id, worker) and queue.row((id, number)) is some(job) {
+      not job.is_held_by(worker)
+    }
   }
 }
 
@@ -156,7 +188,9 @@ type Walk = store.Iter<JobKey, Job, store.InMemory, store.ByIndex<(Text, Text)>>
 // The first of these jobs that the worker can claim, as it is once they have.
 fn first_claimed(jobs: Walk, pictures: Pictures, worker: Str, now: Moment) -> (JobKey, Job)? {
   claim if result is some((key, job)) {
-    is_claimed(jobs.plan.rows.get(key), job, worker) and not state.is_paused(pictures, key.0)
+    is_claimed(jobs.plan.rows.get(key), job, worker)
+      and not state.is_paused(pictures, key.0)
+      and not state.is_rejected(pictures, key.0, worker)
   }
 
   var rest = copy jobs

@@ -2,7 +2,7 @@
 import ./geometry { Box, Rect }
 import ./marks { MarkId }
 import ./spots { Apple, Spot }
-import ./state { State }
+import ./state { State, is_rejected }
 
 pub data AppleView { box: Box, support: List<MarkId>, reviewer: Text? }
 
@@ -13,6 +13,11 @@ pub fn agreed_apples(state: State, id: Str) -> List<AppleView> {
   // Its support is boxes that were really reported for this picture.
   claim if state.is_valid() {
     every apple in result, box in apple.support { state.drawn_box(id, box) is not none }
+  }
+
+  // None of it is a rejected labeler's.
+  claim if state.is_valid() {
+    every apple in result, box in apple.support { not is_rejected(state.pictures, id, box.labeler) }
   }
 
   // Each drawn box supports at most one apple.

@@ -1,7 +1,7 @@
 // Gives a picture's earlier verdicts again, in the spots that a rejection left as they were.
 import ./geometry { Rect, hull }
 import ./marks { MarkId }
-import ./matching { Matching }
+import ./matching { Matching, is_as_drawn, was_drawn }
 import ./neighbors { Neighbors }
 import ./spots { Spot, Verdict }
 import ./tiling { Grid }
@@ -25,8 +25,30 @@ pub type Settled {
   pub readonly earlier: List<Ruling>,
   pub readonly spots: List<Spot>,
 }
+  claim @spots.size == @found.spots.size
+  claim every id: MarkId {
+    @spots.sum(spot => spot.marks.count(mark => mark.id == id))
+      == if was_drawn(@found.tiles, id) { 1 } else { 0 }
+  }
+  claim every spot in @spots, mark in spot.marks { is_as_drawn(@found.tiles, mark) }
+  claim every number, spot in @spots { is_kept_or_ruled(@found.spots[number], spot, @earlier) }
+
+// A spot is as it was found, or else is a dispute that has an earlier verdict on the same boxes.
+pub spec fn is_kept_or_ruled(found: Spot, spot: Spot, earlier: [Ruling]) -> Bool {
+  spot.marks == found.marks
+    and (spot == found
+      or (found.outcome is :disputed(_)
+        and spot.outcome is :reviewed(verdict)
+        and any ruling in earlier {
+          ruling.boxes == boxes_of(found)
+            and ruling.reviewer == verdict.reviewer
+            and ruling.rects == verdict.rects
+        }))
+}
 
 pub fn Settled.new(take found: Matching, take earlier: List<Ruling>) -> Settled {
+  claim identical(result.found, old found) and result.earlier == old earlier
+
   spots = settle_again(found.grid, found.spots, earlier, tile => {
     [found.tiles[tile].first.labeler, found.tiles[tile].second.labeler]
   })
@@ -42,6 +64,14 @@ pub fn settle_again(
   earlier: [Ruling],
   labelers: fn(Int) -> List<Text>,
 ) -> List<Spot> {
+  claim result.size == found.size
+  claim every id: MarkId {
+    result.sum(spot => spot.marks.count(mark => mark.id == id))
+      == found.sum(spot => spot.marks.count(mark => mark.id == id))
+  }
+
+  claim every number, spot in result { is_kept_or_ruled(found[number], spot, earlier) }
+
   var spots = copy found
   if earlier.is_empty() { return spots }
   rulings = rulings_for(found, earlier)
@@ -50,6 +80,14 @@ pub fn settle_again(
   }))
 
   for number, spot in found {
+    invariant spots.size == found.size
+    invariant every id: MarkId {
+      spots.sum(settled => settled.marks.count(mark => mark.id == id))
+        == found.sum(settled => settled.marks.count(mark => mark.id == id))
+    }
+
+    invariant every at, settled in spots { is_kept_or_ruled(found[at], settled, earlier) }
+
     ruling = earlier[rulings[number] else continue]
     if spot.outcome is not :disputed(_) { continue }
     var others = Neighbors { region: atlas.extents[number] }
@@ -64,6 +102,13 @@ pub fn settle_again(
 
 // For each spot, the position of the ruling about just its boxes, if there is one.
 fn rulings_for(spots: [Spot], rulings: [Ruling]) -> List<Size?> {
+  claim result.size == spots.size
+  claim every number, position in result {
+    if position is some(at) {
+      at < rulings.size and rulings[at].boxes == boxes_of(spots[number])
+    }
+  }
+
   var positions = Map<List<MarkId>, Size>()
   for at, ruling in rulings { positions[ruling.boxes] = at }
   spots.map(spot => positions.get(boxes_of(spot)))

@@ -85,6 +85,8 @@ pub fn State.has_rejection(self, id: Str) -> Bool {
 }
 
 pub fn State.labelers_of(self, id: Str, tile: Int) -> List<Text> {
+  claim every labeler: Text { result.has(labeler) == @has_report(id, tile, labeler) }
+
   @reports.all().under((id, tile)).keys().map(key => key.2)
 }
 
@@ -204,6 +206,8 @@ pub State is saved_state.Stored {
       proved require if before.is_valid() { after.no_box_is_in_two_spots() }
       proved require if before.is_valid() { after.no_box_is_lost() }
       proved require if before.is_valid() { after.no_paused_job_is_held() }
+      proved require if before.is_valid() { after.no_rejected_report_is_left() }
+      proved require if before.is_valid() { after.no_rejected_labeler_holds_a_tile() }
       proved require if before.is_valid() { after.is_valid() }  // in case a part isn't listed
     }
   }

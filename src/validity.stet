@@ -10,6 +10,8 @@ pub spec fn State.is_valid(self) -> Bool {
     and @no_box_is_in_two_spots()
     and @no_box_is_lost()
     and @no_paused_job_is_held()
+    and @no_rejected_report_is_left()
+    and @no_rejected_labeler_holds_a_tile()
 }
 
 pub proof fn new_state_is_valid() { claim State {}.is_valid() }
@@ -101,4 +103,22 @@ pub spec fn State.no_box_is_lost(self) -> Bool {
 pub spec fn State.no_paused_job_is_held(self) -> Bool {
   queue.has_no_paused_holds(@tile_jobs, @pictures)
     and queue.has_no_paused_holds(@dispute_jobs, @pictures)
+}
+
+// A spot has only boxes of saved reports, so none of a rejected labeler's is in one either.
+pub spec fn State.no_rejected_report_is_left(self) -> Bool {
+  every id: Text, tile: Int, labeler: Text {
+    if is_rejected(@pictures, id, labeler) { not @has_report(id, tile, labeler) }
+  }
+}
+
+pub spec fn State.no_rejected_labeler_holds_a_tile(self) -> Bool {
+  queue.has_no_rejected_holds(@tile_jobs, @pictures)
+}
+
+pub proof fn no_spot_has_a_rejected_box(state: State, id: Text, number: Int) {
+  require state.is_valid()
+  claim if state.spots.row((id, number)) is some(spot) {
+    every mark in spot.marks { not is_rejected(state.pictures, id, mark.id.labeler) }
+  }
 }
