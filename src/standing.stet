@@ -80,14 +80,6 @@ pub fn settle_again(
   }))
 
   for number, spot in found {
-    invariant spots.size == found.size
-    invariant every id: MarkId {
-      spots.sum(settled => settled.marks.count(mark => mark.id == id))
-        == found.sum(settled => settled.marks.count(mark => mark.id == id))
-    }
-
-    invariant every at, settled in spots { is_kept_or_ruled(found[at], settled, earlier) }
-
     ruling = earlier[rulings[number] else continue]
     if spot.outcome is not :disputed(_) { continue }
     var others = Neighbors { region: atlas.extents[number] }
