@@ -71,7 +71,7 @@ None of a paused picture's tiles or disputes is handed out, and whoever held one
 ## Rejecting a labeler's work
 The picture goes back to `labeling`, with no apples and no disputes. Other labelers do the rejected tiles, and then it's matched again. A verdict stands if its spot has the very same drawn boxes, unless its apple has been agreed elsewhere now. The rejected labeler keeps their grades, as evidence, and everyone else's from that picture are taken back and given afresh. NOTES.md has the exact rules.
 
-**Verdicts from before this feature didn't save their grades, or the order that they came in.** So a rejection works those grades out again, as if the picture's old verdicts had been given in the order of its disputes. That's exact if they were, as with one reviewer, or if no two of the disputes touch the same apple. Otherwise a labeler's `missed` can be off, and a box can be left under the wrong kind. No count goes below 0. If a labeler has no grade of the kind that was worked out for a box, one of their other boxes' is taken in its place, a good one first, so that no box counts twice.
+**Verdicts from before this feature didn't save their grades, or the order that they came in.** So a rejection works those grades out again, as if the picture's old verdicts had been given in the order of its disputes. That's exact if they were, as with one reviewer, or if the disputes lie apart from each other. Otherwise a labeler's `missed` can be off, and a box can be left under the wrong kind. No count goes below 0. If a labeler has no grade of the kind that was worked out for a box, one of their other boxes' is taken in its place, a good one first, so that no box counts twice.
 
 Other writes wait while a rejection is saved, which takes about 1.5 s for the largest picture. The first start on older data indexes its reports, and an older build refuses the data once this one has used it.
 
