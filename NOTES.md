@@ -16,13 +16,15 @@ None.
 10. Once a report is rejected, none of its boxes supports an apple or is shown to a reviewer, even if matching was under way or the server restarts.
 11. A rejection loses nobody else's report, and lets nobody do a tile twice. The rejected labeler is never given a tile of that picture again.
 12. However often a picture is matched, no box is counted twice in a labeler's mistakes.
+13. A picture always has values that could have been added, and no two pictures share a URL.
+14. A correction is saved whole, and survives a restart. A refused one changes nothing.
 
 ## Other rules
 Pictures and accounts
 - Only people whom a manager has given an account may work, since anyone who could sign up twice could agree with themselves. A server holds one team.
 - A side is at most 100,000 pixels. `tile_size` is 64 to 16,384, and `overlap` is from 16 to half of that. The last row and column of tiles stop at the picture's edge.
 - An overlap is accepted even if it's too narrow for the apples.
-- A URL is http or https, has up to 2,000 bytes with any space or accent percent-encoded, is never fetched, and can be added only once as it's spelled.
+- A URL is http or https, has up to 2,000 bytes with any space or accent percent-encoded, is never fetched, and belongs to one picture at a time, as it's spelled.
 - A role never changes. A disabled worker's reports still count.
 - Disabling someone leaves their verdicts, the accounts that they added, and any job that they hold until its 30 minutes are up.
 - A password has 8 to 4,096 characters, and isn't a well-known one. On `PUT /password`, a bad new one gets 400, and a wrong old one 403 `bad_password`.
@@ -33,7 +35,7 @@ Claims
 - A labeler gets a tile that someone else has done, if there is one, and otherwise the oldest free one. Disputes go oldest picture first.
 - Giving a job back doesn't skip it, so the next claim may return it again. A manager can pause its picture.
 - A job that's lost at a pause has to be claimed again, even once its picture is resumed.
-- A claim that repeats an `idempotency-key` gets its first reply again, and holds nothing new, even if that picture has been paused or had a rejection since. But a dispute of a picture that has had a rejection is shown as it is now, or gets 409 `not_held` if the reviewer doesn't hold it.
+- A claim that repeats an `idempotency-key` gets its first reply again, and holds nothing new, even if that picture has been paused, corrected or had a rejection since. But a dispute of a picture that has had a rejection is shown as it is now, or gets 409 `not_held` if the reviewer doesn't hold it.
 - An answer that's refused saves nothing, and the worker keeps the job.
 
 Matching
@@ -58,7 +60,16 @@ Rejecting
 - The rejected labeler loses any tile of the picture that they hold, and reviewers lose its disputes. Other labelers keep their tiles.
 - Holding a tile isn't a report, so rejecting someone who only holds one gets 409 `nothing_to_reject`, and they keep it.
 - Once every tile has two reports again, the picture is matched as if the rejected ones had never been sent. Its disputes are numbered afresh.
-- A verdict from the last matching stands if the new one has a spot with the same boxes of the same reports, unless one of its own boxes would now be refused as `already_agreed`. Every other verdict is dropped, and doesn't come back at a later matching.
+- A verdict from the last matching stands if the new one has a spot with the same boxes of the same reports, unless one of its own boxes would now be refused as `already_agreed` or `outside_picture`. Every other verdict is dropped, and doesn't come back at a later matching.
+
+Correcting
+- A URL can be corrected in any status. A field that's null or unknown gets 400.
+- A tile stays if the corrected values give it the same number and the same region. It keeps its reports, and whoever holds it.
+- A correction that would move, resize or remove a tile that has a report gets 409 `already_labeled`, because of rules 4 and 7. A rejected report doesn't count.
+- Once every tile has two reports, a correction that would add a tile gets 409 `already_labeled` too.
+- Whoever holds a tile that doesn't stay loses it, and has to claim again. They may get the same number with another region.
+- If every tile that's left has two reports, the picture is matched.
+- Refusals come in this order: 403, 404, 400, `duplicate_url`, `already_labeled`.
 
 Mistakes
 - A box counts once its spot is settled, and an apple in two tiles counts in each. Every box of an agreed spot is good.
