@@ -12,6 +12,7 @@ import server/saved_state
 import server/saved_state_disk
 import ./access { Role }
 import ./accounts
+import ./correcting
 import ./labeling
 import ./matcher
 import ./mistakes
@@ -30,6 +31,7 @@ fn add_routes(edit router: http.Router<Text>) {
   reviewing.add_routes(edit router)
   mistakes.add_routes(edit router)
   rejecting.add_routes(edit router)
+  correcting.add_routes(edit router)
   router.health("/healthz", () => true)
 }
 

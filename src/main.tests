@@ -1517,6 +1517,70 @@ test "a verdict outlasts two rejections before the next matching, but not a with
   })
 }
 
+const u1 = "https://example.com/a.jpg"
+const u2 = "https://example.com/b.jpg"
+const u3 = "https://example.com/c.jpg"
+
+fn url_json(url: Str) -> Text { json.object().put("url", url).finish() }
+
+fn correct(manager: TestClient, id: Str, body: Str) -> Reply {
+  reply = manager.patch("/pictures/{id}", body)
+  expect reply.status() == 200 and reply.body == manager.get("/pictures/{id}").body
+  reply
+}
+
+// The status and the code with which a correction is refused. It has to change no picture.
+fn refusal_of(manager: TestClient, id: Str, body: Str) -> (Int, Text) {
+  before = manager.get("/pictures").body
+  reply = manager.patch("/pictures/{id}", body)
+  expect manager.get("/pictures").body == before and not reply.text_at("message").is_empty()
+  (reply.status(), reply.text_at("error"))
+}
+
+test "a new URL takes nobody's job, and later claims give it" {
+  with_team(Team { meg, ann, bo, rex, .. } => {
+    id = add_named(meg, "a")
+    expect claim_tile(ann).text_at("url") == u1
+    expect correct(meg, id, url_json(u2)).text_at("url") == u2
+    renewal = claim_tile(ann)
+    expect renewal.int_at("tile") == 0 and renewal.text_at("url") == u2
+    expect post_report(ann, id, 0, [p]).status() == 204
+    label_last(meg, bo, id, [])
+
+    job = claim_dispute(rex)
+    expect job.text_at("url") == u2
+    _ = correct(meg, id, url_json(u3))
+    expect settle(rex, job, [p]).status() == 204 and status_of(meg, id) == "done"
+  })
+}
+
+test "a correction frees the old URL, and can't take another picture's" {
+  with_server(() => {
+    meg = log_in("meg")
+    (a, b) = (add_named(meg, "a"), add_named(meg, "b"))
+    expect refusal_of(meg, b, url_json(u1)) == (409, "duplicate_url")
+    added = meg.get("/pictures/{a}").body
+    for body in [url_json(u1), `{}`] { expect correct(meg, a, body).body == added }
+
+    _ = correct(meg, a, url_json(u3))
+    expect post_picture(meg, u1, 500, 400).status() == 201
+    again = post_picture(meg, u3, 500, 400)
+    expect again.status() == 409 and again.text_at("error") == "duplicate_url"
+  })
+}
+
+test "only a manager corrects a picture, and not once it's withdrawn" {
+  with_team(Team { meg, ann, rex, .. } => {
+    id = add_named(meg, "a")
+    for worker in [ann, rex] {
+      expect worker.patch("/pictures/{id}", url_json(u2)).status() == 403
+    }
+
+    expect meg.delete("/pictures/{id}").status() == 204
+    expect refusal_of(meg, id, url_json(u2)).0 == 404
+  })
+}
+
 test "nothing that a labeler is sent depends on what another drew" {
   set_time_limit(2m)
   two_worlds.run(with_server, worlds => {
@@ -1869,7 +1933,8 @@ fn set_up_team(name: Str) -> Customer {
   expect boss.delete("/pictures/{spoiled}").status() == 204
 
   next = json.object().put("url", "https://example.com/{name}-next.jpg").put("tile_size", 400)
-  _ = boss.post("/pictures", next.put("width", 400).put("height", 300).finish())
+  next_id = boss.post("/pictures", next.put("width", 400).put("height", 300).finish()).text_at("id")
+  _ = boss.patch("/pictures/{next_id}", url_json("https://example.com/{name}-moved.jpg"))
   spare = post_worker(boss, "{name}-spare", "labeler").text_at("id")
   _ = boss.put("/workers/{spare}/password", `{"password":"another one"}`)
   leaver = hire(boss, "{name}-leaver", "reviewer")

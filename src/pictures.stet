@@ -105,14 +105,17 @@ fn add(caller: Manager, request: Request, new: NewPicture) -> Response {
   picture = Picture { url: new.url, grid: new.grid() }
   database.write(request, caller, (state, tx) => {
     id = tx.new_id()
-    if state.pictures.has_conflict(id, picture) {
-      fail error.conflict("a picture with that URL has been added already", code: "duplicate_url")
-    }
-
+    check_url_is_free(state, id, picture)
     state.pictures.insert(id, picture)
     queue_tiles(edit state.tile_jobs, id, picture.grid.tile_count())
     Created(view(state, id, picture)).respond()
   })
+}
+
+pub fn check_url_is_free(state: State, id: Str, picture: Picture) {
+  if state.pictures.has_conflict(id, picture) {
+    fail error.conflict("a picture with that URL has been added already", code: "duplicate_url")
+  }
 }
 
 fn queue_tiles(edit jobs: Queue, id: Str, count: Size) {

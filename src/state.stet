@@ -124,10 +124,17 @@ pub State is saved_state.Stored {
 
     tx.guard_rule("only a manager rejects a labeler", rejected_by_manager)
 
+    corrected_by_manager = pictures.all_changes(before.pictures, (_, old_picture, new_picture) => {
+      old_picture?.url == new_picture?.url or tx.role == Role.manager.rank
+    })
+
+    tx.guard_rule("only a manager corrects a picture", corrected_by_manager)
+
     in_order = pictures.all_changes(before.pictures, (id, old_picture, new_picture) => {
       was = old_picture else return not after.is_matched(id)
       picture = new_picture else return before.tile_jobs.count_under(id) > 0
       if picture == Picture { ..was, is_paused: picture.is_paused } { return true }
+      if picture == Picture { ..was, url: picture.url } { return true }
       if is_rejection(was, picture) { return tile_jobs.count_under(id) > 0 }
       picture == Picture { ..was, is_matched: true } and tile_jobs.count_under(id) == 0
     })

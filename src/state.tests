@@ -362,3 +362,13 @@ test "matching settles a spot only with a verdict that was set aside, about the 
     state.spots.insert(("labeled", 0), reviewed_by("rex"))
   }) == "a spot changes only when the reviewer who holds it settles it"
 }
+
+fn State.set_url(edit self, id: Str, url: Str) {
+  expect @pictures.update(id, picture => { picture.url = url })
+}
+
+test "only a manager corrects a picture, whatever its status" {
+  (role, id) = (each(Role.all), each("new", "labeled", "matched"))
+  rule = if role == :manager { "" } else { "only a manager corrects a picture" }
+  expect broken_by("meg", role, state => state.set_url(id, "https://example.com/a.jpg")) == rule
+}
