@@ -1558,7 +1558,8 @@ test "a correction frees the old URL, and can't take another picture's" {
   with_server(() => {
     meg = log_in("meg")
     (a, b) = (add_named(meg, "a"), add_named(meg, "b"))
-    expect refusal_of(meg, b, url_json(u1)) == (409, "duplicate_url")
+    taken = json.object().put("url", u1).put("width", 900).finish()
+    expect refusal_of(meg, b, taken) == (409, "duplicate_url")
     added = meg.get("/pictures/{a}").body
     for body in [url_json(u1), `{}`] { expect correct(meg, a, body).body == added }
 
@@ -1578,6 +1579,163 @@ test "only a manager corrects a picture, and not once it's withdrawn" {
 
     expect meg.delete("/pictures/{id}").status() == 204
     expect refusal_of(meg, id, url_json(u2)).0 == 404
+  })
+}
+
+test "a picture whose sides are swapped back keeps its place, and gets the right tiles" {
+  with_team(Team { meg, ann, .. } => {
+    (a, b) = (post_picture(meg, u1, 900, 400).text_at("id"), add_named(meg, "b"))
+    now = correct(meg, a, `{"width":400,"height":900}`)
+    expect now.text_at("id") == a and now.text_at("url") == u1
+    expect now.int_at("tiles") == 2 and now.int_at("tiles_left") == 2
+    expect ids_in(meg.get("/pictures")) == [a, b]
+    for tile, region in [(0, 0, 400, 512), (0, 448, 400, 452)] {
+      job = claim_tile(ann)
+      expect job.text_at("picture") == a and job.json_at("region") == box_json(region)
+      expect job.int_at("tile") == tile and post_report(ann, a, tile, []).status() == 204
+    }
+  })
+}
+
+test "a correction adds or removes tiles, and outlasts a restart" {
+  with_team(Team { meg, ann, bo, .. } => {
+    id = add_named(meg, "a")
+    small = correct(meg, id, `{"tile_size":256}`)
+    expect ["tiles", "tiles_left", "overlap"].map(field => small.int_at(field)) == [6, 6, 64]
+    kill()
+    start([])
+    expect meg.get("/pictures/{id}").body == small.body
+
+    large = correct(meg, id, `{"tile_size":512}`)
+    expect large.int_at("tiles") == 1 and large.int_at("tiles_left") == 1
+    label(ann, id, 0, [p])
+    label_last(meg, bo, id, [p])
+    expect status_of(meg, id) == "done" and agreed(meg, id) == ["100,50,50,50"]
+  })
+}
+
+test "a labeled picture gets a new URL along with the size that it has, and stays paused" {
+  with_team(Team { meg, ann, bo, rex, .. } => {
+    id = add_named(meg, "a")
+    label(ann, id, 0, [p])
+    label_last(meg, bo, id, [])
+    expect pause(meg, id).status() == 204
+    body = json.object().put("url", u2).put("width", 500).put("height", 400).finish()
+    now = correct(meg, id, body)
+    expect now.text_at("status") == "reviewing" and now.int_at("disputes_left") == 1
+    expect is_paused(meg, id) and claim_dispute(rex).status() == 204
+    expect resume(meg, id).status() == 204 and claim_dispute(rex).text_at("url") == u2
+  })
+}
+
+test "the corrected values are checked together" {
+  with_server(() => {
+    meg = log_in("meg")
+    id = add_named(meg, "a")
+    narrow = json.object().put("url", u2).put("tile_size", 100).finish()
+    expect refusal_of(meg, id, narrow) == (400, "bad_overlap")
+    expect refusal_of(meg, id, `{"width":100000,"height":900}`) == (400, "too_many_tiles")
+    for body in [`{"width":0}`, url_json("ftp://example.com/a.jpg"), "", "[]", "null", "\{"] {
+      expect refusal_of(meg, id, body).0 == 400
+    }
+
+    expect correct(meg, id, `{"tile_size":100,"overlap":50}`).int_at("tiles") == 63
+  })
+}
+
+test "a correction is refused just as adding the picture would be" {
+  with_server(() => {
+    meg = log_in("meg")
+    id = add_named(meg, "a")
+    _ = add_named(meg, "b")
+    good = [("url", json.quote(u3)), ("width", "500"), ("height", "400")]
+    for (field, value) in [
+      ("url", json.quote(u2)),
+      ("url", json.quote("https://example.com/" + "a".repeat(1_981))),
+      ("url", `""`),
+      ("url", "null"),
+      ("width", "100001"),
+      ("width", "1.5"),
+      ("width", `"500"`),
+      ("width", "\{}"),
+      ("height", "null"),
+      ("tile_size", "63"),
+      ("tile_size", "127"),
+      ("tile_size", "null"),
+      ("overlap", "15"),
+      ("overlap", "257"),
+      ("overlap", "null"),
+      ("is_paused", "true"),
+      ("is_paused", "null"),
+    ] {
+      wrong = "{json.quote(field)}:{value}"
+      others = good.filter(pair => pair.0 != field).map(pair => "{json.quote(pair.0)}:{pair.1}")
+      added = meg.post("/pictures", "\{{others.join(",")},{wrong}}")
+      expect refusal_of(meg, id, "\{{wrong}}") == (added.status(), added.text_at("error"))
+    }
+  })
+}
+
+test "no correction moves a tile that has a report, until the report is rejected" {
+  status = each("labeling", "reviewing", "done")
+  with_team(Team { meg, ann, bo, cy, .. } => {
+    id = add_named(meg, "a")
+    label(ann, id, 0, [p])
+    if status != "labeling" {
+      label_last(meg, bo, id, if status == "done" { [p] } else { [] })
+    }
+
+    expect status_of(meg, id) == status
+    swapped = json.object().put("url", u2).put("width", 400).put("height", 500).finish()
+    for body in [swapped[..], `{"width":499}`, `{"height":900}`, `{"tile_size":256}`] {
+      expect refusal_of(meg, id, body) == (409, "already_labeled")
+    }
+
+    // The only tile is the whole picture either way.
+    expect correct(meg, id, `{"tile_size":1024,"overlap":16}`).text_at("status") == status
+
+    if status != "labeling" { _ = reject(meg, id, "bo") }
+    _ = reject(meg, id, "ann")
+    expect correct(meg, id, swapped).int_at("tiles_left") == 1
+    expect claim_tile(ann).status() == 204
+    expect claim_tile(cy).json_at("region") == box_json((0, 0, 400, 500))
+  })
+}
+
+test "a tile that stays keeps its report and its holder, and one that moves is taken back" {
+  with_team(Team { meg, ann, bo, .. } => {
+    id = add_picture(meg, 900, 600)
+    label(ann, id, 0, [p])
+    expect [bo, with_key(ann)].map(labeler => claim_tile(labeler).int_at("tile")) == [0, 1]
+    expect correct(meg, id, `{"width":600,"height":900}`).int_at("tiles_left") == 4
+
+    // Repeating the old claim doesn't get the tile back.
+    expect claim_tile(with_key(ann)).json_at("region") == box_json((448, 0, 452, 512))
+    expect post_report(ann, id, 1, [p]).text_at("error") == "not_held"
+    expect claim_tile(ann).json_at("region") == box_json((448, 0, 152, 512))
+
+    expect post_report(bo, id, 0, [p]).status() == 204
+    for labeler in [ann, bo] {
+      for tile in 1..4 {
+        label(labeler, id, tile, if tile == 3 { [r] } else { [] })
+      }
+    }
+
+    wait_for_matching(meg, id)
+    expect status_of(meg, id) == "done" and agreed(meg, id) == ["100,50,50,50", "548,698,50,50"]
+  })
+}
+
+test "a picture that loses its last unfinished tile is matched, and then gets no more" {
+  with_team(Team { meg, ann, bo, .. } => {
+    id = add_picture(meg, 900, 400)
+    for labeler in [ann, bo] { label(labeler, id, 0, [p]) }
+    expect claim_tile(ann).int_at("tile") == 1
+    expect meg.patch("/pictures/{id}", `{"width":512}`).text_at("status") == "matching"
+    expect post_report(ann, id, 1, []).text_at("error") == "not_held"
+    wait_for_matching(meg, id)
+    expect status_of(meg, id) == "done" and agreed(meg, id) == ["100,50,50,50"]
+    expect refusal_of(meg, id, `{"width":900}`) == (409, "already_labeled")
   })
 }
 
@@ -1934,7 +2092,8 @@ fn set_up_team(name: Str) -> Customer {
 
   next = json.object().put("url", "https://example.com/{name}-next.jpg").put("tile_size", 400)
   next_id = boss.post("/pictures", next.put("width", 400).put("height", 300).finish()).text_at("id")
-  _ = boss.patch("/pictures/{next_id}", url_json("https://example.com/{name}-moved.jpg"))
+  moved = json.object().put("url", "https://example.com/{name}-moved.jpg").put("height", 350)
+  _ = boss.patch("/pictures/{next_id}", moved.put("tile_size", 500).finish())
   spare = post_worker(boss, "{name}-spare", "labeler").text_at("id")
   _ = boss.put("/workers/{spare}/password", `{"password":"another one"}`)
   leaver = hire(boss, "{name}-leaver", "reviewer")

@@ -12,7 +12,7 @@ import ./results
 import ./state { database, Picture, PictureUrl, State }
 import ./tiling { Grid, Overlap, TileSize, max_tiles }
 
-const labelers_per_tile = 2
+pub const labelers_per_tile = 2
 
 pub fn add_routes(edit router: http.Router<Text>) {
   router.write("POST /pictures", add)
@@ -25,7 +25,7 @@ pub fn add_routes(edit router: http.Router<Text>) {
   router.read("GET /workers/:id/pictures", list_labeled_by)
 }
 
-data NewPicture is Json {
+pub data NewPicture is Json {
   url: PictureUrl,
   width: Length,
   height: Length,
@@ -33,7 +33,7 @@ data NewPicture is Json {
   overlap: Overlap = 64,
 }
 
-fn NewPicture.grid(self) -> Grid {
+pub fn NewPicture.grid(self) -> Grid {
   if 2 * @overlap > @tile_size {
     fail error.bad_request("overlap can be at most half of tile_size", code: "bad_overlap")
   }

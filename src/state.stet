@@ -125,7 +125,8 @@ pub State is saved_state.Stored {
     tx.guard_rule("only a manager rejects a labeler", rejected_by_manager)
 
     corrected_by_manager = pictures.all_changes(before.pictures, (_, old_picture, new_picture) => {
-      old_picture?.url == new_picture?.url or tx.role == Role.manager.rank
+      is_same = old_picture?.url == new_picture?.url and old_picture?.grid == new_picture?.grid
+      is_same or tx.role == Role.manager.rank
     })
 
     tx.guard_rule("only a manager corrects a picture", corrected_by_manager)
@@ -134,12 +135,15 @@ pub State is saved_state.Stored {
       was = old_picture else return not after.is_matched(id)
       picture = new_picture else return before.tile_jobs.count_under(id) > 0
       if picture == Picture { ..was, is_paused: picture.is_paused } { return true }
-      if picture == Picture { ..was, url: picture.url } { return true }
+      if picture == Picture { ..was, url: picture.url, grid: picture.grid } { return true }
       if is_rejection(was, picture) { return tile_jobs.count_under(id) > 0 }
       picture == Picture { ..was, is_matched: true } and tile_jobs.count_under(id) == 0
     })
 
     tx.guard_rule("a picture is withdrawn only before its last report, or matched after", in_order)
+
+    tiles_stay = do_worked_tiles_stay(before, after)
+    tx.guard_rule("a tile that's reported or held keeps its region", tiles_stay)
 
     by_labeler = reports.all_changes(before.reports, (_, _, new_report) => {
       new_report is none or tx.role == Role.labeler.rank
@@ -226,6 +230,16 @@ fn is_rejection(was: Picture, picture: Picture) -> Bool {
   picture == Picture { ..was, is_matched: false, rejected: was.rejected + [labeler] }
 }
 
+fn do_worked_tiles_stay(before: State, after: State) -> Bool {
+  after.pictures.all_changes(before.pictures, (id, old_picture, new_picture) => {
+    (was, grid) = ((old_picture else return true).grid, (new_picture else return true).grid)
+    grid == was or every tile in 0..was.tile_count() {
+      is_held = after.tile_jobs.get((id, tile)) is some(job) and not job.holds.is_empty()
+      was.shares_tile(grid, tile) or (not is_held and after.reports.count_under((id, tile)) == 0)
+    }
+  })
+}
+
 fn are_rejected_out(before: State, after: State) -> Bool {
   by_picture = after.pictures.all_changes(before.pictures, (id, old_picture, new_picture) => {
     picture = new_picture else return true
@@ -274,8 +288,11 @@ fn are_tiles_queued(before: State, after: State) -> Bool {
   by_picture = after.pictures.all_changes(before.pictures, (id, old_picture, new_picture) => {
     picture = new_picture
       else return after.tile_jobs.count_under(id) == 0 and after.reports.count_under(id) == 0
-    old_picture is not none
-      or every tile in 0..picture.grid.tile_count() { after.tile_jobs.has((id, tile)) }
+    count = picture.grid.tile_count()
+    was = old_picture else return every tile in 0..count { after.tile_jobs.has((id, tile)) }
+    was.grid == picture.grid or every tile in 0..max(was.grid.tile_count(), count) {
+      after.is_tile_accounted_for(id, tile)
+    }
   })
 
   by_job = after.tile_jobs.all_changes(before.tile_jobs, ((id, tile), old_job, new_job) => {

@@ -372,3 +372,40 @@ test "only a manager corrects a picture, whatever its status" {
   rule = if role == :manager { "" } else { "only a manager corrects a picture" }
   expect broken_by("meg", role, state => state.set_url(id, "https://example.com/a.jpg")) == rule
 }
+
+fn State.set_grid(edit self, id: Str, grid: Grid) {
+  expect @pictures.update(id, picture => { picture.grid = grid })
+}
+
+test "only a manager corrects a size, and the picture gets a job for just the tiles that it has" {
+  (role, queues) = (each(Role.all), each(true, false))
+  expect broken_by("meg", role, state => {
+    state.set_grid("new", Grid { ..two_tiles, width: 1_000 })
+    if queues { state.tile_jobs.insert(("new", 2), Job(2)) }
+  })
+    == if role != :manager {
+      "only a manager corrects a picture"
+    } else if queues {
+      ""
+    } else {
+      tiles_queued
+    }
+
+  expect broken_by("meg", :manager, state => {
+    state.set_grid("new", Grid { ..two_tiles, width: 512 })
+    if queues {
+      state.tile_jobs.put(("new", 1), Job(2))
+    } else {
+      state.tile_jobs.remove(("new", 1))
+    }
+  }) == if queues { tiles_queued } else { "" }
+}
+
+test "a tile that's reported or held keeps its region" {
+  (id, releases) = (each("new", "labeled", "matched"), each(true, false))
+  expect broken_by("meg", :manager, state => {
+    state.set_grid(id, Grid { ..two_tiles, width: 900 })
+    if releases { queue.release(edit state.tile_jobs, "cy") }
+  })
+    == if id == "new" and releases { "" } else { "a tile that's reported or held keeps its region" }
+}

@@ -36,6 +36,11 @@ pub fn Grid.tile(self, number: Int) -> Rect {
   Rect { left, top, right: min(left + @tile_size, @width), bottom: min(top + @tile_size, @height) }
 }
 
+// Whether both grids have a tile of this number, with the same pixels.
+pub fn Grid.shares_tile(self, other: Grid, number: Int) -> Bool {
+  0 <= number < min(@tile_count(), other.tile_count()) and @tile(number) == other.tile(number)
+}
+
 // A box that ends within this many pixels of a tile's edge is taken to be cut off by it.
 const edge_margin = 4
 
