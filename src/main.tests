@@ -1739,6 +1739,27 @@ test "a picture that loses its last unfinished tile is matched, and then gets no
   })
 }
 
+test "a verdict doesn't stand if a correction has left its apple outside the picture" {
+  width = each(32, 33)
+  with_team(Team { meg, ann, bo, cy, di, rex } => {
+    id = add_picture(meg, 900, 400)
+    label(ann, id, 0, [(480, 100, 32, 50)])
+    for tile in 0..2 { label(bo, id, tile, []) }
+    label(cy, id, 1, [])
+    wait_for_matching(meg, id)
+    expect settle(rex, claim_dispute(rex), [(480, 100, width, 50)]).status() == 204
+    for name in ["bo", "cy"] { _ = reject(meg, id, name) }
+
+    _ = correct(meg, id, `{"width":512}`)
+    label_last(meg, di, id, [])
+    if width == 32 {
+      expect status_of(meg, id) == "done" and agreed(meg, id) == ["480,100,32,50"]
+    } else {
+      expect agreed(meg, id).is_empty() and is_dispute(claim_dispute(rex), id, 0)
+    }
+  })
+}
+
 test "nothing that a labeler is sent depends on what another drew" {
   set_time_limit(2m)
   two_worlds.run(with_server, worlds => {

@@ -82,6 +82,9 @@ pub fn settle_again(
   for number, spot in found {
     ruling = earlier[rulings[number] else continue]
     if spot.outcome is not :disputed(_) { continue }
+
+    // A correction may have made the picture smaller.
+    if not ruling.rects.all(rect => grid.picture().contains(rect)) { continue }
     var others = Neighbors { region: atlas.extents[number] }
     for other in atlas.overlapping(number) { others.add(spots[other]) }
     if others.find_agreed(ruling.rects) is not none { continue }
