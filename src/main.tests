@@ -2216,6 +2216,88 @@ test "a verdict and two rejections at once count the verdict once, or not at all
   })
 }
 
+test "whatever fails, a correction and a report at once save one of them whole, or neither" {
+  set_time_limit(5m)
+  with_server(() => {
+    meg = log_in("meg")
+    ann = hire(meg, "ann", "labeler")
+    id = add_named(meg, "a")
+    expect claim_tile(ann).status() == 200
+    body = json.object().put("url", u2).put("tile_size", 256).finish()
+    replies = simulate(() => tasks.map_index(2, at => {
+      if at == 0 { meg.patch("/pictures/{id}", body) } else { post_report(ann, id, 0, [p]) }
+    }))
+
+    now = meg.get("/pictures/{id}")
+    is_corrected = now.text_at("url") == u2
+    expect ["tile_size", "tiles_left"].map(field => now.int_at(field))
+      == if is_corrected { [256, 6] } else { [512, 1] }
+
+    is_reported = not ids_in(pictures_of(meg, "ann")).is_empty()
+    expect not (is_corrected and is_reported)
+    if replies[0].end is :status(200) or replies[1].end is :status(409) { expect is_corrected }
+    if replies[1].end is :status(204) or replies[0].end is :status(409) { expect is_reported }
+    expect post_picture(meg, u1, 500, 400).status() == if is_corrected { 201 } else { 409 }
+  })
+}
+
+test "a picture is matched once, even if it's corrected as its last report comes" {
+  set_time_limit(5m)
+  with_server(() => {
+    meg = log_in("meg")
+    (ann, bo) = (hire(meg, "ann", "labeler"), hire(meg, "bo", "labeler"))
+    id = add_named(meg, "a")
+    label(ann, id, 0, [p])
+    expect claim_tile(bo).status() == 200
+    simulate(only: [], () => {
+      statuses = tasks.map_index(2, at => {
+        if at == 0 { return [post_report(bo, id, 0, [p]).status()] }
+        [600, 700].map(size => meg.patch("/pictures/{id}", "\{\"tile_size\":{size}}").status())
+      })
+
+      expect statuses == [[204], [200, 200]]
+      wait_for_matching(meg, id)
+    })
+
+    expect agreed(meg, id) == ["100,50,50,50"] and grades_of(meg, "ann") == "1 good"
+  })
+}
+
+test "of two corrections and a new picture that want one URL at once, one gets it" {
+  with_server(() => {
+    meg = log_in("meg")
+    ids = [add_named(meg, "a"), add_named(meg, "b")]
+    replies = simulate(only: [], () => tasks.map_index(3, at => {
+      if at < 2 {
+        meg.patch("/pictures/{ids[at]}", url_json(u3))
+      } else {
+        post_picture(meg, u3, 1, 1)
+      }
+    }))
+
+    expect replies.count(reply => reply.contains("duplicate_url")) == 2
+    expect meg.get("/pictures").body.count(u3) == 1
+  })
+}
+
+test "two corrections at once both count, unless they don't go together" {
+  overlap = each(32, 65)
+  with_server(() => {
+    meg = log_in("meg")
+    id = add_named(meg, "a")
+    bodies = [`{"tile_size":128}`, json.object().put("overlap", overlap).finish()]
+    statuses = simulate(only: [], () => {
+      tasks.map_index(2, at => meg.patch("/pictures/{id}", bodies[at]).status())
+    })
+
+    expect statuses.sorted() == [200, if overlap == 65 { 400 } else { 200 }]
+    now = meg.get("/pictures/{id}")
+    expect now.int_at("tile_size") == if statuses[0] == 200 { 128 } else { 512 }
+    expect now.int_at("overlap") == if statuses[1] == 200 { overlap } else { 64 }
+    expect now.int_at("tiles_left") == now.int_at("tiles")
+  })
+}
+
 // Takes a picture through every stage, and leaves a tile and a dispute held. The two tests below
 // find each route by themselves, and copy these requests.
 fn set_up_team(name: Str) -> Customer {

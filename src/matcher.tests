@@ -20,10 +20,11 @@ test "a matching that has been overtaken saves nothing" {
   var state = rejecting.labeled([box], [])
   rejecting.reject_and_relabel(edit state, "bo", "cy", [box])
   late = prepare(state, "a")
-  match each("matched", "rejected", "labeled again", "withdrawn") {
+  match each("matched", "rejected", "labeled again", "corrected", "withdrawn") {
     "matched" => match_now(edit state, "a")
     "rejected" => _ = rejecting.reject_reports(edit state, "a", "cy", [])
     "labeled again" => rejecting.reject_and_relabel(edit state, "cy", "di", [box])
+    "corrected" => _ = state.pictures.update("a", picture => { picture.grid.overlap = 32 })
     else => state = State {}
   }
 
