@@ -1,6 +1,6 @@
 // Takes the largest pictures that the limits allow through the built server: 256 tiles, with 200
 // boxes in each report. One has as many disputes as it can, and in the other every box is in one
-// dispute. Then a labeler is rejected in each.
+// dispute. Each is corrected on the way, and then a labeler is rejected in it.
 import exec
 import json { Json }
 import settings
@@ -79,19 +79,30 @@ fn label(
   new = NewPicture {
     url: "https://example.com/{name}.jpg",
     width: side,
-    height: side,
-    tile_size: 512,
+    height: side - 1,
+    tile_size: 513,
     overlap,
   }
 
   id = meg.post_json<Picture>("/pictures", json.encode(new)).id
-  for who, labeler in labelers { report_all(labeler, id, number => draw(who, number)) }
+
+  // The first correction replaces every tile, and the second keeps all but the last row's.
+  for (field, value, tiles) in [("tile_size", 512, 240), ("height", side, 16)] {
+    correct(meg, id, json.object().put(field, value).finish())
+    for who, labeler in labelers { report(labeler, id, tiles, number => draw(who, number)) }
+  }
+
   wait_for_matching(meg, id, name)
 }
 
-fn report_all(labeler: web.Client, id: Str, draw: fn(Int) -> Box) {
+fn correct(meg: web.Client, id: Str, body: json.Whole) {
+  request = web.Request { method: "PATCH", body: :json(body) }
+  _ = timed("correcting", () => meg.request("/pictures/{id}", request))
+}
+
+fn report(labeler: web.Client, id: Str, tiles: Int, draw: fn(Int) -> Box) {
   body = json.encode(Boxes { boxes: List.filled_by(200, draw) })
-  for _ in 0..256 {
+  for _ in 0..tiles {
     tile = labeler.post_json<Tile>("/tiles/claim", json.object().finish()).tile
     _ = labeler.post("/pictures/{id}/tiles/{tile}/report", :json(body))
   }
@@ -182,6 +193,8 @@ fn main() {
 
   _ = claim(meg)
   _ = timed("pausing", () => meg.post("/pictures/{disputed.id}/pause", :empty))
+  longest_url = "https://example.com/".pad_end(2_000, 'a')
+  correct(meg, disputed.id, json.object().put("url", longest_url).finish())
   expect_no_dispute(meg)
 
   // It's all really on the disk.
@@ -198,7 +211,7 @@ fn main() {
   expect_work(meg, "ann", pictures: 3, grades: 0)
 
   // Started tiles go in the order of their pictures, so these are the first one's.
-  report_all(hire(meg, "cy"), agreed.id, number => dot(number, 0))
+  report(hire(meg, "cy"), agreed.id, 256, number => dot(number, 0))
   expect_apples(meg, wait_for_matching(meg, agreed.id, "agreed again"), 51_200)
   expect_work(meg, "cy", pictures: 1, grades: 51_200)
   if exec.stop(server, :term, 30s) is not :exited(0) { panic("the server didn't stop cleanly") }
