@@ -33,7 +33,9 @@ pub data NewPicture is Json {
   overlap: Overlap = 64,
 }
 
-pub fn NewPicture.grid(self) -> Grid {
+pub type AllowedGrid = Grid where it.tile_count() <= max_tiles
+
+pub fn NewPicture.grid(self) -> AllowedGrid {
   if 2 * @overlap > @tile_size {
     fail error.bad_request("overlap can be at most half of tile_size", code: "bad_overlap")
   }
@@ -102,9 +104,10 @@ pub fn view(state: State, id: Str, picture: Picture) -> PictureView {
 }
 
 fn add(caller: Manager, request: Request, new: NewPicture) -> Response {
-  picture = Picture { url: new.url, grid: new.grid() }
+  grid: AllowedGrid = new.grid()
   database.write(request, caller, (state, tx) => {
     id = tx.new_id()
+    picture = Picture { url: new.url, grid }
     check_url_is_free(state, id, picture)
     state.pictures.insert(id, picture)
     queue_tiles(edit state.tile_jobs, id, picture.grid.tile_count())

@@ -208,6 +208,7 @@ pub State is saved_state.Stored {
       proved require if before.is_valid() { in_order }
       proved require if before.is_valid() { by_holder }
       proved require if before.is_valid() { matched_once }
+      proved require if before.is_valid() { no_tile_moves_under_a_labeler(before, after) }
 
       // One line for each part of `is_valid`, which is too large to prove at once.
       proved require if before.is_valid() { after.tile_jobs_are_valid() }
@@ -219,6 +220,7 @@ pub State is saved_state.Stored {
       proved require if before.is_valid() { after.no_paused_job_is_held() }
       proved require if before.is_valid() { after.no_rejected_report_is_left() }
       proved require if before.is_valid() { after.no_rejected_labeler_holds_a_tile() }
+      proved require if before.is_valid() { after.pictures_could_be_added() }
       proved require if before.is_valid() { after.is_valid() }  // in case a part isn't listed
     }
   }

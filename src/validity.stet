@@ -12,6 +12,7 @@ pub spec fn State.is_valid(self) -> Bool {
     and @no_paused_job_is_held()
     and @no_rejected_report_is_left()
     and @no_rejected_labeler_holds_a_tile()
+    and @pictures_could_be_added()
 }
 
 pub proof fn new_state_is_valid() { claim State {}.is_valid() }
@@ -114,6 +115,34 @@ pub spec fn State.no_rejected_report_is_left(self) -> Bool {
 
 pub spec fn State.no_rejected_labeler_holds_a_tile(self) -> Bool {
   queue.has_no_rejected_holds(@tile_jobs, @pictures)
+}
+
+// A Grid's type has the other limits.
+pub spec fn State.pictures_could_be_added(self) -> Bool {
+  every id: Text {
+    if @pictures.row(id) is some(picture) {
+      picture.url.size <= 2_000 and is_web_address(picture.url) and picture.grid.tile_count() <= 256
+    }
+  }
+}
+
+pub spec fn State.region_of(self, id: Str, tile: Int) -> Rect? {
+  grid = (try @pictures.row(id)).grid
+  if 0 <= tile < grid.tile_count() { grid.tile(tile) } else { none }
+}
+
+pub spec fn State.is_worked_on(self, id: Str, tile: Int, labeler: Str) -> Bool {
+  @has_report(id, tile, labeler)
+    or (@tile_jobs.row((id, tile)) is some(job) and job.is_held_by(labeler))
+}
+
+// While a labeler holds a tile or has a report of it, it has the pixels that they were sent to.
+pub spec fn no_tile_moves_under_a_labeler(before: State, after: State) -> Bool {
+  every id: Text, tile: Int, labeler: Text {
+    if after.is_worked_on(id, tile, labeler) {
+      after.region_of(id, tile) == before.region_of(id, tile)
+    }
+  }
 }
 
 pub proof fn no_spot_has_a_rejected_box(state: State, id: Text, number: Int) {
