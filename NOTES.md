@@ -1,7 +1,7 @@
 # Notes
 
 ## Open questions
-None.
+- Should a manager be able to correct a size by throwing away the reports that are in the way? Rule 7 keeps accepted work, so for now that gets 409. For a picture that's fully labeled, the only way round is to reject its labelers, which bars them from it and counts in their `rejected_tiles`.
 
 ## What must always hold
 1. An agreed box was drawn by two different labelers, or by a reviewer.
@@ -63,7 +63,7 @@ Rejecting
 - A verdict from the last matching stands if the new one has a spot with the same boxes of the same reports, unless one of its own boxes would now be refused as `already_agreed` or `outside_picture`. Every other verdict is dropped, and doesn't come back at a later matching.
 
 Correcting
-- A URL can be corrected in any status. A field that's null or unknown gets 400.
+- A field that's null or unknown gets 400.
 - A tile stays if the corrected values give it the same number and the same region. It keeps its reports, and whoever holds it.
 - A correction that would move, resize or remove a tile that has a report gets 409 `already_labeled`, because of rules 4 and 7. A rejected report doesn't count.
 - Once every tile has two reports, a correction that would add a tile gets 409 `already_labeled` too.

@@ -55,6 +55,7 @@ A box is `{x, y, width, height}` in whole pixels. **A report's boxes are measure
 | Manager | `POST /pictures` | `{url, width, height}`, and optionally `tile_size` (512) and `overlap` (64), for up to 256 tiles. Keep `overlap` at a tenth of the widest apple or more |
 | | `GET /pictures`, `GET /pictures/:id` | Progress. `status` goes through `labeling`, `matching`, `reviewing` and `done`, and `is_paused` says whether it's set aside |
 | | `GET /pictures/:id/boxes` | The `apples` so far, each with its `box`, the drawn boxes that `support` it, and its `reviewer` if it had one |
+| | `PATCH /pictures/:id` | Corrects any of `url`, `width`, `height`, `tile_size` and `overlap`, and gets the picture |
 | | `DELETE /pictures/:id` | Withdraws a picture that's still being labeled, with its reports |
 | | `POST /pictures/:id/pause`, `POST /pictures/:id/resume` | Sets a picture aside, as when its URL stops working, or brings it back |
 | | `POST /pictures/:id/reject` | `{labeler}`, a worker's id: rejects all their reports in it for good, and gets the picture. If they have none, it gets 409 `nothing_to_reject` |
@@ -68,8 +69,15 @@ A dispute's `reason` is `count` (two apples against one), `missed` (someone drew
 
 None of a paused picture's tiles or disputes is handed out, and whoever held one gets 409 `not_held` for their answer. Its status, counts and boxes stay as they are, and it's still matched if its tiles are done. Once it's resumed, its jobs have their old places in the order.
 
+## Correcting a picture
+The corrected values are checked together, as a new picture's are. The picture keeps its id and its place, and stays paused if it was. Its URL can be corrected at any time, which takes no job from anyone.
+
+A new size gives it the tiles that it would have been added with. A tile that keeps its number and its region keeps its reports and holds. Whoever holds any other gets 409 `not_held` for their report. Their next claim may have the same number with another `region`, so a labeler's tool has to go by the latest claim's.
+
+**A correction never throws a report away.** If a tile that has one would change, or a picture that's fully labeled would get another tile, it gets 409 `already_labeled`. To go ahead anyway, reject the labelers whose reports are in the way, or withdraw the picture if it's still being labeled.
+
 ## Rejecting a labeler's work
-The picture goes back to `labeling`, with no apples and no disputes. Other labelers do the rejected tiles, and then it's matched again. A verdict stands if its spot has the very same drawn boxes, unless its apple has been agreed elsewhere now. The rejected labeler keeps their grades, as evidence, and everyone else's from that picture are taken back and given afresh. NOTES.md has the exact rules.
+The picture goes back to `labeling`, with no apples and no disputes. Other labelers do the rejected tiles, and then it's matched again. A verdict stands if its spot has the very same drawn boxes, unless its apple has been agreed elsewhere now, or a correction has left it outside the picture. The rejected labeler keeps their grades, as evidence, and everyone else's from that picture are taken back and given afresh. NOTES.md has the exact rules.
 
 **Verdicts from before this feature didn't save their grades, or the order that they came in.** So a rejection works those grades out again, as if the picture's old verdicts had been given in the order of its disputes. That's exact if they were, as with one reviewer, or if the disputes lie apart from each other. Otherwise a labeler's `missed` can be off, and a box can be left under the wrong kind. No count goes below 0. If a labeler has no grade of the kind that was worked out for a box, one of their other boxes' is taken in its place, a good one first, so that no box counts twice.
 
@@ -89,6 +97,7 @@ The numbers are those of the rules in NOTES.md.
 - (2) Once a picture is matched, each of its saved boxes is in exactly one spot, as it was saved, and a spot has no others. A verdict gives each disputed box to the reviewer's box that it fits best. That a reviewed apple's `support` then lists all of those is only tested.
 - (3) Two reports are accepted and saved alike in either order. Matching saves just the spots that it finds in the saved reports, and the same reports give the same spots. The one exception is that a dispute may be saved with the boxes and the reviewer of an earlier verdict on the same drawn boxes.
 - (4) A labeler's report of up to 200 boxes is accepted just if they hold the tile and every box is inside it. The `region` that they were told has just that tile's pixels. Each box is then saved on exactly the same pixels of the picture. Every pixel is in some tile.
+- (4, 7) No change moves, resizes or removes a tile and leaves a labeler with a hold on it or a report of it. A new size is refused as `already_labeled` just if a reported tile wouldn't stay, or a fully labeled picture would get another. The tiles that stay keep their jobs as they were.
 - (5) The reviewers' queue has every disputed spot, and nothing else. A tile stays in its queue until two different labelers have reported it. So a picture that's `done` has two reports of each tile, and no open dispute.
 - (5) A spot is never agreed without a reviewer if one labeler drew two of its boxes in the same tile. That a spot's boxes are all of the same apple is only tested.
 - (6) What a labeler is told on claiming, giving back or reporting a tile doesn't depend on anyone's saved boxes, or on any spot or tally. That includes refusals, but not how long a reply takes.
@@ -97,6 +106,7 @@ The numbers are those of the rules in NOTES.md.
 - (8) Nobody holds a job of a paused picture, and a claim never picks one. A pause ends the holds on that picture alone, and leaves who has done each job as it was. What is proved of the other rules holds across pausing and resuming too.
 - (10) A labeler who is rejected in a picture has no report in it, no spot has a box of theirs, and none supports a listed apple. That a reviewer is shown only the spots' boxes is only tested.
 - (11) A labeler can be rejected just if they have a report in the picture. That removes their reports and holds in it, and leaves every other report and every other hold on a tile as it was. Each tile that lacks a report is queued again, and knows who has done it. They never hold one of its tiles again.
+- (13) Every picture has a web address of up to 2,000 bytes, and at most 256 tiles. A correction changes nothing else about the picture, and no other picture. A new URL alone changes no job, and is refused just if the store finds that another picture has it. Which values a request's body stands for is only tested.
 
 **Where the proofs stop:**
 - src/validity.stet says what's true of the saved rows. That's proved of a new server and of every route and job, and most of the above rests on it. Nothing checks it of the data that an earlier version saved.
@@ -104,7 +114,7 @@ The numbers are those of the rules in NOTES.md.
 - They say nothing of a call that panics, which saves nothing. Matching and a verdict are worked out before their change, which checks each time that what they went by is still what's saved, and saves nothing if not.
 - "Fits" and "alike" are whatever src/marks.stet says, which is only tested.
 
-**Checked at every change to the data:** only a manager adds, pauses, resumes or withdraws a picture or rejects a labeler, and only a labeler reports. Nobody holds a job of a paused picture. A manager is still enabled after their own change, so the team always has one. A spot changes only once, when a reviewer or a manager who holds it settles it in their own name, and is removed only by a rejection. A rejection leaves no spot, and no report or hold of that labeler's. It sets the picture's verdicts aside, and the next matching may use only those. Rule 7's proved part and the state of both queues are checked again too.
+**Checked at every change to the data:** only a manager adds, corrects, pauses, resumes or withdraws a picture or rejects a labeler, and only a labeler reports. No two pictures share a URL, and a tile that's reported or held keeps its region. Nobody holds a job of a paused picture. A manager is still enabled after their own change, so the team always has one. A spot changes only once, when a reviewer or a manager who holds it settles it in their own name, and is removed only by a rejection. A rejection leaves no spot, and no report or hold of that labeler's. It sets the picture's verdicts aside, and the next matching may use only those. Rule 7's proved part and the state of both queues are checked again too.
 
 **Only tested:**
 - Which boxes are grouped, which spots are disputed and why, and where an agreed box lies. Matching is compared with a plain version of NOTES.md on 6,000 small pictures. Apples that everyone drew exactly are agreed exactly. On made-up orchards with shaky labelers, over 99% of the apples are agreed within 2 pixels, none wrongly, and the rest go to a reviewer. None is agreed wrongly with larger apples either, up to ten times as wide as the overlap. The cases in which a wrong box can be are listed above.
@@ -113,6 +123,7 @@ The numbers are those of the rules in NOTES.md.
 - That the handlers pass the right data to and from the proved code, and what each role may call. Two servers that differ only in one labeler's boxes send the other labelers the same replies.
 - That pausing changes no status or count, that a claim finds the other pictures' jobs, and that resumed jobs have their old places. Random runs of the server are compared with a plain model.
 - (12) That a rejection takes back the right grades, old verdicts' too, and that no box counts twice. Which verdicts stand, and that they're refused and graded just as if a reviewer gave them in order. Which pictures are listed for a labeler. The plain model covers rejections, and they're raced with reports, matching, verdicts and each other.
+- (14) That a correction is checked as a new picture is, is saved whole or not at all, and keeps the picture's place. Random corrections among claims and reports are compared with a plain model, and they're raced with reports, matching, crashes and each other.
 - Who may disable whom, changing a password, and the steps for regaining control. Managers who disable each other at once are tested with crashes too.
 - That a labeled picture does get matched, and that accepted work survives crashes, disk faults and races, and counts once.
-- The largest pictures, of 102,400 boxes, which test/largest.stet takes through the built server, with a rejection in each.
+- The largest pictures, of 102,400 boxes, which test/largest.stet takes through the built server, with corrections and a rejection in each.
