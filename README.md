@@ -93,26 +93,27 @@ The boxes alone can't settle these three cases at a tile's edge, so no reviewer 
 The numbers are those of the rules in NOTES.md.
 
 **Proved, for every input:**
-- (1, 2) Each apple that's listed for `GET /pictures/:id/boxes` has a reviewer, or is supported by saved boxes from two different labelers. No saved box supports two of them. They are the settled spots' boxes, pixel for pixel, and none is left out.
-- (2) Once a picture is matched, each of its saved boxes is in exactly one spot, as it was saved, and a spot has no others. A verdict gives each disputed box to the reviewer's box that it fits best. That a reviewed apple's `support` then lists all of those is only tested.
-- (3) Two reports are accepted and saved alike in either order. Matching saves just the spots that it finds in the saved reports, and the same reports give the same spots. The one exception is that a dispute may be saved with the boxes and the reviewer of an earlier verdict on the same drawn boxes.
-- (4) A labeler's report of up to 200 boxes is accepted just if they hold the tile and every box is inside it. The `region` that they were told has just that tile's pixels. Each box is then saved on exactly the same pixels of the picture. Every pixel is in some tile.
-- (4, 7) No change moves, resizes or removes a tile and leaves a labeler with a hold on it or a report of it. A new size is refused as `already_labeled` just if a reported tile wouldn't stay, or a fully labeled picture would get another. The tiles that stay keep their jobs as they were.
-- (5) The reviewers' queue has every disputed spot, and nothing else. A tile stays in its queue until two different labelers have reported it. So a picture that's `done` has two reports of each tile, and no open dispute.
+- (1, 2) Each apple in `GET /pictures/:id/boxes` has a reviewer, or is supported by saved boxes from two different labelers. No saved box supports two apples. The list has just the settled spots' apples, pixel for pixel, and leaves none out.
+- (2) Once a picture is matched, each of its saved boxes is in exactly one spot, unchanged, and a spot has no other boxes. A verdict gives each disputed box to the reviewer's box that it fits best, if it fits any. That the apple's `support` then lists all of those is only tested.
+- (3) Two reports are accepted and saved alike in either order, and the same saved reports always give the same spots. Matching saves just those spots, except that after a rejection a dispute may be settled by an earlier verdict on the same drawn boxes.
+- (4) A report of up to 200 boxes is accepted just if its labeler holds the tile and every box is inside it. A claim's `region` has just that tile's pixels, and each box is saved on exactly the same pixels of the picture. That goes by the labeler's latest claim, so boxes that were drawn for a region from before a correction can land in the wrong place. Every pixel is in some tile.
+- (4, 7) A correction never moves, resizes or removes a tile that has a report. If it does that to a tile that someone holds, they lose the hold. That a new size is refused only when it has to be, and takes no unchanged tile from its holder, is only tested.
+- (5) The reviewers' queue has every disputed spot, and nothing else. A tile stays in the labelers' queue until two different labelers have reported it. So a picture that's `done` has two reports of each tile, and no open dispute.
 - (5) A spot is never agreed without a reviewer if one labeler drew two of its boxes in the same tile. That a spot's boxes are all of the same apple is only tested.
-- (6) What a labeler is told on claiming, giving back or reporting a tile doesn't depend on anyone's saved boxes, or on any spot or tally. That includes refusals, but not how long a reply takes.
-- (6) A job never has more workers than it needs, or is done twice by one of them, and nobody's claim takes another's place before its time is up.
-- (7) A report comes from the worker who holds the tile, and is never edited. It's only removed with its picture or when its labeler is rejected there, and a picture only while it lacks a report. A picture is matched after all its tiles, and not again without a rejection.
-- (8) Nobody holds a job of a paused picture, and a claim never picks one. A pause ends the holds on that picture alone, and leaves who has done each job as it was. What is proved of the other rules holds across pausing and resuming too.
+- (6) What a labeler is told on claiming, giving back or reporting a tile doesn't depend on anyone's saved boxes, or on any spot or count of mistakes. That includes refusals, but not how long a reply takes.
+- (6) A job never has more workers than it needs, and nobody does it twice. A claim takes another's place only once their hold has run out. That a hold lasts 30 minutes is only tested.
+- (7) A report comes from the worker who holds the tile, and is never edited. It's removed only if its labeler is rejected in that picture, or the picture is withdrawn. A picture can be withdrawn only while one of its tiles still needs a report. It's matched only after all its tiles are done, and not again without a rejection.
+- (8) Nobody holds a job of a paused picture, or is newly given one. A pause ends the holds on that picture alone, and doesn't change who has done each job. That the routes do mark it as paused or resumed is only tested.
 - (10) A labeler who is rejected in a picture has no report in it, no spot has a box of theirs, and none supports a listed apple. That a reviewer is shown only the spots' boxes is only tested.
-- (11) A labeler can be rejected just if they have a report in the picture. That removes their reports and holds in it, and leaves every other report and every other hold on a tile as it was. Each tile that lacks a report is queued again, and knows who has done it. They never hold one of its tiles again.
-- (13) Every picture has a web address of up to 2,000 bytes, and at most 256 tiles. A correction changes nothing else about the picture, and no other picture. A new URL alone changes no job, and is refused just if the store finds that another picture has it. Which values a request's body stands for is only tested.
+- (11) A labeler can be rejected just if they have a report in the picture. That removes their reports and holds in it, and leaves every other report and every other hold on a tile as it was. Each tile that lacks a report is queued again, for someone who hasn't done it. The rejected labeler never holds one of that picture's tiles again.
+- (13) Every picture has a URL of up to 2,000 bytes that passed the check for a web address, and at most 256 tiles. A correction doesn't pause or resume its picture, undo a rejection, or change another picture's URL or size. An allowed new URL alone takes no job from anyone, and is refused just if another picture has it.
 
 **Where the proofs stop:**
-- src/validity.stet says what's true of the saved rows. That's proved of a new server and of every route and job, and most of the above rests on it. Nothing checks it of the data that an earlier version saved.
-- The proofs about a report and a reply are of the functions that the handlers call. They don't cover signing in, JSON, the line in which a handler passes its inputs on, or a labeler's route that isn't listed in src/privacy.stet. They take the store's word for what it does.
-- They say nothing of a call that panics, which saves nothing. Matching and a verdict are worked out before their change, which checks each time that what they went by is still what's saved, and saves nothing if not.
-- "Fits" and "alike" are whatever src/marks.stet says, which is only tested.
+- They're of the functions that the routes call. They don't cover signing in, reading or writing JSON, whether a route passes the right values on, or a labeler's route that isn't listed in src/privacy.stet. They take the store's word for what it does.
+- They don't cover a repeat of an `idempotency-key`. A repeated claim can show a job that has been paused or corrected since, though it gives no hold on it.
+- Most of them rest on the rules for the saved data in src/validity.stet. A new server is proved to meet those, and every route and job to keep them. Nothing checks them of data that an earlier version saved.
+- They say nothing of a call that panics, which saves nothing. Matching and a verdict are worked out first and saved afterward. Each save checks that the data that they used is unchanged, and saves nothing if not.
+- What counts as "fits", "alike" or a web address is only tested.
 
 **Checked at every change to the data:** only a manager adds, corrects, pauses, resumes or withdraws a picture or rejects a labeler, and only a labeler reports. No two pictures share a URL, and a tile that's reported or held keeps its region. Nobody holds a job of a paused picture. A manager is still enabled after their own change, so the team always has one. A spot changes only once, when a reviewer or a manager who holds it settles it in their own name, and is removed only by a rejection. A rejection leaves no spot, and no report or hold of that labeler's. It sets the picture's verdicts aside, and the next matching may use only those. Rule 7's proved part and the state of both queues are checked again too.
 
