@@ -1494,6 +1494,69 @@ test "a verdict doesn't stand if its apple is agreed now, and doesn't come back 
   })
 }
 
+fn disputes_left(manager: TestClient, id: Str) -> Int {
+  manager.get("/pictures/{id}").int_at("disputes_left")
+}
+
+// Claims the next dispute, which has to be about this box, and draws these apples in it.
+fn settle_next(reviewer: TestClient, disputed: Drawn, apples: [Drawn]) {
+  job = claim_dispute(reviewer)
+  expect job.json_at("drawings.0.boxes") == list_json([disputed])
+  expect settle(reviewer, job, apples).status() == 204
+}
+
+test "a reviewer is asked again if a verdict's apple is gone with a rejected box" {
+  with_team(Team { meg, ann, bo, cy, rex, .. } => {
+    id = add_named(meg, "a")
+    small = (115, 65, 15, 15)
+    label(ann, id, 0, [small])
+    label_last(meg, bo, id, [p])
+    settle_next(rex, p, [p])
+    settle_next(rex, small, [])
+    _ = reject(meg, id, "bo")
+    label_last(meg, cy, id, [])
+    expect status_of(meg, id) == "reviewing" and disputes_left(meg, id) == 1
+    expect agreed(meg, id).is_empty()
+
+    settle_next(rex, small, [p])
+    expect status_of(meg, id) == "done" and agreed(meg, id) == ["100,50,50,50"]
+  })
+}
+
+test "a verdict away from a gone apple stands, and the one beside it is graded afresh" {
+  with_team(Team { meg, ann, bo, cy, rex, .. } => {
+    id = add_named(meg, "a")
+    whole = (0, 0, 500, 400)
+    label(ann, id, 0, [p, q])
+    label_last(meg, bo, id, [whole])
+    settle_next(rex, whole, [p])
+    settle_next(rex, p, [])
+    settle_next(rex, q, [q])
+    _ = reject(meg, id, "bo")
+    label_last(meg, cy, id, [])
+    expect agreed(meg, id) == ["300,50,50,50"] and behind_first_apple(meg, id) == ["ann", "rex"]
+    expect disputes_left(meg, id) == 1
+
+    settle_next(rex, p, [p])
+    expect ["ann", "cy"].map(name => grades_of(meg, name)) == ["2 good", "0 good, 2 missed"]
+  })
+}
+
+test "an apple that the labelers now agree on isn't gone, so the verdict beside it stands" {
+  with_team(Team { meg, ann, bo, cy, rex, .. } => {
+    id = add_named(meg, "a")
+    small = (145, 95, 30, 30)
+    label(ann, id, 0, [p, small])
+    label_last(meg, bo, id, [])
+    settle_next(rex, p, [p])
+    settle_next(rex, small, [])
+    _ = reject(meg, id, "bo")
+    label_last(meg, cy, id, [p])
+    expect status_of(meg, id) == "done" and agreed(meg, id) == ["100,50,50,50"]
+    expect behind_first_apple(meg, id) == ["ann", "cy"]
+  })
+}
+
 test "a verdict outlasts two rejections before the next matching, but not a withdrawal" {
   withdraws = each(true, false)
   with_team(Team { meg, ann, bo, cy, di, rex } => {
