@@ -32,6 +32,9 @@ pub type Settled {
   }
   claim every spot in @spots, mark in spot.marks { is_as_drawn(@found.tiles, mark) }
   claim every number, spot in @spots { is_kept_or_ruled(@found.spots[number], spot, @earlier) }
+  claim every number, spot in @spots {
+    spot == @found.spots[number] or is_clear_of_gone_apples(spot, @found.spots, @earlier)
+  }
 
 // A spot is as it was found, or else is a dispute that has an earlier verdict on the same boxes.
 pub spec fn is_kept_or_ruled(found: Spot, spot: Spot, earlier: [Ruling]) -> Bool {
@@ -44,6 +47,27 @@ pub spec fn is_kept_or_ruled(found: Spot, spot: Spot, earlier: [Ruling]) -> Bool
             and ruling.reviewer == verdict.reviewer
             and ruling.rects == verdict.rects
         }))
+}
+
+// Whether this is an apple of an earlier verdict whose spot is no more, and the labelers agree on
+// no box that shares half of its union with it.
+spec fn is_gone(apple: Rect, found: [Spot], earlier: [Ruling]) -> Bool {
+  (any ruling in earlier {
+    ruling.rects.has(apple) and every spot in found { boxes_of(spot) != ruling.boxes }
+  })
+    and every spot in found {
+      if spot.outcome is :agreed(box) {
+        2 * box.shared_area(apple) < box.area() + apple.area() - box.shared_area(apple)
+      }
+    }
+}
+
+pub spec fn is_clear_of_gone_apples(spot: Spot, found: [Spot], earlier: [Ruling]) -> Bool {
+  every apple: Rect {
+    if is_gone(apple, found, earlier) {
+      every mark in spot.marks { not mark.rect.overlaps(apple) }
+    }
+  }
 }
 
 pub fn Settled.new(take found: Matching, take earlier: List<Ruling>) -> Settled {
@@ -71,6 +95,9 @@ pub fn settle_again(
   }
 
   claim every number, spot in result { is_kept_or_ruled(found[number], spot, earlier) }
+  claim every number, spot in result {
+    spot == found[number] or is_clear_of_gone_apples(spot, found, earlier)
+  }
 
   var spots = copy found
   if earlier.is_empty() { return spots }
