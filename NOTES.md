@@ -18,6 +18,7 @@
 12. However often a picture is matched, no box is counted twice in a labeler's mistakes.
 13. A picture always has values that could have been added, and no two pictures share a URL.
 14. A correction is saved whole, and survives a restart. A refused one changes nothing.
+15. After a rejection, no old verdict settles a drawn box that overlaps a gone apple.
 
 ## Other rules
 Pictures and accounts
@@ -60,7 +61,8 @@ Rejecting
 - The rejected labeler loses any tile of the picture that they hold, and reviewers lose its disputes. Other labelers keep their tiles.
 - Holding a tile isn't a report, so rejecting someone who only holds one gets 409 `nothing_to_reject`, and they keep it.
 - Once every tile has two reports again, the picture is matched as if the rejected ones had never been sent. Its disputes are numbered afresh.
-- A verdict from the last matching stands if the new one has a spot with the same boxes of the same reports, unless one of its own boxes would now be refused as `already_agreed` or `outside_picture`. Every other verdict is dropped, and doesn't come back at a later matching.
+- At that matching, a set-aside verdict's apple is *gone* if no spot has just that verdict's drawn boxes any more, and no box that the labelers now agree on is alike to it.
+- A verdict from the last matching stands if the new one has a spot with the same boxes of the same reports, unless one of those overlaps a gone apple, or one of its own boxes would now be refused as `already_agreed` or `outside_picture`. Every other verdict is dropped, and doesn't come back at a later matching.
 
 Correcting
 - A field that's null or unknown gets 400.

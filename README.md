@@ -77,7 +77,7 @@ A new size gives it the tiles that it would have been added with. A tile that ke
 **A correction never throws a report away.** If a tile that has one would change, or a picture that's fully labeled would get another tile, it gets 409 `already_labeled`. To go ahead anyway, reject the labelers whose reports are in the way, or withdraw the picture if it's still being labeled.
 
 ## Rejecting a labeler's work
-The picture goes back to `labeling`, with no apples and no disputes. Other labelers do the rejected tiles, and then it's matched again. A verdict stands if its spot has the very same drawn boxes, unless its apple has been agreed elsewhere now, or a correction has left it outside the picture. The rejected labeler keeps their grades, as evidence, and everyone else's from that picture are taken back and given afresh. NOTES.md has the exact rules.
+The picture goes back to `labeling`, with no apples and no disputes. Other labelers do the rejected tiles, and then it's matched again. A verdict stands if its spot has the very same drawn boxes, unless its apple has been agreed elsewhere now, a correction has left it outside the picture, or one of those boxes overlaps a *gone* apple. That's an apple of a verdict whose spot is no more, which the labelers don't now agree on, so a reviewer is asked again. The rejected labeler keeps their grades, as evidence, and everyone else's from that picture are taken back and given afresh. NOTES.md has the exact rules.
 
 **Verdicts from before this feature didn't save their grades, or the order that they came in.** So a rejection works those grades out again, as if the picture's old verdicts had been given in the order of its disputes. That's exact if they were, as with one reviewer, or if the disputes lie apart from each other. Otherwise a labeler's `missed` can be off, and a box can be left under the wrong kind. No count goes below 0. If a labeler has no grade of the kind that was worked out for a box, one of their other boxes' is taken in its place, a good one first, so that no box counts twice.
 
@@ -107,6 +107,7 @@ The numbers are those of the rules in NOTES.md.
 - (10) A labeler who is rejected in a picture has no report in it, no spot has a box of theirs, and none supports a listed apple. That a reviewer is shown only the spots' boxes is only tested.
 - (11) A labeler can be rejected just if they have a report in the picture. That removes their reports and holds in it, and leaves every other report and every other hold on a tile as it was. Each tile that lacks a report is queued again, for someone who hasn't done it. The rejected labeler never holds one of that picture's tiles again.
 - (13) Every picture has a URL of up to 2,000 bytes that passed the check for a web address, and at most 256 tiles. A correction doesn't pause or resume its picture, undo a rejection, or change another picture's URL or size. An allowed new URL alone takes no job from anyone, and is refused just if another picture has it.
+- (15) At a matching after a rejection, no earlier verdict settles a spot in which a drawn box overlaps a gone apple. That the other verdicts do stand is only tested.
 
 **Where the proofs stop:**
 - They're of the functions that the routes call. They don't cover signing in, reading or writing JSON, whether a route passes the right values on, or a labeler's route that isn't listed in src/privacy.stet. They take the store's word for what it does.

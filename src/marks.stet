@@ -41,6 +41,11 @@ fn likeness_within(a: Rect, a_window: Rect, b: Rect, b_window: Rect) -> Int {
   1_000 * shared / (a.shared_area(b_window) + b.shared_area(a_window) - shared)
 }
 
+// For the boxes around two whole apples.
+pub fn are_alike(a: Rect, b: Rect) -> Bool {
+  likeness_within(a, everywhere, b, everywhere) >= alike
+}
+
 pub fn Mark.likeness(self, other: Mark) -> Int {
   likeness_within(@rect, @window, other.rect, other.window)
 }

@@ -77,20 +77,20 @@ test "old verdicts that were given in order are taken back exactly, along with a
 }
 
 test "old verdicts that were given out of order leave no count negative, and no box counted twice" {
-  var state = labeled([left], [right])
-  state.settle(1, [whole])
-  state.settle(0, [])
+  var state = labeled([left, Box { ..whole, x: 200 }], [right])
+  state.settle(2, [whole])
+  for number in 0..2 { state.settle(number, []) }
   state.forget_grades()
 
-  // In the order of the spots, Ann's box would have been extra.
-  expect state.grades("ann") == (1, [])
+  // In the order of the spots, Ann's first box would have been extra too.
+  expect state.grades("ann") == (1, [(:extra, 1)])
   state.reject("bo")
   expect state.grades("ann") == (0, [])
 
-  // The old verdict about her box stands.
+  // The old verdict about her second box stands. Her first overlaps an apple that's gone.
   state.label("cy", [])
   matcher.match_now(edit state, "a")
-  expect state.grades("ann") == (0, [(:extra, 1)])
+  expect state.grades("ann") == (0, [(:extra, 1)]) and state.dispute_jobs.all().keys() == [("a", 0)]
 }
 
 test "old verdicts are taken back once, even if two rejections read them at the same time" {

@@ -1,10 +1,10 @@
 // Gives a picture's earlier verdicts again, in the spots that a rejection left as they were.
 import ./geometry { Rect, hull }
-import ./marks { MarkId }
+import ./marks { MarkId, are_alike }
 import ./matching { Matching, is_as_drawn, was_drawn }
 import ./neighbors { Neighbors }
 import ./spots { Spot, Verdict }
-import ./tiling { Grid }
+import ./tiling { Grid, TileSize }
 
 // A verdict, and the drawn boxes that it was about.
 pub data Ruling { boxes: List<MarkId>, reviewer: Text, rects: List<Rect> }
@@ -56,10 +56,12 @@ spec fn is_gone(apple: Rect, found: [Spot], earlier: [Ruling]) -> Bool {
     ruling.rects.has(apple) and every spot in found { boxes_of(spot) != ruling.boxes }
   })
     and every spot in found {
-      if spot.outcome is :agreed(box) {
-        2 * box.shared_area(apple) < box.area() + apple.area() - box.shared_area(apple)
-      }
+      if spot.outcome is :agreed(box) { not share_half(box, apple) }
     }
+}
+
+spec fn share_half(a: Rect, b: Rect) -> Bool {
+  2 * a.shared_area(b) >= a.area() + b.area() - a.shared_area(b)
 }
 
 pub spec fn is_clear_of_gone_apples(spot: Spot, found: [Spot], earlier: [Ruling]) -> Bool {
@@ -106,20 +108,48 @@ pub fn settle_again(
     extent_of(found[number], rulings[number].map(at => earlier[at].rects) else [])
   }))
 
+  gone = Atlas(grid.tile_size, gone_apples(grid, found, earlier))
   for number, spot in found {
     ruling = earlier[rulings[number] else continue]
     if spot.outcome is not :disputed(_) { continue }
 
+    // The reviewer may have left that apple out here only because they had drawn it elsewhere.
+    if spot.marks.any(mark => not gone.overlapping(mark.rect).is_empty()) { continue }
+
     // A correction may have made the picture smaller.
     if not ruling.rects.all(rect => grid.picture().contains(rect)) { continue }
     var others = Neighbors { region: atlas.extents[number] }
-    for other in atlas.overlapping(number) { others.add(spots[other]) }
+    for other in atlas.overlapping(others.region) {
+      if other != number { others.add(spots[other]) }
+    }
+
     if others.find_agreed(ruling.rects) is not none { continue }
     grades = others.grade(grid, spot, ruling.rects, labelers)
     spots[number].review(grid, ruling.reviewer, ruling.rects, grades)
   }
 
   spots
+}
+
+fn gone_apples(grid: Grid, found: [Spot], earlier: [Ruling]) -> List<Rect> {
+  claim every apple: Rect {
+    if is_gone(apple, found, earlier) { result.has(apple) }
+  }
+
+  remaining = Set.of(found.map(spot => boxes_of(spot)))
+  agreed = Atlas(grid.tile_size, agreed_boxes(found))
+  earlier
+    .filter(ruling => not remaining.has(ruling.boxes))
+    .flat_map(ruling => ruling.rects)
+    .filter(apple => not agreed.has_alike(apple))
+}
+
+fn agreed_boxes(spots: [Spot]) -> List<Rect> {
+  claim every box in result {
+    any spot in spots { spot.outcome == :agreed(box) }
+  }
+
+  spots.filter_map(spot => if spot.outcome is :agreed(box) { some(box) } else { none })
 }
 
 // For each spot, the position of the ruling about just its boxes, if there is one.
@@ -140,26 +170,67 @@ fn rulings_for(spots: [Spot], rulings: [Ruling]) -> List<Size?> {
 // marks.
 fn extent_of(spot: Spot, apples: [Rect]) -> Rect { hull(apples + [spot.extent()]) }
 
-// Finds the spots near another without a look at them all, since 100,000 verdicts may stand. The
-// picture is divided into squares, each of which lists the extents that reach into it.
-type Atlas { side: Int, extents: List<Rect>, squares: Map<(Int, Int), List<Size>> }
+type Square = (Int, Int)  // a row and a column
+type Squares = Map<Square, List<Size>>
 
-fn Atlas.new(side: Int, take extents: List<Rect>) -> Atlas {
-  var squares = Map<(Int, Int), List<Size>>()
+// Finds the rectangles near another without a look at them all, since 100,000 verdicts may stand.
+// The picture is divided into squares, each of which lists the extents that reach into it.
+type Atlas { side: TileSize, extents: List<Rect>, squares: Squares }
+  claim every number, extent in @extents, square: Square {
+    if is_under(square, extent, @side) { is_listed(@squares, square, number) }
+  }
+
+spec fn is_listed(squares: Squares, square: Square, number: Size) -> Bool {
+  squares.get(square) is some(listed) and listed.has(number)
+}
+
+fn Atlas.new(side: TileSize, take extents: List<Rect>) -> Atlas {
+  claim result.extents == old extents
+
+  var squares = Map<Square, List<Size>>()
   for number, extent in extents {
-    for square in squares_under(extent, side) { squares.get_or_insert(square, []).push(number) }
+    invariant every done in 0..number, square: Square {
+      if is_under(square, extents[done], side) { is_listed(squares, square, done) }
+    }
+
+    list_in(edit squares, squares_under(extent, side), number)
   }
 
   Atlas { side, extents, squares }
 }
 
-// The other extents that overlap this one, in order.
-fn Atlas.overlapping(self, number: Size) -> List<Size> {
-  extent = @extents[number]
+fn list_in(edit squares: Squares, wanted: [Square], number: Size) {
+  claim every square in wanted { is_listed(squares, square, number) }
+  claim every square: Square, other: Size {
+    if is_listed(old squares, square, other) { is_listed(squares, square, other) }
+  }
+
+  for square in wanted { squares.get_or_insert(square, []).push(number) }
+}
+
+// The positions of the extents that overlap this rectangle, in order.
+fn Atlas.overlapping(self, rect: Rect) -> List<Size> {
+  claim every number, extent in @extents {
+    if extent.overlaps(rect) { result.has(number) }
+  }
+
   var found = List<Size>()
-  for square in squares_under(extent, @side) {
-    listed = @squares.get(square) else panic("an extent is in each of its squares")
-    found.append(listed.filter(other => other != number and @extents[other].overlaps(extent)))
+  squares = squares_under(rect, @side)
+  for at, square in squares {
+    invariant every done in squares[..at], number in 0..@extents.size {
+      if is_listed(@squares, done, number) and @extents[number].overlaps(rect) { found.has(number) }
+    }
+
+    listed = @squares.get(square) else continue
+    found.append(listed.filter(number => @extents[number].overlaps(rect)))
+  }
+
+  // Two rectangles that overlap both reach into the square where their common part starts.
+  prove every number, extent in @extents {
+    if extent.overlaps(rect) { found.has(number) }
+  } by {
+    spec corner = (max(extent.top, rect.top) / @side, max(extent.left, rect.left) / @side)
+    prove is_under(corner, extent, @side) and is_under(corner, rect, @side)
   }
 
   found.sort()
@@ -167,10 +238,37 @@ fn Atlas.overlapping(self, number: Size) -> List<Size> {
   found
 }
 
-fn squares_under(rect: Rect, side: Int) -> List<(Int, Int)> {
-  var squares = List<(Int, Int)>()
+fn Atlas.has_alike(self, rect: Rect) -> Bool {
+  claim if result {
+    any extent in @extents { share_half(extent, rect) }
+  }
+
+  @overlapping(rect).any(number => are_alike(@extents[number], rect))
+}
+
+spec fn is_under(square: Square, rect: Rect, side: TileSize) -> Bool {
+  rect.top / side <= square.0 < rect.bottom.ceil_div(side)
+    and rect.left / side <= square.1 < rect.right.ceil_div(side)
+}
+
+fn squares_under(rect: Rect, side: TileSize) -> List<Square> {
+  claim every square: Square {
+    if is_under(square, rect, side) { result.has(square) }
+  }
+
+  var squares = List<Square>()
   for row in rect.top / side..rect.bottom.ceil_div(side) {
-    for column in rect.left / side..rect.right.ceil_div(side) { squares.push((row, column)) }
+    invariant every square: Square {
+      if is_under(square, rect, side) and square.0 < row { squares.has(square) }
+    }
+
+    for column in rect.left / side..rect.right.ceil_div(side) {
+      invariant every square: Square {
+        if is_under(square, rect, side) and square < (row, column) { squares.has(square) }
+      }
+
+      squares.push((row, column))
+    }
   }
 
   squares
