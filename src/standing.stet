@@ -1,10 +1,11 @@
 // Gives a picture's earlier verdicts again, in the spots that a rejection left as they were.
+import ./atlas { Atlas }
 import ./geometry { Rect, hull }
 import ./marks { MarkId, are_alike }
 import ./matching { Matching, is_as_drawn, was_drawn }
 import ./neighbors { Neighbors }
 import ./spots { Spot, Verdict }
-import ./tiling { Grid, TileSize }
+import ./tiling { Grid }
 
 // A verdict, and the drawn boxes that it was about.
 pub data Ruling { boxes: List<MarkId>, reviewer: Text, rects: List<Rect> }
@@ -141,7 +142,7 @@ fn gone_apples(grid: Grid, found: [Spot], earlier: [Ruling]) -> List<Rect> {
   earlier
     .filter(ruling => not remaining.has(ruling.boxes))
     .flat_map(ruling => ruling.rects)
-    .filter(apple => not agreed.has_alike(apple))
+    .filter(apple => not has_alike(agreed, apple))
 }
 
 fn agreed_boxes(spots: [Spot]) -> List<Rect> {
@@ -150,6 +151,14 @@ fn agreed_boxes(spots: [Spot]) -> List<Rect> {
   }
 
   spots.filter_map(spot => if spot.outcome is :agreed(box) { some(box) } else { none })
+}
+
+fn has_alike(atlas: Atlas, rect: Rect) -> Bool {
+  claim if result {
+    any extent in atlas.extents { share_half(extent, rect) }
+  }
+
+  atlas.overlapping(rect).any(number => are_alike(atlas.extents[number], rect))
 }
 
 // For each spot, the position of the ruling about just its boxes, if there is one.
@@ -169,107 +178,3 @@ fn rulings_for(spots: [Spot], rulings: [Ruling]) -> List<Size?> {
 // The smallest rectangle around a spot and the apples that it may get. An agreed box lies among its
 // marks.
 fn extent_of(spot: Spot, apples: [Rect]) -> Rect { hull(apples + [spot.extent()]) }
-
-type Square = (Int, Int)  // a row and a column
-type Squares = Map<Square, List<Size>>
-
-// Finds the rectangles near another without a look at them all, since 100,000 verdicts may stand.
-// The picture is divided into squares, each of which lists the extents that reach into it.
-type Atlas { side: TileSize, extents: List<Rect>, squares: Squares }
-  claim every number, extent in @extents, square: Square {
-    if is_under(square, extent, @side) { is_listed(@squares, square, number) }
-  }
-
-spec fn is_listed(squares: Squares, square: Square, number: Size) -> Bool {
-  squares.get(square) is some(listed) and listed.has(number)
-}
-
-fn Atlas.new(side: TileSize, take extents: List<Rect>) -> Atlas {
-  claim result.extents == old extents
-
-  var squares = Map<Square, List<Size>>()
-  for number, extent in extents {
-    invariant every done in 0..number, square: Square {
-      if is_under(square, extents[done], side) { is_listed(squares, square, done) }
-    }
-
-    list_in(edit squares, squares_under(extent, side), number)
-  }
-
-  Atlas { side, extents, squares }
-}
-
-fn list_in(edit squares: Squares, wanted: [Square], number: Size) {
-  claim every square in wanted { is_listed(squares, square, number) }
-  claim every square: Square, other: Size {
-    if is_listed(old squares, square, other) { is_listed(squares, square, other) }
-  }
-
-  for square in wanted { squares.get_or_insert(square, []).push(number) }
-}
-
-// The positions of the extents that overlap this rectangle, in order.
-fn Atlas.overlapping(self, rect: Rect) -> List<Size> {
-  claim every number, extent in @extents {
-    if extent.overlaps(rect) { result.has(number) }
-  }
-
-  var found = List<Size>()
-  squares = squares_under(rect, @side)
-  for at, square in squares {
-    invariant every done in squares[..at], number in 0..@extents.size {
-      if is_listed(@squares, done, number) and @extents[number].overlaps(rect) { found.has(number) }
-    }
-
-    listed = @squares.get(square) else continue
-    found.append(listed.filter(number => @extents[number].overlaps(rect)))
-  }
-
-  // Two rectangles that overlap both reach into the square where their common part starts.
-  prove every number, extent in @extents {
-    if extent.overlaps(rect) { found.has(number) }
-  } by {
-    spec corner = (max(extent.top, rect.top) / @side, max(extent.left, rect.left) / @side)
-    prove is_under(corner, extent, @side) and is_under(corner, rect, @side)
-  }
-
-  found.sort()
-  found.dedup()
-  found
-}
-
-fn Atlas.has_alike(self, rect: Rect) -> Bool {
-  claim if result {
-    any extent in @extents { share_half(extent, rect) }
-  }
-
-  @overlapping(rect).any(number => are_alike(@extents[number], rect))
-}
-
-spec fn is_under(square: Square, rect: Rect, side: TileSize) -> Bool {
-  rect.top / side <= square.0 < rect.bottom.ceil_div(side)
-    and rect.left / side <= square.1 < rect.right.ceil_div(side)
-}
-
-fn squares_under(rect: Rect, side: TileSize) -> List<Square> {
-  claim every square: Square {
-    if is_under(square, rect, side) { result.has(square) }
-  }
-
-  var squares = List<Square>()
-  for row in rect.top / side..rect.bottom.ceil_div(side) {
-    invariant every square: Square {
-      if is_under(square, rect, side) and square.0 < row { squares.has(square) }
-    }
-
-    for column in rect.left / side..rect.right.ceil_div(side) {
-      invariant every square: Square {
-        if is_under(square, rect, side) and square < (row, column) { squares.has(square) }
-      }
-
-      squares.push((row, column))
-    }
-  }
-
-  squares
-}
