@@ -859,6 +859,55 @@ test "a slice of another spot's apple isn't a split of this spot's" {
   })
 }
 
+// Ann and Bo both send these boxes for a picture's two tiles. Matching may agree only real apples,
+// and a reviewer has to be able to draw the rest.
+fn check_apples(height: Int, left: [Drawn], right: [Drawn], apples: [Drawn]) {
+  with_team(Team { meg, ann, bo, rex, .. } => {
+    id = add_picture(meg, 900, height)
+    for labeler in [ann, bo] {
+      label(labeler, id, 0, left)
+      label(labeler, id, 1, right)
+    }
+
+    wait_for_matching(meg, id)
+    wanted = apples.map(((x, y, w, h)) => "{x},{y},{w},{h}")
+    expect agreed(meg, id).filter(box => not wanted.has(box)) == []
+
+    missing = apples.filter(((x, y, w, h)) => not agreed(meg, id).has("{x},{y},{w},{h}"))
+    if not missing.is_empty() {
+      expect settle(rex, claim_dispute(rex), missing).status() == 204
+    }
+
+    expect status_of(meg, id) == "done" and agreed(meg, id).sorted() == wanted.sorted()
+  })
+}
+
+test "two apples behind a third aren't agreed as one wide box and a false apple" {
+  from = each(0, 1)  // with and without the one in front
+  left: List<Drawn> = [(368, 104, 144, 206), (443, 302, 69, 130), (261, 199, 251, 285)]
+  right: List<Drawn> = [(0, 104, 126, 206), (0, 158, 293, 298), (0, 347, 67, 131)]
+  apples: List<Drawn> = [(368, 104, 206, 206), (443, 158, 298, 298), (261, 199, 254, 285)]
+  check_apples(500, left[from..], right[from..], apples[from..])
+}
+
+test "two apples behind a third aren't agreed as one if the left one stops at the tile's edge" {
+  check_apples(
+    500,
+    [(358, 76, 154, 262), (444, 330, 68, 90), (303, 244, 207, 219)],
+    [(0, 76, 172, 262), (0, 244, 204, 183), (0, 353, 62, 106)],
+    [(358, 76, 262, 262), (444, 244, 208, 183), (303, 244, 207, 219)],
+  )
+}
+
+test "two apples that meet at a tile's edge aren't agreed as three" {
+  check_apples(
+    400,
+    [(208, 50, 300, 300), (452, 80, 60, 240)],
+    [(0, 80, 60, 240), (4, 50, 300, 300)],
+    [(208, 50, 300, 300), (452, 50, 300, 300)],
+  )
+}
+
 test "a picture can be withdrawn until its last tile is labeled" {
   with_server(() => {
     meg = log_in("meg")
