@@ -1,7 +1,7 @@
 // Matching is tried on made-up orchards, where the real apples are known. They're round, hide each
 // other and straddle the tiles, and the labelers' hands shake.
 import random
-import ./geometry { Rect }
+import ./geometry { Rect, hull }
 import ./matching { Drawing, Pair }
 import ./spots { Spot }
 import ./tiling { Grid }
@@ -137,7 +137,15 @@ test "an apple that only one labeler sees is never agreed, and never lost" {
 // Apples that are several times as wide as the overlap cross it side by side, so that both tiles
 // show a piece of each. README.md says what can go wrong with still wider ones.
 test "the agreed boxes are real apples, for apples up to ten times as wide as the overlap" {
-  (overlap, count, widest) = each((16, 150, 160), (32, 50, 320), (64, 40, 400), (64, 16, 640))
+  // `usual` is how many are agreed if no slice is doubted. Doubt may cost one more in a hundred.
+  (overlap, count, widest, usual) = each(
+    (16, 150, 160, 148_083),
+    (32, 50, 320, 48_834),
+    (64, 40, 400, 39_006),
+    (64, 16, 640, 15_081),
+    (128, 16, 640, 14_986),
+  )
+
   cuts = Grid { ..grid, overlap }
   var rng = random.new(3), agreed = 0
   for _ in 0..1_000 {
@@ -145,5 +153,73 @@ test "the agreed boxes are real apples, for apples up to ten times as wide as th
     agreed += check_against(apples, matched(edit rng, apples, apples, cuts), cuts)
   }
 
-  expect agreed >= 900 * count
+  expect agreed >= usual - 10 * count
+}
+
+// Two tiles, side by side or one above the other.
+fn two_tiles(overlap: Int, is_upright: Bool) -> Grid {
+  (width, height) = if is_upright { (512, 1_024 - overlap) } else { (1_024 - overlap, 512) }
+  Grid { width, height, tile_size: 512, overlap }
+}
+
+test "two round apples that meet in an overlap are agreed as they are, or disputed" {
+  (overlap, is_upright) = (each(32, 64, 128), each(false, true))
+  cuts = two_tiles(overlap, is_upright)
+  var rng = random.new(4)
+  for _ in 0..3_000 {
+    // Each ends within a few pixels of the overlap's far side.
+    radii = List.filled_by(2, _ => rng.between(overlap, min(5 * overlap, 250)))
+    along = [512 + rng.between(-10, 10) - radii[0], 512 - overlap + rng.between(-10, 10) + radii[1]]
+    apples = List.filled_by(2, at => {
+      across = rng.between(216, 296)
+      (x, y) = if is_upright { (across, along[at]) } else { (along[at], across) }
+      Apple { x, y, radius: radii[at] }
+    })
+
+    _ = check_against(apples, matched(edit rng, apples, apples, cuts), cuts)
+  }
+}
+
+// What two tiles side by side show of an apple from `left` to `right`. Other apples may hide any
+// part of the slice that's in the far tile, as long as a fifth of the apple's height shows.
+fn partly_hidden(edit rng: random.Rng, cuts: Grid, left: Int, right: Int) -> List<Rect> {
+  height = rng.between(100, 350)
+  (top, shown) = (rng.below(512 - height), rng.between(height / 5, height))
+  from = top + rng.between(0, height - shown)
+  apple = Rect { left, top, right, bottom: top + height }
+  List.filled_by(2, number => {
+    tile = cuts.tile(number)
+    (y0, y1) = if apple.is_mostly_in(tile) { (top, top + height) } else { (from, from + shown) }
+    clipped(left, y0, right, y1, tile) else panic("the apple reaches both tiles")
+  })
+}
+
+test "two partly hidden apples that cross an overlap are agreed as they are, or disputed" {
+  (overlap, is_upright) = (each(32, 64, 128), each(false, true))
+  cuts = two_tiles(overlap, false)
+  var rng = random.new(5), agreed = 0
+  for _ in 0..3_000 {
+    (end, start) = (512 + rng.between(-8, 40), 512 - overlap - rng.between(-8, 40))
+    seen = [
+      partly_hidden(edit rng, cuts, end - rng.between(2 * overlap + 90, 450), end),
+      partly_hidden(edit rng, cuts, start, start + rng.between(2 * overlap + 90, 450)),
+    ].map(parts => parts.map(part => if is_upright { flipped(part) } else { part }))
+
+    tiles = List.filled_by(2, tile => {
+      rects = seen.map(parts => parts[tile])
+      Pair(Drawing { labeler: "ann", rects }, Drawing { labeler: "bo", rects })
+    })
+
+    spots = matching.match_picture(two_tiles(overlap, is_upright), tiles)
+    for found in spots.flat_map(spot => spot.apples()) {
+      expect seen.map(parts => hull(parts)).has(found.rect)
+      agreed += 1
+    }
+  }
+
+  expect agreed >= 1_500  // of 6,000, since disputing them all would be too easy
+}
+
+fn flipped(rect: Rect) -> Rect {
+  Rect { left: rect.top, top: rect.left, right: rect.bottom, bottom: rect.right }
 }
