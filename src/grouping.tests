@@ -1,9 +1,10 @@
 import ./geometry { Rect }
-import ./helpers { drawn, span }
+import ./helpers { drawn, span, two_tiles }
 
 // Each group, as in "ann0 bo1".
 fn groups(marks: [Mark]) -> List<Text> {
-  group(marks).map(found => found.map(mark => "{mark.id.labeler}{mark.id.number}").join(" "))
+  group(two_tiles, marks)
+    .map(found => found.map(mark => "{mark.id.labeler}{mark.id.number}").join(" "))
 }
 
 fn in_one_tile(ann: [Rect], bo: [Rect]) -> List<Text> {
@@ -41,6 +42,16 @@ test "pieces that a tile's edge cut are joined, however little they share" {
 
   sliver = Rect { left: 448, top: 135, right: 451, bottom: 165 }
   expect groups(drawn(0, "ann", [span(351, 451)]) + drawn(1, "bo", [sliver])) == ["ann0 bo0"]
+}
+
+test "two slices that are most like each other join the apples that they may be slices of" {
+  // The slices are those of round apples, which are shorter.
+  slices = [span(452, 512), span(448, 508)].map(rect => Rect { ..rect, top: 110, bottom: 190 })
+  (left, right) = (drawn(0, "ann", [span(208, 508), slices[0]]), [slices[1], span(452, 752)])
+  expect groups(left + drawn(1, "bo", right)) == ["ann0 ann1 bo0 bo1"]
+
+  // With no apple for the other to be a slice of, they're the two pieces of a small one.
+  expect groups(left + drawn(1, "bo", right[..1])) == ["ann0", "ann1 bo0"]
 }
 
 test "boxes that stop short of the edges aren't pieces" {

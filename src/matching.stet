@@ -77,7 +77,7 @@ pub fn match_picture(grid: Grid, tiles: [Pair]) -> List<Spot> uses nothing {
   claim every spot in result, mark in spot.marks { is_as_drawn(tiles, mark) }
   claim every spot in result { spot.outcome is not :reviewed(_) }
 
-  groups = grouping.group(all_marks(grid, tiles))
+  groups = grouping.group(grid, all_marks(grid, tiles))
   var found = List<Spot>()
   for at, marks in groups {
     invariant every id: MarkId {

@@ -78,12 +78,36 @@ fn joins(all: [Drawn], a: Drawn, b: Drawn) -> Bool {
     and (is_best_match(all, b, a) or is_half_in(a.sides, b.sides))
 }
 
+fn Drawn.may_be_slice_of(self, whole: Drawn) -> Bool {
+  @tile != whole.tile
+    and @tile + whole.tile != 3
+    and likeness(self, whole) >= 100
+    and 2 * area(@part_of(whole.sides)) < area(whole.sides)
+    and 4 * area(common(@sides, whole.sides)) >= 3 * area(whole.part_of(@sides))
+}
+
+// Whether `a` may be a slice of `whole`, and each box of that report that it joins anyway may be a
+// slice of another box of `a`'s report. These go by position, since a report can repeat a box.
+fn joins_in_doubt(all: [Drawn], a: Int, whole: Int) -> Bool {
+  all[a].may_be_slice_of(all[whole]) and every b in all {
+    if is_same_report(b, all[whole]) and (joins(all, all[a], b) or joins(all, b, all[a])) {
+      any at, other in all {
+        at != a and is_same_report(other, all[a]) and b.may_be_slice_of(other)
+      }
+    }
+  }
+}
+
+fn draws_in(all: [Drawn], a: Int, b: Int) -> Bool {
+  joins(all, all[a], all[b]) or joins_in_doubt(all, a, b)
+}
+
 fn spots_of(all: [Drawn]) -> List<List<Drawn>> {
-  var spots = List<List<Drawn>>()
-  for box in all {
-    var joined: List<Drawn> = [box], apart = List<List<Drawn>>()
+  var spots = List<List<Int>>()
+  for at in 0..all.size {
+    var joined: List<Int> = [at], apart = List<List<Int>>()
     for spot in spots {
-      if spot.any(other => joins(all, box, other) or joins(all, other, box)) {
+      if spot.any(other => draws_in(all, at, other) or draws_in(all, other, at)) {
         joined.extend(spot)
       } else {
         apart.push(spot)
@@ -93,7 +117,7 @@ fn spots_of(all: [Drawn]) -> List<List<Drawn>> {
     spots = apart + [joined]
   }
 
-  spots
+  spots.map(spot => spot.map(at => all[at]))
 }
 
 // The agreed box, or the reason for the dispute.
@@ -216,6 +240,36 @@ test "matching finds the same spots as the plain version, and decides each alike
   for kind in ["[", "count", "missed", "outline", "cut_off"] {
     expect outcomes.count(outcome => outcome.starts_with(kind)) >= 100
   }
+}
+
+test "matching doubts the same slices as the plain version" {
+  var rng = random.new(3), doubted = 0
+  for _ in 0..3_000 {
+    // These reach about to the far side of the overlap, or a little past it.
+    apples = List.filled_by(rng.between(2, 3), at => {
+      (start, end) = if at % 2 == 0 {
+        (rng.below(35), rng.between(56, 72))
+      } else {
+        (rng.between(40, 56), rng.between(77, 112))
+      }
+
+      top = rng.below(60)
+      sides: Sides = [start, top, end, top + rng.between(20, 50)]
+      sides
+    })
+
+    all = draw(edit rng, apples, 0.3)
+    expect matched(all) == spots_of(all).map(spot => describe(spot, outcome_of(spot))).sorted()
+    is_doubted = any a in 0..all.size, b in 0..all.size {
+      joins_in_doubt(all, a, b)
+        and not joins(all, all[a], all[b])
+        and not joins(all, all[b], all[a])
+    }
+
+    if is_doubted { doubted += 1 }
+  }
+
+  expect doubted >= 100
 }
 
 // This doesn't go by the rules, but by the harm: a reviewer's time wasted, or a box that's moved.

@@ -171,7 +171,7 @@ test "two round apples that meet in an overlap are agreed as they are, or disput
     radii = List.filled_by(2, _ => rng.between(overlap, min(5 * overlap, 250)))
     along = [512 + rng.between(-10, 10) - radii[0], 512 - overlap + rng.between(-10, 10) + radii[1]]
     apples = List.filled_by(2, at => {
-      across = rng.between(216, 296)
+      across = rng.between(216, 296).clamp(radii[at], 512 - radii[at])  // inside the picture
       (x, y) = if is_upright { (across, along[at]) } else { (along[at], across) }
       Apple { x, y, radius: radii[at] }
     })
