@@ -84,10 +84,19 @@ The picture goes back to `labeling`, with no apples and no disputes. Other label
 Other writes wait while a rejection is saved, which takes about 1.5 s for the largest picture. The first start on older data indexes its reports, and an older build refuses the data once this one has used it.
 
 ## When a wrong box can be agreed
-The boxes alone can't settle these three cases at a tile's edge, so no reviewer is asked.
-- **The overlap is under a tenth of an apple's width.** Two apples that hide each other at the edge can then be agreed as one. The default of 64 is enough for apples of up to 640 pixels.
-- **All four labelers stop 4 pixels or more short of the edge.** Their boxes count as whole apples, so one wide apple can be agreed as two.
-- **Two apples both cross an overlap, and all four labelers leave out the slice of the far one.** That looks just like one long apple, so the two are agreed as one.
+Where two apples' slices at a tile's edge could be taken for each other's, a reviewer is asked. In these cases nobody is. They're all that reviews and searches of millions of made-up apples have found, which doesn't prove that there are no more.
+
+Even if everyone draws exactly:
+- **The overlap is under a tenth of an apple's width.** Two apples that hide each other at the edge can then be agreed as one, and their slices as a false apple. The default of 64 suits apples of up to 640 pixels.
+- **Two apples both cross an overlap, and others hide most of their slices.** They can be agreed as one wide box and a false apple, if a slice is under a tenth as long as its apple along the edge, or its apple's box in the other tile is at most twice as wide as the overlap.
+- **Crowded apples end in the same part of an overlap, or at a corner of four tiles.** One can take another's thin slice for its own, which stretches its box to the end of that slice.
+- **An apple is hidden across the overlap, and shows on both sides.** It's agreed as two.
+
+If the labelers slip:
+- **All four stop 4 pixels or more short of the edge.** Their boxes count as whole apples, so one wide apple can be agreed as two.
+- **One draws up to the edge, the other stops 8 pixels or more short, and the rest is left out of the next tile.** Their average isn't cut off, so part of the apple is agreed as all of it.
+- **Two apples both cross an overlap, and all four leave out the slice of the far one.** That looks just like one long apple, so the two are agreed as one.
+- **Both labelers of a tile make the same mistake.** If both draw an apple twice, it's agreed as two. And one loose box that's still alike to the other's moves the agreed box halfway to it.
 
 ## How sure it is
 The numbers are those of the rules in NOTES.md.
@@ -119,7 +128,7 @@ The numbers are those of the rules in NOTES.md.
 **Checked at every change to the data:** only a manager adds, corrects, pauses, resumes or withdraws a picture or rejects a labeler, and only a labeler reports. No two pictures share a URL, and a tile that's reported or held keeps its region. Nobody holds a job of a paused picture. A manager is still enabled after their own change, so the team always has one. A spot changes only once, when a reviewer or a manager who holds it settles it in their own name, and is removed only by a rejection. A rejection leaves no spot, and no report or hold of that labeler's. It sets the picture's verdicts aside, and the next matching may use only those. Rule 7's proved part and the state of both queues are checked again too.
 
 **Only tested:**
-- Which boxes are grouped, which spots are disputed and why, and where an agreed box lies. Matching is compared with a plain version of NOTES.md on 6,000 small pictures. Apples that everyone drew exactly are agreed exactly. On made-up orchards with shaky labelers, over 99% of the apples are agreed within 2 pixels, none wrongly, and the rest go to a reviewer. None is agreed wrongly with larger apples either, up to ten times as wide as the overlap. The cases in which a wrong box can be are listed above.
+- Which boxes are grouped, which spots are disputed and why, and where an agreed box lies. Matching is compared with a plain version of NOTES.md on 6,000 small pictures. Apples that everyone drew exactly are agreed exactly. On made-up orchards with shaky labelers, over 99% of the apples are agreed within 2 pixels, none wrongly, and the rest go to a reviewer. None is agreed wrongly with larger apples either, up to ten times as wide as the overlap, nor with pairs that meet in an overlap, round or partly hidden. Doubting slices sends under one more apple in 100 to a reviewer. The cases in which a wrong box can be are listed above.
 - That the labelers' names and the order of their boxes make no difference to what's agreed, and that the order of the disputes doesn't show who drew what.
 - Which job a worker gets, where each tile lies, what a reviewer is shown, which verdicts are refused, and how mistakes are graded and counted. Labelers who draw exactly get no mistakes, if each apple is drawn in the first dispute that has a piece of it.
 - That the handlers pass the right data to and from the proved code, and what each role may call. Two servers that differ only in one labeler's boxes send the other labelers the same replies.

@@ -124,3 +124,36 @@ test "the order of the spots and of their boxes doesn't depend on who drew what"
 fn in_order(spots: [Spot]) -> List<List<(Int, Rect)>> {
   spots.map(spot => spot.marks.map(mark => (mark.id.tile, mark.rect)))
 }
+
+fn at(left: Int, right: Int, top: Int, bottom: Int) -> Rect { Rect { left, top, right, bottom } }
+
+// If a change ends one of these, take it off that list.
+test "README.md's wrong boxes are still agreed" {
+  // Two apples are joined crosswise, if their slices are very short or they're narrow.
+  for (start, end, height) in [(261, 741, 30), (400, 560, 130)] {
+    left = [at(start, 512, 100, 450), at(443, 512, 300, 300 + height)]
+    right = [at(448, 515, 300, 300 + height), at(448, end, 100, 450)]
+    expect agreed(left, right) == [at(start, end, 100, 450), at(443, 515, 300, 300 + height)]
+  }
+
+  // The first apple ends at 457, and takes the slice of the second, which ends at 465.
+  left = [at(291, 457, 160, 320), at(0, 465, 88, 500)]
+  expect agreed(left, [at(448, 465, 178, 200)]).has(at(291, 465, 160, 320))
+
+  // One apple shows on both sides of the overlap, or is drawn short of the edges, or is drawn
+  // twice.
+  for parts in [[span(240, 445), span(513, 524)], [span(50, 508), span(452, 900)]] {
+    expect agreed(parts[..1], parts[1..]) == parts
+  }
+
+  expect agreed([span(100, 150), span(101, 151)], []).size == 2
+
+  // Two apples whose slices are left out are one.
+  expect agreed([span(300, 512)], [span(448, 700)]) == [span(300, 700)]
+
+  // Ann draws an apple up to the edge, Bo stops short, and nobody draws the rest.
+  ann = Drawing { labeler: "ann", rects: [span(300, 512)] }
+  bo = Drawing { labeler: "bo", rects: [span(300, 504)] }
+  tiles = [Pair(ann, bo), Pair(Drawing { ..ann, rects: [] }, Drawing { ..bo, rects: [] })]
+  expect match_picture(two_tiles, tiles).map(spot => spot.outcome) == [:agreed(span(300, 508))]
+}
