@@ -2237,6 +2237,24 @@ test "whatever fails, a verdict is counted once" {
   })
 }
 
+test "an accepted verdict can be repeated after a rejection, even by the holder of a new dispute" {
+  with_team(Team { meg, ann, bo, cy, rex, .. } => {
+    id = add_named(meg, "a")
+    label(ann, id, 0, [p])
+    label_last(meg, bo, id, [])
+    first = claim_dispute(rex)
+    expect settle(with_key(rex), first, [p]).status() == 204
+    _ = reject(meg, id, "ann")
+    label_last(meg, cy, id, [(300, 300, 40, 40)])
+    second = claim_dispute(rex)
+    expect is_dispute(second, id, 0)
+
+    expect settle(with_key(rex), first, [p]).status() == 204
+    expect disputes_left(meg, id) == 1 and agreed(meg, id).is_empty()
+    expect settle(rex, second, [(300, 300, 40, 40)]).status() == 204
+  })
+}
+
 test "a repeated claim shows no box that has been rejected since" {
   with_team(Team { meg, ann, bo, cy, rex, .. } => {
     id = add_named(meg, "a")
