@@ -3,6 +3,7 @@
 import error
 import json { Json }
 import server/http { Request, Response }
+import server/saved_state
 import server/verbs { Verbs }
 import ./access { Labeler }
 import ./geometry { Box, Rect }
@@ -69,6 +70,9 @@ data NewReport is Json { boxes: List<Box> }
   where boxes.size <= max_boxes_per_report, "can have at most 200 boxes"
 
 fn report(labeler: Labeler, request: Request, id: Str, tile: Int, new: NewReport) -> Response {
+  // Only the write knows a repeat, so nothing else may refuse one.
+  claim if fails { saved_state.Database<State>.write failed }
+
   database.write(request, labeler.caller, (state, tx) => {
     reply = accept_report(edit state, tx.user_id, id, tile, new.boxes)
     matcher.start_if_labeled(state, edit tx, id)

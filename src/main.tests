@@ -2255,6 +2255,72 @@ test "an accepted verdict can be repeated after a rejection, even by the holder 
   })
 }
 
+// A report or a verdict, with a key of its own.
+data Answer { worker: TestClient, path: Text, body: Text }
+
+fn Answer.send(self) -> Reply { @worker.post(@path, @body) }
+
+// All that a manager can see of the work.
+fn all_work(manager: TestClient, id: Str, labeler_ids: [Text]) -> List<Text> {
+  [manager.get("/pictures/{id}/boxes").body]
+    + labeler_ids.map(labeler => manager.get("/workers/{labeler}/mistakes").body)
+}
+
+test "whatever happens to a picture, its accepted answers can be repeated, and change nothing" {
+  set_time_limit(5m)
+  seed = each(0..10)
+  with_team(Team { meg, ann, bo, cy, di, rex } => {
+    id = add_named(meg, "a")
+    (labelers, ids) = ([ann, bo, cy, di], labeler_names.map(name => id_of(meg, name)))
+    var rng = random.new(u64(seed)), accepted = List<Answer>()
+    for step in 0..60 {
+      who = rng.below(4)
+      match if step == 59 { 0 } else { rng.between(1, 30) } {
+        0 => _ = (post_rejection(meg, id, ids[who]), meg.delete("/pictures/{id}"))
+        1 => {
+          kill()
+          start([])
+        }
+        2 => _ = pause(meg, id)
+        3..=6 => _ = resume(meg, id)
+        7 => _ = meg.patch("/pictures/{id}", json.object().put("width", 200 + step).finish())
+        8..=14 => if status_of(meg, id) != "labeling" { _ = post_rejection(meg, id, ids[who]) }
+        else => {
+          is_review = status_of(meg, id) == "reviewing"
+          worker = if is_review { copy rex } else { copy labelers[who] }
+          job = if is_review { claim_dispute(worker) } else { claim_tile(worker) }
+          if job.status() == 200 and rng.chance(0.6) {
+            (path, body) = if is_review {
+              (
+                "disputes/{job.int_at("dispute")}/verdict",
+                "\{\"boxes\":{job.json_at("drawings.0.boxes")}}",
+              )
+            } else {
+              ("tiles/0/report", boxes_json([box_of(labeler_names[who])]))
+            }
+
+            answer = Answer {
+              worker: worker.with_header("idempotency-key", "step {step}"),
+              path: "/pictures/{id}/{path}",
+              body,
+            }
+
+            expect answer.send().status() == 204
+            accepted.push(answer)
+            wait_for_matching(meg, id)
+          }
+        }
+      }
+
+      before = all_work(meg, id, ids)
+      for answer in accepted { expect answer.send().status() == 204 }
+      expect all_work(meg, id, ids) == before
+    }
+
+    expect accepted.size >= 2
+  })
+}
+
 test "a repeated claim shows no box that has been rejected since" {
   with_team(Team { meg, ann, bo, cy, rex, .. } => {
     id = add_named(meg, "a")

@@ -3,6 +3,7 @@
 import error
 import json { Json }
 import server/http { Request, Response }
+import server/saved_state
 import server/verbs { Verbs }
 import ./access { Reviewer }
 import ./agreement { Reason }
@@ -119,6 +120,9 @@ fn settle(
   dispute: Int,
   new: NewVerdict,
 ) -> Response {
+  // Only the write knows a repeat, so nothing else may refuse one.
+  claim if fails { saved_state.Database<State>.write failed }
+
   key: JobKey = (id, dispute)
 
   // A large spot takes a second to grade, so that's done before the change.
