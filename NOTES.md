@@ -19,6 +19,7 @@
 13. A picture always has values that could have been added, and no two pictures share a URL.
 14. A correction is saved whole, and survives a restart. A refused one changes nothing.
 15. After a rejection, no old verdict settles a drawn box that overlaps a gone apple.
+16. While its key is remembered, an accepted answer can be retried, and counts once.
 
 ## Other rules
 Pictures and accounts
@@ -36,7 +37,7 @@ Claims
 - A labeler gets a tile that someone else has done, if there is one, and otherwise the oldest free one. Disputes go oldest picture first.
 - Giving a job back doesn't skip it, so the next claim may return it again. A manager can pause its picture.
 - A job that's lost at a pause has to be claimed again, even once its picture is resumed.
-- A claim that repeats an `idempotency-key` gets its first reply again, and holds nothing new, even if that picture has been paused, corrected or had a rejection since. But a dispute of a picture that has had a rejection is shown as it is now, or gets 409 `not_held` if the reviewer doesn't hold it.
+- A claim that repeats an `idempotency-key` gets its first reply again, and holds nothing new, even if that picture has been paused, corrected or had a rejection since. But a dispute of a picture that has had a rejection is shown as it is now, or gets 409 `not_held` if the reviewer doesn't hold it. README.md has the limits on a repeat.
 - An answer that's refused saves nothing, and the worker keeps the job.
 
 Matching

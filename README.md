@@ -42,7 +42,7 @@ call $meg GET /workers/$bo_id/mistakes
 4. Start the server as usual.
 
 ## Routes
-A box is `{x, y, width, height}` in whole pixels. **A report's boxes are measured from the corner of its tile's `region`, and every other box from the picture's corner.** A list takes `limit`, and `from` for the `next` of the page before. A write may have an `idempotency-key` header, which makes it safe to retry. An error is `{error, message}`.
+A box is `{x, y, width, height}` in whole pixels. **A report's boxes are measured from the corner of its tile's `region`, and every other box from the picture's corner.** A list takes `limit`, and `from` for the `next` of the page before. An error is `{error, message}`.
 
 | Who | Route | What it does |
 |-|-|-|
@@ -66,6 +66,8 @@ A box is `{x, y, width, height}` in whole pixels. **A report's boxes are measure
 | | `PUT /workers/:id/password` | Sets a labeler's or a reviewer's `{password}` |
 
 A dispute's `reason` is `count` (two apples against one), `missed` (someone drew nothing there), `outline` (the boxes differ too much) or `cut_off` (the apple runs off a tile, and the rest of it isn't agreed). A mistake is `missed`, `extra`, `merged`, `split`, `too_large`, `too_small` or `misplaced`. NOTES.md has the exact rules.
+
+A write may have an `idempotency-key` header, which makes it safe to retry. A key is remembered for a day, and a worker may have 100,000 at once. A repeat of an accepted report or verdict gets its 204 and changes nothing, whatever has happened to the picture since. **A claim's reply is kept only up to 1 MiB,** which is a dispute of some 20,000 boxes, or up to 2,000 bytes if the server is short of memory or disk. Repeating a larger one gets 409 `already_done`. Claim again with a new key, which returns the job that's held.
 
 None of a paused picture's tiles or disputes is handed out, and whoever held one gets 409 `not_held` for their answer. Its status, counts and boxes stay as they are, and it's still matched if its tiles are done. Once it's resumed, its jobs have their old places in the order.
 
@@ -117,10 +119,11 @@ The numbers are those of the rules in NOTES.md.
 - (11) A labeler can be rejected just if they have a report in the picture. That removes their reports and holds in it, and leaves every other report and every other hold on a tile as it was. Each tile that lacks a report is queued again, for someone who hasn't done it. The rejected labeler never holds one of that picture's tiles again.
 - (13) Every picture has a URL of up to 2,000 bytes that passed the check for a web address, and at most 256 tiles. A correction doesn't pause or resume its picture, undo a rejection, or change another picture's URL or size. An allowed new URL alone takes no job from anyone, and is refused just if another picture has it.
 - (15) At a matching after a rejection, no earlier verdict settles a spot in which a drawn box overlaps a gone apple. That the other verdicts do stand is only tested.
+- (16) Once its caller is known and its JSON is read, nothing refuses a report or a verdict but the store's write, which knows a repeat. That a repeat then gets its 204 and changes nothing is only tested.
 
 **Where the proofs stop:**
 - They're of the functions that the routes call. They don't cover signing in, reading or writing JSON, whether a route passes the right values on, or a labeler's route that isn't listed in src/privacy.stet. They take the store's word for what it does.
-- They don't cover a repeat of an `idempotency-key`. A repeated claim can show a job that has been paused or corrected since, though it gives no hold on it.
+- They don't cover what the store does with a repeat of an `idempotency-key`. A repeated claim can show a job that has been paused or corrected since, though it gives no hold on it.
 - Most of them rest on the rules for the saved data in src/validity.stet. A new server is proved to meet those, and every route and job to keep them. Nothing checks them of data that an earlier version saved.
 - They say nothing of a call that panics, which saves nothing. Matching and a verdict are worked out first and saved afterward. Each save checks that the data that they used is unchanged, and saves nothing if not.
 - What counts as "fits", "alike" or a web address is only tested.

@@ -2289,7 +2289,9 @@ test "whatever happens to a picture, its accepted answers can be repeated, and c
           is_review = status_of(meg, id) == "reviewing"
           worker = if is_review { copy rex } else { copy labelers[who] }
           job = if is_review { claim_dispute(worker) } else { claim_tile(worker) }
-          if job.status() == 200 and rng.chance(0.6) {
+
+          // Rex often keeps a dispute for later, so that his repeats meet one that he holds.
+          if job.status() == 200 and (not is_review or rng.chance(0.5)) {
             (path, body) = if is_review {
               (
                 "disputes/{job.int_at("dispute")}/verdict",

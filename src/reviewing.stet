@@ -126,7 +126,12 @@ fn settle(
   key: JobKey = (id, dispute)
 
   // A large spot takes a second to grade, so that's done before the change.
-  prepared = database.read(request, state => prepare(state, key, reviewer.caller.id, new.boxes))
+  prepared: Prepared = database.read(request, state => {
+    Prepared.ready(prepare(state, key, reviewer.caller.id, new.boxes))
+  }) catch refusal {
+    :refused(refusal)
+  }
+
   database.write(request, reviewer.caller, (state, tx) => {
     save_verdict(edit state, key, tx.user_id, prepared)
     http.empty(204)
@@ -134,11 +139,15 @@ fn settle(
 }
 
 // A disputed spot stays the same for as long as it has a job, and its picture has no new rejection.
-fn save_verdict(edit state: State, key: JobKey, reviewer: Str, prepared: Settlement?) {
+fn save_verdict(edit state: State, key: JobKey, reviewer: Str, prepared: Prepared) {
   picture = error.found(state.pictures.get(key.0))
-  settlement = prepared else fail queue.not_held()
-  if settlement.rejected != picture.rejected { fail queue.not_held() }
   queue.finish(edit state.dispute_jobs, key, reviewer)
+  settlement = match prepared {
+    :ready(ready) => ready
+    :refused(refusal) => fail refusal
+  }
+
+  if settlement.rejected != picture.rejected { fail queue.not_held() }
   check_not_agreed(state, key, settlement.rects)
   replace_spot(edit state, key, settlement.spot)
   mistakes.count(edit state, settlement.spot.grades())
@@ -155,11 +164,13 @@ fn replace_spot(edit state: State, key: JobKey, take settled: Spot) {
 data Settlement { rects: List<Rect>, spot: Spot, rejected: List<Text> }
   where spot.outcome is :reviewed(_)
 
-// Returns none unless the reviewer holds the dispute. That doesn't fail, so that a repeat of a
-// request that worked still gets its first reply.
-fn prepare(state: State, key: JobKey, reviewer: Str, boxes: [Box]) -> Settlement? {
-  Picture { grid, rejected, .. } = try state.pictures.get(key.0)
-  if not (try state.dispute_jobs.get(key)).is_held_by(reviewer) { return none }
+// A refusal waits for the change, which a repeat of an accepted verdict skips.
+type Prepared = ready(Settlement) | refused(error.Error)
+
+fn prepare(state: State, key: JobKey, reviewer: Str, boxes: [Box]) -> Settlement {
+  Picture { grid, rejected, .. } = error.found(state.pictures.get(key.0))
+  job = state.dispute_jobs.get(key) else fail queue.not_held()
+  if not job.is_held_by(reviewer) { fail queue.not_held() }
   var spot = state.spots.get(key) else panic("a job's spot exists")
   rects = grid.picture().place_all(boxes)
     else fail error.bad_request("a box sticks out of the picture", code: "outside_picture")

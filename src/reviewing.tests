@@ -51,8 +51,7 @@ test "labelers who drew every apple exactly make no mistakes, however the spots 
     var state = drawn_exactly(apples)
     while queue.claim_next(edit state.dispute_jobs, state.pictures, "rex", Moment.epoch())
         is some(key) {
-      settlement =
-        prepare(state, key, "rex", right_verdict(state, key, apples)) else panic("Rex holds it")
+      settlement = prepare(state, key, "rex", right_verdict(state, key, apples))
       expect settlement.spot.grades().filter(grade => grade.mistake is not none) == []
       queue.finish(edit state.dispute_jobs, key, "rex")
       replace_spot(edit state, key, settlement.spot)
@@ -67,7 +66,7 @@ test "labelers who drew every apple exactly make no mistakes, however the spots 
 pub fn give_verdict(edit state: State, key: JobKey, boxes: [Box]) -> Bool {
   var next = copy state
   expect next.dispute_jobs.update(key, job => { expect job.claim("rex", Moment.epoch()) })
-  save_verdict(edit next, key, "rex", prepare(next, key, "rex", boxes)) catch refusal {
+  save_verdict(edit next, key, "rex", :ready(prepare(next, key, "rex", boxes))) catch refusal {
     expect refusal.code == "already_agreed"
     return false
   }
@@ -127,5 +126,5 @@ test "a verdict that was graded before a rejection isn't saved in the next match
   matcher.match_now(edit state, "a")
   expect queue.claim_next(edit state.dispute_jobs, state.pictures, "rex", Moment.epoch())
     == some(key)
-  expect save_verdict(edit state, key, "rex", late) fails error.Error { status: 409, .. }
+  expect save_verdict(edit state, key, "rex", :ready(late)) fails error.Error { status: 409, .. }
 }
