@@ -1872,6 +1872,67 @@ test "a verdict doesn't stand if a correction has left its apple outside the pic
   })
 }
 
+// Answers the job that a claim gave, and names its region.
+fn answer_claim(worker: TestClient, job: Reply, boxes: [Drawn]) -> Reply {
+  answer_with(worker, job, job.json_at("region"), boxes)
+}
+
+fn answer_with(worker: TestClient, job: Reply, region: Str, boxes: [Drawn]) -> Reply {
+  path = if job.contains("dispute") {
+    "disputes/{job.int_at("dispute")}/verdict"
+  } else {
+    "tiles/{job.int_at("tile")}/report"
+  }
+
+  worker.post("/pictures/{job.text_at("picture")}/{path}", in_region(region, boxes))
+}
+
+fn in_region(region: Str, boxes: [Drawn]) -> Text {
+  "\{\"region\":{region},\"boxes\":{list_json(boxes)}}"
+}
+
+fn is_conflict(reply: Reply, code: Str) -> Bool {
+  reply.status() == 409 and reply.text_at("error") == code
+}
+
+test "a report for a tile's old region is refused, even once its claim is renewed" {
+  with_team(Team { meg, ann, bo, .. } => {
+    id = add_picture(meg, 900, 400)
+    for labeler in [ann, bo] { label(labeler, id, 0, []) }
+    first = claim_tile(ann)
+    expect first.json_at("region") == box_json((448, 0, 452, 400))
+    _ = correct(meg, id, `{"overlap":100}`)
+    expect is_conflict(answer_claim(ann, first, [p]), "not_held")
+
+    second = claim_tile(ann)
+    expect second.int_at("tile") == 1 and second.json_at("region") == box_json((412, 0, 488, 400))
+    expect is_conflict(answer_claim(ann, first, [p]), "wrong_region")
+    expect answer_claim(ann, second, [(136, 50, 50, 50)]).status() == 204
+    label(bo, id, 1, [(136, 50, 50, 50)])
+    wait_for_matching(meg, id)
+    expect agreed(meg, id) == ["548,50,50,50"]
+  })
+}
+
+test "a verdict for a dispute from before a rejection doesn't settle the new one of that number" {
+  with_team(Team { meg, ann, bo, cy, rex, .. } => {
+    id = add_named(meg, "a")
+    label(ann, id, 0, [])
+    label_last(meg, bo, id, [p])
+    first = claim_dispute(rex)
+    expect is_dispute(first, id, 0) and first.json_at("region") == box_json((68, 18, 114, 114))
+    _ = reject(meg, id, "bo")
+    label_last(meg, cy, id, [q])
+
+    second = claim_dispute(rex)
+    expect is_dispute(second, id, 0) and second.json_at("region") == box_json((268, 18, 114, 114))
+    expect is_conflict(answer_claim(rex, first, []), "wrong_region")
+    expect is_conflict(answer_claim(rex, first, [p]), "wrong_region")
+    expect disputes_left(meg, id) == 1
+    expect answer_claim(rex, second, [q]).status() == 204 and agreed(meg, id) == ["300,50,50,50"]
+  })
+}
+
 // The rules for correcting a size, as plain lists. A tile is its number and its region.
 data Sheet {
   id: Text,
@@ -2237,19 +2298,24 @@ test "whatever fails, a verdict is counted once" {
   })
 }
 
+fn draw_p(reviewer: TestClient, job: Reply, names_region: Bool) -> Reply {
+  if names_region { answer_claim(reviewer, job, [p]) } else { settle(reviewer, job, [p]) }
+}
+
 test "an accepted verdict can be repeated after a rejection, even by the holder of a new dispute" {
+  names_region = each(false, true)
   with_team(Team { meg, ann, bo, cy, rex, .. } => {
     id = add_named(meg, "a")
     label(ann, id, 0, [p])
     label_last(meg, bo, id, [])
     first = claim_dispute(rex)
-    expect settle(with_key(rex), first, [p]).status() == 204
+    expect draw_p(with_key(rex), first, names_region).status() == 204
     _ = reject(meg, id, "ann")
     label_last(meg, cy, id, [(300, 300, 40, 40)])
     second = claim_dispute(rex)
     expect is_dispute(second, id, 0)
 
-    expect settle(with_key(rex), first, [p]).status() == 204
+    expect draw_p(with_key(rex), first, names_region).status() == 204
     expect disputes_left(meg, id) == 1 and agreed(meg, id).is_empty()
     expect settle(rex, second, [(300, 300, 40, 40)]).status() == 204
   })
