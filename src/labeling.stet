@@ -66,15 +66,18 @@ pub fn take_back_tile(edit state: State, labeler: Str) -> Response {
 
 const max_boxes_per_report = 200
 
-data NewReport is Json { boxes: List<Box> }
+// `region` is that of the claim that it answers.
+data NewReport { boxes: List<Box>, region: Box? = none }
   where boxes.size <= max_boxes_per_report, "can have at most 200 boxes"
+
+NewReport is Json { null_is_none = false }
 
 fn report(labeler: Labeler, request: Request, id: Str, tile: Int, new: NewReport) -> Response {
   // Only the write knows a repeat, so nothing else may refuse one.
   claim if fails { saved_state.Database<State>.write failed }
 
   database.write(request, labeler.caller, (state, tx) => {
-    reply = accept_report(edit state, tx.user_id, id, tile, new.boxes)
+    reply = accept_report(edit state, tx.user_id, id, tile, new.boxes, new.region)
     matcher.start_if_labeled(state, edit tx, id)
     reply
   })
@@ -86,11 +89,14 @@ pub fn accept_report(
   id: Str,
   tile: Int,
   boxes: [Box],
+  region: Box?,
 ) -> Response {
-  // A report is accepted just if its labeler holds the tile, and every box is inside it.
+  // A report is accepted just if its labeler holds the tile, it names no other region, and every
+  // box is inside it.
   claim succeeds
     == (holds(old state, (id, tile), labeler)
       and old state.pictures.row(id) is some(picture)
+      and (region is none or region == some(picture.grid.tile(tile).to_box()))
       and every box in boxes { picture.grid.tile(tile).place(box) is not none })
 
   // Each box is saved on exactly the same pixels of the picture, and no other report changes.

@@ -1999,11 +1999,18 @@ fn Sheet.claim(edit self, labeler: TestClient, who: Int) -> (Int, Drawn)? {
 // A pixel that nobody else marks, so each report makes one dispute.
 fn pixel_of(who: Int, x: Int = 0, y: Int = 0) -> Drawn { (x + 5 + 2 * who, y + 5, 1, 1) }
 
+// Those tools may renew a claim while their labeler draws. The other has to go by its latest.
+fn names_region(who: Int) -> Bool { who < 2 }
+
 fn Sheet.report(edit self, labeler: TestClient, who: Int, tile: (Int, Drawn)) {
-  reply = post_report(labeler, @id, tile.0, [pixel_of(who)])
+  boxes = [pixel_of(who)]
+  body = if names_region(who) { in_region(box_json(tile.1), boxes) } else { boxes_json(boxes) }
+  reply = labeler.post("/pictures/{@id}/tiles/{tile.0}/report", body)
   if @holds.find((tile, who)) is some(at) {
     expect reply.status() == 204
     @reports.push(@holds.remove(at))
+  } else if @holds.any(((held, holder)) => held.0 == tile.0 and holder == who) {
+    expect is_conflict(reply, "wrong_region")
   } else {
     expect reply.text_at("error") == "not_held"
   }
@@ -2032,7 +2039,10 @@ test "whatever is corrected, each box ends up just where its labeler was sent to
       who = rng.below(3)
       match rng.below(4) {
         0 => if sheet.claim(labelers[who], who) is some(tile) { last[who] = tile }
-        1 => if last.get(who) is some(tile) { sheet.report(labelers[who], who, tile) }
+        1 => if last.get(who) is some(tile) {
+          if names_region(who) and rng.chance(0.5) { _ = sheet.claim(labelers[who], who) }
+          sheet.report(labelers[who], who, tile)
+        }
         else => {
           (field, values) = choices[rng.below(4)]
           sheet.correct(meg, field, values[rng.below(values.size)])
@@ -2298,24 +2308,24 @@ test "whatever fails, a verdict is counted once" {
   })
 }
 
-fn draw_p(reviewer: TestClient, job: Reply, names_region: Bool) -> Reply {
-  if names_region { answer_claim(reviewer, job, [p]) } else { settle(reviewer, job, [p]) }
+fn draw_p(reviewer: TestClient, job: Reply, with_region: Bool) -> Reply {
+  if with_region { answer_claim(reviewer, job, [p]) } else { settle(reviewer, job, [p]) }
 }
 
 test "an accepted verdict can be repeated after a rejection, even by the holder of a new dispute" {
-  names_region = each(false, true)
+  with_region = each(false, true)
   with_team(Team { meg, ann, bo, cy, rex, .. } => {
     id = add_named(meg, "a")
     label(ann, id, 0, [p])
     label_last(meg, bo, id, [])
     first = claim_dispute(rex)
-    expect draw_p(with_key(rex), first, names_region).status() == 204
+    expect draw_p(with_key(rex), first, with_region).status() == 204
     _ = reject(meg, id, "ann")
     label_last(meg, cy, id, [(300, 300, 40, 40)])
     second = claim_dispute(rex)
     expect is_dispute(second, id, 0)
 
-    expect draw_p(with_key(rex), first, names_region).status() == 204
+    expect draw_p(with_key(rex), first, with_region).status() == 204
     expect disputes_left(meg, id) == 1 and agreed(meg, id).is_empty()
     expect settle(rex, second, [(300, 300, 40, 40)]).status() == 204
   })

@@ -6,13 +6,11 @@ import ./matcher
 import ./matching { Matching }
 import ./state { State }
 
-pub data Sent { labeler: Text, id: Text, tile: Int, boxes: List<Box> }
+pub data Sent { labeler: Text, id: Text, tile: Int, boxes: List<Box>, region: Box? }
 
 fn accepts(edit state: State, sent: Sent) -> Bool {
-  _ = labeling.accept_report(edit state, sent.labeler, sent.id, sent.tile, sent.boxes) catch _ {
-    return false
-  }
-
+  Sent { labeler, id, tile, boxes, region } = sent
+  _ = labeling.accept_report(edit state, labeler, id, tile, boxes, region) catch _ { return false }
   true
 }
 

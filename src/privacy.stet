@@ -6,7 +6,10 @@ import ./labeling
 import ./state { State }
 
 // Every route of a labeler's that reads the State, with its inputs. Add a case for each new one.
-pub type Call = claim_tile | release_tile | report(id: Text, tile: Int, boxes: List<Box>)
+pub type Call =
+  | claim_tile
+  | release_tile
+  | report(id: Text, tile: Int, boxes: List<Box>, region: Box?)
 
 type Outcome = replied(Response) | refused(error.Error)
 
@@ -15,7 +18,8 @@ inline fn reply_to(edit state: State, labeler: Str, now: Moment, call: Call) -> 
   match call {
     :claim_tile => labeling.give_tile(edit state, labeler, now)
     :release_tile => labeling.take_back_tile(edit state, labeler)
-    :report(id, tile, boxes) => labeling.accept_report(edit state, labeler, id, tile, boxes)
+    :report(id, tile, boxes, region) =>
+      labeling.accept_report(edit state, labeler, id, tile, boxes, region)
   }
 }
 

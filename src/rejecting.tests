@@ -14,7 +14,7 @@ const right = Box { ..left, x: 75 }
 fn State.label(edit self, labeler: Str, boxes: [Box]) {
   (id, tile) =
     queue.claim_next(edit @tile_jobs, @pictures, labeler, now) else panic("there's a tile")
-  _ = labeling.accept_report(edit self, labeler, id, tile, boxes)
+  _ = labeling.accept_report(edit self, labeler, id, tile, boxes, none)
 }
 
 // A matched picture of one tile.

@@ -27,6 +27,8 @@ pub fn add_routes(edit router: http.Router<Text>) {
 // How many pixels a reviewer is shown around the disputed boxes.
 const margin = 32
 
+fn region_of(picture: Picture, spot: Spot) -> Rect { picture.grid.around(spot.extent(), margin) }
+
 // What one labeler drew in one tile. It has no name, so that the reviewer judges only the boxes.
 data DrawingView { tile: Box, boxes: List<Box> }
 
@@ -73,7 +75,7 @@ fn dispute_view(state: State, key: JobKey, held_until: Moment) -> DisputeView {
   picture = state.pictures.get(key.0) else panic("a job's picture exists")
   spot = state.spots.get(key) else panic("a job's spot exists")
   :disputed(reason) = spot.outcome else panic("a settled spot has no job")
-  region = picture.grid.around(spot.extent(), margin)
+  region = region_of(picture, spot)
   others = neighbors_of(state, key, region)
   DisputeView {
     picture: key.0,
@@ -110,8 +112,11 @@ fn release_dispute(reviewer: Reviewer, request: Request) -> Response {
 
 const max_boxes_per_verdict = 1_000
 
-data NewVerdict is Json { boxes: List<Box> }
+// `region` is that of the claim that it answers.
+data NewVerdict { boxes: List<Box>, region: Box? = none }
   where boxes.size <= max_boxes_per_verdict, "can have at most 1,000 boxes"
+
+NewVerdict is Json { null_is_none = false }
 
 fn settle(
   reviewer: Reviewer,
@@ -133,13 +138,20 @@ fn settle(
   }
 
   database.write(request, reviewer.caller, (state, tx) => {
-    save_verdict(edit state, key, tx.user_id, prepared)
+    save_verdict(edit state, key, tx.user_id, new.region, prepared)
     http.empty(204)
   })
 }
 
 // A disputed spot stays the same for as long as it has a job, and its picture has no new rejection.
-fn save_verdict(edit state: State, key: JobKey, reviewer: Str, prepared: Prepared) {
+fn save_verdict(edit state: State, key: JobKey, reviewer: Str, region: Box?, prepared: Prepared) {
+  // A verdict that names a region settles only a dispute that's shown with just that region.
+  claim if succeeds and region is some(named) {
+    (old state).pictures.row(key.0) is some(picture)
+      and (old state).spots.row(key) is some(spot)
+      and named == region_of(picture, spot).to_box()
+  }
+
   picture = error.found(state.pictures.get(key.0))
   queue.finish(edit state.dispute_jobs, key, reviewer)
   settlement = match prepared {

@@ -66,7 +66,13 @@ test "labelers who drew every apple exactly make no mistakes, however the spots 
 pub fn give_verdict(edit state: State, key: JobKey, boxes: [Box]) -> Bool {
   var next = copy state
   expect next.dispute_jobs.update(key, job => { expect job.claim("rex", Moment.epoch()) })
-  save_verdict(edit next, key, "rex", :ready(prepare(next, key, "rex", boxes))) catch refusal {
+  save_verdict(
+    edit next,
+    key,
+    "rex",
+    none,
+    :ready(prepare(next, key, "rex", boxes)),
+  ) catch refusal {
     expect refusal.code == "already_agreed"
     return false
   }
@@ -126,5 +132,8 @@ test "a verdict that was graded before a rejection isn't saved in the next match
   matcher.match_now(edit state, "a")
   expect queue.claim_next(edit state.dispute_jobs, state.pictures, "rex", Moment.epoch())
     == some(key)
-  expect save_verdict(edit state, key, "rex", :ready(late)) fails error.Error { status: 409, .. }
+  expect save_verdict(edit state, key, "rex", none, :ready(late)) fails error.Error {
+    status: 409,
+    ..,
+  }
 }
