@@ -20,6 +20,7 @@
 14. A correction is saved whole, and survives a restart. A refused one changes nothing.
 15. After a rejection, no old verdict settles a drawn box that overlaps a gone apple.
 16. While its key is remembered, an accepted answer can be retried, and counts once.
+17. An answer that names a region is saved only for a job with just that region.
 
 ## Other rules
 Pictures and accounts
@@ -39,6 +40,7 @@ Claims
 - A job that's lost at a pause has to be claimed again, even once its picture is resumed.
 - A claim that repeats an `idempotency-key` gets its first reply again, and holds nothing new, even if that picture has been paused, corrected or had a rejection since. But a dispute of a picture that has had a rejection is shown as it is now, or gets 409 `not_held` if the reviewer doesn't hold it. README.md has the limits on a repeat.
 - An answer that's refused saves nothing, and the worker keeps the job.
+- An answer's refusals come in this order: 403, 400 for its JSON, 404, `not_held`, `wrong_region`, and then those for where its boxes lie.
 
 Matching
 - A picture is matched once all of its tiles are done. So it takes at least two labelers, and has no boxes or disputes until then.

@@ -13,6 +13,7 @@ That adds the first manager, listens on 127.0.0.1:8080 (`HOST`, `PORT`), and kee
 call() { curl -s "127.0.0.1:8080$3" -X "$2" -H "Authorization: Bearer $1" ${4:+--json "$4"}; }
 field() { grep -o "\"$1\":\"[^\"]*" | head -1 | cut -d'"' -f4; }
 login() { curl -s 127.0.0.1:8080/login --json '{"name":"'$1'","password":"a long password"}' | field token; }
+region() { grep -o '"region":{[^}]*}'; }
 hire() { call $meg POST /workers '{"name":"'$1'","password":"a long password","role":"'$2'"}' | field id; }
 
 meg=$(login meg)
@@ -21,15 +22,16 @@ ann=$(login ann); bo=$(login bo); rex=$(login rex)
 id=$(call $meg POST /pictures '{"url":"https://example.com/row-1.jpg","width":500,"height":400}' | field id)
 
 # Ann sees two apples where Bo sees one.
-two='{"boxes":[{"x":100,"y":50,"width":50,"height":50},{"x":150,"y":50,"width":50,"height":50}]}'
-call $ann POST /tiles/claim
-call $ann POST /pictures/$id/tiles/0/report "$two"
-call $bo POST /tiles/claim
-call $bo POST /pictures/$id/tiles/0/report '{"boxes":[{"x":100,"y":50,"width":100,"height":50}]}'
+two='"boxes":[{"x":100,"y":50,"width":50,"height":50},{"x":150,"y":50,"width":50,"height":50}]'
+one='"boxes":[{"x":100,"y":50,"width":100,"height":50}]'
+claimed=$(call $ann POST /tiles/claim | region)
+call $ann POST /pictures/$id/tiles/0/report "{$claimed,$two}"
+claimed=$(call $bo POST /tiles/claim | region)
+call $bo POST /pictures/$id/tiles/0/report "{$claimed,$one}"
 
 sleep 1  # The picture is matched in the background.
-call $rex POST /disputes/claim
-call $rex POST /pictures/$id/disputes/0/verdict "$two"
+claimed=$(call $rex POST /disputes/claim | region)
+call $rex POST /pictures/$id/disputes/0/verdict "{$claimed,$two}"
 
 call $meg GET /pictures/$id/boxes
 call $meg GET /workers/$bo_id/mistakes
@@ -49,9 +51,9 @@ A box is `{x, y, width, height}` in whole pixels. **A report's boxes are measure
 | Anyone | `POST /login`, `GET /healthz` | `{name, password}` gets a bearer `token`, which `POST /logout` ends |
 | Any worker | `PUT /password` | `{old_password, password}` changes their own, ends all their tokens, and gets a new `token` |
 | Labeler | `POST /tiles/claim` | Gets `{picture, tile, url, region, held_until}`, or 204 if there's no work. `DELETE` gives it back |
-| | `POST /pictures/:id/tiles/:tile/report` | `{boxes}`, up to 200: each apple in the region, or as much of it as shows |
+| | `POST /pictures/:id/tiles/:tile/report` | `{region, boxes}`, up to 200: each apple in the region, or as much of it as shows |
 | Reviewer or manager | `POST /disputes/claim` | Gets `{picture, dispute, url, region, reason, drawings, agreed_nearby, disputed_nearby, held_until}`, or 204. The nearby boxes belong to other spots, and aren't to be drawn. `DELETE` gives it back |
-| | `POST /pictures/:id/disputes/:dispute/verdict` | `{boxes}`, up to 1,000: the apples that are really there, which may be none |
+| | `POST /pictures/:id/disputes/:dispute/verdict` | `{region, boxes}`, up to 1,000: the apples that are really there, which may be none |
 | Manager | `POST /pictures` | `{url, width, height}`, and optionally `tile_size` (512) and `overlap` (64), for up to 256 tiles. Keep `overlap` at a tenth of the widest apple or more |
 | | `GET /pictures`, `GET /pictures/:id` | Progress. `status` goes through `labeling`, `matching`, `reviewing` and `done`, and `is_paused` says whether it's set aside |
 | | `GET /pictures/:id/boxes` | The `apples` so far, each with its `box`, the drawn boxes that `support` it, and its `reviewer` if it had one |
@@ -67,6 +69,8 @@ A box is `{x, y, width, height}` in whole pixels. **A report's boxes are measure
 
 A dispute's `reason` is `count` (two apples against one), `missed` (someone drew nothing there), `outline` (the boxes differ too much) or `cut_off` (the apple runs off a tile, and the rest of it isn't agreed). A mistake is `missed`, `extra`, `merged`, `split`, `too_large`, `too_small` or `misplaced`. NOTES.md has the exact rules.
 
+**A tool should send `region` with every report and verdict, just as it was in the claim that the boxes were drawn for.** After a correction or a rejection, a renewed claim can give the same number with other pixels. An answer for the old region then gets 409 `wrong_region`, which saves nothing, and the worker keeps the job. A null or malformed `region` gets 400. An answer without one is taken to be for the job that's held now, so it can land in the wrong place.
+
 A write may have an `idempotency-key` header, which makes it safe to retry. A key is remembered for a day, and a worker may have 100,000 at once. A repeat of an accepted report or verdict gets its 204 and changes nothing, whatever has happened to the picture since. **A claim's reply is kept only up to 1 MiB,** which is a dispute of some 20,000 boxes, or up to 2,000 bytes if the server is short of memory or disk. Repeating a larger one gets 409 `already_done`. Claim again with a new key, which returns the job that's held.
 
 None of a paused picture's tiles or disputes is handed out, and whoever held one gets 409 `not_held` for their answer. Its status, counts and boxes stay as they are, and it's still matched if its tiles are done. Once it's resumed, its jobs have their old places in the order.
@@ -74,7 +78,7 @@ None of a paused picture's tiles or disputes is handed out, and whoever held one
 ## Correcting a picture
 The corrected values are checked together, as a new picture's are. The picture keeps its id and its place, and stays paused if it was. Its URL can be corrected at any time, which takes no job from anyone.
 
-A new size gives it the tiles that it would have been added with. A tile that keeps its number and its region keeps its reports and holds. Whoever holds any other gets 409 `not_held` for their report. Their next claim may have the same number with another `region`, so a labeler's tool has to go by the latest claim's.
+A new size gives it the tiles that it would have been added with. A tile that keeps its number and its region keeps its reports and holds. Whoever holds any other gets 409 `not_held` for their report. Their next claim may have the same number with another `region`, and a report that names the old one then gets 409 `wrong_region`.
 
 **A correction never throws a report away.** If a tile that has one would change, or a picture that's fully labeled would get another tile, it gets 409 `already_labeled`. To go ahead anyway, reject the labelers whose reports are in the way, or withdraw the picture if it's still being labeled.
 
@@ -107,7 +111,7 @@ The numbers are those of the rules in NOTES.md.
 - (1, 2) Each apple in `GET /pictures/:id/boxes` has a reviewer, or is supported by saved boxes from two different labelers. No saved box supports two apples. The list has just the settled spots' apples, pixel for pixel, and leaves none out.
 - (2) Once a picture is matched, each of its saved boxes is in exactly one spot, unchanged, and a spot has no other boxes. A verdict gives each disputed box to the reviewer's box that it fits best, if it fits any. That the apple's `support` then lists all of those is only tested.
 - (3) Two reports are accepted and saved alike in either order, and the same saved reports always give the same spots. Matching saves just those spots, except that after a rejection a dispute may be settled by an earlier verdict on the same drawn boxes.
-- (4) A report of up to 200 boxes is accepted just if its labeler holds the tile and every box is inside it. A claim's `region` has just that tile's pixels, and each box is saved on exactly the same pixels of the picture. That goes by the labeler's latest claim, so boxes that were drawn for a region from before a correction can land in the wrong place. Every pixel is in some tile.
+- (4, 17) A report of up to 200 boxes is accepted just if its labeler holds the tile, it names no other region, and every box is inside it. A claim's `region` has just that tile's pixels, and each box is saved on exactly the same pixels of the picture. A report that names no region goes by the labeler's latest claim, so boxes that were drawn before a correction can land in the wrong place. Every pixel is in some tile.
 - (4, 7) A correction never moves, resizes or removes a tile that has a report. If it does that to a tile that someone holds, they lose the hold. That a new size is refused only when it has to be, and takes no unchanged tile from its holder, is only tested.
 - (5) The reviewers' queue has every disputed spot, and nothing else. A tile stays in the labelers' queue until two different labelers have reported it. So a picture that's `done` has two reports of each tile, and no open dispute.
 - (5) A spot is never agreed without a reviewer if one labeler drew two of its boxes in the same tile. That a spot's boxes are all of the same apple is only tested.
@@ -120,6 +124,7 @@ The numbers are those of the rules in NOTES.md.
 - (13) Every picture has a URL of up to 2,000 bytes that passed the check for a web address, and at most 256 tiles. A correction doesn't pause or resume its picture, undo a rejection, or change another picture's URL or size. An allowed new URL alone takes no job from anyone, and is refused just if another picture has it.
 - (15) At a matching after a rejection, no earlier verdict settles a spot in which a drawn box overlaps a gone apple. That the other verdicts do stand is only tested.
 - (16) Once its caller is known and its JSON is read, nothing refuses a report or a verdict but the store's write, which knows a repeat. That a repeat then gets its 204 and changes nothing is only tested.
+- (17) A verdict that names a region is saved only if its dispute has just that region. That a claim gives that same region, and that a verdict which names it is accepted, are only tested.
 
 **Where the proofs stop:**
 - They're of the functions that the routes call. They don't cover signing in, reading or writing JSON, whether a route passes the right values on, or a labeler's route that isn't listed in src/privacy.stet. They take the store's word for what it does.

@@ -124,6 +124,7 @@ pub fn accept_report(
 
   picture = error.found(state.pictures.get(id))
   queue.finish(edit state.tile_jobs, (id, tile), labeler)
+  if region is some(named) { queue.check_region(named, picture.grid.tile(tile)) }
   rects = picture.grid.tile(tile).place_all(boxes)
     else fail error.bad_request("a box sticks out of the tile", code: "outside_tile")
   state.reports.insert((id, tile, labeler), Report { rects })

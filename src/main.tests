@@ -1933,6 +1933,41 @@ test "a verdict for a dispute from before a rejection doesn't settle the new one
   })
 }
 
+test "a region is checked after the hold and before the boxes, and has to be just the job's" {
+  is_verdict = each(false, true)
+  with_team(Team { meg, ann, bo, cy, rex, .. } => {
+    id = add_named(meg, "a")
+    label(ann, id, 0, [p])
+    if is_verdict { label_last(meg, bo, id, []) }
+    (worker, stranger) = if is_verdict { (rex, meg) } else { (bo, cy) }
+    job = if is_verdict { claim_dispute(worker) } else { claim_tile(worker) }
+    (x, y, w, h) = if is_verdict { (68, 18, 114, 114) } else { (0, 0, 500, 400) }
+    outside = (490, 0, 20, 20)
+    for other in [(x + 1, y, w, h), (x, y + 1, w, h), (x, y, w - 1, h), (x, y, w, h + 1)] {
+      expect is_conflict(answer_with(stranger, job, box_json(other), [p]), "not_held")
+      for boxes in [[p], [outside]] {
+        expect is_conflict(answer_with(worker, job, box_json(other), boxes), "wrong_region")
+      }
+    }
+
+    for bad in ["null", "1", `""`, "[]", `{}`, `{"x":0,"y":0,"width":5}`] {
+      expect answer_with(worker, job, bad, [p]).status() == 400
+    }
+
+    for bad in [(-1, y, w, h), (x, y, 0, h), (x, y, w, Int.max_value())] {
+      expect answer_with(worker, job, box_json(bad), [p]).status() == 400
+    }
+
+    expect answer_claim(worker, job, [outside]).text_at("error")
+      == if is_verdict { "outside_picture" } else { "outside_tile" }
+
+    // None of those saved anything, or took the job away.
+    expect answer_claim(worker, job, [p]).status() == 204
+    wait_for_matching(meg, id)
+    expect agreed(meg, id) == ["100,50,50,50"] and tally_of(meg, "bo").int_at("tiles") == 1
+  })
+}
+
 // The rules for correcting a size, as plain lists. A tile is its number and its region.
 data Sheet {
   id: Text,

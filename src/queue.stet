@@ -1,6 +1,7 @@
 // Work that's waiting for people: who has done each job, and who holds it now.
 import error
 import server/store
+import ./geometry { Box, Rect }
 import ./state { Pictures }
 
 // After this long, someone else may take a worker's place. Until they do, the worker keeps it.
@@ -256,4 +257,12 @@ pub fn finish(edit queue: Queue, key: JobKey, worker: Str) {
 
 pub fn not_held() -> error.Error {
   error.conflict("you don't hold that job, so claim another", code: "not_held")
+}
+
+// A correction or a rejection can give a job's number to other pixels, which a worker may then have
+// claimed. So an answer can name the region that it's for.
+pub fn check_region(named: Box, region: Rect) {
+  if named != region.to_box() {
+    fail error.conflict("the job that you hold has another region now", code: "wrong_region")
+  }
 }

@@ -154,6 +154,11 @@ fn save_verdict(edit state: State, key: JobKey, reviewer: Str, region: Box?, pre
 
   picture = error.found(state.pictures.get(key.0))
   queue.finish(edit state.dispute_jobs, key, reviewer)
+  if region is some(named) {
+    spot = state.spots.get(key) else panic("a job's spot exists")
+    queue.check_region(named, region_of(picture, spot))
+  }
+
   settlement = match prepared {
     :ready(ready) => ready
     :refused(refusal) => fail refusal
