@@ -1,6 +1,7 @@
 // Takes the largest pictures that the limits allow through the built server: 256 tiles, with 200
 // boxes in each report. One has as many disputes as it can, and in the other every box is in one
-// dispute. Each is corrected on the way, and then a labeler is rejected in it.
+// dispute. Each is corrected on the way, and then a labeler is rejected in it. Every answer
+// names its region.
 import exec
 import json { Json }
 import settings
@@ -14,8 +15,9 @@ data NewPicture is Json { url: Text, width: Int, height: Int, tile_size: Int, ov
 data Picture is Json { id: Text, status: Text, tiles: Int, disputes_left: Int }
 data Box is Json { x: Int, y: Int, width: Int, height: Int }
 data Boxes is Json { boxes: List<Box> }
-data Tile is Json { tile: Int }
-data Dispute is Json { picture: Text, dispute: Int, drawings: List<Boxes> }
+data Answer is Json { region: Box, boxes: List<Box> }
+data Tile is Json { tile: Int, region: Box }
+data Dispute is Json { picture: Text, dispute: Int, region: Box, drawings: List<Boxes> }
 data Apple is Json { box: Box }
 data Results is Json { apples: List<Apple> }
 data Worker is Json { id: Text, name: Text }
@@ -101,9 +103,9 @@ fn correct(meg: web.Client, id: Str, body: json.Whole) {
 }
 
 fn report(labeler: web.Client, id: Str, tiles: Int, draw: fn(Int) -> Box) {
-  body = json.encode(Boxes { boxes: List.filled_by(200, draw) })
   for _ in 0..tiles {
-    tile = labeler.post_json<Tile>("/tiles/claim", json.object().finish()).tile
+    Tile { tile, region } = labeler.post_json<Tile>("/tiles/claim", json.object().finish())
+    body = json.encode(Answer { region, boxes: List.filled_by(200, draw) })
     _ = labeler.post("/pictures/{id}/tiles/{tile}/report", :json(body))
   }
 }
@@ -131,7 +133,10 @@ fn expect_no_dispute(meg: web.Client) {
 
 fn settle(meg: web.Client, job: Dispute, take boxes: List<Box>) {
   path: Url = "/pictures/{job.picture}/disputes/{job.dispute}/verdict"
-  _ = timed("settling", () => meg.post(path, :json(json.encode(Boxes { boxes }))))
+  _ = timed("settling", () => meg.post(path, :json(json.encode(Answer {
+    region: job.region,
+    boxes,
+  }))))
 }
 
 fn expect_apples(meg: web.Client, picture: Picture, count: Int) {
@@ -211,8 +216,16 @@ fn main() {
   expect_work(meg, "ann", pictures: 3, grades: 0)
 
   // Started tiles go in the order of their pictures, so these are the first one's.
-  report(hire(meg, "cy"), agreed.id, 256, number => dot(number, 0))
+  cy = hire(meg, "cy")
+  report(cy, agreed.id, 256, number => dot(number, 0))
   expect_apples(meg, wait_for_matching(meg, agreed.id, "agreed again"), 51_200)
   expect_work(meg, "cy", pictures: 1, grades: 51_200)
+
+  // The tangled verdict's 1,000 apples are gone.
+  report(cy, tangled.id, 256, _ => Box { x: 0, y: 0, width: 512, height: 512 })
+  if wait_for_matching(meg, tangled.id, "tangled again").disputes_left != 1 {
+    panic("nobody is asked about the gone apples")
+  }
+
   if exec.stop(server, :term, 30s) is not :exited(0) { panic("the server didn't stop cleanly") }
 }
