@@ -1,7 +1,7 @@
 # Notes
 
 ## Open questions
-- Should a manager be able to correct a size by throwing away the reports that are in the way? Rule 7 keeps accepted work, so for now that gets 409. For a picture that's fully labeled, the only way round is to reject its labelers, which bars them from it and counts in their `rejected_tiles`.
+- Should an apple that the labelers had agreed count as gone too, once its boxes are rejected? Only a verdict's apple does. So if everyone who drew an apple in full is rejected, and their replacements leave it out, an empty verdict on another labeler's piece of it still stands, and nobody is asked.
 
 ## What must always hold
 1. An agreed box was drawn by two different labelers, or by a reviewer.
@@ -71,7 +71,7 @@ Rejecting
 Correcting
 - A field that's null or unknown gets 400.
 - A tile stays if the corrected values give it the same number and the same region. It keeps its reports, and whoever holds it.
-- A correction that would move, resize or remove a tile that has a report gets 409 `already_labeled`, because of rules 4 and 7. A rejected report doesn't count.
+- A correction that would move, resize or remove a tile that has a report gets 409 `already_labeled`, because of rules 4 and 7. A rejected report doesn't count, so rejecting or withdrawing is the way round.
 - Once every tile has two reports, a correction that would add a tile gets 409 `already_labeled` too.
 - Whoever holds a tile that doesn't stay loses it, and has to claim again. They may get the same number with another region.
 - If every tile that's left has two reports, the picture is matched.

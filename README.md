@@ -141,7 +141,7 @@ The numbers are those of the rules in NOTES.md.
 - Which job a worker gets, where each tile lies, what a reviewer is shown, which verdicts are refused, and how mistakes are graded and counted. Labelers who draw exactly get no mistakes, if each apple is drawn in the first dispute that has a piece of it.
 - That the handlers pass the right data to and from the proved code, and what each role may call. Two servers that differ only in one labeler's boxes send the other labelers the same replies.
 - That pausing changes no status or count, that a claim finds the other pictures' jobs, and that resumed jobs have their old places. Random runs of the server are compared with a plain model.
-- (12) That a rejection takes back the right grades, old verdicts' too, and that no box counts twice. Which verdicts stand, and that they're refused and graded just as if a reviewer gave them in order. Which pictures are listed for a labeler. The plain model covers rejections, and they're raced with reports, matching, verdicts and each other.
+- (12) That a rejection takes back the right grades, old verdicts' too, and that no box counts twice. That no apple under a disputed box is lost. Which verdicts stand, and that they're refused and graded just as if a reviewer gave them in order. Which pictures are listed for a labeler. The plain model covers rejections, and they're raced with reports, matching, verdicts and each other.
 - (14) That a correction is checked as a new picture is, is saved whole or not at all, and keeps the picture's place. Random corrections among claims and reports are compared with a plain model, and they're raced with reports, matching, crashes and each other.
 - Who may disable whom, changing a password, and the steps for regaining control. Managers who disable each other at once are tested with crashes too.
 - That a labeled picture does get matched, and that accepted work survives crashes, disk faults and races, and counts once.

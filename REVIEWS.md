@@ -1,4 +1,5 @@
 # Reviews
+Each review is as it was written. Since then, the first's bug 1 and its questions 1 and 2 have been mended, as have the second's bug 1 and the verdict in its bug 3. The first's question 3 is answered: a correction never throws a report away. README.md lists the wrong boxes that can still be agreed, and the limit on a repeated claim.
 
 ## 2027-01-09, at 085c247
 Everything here was seen through the built server. A box is (x, y, width, height), and P is (100,50,50,50). Ann, Bo and Cy are labelers, and Rex is a reviewer.
