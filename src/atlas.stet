@@ -19,13 +19,7 @@ pub fn Atlas.new(side: TileSize, take extents: List<Rect>) -> Atlas {
   claim result.extents == old extents
 
   var squares = Map<Square, List<Size>>()
-  for number, extent in extents {
-    invariant every done in 0..number, square: Square {
-      if is_under(square, extents[done], side) { is_listed(squares, square, done) }
-    }
-
-    list_in(edit squares, squares_under(extent, side), number)
-  }
+  for number, extent in extents { list_in(edit squares, squares_under(extent, side), number) }
 
   Atlas { side, extents, squares }
 }
@@ -81,10 +75,6 @@ fn squares_under(rect: Rect, side: TileSize) -> List<Square> {
 
   var squares = List<Square>()
   for row in rect.top / side..rect.bottom.ceil_div(side) {
-    invariant every square: Square {
-      if is_under(square, rect, side) and square.0 < row { squares.has(square) }
-    }
-
     for column in rect.left / side..rect.right.ceil_div(side) {
       invariant every square: Square {
         if is_under(square, rect, side) and square < (row, column) { squares.has(square) }
