@@ -49,7 +49,7 @@ Matching
 - A box that ends less than 4 pixels from an edge between tiles is cut off, and one that stops any shorter is a whole apple. Boxes are compared only as far as such a cut.
 - A box joins the most alike box of each other report, if they share a tenth of their union, and either it's that box's best match too or half of it lies inside that box. In a tie it joins them all.
 - Alike boxes from different tiles always join if both are cut off. So two apples that cross the same part of an overlap go to a reviewer.
-- A box *may be a slice* of one in the next tile of its row or column if they share a tenth of their union, most of that box is beyond its cut, and three quarters of it lie inside that box. It joins every box of a report that it may be a slice of, unless it already joins one there that can't be a slice of any other. So where two apples' slices could be taken for each other's, a reviewer gets both apples.
+- A box *may be a slice* of one in the next tile of its row or column if they share a tenth of their union, most of that box is beyond its cut, and three quarters of it lie inside that box, not counting what's beyond that box's own cut. It joins every box of a report that it may be a slice of, unless it already joins one there that can't be a slice of any other. So where two apples' slices could be taken for each other's, a reviewer gets both apples.
 - A spot is agreed if no report has two boxes in it, both labelers of each tile that shows half of the apple drew alike boxes, no side is left cut off, and every box fits the result. Nobody has to draw a smaller slice.
 - A side is left cut off unless a tile that doesn't cut it has an average within 4 pixels of it. Where two tiles of a row or a column have averages that overlap, they have to be alike, or one has to be cut off and lie half inside the other.
 - The agreed box is the smallest around each tile's average of its two alike boxes, rounded outward.
