@@ -1,42 +1,39 @@
 # Notes
 
 ## Open questions
-- Should an apple that the labelers had agreed count as gone too, once its boxes are rejected? Only a verdict's apple does. So if everyone who drew an apple in full is rejected, and their replacements leave it out, an empty verdict on another labeler's piece of it still stands, and nobody is asked.
+There are none.
 
 ## What must always hold
 1. An agreed box was drawn by two different labelers, or by a reviewer.
 2. A drawn box supports at most one apple, and no drawn box is lost unless its report is rejected.
 3. Matching gives the same result whichever labeler reports first.
 4. A box in a tile lands on exactly the same pixels of the whole picture, and every pixel is in a tile.
-5. A reviewer is asked about whatever the labelers disagree on, and nothing else.
-6. No labeler sees another's boxes, does the same tile twice, or reviews.
-7. Work that was accepted is never changed, counts once, and is kept unless a manager withdraws its unfinished picture or rejects a labeler's work in it.
-8. Nobody is given a job of a paused picture, even after a restart. Pausing and resuming lose no accepted work, and let nobody do a tile twice.
-9. Disabling never leaves the team without an enabled manager, even if two disable each other at once.
-10. Once a report is rejected, none of its boxes supports an apple or is shown to a reviewer, even if matching was under way or the server restarts.
-11. A rejection loses nobody else's report, and lets nobody do a tile twice. The rejected labeler is never given a tile of that picture again.
-12. However often a picture is matched, no box is counted twice in a labeler's mistakes.
-13. A picture always has values that could have been added, and no two pictures share a URL.
-14. A correction is saved whole, and survives a restart. A refused one changes nothing.
-15. After a rejection, no old verdict settles a drawn box that overlaps a gone apple.
-16. While its key is remembered, an accepted answer can be retried, and counts once.
-17. An answer that names a region is saved only for a job with just that region.
+5. An answer that names a region is saved only for a job with just that region.
+6. A reviewer is asked about whatever the labelers disagree on, and nothing else.
+7. No labeler sees another's boxes, or reviews.
+8. Nobody does a tile twice, whatever is paused, resumed or rejected.
+9. Accepted work is never changed. It's kept unless a manager withdraws its unfinished picture or rejects a labeler in it, and a rejection loses nobody else's report.
+10. Work counts once. An accepted answer can be retried while its key is remembered, and neither that nor matching a picture again counts a box twice.
+11. Nobody is given a job of a paused picture, even after a restart.
+12. Once a labeler is rejected in a picture, they're never given a tile of it again. None of their boxes in it supports an apple or is shown to a reviewer, even if matching was under way or the server restarts.
+13. After a rejection, no old verdict settles a drawn box that overlaps a gone apple.
+14. A picture always has values that could have been added, and no two pictures share a URL.
+15. A correction is saved whole, and survives a restart. A refused one changes nothing.
+16. Disabling never leaves the team without an enabled manager, even if two disable each other at once.
 
 ## Other rules
 Pictures and accounts
 - Only people whom a manager has given an account may work, since anyone who could sign up twice could agree with themselves. A server holds one team.
 - A side is at most 100,000 pixels. `tile_size` is 64 to 16,384, and `overlap` is from 16 to half of that. The last row and column of tiles stop at the picture's edge.
-- An overlap is accepted even if it's too narrow for the apples.
 - A URL is http or https, has up to 2,000 bytes with any space or accent percent-encoded, is never fetched, and belongs to one picture at a time, as it's spelled.
 - A role never changes. A disabled worker's reports still count.
 - Disabling someone leaves their verdicts, the accounts that they added, and any job that they hold until its 30 minutes are up.
-- A password has 8 to 4,096 characters, and isn't a well-known one. On `PUT /password`, a bad new one gets 400, and a wrong old one 403 `bad_password`.
+- A password has at least 8 characters and at most 4,096 bytes, and isn't a well-known one. On `PUT /password`, a bad new one gets 400, and a wrong old one 403 `bad_password`.
 
 Claims
 - A worker holds one job at a time. Claiming again returns it, and renews it for 30 minutes.
 - After that someone else may take the place. Until they do, a late answer is accepted.
-- A labeler gets a tile that someone else has done, if there is one, and otherwise the oldest free one. Disputes go oldest picture first.
-- Giving a job back doesn't skip it, so the next claim may return it again. A manager can pause its picture.
+- A labeler gets a tile that someone else has done, if there is one, and otherwise the oldest free one. Disputes go oldest picture first. That order includes a job that they've just given back, and a rejected report's place.
 - A job that's lost at a pause has to be claimed again, even once its picture is resumed.
 - A claim that repeats an `idempotency-key` gets its first reply again, and holds nothing new, even if that picture has been paused, corrected or had a rejection since. But a dispute of a picture that has had a rejection is shown as it is now, or gets 409 `not_held` if the reviewer doesn't hold it. README.md has the limits on a repeat.
 - An answer that's refused saves nothing, and the worker keeps the job.
@@ -45,12 +42,11 @@ Claims
 Matching
 - A picture is matched once all of its tiles are done. So it takes at least two labelers, and has no boxes or disputes until then.
 - Two boxes are alike if they share at least half of their union.
-- A majority settles nothing. Where tiles overlap, an apple that three labelers drew and a fourth left out still goes to a reviewer.
 - A box that ends less than 4 pixels from an edge between tiles is cut off, and one that stops any shorter is a whole apple. Boxes are compared only as far as such a cut.
 - A box joins the most alike box of each other report, if they share a tenth of their union, and either it's that box's best match too or half of it lies inside that box. In a tie it joins them all.
 - Alike boxes from different tiles always join if both are cut off. So two apples that cross the same part of an overlap go to a reviewer.
 - A box *may be a slice* of one in the next tile of its row or column if they share a tenth of their union, most of that box is beyond its cut, and three quarters of it lie inside that box, not counting what's beyond that box's own cut. It joins every box of a report that it may be a slice of, unless it already joins one there that can't be a slice of any other. So where two apples' slices could be taken for each other's, a reviewer gets both apples.
-- A spot is agreed if no report has two boxes in it, both labelers of each tile that shows half of the apple drew alike boxes, no side is left cut off, and every box fits the result. Nobody has to draw a smaller slice.
+- A spot is agreed if no report has two boxes in it, both labelers of each tile that shows half of the apple drew alike boxes, no side is left cut off, and every box fits the result. So three labelers don't outvote a fourth, but nobody has to draw a smaller slice.
 - A side is left cut off unless a tile that doesn't cut it has an average within 4 pixels of it. Where two tiles of a row or a column have averages that overlap, they have to be alike, or one has to be cut off and lie half inside the other.
 - The agreed box is the smallest around each tile's average of its two alike boxes, rounded outward.
 
@@ -60,8 +56,7 @@ Reviewing
 - A verdict is final, unless its picture has a rejection. Each disputed box supports the reviewer's box that it fits best, the first in a tie, or none.
 
 Rejecting
-- A rejection is of all of one labeler's reports in one picture, and is for good. It works in any status, on a paused picture, and for a disabled labeler.
-- The picture is `labeling` again, with no apples and no disputes, and stays paused if it was. Each rejected report's place goes to another labeler, by the usual order of claims.
+- A rejection works in any status, for a disabled labeler, and on a paused picture, which stays paused.
 - The rejected labeler loses any tile of the picture that they hold, and reviewers lose its disputes. Other labelers keep their tiles.
 - Holding a tile isn't a report, so rejecting someone who only holds one gets 409 `nothing_to_reject`, and they keep it.
 - Once every tile has two reports again, the picture is matched as if the rejected ones had never been sent. Its disputes are numbered afresh.
@@ -71,8 +66,6 @@ Rejecting
 Correcting
 - A field that's null or unknown gets 400.
 - A tile stays if the corrected values give it the same number and the same region. It keeps its reports, and whoever holds it.
-- A correction that would move, resize or remove a tile that has a report gets 409 `already_labeled`, because of rules 4 and 7. A rejected report doesn't count, so rejecting or withdrawing is the way round.
-- Once every tile has two reports, a correction that would add a tile gets 409 `already_labeled` too.
 - Whoever holds a tile that doesn't stay loses it, and has to claim again. They may get the same number with another region.
 - If every tile that's left has two reports, the picture is matched.
 - Refusals come in this order: 403, 404, 400, `duplicate_url`, `already_labeled`.
@@ -86,4 +79,4 @@ Mistakes
 - A box is graded against an apple that it fits if there is one, even if that was agreed in another spot.
 - Tiles of a withdrawn picture, and rejected reports, stay in a labeler's count of `tiles`. The rejected ones also count in `rejected_tiles`.
 - A rejection takes the picture's grades from every labeler who isn't rejected in it, and they're graded afresh as its spots are settled again. Verdicts that stand are graded as if they were given just after the new matching, in the order of their spots.
-- A rejected labeler keeps the grades that they had, and gets no more from that picture.
+- A labeler who is being rejected keeps the grades that they have, and gets no more from that picture.

@@ -111,20 +111,20 @@ The numbers are those of the rules in NOTES.md.
 - (1, 2) Each apple in `GET /pictures/:id/boxes` has a reviewer, or is supported by saved boxes from two different labelers. No saved box supports two apples. The list has just the settled spots' apples, pixel for pixel, and leaves none out.
 - (2) Once a picture is matched, each of its saved boxes is in exactly one spot, unchanged, and a spot has no other boxes. A verdict gives each disputed box to the reviewer's box that it fits best, if it fits any. That the apple's `support` then lists all of those is only tested.
 - (3) Two reports are accepted and saved alike in either order, and the same saved reports always give the same spots. Matching saves just those spots, except that after a rejection a dispute may be settled by an earlier verdict on the same drawn boxes.
-- (4, 17) A report of up to 200 boxes is accepted just if its labeler holds the tile, it names no other region, and every box is inside it. A claim's `region` has just that tile's pixels, and each box is saved on exactly the same pixels of the picture. A report that names no region goes by the labeler's latest claim, so boxes that were drawn before a correction can land in the wrong place. Every pixel is in some tile.
-- (4, 7) A correction never moves, resizes or removes a tile that has a report. If it does that to a tile that someone holds, they lose the hold. That a new size is refused only when it has to be, and takes no unchanged tile from its holder, is only tested.
-- (5) The reviewers' queue has every disputed spot, and nothing else. A tile stays in the labelers' queue until two different labelers have reported it. So a picture that's `done` has two reports of each tile, and no open dispute.
-- (5) A spot is never agreed without a reviewer if one labeler drew two of its boxes in the same tile. That a spot's boxes are all of the same apple is only tested.
-- (6) What a labeler is told on claiming, giving back or reporting a tile doesn't depend on anyone's saved boxes, or on any spot or count of mistakes. That includes refusals, but not how long a reply takes.
-- (6) A job never has more workers than it needs, and nobody does it twice. A claim takes another's place only once their hold has run out. That a hold lasts 30 minutes is only tested.
-- (7) A report comes from the worker who holds the tile, and is never edited. It's removed only if its labeler is rejected in that picture, or the picture is withdrawn. A picture can be withdrawn only while one of its tiles still needs a report. It's matched only after all its tiles are done, and not again without a rejection.
-- (8) Nobody holds a job of a paused picture, or is newly given one. A pause ends the holds on that picture alone, and doesn't change who has done each job. That the routes do mark it as paused or resumed is only tested.
-- (10) A labeler who is rejected in a picture has no report in it, no spot has a box of theirs, and none supports a listed apple. That a reviewer is shown only the spots' boxes is only tested.
-- (11) A labeler can be rejected just if they have a report in the picture. That removes their reports and holds in it, and leaves every other report and every other hold on a tile as it was. Each tile that lacks a report is queued again, for someone who hasn't done it. The rejected labeler never holds one of that picture's tiles again.
-- (13) Every picture has a URL of up to 2,000 bytes that passed the check for a web address, and at most 256 tiles. A correction doesn't pause or resume its picture, undo a rejection, or change another picture's URL or size. An allowed new URL alone takes no job from anyone, and is refused just if another picture has it.
-- (15) At a matching after a rejection, no earlier verdict settles a spot in which a drawn box overlaps a gone apple. That the other verdicts do stand is only tested.
-- (16) Once its caller is known and its JSON is read, nothing refuses a report or a verdict but the store's write, which knows a repeat. That a repeat then gets its 204 and changes nothing is only tested.
-- (17) A verdict that names a region is saved only if its dispute has just that region. That a claim gives that same region, and that a verdict which names it is accepted, are only tested.
+- (4, 5) A report of up to 200 boxes is accepted just if its labeler holds the tile, it names no other region, and every box is inside it. A claim's `region` has just that tile's pixels, and each box is saved on exactly the same pixels of the picture. A report that names no region goes by the labeler's latest claim, so boxes that were drawn before a correction can land in the wrong place. Every pixel is in some tile.
+- (4, 9) A correction never moves, resizes or removes a tile that has a report. If it does that to a tile that someone holds, they lose the hold. That a new size is refused only when it has to be, and takes no unchanged tile from its holder, is only tested.
+- (6) The reviewers' queue has every disputed spot, and nothing else. A tile stays in the labelers' queue until two different labelers have reported it. So a picture that's `done` has two reports of each tile, and no open dispute.
+- (6) A spot is never agreed without a reviewer if one labeler drew two of its boxes in the same tile. That a spot's boxes are all of the same apple is only tested.
+- (7) What a labeler is told on claiming, giving back or reporting a tile doesn't depend on anyone's saved boxes, or on any spot or count of mistakes. That includes refusals, but not how long a reply takes.
+- (8) A job never has more workers than it needs, and nobody does it twice. A claim takes another's place only once their hold has run out. That a hold lasts 30 minutes is only tested.
+- (9) A report comes from the worker who holds the tile, and is never edited. It's removed only if its labeler is rejected in that picture, or the picture is withdrawn. A picture can be withdrawn only while one of its tiles still needs a report. It's matched only after all its tiles are done, and not again without a rejection.
+- (11) Nobody holds a job of a paused picture, or is newly given one. A pause ends the holds on that picture alone, and doesn't change who has done each job. That the routes do mark it as paused or resumed is only tested.
+- (12) A labeler who is rejected in a picture has no report in it, no spot has a box of theirs, and none supports a listed apple. That a reviewer is shown only the spots' boxes is only tested.
+- (9, 12) A labeler can be rejected just if they have a report in the picture. That removes their reports and holds in it, and leaves every other report and every other hold on a tile as it was. Each tile that lacks a report is queued again, for someone who hasn't done it. The rejected labeler never holds one of that picture's tiles again.
+- (14) Every picture has a URL of up to 2,000 bytes that passed the check for a web address, and at most 256 tiles. A correction doesn't pause or resume its picture, undo a rejection, or change another picture's URL or size. An allowed new URL alone takes no job from anyone, and is refused just if another picture has it.
+- (13) At a matching after a rejection, no earlier verdict settles a spot in which a drawn box overlaps a gone apple. That the other verdicts do stand is only tested.
+- (10) Once its caller is known and its JSON is read, nothing refuses a report or a verdict but the store's write, which knows a repeat. That a repeat then gets its 204 and changes nothing is only tested.
+- (5) A verdict that names a region is saved only if its dispute has just that region. That a claim gives that same region, and that a verdict which names it is accepted, are only tested.
 
 **Where the proofs stop:**
 - They're of the functions that the routes call. They don't cover signing in, reading or writing JSON, whether a route passes the right values on, or a labeler's route that isn't listed in src/privacy.stet. They take the store's word for what it does.
@@ -133,7 +133,7 @@ The numbers are those of the rules in NOTES.md.
 - They say nothing of a call that panics, which saves nothing. Matching and a verdict are worked out first and saved afterward. Each save checks that the data that they used is unchanged, and saves nothing if not.
 - What counts as "fits", "alike" or a web address is only tested.
 
-**Checked at every change to the data:** only a manager adds, corrects, pauses, resumes or withdraws a picture or rejects a labeler, and only a labeler reports. No two pictures share a URL, and a tile that's reported or held keeps its region. Nobody holds a job of a paused picture. A manager is still enabled after their own change, so the team always has one. A spot changes only once, when a reviewer or a manager who holds it settles it in their own name, and is removed only by a rejection. A rejection leaves no spot, and no report or hold of that labeler's. It sets the picture's verdicts aside, and the next matching may use only those. Rule 7's proved part and the state of both queues are checked again too.
+**Checked at every change to the data:** only a manager adds, corrects, pauses, resumes or withdraws a picture or rejects a labeler, and only a labeler reports. No two pictures share a URL, and a tile that's reported or held keeps its region. Nobody holds a job of a paused picture. A manager is still enabled after their own change, so the team always has one. A spot changes only once, when a reviewer or a manager who holds it settles it in their own name, and is removed only by a rejection. A rejection leaves no spot, and no report or hold of that labeler's. It sets the picture's verdicts aside, and the next matching may use only those. Rule 9's proved part and the state of both queues are checked again too.
 
 **Only tested:**
 - Which boxes are grouped, which spots are disputed and why, and where an agreed box lies. Matching is compared with a plain version of NOTES.md on 6,000 small pictures. Apples that everyone drew exactly are agreed exactly. On made-up orchards with shaky labelers, over 99% of the apples are agreed within 2 pixels, none wrongly, and the rest go to a reviewer. None is agreed wrongly with larger apples either, up to ten times as wide as the overlap, nor with pairs that meet in an overlap, round or partly hidden. Doubting slices sends under one more apple in 100 to a reviewer. The cases in which a wrong box can be are listed above.
@@ -141,8 +141,8 @@ The numbers are those of the rules in NOTES.md.
 - Which job a worker gets, where each tile lies, what a reviewer is shown, which verdicts are refused, and how mistakes are graded and counted. Labelers who draw exactly get no mistakes, if each apple is drawn in the first dispute that has a piece of it.
 - That the handlers pass the right data to and from the proved code, and what each role may call. Two servers that differ only in one labeler's boxes send the other labelers the same replies.
 - That pausing changes no status or count, that a claim finds the other pictures' jobs, and that resumed jobs have their old places. Random runs of the server are compared with a plain model.
-- (12) That a rejection takes back the right grades, old verdicts' too, and that no box counts twice. That no apple under a disputed box is lost. Which verdicts stand, and that they're refused and graded just as if a reviewer gave them in order. Which pictures are listed for a labeler. The plain model covers rejections, and they're raced with reports, matching, verdicts and each other.
-- (14) That a correction is checked as a new picture is, is saved whole or not at all, and keeps the picture's place. Random corrections among claims and reports are compared with a plain model, and they're raced with reports, matching, crashes and each other.
+- (10) That a rejection takes back the right grades, old verdicts' too, and that no box counts twice. That no apple under a disputed box is lost. Which verdicts stand, and that they're refused and graded just as if a reviewer gave them in order. Which pictures are listed for a labeler. The plain model covers rejections, and they're raced with reports, matching, verdicts and each other.
+- (15) That a correction is checked as a new picture is, is saved whole or not at all, and keeps the picture's place. Random corrections among claims and reports are compared with a plain model, and they're raced with reports, matching, crashes and each other.
 - Who may disable whom, changing a password, and the steps for regaining control. Managers who disable each other at once are tested with crashes too.
 - That a labeled picture does get matched, and that accepted work survives crashes, disk faults and races, and counts once.
 - The largest pictures, of 102,400 boxes, which test/largest.stet takes through the built server, with corrections and a rejection in each.
