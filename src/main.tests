@@ -9,23 +9,17 @@ import server/scenarios {
   wait,
 }
 import server/two_worlds
+import ./scenes/steps {
+  Drawn, Team, add_named, add_picture, agreed, answer_claim, answer_with, behind_first_apple,
+  box_json, boxes_json, change_password, claim_dispute, claim_tile, correct, cuts, disable,
+  disputes_left, grades_of, hire, hire_labelers, id_of, ids_in, in_region, is_conflict, is_dispute,
+  is_paused, label, label_last, labeler_names, list_json, log_in, matched_picture, p, pause,
+  pictures_of, post_picture, post_rejection, post_report, post_worker, q, r, refusal_of, reject,
+  resume, settle, settle_next, status_of, tally_of, try_login, wait_for_matching, with_key,
+  with_server, with_team,
+}
 
 with scenarios
-
-fn with_server(scene: fn()) {
-  scenarios.run(main, settings: ["MANAGER_NAME=meg", "MANAGER_PASSWORD=meg password"], scene)
-}
-
-fn try_login(name: Str, password: Str) -> Reply {
-  anonymous().post("/login", json.object().put("name", name).put("password", password).finish())
-}
-
-fn log_in(name: Str) -> TestClient { as_user(name).with_login(try_login(name, "{name} password")) }
-
-fn post_picture(manager: TestClient, url: Str, width: Int, height: Int) -> Reply {
-  body = json.object().put("url", url).put("width", width).put("height", height)
-  manager.post("/pictures", body.finish())
-}
 
 test "a picture is added once, and outlasts a crash" {
   with_server(() => {
@@ -50,16 +44,6 @@ test "a picture needs a manager, a web address and a size" {
     expect post_picture(meg, "https://example.com/a.jpg", 0, 500).status() == 400
     expect post_picture(meg, "https://example.com/a.jpg", 900, 100_001).status() == 400
   })
-}
-
-fn post_worker(manager: TestClient, name: Str, role: Str) -> Reply {
-  body = json.object().put("name", name).put("password", "{name} password").put("role", role)
-  manager.post("/workers", body.finish())
-}
-
-fn hire(manager: TestClient, name: Str, role: Str) -> TestClient {
-  expect post_worker(manager, name, role).status() == 201
-  log_in(name)
 }
 
 test "only a manager adds workers, and each has the role that they were given" {
@@ -96,8 +80,6 @@ test "a manager shuts a worker out, lets them back in and replaces their passwor
   })
 }
 
-fn disable(manager: TestClient, id: Str) -> Reply { manager.post("/workers/{id}/disable", "") }
-
 fn enable(manager: TestClient, id: Str) -> Reply { manager.post("/workers/{id}/enable", "") }
 
 test "a manager shuts another out and lets them back, but not themselves" {
@@ -116,11 +98,6 @@ test "a manager shuts another out and lets them back, but not themselves" {
     expect meg.put("/workers/{id}/password", `{"password":"another one"}`).status() == 403
     expect disable(rex, id).status() == 403
   })
-}
-
-fn change_password(worker: TestClient, old_password: Str, password: Str) -> Reply {
-  body = json.object().put("old_password", old_password).put("password", password)
-  worker.put("/password", body.finish())
 }
 
 // Every role gets 204 or 403 here, and it changes nothing if they hold no tile.
@@ -321,16 +298,6 @@ test "a picture is cut into tiles, unless there would be too many" {
   })
 }
 
-fn add_picture(manager: TestClient, width: Int, height: Int) -> Text {
-  post_picture(manager, "https://example.com/{width}x{height}.jpg", width, height).text_at("id")
-}
-
-fn hire_labelers(manager: TestClient, names: [Str]) -> List<TestClient> {
-  names.map(name => hire(manager, name, "labeler"))
-}
-
-fn claim_tile(labeler: TestClient) -> Reply { labeler.post("/tiles/claim", "") }
-
 test "a tile goes to two labelers, who hold one each until they give it back" {
   with_server(() => {
     meg = log_in("meg")
@@ -360,24 +327,6 @@ test "when four labelers claim the only tile at once, two get it" {
     statuses = simulate(only: [], () => tasks.map_index(4, at => claim_tile(labelers[at]).status()))
     expect statuses.sorted() == [200, 200, 204, 204]
   })
-}
-
-// A box's x, y, width and height.
-type Drawn = (Int, Int, Int, Int)
-
-fn boxes_json(boxes: [Drawn]) -> Text {
-  items = boxes.map(((x, y, w, h)) => "\{\"x\":{x},\"y\":{y},\"width\":{w},\"height\":{h}}")
-  "\{\"boxes\":[{items.join(",")}]}"
-}
-
-fn post_report(labeler: TestClient, id: Str, tile: Int, boxes: [Drawn]) -> Reply {
-  labeler.post("/pictures/{id}/tiles/{tile}/report", boxes_json(boxes))
-}
-
-// Claims the next tile, which has to be this one, and reports these boxes.
-fn label(labeler: TestClient, id: Str, tile: Int, boxes: [Drawn]) {
-  expect claim_tile(labeler).int_at("tile") == tile
-  expect post_report(labeler, id, tile, boxes).status() == 204
 }
 
 test "a tile is finished by two different labelers" {
@@ -437,22 +386,6 @@ test "a late report counts, unless someone has taken its place" {
   })
 }
 
-fn status_of(manager: TestClient, id: Str) -> Text {
-  manager.get("/pictures/{id}").text_at("status")
-}
-
-fn wait_for_matching(manager: TestClient, id: Str) {
-  expect becomes_true(5m, () => status_of(manager, id) != "matching")
-}
-
-// The agreed boxes, as in "10,20,30,40".
-fn agreed(manager: TestClient, id: Str) -> List<Text> {
-  reply = manager.get("/pictures/{id}/boxes")
-  List.filled_by(reply.int_at("apples.size"), at => {
-    ["x", "y", "width", "height"].map(field => reply.text_at("apples.{at}.box.{field}")).join(",")
-  })
-}
-
 test "the team gets the same boxes whichever labeler reports first" {
   ann_is_first = each(true, false)
   with_server(() => {
@@ -495,17 +428,6 @@ test "a box in a lower row is saved where its labelers were sent" {
     wait_for_matching(meg, id)
     expect agreed(meg, id) == ["548,568,30,40"]
   })
-}
-
-// Where each tile starts along one side, and how long it is.
-fn cuts(side: Int, tile_size: Int, overlap: Int) -> List<(Int, Int)> {
-  var found = List<(Int, Int)>(), start = 0
-  while start + tile_size < side {
-    found.push((start, tile_size))
-    start += tile_size - overlap
-  }
-
-  found + [(start, side - start)]
 }
 
 test "in any grid, labelers and reviewers are sent to the pixels where the boxes are saved" {
@@ -559,22 +481,6 @@ test "a disputed apple isn't among the agreed boxes" {
       and meg.get("/pictures/{id}").int_at("disputes_left") == 1
     expect agreed(meg, id) == ["10,10,50,50"]
   })
-}
-
-fn claim_dispute(reviewer: TestClient) -> Reply { reviewer.post("/disputes/claim", "") }
-
-fn settle(reviewer: TestClient, job: Reply, boxes: [Drawn]) -> Reply {
-  path = "/pictures/{job.text_at("picture")}/disputes/{job.int_at("dispute")}/verdict"
-  reviewer.post(path, boxes_json(boxes))
-}
-
-// Adds a picture of one tile, and has two new labelers report these boxes.
-fn matched_picture(manager: TestClient, ann: [Drawn], bo: [Drawn]) -> Text {
-  id = add_picture(manager, 400, 300)
-  label(hire(manager, "ann", "labeler"), id, 0, ann)
-  label(hire(manager, "bo", "labeler"), id, 0, bo)
-  wait_for_matching(manager, id)
-  id
 }
 
 test "a reviewer is asked only about the spot where one saw two apples and another saw one" {
@@ -644,12 +550,6 @@ test "each kind of dispute goes to a reviewer, and the picture isn't done until 
       == `{"name":"ann","tiles":2,"rejected_tiles":0,"good_boxes":4,"mistakes":[]}`
   })
 }
-
-fn box_json(box: Drawn) -> Text {
-  json.object().put("x", box.0).put("y", box.1).put("width", box.2).put("height", box.3).finish()
-}
-
-fn list_json(boxes: [Drawn]) -> Text { "[{boxes.map(box => box_json(box)).join(",")}]" }
 
 test "a dispute across two tiles is shown, supported and graded in the picture's pixels" {
   with_server(() => {
@@ -767,19 +667,6 @@ test "two reviewers who draw the same apple at once add it once" {
 
     expect statuses.sorted() == [204, 409] and agreed(meg, id) == ["50,50,50,50"]
   })
-}
-
-fn id_of(manager: TestClient, name: Str) -> Text {
-  workers = manager.get("/workers")
-  for at in 0..workers.int_at("items.size") {
-    if workers.text_at("items.{at}.name") == name { return workers.text_at("items.{at}.id") }
-  }
-
-  panic("nobody is called {name}")
-}
-
-fn tally_of(manager: TestClient, name: Str) -> Reply {
-  manager.get("/workers/{id_of(manager, name)}/mistakes")
 }
 
 test "the team gets each labeler's typical mistakes, once a reviewer has said who was right" {
@@ -924,22 +811,6 @@ test "a picture can be withdrawn until its last tile is labeled" {
 
     label(ann, add_picture(meg, 900, 500), 0, [])
   })
-}
-
-fn add_named(manager: TestClient, name: Str) -> Text {
-  post_picture(manager, "https://example.com/{name}.jpg", 500, 400).text_at("id")
-}
-
-fn pause(manager: TestClient, id: Str) -> Reply { manager.post("/pictures/{id}/pause", "") }
-
-fn resume(manager: TestClient, id: Str) -> Reply { manager.post("/pictures/{id}/resume", "") }
-
-fn is_paused(manager: TestClient, id: Str) -> Bool {
-  json.decode<Bool>(manager.get("/pictures/{id}").json_at("is_paused"))
-}
-
-fn is_dispute(job: Reply, id: Str, number: Int) -> Bool {
-  job.text_at("picture") == id and job.int_at("dispute") == number
 }
 
 test "reviewers get past a paused picture, even after a restart, until it's resumed" {
@@ -1113,8 +984,6 @@ fn Board.choices(self, kind: Kind, worker: Text) -> List<Work> {
 // `last` is the job that they were last given, which they may have lost since.
 data Worker { name: Text, client: TestClient, kind: Kind, last: Work? = none }
 
-const labeler_names: List<Text> = ["ann", "bo", "cy", "di"]
-
 fn box_of(labeler: Str) -> Drawn {
   (100, 50 * (labeler_names.find(labeler) else panic("only a labeler draws")), 20, 20)
 }
@@ -1242,14 +1111,6 @@ test "whatever is paused or rejected, everyone gets just the right jobs, and no 
   })
 }
 
-fn ids_in(page: Reply) -> List<Text> {
-  List.filled_by(page.int_at("items.size"), at => page.text_at("items.{at}.id"))
-}
-
-fn pictures_of(manager: TestClient, name: Str, query: Str = "") -> Reply {
-  manager.get("/workers/{id_of(manager, name)}/pictures{query}")
-}
-
 test "a labeler's pictures are listed once each, oldest first, and a page at a time" {
   with_server(() => {
     meg = log_in("meg")
@@ -1274,45 +1135,6 @@ test "a labeler's pictures are listed once each, oldest first, and a page at a t
     expect pictures_of(meg, "meg").status() == 404
     expect meg.get("/workers/nobody/pictures").status() == 404
   })
-}
-
-fn post_rejection(manager: TestClient, id: Str, labeler: Str) -> Reply {
-  manager.post("/pictures/{id}/reject", json.object().put("labeler", labeler).finish())
-}
-
-fn reject(manager: TestClient, id: Str, name: Str) -> Reply {
-  reply = post_rejection(manager, id, id_of(manager, name))
-  expect reply.status() == 200 and reply.body == manager.get("/pictures/{id}").body
-  expect reply.text_at("status") == "labeling" and reply.int_at("disputes_left") == 0
-  expect agreed(manager, id).is_empty()
-  reply
-}
-
-data Team {
-  meg: TestClient,
-  ann: TestClient,
-  bo: TestClient,
-  cy: TestClient,
-  di: TestClient,
-  rex: TestClient,
-}
-
-fn with_team(scene: fn(Team)) {
-  with_server(() => {
-    meg = log_in("meg")
-    [ann, bo, cy, di] = hire_labelers(meg, ["ann", "bo", "cy", "di"]) else panic("four were hired")
-    scene(Team { meg, ann, bo, cy, di, rex: hire(meg, "rex", "reviewer") })
-  })
-}
-
-const p: Drawn = (100, 50, 50, 50)
-const q: Drawn = (300, 50, 50, 50)
-const r: Drawn = (100, 250, 50, 50)
-
-// Makes a picture's last report, in its first tile.
-fn label_last(manager: TestClient, labeler: TestClient, id: Str, boxes: [Drawn]) {
-  label(labeler, id, 0, boxes)
-  wait_for_matching(manager, id)
 }
 
 test "a rejected labeler loses their tile of that picture, and gets only other pictures'" {
@@ -1403,23 +1225,6 @@ test "a rejection between pages skips no picture, and only a manager lists or re
 
     expect meg.delete("/pictures/{a}").status() == 204 and ids_in(pictures_of(meg, "ann")) == [b, c]
   })
-}
-
-// A labeler's grades, as in "2 good, 1 extra".
-fn grades_of(manager: TestClient, name: Str) -> Text {
-  tally = tally_of(manager, name)
-  var parts: List<Text> = ["{tally.int_at("good_boxes")} good"]
-  for at in 0..tally.int_at("mistakes.size") {
-    parts.push("{tally.int_at("mistakes.{at}.count")} {tally.text_at("mistakes.{at}.kind")}")
-  }
-
-  parts.join(", ")
-}
-
-// The names of the labelers whose boxes support a picture's first apple, and its reviewer's.
-fn behind_first_apple(manager: TestClient, id: Str) -> List<Str> {
-  apple = manager.get("/pictures/{id}/boxes").json_at("apples.0")
-  ["ann", "bo", "cy", "di", "rex"].filter(name => apple.contains(id_of(manager, name)))
 }
 
 test "a loose box is replaced once its labeler is rejected, and nobody's box counts twice" {
@@ -1543,17 +1348,6 @@ test "a verdict doesn't stand if its apple is agreed now, and doesn't come back 
   })
 }
 
-fn disputes_left(manager: TestClient, id: Str) -> Int {
-  manager.get("/pictures/{id}").int_at("disputes_left")
-}
-
-// Claims the next dispute, which has to be about this box, and draws these apples in it.
-fn settle_next(reviewer: TestClient, disputed: Drawn, apples: [Drawn]) {
-  job = claim_dispute(reviewer)
-  expect job.json_at("drawings.0.boxes") == list_json([disputed])
-  expect settle(reviewer, job, apples).status() == 204
-}
-
 test "a reviewer is asked again if a verdict's apple is gone with a rejected box" {
   with_team(Team { meg, ann, bo, cy, rex, .. } => {
     id = add_named(meg, "a")
@@ -1634,20 +1428,6 @@ const u2 = "https://example.com/b.jpg"
 const u3 = "https://example.com/c.jpg"
 
 fn url_json(url: Str) -> Text { json.object().put("url", url).finish() }
-
-fn correct(manager: TestClient, id: Str, body: Str) -> Reply {
-  reply = manager.patch("/pictures/{id}", body)
-  expect reply.status() == 200 and reply.body == manager.get("/pictures/{id}").body
-  reply
-}
-
-// The status and the code with which a correction is refused. It has to change no picture.
-fn refusal_of(manager: TestClient, id: Str, body: Str) -> (Int, Text) {
-  before = manager.get("/pictures").body
-  reply = manager.patch("/pictures/{id}", body)
-  expect manager.get("/pictures").body == before and not reply.text_at("message").is_empty()
-  (reply.status(), reply.text_at("error"))
-}
 
 test "a new URL takes nobody's job, and later claims give it" {
   with_team(Team { meg, ann, bo, rex, .. } => {
@@ -1870,29 +1650,6 @@ test "a verdict doesn't stand if a correction has left its apple outside the pic
       expect agreed(meg, id).is_empty() and is_dispute(claim_dispute(rex), id, 0)
     }
   })
-}
-
-// Answers the job that a claim gave, and names its region.
-fn answer_claim(worker: TestClient, job: Reply, boxes: [Drawn]) -> Reply {
-  answer_with(worker, job, job.json_at("region"), boxes)
-}
-
-fn answer_with(worker: TestClient, job: Reply, region: Str, boxes: [Drawn]) -> Reply {
-  path = if job.contains("dispute") {
-    "disputes/{job.int_at("dispute")}/verdict"
-  } else {
-    "tiles/{job.int_at("tile")}/report"
-  }
-
-  worker.post("/pictures/{job.text_at("picture")}/{path}", in_region(region, boxes))
-}
-
-fn in_region(region: Str, boxes: [Drawn]) -> Text {
-  "\{\"region\":{region},\"boxes\":{list_json(boxes)}}"
-}
-
-fn is_conflict(reply: Reply, code: Str) -> Bool {
-  reply.status() == 409 and reply.text_at("error") == code
 }
 
 test "a report for a tile's old region is refused, even once its claim is renewed" {
@@ -2290,10 +2047,6 @@ test "a job says that it's held for 30 minutes" {
     _ = add_picture(meg, 900, 500)
     expect claim_tile(log_in("ann")).is_time_near("held_until", 30m)
   })
-}
-
-fn with_key(client: TestClient) -> TestClient {
-  client.with_header("idempotency-key", "the same key")
 }
 
 // These two run many times, with a crash, a power loss or a disk fault at each write in turn.

@@ -1,0 +1,274 @@
+// The steps that scenes share. A scene runs the real server on a simulated network, disk and clock.
+import json
+import server/scenarios { Reply, TestClient, anonymous, as_user, becomes_true }
+import ../main
+
+// --- Servers and accounts ---
+
+pub fn with_server(scene: fn()) {
+  scenarios.run(main.main, settings: ["MANAGER_NAME=meg", "MANAGER_PASSWORD=meg password"], scene)
+}
+
+pub data Team {
+  meg: TestClient,
+  ann: TestClient,
+  bo: TestClient,
+  cy: TestClient,
+  di: TestClient,
+  rex: TestClient,
+}
+
+pub fn with_team(scene: fn(Team)) {
+  with_server(() => {
+    meg = log_in("meg")
+    [ann, bo, cy, di] = hire_labelers(meg, ["ann", "bo", "cy", "di"]) else panic("four were hired")
+    scene(Team { meg, ann, bo, cy, di, rex: hire(meg, "rex", "reviewer") })
+  })
+}
+
+pub const labeler_names: List<Text> = ["ann", "bo", "cy", "di"]
+
+pub fn try_login(name: Str, password: Str) -> Reply {
+  anonymous().post("/login", json.object().put("name", name).put("password", password).finish())
+}
+
+pub fn log_in(name: Str) -> TestClient {
+  as_user(name).with_login(try_login(name, "{name} password"))
+}
+
+pub fn post_worker(manager: TestClient, name: Str, role: Str) -> Reply {
+  body = json.object().put("name", name).put("password", "{name} password").put("role", role)
+  manager.post("/workers", body.finish())
+}
+
+pub fn hire(manager: TestClient, name: Str, role: Str) -> TestClient {
+  expect post_worker(manager, name, role).status() == 201
+  log_in(name)
+}
+
+pub fn hire_labelers(manager: TestClient, names: [Str]) -> List<TestClient> {
+  names.map(name => hire(manager, name, "labeler"))
+}
+
+pub fn id_of(manager: TestClient, name: Str) -> Text {
+  workers = manager.get("/workers")
+  for at in 0..workers.int_at("items.size") {
+    if workers.text_at("items.{at}.name") == name { return workers.text_at("items.{at}.id") }
+  }
+
+  panic("nobody is called {name}")
+}
+
+pub fn disable(manager: TestClient, id: Str) -> Reply { manager.post("/workers/{id}/disable", "") }
+
+pub fn change_password(worker: TestClient, old_password: Str, password: Str) -> Reply {
+  body = json.object().put("old_password", old_password).put("password", password)
+  worker.put("/password", body.finish())
+}
+
+pub fn with_key(client: TestClient) -> TestClient {
+  client.with_header("idempotency-key", "the same key")
+}
+
+// --- Boxes ---
+
+// A box's x, y, width and height.
+pub type Drawn = (Int, Int, Int, Int)
+
+pub const p: Drawn = (100, 50, 50, 50)
+pub const q: Drawn = (300, 50, 50, 50)
+pub const r: Drawn = (100, 250, 50, 50)
+
+pub fn box_json(box: Drawn) -> Text {
+  json.object().put("x", box.0).put("y", box.1).put("width", box.2).put("height", box.3).finish()
+}
+
+pub fn list_json(boxes: [Drawn]) -> Text { "[{boxes.map(box => box_json(box)).join(",")}]" }
+
+pub fn boxes_json(boxes: [Drawn]) -> Text {
+  items = boxes.map(((x, y, w, h)) => "\{\"x\":{x},\"y\":{y},\"width\":{w},\"height\":{h}}")
+  "\{\"boxes\":[{items.join(",")}]}"
+}
+
+pub fn in_region(region: Str, boxes: [Drawn]) -> Text {
+  "\{\"region\":{region},\"boxes\":{list_json(boxes)}}"
+}
+
+// --- What a manager does to a picture ---
+
+pub fn post_picture(manager: TestClient, url: Str, width: Int, height: Int) -> Reply {
+  body = json.object().put("url", url).put("width", width).put("height", height)
+  manager.post("/pictures", body.finish())
+}
+
+pub fn add_picture(manager: TestClient, width: Int, height: Int) -> Text {
+  post_picture(manager, "https://example.com/{width}x{height}.jpg", width, height).text_at("id")
+}
+
+pub fn add_named(manager: TestClient, name: Str) -> Text {
+  post_picture(manager, "https://example.com/{name}.jpg", 500, 400).text_at("id")
+}
+
+pub fn pause(manager: TestClient, id: Str) -> Reply { manager.post("/pictures/{id}/pause", "") }
+
+pub fn resume(manager: TestClient, id: Str) -> Reply { manager.post("/pictures/{id}/resume", "") }
+
+pub fn post_rejection(manager: TestClient, id: Str, labeler: Str) -> Reply {
+  manager.post("/pictures/{id}/reject", json.object().put("labeler", labeler).finish())
+}
+
+pub fn reject(manager: TestClient, id: Str, name: Str) -> Reply {
+  reply = post_rejection(manager, id, id_of(manager, name))
+  expect reply.status() == 200 and reply.body == manager.get("/pictures/{id}").body
+  expect reply.text_at("status") == "labeling" and reply.int_at("disputes_left") == 0
+  expect agreed(manager, id).is_empty()
+  reply
+}
+
+pub fn correct(manager: TestClient, id: Str, body: Str) -> Reply {
+  reply = manager.patch("/pictures/{id}", body)
+  expect reply.status() == 200 and reply.body == manager.get("/pictures/{id}").body
+  reply
+}
+
+// The status and the code with which a correction is refused. It has to change no picture.
+pub fn refusal_of(manager: TestClient, id: Str, body: Str) -> (Int, Text) {
+  before = manager.get("/pictures").body
+  reply = manager.patch("/pictures/{id}", body)
+  expect manager.get("/pictures").body == before and not reply.text_at("message").is_empty()
+  (reply.status(), reply.text_at("error"))
+}
+
+// --- What a manager sees ---
+
+pub fn status_of(manager: TestClient, id: Str) -> Text {
+  manager.get("/pictures/{id}").text_at("status")
+}
+
+pub fn disputes_left(manager: TestClient, id: Str) -> Int {
+  manager.get("/pictures/{id}").int_at("disputes_left")
+}
+
+pub fn is_paused(manager: TestClient, id: Str) -> Bool {
+  json.decode<Bool>(manager.get("/pictures/{id}").json_at("is_paused"))
+}
+
+pub fn wait_for_matching(manager: TestClient, id: Str) {
+  expect becomes_true(5m, () => status_of(manager, id) != "matching")
+}
+
+// The agreed boxes, as in "10,20,30,40".
+pub fn agreed(manager: TestClient, id: Str) -> List<Text> {
+  reply = manager.get("/pictures/{id}/boxes")
+  List.filled_by(reply.int_at("apples.size"), at => {
+    ["x", "y", "width", "height"].map(field => reply.text_at("apples.{at}.box.{field}")).join(",")
+  })
+}
+
+// The names of the labelers whose boxes support a picture's first apple, and its reviewer's.
+pub fn behind_first_apple(manager: TestClient, id: Str) -> List<Str> {
+  apple = manager.get("/pictures/{id}/boxes").json_at("apples.0")
+  ["ann", "bo", "cy", "di", "rex"].filter(name => apple.contains(id_of(manager, name)))
+}
+
+pub fn ids_in(page: Reply) -> List<Text> {
+  List.filled_by(page.int_at("items.size"), at => page.text_at("items.{at}.id"))
+}
+
+pub fn pictures_of(manager: TestClient, name: Str, query: Str = "") -> Reply {
+  manager.get("/workers/{id_of(manager, name)}/pictures{query}")
+}
+
+pub fn tally_of(manager: TestClient, name: Str) -> Reply {
+  manager.get("/workers/{id_of(manager, name)}/mistakes")
+}
+
+// A labeler's grades, as in "2 good, 1 extra".
+pub fn grades_of(manager: TestClient, name: Str) -> Text {
+  tally = tally_of(manager, name)
+  var parts: List<Text> = ["{tally.int_at("good_boxes")} good"]
+  for at in 0..tally.int_at("mistakes.size") {
+    parts.push("{tally.int_at("mistakes.{at}.count")} {tally.text_at("mistakes.{at}.kind")}")
+  }
+
+  parts.join(", ")
+}
+
+// --- Claims and answers ---
+
+pub fn claim_tile(labeler: TestClient) -> Reply { labeler.post("/tiles/claim", "") }
+
+pub fn claim_dispute(reviewer: TestClient) -> Reply { reviewer.post("/disputes/claim", "") }
+
+pub fn is_dispute(job: Reply, id: Str, number: Int) -> Bool {
+  job.text_at("picture") == id and job.int_at("dispute") == number
+}
+
+pub fn post_report(labeler: TestClient, id: Str, tile: Int, boxes: [Drawn]) -> Reply {
+  labeler.post("/pictures/{id}/tiles/{tile}/report", boxes_json(boxes))
+}
+
+pub fn settle(reviewer: TestClient, job: Reply, boxes: [Drawn]) -> Reply {
+  path = "/pictures/{job.text_at("picture")}/disputes/{job.int_at("dispute")}/verdict"
+  reviewer.post(path, boxes_json(boxes))
+}
+
+// Answers the job that a claim gave, and names its region.
+pub fn answer_claim(worker: TestClient, job: Reply, boxes: [Drawn]) -> Reply {
+  answer_with(worker, job, job.json_at("region"), boxes)
+}
+
+pub fn answer_with(worker: TestClient, job: Reply, region: Str, boxes: [Drawn]) -> Reply {
+  path = if job.contains("dispute") {
+    "disputes/{job.int_at("dispute")}/verdict"
+  } else {
+    "tiles/{job.int_at("tile")}/report"
+  }
+
+  worker.post("/pictures/{job.text_at("picture")}/{path}", in_region(region, boxes))
+}
+
+pub fn is_conflict(reply: Reply, code: Str) -> Bool {
+  reply.status() == 409 and reply.text_at("error") == code
+}
+
+// Claims the next tile, which has to be this one, and reports these boxes.
+pub fn label(labeler: TestClient, id: Str, tile: Int, boxes: [Drawn]) {
+  expect claim_tile(labeler).int_at("tile") == tile
+  expect post_report(labeler, id, tile, boxes).status() == 204
+}
+
+// Makes a picture's last report, in its first tile.
+pub fn label_last(manager: TestClient, labeler: TestClient, id: Str, boxes: [Drawn]) {
+  label(labeler, id, 0, boxes)
+  wait_for_matching(manager, id)
+}
+
+// Claims the next dispute, which has to be about this box, and draws these apples in it.
+pub fn settle_next(reviewer: TestClient, disputed: Drawn, apples: [Drawn]) {
+  job = claim_dispute(reviewer)
+  expect job.json_at("drawings.0.boxes") == list_json([disputed])
+  expect settle(reviewer, job, apples).status() == 204
+}
+
+// Adds a picture of one tile, and has two new labelers report these boxes.
+pub fn matched_picture(manager: TestClient, ann: [Drawn], bo: [Drawn]) -> Text {
+  id = add_picture(manager, 400, 300)
+  label(hire(manager, "ann", "labeler"), id, 0, ann)
+  label(hire(manager, "bo", "labeler"), id, 0, bo)
+  wait_for_matching(manager, id)
+  id
+}
+
+// --- Tiles, worked out apart from the server ---
+
+// Where each tile starts along one side, and how long it is.
+pub fn cuts(side: Int, tile_size: Int, overlap: Int) -> List<(Int, Int)> {
+  var found = List<(Int, Int)>(), start = 0
+  while start + tile_size < side {
+    found.push((start, tile_size))
+    start += tile_size - overlap
+  }
+
+  found + [(start, side - start)]
+}
