@@ -207,7 +207,7 @@ test "a disabled manager's verdicts stay, and they give no more" {
     job = claim_dispute(max)
     expect disable(meg, id_of(meg, "max")).status() == 204
     expect settle(max, job, [(100, 10, 40, 40)]).status() == 401
-    expect agreed(meg, id) == ["10,10,40,40"]
+    expect agreed(meg, id) == [(10, 10, 40, 40)]
     expect meg.get("/pictures/{id}/boxes").text_at("apples.0.reviewer") == id_of(meg, "max")
   })
 }
@@ -310,7 +310,7 @@ test "a tile goes to two labelers, who hold one each until they give it back" {
     second = claim_tile(cy)
     expect second.text_at("picture") == id
       and second.text_at("url") == "https://example.com/900x500.jpg"
-    expect second.json_at("region") == `{"x":448,"y":0,"width":452,"height":500}`
+    expect second.json_at("region") == box_json((448, 0, 452, 500))
 
     for labeler in [ann, cy] { expect labeler.delete("/tiles/claim").status() == 204 }
     expect [cy, ann].map(labeler => claim_tile(labeler).int_at("tile")) == [0, 1]
@@ -405,7 +405,7 @@ test "the team gets the same boxes whichever labeler reports first" {
 
     wait_for_matching(meg, id)
     expect status_of(meg, id) == "done"
-    expect agreed(meg, id) == ["11,21,50,60", "401,100,169,150", "850,440,50,60"]
+    expect agreed(meg, id) == [(11, 21, 50, 60), (401, 100, 169, 150), (850, 440, 50, 60)]
     results = meg.get("/pictures/{id}/boxes")
     expect results.int_at("apples.1.support.size") == 4
     expect [0, 1, 2, 3].map(at => results.int_at("apples.1.support.{at}.number")) == [1, 0, 0, 1]
@@ -426,7 +426,7 @@ test "a box in a lower row is saved where its labelers were sent" {
     }
 
     wait_for_matching(meg, id)
-    expect agreed(meg, id) == ["548,568,30,40"]
+    expect agreed(meg, id) == [(548, 568, 30, 40)]
   })
 }
 
@@ -479,7 +479,7 @@ test "a disputed apple isn't among the agreed boxes" {
     wait_for_matching(meg, id)
     expect status_of(meg, id) == "reviewing"
       and meg.get("/pictures/{id}").int_at("disputes_left") == 1
-    expect agreed(meg, id) == ["10,10,50,50"]
+    expect agreed(meg, id) == [(10, 10, 50, 50)]
   })
 }
 
@@ -497,15 +497,16 @@ test "a reviewer is asked only about the spot where one saw two apples and anoth
 
     job = claim_dispute(rex)
     expect job.text_at("reason") == "count" and job.int_at("drawings.size") == 2
-    expect job.json_at("region") == `{"x":68,"y":18,"width":164,"height":114}`
-    expect job.json_at("agreed_nearby") == `[{"x":50,"y":50,"width":40,"height":40}]`
+    expect job.json_at("region") == box_json((68, 18, 164, 114))
+    expect job.json_at("agreed_nearby") == list_json([(50, 50, 40, 40)])
     expect claim_dispute(meg).status() == 204
     expect settle(meg, job, []).text_at("error") == "not_held"
 
     expect settle(rex, job, [(100, 50, 50, 50), (150, 50, 50, 50)]).status() == 204
     expect settle(rex, job, []).text_at("error") == "not_held"
     expect status_of(meg, id) == "done" and claim_dispute(rex).status() == 204
-    expect agreed(meg, id) == ["50,50,40,40", "300,200,40,40", "100,50,50,50", "150,50,50,50"]
+    expect agreed(meg, id)
+      == [(50, 50, 40, 40), (300, 200, 40, 40), (100, 50, 50, 50), (150, 50, 50, 50)]
 
     // Ann's box is as like one apple as the other, and supports just the first.
     results = meg.get("/pictures/{id}/boxes")
@@ -545,7 +546,7 @@ test "each kind of dispute goes to a reviewer, and the picture isn't done until 
     }
 
     expect status_of(meg, id) == "done" and claim_dispute(meg).status() == 204
-    expect agreed(meg, id) == ["10,10,40,40", "10,100,80,40", "10,200,90,40", "300,300,212,40"]
+    expect agreed(meg, id) == [missed, whole, wide, cut]
     expect tally_of(meg, "ann").body
       == `{"name":"ann","tiles":2,"rejected_tiles":0,"good_boxes":4,"mistakes":[]}`
   })
@@ -623,7 +624,7 @@ test "a verdict can't stray from its dispute or count an apple twice" {
     expect meg.delete("/disputes/claim").status() == 204
     expect settle(meg, job, []).text_at("error") == "not_held"
     expect settle(meg, claim_dispute(meg), []).status() == 204
-    expect status_of(meg, id) == "done" and agreed(meg, id) == ["50,50,50,50"]
+    expect status_of(meg, id) == "done" and agreed(meg, id) == [(50, 50, 50, 50)]
   })
 }
 
@@ -637,7 +638,7 @@ test "a verdict's box is a duplicate from seven tenths of the union" {
     expect settle(meg, job, [below, (0, 60, 70, 50)]).text_at("error") == "duplicate_box"
     expect settle(meg, job, [below, (0, 0, 70, 50)]).text_at("error") == "already_agreed"
     expect settle(meg, job, [below, (0, 60, 69, 50), (0, 0, 69, 50)]).status() == 204
-    expect agreed(meg, id) == ["0,0,100,50", "0,60,100,50", "0,60,69,50", "0,0,69,50"]
+    expect agreed(meg, id) == [(0, 0, 100, 50), (0, 60, 100, 50), (0, 60, 69, 50), (0, 0, 69, 50)]
   })
 }
 
@@ -665,7 +666,7 @@ test "two reviewers who draw the same apple at once add it once" {
       tasks.map_index(2, at => settle(reviewers[at], jobs[at], [(50, 50, 50, 50)]).status())
     })
 
-    expect statuses.sorted() == [204, 409] and agreed(meg, id) == ["50,50,50,50"]
+    expect statuses.sorted() == [204, 409] and agreed(meg, id) == [(50, 50, 50, 50)]
   })
 }
 
@@ -740,7 +741,7 @@ test "a slice of another spot's apple isn't a split of this spot's" {
     }
 
     wait_for_matching(meg, id)
-    expect agreed(meg, id) == ["154,100,300,300"]
+    expect agreed(meg, id) == [(154, 100, 300, 300)]
     expect settle(meg, claim_dispute(meg), [small]).status() == 204
     expect tally_of(meg, "ann").json_at("mistakes") == "[]"
   })
@@ -757,15 +758,14 @@ fn check_apples(height: Int, left: [Drawn], right: [Drawn], apples: [Drawn]) {
     }
 
     wait_for_matching(meg, id)
-    wanted = apples.map(((x, y, w, h)) => "{x},{y},{w},{h}")
-    expect agreed(meg, id).filter(box => not wanted.has(box)) == []
+    expect agreed(meg, id).filter(box => not apples.has(box)) == []
 
-    missing = apples.filter(((x, y, w, h)) => not agreed(meg, id).has("{x},{y},{w},{h}"))
+    missing = apples.filter(apple => not agreed(meg, id).has(apple))
     if not missing.is_empty() {
       expect settle(rex, claim_dispute(rex), missing).status() == 204
     }
 
-    expect status_of(meg, id) == "done" and agreed(meg, id).sorted() == wanted.sorted()
+    expect status_of(meg, id) == "done" and agreed(meg, id).sorted() == apples.sorted()
   })
 }
 
@@ -859,7 +859,7 @@ test "a pause keeps a tile's report, and its labeler doesn't get the tile again"
     expect claim_tile(ann).status() == 204
     label(bo, id, 0, [(100, 50, 50, 50)])
     wait_for_matching(meg, id)
-    expect status_of(meg, id) == "done" and agreed(meg, id) == ["100,50,50,50"]
+    expect status_of(meg, id) == "done" and agreed(meg, id) == [p]
     results = meg.get("/pictures/{id}/boxes")
     expect results.int_at("apples.0.support.size") == 2
     expect [0, 1].map(at => results.text_at("apples.0.support.{at}.labeler")).sorted()
@@ -1174,7 +1174,7 @@ test "a rejection leaves everyone else's holds, and one that's refused changes n
     _ = reject(meg, a, "bo")
     expect post_report(ann, a, 0, [p]).status() == 204
     label_last(meg, cy, a, [p])
-    expect agreed(meg, a) == ["100,50,50,50"] and post_report(bo, b, 0, []).status() == 204
+    expect agreed(meg, a) == [p] and post_report(bo, b, 0, []).status() == 204
   })
 }
 
@@ -1194,7 +1194,7 @@ test "a report that's rejected as its picture is matched supports nothing, even 
     expect status_of(meg, id) == "labeling" and meg.get("/pictures/{id}").int_at("tiles_left") == 1
     expect agreed(meg, id).is_empty() and claim_dispute(rex).status() == 204
     label_last(meg, cy, id, left)
-    expect agreed(meg, id) == ["480,100,60,50"]
+    expect agreed(meg, id) == [(480, 100, 60, 50)]
     expect meg.get("/pictures/{id}/boxes").int_at("apples.0.support.size") == 4
   })
 }
@@ -1232,12 +1232,12 @@ test "a loose box is replaced once its labeler is rejected, and nobody's box cou
     id = add_named(meg, "a")
     label(ann, id, 0, [p])
     label_last(meg, bo, id, [(90, 40, 70, 70)])
-    expect status_of(meg, id) == "done" and agreed(meg, id) == ["95,45,60,60"]
+    expect status_of(meg, id) == "done" and agreed(meg, id) == [(95, 45, 60, 60)]
 
     expect reject(meg, id, "bo").int_at("tiles_left") == 1
     expect claim_tile(ann).status() == 204 and claim_tile(bo).status() == 204
     label_last(meg, cy, id, [p])
-    expect status_of(meg, id) == "done" and agreed(meg, id) == ["100,50,50,50"]
+    expect status_of(meg, id) == "done" and agreed(meg, id) == [p]
     expect behind_first_apple(meg, id) == ["ann", "cy"]
     for name in ["ann", "bo", "cy"] {
       expect grades_of(meg, name) == "1 good" and tally_of(meg, name).int_at("tiles") == 1
@@ -1260,7 +1260,7 @@ test "both labelers of a paused picture can be rejected, even one who is disable
     label(cy, id, 0, [q])
     expect meg.get("/pictures/{id}").int_at("tiles_left") == 1
     label_last(meg, di, id, [q])
-    expect agreed(meg, id) == ["300,50,50,50"]
+    expect agreed(meg, id) == [q]
     expect grades_of(meg, "ann") == "1 good" and grades_of(meg, "bo") == "0 good"
   })
 }
@@ -1301,7 +1301,7 @@ test "a rejection ends the disputes, and only a verdict about the same boxes out
     kill()
     start([])
     label_last(meg, cy, id, [p])
-    expect agreed(meg, id) == ["100,50,50,50"] and behind_first_apple(meg, id) == ["ann", "cy"]
+    expect agreed(meg, id) == [p] and behind_first_apple(meg, id) == ["ann", "cy"]
     expect meg.get("/pictures/{id}").int_at("disputes_left") == 1
     job = claim_dispute(rex)
     expect job.json_at("drawings.0.boxes") == list_json([r])
@@ -1320,7 +1320,7 @@ test "a verdict stands through one rejection after another, and is graded once e
     for (name, next) in [("bo", cy), ("cy", di)] {
       _ = reject(meg, id, name)
       label_last(meg, next, id, [])
-      expect status_of(meg, id) == "done" and agreed(meg, id) == ["102,52,50,50"]
+      expect status_of(meg, id) == "done" and agreed(meg, id) == [(102, 52, 50, 50)]
       expect behind_first_apple(meg, id) == ["ann", "rex"]
     }
 
@@ -1339,7 +1339,7 @@ test "a verdict doesn't stand if its apple is agreed now, and doesn't come back 
     expect settle(rex, claim_dispute(rex), [p]).status() == 204
     _ = reject(meg, id, "bo")
     label_last(meg, cy, id, [p])
-    expect agreed(meg, id) == ["100,50,50,50"] and behind_first_apple(meg, id) == ["ann", "cy"]
+    expect agreed(meg, id) == [p] and behind_first_apple(meg, id) == ["ann", "cy"]
     expect claim_dispute(rex).json_at("drawings.0.boxes") == list_json([small])
 
     _ = reject(meg, id, "cy")
@@ -1362,7 +1362,7 @@ test "a reviewer is asked again if a verdict's apple is gone with a rejected box
     expect agreed(meg, id).is_empty()
 
     settle_next(rex, small, [p])
-    expect status_of(meg, id) == "done" and agreed(meg, id) == ["100,50,50,50"]
+    expect status_of(meg, id) == "done" and agreed(meg, id) == [p]
   })
 }
 
@@ -1377,7 +1377,7 @@ test "a verdict away from a gone apple stands, and the one beside it is graded a
     settle_next(rex, q, [q])
     _ = reject(meg, id, "bo")
     label_last(meg, cy, id, [])
-    expect agreed(meg, id) == ["300,50,50,50"] and behind_first_apple(meg, id) == ["ann", "rex"]
+    expect agreed(meg, id) == [q] and behind_first_apple(meg, id) == ["ann", "rex"]
     expect disputes_left(meg, id) == 1
 
     settle_next(rex, p, [p])
@@ -1395,7 +1395,7 @@ test "an apple that the labelers now agree on isn't gone, so the verdict beside 
     settle_next(rex, small, [])
     _ = reject(meg, id, "bo")
     label_last(meg, cy, id, [p])
-    expect status_of(meg, id) == "done" and agreed(meg, id) == ["100,50,50,50"]
+    expect status_of(meg, id) == "done" and agreed(meg, id) == [p]
     expect behind_first_apple(meg, id) == ["ann", "cy"]
   })
 }
@@ -1502,7 +1502,7 @@ test "a correction adds or removes tiles, and outlasts a restart" {
     expect large.int_at("tiles") == 1 and large.int_at("tiles_left") == 1
     label(ann, id, 0, [p])
     label_last(meg, bo, id, [p])
-    expect status_of(meg, id) == "done" and agreed(meg, id) == ["100,50,50,50"]
+    expect status_of(meg, id) == "done" and agreed(meg, id) == [p]
   })
 }
 
@@ -1614,7 +1614,8 @@ test "a tile that stays keeps its report and its holder, and one that moves is t
     }
 
     wait_for_matching(meg, id)
-    expect status_of(meg, id) == "done" and agreed(meg, id) == ["100,50,50,50", "548,698,50,50"]
+    expect status_of(meg, id) == "done"
+      and agreed(meg, id) == [(100, 50, 50, 50), (548, 698, 50, 50)]
   })
 }
 
@@ -1626,7 +1627,7 @@ test "a picture that loses its last unfinished tile is matched, and then gets no
     expect meg.patch("/pictures/{id}", `{"width":512}`).text_at("status") == "matching"
     expect post_report(ann, id, 1, []).text_at("error") == "not_held"
     wait_for_matching(meg, id)
-    expect status_of(meg, id) == "done" and agreed(meg, id) == ["100,50,50,50"]
+    expect status_of(meg, id) == "done" and agreed(meg, id) == [p]
     expect refusal_of(meg, id, `{"width":900}`) == (409, "already_labeled")
   })
 }
@@ -1645,7 +1646,7 @@ test "a verdict doesn't stand if a correction has left its apple outside the pic
     _ = correct(meg, id, `{"width":512}`)
     label_last(meg, di, id, [])
     if width == 32 {
-      expect status_of(meg, id) == "done" and agreed(meg, id) == ["480,100,32,50"]
+      expect status_of(meg, id) == "done" and agreed(meg, id) == [(480, 100, 32, 50)]
     } else {
       expect agreed(meg, id).is_empty() and is_dispute(claim_dispute(rex), id, 0)
     }
@@ -1667,7 +1668,7 @@ test "a report for a tile's old region is refused, even once its claim is renewe
     expect answer_claim(ann, second, [(136, 50, 50, 50)]).status() == 204
     label(bo, id, 1, [(136, 50, 50, 50)])
     wait_for_matching(meg, id)
-    expect agreed(meg, id) == ["548,50,50,50"]
+    expect agreed(meg, id) == [(548, 50, 50, 50)]
   })
 }
 
@@ -1686,7 +1687,7 @@ test "a verdict for a dispute from before a rejection doesn't settle the new one
     expect is_conflict(answer_claim(rex, first, []), "wrong_region")
     expect is_conflict(answer_claim(rex, first, [p]), "wrong_region")
     expect disputes_left(meg, id) == 1
-    expect answer_claim(rex, second, [q]).status() == 204 and agreed(meg, id) == ["300,50,50,50"]
+    expect answer_claim(rex, second, [q]).status() == 204 and agreed(meg, id) == [q]
   })
 }
 
@@ -1721,7 +1722,7 @@ test "a region is checked after the hold and before the boxes, and has to be jus
     // None of those saved anything, or took the job away.
     expect answer_claim(worker, job, [p]).status() == 204
     wait_for_matching(meg, id)
-    expect agreed(meg, id) == ["100,50,50,50"] and tally_of(meg, "bo").int_at("tiles") == 1
+    expect agreed(meg, id) == [p] and tally_of(meg, "bo").int_at("tiles") == 1
   })
 }
 
@@ -1954,7 +1955,7 @@ test "a last report and a withdrawal at once leave the picture whole, or gone" {
     if statuses[report_at] == 204 {
       expect statuses.sorted() == [204, 409]
       wait_for_matching(meg, id)
-      expect agreed(meg, id) == ["10,10,40,40"]
+      expect agreed(meg, id) == [(10, 10, 40, 40)]
     } else {
       expect statuses.sorted() == [204, 404] and meg.get("/pictures/{id}").status() == 404
     }
@@ -1979,7 +1980,7 @@ test "a last report and a pause at once lose no work, and a paused picture is st
     if replies[report_at].status() == 204 {
       wait_for_matching(meg, id)
       expect is_paused(meg, id) and status_of(meg, id) == "reviewing"
-      expect agreed(meg, id) == ["10,10,40,40"] and claim_dispute(meg).status() == 204
+      expect agreed(meg, id) == [(10, 10, 40, 40)] and claim_dispute(meg).status() == 204
       expect meg.delete("/pictures/{id}").text_at("error") == "already_labeled"
       expect resume(meg, id).status() == 204
     } else {
@@ -2034,7 +2035,7 @@ test "of two verdicts that a reviewer sends at once, one counts" {
     })
 
     expect statuses.sorted() == [204, 409]
-    expect agreed(meg, id) == [if statuses[0] == 204 { "10,10,40,40" } else { "11,10,40,40" }]
+    expect agreed(meg, id) == [if statuses[0] == 204 { (10, 10, 40, 40) } else { (11, 10, 40, 40) }]
     expect tally_of(meg, "bo").json_at("mistakes") == `[{"kind":"missed","count":1}]`
   })
 }
@@ -2072,7 +2073,7 @@ test "whatever fails, two reports at once are each counted once, and the picture
     }
 
     wait_for_matching(meg, id)
-    expect status_of(meg, id) == "done" and agreed(meg, id) == ["10,10,40,40"]
+    expect status_of(meg, id) == "done" and agreed(meg, id) == [(10, 10, 40, 40)]
     for name in ["ann", "bo"] {
       expect tally_of(meg, name).int_at("tiles") == 1
         and tally_of(meg, name).int_at("good_boxes") == 1
@@ -2091,7 +2092,7 @@ test "whatever fails, a verdict is counted once" {
     if reply.end is :status(204) { expect status_of(meg, id) == "done" }
 
     expect settle(with_key(meg), job, boxes).status() == 204
-    expect status_of(meg, id) == "done" and agreed(meg, id) == ["10,10,40,40"]
+    expect status_of(meg, id) == "done" and agreed(meg, id) == [(10, 10, 40, 40)]
     expect tally_of(meg, "bo").json_at("mistakes") == `[{"kind":"missed","count":1}]`
   })
 }
@@ -2247,7 +2248,7 @@ test "whatever fails, a last report and a rejection at once leave no rejected bo
     expect status_of(meg, id) == "labeling" and agreed(meg, id).is_empty()
     expect claim_dispute(meg).status() == 204 and grades_of(meg, "ann") == "0 good"
     label_last(meg, cy, id, [p])
-    expect status_of(meg, id) == "done" and agreed(meg, id) == ["100,50,50,50"]
+    expect status_of(meg, id) == "done" and agreed(meg, id) == [p]
     expect grades_of(meg, "ann") == "1 good" and tally_of(meg, "bo").int_at("rejected_tiles") == 1
   })
 }
@@ -2321,7 +2322,7 @@ test "a picture is matched once, even if it's corrected as its last report comes
       wait_for_matching(meg, id)
     })
 
-    expect agreed(meg, id) == ["100,50,50,50"] and grades_of(meg, "ann") == "1 good"
+    expect agreed(meg, id) == [p] and grades_of(meg, "ann") == "1 good"
   })
 }
 

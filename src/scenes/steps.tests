@@ -85,10 +85,12 @@ pub fn box_json(box: Drawn) -> Text {
 
 pub fn list_json(boxes: [Drawn]) -> Text { "[{boxes.map(box => box_json(box)).join(",")}]" }
 
-pub fn boxes_json(boxes: [Drawn]) -> Text {
-  items = boxes.map(((x, y, w, h)) => "\{\"x\":{x},\"y\":{y},\"width\":{w},\"height\":{h}}")
-  "\{\"boxes\":[{items.join(",")}]}"
+pub fn box_in(reply: Reply, path: Str) -> Drawn {
+  values = ["x", "y", "width", "height"].map(field => reply.int_at("{path}.{field}"))
+  (values[0], values[1], values[2], values[3])
 }
+
+pub fn boxes_json(boxes: [Drawn]) -> Text { "\{\"boxes\":{list_json(boxes)}}" }
 
 pub fn in_region(region: Str, boxes: [Drawn]) -> Text {
   "\{\"region\":{region},\"boxes\":{list_json(boxes)}}"
@@ -157,12 +159,9 @@ pub fn wait_for_matching(manager: TestClient, id: Str) {
   expect becomes_true(5m, () => status_of(manager, id) != "matching")
 }
 
-// The agreed boxes, as in "10,20,30,40".
-pub fn agreed(manager: TestClient, id: Str) -> List<Text> {
+pub fn agreed(manager: TestClient, id: Str) -> List<Drawn> {
   reply = manager.get("/pictures/{id}/boxes")
-  List.filled_by(reply.int_at("apples.size"), at => {
-    ["x", "y", "width", "height"].map(field => reply.text_at("apples.{at}.box.{field}")).join(",")
-  })
+  List.filled_by(reply.int_at("apples.size"), at => box_in(reply, "apples.{at}.box"))
 }
 
 // The names of the labelers whose boxes support a picture's first apple, and its reviewer's.
