@@ -10,13 +10,12 @@ import server/scenarios {
 }
 import server/two_worlds
 import ./scenes/steps {
-  Drawn, Team, add_named, add_picture, agreed, answer_claim, answer_with, behind_first_apple,
-  box_json, boxes_json, change_password, claim_dispute, claim_tile, correct, cuts, disable,
-  disputes_left, grades_of, hire, hire_labelers, id_of, ids_in, in_region, is_conflict, is_dispute,
-  is_paused, label, label_last, labeler_names, list_json, log_in, matched_picture, p, pause,
-  pictures_of, post_picture, post_rejection, post_report, post_worker, q, r, refusal_of, reject,
-  resume, settle, settle_next, status_of, tally_of, try_login, wait_for_matching, with_key,
-  with_server, with_team,
+  Drawn, Job, Team, add_named, add_picture, agreed, answer, behind_first_apple, box_in, box_json,
+  boxes_json, change_password, claim_dispute, claim_tile, correct, cuts, disable, disputes_left,
+  grades_of, hire, hire_labelers, id_of, ids_in, is_conflict, is_paused, job_in, label, label_last,
+  labeler_names, log_in, matched_picture, p, pause, pictures_of, post_picture, post_rejection,
+  post_worker, q, r, refusal_of, reject, resume, review, status_of, tally_of, try_login,
+  wait_for_matching, with_key, with_server, with_team,
 }
 
 with scenarios
@@ -203,10 +202,10 @@ test "a disabled manager's verdicts stay, and they give no more" {
     meg = log_in("meg")
     max = hire(meg, "max", "manager")
     id = matched_picture(meg, [(10, 10, 40, 40), (100, 10, 40, 40)], [])
-    expect settle(max, claim_dispute(max), [(10, 10, 40, 40)]).status() == 204
-    job = claim_dispute(max)
+    review(max, [(10, 10, 40, 40)])
+    job = job_in(claim_dispute(max))
     expect disable(meg, id_of(meg, "max")).status() == 204
-    expect settle(max, job, [(100, 10, 40, 40)]).status() == 401
+    expect answer(max, job, [(100, 10, 40, 40)]).status() == 401
     expect agreed(meg, id) == [(10, 10, 40, 40)]
     expect meg.get("/pictures/{id}/boxes").text_at("apples.0.reviewer") == id_of(meg, "max")
   })
@@ -335,7 +334,7 @@ test "a tile is finished by two different labelers" {
     (ann, bo) = (hire(meg, "ann", "labeler"), hire(meg, "bo", "labeler"))
     id = add_picture(meg, 900, 500)
     label(bo, id, 0, [(10, 10, 50, 50)])
-    expect post_report(bo, id, 0, []).text_at("error") == "not_held"
+    expect answer(bo, :tile(id, 0), []).text_at("error") == "not_held"
     label(ann, id, 0, [])
     expect meg.get("/pictures/{id}").int_at("tiles_left") == 1
 
@@ -351,10 +350,10 @@ test "a bad report is refused whole, and the labeler keeps the tile" {
     meg = log_in("meg")
     ann = hire(meg, "ann", "labeler")
     id = add_picture(meg, 400, 300)
-    expect post_report(ann, id, 0, []).status() == 409
+    expect answer(ann, :tile(id, 0), []).status() == 409
     expect claim_tile(ann).status() == 200
-    for tile in [-1, 1, Int.max_value()] { expect post_report(ann, id, tile, []).status() == 409 }
-    expect post_report(ann, "none", 0, []).status() == 404
+    for tile in [-1, 1, Int.max_value()] { expect answer(ann, :tile(id, tile), []).status() == 409 }
+    expect answer(ann, :tile("none", 0), []).status() == 404
 
     for bad in [
       (-1, 0, 5, 5),
@@ -363,11 +362,11 @@ test "a bad report is refused whole, and the labeler keeps the tile" {
       (0, 1, 5, 300),
       (0, 0, 5, Int.max_value()),
     ] {
-      expect post_report(ann, id, 0, [(0, 0, 5, 5), bad]).status() == 400
+      expect answer(ann, :tile(id, 0), [(0, 0, 5, 5), bad]).status() == 400
     }
 
-    expect post_report(ann, id, 0, List.filled(201, (0, 0, 5, 5))).status() == 400
-    expect post_report(ann, id, 0, List.filled(200, (0, 0, 400, 300))).status() == 204
+    expect answer(ann, :tile(id, 0), List.filled(201, (0, 0, 5, 5))).status() == 400
+    expect answer(ann, :tile(id, 0), List.filled(200, (0, 0, 400, 300))).status() == 204
   })
 }
 
@@ -381,8 +380,8 @@ test "a late report counts, unless someone has taken its place" {
 
     move_clock(31m)
     label(cy, id, 0, [])
-    expect post_report(ann, id, 0, []).text_at("error") == "not_held"
-    expect post_report(bo, id, 0, []).status() == 204
+    expect answer(ann, :tile(id, 0), []).text_at("error") == "not_held"
+    expect answer(bo, :tile(id, 0), []).status() == 204
   })
 }
 
@@ -460,12 +459,12 @@ test "in any grid, labelers and reviewers are sent to the pixels where the boxes
     }
 
     wait_for_matching(meg, id)
-    job = claim_dispute(meg)
+    claimed = claim_dispute(meg)
     (left, top) = (regions[marked].0 + x, regions[marked].1 + y)
-    expect job.json_at("drawings.0.tile") == box_json(regions[marked])
-    expect job.json_at("drawings.0.boxes") == list_json([(left, top, 1, 1)])
+    expect claimed.json_at("drawings.0.tile") == box_json(regions[marked])
+    expect claimed.json_at("drawings.0.boxes") == boxes_json([(left, top, 1, 1)])
     (from_x, from_y) = (max(left - 32, 0), max(top - 32, 0))
-    expect job.json_at("region")
+    expect claimed.json_at("region")
       == box_json((from_x, from_y, min(left + 33, width) - from_x, min(top + 33, height) - from_y))
   })
 }
@@ -495,15 +494,15 @@ test "a reviewer is asked only about the spot where one saw two apples and anoth
     )
     expect claim_dispute(log_in("ann")).status() == 403
 
-    job = claim_dispute(rex)
-    expect job.text_at("reason") == "count" and job.int_at("drawings.size") == 2
-    expect job.json_at("region") == box_json((68, 18, 164, 114))
-    expect job.json_at("agreed_nearby") == list_json([(50, 50, 40, 40)])
+    claimed = claim_dispute(rex)
+    expect claimed.text_at("reason") == "count" and claimed.int_at("drawings.size") == 2
+    expect claimed.json_at("region") == box_json((68, 18, 164, 114))
+    expect claimed.json_at("agreed_nearby") == boxes_json([(50, 50, 40, 40)])
     expect claim_dispute(meg).status() == 204
-    expect settle(meg, job, []).text_at("error") == "not_held"
+    expect answer(meg, job_in(claimed), []).text_at("error") == "not_held"
 
-    expect settle(rex, job, [(100, 50, 50, 50), (150, 50, 50, 50)]).status() == 204
-    expect settle(rex, job, []).text_at("error") == "not_held"
+    expect answer(rex, job_in(claimed), [(100, 50, 50, 50), (150, 50, 50, 50)]).status() == 204
+    expect answer(rex, job_in(claimed), []).text_at("error") == "not_held"
     expect status_of(meg, id) == "done" and claim_dispute(rex).status() == 204
     expect agreed(meg, id)
       == [(50, 50, 40, 40), (300, 200, 40, 40), (100, 50, 50, 50), (150, 50, 50, 50)]
@@ -540,9 +539,9 @@ test "each kind of dispute goes to a reviewer, and the picture isn't done until 
 
       // Ann's boxes are all right, but each counts only once it's settled.
       expect tally_of(meg, "ann").int_at("good_boxes") == at
-      job = claim_dispute(meg)
-      expect job.text_at("reason") == reason
-      expect settle(meg, job, [apple]).status() == 204
+      claimed = claim_dispute(meg)
+      expect claimed.text_at("reason") == reason
+      expect answer(meg, job_in(claimed), [apple]).status() == 204
     }
 
     expect status_of(meg, id) == "done" and claim_dispute(meg).status() == 204
@@ -567,17 +566,17 @@ test "a dispute across two tiles is shown, supported and graded in the picture's
     label(team[3], id, 1, [])
     wait_for_matching(meg, id)
 
-    job = claim_dispute(meg)
-    expect job.text_at("reason") == "missed"
-    expect job.text_at("url") == "https://example.com/900x500.jpg"
-    expect job.json_at("region") == box_json((428, 418, 106, 82))
-    expect [0, 1, 2].map(at => job.json_at("drawings.{at}.tile"))
+    claimed = claim_dispute(meg)
+    expect claimed.text_at("reason") == "missed"
+    expect claimed.text_at("url") == "https://example.com/900x500.jpg"
+    expect claimed.json_at("region") == box_json((428, 418, 106, 82))
+    expect [0, 1, 2].map(at => claimed.json_at("drawings.{at}.tile"))
       == [(0, 0, 512, 500), (0, 0, 512, 500), (448, 0, 452, 500)].map(tile => box_json(tile))
-    expect [0, 1, 2].map(at => job.json_at("drawings.{at}.boxes"))
-      == [apple, (462, 450, 40, 40), (460, 452, 40, 40)].map(box => list_json([box]))
-    expect job.json_at("disputed_nearby") == list_json([near])
+    expect [0, 1, 2].map(at => claimed.json_at("drawings.{at}.boxes"))
+      == [apple, (462, 450, 40, 40), (460, 452, 40, 40)].map(box => boxes_json([box]))
+    expect claimed.json_at("disputed_nearby") == boxes_json([near])
 
-    expect settle(meg, job, [apple]).status() == 204
+    expect answer(meg, job_in(claimed), [apple]).status() == 204
     results = meg.get("/pictures/{id}/boxes")
     expect results.int_at("apples.0.support.size") == 3
     expect results.json_at("apples.0.support.2")
@@ -586,7 +585,7 @@ test "a dispute across two tiles is shown, supported and graded in the picture's
       == [1, 1, 1, 0]
     expect ["ann", "bo", "cy"].all(name => tally_of(meg, name).int_at("mistakes.size") == 0)
     expect tally_of(meg, "di").json_at("mistakes") == `[{"kind":"missed","count":1}]`
-    expect claim_dispute(meg).json_at("agreed_nearby") == list_json([apple])
+    expect claim_dispute(meg).json_at("agreed_nearby") == boxes_json([apple])
   })
 }
 
@@ -595,16 +594,16 @@ test "no box of a verdict can be drawn again, in it or in a later one" {
     meg = log_in("meg")
     _ = matched_picture(meg, [(0, 0, 50, 90)], [(50, 0, 50, 90)])
     boxes: List<Drawn> = [(0, 0, 100, 30), (0, 30, 100, 30), (0, 60, 100, 30)]
-    first = claim_dispute(meg)
+    first = job_in(claim_dispute(meg))
     for box in boxes {
-      expect settle(meg, first, boxes + [box]).text_at("error") == "duplicate_box"
+      expect answer(meg, first, boxes + [box]).text_at("error") == "duplicate_box"
     }
 
-    expect settle(meg, first, boxes).status() == 204
+    expect answer(meg, first, boxes).status() == 204
 
-    second = claim_dispute(meg)
+    second = job_in(claim_dispute(meg))
     for box in boxes {
-      expect settle(meg, second, [box]).text_at("error") == "already_agreed"
+      expect answer(meg, second, [box]).text_at("error") == "already_agreed"
     }
   })
 }
@@ -613,17 +612,17 @@ test "a verdict can't stray from its dispute or count an apple twice" {
   with_server(() => {
     meg = log_in("meg")
     id = matched_picture(meg, [(50, 50, 50, 50), (90, 50, 50, 50)], [(50, 50, 50, 50)])
-    job = claim_dispute(meg)
-    expect job.text_at("reason") == "missed"
-    expect settle(meg, job, [(90, 50, 311, 50)]).text_at("error") == "outside_picture"
-    expect settle(meg, job, [(140, 50, 50, 50)]).text_at("error") == "outside_dispute"
-    expect settle(meg, job, [(90, 50, 50, 50), (92, 50, 50, 50)]).text_at("error")
+    claimed = claim_dispute(meg)
+    expect claimed.text_at("reason") == "missed"
+    expect answer(meg, job_in(claimed), [(90, 50, 311, 50)]).text_at("error") == "outside_picture"
+    expect answer(meg, job_in(claimed), [(140, 50, 50, 50)]).text_at("error") == "outside_dispute"
+    expect answer(meg, job_in(claimed), [(90, 50, 50, 50), (92, 50, 50, 50)]).text_at("error")
       == "duplicate_box"
-    expect settle(meg, job, [(52, 50, 50, 50)]).text_at("error") == "already_agreed"
+    expect answer(meg, job_in(claimed), [(52, 50, 50, 50)]).text_at("error") == "already_agreed"
 
     expect meg.delete("/disputes/claim").status() == 204
-    expect settle(meg, job, []).text_at("error") == "not_held"
-    expect settle(meg, claim_dispute(meg), []).status() == 204
+    expect answer(meg, job_in(claimed), []).text_at("error") == "not_held"
+    review(meg, [])
     expect status_of(meg, id) == "done" and agreed(meg, id) == [(50, 50, 50, 50)]
   })
 }
@@ -633,11 +632,11 @@ test "a verdict's box is a duplicate from seven tenths of the union" {
     meg = log_in("meg")
     apple = (0, 0, 100, 50)
     id = matched_picture(meg, [apple, (0, 40, 100, 100)], [apple])
-    job = claim_dispute(meg)
+    job = job_in(claim_dispute(meg))
     below = (0, 60, 100, 50)
-    expect settle(meg, job, [below, (0, 60, 70, 50)]).text_at("error") == "duplicate_box"
-    expect settle(meg, job, [below, (0, 0, 70, 50)]).text_at("error") == "already_agreed"
-    expect settle(meg, job, [below, (0, 60, 69, 50), (0, 0, 69, 50)]).status() == 204
+    expect answer(meg, job, [below, (0, 60, 70, 50)]).text_at("error") == "duplicate_box"
+    expect answer(meg, job, [below, (0, 0, 70, 50)]).text_at("error") == "already_agreed"
+    expect answer(meg, job, [below, (0, 60, 69, 50), (0, 0, 69, 50)]).status() == 204
     expect agreed(meg, id) == [(0, 0, 100, 50), (0, 60, 100, 50), (0, 60, 69, 50), (0, 0, 69, 50)]
   })
 }
@@ -646,10 +645,10 @@ test "a verdict has up to 1,000 boxes" {
   with_server(() => {
     meg = log_in("meg")
     id = matched_picture(meg, [(0, 0, 400, 300)], [])
-    job = claim_dispute(meg)
+    job = job_in(claim_dispute(meg))
     boxes: List<Drawn> = List.filled_by(1_001, at => (at % 40 * 10, at / 40 * 10, 10, 10))
-    expect settle(meg, job, boxes).status() == 400
-    expect settle(meg, job, boxes[1..]).status() == 204
+    expect answer(meg, job, boxes).status() == 400
+    expect answer(meg, job, boxes[1..]).status() == 204
     expect meg.get("/pictures/{id}/boxes").int_at("apples.size") == 1_000
   })
 }
@@ -659,11 +658,14 @@ test "two reviewers who draw the same apple at once add it once" {
     meg = log_in("meg")
     reviewers = [meg, hire(meg, "rex", "reviewer")]
     id = matched_picture(meg, [(50, 50, 25, 50)], [(75, 50, 25, 50)])
-    jobs = reviewers.map(reviewer => claim_dispute(reviewer))
-    expect jobs.all(job => job.int_at("disputed_nearby.size") == 1)
+    claims = reviewers.map(reviewer => claim_dispute(reviewer))
+    expect claims.all(claimed => claimed.int_at("disputed_nearby.size") == 1)
 
     statuses = simulate(only: [], () => {
-      tasks.map_index(2, at => settle(reviewers[at], jobs[at], [(50, 50, 50, 50)]).status())
+      tasks.map_index(
+        2,
+        at => answer(reviewers[at], job_in(claims[at]), [(50, 50, 50, 50)]).status(),
+      )
     })
 
     expect statuses.sorted() == [204, 409] and agreed(meg, id) == [(50, 50, 50, 50)]
@@ -680,9 +682,7 @@ test "the team gets each labeler's typical mistakes, once a reviewer has said wh
     expect tally_of(meg, "bo").body
       == `{"name":"bo","tiles":1,"rejected_tiles":0,"good_boxes":1,"mistakes":[]}`
 
-    for apples in [touching[..], hidden[..1], hidden[1..]] {
-      expect settle(meg, claim_dispute(meg), apples).status() == 204
-    }
+    for apples in [touching[..], hidden[..1], hidden[1..]] { review(meg, apples) }
 
     expect tally_of(meg, "ann").body
       == `{"name":"ann","tiles":1,"rejected_tiles":0,"good_boxes":5,"mistakes":[]}`
@@ -698,8 +698,8 @@ test "a box is good, and not extra, if a reviewer drew its apple in another spot
 
     // Each drew one half of the apple, so their boxes are in different spots.
     _ = matched_picture(meg, [(50, 50, 25, 50)], [(75, 50, 25, 50)])
-    expect settle(meg, claim_dispute(meg), [(50, 50, 50, 50)]).status() == 204
-    expect settle(meg, claim_dispute(meg), []).status() == 204
+    review(meg, [(50, 50, 50, 50)])
+    review(meg, [])
     expect tally_of(meg, "ann").int_at("good_boxes") == 1
     expect tally_of(meg, "bo").int_at("good_boxes") == 1
     expect not tally_of(meg, "bo").contains("extra")
@@ -710,8 +710,8 @@ test "nobody has missed an apple that they drew in another spot" {
   with_server(() => {
     meg = log_in("meg")
     _ = matched_picture(meg, [(50, 50, 25, 50)], [(75, 50, 25, 50)])
-    expect settle(meg, claim_dispute(meg), [(50, 50, 50, 50)]).status() == 204
-    expect settle(meg, claim_dispute(meg), []).status() == 204
+    review(meg, [(50, 50, 50, 50)])
+    review(meg, [])
     for name in ["ann", "bo"] { expect tally_of(meg, name).json_at("mistakes") == "[]" }
   })
 }
@@ -720,8 +720,8 @@ test "a box that was settled as extra stays so, but its apple wasn't missed too"
   with_server(() => {
     meg = log_in("meg")
     _ = matched_picture(meg, [(50, 50, 25, 50)], [(75, 50, 25, 50)])
-    expect settle(meg, claim_dispute(meg), []).status() == 204
-    expect settle(meg, claim_dispute(meg), [(50, 50, 50, 50)]).status() == 204
+    review(meg, [])
+    review(meg, [(50, 50, 50, 50)])
     expect ["ann", "bo"].map(name => tally_of(meg, name).json_at("mistakes"))
       == [`[{"kind":"extra","count":1}]`, "[]"]
   })
@@ -742,7 +742,7 @@ test "a slice of another spot's apple isn't a split of this spot's" {
 
     wait_for_matching(meg, id)
     expect agreed(meg, id) == [(154, 100, 300, 300)]
-    expect settle(meg, claim_dispute(meg), [small]).status() == 204
+    review(meg, [small])
     expect tally_of(meg, "ann").json_at("mistakes") == "[]"
   })
 }
@@ -761,9 +761,7 @@ fn check_apples(height: Int, left: [Drawn], right: [Drawn], apples: [Drawn]) {
     expect agreed(meg, id).filter(box => not apples.has(box)) == []
 
     missing = apples.filter(apple => not agreed(meg, id).has(apple))
-    if not missing.is_empty() {
-      expect settle(rex, claim_dispute(rex), missing).status() == 204
-    }
+    if not missing.is_empty() { review(rex, missing) }
 
     expect status_of(meg, id) == "done" and agreed(meg, id).sorted() == apples.sorted()
   })
@@ -806,7 +804,7 @@ test "a picture can be withdrawn until its last tile is labeled" {
     label(ann, id, 0, [(10, 10, 40, 40)])
     expect claim_tile(bo).status() == 200
     expect meg.delete("/pictures/{id}").status() == 204
-    expect post_report(bo, id, 0, []).status() == 404 and claim_tile(bo).status() == 204
+    expect answer(bo, :tile(id, 0), []).status() == 404 and claim_tile(bo).status() == 204
     expect meg.delete("/pictures/{id}").status() == 404
 
     label(ann, add_picture(meg, 900, 500), 0, [])
@@ -825,24 +823,24 @@ test "reviewers get past a paused picture, even after a restart, until it's resu
       wait_for_matching(meg, id)
     }
 
-    lost = claim_dispute(rex)
-    expect is_dispute(lost, a, 0)
+    lost = job_in(claim_dispute(rex))
+    expect lost == :dispute(a, 0)
     expect pause(meg, a).status() == 204
-    refusal = settle(rex, lost, [])
+    refusal = answer(rex, lost, [])
     expect refusal.status() == 409 and refusal.text_at("error") == "not_held"
-    next = claim_dispute(rex)
-    expect is_dispute(next, b, 0)
+    next = job_in(claim_dispute(rex))
+    expect next == :dispute(b, 0)
     expect status_of(meg, a) == "reviewing"
       and meg.get("/pictures/{a}").int_at("disputes_left") == 2
     expect is_paused(meg, a) and not is_paused(meg, b)
 
-    expect settle(rex, next, []).status() == 204
+    expect answer(rex, next, []).status() == 204
     kill()
     start([])
-    expect is_paused(meg, a) and is_dispute(claim_dispute(rex), b, 1)
+    expect is_paused(meg, a) and job_in(claim_dispute(rex)) == :dispute(b, 1)
     expect rex.delete("/disputes/claim").status() == 204
     expect resume(meg, a).status() == 204
-    expect is_dispute(claim_dispute(rex), a, 0)
+    expect job_in(claim_dispute(rex)) == :dispute(a, 0)
   })
 }
 
@@ -990,17 +988,18 @@ fn box_of(labeler: Str) -> Drawn {
 
 fn Board.claim(edit self, edit worker: Worker) -> Bool {
   choices = @choices(worker.kind, worker.name)
-  job = worker.client.post("/{worker.kind.name}/claim", "")
-  expect job.status() == if choices.is_empty() { 204 } else { 200 }
+  claimed = worker.client.post("/{worker.kind.name}/claim", "")
+  expect claimed.status() == if choices.is_empty() { 204 } else { 200 }
   if choices.is_empty() { return false }
 
-  number = job.int_at(worker.kind.field)
-  work = Work { kind: worker.kind, picture: job.text_at("picture"), number }
+  number = claimed.int_at(worker.kind.field)
+  work = Work { kind: worker.kind, picture: claimed.text_at("picture"), number }
   expect choices.has(work)
   if work.kind == :disputes {
     (tile, labeler) = @reports(work.picture)[number]
     (x, y, width, height) = box_of(labeler)
-    expect job.json_at("drawings.0.boxes") == list_json([(448 * tile.number + x, y, width, height)])
+    expect claimed.json_at("drawings.0.boxes")
+      == boxes_json([(448 * tile.number + x, y, width, height)])
   }
 
   @holds.push_unique((work, worker.name))
@@ -1011,10 +1010,8 @@ fn Board.claim(edit self, edit worker: Worker) -> Bool {
 fn Board.answer(edit self, manager: TestClient, worker: Worker) {
   work = worker.last else return
   reply = match work.kind {
-    :tiles => post_report(worker.client, work.picture, work.number, [box_of(worker.name)])
-    :disputes => {
-      worker.client.post("/pictures/{work.picture}/disputes/{work.number}/verdict", boxes_json([]))
-    }
+    :tiles => answer(worker.client, :tile(work.picture, work.number), [box_of(worker.name)])
+    :disputes => answer(worker.client, :dispute(work.picture, work.number), [])
   }
 
   if @holds.find((work, worker.name)) is some(at) {
@@ -1143,7 +1140,7 @@ test "a rejected labeler loses their tile of that picture, and gets only other p
     label(bo, a, 0, [])
     expect claim_tile(bo).int_at("tile") == 1
     expect reject(meg, a, "bo").int_at("tiles_left") == 2
-    expect post_report(bo, a, 1, []).text_at("error") == "not_held"
+    expect answer(bo, :tile(a, 1), []).text_at("error") == "not_held"
     expect claim_tile(bo).status() == 204
 
     again = post_rejection(meg, a, id_of(meg, "bo"))
@@ -1151,8 +1148,8 @@ test "a rejected labeler loses their tile of that picture, and gets only other p
     expect tally_of(meg, "bo").int_at("rejected_tiles") == 1
 
     b = add_named(meg, "b")
-    job = claim_tile(bo)
-    expect job.text_at("picture") == b and job.int_at("tile") == 0
+    claimed = claim_tile(bo)
+    expect claimed.text_at("picture") == b and claimed.int_at("tile") == 0
     for labeler in [ann, cy] {
       for tile in 0..2 { label(labeler, a, tile, []) }
     }
@@ -1172,9 +1169,9 @@ test "a rejection leaves everyone else's holds, and one that's refused changes n
     expect post_rejection(meg, a, id_of(meg, "ann")).text_at("error") == "nothing_to_reject"
 
     _ = reject(meg, a, "bo")
-    expect post_report(ann, a, 0, [p]).status() == 204
+    expect answer(ann, :tile(a, 0), [p]).status() == 204
     label_last(meg, cy, a, [p])
-    expect agreed(meg, a) == [p] and post_report(bo, b, 0, []).status() == 204
+    expect agreed(meg, a) == [p] and answer(bo, :tile(b, 0), []).status() == 204
   })
 }
 
@@ -1275,9 +1272,9 @@ test "a rejection takes back just the grades that were given, and just that pict
 
     // In the first picture, Ann's box is good only because the second dispute is settled first.
     (first, second) = (claim_dispute(rex), claim_dispute(meg))
-    expect settle(meg, second, [(50, 50, 50, 50)]).status() == 204
-    expect settle(rex, first, []).status() == 204
-    expect settle(rex, claim_dispute(rex), []).status() == 204
+    expect answer(meg, job_in(second), [(50, 50, 50, 50)]).status() == 204
+    expect answer(rex, job_in(first), []).status() == 204
+    review(rex, [])
     expect grades_of(meg, "ann") == "1 good, 1 extra"
 
     _ = reject(meg, a, "bo")
@@ -1290,11 +1287,11 @@ test "a rejection ends the disputes, and only a verdict about the same boxes out
     id = add_named(meg, "a")
     label(ann, id, 0, [p, q, r])
     label_last(meg, bo, id, [])
-    expect settle(rex, claim_dispute(rex), [p]).status() == 204
-    expect settle(rex, claim_dispute(rex), []).status() == 204
-    lost = claim_dispute(rex)
+    review(rex, [p])
+    review(rex, [])
+    lost = job_in(claim_dispute(rex))
     _ = reject(meg, id, "bo")
-    refusal = settle(rex, lost, [r])
+    refusal = answer(rex, lost, [r])
     expect refusal.status() == 409 and refusal.text_at("error") == "not_held"
     expect claim_dispute(rex).status() == 204 and grades_of(meg, "ann") == "0 good"
 
@@ -1303,9 +1300,9 @@ test "a rejection ends the disputes, and only a verdict about the same boxes out
     label_last(meg, cy, id, [p])
     expect agreed(meg, id) == [p] and behind_first_apple(meg, id) == ["ann", "cy"]
     expect meg.get("/pictures/{id}").int_at("disputes_left") == 1
-    job = claim_dispute(rex)
-    expect job.json_at("drawings.0.boxes") == list_json([r])
-    expect settle(rex, job, [r]).status() == 204
+    claimed = claim_dispute(rex)
+    expect claimed.json_at("drawings.0.boxes") == boxes_json([r])
+    expect answer(rex, job_in(claimed), [r]).status() == 204
     expect ["ann", "bo", "cy"].map(name => grades_of(meg, name))
       == ["2 good, 1 extra", "0 good, 1 missed", "1 good, 1 missed"]
   })
@@ -1316,7 +1313,7 @@ test "a verdict stands through one rejection after another, and is graded once e
     id = add_named(meg, "a")
     label(ann, id, 0, [p])
     label_last(meg, bo, id, [])
-    expect settle(rex, claim_dispute(rex), [(102, 52, 50, 50)]).status() == 204
+    review(rex, [(102, 52, 50, 50)])
     for (name, next) in [("bo", cy), ("cy", di)] {
       _ = reject(meg, id, name)
       label_last(meg, next, id, [])
@@ -1335,12 +1332,12 @@ test "a verdict doesn't stand if its apple is agreed now, and doesn't come back 
     small = (145, 95, 30, 30)
     label(ann, id, 0, [p, small])
     label_last(meg, bo, id, [])
-    expect settle(rex, claim_dispute(rex), []).status() == 204
-    expect settle(rex, claim_dispute(rex), [p]).status() == 204
+    review(rex, [])
+    review(rex, [p])
     _ = reject(meg, id, "bo")
     label_last(meg, cy, id, [p])
     expect agreed(meg, id) == [p] and behind_first_apple(meg, id) == ["ann", "cy"]
-    expect claim_dispute(rex).json_at("drawings.0.boxes") == list_json([small])
+    expect claim_dispute(rex).json_at("drawings.0.boxes") == boxes_json([small])
 
     _ = reject(meg, id, "cy")
     label_last(meg, di, id, [])
@@ -1354,14 +1351,14 @@ test "a reviewer is asked again if a verdict's apple is gone with a rejected box
     small = (115, 65, 15, 15)
     label(ann, id, 0, [small])
     label_last(meg, bo, id, [p])
-    settle_next(rex, p, [p])
-    settle_next(rex, small, [])
+    review(rex, [p], about: p)
+    review(rex, [], about: small)
     _ = reject(meg, id, "bo")
     label_last(meg, cy, id, [])
     expect status_of(meg, id) == "reviewing" and disputes_left(meg, id) == 1
     expect agreed(meg, id).is_empty()
 
-    settle_next(rex, small, [p])
+    review(rex, [p], about: small)
     expect status_of(meg, id) == "done" and agreed(meg, id) == [p]
   })
 }
@@ -1372,15 +1369,15 @@ test "a verdict away from a gone apple stands, and the one beside it is graded a
     whole = (0, 0, 500, 400)
     label(ann, id, 0, [p, q])
     label_last(meg, bo, id, [whole])
-    settle_next(rex, whole, [p])
-    settle_next(rex, p, [])
-    settle_next(rex, q, [q])
+    review(rex, [p], about: whole)
+    review(rex, [], about: p)
+    review(rex, [q], about: q)
     _ = reject(meg, id, "bo")
     label_last(meg, cy, id, [])
     expect agreed(meg, id) == [q] and behind_first_apple(meg, id) == ["ann", "rex"]
     expect disputes_left(meg, id) == 1
 
-    settle_next(rex, p, [p])
+    review(rex, [p], about: p)
     expect ["ann", "cy"].map(name => grades_of(meg, name)) == ["2 good", "0 good, 2 missed"]
   })
 }
@@ -1391,8 +1388,8 @@ test "an apple that the labelers now agree on isn't gone, so the verdict beside 
     small = (145, 95, 30, 30)
     label(ann, id, 0, [p, small])
     label_last(meg, bo, id, [])
-    settle_next(rex, p, [p])
-    settle_next(rex, small, [])
+    review(rex, [p], about: p)
+    review(rex, [], about: small)
     _ = reject(meg, id, "bo")
     label_last(meg, cy, id, [p])
     expect status_of(meg, id) == "done" and agreed(meg, id) == [p]
@@ -1409,7 +1406,7 @@ test "a verdict outlasts two rejections before the next matching, but not a with
     label(bo, id, 0, [])
     label(cy, id, 1, [])
     wait_for_matching(meg, id)
-    expect settle(rex, claim_dispute(rex), [p]).status() == 204
+    review(rex, [p])
     for name in ["bo", "cy"] { _ = reject(meg, id, name) }
     if withdraws {
       expect meg.delete("/pictures/{id}").status() == 204 and grades_of(meg, "ann") == "0 good"
@@ -1436,13 +1433,13 @@ test "a new URL takes nobody's job, and later claims give it" {
     expect correct(meg, id, url_json(u2)).text_at("url") == u2
     renewal = claim_tile(ann)
     expect renewal.int_at("tile") == 0 and renewal.text_at("url") == u2
-    expect post_report(ann, id, 0, [p]).status() == 204
+    expect answer(ann, :tile(id, 0), [p]).status() == 204
     label_last(meg, bo, id, [])
 
-    job = claim_dispute(rex)
-    expect job.text_at("url") == u2
+    claimed = claim_dispute(rex)
+    expect claimed.text_at("url") == u2
     _ = correct(meg, id, url_json(u3))
-    expect settle(rex, job, [p]).status() == 204 and status_of(meg, id) == "done"
+    expect answer(rex, job_in(claimed), [p]).status() == 204 and status_of(meg, id) == "done"
   })
 }
 
@@ -1482,9 +1479,9 @@ test "a picture whose sides are swapped back keeps its place, and gets the right
     expect now.int_at("tiles") == 2 and now.int_at("tiles_left") == 2
     expect ids_in(meg.get("/pictures")) == [a, b]
     for tile, region in [(0, 0, 400, 512), (0, 448, 400, 452)] {
-      job = claim_tile(ann)
-      expect job.text_at("picture") == a and job.json_at("region") == box_json(region)
-      expect job.int_at("tile") == tile and post_report(ann, a, tile, []).status() == 204
+      claimed = claim_tile(ann)
+      expect claimed.text_at("picture") == a and claimed.json_at("region") == box_json(region)
+      expect claimed.int_at("tile") == tile and answer(ann, :tile(a, tile), []).status() == 204
     }
   })
 }
@@ -1603,10 +1600,10 @@ test "a tile that stays keeps its report and its holder, and one that moves is t
 
     // Repeating the old claim doesn't get the tile back.
     expect claim_tile(with_key(ann)).json_at("region") == box_json((448, 0, 452, 512))
-    expect post_report(ann, id, 1, [p]).text_at("error") == "not_held"
+    expect answer(ann, :tile(id, 1), [p]).text_at("error") == "not_held"
     expect claim_tile(ann).json_at("region") == box_json((448, 0, 152, 512))
 
-    expect post_report(bo, id, 0, [p]).status() == 204
+    expect answer(bo, :tile(id, 0), [p]).status() == 204
     for labeler in [ann, bo] {
       for tile in 1..4 {
         label(labeler, id, tile, if tile == 3 { [r] } else { [] })
@@ -1625,7 +1622,7 @@ test "a picture that loses its last unfinished tile is matched, and then gets no
     for labeler in [ann, bo] { label(labeler, id, 0, [p]) }
     expect claim_tile(ann).int_at("tile") == 1
     expect meg.patch("/pictures/{id}", `{"width":512}`).text_at("status") == "matching"
-    expect post_report(ann, id, 1, []).text_at("error") == "not_held"
+    expect answer(ann, :tile(id, 1), []).text_at("error") == "not_held"
     wait_for_matching(meg, id)
     expect status_of(meg, id) == "done" and agreed(meg, id) == [p]
     expect refusal_of(meg, id, `{"width":900}`) == (409, "already_labeled")
@@ -1640,7 +1637,7 @@ test "a verdict doesn't stand if a correction has left its apple outside the pic
     for tile in 0..2 { label(bo, id, tile, []) }
     label(cy, id, 1, [])
     wait_for_matching(meg, id)
-    expect settle(rex, claim_dispute(rex), [(480, 100, width, 50)]).status() == 204
+    review(rex, [(480, 100, width, 50)])
     for name in ["bo", "cy"] { _ = reject(meg, id, name) }
 
     _ = correct(meg, id, `{"width":512}`)
@@ -1648,7 +1645,7 @@ test "a verdict doesn't stand if a correction has left its apple outside the pic
     if width == 32 {
       expect status_of(meg, id) == "done" and agreed(meg, id) == [(480, 100, 32, 50)]
     } else {
-      expect agreed(meg, id).is_empty() and is_dispute(claim_dispute(rex), id, 0)
+      expect agreed(meg, id).is_empty() and job_in(claim_dispute(rex)) == :dispute(id, 0)
     }
   })
 }
@@ -1660,12 +1657,13 @@ test "a report for a tile's old region is refused, even once its claim is renewe
     first = claim_tile(ann)
     expect first.json_at("region") == box_json((448, 0, 452, 400))
     _ = correct(meg, id, `{"overlap":100}`)
-    expect is_conflict(answer_claim(ann, first, [p]), "not_held")
+    expect is_conflict(answer(ann, job_in(first), [p], first.json_at("region")), "not_held")
 
     second = claim_tile(ann)
     expect second.int_at("tile") == 1 and second.json_at("region") == box_json((412, 0, 488, 400))
-    expect is_conflict(answer_claim(ann, first, [p]), "wrong_region")
-    expect answer_claim(ann, second, [(136, 50, 50, 50)]).status() == 204
+    expect is_conflict(answer(ann, job_in(first), [p], first.json_at("region")), "wrong_region")
+    expect answer(ann, job_in(second), [(136, 50, 50, 50)], second.json_at("region")).status()
+      == 204
     label(bo, id, 1, [(136, 50, 50, 50)])
     wait_for_matching(meg, id)
     expect agreed(meg, id) == [(548, 50, 50, 50)]
@@ -1678,16 +1676,19 @@ test "a verdict for a dispute from before a rejection doesn't settle the new one
     label(ann, id, 0, [])
     label_last(meg, bo, id, [p])
     first = claim_dispute(rex)
-    expect is_dispute(first, id, 0) and first.json_at("region") == box_json((68, 18, 114, 114))
+    expect job_in(first) == :dispute(id, 0)
+      and first.json_at("region") == box_json((68, 18, 114, 114))
     _ = reject(meg, id, "bo")
     label_last(meg, cy, id, [q])
 
     second = claim_dispute(rex)
-    expect is_dispute(second, id, 0) and second.json_at("region") == box_json((268, 18, 114, 114))
-    expect is_conflict(answer_claim(rex, first, []), "wrong_region")
-    expect is_conflict(answer_claim(rex, first, [p]), "wrong_region")
+    expect job_in(second) == :dispute(id, 0)
+      and second.json_at("region") == box_json((268, 18, 114, 114))
+    expect is_conflict(answer(rex, job_in(first), [], first.json_at("region")), "wrong_region")
+    expect is_conflict(answer(rex, job_in(first), [p], first.json_at("region")), "wrong_region")
     expect disputes_left(meg, id) == 1
-    expect answer_claim(rex, second, [q]).status() == 204 and agreed(meg, id) == [q]
+    expect answer(rex, job_in(second), [q], second.json_at("region")).status() == 204
+      and agreed(meg, id) == [q]
   })
 }
 
@@ -1698,29 +1699,29 @@ test "a region is checked after the hold and before the boxes, and has to be jus
     label(ann, id, 0, [p])
     if is_verdict { label_last(meg, bo, id, []) }
     (worker, stranger) = if is_verdict { (rex, meg) } else { (bo, cy) }
-    job = if is_verdict { claim_dispute(worker) } else { claim_tile(worker) }
+    claimed = if is_verdict { claim_dispute(worker) } else { claim_tile(worker) }
     (x, y, w, h) = if is_verdict { (68, 18, 114, 114) } else { (0, 0, 500, 400) }
     outside = (490, 0, 20, 20)
     for other in [(x + 1, y, w, h), (x, y + 1, w, h), (x, y, w - 1, h), (x, y, w, h + 1)] {
-      expect is_conflict(answer_with(stranger, job, box_json(other), [p]), "not_held")
+      expect is_conflict(answer(stranger, job_in(claimed), [p], box_json(other)), "not_held")
       for boxes in [[p], [outside]] {
-        expect is_conflict(answer_with(worker, job, box_json(other), boxes), "wrong_region")
+        expect is_conflict(answer(worker, job_in(claimed), boxes, box_json(other)), "wrong_region")
       }
     }
 
     for bad in ["null", "1", `""`, "[]", `{}`, `{"x":0,"y":0,"width":5}`] {
-      expect answer_with(worker, job, bad, [p]).status() == 400
+      expect answer(worker, job_in(claimed), [p], bad).status() == 400
     }
 
     for bad in [(-1, y, w, h), (x, y, 0, h), (x, y, w, Int.max_value())] {
-      expect answer_with(worker, job, box_json(bad), [p]).status() == 400
+      expect answer(worker, job_in(claimed), [p], box_json(bad)).status() == 400
     }
 
-    expect answer_claim(worker, job, [outside]).text_at("error")
+    expect answer(worker, job_in(claimed), [outside], claimed.json_at("region")).text_at("error")
       == if is_verdict { "outside_picture" } else { "outside_tile" }
 
     // None of those saved anything, or took the job away.
-    expect answer_claim(worker, job, [p]).status() == 204
+    expect answer(worker, job_in(claimed), [p], claimed.json_at("region")).status() == 204
     wait_for_matching(meg, id)
     expect agreed(meg, id) == [p] and tally_of(meg, "bo").int_at("tiles") == 1
   })
@@ -1780,11 +1781,12 @@ fn Sheet.claim(edit self, labeler: TestClient, who: Int) -> (Int, Drawn)? {
   })
 
   choices = if held.is_empty() { free } else { held }
-  job = claim_tile(labeler)
-  expect job.status() == if choices.is_empty() { 204 } else { 200 }
+  claimed = claim_tile(labeler)
+  expect claimed.status() == if choices.is_empty() { 204 } else { 200 }
   if choices.is_empty() { return none }
-  tile = choices.first_where(choice => choice.0 == job.int_at("tile")) else panic("it's not theirs")
-  expect job.json_at("region") == box_json(tile.1)
+  tile =
+    choices.first_where(choice => choice.0 == claimed.int_at("tile")) else panic("it's not theirs")
+  expect claimed.json_at("region") == box_json(tile.1)
   @holds.push_unique((tile, who))
   tile
 }
@@ -1796,9 +1798,8 @@ fn pixel_of(who: Int, x: Int = 0, y: Int = 0) -> Drawn { (x + 5 + 2 * who, y + 5
 fn names_region(who: Int) -> Bool { who < 2 }
 
 fn Sheet.report(edit self, labeler: TestClient, who: Int, tile: (Int, Drawn)) {
-  boxes = [pixel_of(who)]
-  body = if names_region(who) { in_region(box_json(tile.1), boxes) } else { boxes_json(boxes) }
-  reply = labeler.post("/pictures/{@id}/tiles/{tile.0}/report", body)
+  region: Text? = if names_region(who) { box_json(tile.1) } else { none }
+  reply = answer(labeler, :tile(@id, tile.0), [pixel_of(who)], region)
   if @holds.find((tile, who)) is some(at) {
     expect reply.status() == 204
     @reports.push(@holds.remove(at))
@@ -1852,13 +1853,13 @@ test "whatever is corrected, each box ends up just where its labeler was sent to
     wait_for_matching(meg, sheet.id)
     var shown = List<(Text, Text)>()
     while status_of(meg, sheet.id) != "done" {
-      job = claim_dispute(rex)
-      shown.push((job.json_at("drawings.0.tile"), job.json_at("drawings.0.boxes")))
-      expect settle(rex, job, []).status() == 204
+      claimed = claim_dispute(rex)
+      shown.push((claimed.json_at("drawings.0.tile"), claimed.json_at("drawings.0.boxes")))
+      expect answer(rex, job_in(claimed), []).status() == 204
     }
 
     drawn = sheet.reports.map((((_, region), who)) => {
-      (box_json(region), list_json([pixel_of(who, region.0, region.1)]))
+      (box_json(region), boxes_json([pixel_of(who, region.0, region.1)]))
     })
 
     expect sheet.tiles_left() == 0 and shown.sorted() == drawn.sorted()
@@ -1877,22 +1878,22 @@ test "nothing that a labeler is sent depends on what another drew" {
     _ = worlds.secretly_either(
       owner: meg,
       outsiders: [bo, cy],
-      () => post_report(ann, id, 0, [apple]),
-      () => post_report(ann, id, 0, [(10, 10, 30, 30), (100, 100, 30, 30)]),
+      () => answer(ann, :tile(id, 0), [apple]),
+      () => answer(ann, :tile(id, 0), [(10, 10, 30, 30), (100, 100, 30, 30)]),
     )
 
     // Bo gets Ann's tile, and Cy the one that overlaps it.
     expect [bo, cy].map(labeler => claim_tile(labeler).int_at("tile")) == [0, 1]
-    expect post_report(bo, id, 0, [(460, 20, 60, 40)]).status() == 400
-    expect post_report(bo, id, 0, [apple]).status() == 204
-    expect post_report(cy, id, 1, [(12, 20, 40, 40)]).status() == 204
+    expect answer(bo, :tile(id, 0), [(460, 20, 60, 40)]).status() == 400
+    expect answer(bo, :tile(id, 0), [apple]).status() == 204
+    expect answer(cy, :tile(id, 1), [(12, 20, 40, 40)]).status() == 204
     label(bo, id, 1, [(12, 20, 40, 40)])
 
     // By now, the picture is done in one world and has disputes in the other.
     wait(1m)
     for labeler in [bo, cy] {
       expect claim_tile(labeler).status() == 204
-      expect labeler.post("/pictures/{id}/disputes/0/verdict", boxes_json([])).status() == 403
+      expect answer(labeler, :dispute(id, 0), []).status() == 403
     }
 
     _ = add_picture(meg, 400, 300)
@@ -1906,10 +1907,10 @@ test "a tile's second labeler is sent just the tile, and a reviewer isn't told w
     (ann, bo) = (hire(meg, "ann", "labeler"), hire(meg, "bo", "labeler"))
     id = add_picture(meg, 400, 300)
     label(ann, id, 0, [(10, 20, 30, 40)])
-    job = claim_tile(bo)
-    expect json.parse(job.body).root().entries().map(entry => entry.name)
+    claimed = claim_tile(bo)
+    expect json.parse(claimed.body).root().entries().map(entry => entry.name)
       == ["picture", "tile", "url", "region", "held_until"]
-    expect post_report(bo, id, 0, [(10, 20, 90, 40)]).status() == 204
+    expect answer(bo, :tile(id, 0), [(10, 20, 90, 40)]).status() == 204
 
     wait_for_matching(meg, id)
     dispute = claim_dispute(hire(meg, "rex", "reviewer"))
@@ -1930,7 +1931,7 @@ test "the order of a dispute's drawings doesn't show who was hired first" {
       matched_picture(meg, narrow, wide)
     }
 
-    expect claim_dispute(meg).json_at("drawings.0.boxes") == list_json(narrow)
+    expect claim_dispute(meg).json_at("drawings.0.boxes") == boxes_json(narrow)
   })
 }
 
@@ -1946,7 +1947,7 @@ test "a last report and a withdrawal at once leave the picture whole, or gone" {
     report_at = each(0, 1)
     statuses = simulate(only: [], () => tasks.map_index(2, at => {
       if at == report_at {
-        post_report(bo, id, 0, boxes).status()
+        answer(bo, :tile(id, 0), boxes).status()
       } else {
         meg.delete("/pictures/{id}").status()
       }
@@ -1973,7 +1974,7 @@ test "a last report and a pause at once lose no work, and a paused picture is st
 
     report_at = each(0, 1)
     replies = simulate(only: [], () => tasks.map_index(2, at => {
-      if at == report_at { post_report(bo, id, 0, boxes) } else { pause(meg, id) }
+      if at == report_at { answer(bo, :tile(id, 0), boxes) } else { pause(meg, id) }
     }))
 
     expect replies[1 - report_at].status() == 204
@@ -1991,7 +1992,8 @@ test "a last report and a pause at once lose no work, and a paused picture is st
     }
 
     // Spot 0 is the agreed apple.
-    expect is_dispute(claim_dispute(meg), id, 1) and tally_of(meg, "bo").int_at("tiles") == 1
+    expect job_in(claim_dispute(meg)) == :dispute(id, 1)
+      and tally_of(meg, "bo").int_at("tiles") == 1
   })
 }
 
@@ -2001,9 +2003,9 @@ test "whatever fails, a pause, a verdict and a claim at once leave nobody with a
     meg = log_in("meg")
     (rex, sue) = (hire(meg, "rex", "reviewer"), hire(meg, "sue", "reviewer"))
     id = matched_picture(meg, [(10, 10, 40, 40), (100, 10, 40, 40)], [])
-    job = claim_dispute(rex)
+    job = job_in(claim_dispute(rex))
     replies = simulate(() => tasks.map_index(3, at => match at {
-      0 => settle(rex, job, [(10, 10, 40, 40)])
+      0 => answer(rex, job, [(10, 10, 40, 40)])
       1 => pause(meg, id)
       else => claim_dispute(sue)
     }))
@@ -2013,15 +2015,14 @@ test "whatever fails, a pause, a verdict and a claim at once leave nobody with a
     for reviewer in [rex, sue] {
       expect claim_dispute(reviewer).status() == 204
       for number in 0..2 {
-        reply = reviewer.post("/pictures/{id}/disputes/{number}/verdict", boxes_json([]))
-        expect reply.text_at("error") == "not_held"
+        expect answer(reviewer, :dispute(id, number), []).text_at("error") == "not_held"
       }
     }
 
     settled = agreed(meg, id).size
     if replies[0].end is :status(204) { expect settled == 1 }
     if replies[0].end is :status(409) { expect settled == 0 }
-    expect resume(meg, id).status() == 204 and is_dispute(claim_dispute(rex), id, settled)
+    expect resume(meg, id).status() == 204 and job_in(claim_dispute(rex)) == :dispute(id, settled)
   })
 }
 
@@ -2029,9 +2030,9 @@ test "of two verdicts that a reviewer sends at once, one counts" {
   with_server(() => {
     meg = log_in("meg")
     id = matched_picture(meg, [(10, 10, 40, 40)], [])
-    job = claim_dispute(meg)
+    job = job_in(claim_dispute(meg))
     statuses = simulate(only: [], () => {
-      tasks.map_index(2, at => settle(meg, job, [(10 + at, 10, 40, 40)]).status())
+      tasks.map_index(2, at => answer(meg, job, [(10 + at, 10, 40, 40)]).status())
     })
 
     expect statuses.sorted() == [204, 409]
@@ -2060,7 +2061,7 @@ test "whatever fails, two reports at once are each counted once, and the picture
     for labeler in labelers { expect claim_tile(labeler).status() == 200 }
     boxes = [(10, 10, 40, 40)]
     replies = simulate(() => {
-      sent = tasks.map_index(2, at => post_report(with_key(labelers[at]), id, 0, boxes))
+      sent = tasks.map_index(2, at => answer(with_key(labelers[at]), :tile(id, 0), boxes))
       wait(2s)  // Matching runs meanwhile.
       sent
     })
@@ -2068,7 +2069,7 @@ test "whatever fails, two reports at once are each counted once, and the picture
     // Only those who heard no yes try again, so an accepted report that was lost would show.
     for at, reply in replies {
       if reply.end is not :status(204) {
-        expect post_report(with_key(labelers[at]), id, 0, boxes).status() == 204
+        expect answer(with_key(labelers[at]), :tile(id, 0), boxes).status() == 204
       }
     }
 
@@ -2087,18 +2088,14 @@ test "whatever fails, a verdict is counted once" {
     meg = log_in("meg")
     boxes = [(10, 10, 40, 40)]
     id = matched_picture(meg, boxes, [])
-    job = claim_dispute(meg)
-    reply = simulate(() => settle(with_key(meg), job, boxes))
+    job = job_in(claim_dispute(meg))
+    reply = simulate(() => answer(with_key(meg), job, boxes))
     if reply.end is :status(204) { expect status_of(meg, id) == "done" }
 
-    expect settle(with_key(meg), job, boxes).status() == 204
+    expect answer(with_key(meg), job, boxes).status() == 204
     expect status_of(meg, id) == "done" and agreed(meg, id) == [(10, 10, 40, 40)]
     expect tally_of(meg, "bo").json_at("mistakes") == `[{"kind":"missed","count":1}]`
   })
-}
-
-fn draw_p(reviewer: TestClient, job: Reply, with_region: Bool) -> Reply {
-  if with_region { answer_claim(reviewer, job, [p]) } else { settle(reviewer, job, [p]) }
 }
 
 test "an accepted verdict can be repeated after a rejection, even by the holder of a new dispute" {
@@ -2108,22 +2105,18 @@ test "an accepted verdict can be repeated after a rejection, even by the holder 
     label(ann, id, 0, [p])
     label_last(meg, bo, id, [])
     first = claim_dispute(rex)
-    expect draw_p(with_key(rex), first, with_region).status() == 204
+    region: Text? = if with_region { first.json_at("region") } else { none }
+    expect answer(with_key(rex), job_in(first), [p], region).status() == 204
     _ = reject(meg, id, "ann")
     label_last(meg, cy, id, [(300, 300, 40, 40)])
-    second = claim_dispute(rex)
-    expect is_dispute(second, id, 0)
+    second = job_in(claim_dispute(rex))
+    expect second == :dispute(id, 0)
 
-    expect draw_p(with_key(rex), first, with_region).status() == 204
+    expect answer(with_key(rex), job_in(first), [p], region).status() == 204
     expect disputes_left(meg, id) == 1 and agreed(meg, id).is_empty()
-    expect settle(rex, second, [(300, 300, 40, 40)]).status() == 204
+    expect answer(rex, second, [(300, 300, 40, 40)]).status() == 204
   })
 }
-
-// A report or a verdict, with a key of its own.
-data Answer { worker: TestClient, path: Text, body: Text }
-
-fn Answer.send(self) -> Reply { @worker.post(@path, @body) }
 
 // All that a manager can see of the work.
 fn all_work(manager: TestClient, id: Str, labeler_ids: [Text]) -> List<Text> {
@@ -2137,7 +2130,7 @@ test "whatever happens to a picture, its accepted answers can be repeated, and c
   with_team(Team { meg, ann, bo, cy, di, rex } => {
     id = add_named(meg, "a")
     (labelers, ids) = ([ann, bo, cy, di], labeler_names.map(name => id_of(meg, name)))
-    var rng = random.new(u64(seed)), accepted = List<Answer>()
+    var rng = random.new(u64(seed)), accepted = List<(TestClient, Job, Drawn)>()
     for step in 0..60 {
       who = rng.below(4)
       match if step == 59 { 0 } else { rng.between(1, 30) } {
@@ -2153,34 +2146,26 @@ test "whatever happens to a picture, its accepted answers can be repeated, and c
         else => {
           is_review = status_of(meg, id) == "reviewing"
           worker = if is_review { copy rex } else { copy labelers[who] }
-          job = if is_review { claim_dispute(worker) } else { claim_tile(worker) }
+          claimed = if is_review { claim_dispute(worker) } else { claim_tile(worker) }
 
           // Rex often keeps a dispute for later, so that his repeats meet one that he holds.
-          if job.status() == 200 and (not is_review or rng.chance(0.5)) {
-            (path, body) = if is_review {
-              (
-                "disputes/{job.int_at("dispute")}/verdict",
-                "\{\"boxes\":{job.json_at("drawings.0.boxes")}}",
-              )
+          if claimed.status() == 200 and (not is_review or rng.chance(0.5)) {
+            keyed = worker.with_header("idempotency-key", "step {step}")
+            box = if is_review {
+              box_in(claimed, "drawings.0.boxes.0")
             } else {
-              ("tiles/0/report", boxes_json([box_of(labeler_names[who])]))
+              box_of(labeler_names[who])
             }
 
-            answer = Answer {
-              worker: worker.with_header("idempotency-key", "step {step}"),
-              path: "/pictures/{id}/{path}",
-              body,
-            }
-
-            expect answer.send().status() == 204
-            accepted.push(answer)
+            expect answer(keyed, job_in(claimed), [box]).status() == 204
+            accepted.push((keyed, job_in(claimed), box))
             wait_for_matching(meg, id)
           }
         }
       }
 
       before = all_work(meg, id, ids)
-      for answer in accepted { expect answer.send().status() == 204 }
+      for (keyed, job, box) in accepted { expect answer(keyed, job, [box]).status() == 204 }
       expect all_work(meg, id, ids) == before
     }
 
@@ -2206,7 +2191,7 @@ test "a repeated claim shows no box that has been rejected since" {
     retrying = rex.with_header("idempotency-key", "another key")
     second = claim_dispute(retrying)
     expect claim_dispute(retrying).body == second.body
-    expect claim_dispute(with_key(rex)).json_at("drawings.0.boxes") == list_json([p])
+    expect claim_dispute(with_key(rex)).json_at("drawings.0.boxes") == boxes_json([p])
 
     _ = reject(meg, id, "cy")
     expect meg.delete("/pictures/{id}").status() == 204
@@ -2227,7 +2212,7 @@ test "whatever fails, a last report and a rejection at once leave no rejected bo
     replies = simulate(() => {
       sent = tasks.map_index(2, at => {
         if at == 0 {
-          post_report(with_key(ann), id, 0, [p])
+          answer(with_key(ann), :tile(id, 0), [p])
         } else {
           post_rejection(with_key(meg), id, bo_id)
         }
@@ -2238,7 +2223,7 @@ test "whatever fails, a last report and a rejection at once leave no rejected bo
     })
 
     if replies[0].end is not :status(204) {
-      expect post_report(with_key(ann), id, 0, [p]).status() == 204
+      expect answer(with_key(ann), :tile(id, 0), [p]).status() == 204
     }
 
     if replies[1].end is not :status(200) {
@@ -2259,11 +2244,11 @@ test "a verdict and two rejections at once count the verdict once, or not at all
     (id, bo_id) = (add_named(meg, "a"), id_of(meg, "bo"))
     label(ann, id, 0, [p])
     label_last(meg, bo, id, [])
-    job = claim_dispute(rex)
+    job = job_in(claim_dispute(rex))
     verdict_at = each(0, 2)
     statuses = simulate(only: [], () => tasks.map_index(3, at => {
       if at == verdict_at {
-        settle(rex, job, [p]).status()
+        answer(rex, job, [p]).status()
       } else {
         post_rejection(meg, id, bo_id).status()
       }
@@ -2288,7 +2273,7 @@ test "whatever fails, a correction and a report at once save one of them whole, 
     expect claim_tile(ann).status() == 200
     body = json.object().put("url", u2).put("tile_size", 256).finish()
     replies = simulate(() => tasks.map_index(2, at => {
-      if at == 0 { meg.patch("/pictures/{id}", body) } else { post_report(ann, id, 0, [p]) }
+      if at == 0 { meg.patch("/pictures/{id}", body) } else { answer(ann, :tile(id, 0), [p]) }
     }))
 
     now = meg.get("/pictures/{id}")
@@ -2314,7 +2299,7 @@ test "a picture is matched once, even if it's corrected as its last report comes
     expect claim_tile(bo).status() == 200
     simulate(only: [], () => {
       statuses = tasks.map_index(2, at => {
-        if at == 0 { return [post_report(bo, id, 0, [p]).status()] }
+        if at == 0 { return [answer(bo, :tile(id, 0), [p]).status()] }
         [600, 700].map(size => meg.patch("/pictures/{id}", "\{\"tile_size\":{size}}").status())
       })
 
@@ -2370,18 +2355,18 @@ fn set_up_team(name: Str) -> Customer {
   labelers = hire_labelers(boss, ["{name}-ann", "{name}-bo"])
   id = post_picture(boss, "https://example.com/{name}.jpg", 400, 300).text_at("id")
   for at, labeler in labelers {
-    job = claim_tile(labeler)
+    job = job_in(claim_tile(labeler))
     boxes = [(10, 10, 40, 40), (100 + 100 * at, 0, 40, 40)]
-    _ = post_report(labeler, job.text_at("picture"), job.int_at("tile"), boxes)
+    _ = answer(labeler, job, boxes)
   }
 
   wait_for_matching(boss, id)
-  expect settle(rex, claim_dispute(rex), [(100, 0, 140, 20), (100, 20, 140, 20)]).status() == 204
+  review(rex, [(100, 0, 140, 20), (100, 20, 140, 20)])
   _ = claim_dispute(rex)
 
   spoiled = add_named(boss, "{name}-spoiled")
   careless = claim_tile(labelers[1])  // This may be of an earlier team's picture.
-  _ = post_report(labelers[1], careless.text_at("picture"), careless.int_at("tile"), [])
+  _ = answer(labelers[1], job_in(careless), [])
   expect post_rejection(boss, careless.text_at("picture"), id_of(boss, "{name}-bo")).status() == 200
   expect boss.delete("/pictures/{spoiled}").status() == 204
 

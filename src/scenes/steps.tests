@@ -83,17 +83,11 @@ pub fn box_json(box: Drawn) -> Text {
   json.object().put("x", box.0).put("y", box.1).put("width", box.2).put("height", box.3).finish()
 }
 
-pub fn list_json(boxes: [Drawn]) -> Text { "[{boxes.map(box => box_json(box)).join(",")}]" }
+pub fn boxes_json(boxes: [Drawn]) -> Text { "[{boxes.map(box => box_json(box)).join(",")}]" }
 
 pub fn box_in(reply: Reply, path: Str) -> Drawn {
   values = ["x", "y", "width", "height"].map(field => reply.int_at("{path}.{field}"))
   (values[0], values[1], values[2], values[3])
-}
-
-pub fn boxes_json(boxes: [Drawn]) -> Text { "\{\"boxes\":{list_json(boxes)}}" }
-
-pub fn in_region(region: Str, boxes: [Drawn]) -> Text {
-  "\{\"region\":{region},\"boxes\":{list_json(boxes)}}"
 }
 
 // --- What a manager does to a picture ---
@@ -199,32 +193,27 @@ pub fn claim_tile(labeler: TestClient) -> Reply { labeler.post("/tiles/claim", "
 
 pub fn claim_dispute(reviewer: TestClient) -> Reply { reviewer.post("/disputes/claim", "") }
 
-pub fn is_dispute(job: Reply, id: Str, number: Int) -> Bool {
-  job.text_at("picture") == id and job.int_at("dispute") == number
-}
+// A picture's id, and the number of one of its tiles or disputes.
+pub type Job = tile(Text, Int) | dispute(Text, Int)
 
-pub fn post_report(labeler: TestClient, id: Str, tile: Int, boxes: [Drawn]) -> Reply {
-  labeler.post("/pictures/{id}/tiles/{tile}/report", boxes_json(boxes))
-}
-
-pub fn settle(reviewer: TestClient, job: Reply, boxes: [Drawn]) -> Reply {
-  path = "/pictures/{job.text_at("picture")}/disputes/{job.int_at("dispute")}/verdict"
-  reviewer.post(path, boxes_json(boxes))
-}
-
-// Answers the job that a claim gave, and names its region.
-pub fn answer_claim(worker: TestClient, job: Reply, boxes: [Drawn]) -> Reply {
-  answer_with(worker, job, job.json_at("region"), boxes)
-}
-
-pub fn answer_with(worker: TestClient, job: Reply, region: Str, boxes: [Drawn]) -> Reply {
-  path = if job.contains("dispute") {
-    "disputes/{job.int_at("dispute")}/verdict"
+pub fn job_in(claimed: Reply) -> Job {
+  id = claimed.text_at("picture")
+  if claimed.contains("dispute") {
+    :dispute(id, claimed.int_at("dispute"))
   } else {
-    "tiles/{job.int_at("tile")}/report"
+    :tile(id, claimed.int_at("tile"))
+  }
+}
+
+// Sends a report or a verdict. `region` is JSON, so that a test can send a malformed one.
+pub fn answer(worker: TestClient, job: Job, boxes: [Drawn], region: Str? = none) -> Reply {
+  path = match job {
+    :tile(id, tile) => "/pictures/{id}/tiles/{tile}/report"
+    :dispute(id, dispute) => "/pictures/{id}/disputes/{dispute}/verdict"
   }
 
-  worker.post("/pictures/{job.text_at("picture")}/{path}", in_region(region, boxes))
+  named = if region is some(value) { "\"region\":{value}," } else { "" }
+  worker.post(path, "\{{named}\"boxes\":{boxes_json(boxes)}}")
 }
 
 pub fn is_conflict(reply: Reply, code: Str) -> Bool {
@@ -234,7 +223,7 @@ pub fn is_conflict(reply: Reply, code: Str) -> Bool {
 // Claims the next tile, which has to be this one, and reports these boxes.
 pub fn label(labeler: TestClient, id: Str, tile: Int, boxes: [Drawn]) {
   expect claim_tile(labeler).int_at("tile") == tile
-  expect post_report(labeler, id, tile, boxes).status() == 204
+  expect answer(labeler, :tile(id, tile), boxes).status() == 204
 }
 
 // Makes a picture's last report, in its first tile.
@@ -243,11 +232,15 @@ pub fn label_last(manager: TestClient, labeler: TestClient, id: Str, boxes: [Dra
   wait_for_matching(manager, id)
 }
 
-// Claims the next dispute, which has to be about this box, and draws these apples in it.
-pub fn settle_next(reviewer: TestClient, disputed: Drawn, apples: [Drawn]) {
-  job = claim_dispute(reviewer)
-  expect job.json_at("drawings.0.boxes") == list_json([disputed])
-  expect settle(reviewer, job, apples).status() == 204
+// Claims the next dispute, and draws these apples in it. `about` is the box that it has to be
+// about.
+pub fn review(reviewer: TestClient, apples: [Drawn], about: Drawn? = none) {
+  claimed = claim_dispute(reviewer)
+  if about is some(box) {
+    expect claimed.json_at("drawings.0.boxes") == boxes_json([box])
+  }
+
+  expect answer(reviewer, job_in(claimed), apples).status() == 204
 }
 
 // Adds a picture of one tile, and has two new labelers report these boxes.
