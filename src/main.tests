@@ -5,17 +5,16 @@ import tasks
 import server/access_test { Customer }
 import server/request_search
 import server/scenarios {
-  Reply, TestClient, anonymous, as_user, becomes_true, kill, move_clock, set_disk_fault, start,
-  wait,
+  Reply, TestClient, anonymous, as_user, becomes_true, move_clock, set_disk_fault, start, wait,
 }
 import server/two_worlds
 import ./scenes/steps {
   Drawn, Job, Team, add_named, add_picture, agreed, answer, behind_first_apple, box_in, box_json,
-  boxes_json, change_password, claim_dispute, claim_tile, correct, cuts, disable, disputes_left,
-  grades_of, hire, hire_labelers, id_of, ids_in, is_conflict, is_paused, job_in, label, label_last,
-  labeler_names, log_in, matched_picture, p, pause, pictures_of, post_picture, post_rejection,
-  post_worker, q, r, refusal_of, reject, resume, review, status_of, tally_of, try_login,
-  wait_for_matching, with_key, with_server, with_team,
+  boxes_json, change_password, claim_dispute, claim_tile, correct, crash_and_restart, cuts, disable,
+  disputes_left, enable, error_in, grades_of, hire, hire_labelers, id_of, ids_in, is_paused, job_in,
+  label, label_last, labeler_names, log_in, matched_picture, p, pause, pictures_of, post_picture,
+  post_rejection, post_worker, q, r, refused_correction, reject, resume, review, status_of,
+  tally_of, tiles_left, try_login, wait_for_matching, with_key, with_server, with_team,
 }
 
 with scenarios
@@ -25,10 +24,9 @@ test "a picture is added once, and outlasts a crash" {
     meg = log_in("meg")
     expect post_picture(meg, "https://example.com/a.jpg", 900, 500).status() == 201
 
-    kill()
-    start([])
-    expect post_picture(meg, "https://example.com/a.jpg", 900, 500).text_at("error")
-      == "duplicate_url"
+    crash_and_restart()
+    expect error_in(post_picture(meg, "https://example.com/a.jpg", 900, 500))
+      == (409, "duplicate_url")
   })
 }
 
@@ -67,19 +65,17 @@ test "a manager shuts a worker out, lets them back in and replaces their passwor
     meg = log_in("meg")
     id = post_worker(meg, "ann", "labeler").text_at("id")
     ann = log_in("ann")
-    expect meg.post("/workers/{id}/disable", "").status() == 204
+    expect disable(meg, id).status() == 204
     expect ann.post("/logout", "").status() == 401
     expect try_login("ann", "ann password").status() == 403
 
-    expect meg.post("/workers/{id}/enable", "").status() == 204
+    expect enable(meg, id).status() == 204
     expect meg.put("/workers/{id}/password", `{"password":"another one"}`).status() == 204
     expect try_login("ann", "ann password").status() == 401
     expect try_login("ann", "another one").status() == 200
-    expect meg.post("/workers/nobody/disable", "").status() == 404
+    expect disable(meg, "nobody").status() == 404
   })
 }
-
-fn enable(manager: TestClient, id: Str) -> Reply { manager.post("/workers/{id}/enable", "") }
 
 test "a manager shuts another out and lets them back, but not themselves" {
   with_server(() => {
@@ -88,8 +84,7 @@ test "a manager shuts another out and lets them back, but not themselves" {
     id = id_of(meg, "max")
     expect disable(meg, id).status() == 204
     expect max.get("/pictures").status() == 401
-    refusal = try_login("max", "max password")
-    expect refusal.status() == 403 and refusal.text_at("error") == "shut_out"
+    expect error_in(try_login("max", "max password")) == (403, "shut_out")
     expect disable(meg, id_of(meg, "meg")).status() == 403
 
     expect enable(meg, id).status() == 204
@@ -135,8 +130,7 @@ test "any account can be shut out and let back, by any manager but its own" {
       expect disable(caller, id).status() == if may { 204 } else { 403 }
     }
 
-    kill()
-    start([])
+    crash_and_restart()
     expect is_signed_in(target) == not may
     expect try_login(name, "{name} password").status() == if may { 403 } else { 200 }
 
@@ -289,10 +283,10 @@ test "a picture is cut into tiles, unless there would be too many" {
     expect meg.get("/pictures/none").status() == 404
 
     expect post_picture(meg, "https://example.com/b.jpg", 7_232, 7_232).int_at("tiles") == 256
-    expect post_picture(meg, "https://example.com/c.jpg", 7_233, 7_232).text_at("error")
-      == "too_many_tiles"
+    expect error_in(post_picture(meg, "https://example.com/c.jpg", 7_233, 7_232))
+      == (400, "too_many_tiles")
     wide = `{"url":"https://example.com/d.jpg","width":900,"height":500,"overlap":257}`
-    expect meg.post("/pictures", wide).text_at("error") == "bad_overlap"
+    expect error_in(meg.post("/pictures", wide)) == (400, "bad_overlap")
     expect meg.post("/pictures", wide.replace("257", "256")).status() == 201
   })
 }
@@ -334,14 +328,14 @@ test "a tile is finished by two different labelers" {
     (ann, bo) = (hire(meg, "ann", "labeler"), hire(meg, "bo", "labeler"))
     id = add_picture(meg, 900, 500)
     label(bo, id, 0, [(10, 10, 50, 50)])
-    expect answer(bo, :tile(id, 0), []).text_at("error") == "not_held"
+    expect error_in(answer(bo, :tile(id, 0), [])) == (409, "not_held")
     label(ann, id, 0, [])
-    expect meg.get("/pictures/{id}").int_at("tiles_left") == 1
+    expect tiles_left(meg, id) == 1
 
     label(ann, id, 1, [])
     expect claim_tile(ann).status() == 204
     label(bo, id, 1, [])
-    expect meg.get("/pictures/{id}").int_at("tiles_left") == 0
+    expect tiles_left(meg, id) == 0
   })
 }
 
@@ -380,7 +374,7 @@ test "a late report counts, unless someone has taken its place" {
 
     move_clock(31m)
     label(cy, id, 0, [])
-    expect answer(ann, :tile(id, 0), []).text_at("error") == "not_held"
+    expect error_in(answer(ann, :tile(id, 0), [])) == (409, "not_held")
     expect answer(bo, :tile(id, 0), []).status() == 204
   })
 }
@@ -476,8 +470,7 @@ test "a disputed apple isn't among the agreed boxes" {
     label(hire(meg, "ann", "labeler"), id, 0, [(10, 10, 50, 50), (100, 10, 50, 50)])
     label(hire(meg, "bo", "labeler"), id, 0, [(10, 10, 50, 50)])
     wait_for_matching(meg, id)
-    expect status_of(meg, id) == "reviewing"
-      and meg.get("/pictures/{id}").int_at("disputes_left") == 1
+    expect status_of(meg, id) == "reviewing" and disputes_left(meg, id) == 1
     expect agreed(meg, id) == [(10, 10, 50, 50)]
   })
 }
@@ -499,10 +492,10 @@ test "a reviewer is asked only about the spot where one saw two apples and anoth
     expect claimed.json_at("region") == box_json((68, 18, 164, 114))
     expect claimed.json_at("agreed_nearby") == boxes_json([(50, 50, 40, 40)])
     expect claim_dispute(meg).status() == 204
-    expect answer(meg, job_in(claimed), []).text_at("error") == "not_held"
+    expect error_in(answer(meg, job_in(claimed), [])) == (409, "not_held")
 
     expect answer(rex, job_in(claimed), [(100, 50, 50, 50), (150, 50, 50, 50)]).status() == 204
-    expect answer(rex, job_in(claimed), []).text_at("error") == "not_held"
+    expect error_in(answer(rex, job_in(claimed), [])) == (409, "not_held")
     expect status_of(meg, id) == "done" and claim_dispute(rex).status() == 204
     expect agreed(meg, id)
       == [(50, 50, 40, 40), (300, 200, 40, 40), (100, 50, 50, 50), (150, 50, 50, 50)]
@@ -510,7 +503,7 @@ test "a reviewer is asked only about the spot where one saw two apples and anoth
     // Ann's box is as like one apple as the other, and supports just the first.
     results = meg.get("/pictures/{id}/boxes")
     expect [2, 3].map(at => results.int_at("apples.{at}.support.size")) == [2, 1]
-    expect results.text_at("apples.3.reviewer") == meg.get("/workers").text_at("items.1.id")
+    expect results.text_at("apples.3.reviewer") == id_of(meg, "rex")
   })
 }
 
@@ -535,7 +528,7 @@ test "each kind of dispute goes to a reviewer, and the picture isn't done until 
       ("cut_off", cut),
     ] {
       expect status_of(meg, id) == "reviewing" and agreed(meg, id).size == at
-      expect meg.get("/pictures/{id}").int_at("disputes_left") == 4 - at
+      expect disputes_left(meg, id) == 4 - at
 
       // Ann's boxes are all right, but each counts only once it's settled.
       expect tally_of(meg, "ann").int_at("good_boxes") == at
@@ -596,14 +589,14 @@ test "no box of a verdict can be drawn again, in it or in a later one" {
     boxes: List<Drawn> = [(0, 0, 100, 30), (0, 30, 100, 30), (0, 60, 100, 30)]
     first = job_in(claim_dispute(meg))
     for box in boxes {
-      expect answer(meg, first, boxes + [box]).text_at("error") == "duplicate_box"
+      expect error_in(answer(meg, first, boxes + [box])) == (400, "duplicate_box")
     }
 
     expect answer(meg, first, boxes).status() == 204
 
     second = job_in(claim_dispute(meg))
     for box in boxes {
-      expect answer(meg, second, [box]).text_at("error") == "already_agreed"
+      expect error_in(answer(meg, second, [box])) == (409, "already_agreed")
     }
   })
 }
@@ -614,14 +607,14 @@ test "a verdict can't stray from its dispute or count an apple twice" {
     id = matched_picture(meg, [(50, 50, 50, 50), (90, 50, 50, 50)], [(50, 50, 50, 50)])
     claimed = claim_dispute(meg)
     expect claimed.text_at("reason") == "missed"
-    expect answer(meg, job_in(claimed), [(90, 50, 311, 50)]).text_at("error") == "outside_picture"
-    expect answer(meg, job_in(claimed), [(140, 50, 50, 50)]).text_at("error") == "outside_dispute"
-    expect answer(meg, job_in(claimed), [(90, 50, 50, 50), (92, 50, 50, 50)]).text_at("error")
-      == "duplicate_box"
-    expect answer(meg, job_in(claimed), [(52, 50, 50, 50)]).text_at("error") == "already_agreed"
+    expect error_in(answer(meg, job_in(claimed), [(90, 50, 311, 50)])) == (400, "outside_picture")
+    expect error_in(answer(meg, job_in(claimed), [(140, 50, 50, 50)])) == (400, "outside_dispute")
+    expect error_in(answer(meg, job_in(claimed), [(90, 50, 50, 50), (92, 50, 50, 50)]))
+      == (400, "duplicate_box")
+    expect error_in(answer(meg, job_in(claimed), [(52, 50, 50, 50)])) == (409, "already_agreed")
 
     expect meg.delete("/disputes/claim").status() == 204
-    expect answer(meg, job_in(claimed), []).text_at("error") == "not_held"
+    expect error_in(answer(meg, job_in(claimed), [])) == (409, "not_held")
     review(meg, [])
     expect status_of(meg, id) == "done" and agreed(meg, id) == [(50, 50, 50, 50)]
   })
@@ -634,8 +627,8 @@ test "a verdict's box is a duplicate from seven tenths of the union" {
     id = matched_picture(meg, [apple, (0, 40, 100, 100)], [apple])
     job = job_in(claim_dispute(meg))
     below = (0, 60, 100, 50)
-    expect answer(meg, job, [below, (0, 60, 70, 50)]).text_at("error") == "duplicate_box"
-    expect answer(meg, job, [below, (0, 0, 70, 50)]).text_at("error") == "already_agreed"
+    expect error_in(answer(meg, job, [below, (0, 60, 70, 50)])) == (400, "duplicate_box")
+    expect error_in(answer(meg, job, [below, (0, 0, 70, 50)])) == (409, "already_agreed")
     expect answer(meg, job, [below, (0, 60, 69, 50), (0, 0, 69, 50)]).status() == 204
     expect agreed(meg, id) == [(0, 0, 100, 50), (0, 60, 100, 50), (0, 60, 69, 50), (0, 0, 69, 50)]
   })
@@ -797,7 +790,7 @@ test "a picture can be withdrawn until its last tile is labeled" {
   with_server(() => {
     meg = log_in("meg")
     done = matched_picture(meg, [], [])
-    expect meg.delete("/pictures/{done}").text_at("error") == "already_labeled"
+    expect error_in(meg.delete("/pictures/{done}")) == (409, "already_labeled")
 
     (ann, bo) = (log_in("ann"), log_in("bo"))
     id = add_picture(meg, 900, 500)
@@ -826,17 +819,14 @@ test "reviewers get past a paused picture, even after a restart, until it's resu
     lost = job_in(claim_dispute(rex))
     expect lost == :dispute(a, 0)
     expect pause(meg, a).status() == 204
-    refusal = answer(rex, lost, [])
-    expect refusal.status() == 409 and refusal.text_at("error") == "not_held"
+    expect error_in(answer(rex, lost, [])) == (409, "not_held")
     next = job_in(claim_dispute(rex))
     expect next == :dispute(b, 0)
-    expect status_of(meg, a) == "reviewing"
-      and meg.get("/pictures/{a}").int_at("disputes_left") == 2
+    expect status_of(meg, a) == "reviewing" and disputes_left(meg, a) == 2
     expect is_paused(meg, a) and not is_paused(meg, b)
 
     expect answer(rex, next, []).status() == 204
-    kill()
-    start([])
+    crash_and_restart()
     expect is_paused(meg, a) and job_in(claim_dispute(rex)) == :dispute(b, 1)
     expect rex.delete("/disputes/claim").status() == 204
     expect resume(meg, a).status() == 204
@@ -920,7 +910,7 @@ fn Board.graded(self, picture: Str) -> List<(Work, Text)> {
 fn Board.reject(edit self, manager: TestClient, id: Text, name: Text) {
   theirs = @reports(id).filter(entry => entry.1 == name)
   if theirs.is_empty() {
-    expect post_rejection(manager, id, id_of(manager, name)).text_at("error") == "nothing_to_reject"
+    expect error_in(post_rejection(manager, id, id_of(manager, name))) == (409, "nothing_to_reject")
   } else {
     _ = reject(manager, id, name)
     graded = @graded(id)
@@ -1020,7 +1010,7 @@ fn Board.answer(edit self, manager: TestClient, worker: Worker) {
     wait_for_matching(manager, work.picture)
     @settle_again(work.picture)
   } else {
-    expect reply.status() == 409 and reply.text_at("error") == "not_held"
+    expect error_in(reply) == (409, "not_held")
   }
 }
 
@@ -1075,10 +1065,7 @@ test "whatever is paused or rejected, everyone gets just the right jobs, and no 
     for _ in 0..300 {
       edit worker = workers[rng.below(6)]
       match rng.below(42) {
-        0 => {
-          kill()
-          start([])
-        }
+        0 => crash_and_restart()
         1..=8 => board.set_paused(meg, copy board.pictures[rng.below(4)], rng.below(2) == 0)
         9..=10 => {
           expect worker.client.delete("/{worker.kind.name}/claim").status() == 204
@@ -1140,11 +1127,10 @@ test "a rejected labeler loses their tile of that picture, and gets only other p
     label(bo, a, 0, [])
     expect claim_tile(bo).int_at("tile") == 1
     expect reject(meg, a, "bo").int_at("tiles_left") == 2
-    expect answer(bo, :tile(a, 1), []).text_at("error") == "not_held"
+    expect error_in(answer(bo, :tile(a, 1), [])) == (409, "not_held")
     expect claim_tile(bo).status() == 204
 
-    again = post_rejection(meg, a, id_of(meg, "bo"))
-    expect again.status() == 409 and again.text_at("error") == "nothing_to_reject"
+    expect error_in(post_rejection(meg, a, id_of(meg, "bo"))) == (409, "nothing_to_reject")
     expect tally_of(meg, "bo").int_at("rejected_tiles") == 1
 
     b = add_named(meg, "b")
@@ -1166,7 +1152,7 @@ test "a rejection leaves everyone else's holds, and one that's refused changes n
     expect claim_tile(ann).text_at("picture") == a
     b = add_named(meg, "b")
     expect claim_tile(bo).text_at("picture") == b
-    expect post_rejection(meg, a, id_of(meg, "ann")).text_at("error") == "nothing_to_reject"
+    expect error_in(post_rejection(meg, a, id_of(meg, "ann"))) == (409, "nothing_to_reject")
 
     _ = reject(meg, a, "bo")
     expect answer(ann, :tile(a, 0), [p]).status() == 204
@@ -1184,11 +1170,10 @@ test "a report that's rejected as its picture is matched supports nothing, even 
     label(bo, id, 0, [])
     label(cy, id, 1, right)
     _ = reject(meg, id, "bo")
-    kill()
-    start([])
+    crash_and_restart()
 
     wait(1m)
-    expect status_of(meg, id) == "labeling" and meg.get("/pictures/{id}").int_at("tiles_left") == 1
+    expect status_of(meg, id) == "labeling" and tiles_left(meg, id) == 1
     expect agreed(meg, id).is_empty() and claim_dispute(rex).status() == 204
     label_last(meg, cy, id, left)
     expect agreed(meg, id) == [(480, 100, 60, 50)]
@@ -1208,7 +1193,7 @@ test "a rejection between pages skips no picture, and only a manager lists or re
     expect ids_in(pictures_of(meg, "bo")) == [b] and ids_in(pictures_of(meg, "ann")) == [a, b, c]
 
     bo_id = id_of(meg, "bo")
-    expect post_rejection(meg, c, bo_id).text_at("error") == "nothing_to_reject"
+    expect error_in(post_rejection(meg, c, bo_id)) == (409, "nothing_to_reject")
     expect post_rejection(meg, "none", bo_id).status() == 404
     for id in [id_of(meg, "rex"), "nobody"] {
       expect post_rejection(meg, b, id).status() == 404
@@ -1255,7 +1240,7 @@ test "both labelers of a paused picture can be rejected, even one who is disable
 
     expect resume(meg, id).status() == 204 and claim_tile(bo).status() == 204
     label(cy, id, 0, [q])
-    expect meg.get("/pictures/{id}").int_at("tiles_left") == 1
+    expect tiles_left(meg, id) == 1
     label_last(meg, di, id, [q])
     expect agreed(meg, id) == [q]
     expect grades_of(meg, "ann") == "1 good" and grades_of(meg, "bo") == "0 good"
@@ -1291,15 +1276,13 @@ test "a rejection ends the disputes, and only a verdict about the same boxes out
     review(rex, [])
     lost = job_in(claim_dispute(rex))
     _ = reject(meg, id, "bo")
-    refusal = answer(rex, lost, [r])
-    expect refusal.status() == 409 and refusal.text_at("error") == "not_held"
+    expect error_in(answer(rex, lost, [r])) == (409, "not_held")
     expect claim_dispute(rex).status() == 204 and grades_of(meg, "ann") == "0 good"
 
-    kill()
-    start([])
+    crash_and_restart()
     label_last(meg, cy, id, [p])
     expect agreed(meg, id) == [p] and behind_first_apple(meg, id) == ["ann", "cy"]
-    expect meg.get("/pictures/{id}").int_at("disputes_left") == 1
+    expect disputes_left(meg, id) == 1
     claimed = claim_dispute(rex)
     expect claimed.json_at("drawings.0.boxes") == boxes_json([r])
     expect answer(rex, job_in(claimed), [r]).status() == 204
@@ -1341,7 +1324,7 @@ test "a verdict doesn't stand if its apple is agreed now, and doesn't come back 
 
     _ = reject(meg, id, "cy")
     label_last(meg, di, id, [])
-    expect agreed(meg, id).is_empty() and meg.get("/pictures/{id}").int_at("disputes_left") == 2
+    expect agreed(meg, id).is_empty() and disputes_left(meg, id) == 2
   })
 }
 
@@ -1448,14 +1431,13 @@ test "a correction frees the old URL, and can't take another picture's" {
     meg = log_in("meg")
     (a, b) = (add_named(meg, "a"), add_named(meg, "b"))
     taken = json.object().put("url", u1).put("width", 900).finish()
-    expect refusal_of(meg, b, taken) == (409, "duplicate_url")
+    expect refused_correction(meg, b, taken) == (409, "duplicate_url")
     added = meg.get("/pictures/{a}").body
     for body in [url_json(u1), `{}`] { expect correct(meg, a, body).body == added }
 
     _ = correct(meg, a, url_json(u3))
     expect post_picture(meg, u1, 500, 400).status() == 201
-    again = post_picture(meg, u3, 500, 400)
-    expect again.status() == 409 and again.text_at("error") == "duplicate_url"
+    expect error_in(post_picture(meg, u3, 500, 400)) == (409, "duplicate_url")
   })
 }
 
@@ -1467,7 +1449,7 @@ test "only a manager corrects a picture, and not once it's withdrawn" {
     }
 
     expect meg.delete("/pictures/{id}").status() == 204
-    expect refusal_of(meg, id, url_json(u2)).0 == 404
+    expect refused_correction(meg, id, url_json(u2)).0 == 404
   })
 }
 
@@ -1491,8 +1473,7 @@ test "a correction adds or removes tiles, and outlasts a restart" {
     id = add_named(meg, "a")
     small = correct(meg, id, `{"tile_size":256}`)
     expect ["tiles", "tiles_left", "overlap"].map(field => small.int_at(field)) == [6, 6, 64]
-    kill()
-    start([])
+    crash_and_restart()
     expect meg.get("/pictures/{id}").body == small.body
 
     large = correct(meg, id, `{"tile_size":512}`)
@@ -1522,10 +1503,10 @@ test "the corrected values are checked together" {
     meg = log_in("meg")
     id = add_named(meg, "a")
     narrow = json.object().put("url", u2).put("tile_size", 100).finish()
-    expect refusal_of(meg, id, narrow) == (400, "bad_overlap")
-    expect refusal_of(meg, id, `{"width":100000,"height":900}`) == (400, "too_many_tiles")
+    expect refused_correction(meg, id, narrow) == (400, "bad_overlap")
+    expect refused_correction(meg, id, `{"width":100000,"height":900}`) == (400, "too_many_tiles")
     for body in [`{"width":0}`, url_json("ftp://example.com/a.jpg"), "", "[]", "null", "\{"] {
-      expect refusal_of(meg, id, body).0 == 400
+      expect refused_correction(meg, id, body).0 == 400
     }
 
     expect correct(meg, id, `{"tile_size":100,"overlap":50}`).int_at("tiles") == 63
@@ -1560,7 +1541,7 @@ test "a correction is refused just as adding the picture would be" {
       wrong = "{json.quote(field)}:{value}"
       others = good.filter(pair => pair.0 != field).map(pair => "{json.quote(pair.0)}:{pair.1}")
       added = meg.post("/pictures", "\{{others.join(",")},{wrong}}")
-      expect refusal_of(meg, id, "\{{wrong}}") == (added.status(), added.text_at("error"))
+      expect refused_correction(meg, id, "\{{wrong}}") == error_in(added)
     }
   })
 }
@@ -1577,7 +1558,7 @@ test "no correction moves a tile that has a report, until the report is rejected
     expect status_of(meg, id) == status
     swapped = json.object().put("url", u2).put("width", 400).put("height", 500).finish()
     for body in [swapped[..], `{"width":499}`, `{"height":900}`, `{"tile_size":256}`] {
-      expect refusal_of(meg, id, body) == (409, "already_labeled")
+      expect refused_correction(meg, id, body) == (409, "already_labeled")
     }
 
     // The only tile is the whole picture either way.
@@ -1600,7 +1581,7 @@ test "a tile that stays keeps its report and its holder, and one that moves is t
 
     // Repeating the old claim doesn't get the tile back.
     expect claim_tile(with_key(ann)).json_at("region") == box_json((448, 0, 452, 512))
-    expect answer(ann, :tile(id, 1), [p]).text_at("error") == "not_held"
+    expect error_in(answer(ann, :tile(id, 1), [p])) == (409, "not_held")
     expect claim_tile(ann).json_at("region") == box_json((448, 0, 152, 512))
 
     expect answer(bo, :tile(id, 0), [p]).status() == 204
@@ -1622,10 +1603,10 @@ test "a picture that loses its last unfinished tile is matched, and then gets no
     for labeler in [ann, bo] { label(labeler, id, 0, [p]) }
     expect claim_tile(ann).int_at("tile") == 1
     expect meg.patch("/pictures/{id}", `{"width":512}`).text_at("status") == "matching"
-    expect answer(ann, :tile(id, 1), []).text_at("error") == "not_held"
+    expect error_in(answer(ann, :tile(id, 1), [])) == (409, "not_held")
     wait_for_matching(meg, id)
     expect status_of(meg, id) == "done" and agreed(meg, id) == [p]
-    expect refusal_of(meg, id, `{"width":900}`) == (409, "already_labeled")
+    expect refused_correction(meg, id, `{"width":900}`) == (409, "already_labeled")
   })
 }
 
@@ -1657,11 +1638,12 @@ test "a report for a tile's old region is refused, even once its claim is renewe
     first = claim_tile(ann)
     expect first.json_at("region") == box_json((448, 0, 452, 400))
     _ = correct(meg, id, `{"overlap":100}`)
-    expect is_conflict(answer(ann, job_in(first), [p], first.json_at("region")), "not_held")
+    expect error_in(answer(ann, job_in(first), [p], first.json_at("region"))) == (409, "not_held")
 
     second = claim_tile(ann)
     expect second.int_at("tile") == 1 and second.json_at("region") == box_json((412, 0, 488, 400))
-    expect is_conflict(answer(ann, job_in(first), [p], first.json_at("region")), "wrong_region")
+    expect error_in(answer(ann, job_in(first), [p], first.json_at("region")))
+      == (409, "wrong_region")
     expect answer(ann, job_in(second), [(136, 50, 50, 50)], second.json_at("region")).status()
       == 204
     label(bo, id, 1, [(136, 50, 50, 50)])
@@ -1684,8 +1666,10 @@ test "a verdict for a dispute from before a rejection doesn't settle the new one
     second = claim_dispute(rex)
     expect job_in(second) == :dispute(id, 0)
       and second.json_at("region") == box_json((268, 18, 114, 114))
-    expect is_conflict(answer(rex, job_in(first), [], first.json_at("region")), "wrong_region")
-    expect is_conflict(answer(rex, job_in(first), [p], first.json_at("region")), "wrong_region")
+    expect error_in(answer(rex, job_in(first), [], first.json_at("region")))
+      == (409, "wrong_region")
+    expect error_in(answer(rex, job_in(first), [p], first.json_at("region")))
+      == (409, "wrong_region")
     expect disputes_left(meg, id) == 1
     expect answer(rex, job_in(second), [q], second.json_at("region")).status() == 204
       and agreed(meg, id) == [q]
@@ -1703,9 +1687,10 @@ test "a region is checked after the hold and before the boxes, and has to be jus
     (x, y, w, h) = if is_verdict { (68, 18, 114, 114) } else { (0, 0, 500, 400) }
     outside = (490, 0, 20, 20)
     for other in [(x + 1, y, w, h), (x, y + 1, w, h), (x, y, w - 1, h), (x, y, w, h + 1)] {
-      expect is_conflict(answer(stranger, job_in(claimed), [p], box_json(other)), "not_held")
+      expect error_in(answer(stranger, job_in(claimed), [p], box_json(other))) == (409, "not_held")
       for boxes in [[p], [outside]] {
-        expect is_conflict(answer(worker, job_in(claimed), boxes, box_json(other)), "wrong_region")
+        expect error_in(answer(worker, job_in(claimed), boxes, box_json(other)))
+          == (409, "wrong_region")
       }
     }
 
@@ -1717,8 +1702,8 @@ test "a region is checked after the hold and before the boxes, and has to be jus
       expect answer(worker, job_in(claimed), [p], box_json(bad)).status() == 400
     }
 
-    expect answer(worker, job_in(claimed), [outside], claimed.json_at("region")).text_at("error")
-      == if is_verdict { "outside_picture" } else { "outside_tile" }
+    expect error_in(answer(worker, job_in(claimed), [outside], claimed.json_at("region")))
+      == (400, if is_verdict { "outside_picture" } else { "outside_tile" })
 
     // None of those saved anything, or took the job away.
     expect answer(worker, job_in(claimed), [p], claimed.json_at("region")).status() == 204
@@ -1756,14 +1741,14 @@ fn Sheet.correct(edit self, manager: TestClient, field: Text, value: Int) {
   values[field] = value
   body = json.object().put(field, value).finish()
   if 2 * values["overlap"] > values["tile_size"] {
-    expect refusal_of(manager, @id, body) == (400, "bad_overlap")
+    expect refused_correction(manager, @id, body) == (400, "bad_overlap")
     return
   }
 
   tiles = tiles_for(values)
   loses_work = @reports.any(report => not tiles.has(report.0))
   if loses_work or (@tiles_left() == 0 and tiles != tiles_for(@values)) {
-    expect refusal_of(manager, @id, body) == (409, "already_labeled")
+    expect refused_correction(manager, @id, body) == (409, "already_labeled")
     return
   }
 
@@ -1804,9 +1789,9 @@ fn Sheet.report(edit self, labeler: TestClient, who: Int, tile: (Int, Drawn)) {
     expect reply.status() == 204
     @reports.push(@holds.remove(at))
   } else if @holds.any(((held, holder)) => held.0 == tile.0 and holder == who) {
-    expect is_conflict(reply, "wrong_region")
+    expect error_in(reply) == (409, "wrong_region")
   } else {
-    expect reply.text_at("error") == "not_held"
+    expect error_in(reply) == (409, "not_held")
   }
 }
 
@@ -1982,10 +1967,10 @@ test "a last report and a pause at once lose no work, and a paused picture is st
       wait_for_matching(meg, id)
       expect is_paused(meg, id) and status_of(meg, id) == "reviewing"
       expect agreed(meg, id) == [(10, 10, 40, 40)] and claim_dispute(meg).status() == 204
-      expect meg.delete("/pictures/{id}").text_at("error") == "already_labeled"
+      expect error_in(meg.delete("/pictures/{id}")) == (409, "already_labeled")
       expect resume(meg, id).status() == 204
     } else {
-      expect replies[report_at].text_at("error") == "not_held"
+      expect error_in(replies[report_at]) == (409, "not_held")
       expect status_of(meg, id) == "labeling" and resume(meg, id).status() == 204
       label(bo, id, 0, boxes)
       wait_for_matching(meg, id)
@@ -2015,7 +2000,7 @@ test "whatever fails, a pause, a verdict and a claim at once leave nobody with a
     for reviewer in [rex, sue] {
       expect claim_dispute(reviewer).status() == 204
       for number in 0..2 {
-        expect answer(reviewer, :dispute(id, number), []).text_at("error") == "not_held"
+        expect error_in(answer(reviewer, :dispute(id, number), [])) == (409, "not_held")
       }
     }
 
@@ -2135,10 +2120,7 @@ test "whatever happens to a picture, its accepted answers can be repeated, and c
       who = rng.below(4)
       match if step == 59 { 0 } else { rng.between(1, 30) } {
         0 => _ = (post_rejection(meg, id, ids[who]), meg.delete("/pictures/{id}"))
-        1 => {
-          kill()
-          start([])
-        }
+        1 => crash_and_restart()
         2 => _ = pause(meg, id)
         3..=6 => _ = resume(meg, id)
         7 => _ = meg.patch("/pictures/{id}", json.object().put("width", 200 + step).finish())
@@ -2183,9 +2165,9 @@ test "a repeated claim shows no box that has been rejected since" {
     expect claim_dispute(with_key(rex)).body == first.body
 
     _ = reject(meg, id, "bo")
-    expect claim_dispute(with_key(rex)).text_at("error") == "not_held"
+    expect error_in(claim_dispute(with_key(rex))) == (409, "not_held")
     label_last(meg, cy, id, [p])
-    expect claim_dispute(with_key(rex)).text_at("error") == "not_held"
+    expect error_in(claim_dispute(with_key(rex))) == (409, "not_held")
 
     // A reviewer whose reply was lost can still get it.
     retrying = rex.with_header("idempotency-key", "another key")
@@ -2195,7 +2177,7 @@ test "a repeated claim shows no box that has been rejected since" {
 
     _ = reject(meg, id, "cy")
     expect meg.delete("/pictures/{id}").status() == 204
-    expect claim_dispute(retrying).text_at("error") == "not_held"
+    expect error_in(claim_dispute(retrying)) == (409, "not_held")
     expect claim_dispute(with_key(meg)).status() == 204
       and claim_dispute(with_key(meg)).status() == 204
   })

@@ -1,6 +1,6 @@
 // The steps that scenes share. A scene runs the real server on a simulated network, disk and clock.
 import json
-import server/scenarios { Reply, TestClient, anonymous, as_user, becomes_true }
+import server/scenarios { Reply, TestClient, anonymous, as_user, becomes_true, kill, start }
 import ../main
 
 // --- Servers and accounts ---
@@ -27,6 +27,11 @@ pub fn with_team(scene: fn(Team)) {
 }
 
 pub const labeler_names: List<Text> = ["ann", "bo", "cy", "di"]
+
+pub fn crash_and_restart() {
+  kill()
+  start([])
+}
 
 pub fn try_login(name: Str, password: Str) -> Reply {
   anonymous().post("/login", json.object().put("name", name).put("password", password).finish())
@@ -60,6 +65,8 @@ pub fn id_of(manager: TestClient, name: Str) -> Text {
 }
 
 pub fn disable(manager: TestClient, id: Str) -> Reply { manager.post("/workers/{id}/disable", "") }
+
+pub fn enable(manager: TestClient, id: Str) -> Reply { manager.post("/workers/{id}/enable", "") }
 
 pub fn change_password(worker: TestClient, old_password: Str, password: Str) -> Reply {
   body = json.object().put("old_password", old_password).put("password", password)
@@ -128,17 +135,21 @@ pub fn correct(manager: TestClient, id: Str, body: Str) -> Reply {
 }
 
 // The status and the code with which a correction is refused. It has to change no picture.
-pub fn refusal_of(manager: TestClient, id: Str, body: Str) -> (Int, Text) {
+pub fn refused_correction(manager: TestClient, id: Str, body: Str) -> (Int, Text) {
   before = manager.get("/pictures").body
   reply = manager.patch("/pictures/{id}", body)
   expect manager.get("/pictures").body == before and not reply.text_at("message").is_empty()
-  (reply.status(), reply.text_at("error"))
+  error_in(reply)
 }
 
 // --- What a manager sees ---
 
 pub fn status_of(manager: TestClient, id: Str) -> Text {
   manager.get("/pictures/{id}").text_at("status")
+}
+
+pub fn tiles_left(manager: TestClient, id: Str) -> Int {
+  manager.get("/pictures/{id}").int_at("tiles_left")
 }
 
 pub fn disputes_left(manager: TestClient, id: Str) -> Int {
@@ -216,9 +227,8 @@ pub fn answer(worker: TestClient, job: Job, boxes: [Drawn], region: Str? = none)
   worker.post(path, "\{{named}\"boxes\":{boxes_json(boxes)}}")
 }
 
-pub fn is_conflict(reply: Reply, code: Str) -> Bool {
-  reply.status() == 409 and reply.text_at("error") == code
-}
+// A refusal's status and code.
+pub fn error_in(reply: Reply) -> (Int, Text) { (reply.status(), reply.text_at("error")) }
 
 // Claims the next tile, which has to be this one, and reports these boxes.
 pub fn label(labeler: TestClient, id: Str, tile: Int, boxes: [Drawn]) {
