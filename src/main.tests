@@ -9,37 +9,34 @@ import server/scenarios {
 }
 import server/two_worlds
 import ./scenes/steps {
-  Drawn, Job, Team, add_named, add_picture, agreed, answer, behind_first_apple, box_in, box_json,
-  boxes_json, change_password, claim_dispute, claim_tile, correct, crash_and_restart, cuts, disable,
-  disputes_left, enable, error_in, grades_of, hire, hire_labelers, id_of, ids_in, is_paused, job_in,
+  Drawn, Job, Team, add_picture, agreed, answer, behind_first_apple, box_in, box_json, boxes_json,
+  change_password, claim_dispute, claim_tile, correct, crash_and_restart, cuts, disable,
+  disputes_left, enable, error_in, grades_of, hire, hire_team, id_of, ids_in, is_paused, job_in,
   label, label_last, labeler_names, log_in, matched_picture, p, pause, pictures_of, post_picture,
   post_rejection, post_worker, q, r, refused_correction, reject, resume, review, status_of,
-  tally_of, tiles_left, try_login, wait_for_matching, with_key, with_server, with_team,
+  tally_of, tiles_left, try_login, url_of, wait_for_matching, with_key, with_server, with_team,
 }
 
 with scenarios
 
 test "a picture is added once, and outlasts a crash" {
-  with_server(() => {
-    meg = log_in("meg")
-    expect post_picture(meg, "https://example.com/a.jpg", 900, 500).status() == 201
+  with_team(Team { meg, .. } => {
+    expect post_picture(meg, url_of("a"), 900, 500).status() == 201
 
     crash_and_restart()
-    expect error_in(post_picture(meg, "https://example.com/a.jpg", 900, 500))
-      == (409, "duplicate_url")
+    expect error_in(post_picture(meg, url_of("a"), 900, 500)) == (409, "duplicate_url")
   })
 }
 
 test "a picture needs a manager, a web address and a size" {
-  with_server(() => {
-    meg = log_in("meg")
-    expect post_picture(anonymous(), "https://example.com/a.jpg", 900, 500).status() == 401
+  with_team(Team { meg, .. } => {
+    expect post_picture(anonymous(), url_of("a"), 900, 500).status() == 401
     for url in ["", "a.jpg", "javascript:alert(1)", "file:///a.jpg", "https:///a.jpg"] {
       expect post_picture(meg, url, 900, 500).status() == 400
     }
 
-    expect post_picture(meg, "https://example.com/a.jpg", 0, 500).status() == 400
-    expect post_picture(meg, "https://example.com/a.jpg", 900, 100_001).status() == 400
+    expect post_picture(meg, url_of("a"), 0, 500).status() == 400
+    expect post_picture(meg, url_of("a"), 900, 100_001).status() == 400
   })
 }
 
@@ -192,8 +189,7 @@ test "a manager who is disabled while their request is under way disables nobody
 }
 
 test "a disabled manager's verdicts stay, and they give no more" {
-  with_server(() => {
-    meg = log_in("meg")
+  with_team(Team { meg, .. } => {
     max = hire(meg, "max", "manager")
     id = matched_picture(meg, [(10, 10, 40, 40), (100, 10, 40, 40)], [])
     review(max, [(10, 10, 40, 40)])
@@ -275,16 +271,14 @@ test "a thief who acts as a password is changed keeps nothing, unless theirs is 
 }
 
 test "a picture is cut into tiles, unless there would be too many" {
-  with_server(() => {
-    meg = log_in("meg")
-    id = post_picture(meg, "https://example.com/a.jpg", 961, 500).text_at("id")
+  with_team(Team { meg, .. } => {
+    id = add_picture(meg, 961, 500)
     expect meg.get("/pictures/{id}").int_at("tiles") == 3
     expect meg.get("/pictures").text_at("items.0.id") == id
     expect meg.get("/pictures/none").status() == 404
 
-    expect post_picture(meg, "https://example.com/b.jpg", 7_232, 7_232).int_at("tiles") == 256
-    expect error_in(post_picture(meg, "https://example.com/c.jpg", 7_233, 7_232))
-      == (400, "too_many_tiles")
+    expect post_picture(meg, url_of("b"), 7_232, 7_232).int_at("tiles") == 256
+    expect error_in(post_picture(meg, url_of("c"), 7_233, 7_232)) == (400, "too_many_tiles")
     wide = `{"url":"https://example.com/d.jpg","width":900,"height":500,"overlap":257}`
     expect error_in(meg.post("/pictures", wide)) == (400, "bad_overlap")
     expect meg.post("/pictures", wide.replace("257", "256")).status() == 201
@@ -292,30 +286,24 @@ test "a picture is cut into tiles, unless there would be too many" {
 }
 
 test "a tile goes to two labelers, who hold one each until they give it back" {
-  with_server(() => {
-    meg = log_in("meg")
-    (ann, bo, cy) =
-      (hire(meg, "ann", "labeler"), hire(meg, "bo", "labeler"), hire(meg, "cy", "labeler"))
+  with_team(Team { meg, ann, bo, cy, rex, .. } => {
     expect claim_tile(ann).status() == 204
     id = add_picture(meg, 900, 500)
     expect [ann, ann, bo].map(labeler => claim_tile(labeler).int_at("tile")) == [0, 0, 0]
 
     second = claim_tile(cy)
-    expect second.text_at("picture") == id
-      and second.text_at("url") == "https://example.com/900x500.jpg"
+    expect second.text_at("picture") == id and second.text_at("url") == url_of("a")
     expect second.json_at("region") == box_json((448, 0, 452, 500))
 
     for labeler in [ann, cy] { expect labeler.delete("/tiles/claim").status() == 204 }
     expect [cy, ann].map(labeler => claim_tile(labeler).int_at("tile")) == [0, 1]
-    expect claim_tile(meg).status() == 403
-      and claim_tile(hire(meg, "rex", "reviewer")).status() == 403
+    expect claim_tile(meg).status() == 403 and claim_tile(rex).status() == 403
   })
 }
 
 test "when four labelers claim the only tile at once, two get it" {
-  with_server(() => {
-    meg = log_in("meg")
-    labelers = hire_labelers(meg, ["ann", "bo", "cy", "di"])
+  with_team(Team { meg, ann, bo, cy, di, .. } => {
+    labelers = [ann, bo, cy, di]
     _ = add_picture(meg, 500, 500)
     statuses = simulate(only: [], () => tasks.map_index(4, at => claim_tile(labelers[at]).status()))
     expect statuses.sorted() == [200, 200, 204, 204]
@@ -323,9 +311,7 @@ test "when four labelers claim the only tile at once, two get it" {
 }
 
 test "a tile is finished by two different labelers" {
-  with_server(() => {
-    meg = log_in("meg")
-    (ann, bo) = (hire(meg, "ann", "labeler"), hire(meg, "bo", "labeler"))
+  with_team(Team { meg, ann, bo, .. } => {
     id = add_picture(meg, 900, 500)
     label(bo, id, 0, [(10, 10, 50, 50)])
     expect error_in(answer(bo, :tile(id, 0), [])) == (409, "not_held")
@@ -340,9 +326,7 @@ test "a tile is finished by two different labelers" {
 }
 
 test "a bad report is refused whole, and the labeler keeps the tile" {
-  with_server(() => {
-    meg = log_in("meg")
-    ann = hire(meg, "ann", "labeler")
+  with_team(Team { meg, ann, .. } => {
     id = add_picture(meg, 400, 300)
     expect answer(ann, :tile(id, 0), []).status() == 409
     expect claim_tile(ann).status() == 200
@@ -365,10 +349,7 @@ test "a bad report is refused whole, and the labeler keeps the tile" {
 }
 
 test "a late report counts, unless someone has taken its place" {
-  with_server(() => {
-    meg = log_in("meg")
-    (ann, bo, cy) =
-      (hire(meg, "ann", "labeler"), hire(meg, "bo", "labeler"), hire(meg, "cy", "labeler"))
+  with_team(Team { meg, ann, bo, cy, .. } => {
     id = add_picture(meg, 400, 300)
     expect [ann, bo, cy].map(labeler => claim_tile(labeler).status()) == [200, 200, 204]
 
@@ -381,9 +362,7 @@ test "a late report counts, unless someone has taken its place" {
 
 test "the team gets the same boxes whichever labeler reports first" {
   ann_is_first = each(true, false)
-  with_server(() => {
-    meg = log_in("meg")
-    (ann, bo) = (hire(meg, "ann", "labeler"), hire(meg, "bo", "labeler"))
+  with_team(Team { meg, ann, bo, .. } => {
     id = add_picture(meg, 900, 500)
     for is_ann in [ann_is_first, not ann_is_first] {
       expect status_of(meg, id) == "labeling" and agreed(meg, id).is_empty()
@@ -407,11 +386,10 @@ test "the team gets the same boxes whichever labeler reports first" {
 }
 
 test "a box in a lower row is saved where its labelers were sent" {
-  with_server(() => {
-    meg = log_in("meg")
+  with_team(Team { meg, ann, bo, .. } => {
     id = add_picture(meg, 900, 900)
     regions = [(0, 0, 512, 512), (448, 0, 452, 512), (0, 448, 512, 452), (448, 448, 452, 452)]
-    for labeler in hire_labelers(meg, ["ann", "bo"]) {
+    for labeler in [ann, bo] {
       for tile, region in regions {
         expect claim_tile(labeler).json_at("region") == box_json(region)
         label(labeler, id, tile, if tile == 3 { [(100, 120, 30, 40)] } else { [] })
@@ -425,7 +403,7 @@ test "a box in a lower row is saved where its labelers were sent" {
 
 test "in any grid, labelers and reviewers are sent to the pixels where the boxes are saved" {
   seed = each(0..30)
-  with_server(() => {
+  with_team(Team { meg, ann, bo, .. } => {
     var rng = random.new(u64(seed))
     tile_size = 64 + rng.below(500)
     overlap = 16 + rng.below(tile_size / 2 - 15)
@@ -434,9 +412,7 @@ test "in any grid, labelers and reviewers are sent to the pixels where the boxes
       cuts(width, tile_size, overlap).map(((x, w)) => (x, y, w, h))
     })
 
-    meg = log_in("meg")
-    (ann, bo) = (hire(meg, "ann", "labeler"), hire(meg, "bo", "labeler"))
-    new = json.object().put("url", "https://example.com/a.jpg").put("tile_size", tile_size)
+    new = json.object().put("url", url_of("a")).put("tile_size", tile_size)
     body = new.put("overlap", overlap).put("width", width).put("height", height).finish()
     id = meg.post("/pictures", body).text_at("id")
 
@@ -464,28 +440,24 @@ test "in any grid, labelers and reviewers are sent to the pixels where the boxes
 }
 
 test "a disputed apple isn't among the agreed boxes" {
-  with_server(() => {
-    meg = log_in("meg")
+  with_team(Team { meg, ann, bo, .. } => {
     id = add_picture(meg, 400, 300)
-    label(hire(meg, "ann", "labeler"), id, 0, [(10, 10, 50, 50), (100, 10, 50, 50)])
-    label(hire(meg, "bo", "labeler"), id, 0, [(10, 10, 50, 50)])
-    wait_for_matching(meg, id)
+    label(ann, id, 0, [(10, 10, 50, 50), (100, 10, 50, 50)])
+    label_last(meg, bo, id, [(10, 10, 50, 50)])
     expect status_of(meg, id) == "reviewing" and disputes_left(meg, id) == 1
     expect agreed(meg, id) == [(10, 10, 50, 50)]
   })
 }
 
 test "a reviewer is asked only about the spot where one saw two apples and another saw one" {
-  with_server(() => {
-    meg = log_in("meg")
-    rex = hire(meg, "rex", "reviewer")
+  with_team(Team { meg, ann, rex, .. } => {
     both = [(50, 50, 40, 40), (300, 200, 40, 40)]
     id = matched_picture(
       meg,
       both + [(100, 50, 100, 50)],
       both + [(100, 50, 60, 50), (160, 50, 40, 50)],
     )
-    expect claim_dispute(log_in("ann")).status() == 403
+    expect claim_dispute(ann).status() == 403
 
     claimed = claim_dispute(rex)
     expect claimed.text_at("reason") == "count" and claimed.int_at("drawings.size") == 2
@@ -508,9 +480,7 @@ test "a reviewer is asked only about the spot where one saw two apples and anoth
 }
 
 test "each kind of dispute goes to a reviewer, and the picture isn't done until all are settled" {
-  with_server(() => {
-    meg = log_in("meg")
-    (ann, bo) = (hire(meg, "ann", "labeler"), hire(meg, "bo", "labeler"))
+  with_team(Team { meg, ann, bo, .. } => {
     id = add_picture(meg, 900, 500)
     missed = (10, 10, 40, 40)
     whole = (10, 100, 80, 40)
@@ -545,9 +515,8 @@ test "each kind of dispute goes to a reviewer, and the picture isn't done until 
 }
 
 test "a dispute across two tiles is shown, supported and graded in the picture's pixels" {
-  with_server(() => {
-    meg = log_in("meg")
-    team = hire_labelers(meg, ["ann", "bo", "cy", "di"])
+  with_team(Team { meg, ann, bo, cy, di, .. } => {
+    team = [ann, bo, cy, di]
     id = add_picture(meg, 900, 500)
 
     // Di alone leaves out an apple that both tiles show. Ann alone draws two other boxes.
@@ -561,7 +530,7 @@ test "a dispute across two tiles is shown, supported and graded in the picture's
 
     claimed = claim_dispute(meg)
     expect claimed.text_at("reason") == "missed"
-    expect claimed.text_at("url") == "https://example.com/900x500.jpg"
+    expect claimed.text_at("url") == url_of("a")
     expect claimed.json_at("region") == box_json((428, 418, 106, 82))
     expect [0, 1, 2].map(at => claimed.json_at("drawings.{at}.tile"))
       == [(0, 0, 512, 500), (0, 0, 512, 500), (448, 0, 452, 500)].map(tile => box_json(tile))
@@ -583,8 +552,7 @@ test "a dispute across two tiles is shown, supported and graded in the picture's
 }
 
 test "no box of a verdict can be drawn again, in it or in a later one" {
-  with_server(() => {
-    meg = log_in("meg")
+  with_team(Team { meg, .. } => {
     _ = matched_picture(meg, [(0, 0, 50, 90)], [(50, 0, 50, 90)])
     boxes: List<Drawn> = [(0, 0, 100, 30), (0, 30, 100, 30), (0, 60, 100, 30)]
     first = job_in(claim_dispute(meg))
@@ -602,12 +570,11 @@ test "no box of a verdict can be drawn again, in it or in a later one" {
 }
 
 test "a verdict can't stray from its dispute or count an apple twice" {
-  with_server(() => {
-    meg = log_in("meg")
+  with_team(Team { meg, .. } => {
     id = matched_picture(meg, [(50, 50, 50, 50), (90, 50, 50, 50)], [(50, 50, 50, 50)])
     claimed = claim_dispute(meg)
     expect claimed.text_at("reason") == "missed"
-    expect error_in(answer(meg, job_in(claimed), [(90, 50, 311, 50)])) == (400, "outside_picture")
+    expect error_in(answer(meg, job_in(claimed), [(90, 50, 411, 50)])) == (400, "outside_picture")
     expect error_in(answer(meg, job_in(claimed), [(140, 50, 50, 50)])) == (400, "outside_dispute")
     expect error_in(answer(meg, job_in(claimed), [(90, 50, 50, 50), (92, 50, 50, 50)]))
       == (400, "duplicate_box")
@@ -621,8 +588,7 @@ test "a verdict can't stray from its dispute or count an apple twice" {
 }
 
 test "a verdict's box is a duplicate from seven tenths of the union" {
-  with_server(() => {
-    meg = log_in("meg")
+  with_team(Team { meg, .. } => {
     apple = (0, 0, 100, 50)
     id = matched_picture(meg, [apple, (0, 40, 100, 100)], [apple])
     job = job_in(claim_dispute(meg))
@@ -635,8 +601,7 @@ test "a verdict's box is a duplicate from seven tenths of the union" {
 }
 
 test "a verdict has up to 1,000 boxes" {
-  with_server(() => {
-    meg = log_in("meg")
+  with_team(Team { meg, .. } => {
     id = matched_picture(meg, [(0, 0, 400, 300)], [])
     job = job_in(claim_dispute(meg))
     boxes: List<Drawn> = List.filled_by(1_001, at => (at % 40 * 10, at / 40 * 10, 10, 10))
@@ -647,9 +612,8 @@ test "a verdict has up to 1,000 boxes" {
 }
 
 test "two reviewers who draw the same apple at once add it once" {
-  with_server(() => {
-    meg = log_in("meg")
-    reviewers = [meg, hire(meg, "rex", "reviewer")]
+  with_team(Team { meg, rex, .. } => {
+    reviewers = [meg, rex]
     id = matched_picture(meg, [(50, 50, 25, 50)], [(75, 50, 25, 50)])
     claims = reviewers.map(reviewer => claim_dispute(reviewer))
     expect claims.all(claimed => claimed.int_at("disputed_nearby.size") == 1)
@@ -666,8 +630,7 @@ test "two reviewers who draw the same apple at once add it once" {
 }
 
 test "the team gets each labeler's typical mistakes, once a reviewer has said who was right" {
-  with_server(() => {
-    meg = log_in("meg")
+  with_team(Team { meg, .. } => {
     plain = [(10, 10, 40, 40)]
     touching = [(100, 50, 50, 50), (150, 50, 50, 50)]
     hidden = [(10, 200, 40, 40), (100, 200, 40, 40)]
@@ -686,9 +649,7 @@ test "the team gets each labeler's typical mistakes, once a reviewer has said wh
 }
 
 test "a box is good, and not extra, if a reviewer drew its apple in another spot" {
-  with_server(() => {
-    meg = log_in("meg")
-
+  with_team(Team { meg, .. } => {
     // Each drew one half of the apple, so their boxes are in different spots.
     _ = matched_picture(meg, [(50, 50, 25, 50)], [(75, 50, 25, 50)])
     review(meg, [(50, 50, 50, 50)])
@@ -700,8 +661,7 @@ test "a box is good, and not extra, if a reviewer drew its apple in another spot
 }
 
 test "nobody has missed an apple that they drew in another spot" {
-  with_server(() => {
-    meg = log_in("meg")
+  with_team(Team { meg, .. } => {
     _ = matched_picture(meg, [(50, 50, 25, 50)], [(75, 50, 25, 50)])
     review(meg, [(50, 50, 50, 50)])
     review(meg, [])
@@ -710,8 +670,7 @@ test "nobody has missed an apple that they drew in another spot" {
 }
 
 test "a box that was settled as extra stays so, but its apple wasn't missed too" {
-  with_server(() => {
-    meg = log_in("meg")
+  with_team(Team { meg, .. } => {
     _ = matched_picture(meg, [(50, 50, 25, 50)], [(75, 50, 25, 50)])
     review(meg, [])
     review(meg, [(50, 50, 50, 50)])
@@ -721,9 +680,7 @@ test "a box that was settled as extra stays so, but its apple wasn't missed too"
 }
 
 test "a slice of another spot's apple isn't a split of this spot's" {
-  with_server(() => {
-    meg = log_in("meg")
-    (ann, bo) = (hire(meg, "ann", "labeler"), hire(meg, "bo", "labeler"))
+  with_team(Team { meg, ann, bo, .. } => {
     id = add_picture(meg, 900, 500)
 
     // The right tile shows a thin slice of a large apple, just where a small one lies over it.
@@ -787,12 +744,10 @@ test "two apples that meet at a tile's edge aren't agreed as three" {
 }
 
 test "a picture can be withdrawn until its last tile is labeled" {
-  with_server(() => {
-    meg = log_in("meg")
-    done = matched_picture(meg, [], [])
+  with_team(Team { meg, ann, bo, .. } => {
+    done = matched_picture(meg, [], [], "done")
     expect error_in(meg.delete("/pictures/{done}")) == (409, "already_labeled")
 
-    (ann, bo) = (log_in("ann"), log_in("bo"))
     id = add_picture(meg, 900, 500)
     label(ann, id, 0, [(10, 10, 40, 40)])
     expect claim_tile(bo).status() == 200
@@ -805,17 +760,8 @@ test "a picture can be withdrawn until its last tile is labeled" {
 }
 
 test "reviewers get past a paused picture, even after a restart, until it's resumed" {
-  with_server(() => {
-    meg = log_in("meg")
-    (ann, bo, rex) =
-      (hire(meg, "ann", "labeler"), hire(meg, "bo", "labeler"), hire(meg, "rex", "reviewer"))
-    (a, b) = (add_named(meg, "a"), add_named(meg, "b"))
-    for id in [a, b] {
-      label(ann, id, 0, [(100, 50, 50, 50), (300, 50, 50, 50)])
-      label(bo, id, 0, [])
-      wait_for_matching(meg, id)
-    }
-
+  with_team(Team { meg, rex, .. } => {
+    (a, b) = (matched_picture(meg, [p, q], []), matched_picture(meg, [p, q], [], "b"))
     lost = job_in(claim_dispute(rex))
     expect lost == :dispute(a, 0)
     expect pause(meg, a).status() == 204
@@ -835,18 +781,15 @@ test "reviewers get past a paused picture, even after a restart, until it's resu
 }
 
 test "a pause keeps a tile's report, and its labeler doesn't get the tile again" {
-  with_server(() => {
-    meg = log_in("meg")
-    (ann, bo) = (hire(meg, "ann", "labeler"), hire(meg, "bo", "labeler"))
-    id = add_named(meg, "a")
-    label(ann, id, 0, [(100, 50, 50, 50)])
+  with_team(Team { meg, ann, bo, .. } => {
+    id = add_picture(meg)
+    label(ann, id, 0, [p])
     expect pause(meg, id).status() == 204 and pause(meg, id).status() == 204
     expect claim_tile(bo).status() == 204
 
     expect resume(meg, id).status() == 204
     expect claim_tile(ann).status() == 204
-    label(bo, id, 0, [(100, 50, 50, 50)])
-    wait_for_matching(meg, id)
+    label_last(meg, bo, id, [p])
     expect status_of(meg, id) == "done" and agreed(meg, id) == [p]
     results = meg.get("/pictures/{id}/boxes")
     expect results.int_at("apples.0.support.size") == 2
@@ -856,19 +799,18 @@ test "a pause keeps a tile's report, and its labeler doesn't get the tile again"
 }
 
 test "only a manager pauses or resumes a picture, and a paused one can be withdrawn" {
-  with_server(() => {
-    meg = log_in("meg")
-    id = add_named(meg, "a")
-    for worker in [hire(meg, "rex", "reviewer"), hire(meg, "ann", "labeler")] {
+  with_team(Team { meg, ann, rex, .. } => {
+    id = add_picture(meg)
+    for worker in [rex, ann] {
       expect pause(worker, id).status() == 403 and resume(worker, id).status() == 403
     }
 
     expect pause(meg, "none").status() == 404 and resume(meg, "none").status() == 404
     expect pause(meg, id).status() == 204 and meg.delete("/pictures/{id}").status() == 204
 
-    again = post_picture(meg, "https://example.com/a.jpg", 500, 400)
+    again = post_picture(meg, url_of("a"), 500, 400)
     expect again.status() == 201 and again.json_at("is_paused") == "false"
-    expect claim_tile(log_in("ann")).text_at("picture") == again.text_at("id")
+    expect claim_tile(ann).text_at("picture") == again.text_at("id")
   })
 }
 
@@ -1052,16 +994,18 @@ fn Board.finish(edit self, manager: TestClient, edit workers: List<Worker>) {
 test "whatever is paused or rejected, everyone gets just the right jobs, and no other work is lost" {
   set_time_limit(5m)
   seed = each(0..12)
-  with_server(() => {
-    meg = log_in("meg")
+  with_team(Team { meg, ann, bo, cy, di, rex } => {
+    clients = [ann, bo, cy, di, rex, hire(meg, "sue", "reviewer")]
     var rng = random.new(u64(seed)), workers = List<Worker>()
     for at, name in labeler_names + ["rex", "sue"] {
-      kind: Kind = if at < 4 { :tiles } else { :disputes }
-      client = hire(meg, name, if kind == :tiles { "labeler" } else { "reviewer" })
-      workers.push(Worker { name, client, kind })
+      workers.push(Worker {
+        name,
+        client: clients[at],
+        kind: if at < 4 { :tiles } else { :disputes },
+      })
     }
 
-    var board = Board { pictures: List.filled_by(4, at => add_picture(meg, 900, 400 + at)) }
+    var board = Board { pictures: List.filled_by(4, at => add_picture(meg, 900, 400 + at, "{at}")) }
     for _ in 0..300 {
       edit worker = workers[rng.below(6)]
       match rng.below(42) {
@@ -1096,10 +1040,9 @@ test "whatever is paused or rejected, everyone gets just the right jobs, and no 
 }
 
 test "a labeler's pictures are listed once each, oldest first, and a page at a time" {
-  with_server(() => {
-    meg = log_in("meg")
-    team = hire_labelers(meg, ["ann", "bo", "cy", "di"])
-    ids = List.filled_by(5, at => add_picture(meg, 900, 400 + at))
+  with_team(Team { meg, ann, bo, cy, di, .. } => {
+    team = [ann, bo, cy, di]
+    ids = List.filled_by(5, at => add_picture(meg, 900, 400 + at, "{at}"))
     for at, id in ids {
       for labeler in [team[0], team[1 + at % 2]] {
         for tile in 0..2 { label(labeler, id, tile, []) }
@@ -1133,7 +1076,7 @@ test "a rejected labeler loses their tile of that picture, and gets only other p
     expect error_in(post_rejection(meg, a, id_of(meg, "bo"))) == (409, "nothing_to_reject")
     expect tally_of(meg, "bo").int_at("rejected_tiles") == 1
 
-    b = add_named(meg, "b")
+    b = add_picture(meg, name: "b")
     claimed = claim_tile(bo)
     expect claimed.text_at("picture") == b and claimed.int_at("tile") == 0
     for labeler in [ann, cy] {
@@ -1147,10 +1090,10 @@ test "a rejected labeler loses their tile of that picture, and gets only other p
 
 test "a rejection leaves everyone else's holds, and one that's refused changes nothing" {
   with_team(Team { meg, ann, bo, cy, .. } => {
-    a = add_named(meg, "a")
+    a = add_picture(meg)
     label(bo, a, 0, [q])
     expect claim_tile(ann).text_at("picture") == a
-    b = add_named(meg, "b")
+    b = add_picture(meg, name: "b")
     expect claim_tile(bo).text_at("picture") == b
     expect error_in(post_rejection(meg, a, id_of(meg, "ann"))) == (409, "nothing_to_reject")
 
@@ -1183,7 +1126,7 @@ test "a report that's rejected as its picture is matched supports nothing, even 
 
 test "a rejection between pages skips no picture, and only a manager lists or rejects" {
   with_team(Team { meg, ann, bo, rex, .. } => {
-    (a, b, c) = (add_named(meg, "a"), add_named(meg, "b"), add_named(meg, "c"))
+    (a, b, c) = (add_picture(meg), add_picture(meg, name: "b"), add_picture(meg, name: "c"))
     for id in [a, b, c] { label(ann, id, 0, []) }
     for id in [a, b] { label(bo, id, 0, []) }
     first = pictures_of(meg, "bo", "?limit=1")
@@ -1211,9 +1154,7 @@ test "a rejection between pages skips no picture, and only a manager lists or re
 
 test "a loose box is replaced once its labeler is rejected, and nobody's box counts twice" {
   with_team(Team { meg, ann, bo, cy, .. } => {
-    id = add_named(meg, "a")
-    label(ann, id, 0, [p])
-    label_last(meg, bo, id, [(90, 40, 70, 70)])
+    id = matched_picture(meg, [p], [(90, 40, 70, 70)])
     expect status_of(meg, id) == "done" and agreed(meg, id) == [(95, 45, 60, 60)]
 
     expect reject(meg, id, "bo").int_at("tiles_left") == 1
@@ -1229,10 +1170,8 @@ test "a loose box is replaced once its labeler is rejected, and nobody's box cou
 }
 
 test "both labelers of a paused picture can be rejected, even one who is disabled" {
-  with_team(Team { meg, ann, bo, cy, di, .. } => {
-    id = add_named(meg, "a")
-    label(ann, id, 0, [p])
-    label_last(meg, bo, id, [p])
+  with_team(Team { meg, bo, cy, di, .. } => {
+    id = matched_picture(meg, [p], [p])
     expect status_of(meg, id) == "done" and pause(meg, id).status() == 204
     expect disable(meg, id_of(meg, "ann")).status() == 204
     for name in ["ann", "bo"] { _ = reject(meg, id, name) }
@@ -1249,7 +1188,7 @@ test "both labelers of a paused picture can be rejected, even one who is disable
 
 test "a rejection takes back just the grades that were given, and just that picture's" {
   with_team(Team { meg, ann, bo, rex, .. } => {
-    (a, b) = (add_named(meg, "a"), add_named(meg, "b"))
+    (a, b) = (add_picture(meg), add_picture(meg, name: "b"))
     for id in [a, b] {
       label(ann, id, 0, [(50, 50, 25, 50)])
       label_last(meg, bo, id, [(75, 50, 25, 50)])
@@ -1268,10 +1207,8 @@ test "a rejection takes back just the grades that were given, and just that pict
 }
 
 test "a rejection ends the disputes, and only a verdict about the same boxes outlasts it" {
-  with_team(Team { meg, ann, bo, cy, rex, .. } => {
-    id = add_named(meg, "a")
-    label(ann, id, 0, [p, q, r])
-    label_last(meg, bo, id, [])
+  with_team(Team { meg, cy, rex, .. } => {
+    id = matched_picture(meg, [p, q, r], [])
     review(rex, [p])
     review(rex, [])
     lost = job_in(claim_dispute(rex))
@@ -1292,10 +1229,8 @@ test "a rejection ends the disputes, and only a verdict about the same boxes out
 }
 
 test "a verdict stands through one rejection after another, and is graded once each time" {
-  with_team(Team { meg, ann, bo, cy, di, rex } => {
-    id = add_named(meg, "a")
-    label(ann, id, 0, [p])
-    label_last(meg, bo, id, [])
+  with_team(Team { meg, cy, di, rex, .. } => {
+    id = matched_picture(meg, [p], [])
     review(rex, [(102, 52, 50, 50)])
     for (name, next) in [("bo", cy), ("cy", di)] {
       _ = reject(meg, id, name)
@@ -1310,11 +1245,9 @@ test "a verdict stands through one rejection after another, and is graded once e
 }
 
 test "a verdict doesn't stand if its apple is agreed now, and doesn't come back later" {
-  with_team(Team { meg, ann, bo, cy, di, rex } => {
-    id = add_named(meg, "a")
+  with_team(Team { meg, cy, di, rex, .. } => {
     small = (145, 95, 30, 30)
-    label(ann, id, 0, [p, small])
-    label_last(meg, bo, id, [])
+    id = matched_picture(meg, [p, small], [])
     review(rex, [])
     review(rex, [p])
     _ = reject(meg, id, "bo")
@@ -1329,11 +1262,9 @@ test "a verdict doesn't stand if its apple is agreed now, and doesn't come back 
 }
 
 test "a reviewer is asked again if a verdict's apple is gone with a rejected box" {
-  with_team(Team { meg, ann, bo, cy, rex, .. } => {
-    id = add_named(meg, "a")
+  with_team(Team { meg, cy, rex, .. } => {
     small = (115, 65, 15, 15)
-    label(ann, id, 0, [small])
-    label_last(meg, bo, id, [p])
+    id = matched_picture(meg, [small], [p])
     review(rex, [p], about: p)
     review(rex, [], about: small)
     _ = reject(meg, id, "bo")
@@ -1347,11 +1278,9 @@ test "a reviewer is asked again if a verdict's apple is gone with a rejected box
 }
 
 test "a verdict away from a gone apple stands, and the one beside it is graded afresh" {
-  with_team(Team { meg, ann, bo, cy, rex, .. } => {
-    id = add_named(meg, "a")
+  with_team(Team { meg, cy, rex, .. } => {
     whole = (0, 0, 500, 400)
-    label(ann, id, 0, [p, q])
-    label_last(meg, bo, id, [whole])
+    id = matched_picture(meg, [p, q], [whole])
     review(rex, [p], about: whole)
     review(rex, [], about: p)
     review(rex, [q], about: q)
@@ -1366,11 +1295,9 @@ test "a verdict away from a gone apple stands, and the one beside it is graded a
 }
 
 test "an apple that the labelers now agree on isn't gone, so the verdict beside it stands" {
-  with_team(Team { meg, ann, bo, cy, rex, .. } => {
-    id = add_named(meg, "a")
+  with_team(Team { meg, cy, rex, .. } => {
     small = (145, 95, 30, 30)
-    label(ann, id, 0, [p, small])
-    label_last(meg, bo, id, [])
+    id = matched_picture(meg, [p, small], [])
     review(rex, [p], about: p)
     review(rex, [], about: small)
     _ = reject(meg, id, "bo")
@@ -1403,61 +1330,56 @@ test "a verdict outlasts two rejections before the next matching, but not a with
   })
 }
 
-const u1 = "https://example.com/a.jpg"
-const u2 = "https://example.com/b.jpg"
-const u3 = "https://example.com/c.jpg"
-
 fn url_json(url: Str) -> Text { json.object().put("url", url).finish() }
 
 test "a new URL takes nobody's job, and later claims give it" {
   with_team(Team { meg, ann, bo, rex, .. } => {
-    id = add_named(meg, "a")
-    expect claim_tile(ann).text_at("url") == u1
-    expect correct(meg, id, url_json(u2)).text_at("url") == u2
+    id = add_picture(meg)
+    expect claim_tile(ann).text_at("url") == url_of("a")
+    expect correct(meg, id, url_json(url_of("b"))).text_at("url") == url_of("b")
     renewal = claim_tile(ann)
-    expect renewal.int_at("tile") == 0 and renewal.text_at("url") == u2
+    expect renewal.int_at("tile") == 0 and renewal.text_at("url") == url_of("b")
     expect answer(ann, :tile(id, 0), [p]).status() == 204
     label_last(meg, bo, id, [])
 
     claimed = claim_dispute(rex)
-    expect claimed.text_at("url") == u2
-    _ = correct(meg, id, url_json(u3))
+    expect claimed.text_at("url") == url_of("b")
+    _ = correct(meg, id, url_json(url_of("c")))
     expect answer(rex, job_in(claimed), [p]).status() == 204 and status_of(meg, id) == "done"
   })
 }
 
 test "a correction frees the old URL, and can't take another picture's" {
-  with_server(() => {
-    meg = log_in("meg")
-    (a, b) = (add_named(meg, "a"), add_named(meg, "b"))
-    taken = json.object().put("url", u1).put("width", 900).finish()
+  with_team(Team { meg, .. } => {
+    (a, b) = (add_picture(meg), add_picture(meg, name: "b"))
+    taken = json.object().put("url", url_of("a")).put("width", 900).finish()
     expect refused_correction(meg, b, taken) == (409, "duplicate_url")
     added = meg.get("/pictures/{a}").body
-    for body in [url_json(u1), `{}`] { expect correct(meg, a, body).body == added }
+    for body in [url_json(url_of("a")), `{}`] { expect correct(meg, a, body).body == added }
 
-    _ = correct(meg, a, url_json(u3))
-    expect post_picture(meg, u1, 500, 400).status() == 201
-    expect error_in(post_picture(meg, u3, 500, 400)) == (409, "duplicate_url")
+    _ = correct(meg, a, url_json(url_of("c")))
+    expect post_picture(meg, url_of("a"), 500, 400).status() == 201
+    expect error_in(post_picture(meg, url_of("c"), 500, 400)) == (409, "duplicate_url")
   })
 }
 
 test "only a manager corrects a picture, and not once it's withdrawn" {
   with_team(Team { meg, ann, rex, .. } => {
-    id = add_named(meg, "a")
+    id = add_picture(meg)
     for worker in [ann, rex] {
-      expect worker.patch("/pictures/{id}", url_json(u2)).status() == 403
+      expect worker.patch("/pictures/{id}", url_json(url_of("b"))).status() == 403
     }
 
     expect meg.delete("/pictures/{id}").status() == 204
-    expect refused_correction(meg, id, url_json(u2)).0 == 404
+    expect refused_correction(meg, id, url_json(url_of("b"))).0 == 404
   })
 }
 
 test "a picture whose sides are swapped back keeps its place, and gets the right tiles" {
   with_team(Team { meg, ann, .. } => {
-    (a, b) = (post_picture(meg, u1, 900, 400).text_at("id"), add_named(meg, "b"))
+    (a, b) = (add_picture(meg, 900, 400), add_picture(meg, name: "b"))
     now = correct(meg, a, `{"width":400,"height":900}`)
-    expect now.text_at("id") == a and now.text_at("url") == u1
+    expect now.text_at("id") == a and now.text_at("url") == url_of("a")
     expect now.int_at("tiles") == 2 and now.int_at("tiles_left") == 2
     expect ids_in(meg.get("/pictures")) == [a, b]
     for tile, region in [(0, 0, 400, 512), (0, 448, 400, 452)] {
@@ -1470,7 +1392,7 @@ test "a picture whose sides are swapped back keeps its place, and gets the right
 
 test "a correction adds or removes tiles, and outlasts a restart" {
   with_team(Team { meg, ann, bo, .. } => {
-    id = add_named(meg, "a")
+    id = add_picture(meg)
     small = correct(meg, id, `{"tile_size":256}`)
     expect ["tiles", "tiles_left", "overlap"].map(field => small.int_at(field)) == [6, 6, 64]
     crash_and_restart()
@@ -1485,24 +1407,21 @@ test "a correction adds or removes tiles, and outlasts a restart" {
 }
 
 test "a labeled picture gets a new URL along with the size that it has, and stays paused" {
-  with_team(Team { meg, ann, bo, rex, .. } => {
-    id = add_named(meg, "a")
-    label(ann, id, 0, [p])
-    label_last(meg, bo, id, [])
+  with_team(Team { meg, rex, .. } => {
+    id = matched_picture(meg, [p], [])
     expect pause(meg, id).status() == 204
-    body = json.object().put("url", u2).put("width", 500).put("height", 400).finish()
+    body = json.object().put("url", url_of("b")).put("width", 500).put("height", 400).finish()
     now = correct(meg, id, body)
     expect now.text_at("status") == "reviewing" and now.int_at("disputes_left") == 1
     expect is_paused(meg, id) and claim_dispute(rex).status() == 204
-    expect resume(meg, id).status() == 204 and claim_dispute(rex).text_at("url") == u2
+    expect resume(meg, id).status() == 204 and claim_dispute(rex).text_at("url") == url_of("b")
   })
 }
 
 test "the corrected values are checked together" {
-  with_server(() => {
-    meg = log_in("meg")
-    id = add_named(meg, "a")
-    narrow = json.object().put("url", u2).put("tile_size", 100).finish()
+  with_team(Team { meg, .. } => {
+    id = add_picture(meg)
+    narrow = json.object().put("url", url_of("b")).put("tile_size", 100).finish()
     expect refused_correction(meg, id, narrow) == (400, "bad_overlap")
     expect refused_correction(meg, id, `{"width":100000,"height":900}`) == (400, "too_many_tiles")
     for body in [`{"width":0}`, url_json("ftp://example.com/a.jpg"), "", "[]", "null", "\{"] {
@@ -1514,13 +1433,12 @@ test "the corrected values are checked together" {
 }
 
 test "a correction is refused just as adding the picture would be" {
-  with_server(() => {
-    meg = log_in("meg")
-    id = add_named(meg, "a")
-    _ = add_named(meg, "b")
-    good = [("url", json.quote(u3)), ("width", "500"), ("height", "400")]
+  with_team(Team { meg, .. } => {
+    id = add_picture(meg)
+    _ = add_picture(meg, name: "b")
+    good = [("url", json.quote(url_of("c"))), ("width", "500"), ("height", "400")]
     for (field, value) in [
-      ("url", json.quote(u2)),
+      ("url", json.quote(url_of("b"))),
       ("url", json.quote("https://example.com/" + "a".repeat(1_981))),
       ("url", `""`),
       ("url", "null"),
@@ -1549,14 +1467,14 @@ test "a correction is refused just as adding the picture would be" {
 test "no correction moves a tile that has a report, until the report is rejected" {
   status = each("labeling", "reviewing", "done")
   with_team(Team { meg, ann, bo, cy, .. } => {
-    id = add_named(meg, "a")
+    id = add_picture(meg)
     label(ann, id, 0, [p])
     if status != "labeling" {
       label_last(meg, bo, id, if status == "done" { [p] } else { [] })
     }
 
     expect status_of(meg, id) == status
-    swapped = json.object().put("url", u2).put("width", 400).put("height", 500).finish()
+    swapped = json.object().put("url", url_of("b")).put("width", 400).put("height", 500).finish()
     for body in [swapped[..], `{"width":499}`, `{"height":900}`, `{"tile_size":256}`] {
       expect refused_correction(meg, id, body) == (409, "already_labeled")
     }
@@ -1653,10 +1571,8 @@ test "a report for a tile's old region is refused, even once its claim is renewe
 }
 
 test "a verdict for a dispute from before a rejection doesn't settle the new one of that number" {
-  with_team(Team { meg, ann, bo, cy, rex, .. } => {
-    id = add_named(meg, "a")
-    label(ann, id, 0, [])
-    label_last(meg, bo, id, [p])
+  with_team(Team { meg, cy, rex, .. } => {
+    id = matched_picture(meg, [], [p])
     first = claim_dispute(rex)
     expect job_in(first) == :dispute(id, 0)
       and first.json_at("region") == box_json((68, 18, 114, 114))
@@ -1679,7 +1595,7 @@ test "a verdict for a dispute from before a rejection doesn't settle the new one
 test "a region is checked after the hold and before the boxes, and has to be just the job's" {
   is_verdict = each(false, true)
   with_team(Team { meg, ann, bo, cy, rex, .. } => {
-    id = add_named(meg, "a")
+    id = add_picture(meg)
     label(ann, id, 0, [p])
     if is_verdict { label_last(meg, bo, id, []) }
     (worker, stranger) = if is_verdict { (rex, meg) } else { (bo, cy) }
@@ -1854,9 +1770,7 @@ test "whatever is corrected, each box ends up just where its labeler was sent to
 test "nothing that a labeler is sent depends on what another drew" {
   set_time_limit(2m)
   two_worlds.run(with_server, worlds => {
-    meg = log_in("meg")
-    (ann, bo, cy) =
-      (hire(meg, "ann", "labeler"), hire(meg, "bo", "labeler"), hire(meg, "cy", "labeler"))
+    Team { meg, ann, bo, cy, .. } = hire_team()
     id = add_picture(meg, 900, 500)
     apple = (460, 20, 40, 40)
     expect claim_tile(ann).status() == 200
@@ -1881,15 +1795,13 @@ test "nothing that a labeler is sent depends on what another drew" {
       expect answer(labeler, :dispute(id, 0), []).status() == 403
     }
 
-    _ = add_picture(meg, 400, 300)
+    _ = add_picture(meg, 400, 300, "b")
     expect claim_tile(bo).status() == 200
   })
 }
 
 test "a tile's second labeler is sent just the tile, and a reviewer isn't told who drew what" {
-  with_server(() => {
-    meg = log_in("meg")
-    (ann, bo) = (hire(meg, "ann", "labeler"), hire(meg, "bo", "labeler"))
+  with_team(Team { meg, ann, bo, rex, .. } => {
     id = add_picture(meg, 400, 300)
     label(ann, id, 0, [(10, 20, 30, 40)])
     claimed = claim_tile(bo)
@@ -1898,7 +1810,7 @@ test "a tile's second labeler is sent just the tile, and a reviewer isn't told w
     expect answer(bo, :tile(id, 0), [(10, 20, 90, 40)]).status() == 204
 
     wait_for_matching(meg, id)
-    dispute = claim_dispute(hire(meg, "rex", "reviewer"))
+    dispute = claim_dispute(rex)
     expect dispute.int_at("drawings.size") == 2
     expect not dispute.contains(id_of(meg, "ann")) and not dispute.contains(id_of(meg, "bo"))
   })
@@ -1906,8 +1818,7 @@ test "a tile's second labeler is sent just the tile, and a reviewer isn't told w
 
 test "the order of a dispute's drawings doesn't show who was hired first" {
   ann_is_wide = each(true, false)
-  with_server(() => {
-    meg = log_in("meg")
+  with_team(Team { meg, .. } => {
     narrow = [(10, 20, 30, 40)]
     wide = [(10, 20, 90, 40)]
     _ = if ann_is_wide {
@@ -1921,9 +1832,7 @@ test "the order of a dispute's drawings doesn't show who was hired first" {
 }
 
 test "a last report and a withdrawal at once leave the picture whole, or gone" {
-  with_server(() => {
-    meg = log_in("meg")
-    (ann, bo) = (hire(meg, "ann", "labeler"), hire(meg, "bo", "labeler"))
+  with_team(Team { meg, ann, bo, .. } => {
     id = add_picture(meg, 400, 300)
     boxes = [(10, 10, 40, 40)]
     label(ann, id, 0, boxes)
@@ -1949,9 +1858,7 @@ test "a last report and a withdrawal at once leave the picture whole, or gone" {
 }
 
 test "a last report and a pause at once lose no work, and a paused picture is still matched" {
-  with_server(() => {
-    meg = log_in("meg")
-    (ann, bo) = (hire(meg, "ann", "labeler"), hire(meg, "bo", "labeler"))
+  with_team(Team { meg, ann, bo, .. } => {
     id = add_picture(meg, 400, 300)
     boxes = [(10, 10, 40, 40)]
     label(ann, id, 0, boxes + [(100, 10, 40, 40)])
@@ -1972,8 +1879,7 @@ test "a last report and a pause at once lose no work, and a paused picture is st
     } else {
       expect error_in(replies[report_at]) == (409, "not_held")
       expect status_of(meg, id) == "labeling" and resume(meg, id).status() == 204
-      label(bo, id, 0, boxes)
-      wait_for_matching(meg, id)
+      label_last(meg, bo, id, boxes)
     }
 
     // Spot 0 is the agreed apple.
@@ -1984,9 +1890,8 @@ test "a last report and a pause at once lose no work, and a paused picture is st
 
 test "whatever fails, a pause, a verdict and a claim at once leave nobody with a paused job" {
   set_time_limit(5m)
-  with_server(() => {
-    meg = log_in("meg")
-    (rex, sue) = (hire(meg, "rex", "reviewer"), hire(meg, "sue", "reviewer"))
+  with_team(Team { meg, rex, .. } => {
+    sue = hire(meg, "sue", "reviewer")
     id = matched_picture(meg, [(10, 10, 40, 40), (100, 10, 40, 40)], [])
     job = job_in(claim_dispute(rex))
     replies = simulate(() => tasks.map_index(3, at => match at {
@@ -2012,8 +1917,7 @@ test "whatever fails, a pause, a verdict and a claim at once leave nobody with a
 }
 
 test "of two verdicts that a reviewer sends at once, one counts" {
-  with_server(() => {
-    meg = log_in("meg")
+  with_team(Team { meg, .. } => {
     id = matched_picture(meg, [(10, 10, 40, 40)], [])
     job = job_in(claim_dispute(meg))
     statuses = simulate(only: [], () => {
@@ -2027,21 +1931,19 @@ test "of two verdicts that a reviewer sends at once, one counts" {
 }
 
 test "a job says that it's held for 30 minutes" {
-  with_server(() => {
-    meg = log_in("meg")
+  with_team(Team { meg, ann, .. } => {
     _ = matched_picture(meg, [(10, 10, 40, 40)], [])
     expect claim_dispute(meg).is_time_near("held_until", 30m)
-    _ = add_picture(meg, 900, 500)
-    expect claim_tile(log_in("ann")).is_time_near("held_until", 30m)
+    _ = add_picture(meg, 900, 500, "b")
+    expect claim_tile(ann).is_time_near("held_until", 30m)
   })
 }
 
 // These two run many times, with a crash, a power loss or a disk fault at each write in turn.
 test "whatever fails, two reports at once are each counted once, and the picture gets matched" {
   set_time_limit(5m)
-  with_server(() => {
-    meg = log_in("meg")
-    labelers = hire_labelers(meg, ["ann", "bo"])
+  with_team(Team { meg, ann, bo, .. } => {
+    labelers = [ann, bo]
     id = add_picture(meg, 400, 300)
     for labeler in labelers { expect claim_tile(labeler).status() == 200 }
     boxes = [(10, 10, 40, 40)]
@@ -2069,8 +1971,7 @@ test "whatever fails, two reports at once are each counted once, and the picture
 
 test "whatever fails, a verdict is counted once" {
   set_time_limit(5m)
-  with_server(() => {
-    meg = log_in("meg")
+  with_team(Team { meg, .. } => {
     boxes = [(10, 10, 40, 40)]
     id = matched_picture(meg, boxes, [])
     job = job_in(claim_dispute(meg))
@@ -2085,10 +1986,8 @@ test "whatever fails, a verdict is counted once" {
 
 test "an accepted verdict can be repeated after a rejection, even by the holder of a new dispute" {
   with_region = each(false, true)
-  with_team(Team { meg, ann, bo, cy, rex, .. } => {
-    id = add_named(meg, "a")
-    label(ann, id, 0, [p])
-    label_last(meg, bo, id, [])
+  with_team(Team { meg, cy, rex, .. } => {
+    id = matched_picture(meg, [p], [])
     first = claim_dispute(rex)
     region: Text? = if with_region { first.json_at("region") } else { none }
     expect answer(with_key(rex), job_in(first), [p], region).status() == 204
@@ -2113,7 +2012,7 @@ test "whatever happens to a picture, its accepted answers can be repeated, and c
   set_time_limit(5m)
   seed = each(0..10)
   with_team(Team { meg, ann, bo, cy, di, rex } => {
-    id = add_named(meg, "a")
+    id = add_picture(meg)
     (labelers, ids) = ([ann, bo, cy, di], labeler_names.map(name => id_of(meg, name)))
     var rng = random.new(u64(seed)), accepted = List<(TestClient, Job, Drawn)>()
     for step in 0..60 {
@@ -2156,10 +2055,8 @@ test "whatever happens to a picture, its accepted answers can be repeated, and c
 }
 
 test "a repeated claim shows no box that has been rejected since" {
-  with_team(Team { meg, ann, bo, cy, rex, .. } => {
-    id = add_named(meg, "a")
-    label(ann, id, 0, [])
-    label_last(meg, bo, id, [q])
+  with_team(Team { meg, cy, rex, .. } => {
+    id = matched_picture(meg, [], [q])
     first = claim_dispute(with_key(rex))
     expect rex.delete("/disputes/claim").status() == 204
     expect claim_dispute(with_key(rex)).body == first.body
@@ -2185,10 +2082,8 @@ test "a repeated claim shows no box that has been rejected since" {
 
 test "whatever fails, a last report and a rejection at once leave no rejected box" {
   set_time_limit(5m)
-  with_server(() => {
-    meg = log_in("meg")
-    [ann, bo, cy] = hire_labelers(meg, ["ann", "bo", "cy"]) else panic("three were hired")
-    (id, bo_id) = (add_named(meg, "a"), id_of(meg, "bo"))
+  with_team(Team { meg, ann, bo, cy, .. } => {
+    (id, bo_id) = (add_picture(meg), id_of(meg, "bo"))
     label(bo, id, 0, [(90, 40, 70, 70), q])
     expect claim_tile(ann).status() == 200
     replies = simulate(() => {
@@ -2223,7 +2118,7 @@ test "whatever fails, a last report and a rejection at once leave no rejected bo
 test "a verdict and two rejections at once count the verdict once, or not at all" {
   set_time_limit(5m)
   with_team(Team { meg, ann, bo, cy, rex, .. } => {
-    (id, bo_id) = (add_named(meg, "a"), id_of(meg, "bo"))
+    (id, bo_id) = (add_picture(meg), id_of(meg, "bo"))
     label(ann, id, 0, [p])
     label_last(meg, bo, id, [])
     job = job_in(claim_dispute(rex))
@@ -2248,18 +2143,16 @@ test "a verdict and two rejections at once count the verdict once, or not at all
 
 test "whatever fails, a correction and a report at once save one of them whole, or neither" {
   set_time_limit(5m)
-  with_server(() => {
-    meg = log_in("meg")
-    ann = hire(meg, "ann", "labeler")
-    id = add_named(meg, "a")
+  with_team(Team { meg, ann, .. } => {
+    id = add_picture(meg)
     expect claim_tile(ann).status() == 200
-    body = json.object().put("url", u2).put("tile_size", 256).finish()
+    body = json.object().put("url", url_of("b")).put("tile_size", 256).finish()
     replies = simulate(() => tasks.map_index(2, at => {
       if at == 0 { meg.patch("/pictures/{id}", body) } else { answer(ann, :tile(id, 0), [p]) }
     }))
 
     now = meg.get("/pictures/{id}")
-    is_corrected = now.text_at("url") == u2
+    is_corrected = now.text_at("url") == url_of("b")
     expect ["tile_size", "tiles_left"].map(field => now.int_at(field))
       == if is_corrected { [256, 6] } else { [512, 1] }
 
@@ -2267,16 +2160,14 @@ test "whatever fails, a correction and a report at once save one of them whole, 
     expect not (is_corrected and is_reported)
     if replies[0].end is :status(200) or replies[1].end is :status(409) { expect is_corrected }
     if replies[1].end is :status(204) or replies[0].end is :status(409) { expect is_reported }
-    expect post_picture(meg, u1, 500, 400).status() == if is_corrected { 201 } else { 409 }
+    expect post_picture(meg, url_of("a"), 500, 400).status() == if is_corrected { 201 } else { 409 }
   })
 }
 
 test "a picture is matched once, even if it's corrected as its last report comes" {
   set_time_limit(5m)
-  with_server(() => {
-    meg = log_in("meg")
-    (ann, bo) = (hire(meg, "ann", "labeler"), hire(meg, "bo", "labeler"))
-    id = add_named(meg, "a")
+  with_team(Team { meg, ann, bo, .. } => {
+    id = add_picture(meg)
     label(ann, id, 0, [p])
     expect claim_tile(bo).status() == 200
     simulate(only: [], () => {
@@ -2294,27 +2185,25 @@ test "a picture is matched once, even if it's corrected as its last report comes
 }
 
 test "of two corrections and a new picture that want one URL at once, one gets it" {
-  with_server(() => {
-    meg = log_in("meg")
-    ids = [add_named(meg, "a"), add_named(meg, "b")]
+  with_team(Team { meg, .. } => {
+    ids = [add_picture(meg), add_picture(meg, name: "b")]
     replies = simulate(only: [], () => tasks.map_index(3, at => {
       if at < 2 {
-        meg.patch("/pictures/{ids[at]}", url_json(u3))
+        meg.patch("/pictures/{ids[at]}", url_json(url_of("c")))
       } else {
-        post_picture(meg, u3, 1, 1)
+        post_picture(meg, url_of("c"), 1, 1)
       }
     }))
 
     expect replies.count(reply => reply.contains("duplicate_url")) == 2
-    expect meg.get("/pictures").body.count(u3) == 1
+    expect meg.get("/pictures").body.count(url_of("c")) == 1
   })
 }
 
 test "two corrections at once both count, unless they don't go together" {
   overlap = each(32, 65)
-  with_server(() => {
-    meg = log_in("meg")
-    id = add_named(meg, "a")
+  with_team(Team { meg, .. } => {
+    id = add_picture(meg)
     bodies = [`{"tile_size":128}`, json.object().put("overlap", overlap).finish()]
     statuses = simulate(only: [], () => {
       tasks.map_index(2, at => meg.patch("/pictures/{id}", bodies[at]).status())
@@ -2334,8 +2223,8 @@ fn set_up_team(name: Str) -> Customer {
   meg = log_in("meg")
   boss = hire(meg, "{name}-boss", "manager")
   rex = hire(boss, "{name}-rex", "reviewer")
-  labelers = hire_labelers(boss, ["{name}-ann", "{name}-bo"])
-  id = post_picture(boss, "https://example.com/{name}.jpg", 400, 300).text_at("id")
+  labelers = [hire(boss, "{name}-ann", "labeler"), hire(boss, "{name}-bo", "labeler")]
+  id = add_picture(boss, 400, 300, name)
   for at, labeler in labelers {
     job = job_in(claim_tile(labeler))
     boxes = [(10, 10, 40, 40), (100 + 100 * at, 0, 40, 40)]
@@ -2346,15 +2235,15 @@ fn set_up_team(name: Str) -> Customer {
   review(rex, [(100, 0, 140, 20), (100, 20, 140, 20)])
   _ = claim_dispute(rex)
 
-  spoiled = add_named(boss, "{name}-spoiled")
+  spoiled = add_picture(boss, name: "{name}-spoiled")
   careless = claim_tile(labelers[1])  // This may be of an earlier team's picture.
   _ = answer(labelers[1], job_in(careless), [])
   expect post_rejection(boss, careless.text_at("picture"), id_of(boss, "{name}-bo")).status() == 200
   expect boss.delete("/pictures/{spoiled}").status() == 204
 
-  next = json.object().put("url", "https://example.com/{name}-next.jpg").put("tile_size", 400)
+  next = json.object().put("url", url_of("{name}-next")).put("tile_size", 400)
   next_id = boss.post("/pictures", next.put("width", 400).put("height", 300).finish()).text_at("id")
-  moved = json.object().put("url", "https://example.com/{name}-moved.jpg").put("height", 350)
+  moved = json.object().put("url", url_of("{name}-moved")).put("height", 350)
   _ = boss.patch("/pictures/{next_id}", moved.put("tile_size", 500).finish())
   spare = post_worker(boss, "{name}-spare", "labeler").text_at("id")
   _ = boss.put("/workers/{spare}/password", `{"password":"another one"}`)

@@ -18,13 +18,14 @@ pub data Team {
   rex: TestClient,
 }
 
-pub fn with_team(scene: fn(Team)) {
-  with_server(() => {
-    meg = log_in("meg")
-    [ann, bo, cy, di] = hire_labelers(meg, ["ann", "bo", "cy", "di"]) else panic("four were hired")
-    scene(Team { meg, ann, bo, cy, di, rex: hire(meg, "rex", "reviewer") })
-  })
+pub fn hire_team() -> Team {
+  meg = log_in("meg")
+  [ann, bo, cy, di] =
+    labeler_names.map(name => hire(meg, name, "labeler")) else panic("four were hired")
+  Team { meg, ann, bo, cy, di, rex: hire(meg, "rex", "reviewer") }
 }
+
+pub fn with_team(scene: fn(Team)) { with_server(() => scene(hire_team())) }
 
 pub const labeler_names: List<Text> = ["ann", "bo", "cy", "di"]
 
@@ -49,10 +50,6 @@ pub fn post_worker(manager: TestClient, name: Str, role: Str) -> Reply {
 pub fn hire(manager: TestClient, name: Str, role: Str) -> TestClient {
   expect post_worker(manager, name, role).status() == 201
   log_in(name)
-}
-
-pub fn hire_labelers(manager: TestClient, names: [Str]) -> List<TestClient> {
-  names.map(name => hire(manager, name, "labeler"))
 }
 
 pub fn id_of(manager: TestClient, name: Str) -> Text {
@@ -97,6 +94,8 @@ pub fn box_in(reply: Reply, path: Str) -> Drawn {
   (values[0], values[1], values[2], values[3])
 }
 
+pub fn url_of(name: Str) -> Text { "https://example.com/{name}.jpg" }
+
 // --- What a manager does to a picture ---
 
 pub fn post_picture(manager: TestClient, url: Str, width: Int, height: Int) -> Reply {
@@ -104,12 +103,14 @@ pub fn post_picture(manager: TestClient, url: Str, width: Int, height: Int) -> R
   manager.post("/pictures", body.finish())
 }
 
-pub fn add_picture(manager: TestClient, width: Int, height: Int) -> Text {
-  post_picture(manager, "https://example.com/{width}x{height}.jpg", width, height).text_at("id")
-}
-
-pub fn add_named(manager: TestClient, name: Str) -> Text {
-  post_picture(manager, "https://example.com/{name}.jpg", 500, 400).text_at("id")
+// The usual size makes one tile. `name` tells a test's pictures apart.
+pub fn add_picture(
+  manager: TestClient,
+  width: Int = 500,
+  height: Int = 400,
+  name: Str = "a",
+) -> Text {
+  post_picture(manager, url_of(name), width, height).text_at("id")
 }
 
 pub fn pause(manager: TestClient, id: Str) -> Reply { manager.post("/pictures/{id}/pause", "") }
@@ -253,12 +254,11 @@ pub fn review(reviewer: TestClient, apples: [Drawn], about: Drawn? = none) {
   expect answer(reviewer, job_in(claimed), apples).status() == 204
 }
 
-// Adds a picture of one tile, and has two new labelers report these boxes.
-pub fn matched_picture(manager: TestClient, ann: [Drawn], bo: [Drawn]) -> Text {
-  id = add_picture(manager, 400, 300)
-  label(hire(manager, "ann", "labeler"), id, 0, ann)
-  label(hire(manager, "bo", "labeler"), id, 0, bo)
-  wait_for_matching(manager, id)
+// Adds a picture of one tile, in which the team's Ann and Bo report these boxes.
+pub fn matched_picture(manager: TestClient, ann: [Drawn], bo: [Drawn], name: Str = "a") -> Text {
+  id = add_picture(manager, name: name)
+  label(log_in("ann"), id, 0, ann)
+  label_last(manager, log_in("bo"), id, bo)
   id
 }
 
