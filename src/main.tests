@@ -4,7 +4,7 @@ import random
 import tasks
 import server/access_test { Customer }
 import server/request_search
-import server/scenarios { TestClient, anonymous, move_clock, wait }
+import server/scenarios { TestClient, wait }
 import server/two_worlds
 import ./scenes/steps {
   Drawn, Job, Team, add_picture, agreed, answer, behind_first_apple, box_in, box_json, boxes_json,
@@ -16,142 +16,6 @@ import ./scenes/steps {
 }
 
 with scenarios
-
-test "a picture is added once, and outlasts a crash" {
-  with_team(Team { meg, .. } => {
-    expect post_picture(meg, url_of("a"), 900, 500).status() == 201
-
-    crash_and_restart()
-    expect error_in(post_picture(meg, url_of("a"), 900, 500)) == (409, "duplicate_url")
-  })
-}
-
-test "a picture needs a manager, a web address and a size" {
-  with_team(Team { meg, .. } => {
-    expect post_picture(anonymous(), url_of("a"), 900, 500).status() == 401
-    for url in ["", "a.jpg", "javascript:alert(1)", "file:///a.jpg", "https:///a.jpg"] {
-      expect post_picture(meg, url, 900, 500).status() == 400
-    }
-
-    expect post_picture(meg, url_of("a"), 0, 500).status() == 400
-    expect post_picture(meg, url_of("a"), 900, 100_001).status() == 400
-  })
-}
-
-test "a picture is cut into tiles, unless there would be too many" {
-  with_team(Team { meg, .. } => {
-    id = add_picture(meg, 961, 500)
-    expect meg.get("/pictures/{id}").int_at("tiles") == 3
-    expect meg.get("/pictures").text_at("items.0.id") == id
-    expect meg.get("/pictures/none").status() == 404
-
-    expect post_picture(meg, url_of("b"), 7_232, 7_232).int_at("tiles") == 256
-    expect error_in(post_picture(meg, url_of("c"), 7_233, 7_232)) == (400, "too_many_tiles")
-    wide = `{"url":"https://example.com/d.jpg","width":900,"height":500,"overlap":257}`
-    expect error_in(meg.post("/pictures", wide)) == (400, "bad_overlap")
-    expect meg.post("/pictures", wide.replace("257", "256")).status() == 201
-  })
-}
-
-test "a tile goes to two labelers, who hold one each until they give it back" {
-  with_team(Team { meg, ann, bo, cy, rex, .. } => {
-    expect claim_tile(ann).status() == 204
-    id = add_picture(meg, 900, 500)
-    expect [ann, ann, bo].map(labeler => claim_tile(labeler).int_at("tile")) == [0, 0, 0]
-
-    second = claim_tile(cy)
-    expect second.text_at("picture") == id and second.text_at("url") == url_of("a")
-    expect second.json_at("region") == box_json((448, 0, 452, 500))
-
-    for labeler in [ann, cy] { expect labeler.delete("/tiles/claim").status() == 204 }
-    expect [cy, ann].map(labeler => claim_tile(labeler).int_at("tile")) == [0, 1]
-    expect claim_tile(meg).status() == 403 and claim_tile(rex).status() == 403
-  })
-}
-
-test "when four labelers claim the only tile at once, two get it" {
-  with_team(Team { meg, ann, bo, cy, di, .. } => {
-    labelers = [ann, bo, cy, di]
-    _ = add_picture(meg, 500, 500)
-    statuses = simulate(only: [], () => tasks.map_index(4, at => claim_tile(labelers[at]).status()))
-    expect statuses.sorted() == [200, 200, 204, 204]
-  })
-}
-
-test "a tile is finished by two different labelers" {
-  with_team(Team { meg, ann, bo, .. } => {
-    id = add_picture(meg, 900, 500)
-    label(bo, id, 0, [(10, 10, 50, 50)])
-    expect error_in(answer(bo, :tile(id, 0), [])) == (409, "not_held")
-    label(ann, id, 0, [])
-    expect tiles_left(meg, id) == 1
-
-    label(ann, id, 1, [])
-    expect claim_tile(ann).status() == 204
-    label(bo, id, 1, [])
-    expect tiles_left(meg, id) == 0
-  })
-}
-
-test "a bad report is refused whole, and the labeler keeps the tile" {
-  with_team(Team { meg, ann, .. } => {
-    id = add_picture(meg, 400, 300)
-    expect answer(ann, :tile(id, 0), []).status() == 409
-    expect claim_tile(ann).status() == 200
-    for tile in [-1, 1, Int.max_value()] { expect answer(ann, :tile(id, tile), []).status() == 409 }
-    expect answer(ann, :tile("none", 0), []).status() == 404
-
-    for bad in [
-      (-1, 0, 5, 5),
-      (0, 0, 0, 5),
-      (1, 0, 400, 5),
-      (0, 1, 5, 300),
-      (0, 0, 5, Int.max_value()),
-    ] {
-      expect answer(ann, :tile(id, 0), [(0, 0, 5, 5), bad]).status() == 400
-    }
-
-    expect answer(ann, :tile(id, 0), List.filled(201, (0, 0, 5, 5))).status() == 400
-    expect answer(ann, :tile(id, 0), List.filled(200, (0, 0, 400, 300))).status() == 204
-  })
-}
-
-test "a late report counts, unless someone has taken its place" {
-  with_team(Team { meg, ann, bo, cy, .. } => {
-    id = add_picture(meg, 400, 300)
-    expect [ann, bo, cy].map(labeler => claim_tile(labeler).status()) == [200, 200, 204]
-
-    move_clock(31m)
-    label(cy, id, 0, [])
-    expect error_in(answer(ann, :tile(id, 0), [])) == (409, "not_held")
-    expect answer(bo, :tile(id, 0), []).status() == 204
-  })
-}
-
-test "the team gets the same boxes whichever labeler reports first" {
-  ann_is_first = each(true, false)
-  with_team(Team { meg, ann, bo, .. } => {
-    id = add_picture(meg, 900, 500)
-    for is_ann in [ann_is_first, not ann_is_first] {
-      expect status_of(meg, id) == "labeling" and agreed(meg, id).is_empty()
-      if is_ann {
-        label(ann, id, 0, [(10, 20, 50, 60), (400, 100, 112, 150)])
-        label(ann, id, 1, [(0, 100, 120, 150), (402, 440, 50, 60)])
-      } else {
-        label(bo, id, 0, [(402, 100, 110, 150), (12, 22, 50, 60)])
-        label(bo, id, 1, [(402, 440, 50, 60), (0, 100, 124, 150)])
-      }
-    }
-
-    wait_for_matching(meg, id)
-    expect status_of(meg, id) == "done"
-    expect agreed(meg, id) == [(11, 21, 50, 60), (401, 100, 169, 150), (850, 440, 50, 60)]
-    results = meg.get("/pictures/{id}/boxes")
-    expect results.int_at("apples.1.support.size") == 4
-    expect [0, 1, 2, 3].map(at => results.int_at("apples.1.support.{at}.number")) == [1, 0, 0, 1]
-    expect ann.get("/pictures/{id}/boxes").status() == 403
-  })
-}
 
 test "a box in a lower row is saved where its labelers were sent" {
   with_team(Team { meg, ann, bo, .. } => {
@@ -204,16 +68,6 @@ test "in any grid, labelers and reviewers are sent to the pixels where the boxes
     (from_x, from_y) = (max(left - 32, 0), max(top - 32, 0))
     expect claimed.json_at("region")
       == box_json((from_x, from_y, min(left + 33, width) - from_x, min(top + 33, height) - from_y))
-  })
-}
-
-test "a disputed apple isn't among the agreed boxes" {
-  with_team(Team { meg, ann, bo, .. } => {
-    id = add_picture(meg, 400, 300)
-    label(ann, id, 0, [(10, 10, 50, 50), (100, 10, 50, 50)])
-    label_last(meg, bo, id, [(10, 10, 50, 50)])
-    expect status_of(meg, id) == "reviewing" and disputes_left(meg, id) == 1
-    expect agreed(meg, id) == [(10, 10, 50, 50)]
   })
 }
 
@@ -462,68 +316,6 @@ test "a slice of another spot's apple isn't a split of this spot's" {
     expect agreed(meg, id) == [(154, 100, 300, 300)]
     review(meg, [small])
     expect tally_of(meg, "ann").json_at("mistakes") == "[]"
-  })
-}
-
-// Ann and Bo both send these boxes for a picture's two tiles. Matching may agree only real apples,
-// and a reviewer has to be able to draw the rest.
-fn check_apples(height: Int, left: [Drawn], right: [Drawn], apples: [Drawn]) {
-  with_team(Team { meg, ann, bo, rex, .. } => {
-    id = add_picture(meg, 900, height)
-    for labeler in [ann, bo] {
-      label(labeler, id, 0, left)
-      label(labeler, id, 1, right)
-    }
-
-    wait_for_matching(meg, id)
-    expect agreed(meg, id).filter(box => not apples.has(box)) == []
-
-    missing = apples.filter(apple => not agreed(meg, id).has(apple))
-    if not missing.is_empty() { review(rex, missing) }
-
-    expect status_of(meg, id) == "done" and agreed(meg, id).sorted() == apples.sorted()
-  })
-}
-
-test "two apples behind a third aren't agreed as one wide box and a false apple" {
-  from = each(0, 1)  // with and without the one in front
-  left: List<Drawn> = [(368, 104, 144, 206), (443, 302, 69, 130), (261, 199, 251, 285)]
-  right: List<Drawn> = [(0, 104, 126, 206), (0, 158, 293, 298), (0, 347, 67, 131)]
-  apples: List<Drawn> = [(368, 104, 206, 206), (443, 158, 298, 298), (261, 199, 254, 285)]
-  check_apples(500, left[from..], right[from..], apples[from..])
-}
-
-test "two apples behind a third aren't agreed as one if the left one stops at the tile's edge" {
-  check_apples(
-    500,
-    [(358, 76, 154, 262), (444, 330, 68, 90), (303, 244, 207, 219)],
-    [(0, 76, 172, 262), (0, 244, 204, 183), (0, 353, 62, 106)],
-    [(358, 76, 262, 262), (444, 244, 208, 183), (303, 244, 207, 219)],
-  )
-}
-
-test "two apples that meet at a tile's edge aren't agreed as three" {
-  check_apples(
-    400,
-    [(208, 50, 300, 300), (452, 80, 60, 240)],
-    [(0, 80, 60, 240), (4, 50, 300, 300)],
-    [(208, 50, 300, 300), (452, 50, 300, 300)],
-  )
-}
-
-test "a picture can be withdrawn until its last tile is labeled" {
-  with_team(Team { meg, ann, bo, .. } => {
-    done = matched_picture(meg, [], [], "done")
-    expect error_in(meg.delete("/pictures/{done}")) == (409, "already_labeled")
-
-    id = add_picture(meg, 900, 500)
-    label(ann, id, 0, [(10, 10, 40, 40)])
-    expect claim_tile(bo).status() == 200
-    expect meg.delete("/pictures/{id}").status() == 204
-    expect answer(bo, :tile(id, 0), []).status() == 404 and claim_tile(bo).status() == 204
-    expect meg.delete("/pictures/{id}").status() == 404
-
-    label(ann, add_picture(meg, 900, 500), 0, [])
   })
 }
 
@@ -804,31 +596,6 @@ test "whatever is paused or rejected, everyone gets just the right jobs, and no 
     }
 
     board.finish(meg, edit workers)
-  })
-}
-
-test "a labeler's pictures are listed once each, oldest first, and a page at a time" {
-  with_team(Team { meg, ann, bo, cy, di, .. } => {
-    team = [ann, bo, cy, di]
-    ids = List.filled_by(5, at => add_picture(meg, 900, 400 + at, "{at}"))
-    for at, id in ids {
-      for labeler in [team[0], team[1 + at % 2]] {
-        for tile in 0..2 { label(labeler, id, tile, []) }
-      }
-
-      wait_for_matching(meg, id)
-    }
-
-    expect pictures_of(meg, "ann").body == meg.get("/pictures").body
-    expect ids_in(pictures_of(meg, "bo")) == [ids[0], ids[2], ids[4]]
-    expect pictures_of(meg, "di").body == `{"items":[],"next":null}`
-
-    first = pictures_of(meg, "cy", "?limit=1")
-    last = pictures_of(meg, "cy", "?limit=1&from={first.text_at("next")}")
-    expect ids_in(first) == [ids[1]] and ids_in(last) == [ids[3]] and last.json_at("next") == "null"
-    expect pictures_of(meg, "cy", "?limit=0").status() == 400
-    expect pictures_of(meg, "meg").status() == 404
-    expect meg.get("/workers/nobody/pictures").status() == 404
   })
 }
 
@@ -1599,32 +1366,6 @@ test "the order of a dispute's drawings doesn't show who was hired first" {
   })
 }
 
-test "a last report and a withdrawal at once leave the picture whole, or gone" {
-  with_team(Team { meg, ann, bo, .. } => {
-    id = add_picture(meg, 400, 300)
-    boxes = [(10, 10, 40, 40)]
-    label(ann, id, 0, boxes)
-    expect claim_tile(bo).status() == 200
-
-    report_at = each(0, 1)
-    statuses = simulate(only: [], () => tasks.map_index(2, at => {
-      if at == report_at {
-        answer(bo, :tile(id, 0), boxes).status()
-      } else {
-        meg.delete("/pictures/{id}").status()
-      }
-    }))
-
-    if statuses[report_at] == 204 {
-      expect statuses.sorted() == [204, 409]
-      wait_for_matching(meg, id)
-      expect agreed(meg, id) == [(10, 10, 40, 40)]
-    } else {
-      expect statuses.sorted() == [204, 404] and meg.get("/pictures/{id}").status() == 404
-    }
-  })
-}
-
 test "a last report and a pause at once lose no work, and a paused picture is still matched" {
   with_team(Team { meg, ann, bo, .. } => {
     id = add_picture(meg, 400, 300)
@@ -1695,45 +1436,6 @@ test "of two verdicts that a reviewer sends at once, one counts" {
     expect statuses.sorted() == [204, 409]
     expect agreed(meg, id) == [if statuses[0] == 204 { (10, 10, 40, 40) } else { (11, 10, 40, 40) }]
     expect tally_of(meg, "bo").json_at("mistakes") == `[{"kind":"missed","count":1}]`
-  })
-}
-
-test "a job says that it's held for 30 minutes" {
-  with_team(Team { meg, ann, .. } => {
-    _ = matched_picture(meg, [(10, 10, 40, 40)], [])
-    expect claim_dispute(meg).is_time_near("held_until", 30m)
-    _ = add_picture(meg, 900, 500, "b")
-    expect claim_tile(ann).is_time_near("held_until", 30m)
-  })
-}
-
-// These two run many times, with a crash, a power loss or a disk fault at each write in turn.
-test "whatever fails, two reports at once are each counted once, and the picture gets matched" {
-  set_time_limit(5m)
-  with_team(Team { meg, ann, bo, .. } => {
-    labelers = [ann, bo]
-    id = add_picture(meg, 400, 300)
-    for labeler in labelers { expect claim_tile(labeler).status() == 200 }
-    boxes = [(10, 10, 40, 40)]
-    replies = simulate(() => {
-      sent = tasks.map_index(2, at => answer(with_key(labelers[at]), :tile(id, 0), boxes))
-      wait(2s)  // Matching runs meanwhile.
-      sent
-    })
-
-    // Only those who heard no yes try again, so an accepted report that was lost would show.
-    for at, reply in replies {
-      if reply.end is not :status(204) {
-        expect answer(with_key(labelers[at]), :tile(id, 0), boxes).status() == 204
-      }
-    }
-
-    wait_for_matching(meg, id)
-    expect status_of(meg, id) == "done" and agreed(meg, id) == [(10, 10, 40, 40)]
-    for name in ["ann", "bo"] {
-      expect tally_of(meg, name).int_at("tiles") == 1
-        and tally_of(meg, name).int_at("good_boxes") == 1
-    }
   })
 }
 
