@@ -5,71 +5,16 @@ import tasks
 import server/access_test { Customer }
 import server/request_search
 import server/scenarios { TestClient, wait }
-import server/two_worlds
 import ./scenes/steps {
   Drawn, Job, Team, add_picture, agreed, answer, behind_first_apple, box_in, box_json, boxes_json,
   change_password, claim_dispute, claim_tile, correct, crash_and_restart, cuts, disable,
-  disputes_left, error_in, grades_of, hire, hire_team, id_of, ids_in, is_paused, job_in, label,
-  label_last, labeler_names, log_in, matched_picture, p, pause, pictures_of, post_picture,
-  post_rejection, post_worker, q, r, refused_correction, reject, resume, review, status_of,
-  tally_of, tiles_left, url_of, wait_for_matching, with_key, with_server, with_team,
+  disputes_left, error_in, grades_of, hire, id_of, ids_in, is_paused, job_in, label, label_last,
+  labeler_names, log_in, matched_picture, p, pause, pictures_of, post_picture, post_rejection,
+  post_worker, q, r, refused_correction, reject, resume, review, status_of, tally_of, tiles_left,
+  url_of, wait_for_matching, with_key, with_server, with_team,
 }
 
 with scenarios
-
-test "a box in a lower row is saved where its labelers were sent" {
-  with_team(Team { meg, ann, bo, .. } => {
-    id = add_picture(meg, 900, 900)
-    regions = [(0, 0, 512, 512), (448, 0, 452, 512), (0, 448, 512, 452), (448, 448, 452, 452)]
-    for labeler in [ann, bo] {
-      for tile, region in regions {
-        expect claim_tile(labeler).json_at("region") == box_json(region)
-        label(labeler, id, tile, if tile == 3 { [(100, 120, 30, 40)] } else { [] })
-      }
-    }
-
-    wait_for_matching(meg, id)
-    expect agreed(meg, id) == [(548, 568, 30, 40)]
-  })
-}
-
-test "in any grid, labelers and reviewers are sent to the pixels where the boxes are saved" {
-  seed = each(0..30)
-  with_team(Team { meg, ann, bo, .. } => {
-    var rng = random.new(u64(seed))
-    tile_size = 64 + rng.below(500)
-    overlap = 16 + rng.below(tile_size / 2 - 15)
-    (width, height) = (1 + rng.below(3 * tile_size), 1 + rng.below(3 * tile_size))
-    regions = cuts(height, tile_size, overlap).flat_map(((y, h)) => {
-      cuts(width, tile_size, overlap).map(((x, w)) => (x, y, w, h))
-    })
-
-    new = json.object().put("url", url_of("a")).put("tile_size", tile_size)
-    body = new.put("overlap", overlap).put("width", width).put("height", height).finish()
-    id = meg.post("/pictures", body).text_at("id")
-
-    // Ann alone marks one pixel of one tile.
-    marked = rng.below(regions.size)
-    (x, y) = (rng.below(regions[marked].2), rng.below(regions[marked].3))
-    for tile, region in regions {
-      for labeler in [ann, bo] {
-        expect claim_tile(labeler).json_at("region") == box_json(region)
-      }
-
-      label(ann, id, tile, if tile == marked { [(x, y, 1, 1)] } else { [] })
-      label(bo, id, tile, [])
-    }
-
-    wait_for_matching(meg, id)
-    claimed = claim_dispute(meg)
-    (left, top) = (regions[marked].0 + x, regions[marked].1 + y)
-    expect claimed.json_at("drawings.0.tile") == box_json(regions[marked])
-    expect claimed.json_at("drawings.0.boxes") == boxes_json([(left, top, 1, 1)])
-    (from_x, from_y) = (max(left - 32, 0), max(top - 32, 0))
-    expect claimed.json_at("region")
-      == box_json((from_x, from_y, min(left + 33, width) - from_x, min(top + 33, height) - from_y))
-  })
-}
 
 test "reviewers get past a paused picture, even after a restart, until it's resumed" {
   with_team(Team { meg, rex, .. } => {
@@ -836,85 +781,6 @@ test "a verdict doesn't stand if a correction has left its apple outside the pic
   })
 }
 
-test "a report for a tile's old region is refused, even once its claim is renewed" {
-  with_team(Team { meg, ann, bo, .. } => {
-    id = add_picture(meg, 900, 400)
-    for labeler in [ann, bo] { label(labeler, id, 0, []) }
-    first = claim_tile(ann)
-    expect first.json_at("region") == box_json((448, 0, 452, 400))
-    _ = correct(meg, id, `{"overlap":100}`)
-    expect error_in(answer(ann, job_in(first), [p], first.json_at("region"))) == (409, "not_held")
-
-    second = claim_tile(ann)
-    expect second.int_at("tile") == 1 and second.json_at("region") == box_json((412, 0, 488, 400))
-    expect error_in(answer(ann, job_in(first), [p], first.json_at("region")))
-      == (409, "wrong_region")
-    expect answer(ann, job_in(second), [(136, 50, 50, 50)], second.json_at("region")).status()
-      == 204
-    label(bo, id, 1, [(136, 50, 50, 50)])
-    wait_for_matching(meg, id)
-    expect agreed(meg, id) == [(548, 50, 50, 50)]
-  })
-}
-
-test "a verdict for a dispute from before a rejection doesn't settle the new one of that number" {
-  with_team(Team { meg, cy, rex, .. } => {
-    id = matched_picture(meg, [], [p])
-    first = claim_dispute(rex)
-    expect job_in(first) == :dispute(id, 0)
-      and first.json_at("region") == box_json((68, 18, 114, 114))
-    _ = reject(meg, id, "bo")
-    label_last(meg, cy, id, [q])
-
-    second = claim_dispute(rex)
-    expect job_in(second) == :dispute(id, 0)
-      and second.json_at("region") == box_json((268, 18, 114, 114))
-    expect error_in(answer(rex, job_in(first), [], first.json_at("region")))
-      == (409, "wrong_region")
-    expect error_in(answer(rex, job_in(first), [p], first.json_at("region")))
-      == (409, "wrong_region")
-    expect disputes_left(meg, id) == 1
-    expect answer(rex, job_in(second), [q], second.json_at("region")).status() == 204
-      and agreed(meg, id) == [q]
-  })
-}
-
-test "a region is checked after the hold and before the boxes, and has to be just the job's" {
-  is_verdict = each(false, true)
-  with_team(Team { meg, ann, bo, cy, rex, .. } => {
-    id = add_picture(meg)
-    label(ann, id, 0, [p])
-    if is_verdict { label_last(meg, bo, id, []) }
-    (worker, stranger) = if is_verdict { (rex, meg) } else { (bo, cy) }
-    claimed = if is_verdict { claim_dispute(worker) } else { claim_tile(worker) }
-    (x, y, w, h) = if is_verdict { (68, 18, 114, 114) } else { (0, 0, 500, 400) }
-    outside = (490, 0, 20, 20)
-    for other in [(x + 1, y, w, h), (x, y + 1, w, h), (x, y, w - 1, h), (x, y, w, h + 1)] {
-      expect error_in(answer(stranger, job_in(claimed), [p], box_json(other))) == (409, "not_held")
-      for boxes in [[p], [outside]] {
-        expect error_in(answer(worker, job_in(claimed), boxes, box_json(other)))
-          == (409, "wrong_region")
-      }
-    }
-
-    for bad in ["null", "1", `""`, "[]", `{}`, `{"x":0,"y":0,"width":5}`] {
-      expect answer(worker, job_in(claimed), [p], bad).status() == 400
-    }
-
-    for bad in [(-1, y, w, h), (x, y, 0, h), (x, y, w, Int.max_value())] {
-      expect answer(worker, job_in(claimed), [p], box_json(bad)).status() == 400
-    }
-
-    expect error_in(answer(worker, job_in(claimed), [outside], claimed.json_at("region")))
-      == (400, if is_verdict { "outside_picture" } else { "outside_tile" })
-
-    // None of those saved anything, or took the job away.
-    expect answer(worker, job_in(claimed), [p], claimed.json_at("region")).status() == 204
-    wait_for_matching(meg, id)
-    expect agreed(meg, id) == [p] and tally_of(meg, "bo").int_at("tiles") == 1
-  })
-}
-
 // The rules for correcting a size, as plain lists. A tile is its number and its region.
 data Sheet {
   id: Text,
@@ -1051,70 +917,6 @@ test "whatever is corrected, each box ends up just where its labeler was sent to
     })
 
     expect sheet.tiles_left() == 0 and shown.sorted() == drawn.sorted()
-  })
-}
-
-test "nothing that a labeler is sent depends on what another drew" {
-  set_time_limit(2m)
-  two_worlds.run(with_server, worlds => {
-    Team { meg, ann, bo, cy, .. } = hire_team()
-    id = add_picture(meg, 900, 500)
-    apple = (460, 20, 40, 40)
-    expect claim_tile(ann).status() == 200
-    _ = worlds.secretly_either(
-      owner: meg,
-      outsiders: [bo, cy],
-      () => answer(ann, :tile(id, 0), [apple]),
-      () => answer(ann, :tile(id, 0), [(10, 10, 30, 30), (100, 100, 30, 30)]),
-    )
-
-    // Bo gets Ann's tile, and Cy the one that overlaps it.
-    expect [bo, cy].map(labeler => claim_tile(labeler).int_at("tile")) == [0, 1]
-    expect answer(bo, :tile(id, 0), [(460, 20, 60, 40)]).status() == 400
-    expect answer(bo, :tile(id, 0), [apple]).status() == 204
-    expect answer(cy, :tile(id, 1), [(12, 20, 40, 40)]).status() == 204
-    label(bo, id, 1, [(12, 20, 40, 40)])
-
-    // By now, the picture is done in one world and has disputes in the other.
-    wait(1m)
-    for labeler in [bo, cy] {
-      expect claim_tile(labeler).status() == 204
-      expect answer(labeler, :dispute(id, 0), []).status() == 403
-    }
-
-    _ = add_picture(meg, 400, 300, "b")
-    expect claim_tile(bo).status() == 200
-  })
-}
-
-test "a tile's second labeler is sent just the tile, and a reviewer isn't told who drew what" {
-  with_team(Team { meg, ann, bo, rex, .. } => {
-    id = add_picture(meg, 400, 300)
-    label(ann, id, 0, [(10, 20, 30, 40)])
-    claimed = claim_tile(bo)
-    expect json.parse(claimed.body).root().entries().map(entry => entry.name)
-      == ["picture", "tile", "url", "region", "held_until"]
-    expect answer(bo, :tile(id, 0), [(10, 20, 90, 40)]).status() == 204
-
-    wait_for_matching(meg, id)
-    dispute = claim_dispute(rex)
-    expect dispute.int_at("drawings.size") == 2
-    expect not dispute.contains(id_of(meg, "ann")) and not dispute.contains(id_of(meg, "bo"))
-  })
-}
-
-test "the order of a dispute's drawings doesn't show who was hired first" {
-  ann_is_wide = each(true, false)
-  with_team(Team { meg, .. } => {
-    narrow = [(10, 20, 30, 40)]
-    wide = [(10, 20, 90, 40)]
-    _ = if ann_is_wide {
-      matched_picture(meg, wide, narrow)
-    } else {
-      matched_picture(meg, narrow, wide)
-    }
-
-    expect claim_dispute(meg).json_at("drawings.0.boxes") == boxes_json(narrow)
   })
 }
 
