@@ -6,7 +6,7 @@ import server/access_test { Customer }
 import server/request_search
 import server/scenarios { TestClient, wait }
 import ./scenes/steps {
-  Drawn, Job, Team, add_picture, agreed, answer, behind_first_apple, box_in, box_json, boxes_json,
+  Drawn, Team, add_picture, agreed, answer, behind_first_apple, box_json, box_of, boxes_json,
   change_password, claim_dispute, claim_tile, correct, crash_and_restart, cuts, disable,
   disputes_left, error_in, grades_of, hire, id_of, ids_in, is_paused, job_in, label, label_last,
   labeler_names, log_in, matched_picture, p, pause, pictures_of, post_picture, post_rejection,
@@ -15,61 +15,6 @@ import ./scenes/steps {
 }
 
 with scenarios
-
-test "reviewers get past a paused picture, even after a restart, until it's resumed" {
-  with_team(Team { meg, rex, .. } => {
-    (a, b) = (matched_picture(meg, [p, q], []), matched_picture(meg, [p, q], [], "b"))
-    lost = job_in(claim_dispute(rex))
-    expect lost == :dispute(a, 0)
-    expect pause(meg, a).status() == 204
-    expect error_in(answer(rex, lost, [])) == (409, "not_held")
-    next = job_in(claim_dispute(rex))
-    expect next == :dispute(b, 0)
-    expect status_of(meg, a) == "reviewing" and disputes_left(meg, a) == 2
-    expect is_paused(meg, a) and not is_paused(meg, b)
-
-    expect answer(rex, next, []).status() == 204
-    crash_and_restart()
-    expect is_paused(meg, a) and job_in(claim_dispute(rex)) == :dispute(b, 1)
-    expect rex.delete("/disputes/claim").status() == 204
-    expect resume(meg, a).status() == 204
-    expect job_in(claim_dispute(rex)) == :dispute(a, 0)
-  })
-}
-
-test "a pause keeps a tile's report, and its labeler doesn't get the tile again" {
-  with_team(Team { meg, ann, bo, .. } => {
-    id = add_picture(meg)
-    label(ann, id, 0, [p])
-    expect pause(meg, id).status() == 204 and pause(meg, id).status() == 204
-    expect claim_tile(bo).status() == 204
-
-    expect resume(meg, id).status() == 204
-    expect claim_tile(ann).status() == 204
-    label_last(meg, bo, id, [p])
-    expect status_of(meg, id) == "done" and agreed(meg, id) == [p]
-    results = meg.get("/pictures/{id}/boxes")
-    expect results.int_at("apples.0.support.size") == 2
-    expect [0, 1].map(at => results.text_at("apples.0.support.{at}.labeler")).sorted()
-      == [id_of(meg, "ann"), id_of(meg, "bo")].sorted()
-  })
-}
-
-test "only a manager pauses or resumes a picture, and a paused one can be withdrawn" {
-  with_team(Team { meg, ann, rex, .. } => {
-    id = add_picture(meg)
-    for worker in [rex, ann] {
-      expect pause(worker, id).status() == 403 and resume(worker, id).status() == 403
-    }
-
-    expect pause(meg, "none").status() == 404 and resume(meg, "none").status() == 404
-    expect pause(meg, id).status() == 204 and meg.delete("/pictures/{id}").status() == 204
-
-    again = post_picture(meg, url_of("a"), 500, 400)
-    expect again.status() == 201 and again.json_at("is_paused") == "false"
-    expect claim_tile(ann).text_at("picture") == again.text_at("id")
-  })
-}
 
 table Kind | field: Str | places: Int {
   tiles    | "tile"     | 2
@@ -170,10 +115,6 @@ fn Board.choices(self, kind: Kind, worker: Text) -> List<Work> {
 
 // `last` is the job that they were last given, which they may have lost since.
 data Worker { name: Text, client: TestClient, kind: Kind, last: Work? = none }
-
-fn box_of(labeler: Str) -> Drawn {
-  (100, 50 * (labeler_names.find(labeler) else panic("only a labeler draws")), 20, 20)
-}
 
 fn Board.claim(edit self, edit worker: Worker) -> Bool {
   choices = @choices(worker.kind, worker.name)
@@ -917,176 +858,6 @@ test "whatever is corrected, each box ends up just where its labeler was sent to
     })
 
     expect sheet.tiles_left() == 0 and shown.sorted() == drawn.sorted()
-  })
-}
-
-test "a last report and a pause at once lose no work, and a paused picture is still matched" {
-  with_team(Team { meg, ann, bo, .. } => {
-    id = add_picture(meg, 400, 300)
-    boxes = [(10, 10, 40, 40)]
-    label(ann, id, 0, boxes + [(100, 10, 40, 40)])
-    expect claim_tile(bo).status() == 200
-
-    report_at = each(0, 1)
-    replies = simulate(only: [], () => tasks.map_index(2, at => {
-      if at == report_at { answer(bo, :tile(id, 0), boxes) } else { pause(meg, id) }
-    }))
-
-    expect replies[1 - report_at].status() == 204
-    if replies[report_at].status() == 204 {
-      wait_for_matching(meg, id)
-      expect is_paused(meg, id) and status_of(meg, id) == "reviewing"
-      expect agreed(meg, id) == [(10, 10, 40, 40)] and claim_dispute(meg).status() == 204
-      expect error_in(meg.delete("/pictures/{id}")) == (409, "already_labeled")
-      expect resume(meg, id).status() == 204
-    } else {
-      expect error_in(replies[report_at]) == (409, "not_held")
-      expect status_of(meg, id) == "labeling" and resume(meg, id).status() == 204
-      label_last(meg, bo, id, boxes)
-    }
-
-    // Spot 0 is the agreed apple.
-    expect job_in(claim_dispute(meg)) == :dispute(id, 1)
-      and tally_of(meg, "bo").int_at("tiles") == 1
-  })
-}
-
-test "whatever fails, a pause, a verdict and a claim at once leave nobody with a paused job" {
-  set_time_limit(5m)
-  with_team(Team { meg, rex, .. } => {
-    sue = hire(meg, "sue", "reviewer")
-    id = matched_picture(meg, [(10, 10, 40, 40), (100, 10, 40, 40)], [])
-    job = job_in(claim_dispute(rex))
-    replies = simulate(() => tasks.map_index(3, at => match at {
-      0 => answer(rex, job, [(10, 10, 40, 40)])
-      1 => pause(meg, id)
-      else => claim_dispute(sue)
-    }))
-
-    if replies[1].end is not :status(204) { expect pause(meg, id).status() == 204 }
-    expect is_paused(meg, id)
-    for reviewer in [rex, sue] {
-      expect claim_dispute(reviewer).status() == 204
-      for number in 0..2 {
-        expect error_in(answer(reviewer, :dispute(id, number), [])) == (409, "not_held")
-      }
-    }
-
-    settled = agreed(meg, id).size
-    if replies[0].end is :status(204) { expect settled == 1 }
-    if replies[0].end is :status(409) { expect settled == 0 }
-    expect resume(meg, id).status() == 204 and job_in(claim_dispute(rex)) == :dispute(id, settled)
-  })
-}
-
-test "whatever fails, a verdict is counted once" {
-  set_time_limit(5m)
-  with_team(Team { meg, .. } => {
-    boxes = [(10, 10, 40, 40)]
-    id = matched_picture(meg, boxes, [])
-    job = job_in(claim_dispute(meg))
-    reply = simulate(() => answer(with_key(meg), job, boxes))
-    if reply.end is :status(204) { expect status_of(meg, id) == "done" }
-
-    expect answer(with_key(meg), job, boxes).status() == 204
-    expect status_of(meg, id) == "done" and agreed(meg, id) == [(10, 10, 40, 40)]
-    expect tally_of(meg, "bo").json_at("mistakes") == `[{"kind":"missed","count":1}]`
-  })
-}
-
-test "an accepted verdict can be repeated after a rejection, even by the holder of a new dispute" {
-  with_region = each(false, true)
-  with_team(Team { meg, cy, rex, .. } => {
-    id = matched_picture(meg, [p], [])
-    first = claim_dispute(rex)
-    region: Text? = if with_region { first.json_at("region") } else { none }
-    expect answer(with_key(rex), job_in(first), [p], region).status() == 204
-    _ = reject(meg, id, "ann")
-    label_last(meg, cy, id, [(300, 300, 40, 40)])
-    second = job_in(claim_dispute(rex))
-    expect second == :dispute(id, 0)
-
-    expect answer(with_key(rex), job_in(first), [p], region).status() == 204
-    expect disputes_left(meg, id) == 1 and agreed(meg, id).is_empty()
-    expect answer(rex, second, [(300, 300, 40, 40)]).status() == 204
-  })
-}
-
-// All that a manager can see of the work.
-fn all_work(manager: TestClient, id: Str, labeler_ids: [Text]) -> List<Text> {
-  [manager.get("/pictures/{id}/boxes").body]
-    + labeler_ids.map(labeler => manager.get("/workers/{labeler}/mistakes").body)
-}
-
-test "whatever happens to a picture, its accepted answers can be repeated, and change nothing" {
-  set_time_limit(5m)
-  seed = each(0..10)
-  with_team(Team { meg, ann, bo, cy, di, rex } => {
-    id = add_picture(meg)
-    (labelers, ids) = ([ann, bo, cy, di], labeler_names.map(name => id_of(meg, name)))
-    var rng = random.new(u64(seed)), accepted = List<(TestClient, Job, Drawn)>()
-    for step in 0..60 {
-      who = rng.below(4)
-      match if step == 59 { 0 } else { rng.between(1, 30) } {
-        0 => _ = (post_rejection(meg, id, ids[who]), meg.delete("/pictures/{id}"))
-        1 => crash_and_restart()
-        2 => _ = pause(meg, id)
-        3..=6 => _ = resume(meg, id)
-        7 => _ = meg.patch("/pictures/{id}", json.object().put("width", 200 + step).finish())
-        8..=14 => if status_of(meg, id) != "labeling" { _ = post_rejection(meg, id, ids[who]) }
-        else => {
-          is_review = status_of(meg, id) == "reviewing"
-          worker = if is_review { copy rex } else { copy labelers[who] }
-          claimed = if is_review { claim_dispute(worker) } else { claim_tile(worker) }
-
-          // Rex often keeps a dispute for later, so that his repeats meet one that he holds.
-          if claimed.status() == 200 and (not is_review or rng.chance(0.5)) {
-            keyed = worker.with_header("idempotency-key", "step {step}")
-            box = if is_review {
-              box_in(claimed, "drawings.0.boxes.0")
-            } else {
-              box_of(labeler_names[who])
-            }
-
-            expect answer(keyed, job_in(claimed), [box]).status() == 204
-            accepted.push((keyed, job_in(claimed), box))
-            wait_for_matching(meg, id)
-          }
-        }
-      }
-
-      before = all_work(meg, id, ids)
-      for (keyed, job, box) in accepted { expect answer(keyed, job, [box]).status() == 204 }
-      expect all_work(meg, id, ids) == before
-    }
-
-    expect accepted.size >= 2
-  })
-}
-
-test "a repeated claim shows no box that has been rejected since" {
-  with_team(Team { meg, cy, rex, .. } => {
-    id = matched_picture(meg, [], [q])
-    first = claim_dispute(with_key(rex))
-    expect rex.delete("/disputes/claim").status() == 204
-    expect claim_dispute(with_key(rex)).body == first.body
-
-    _ = reject(meg, id, "bo")
-    expect error_in(claim_dispute(with_key(rex))) == (409, "not_held")
-    label_last(meg, cy, id, [p])
-    expect error_in(claim_dispute(with_key(rex))) == (409, "not_held")
-
-    // A reviewer whose reply was lost can still get it.
-    retrying = rex.with_header("idempotency-key", "another key")
-    second = claim_dispute(retrying)
-    expect claim_dispute(retrying).body == second.body
-    expect claim_dispute(with_key(rex)).json_at("drawings.0.boxes") == boxes_json([p])
-
-    _ = reject(meg, id, "cy")
-    expect meg.delete("/pictures/{id}").status() == 204
-    expect error_in(claim_dispute(retrying)) == (409, "not_held")
-    expect claim_dispute(with_key(meg)).status() == 204
-      and claim_dispute(with_key(meg)).status() == 204
   })
 }
 

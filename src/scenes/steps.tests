@@ -83,6 +83,11 @@ pub const p: Drawn = (100, 50, 50, 50)
 pub const q: Drawn = (300, 50, 50, 50)
 pub const r: Drawn = (100, 250, 50, 50)
 
+// A box that touches no other labeler's.
+pub fn box_of(labeler: Str) -> Drawn {
+  (100, 50 * (labeler_names.find(labeler) else panic("only a labeler draws")), 20, 20)
+}
+
 pub fn box_json(box: Drawn) -> Text {
   json.object().put("x", box.0).put("y", box.1).put("width", box.2).put("height", box.3).finish()
 }
@@ -94,9 +99,9 @@ pub fn box_in(reply: Reply, path: Str) -> Drawn {
   (values[0], values[1], values[2], values[3])
 }
 
-pub fn url_of(name: Str) -> Text { "https://example.com/{name}.jpg" }
-
 // --- What a manager does to a picture ---
+
+pub fn url_of(name: Str) -> Text { "https://example.com/{name}.jpg" }
 
 pub fn post_picture(manager: TestClient, url: Str, width: Int, height: Int) -> Reply {
   body = json.object().put("url", url).put("width", width).put("height", height)
