@@ -1,10 +1,9 @@
 // Adding workers, their passwords, and shutting them out.
-import json
 import tasks
 import server/scenarios { TestClient, as_user, set_disk_fault, start, wait }
 import ./steps {
-  Team, agreed, answer, change_password, claim_dispute, crash_and_restart, disable, enable,
-  error_in, hire, id_of, job_in, log_in, matched_picture, post_worker, review, try_login,
+  Team, agreed, answer, change_password, claim_dispute, claim_tile, crash_and_restart, disable,
+  enable, error_in, hire, id_of, job_in, log_in, matched_picture, post_worker, review, try_login,
   with_server, with_team,
 }
 
@@ -204,8 +203,7 @@ test "a new password is accepted just if an account could be made with it" {
 
   with_server(() => {
     meg = log_in("meg")
-    body = json.object().put("name", "ann").put("password", password).put("role", "labeler")
-    is_good = meg.post("/workers", body.finish()).status() == 201
+    is_good = post_worker(meg, "ann", "labeler", password).status() == 201
     expect change_password(meg, "meg password", password).status()
       == if is_good { 200 } else { 400 }
     expect is_signed_in(meg) == not is_good
@@ -237,5 +235,35 @@ test "a thief who acts as a password is changed keeps nothing, unless theirs is 
     meg_won = thief_logs_in or replies[0].status() == 200
     expect has_access == [meg_won, not meg_won] and not is_signed_in(thief)
     expect try_login("meg", if meg_won { "another one" } else { "a stolen one" }).status() == 200
+  })
+}
+
+test "a password has at least 8 characters, and at most 4,096 bytes" {
+  (length, is_good) = each((7, false), (8, true), (1_365, true), (1_366, false))
+  with_server(() => {
+    var password = ""  // of different characters, which are 3 bytes each
+    for at in 0..length {
+      password.push_char(Char.of(u32(0x4E00 + at)) else panic("it's valid"))
+    }
+
+    reply = post_worker(log_in("meg"), "ann", "labeler", password)
+    if is_good {
+      expect reply.status() == 201
+    } else {
+      expect error_in(reply) == (400, "bad_password")
+    }
+  })
+}
+
+test "logging out ends just that token, and a password that a manager sets ends the rest" {
+  with_team(Team { meg, ann, .. } => {
+    again = log_in("ann")
+    expect ann.post("/logout", "").status() == 204
+    expect claim_tile(ann).status() == 401 and claim_tile(again).status() == 204
+    crash_and_restart()
+    expect claim_tile(ann).status() == 401 and claim_tile(again).status() == 204
+
+    reset = meg.put("/workers/{id_of(meg, "ann")}/password", `{"password":"another one"}`)
+    expect reset.status() == 204 and claim_tile(again).status() == 401
   })
 }

@@ -2,8 +2,9 @@
 import tasks
 import server/scenarios { move_clock, wait }
 import ./steps {
-  Team, add_picture, agreed, answer, box_json, claim_dispute, claim_tile, error_in, label,
-  matched_picture, status_of, tally_of, tiles_left, url_of, wait_for_matching, with_key, with_team,
+  Team, add_picture, agreed, answer, box_json, claim_dispute, claim_tile, disable, enable, error_in,
+  id_of, job_in, label, log_in, matched_picture, p, status_of, tally_of, tiles_left, url_of,
+  wait_for_matching, with_key, with_team,
 }
 
 with scenarios
@@ -119,5 +120,19 @@ test "whatever fails, two reports at once are each counted once, and the picture
       expect tally_of(meg, name).int_at("tiles") == 1
         and tally_of(meg, name).int_at("good_boxes") == 1
     }
+  })
+}
+
+test "a labeler who is disabled keeps their tile, and can report it once they're let back" {
+  with_team(Team { meg, ann, bo, cy, .. } => {
+    id = add_picture(meg)
+    label(ann, id, 0, [p])
+    job = job_in(claim_tile(bo))
+    expect disable(meg, id_of(meg, "bo")).status() == 204 and claim_tile(cy).status() == 204
+
+    expect enable(meg, id_of(meg, "bo")).status() == 204
+    expect answer(log_in("bo"), job, [p]).status() == 204
+    wait_for_matching(meg, id)
+    expect status_of(meg, id) == "done" and agreed(meg, id) == [p]
   })
 }

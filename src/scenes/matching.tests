@@ -1,8 +1,8 @@
 // What the team gets once a picture's tiles are done.
 import server/scenarios
 import ./steps {
-  Drawn, Team, add_picture, agreed, disputes_left, label, label_last, review, status_of,
-  wait_for_matching, with_team,
+  Drawn, Team, add_picture, agreed, boxes_json, claim_dispute, disputes_left, label, label_last,
+  matched_picture, review, status_of, wait_for_matching, with_team,
 }
 
 with scenarios
@@ -86,4 +86,15 @@ test "two apples that meet at a tile's edge aren't agreed as three" {
     [(0, 80, 60, 240), (4, 50, 300, 300)],
     [(208, 50, 300, 300), (452, 50, 300, 300)],
   )
+}
+
+test "a box that's under a tenth of another doesn't join it, so an apple can be agreed too wide" {
+  with_team(Team { meg, rex, .. } => {
+    small = (195, 140, 30, 30)
+    id = matched_picture(meg, [(100, 100, 100, 100), small], [(100, 100, 125, 100)])
+    expect agreed(meg, id) == [(100, 100, 113, 100)] and disputes_left(meg, id) == 1
+    claimed = claim_dispute(rex)
+    expect claimed.int_at("drawings.size") == 1
+    expect claimed.json_at("drawings.0.boxes") == boxes_json([small])
+  })
 }

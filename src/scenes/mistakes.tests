@@ -1,7 +1,8 @@
 // How each labeler's boxes are graded.
 import server/scenarios
 import ./steps {
-  Team, add_picture, agreed, label, matched_picture, review, tally_of, wait_for_matching, with_team,
+  Team, add_picture, agreed, ids_in, label, matched_picture, p, pictures_of, review, tally_of,
+  wait_for_matching, with_team,
 }
 
 with scenarios
@@ -71,5 +72,16 @@ test "a slice of another spot's apple isn't a split of this spot's" {
     expect agreed(meg, id) == [(154, 100, 300, 300)]
     review(meg, [small])
     expect tally_of(meg, "ann").json_at("mistakes") == "[]"
+  })
+}
+
+test "a withdrawn picture's tile still counts for its labeler, and has no grades" {
+  with_team(Team { meg, ann, .. } => {
+    id = add_picture(meg)
+    label(ann, id, 0, [p])
+    expect meg.delete("/pictures/{id}").status() == 204
+    expect tally_of(meg, "ann").body
+      == `{"name":"ann","tiles":1,"rejected_tiles":0,"good_boxes":0,"mistakes":[]}`
+    expect ids_in(pictures_of(meg, "ann")).is_empty()
   })
 }

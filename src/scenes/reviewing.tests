@@ -4,7 +4,7 @@ import tasks
 import server/scenarios
 import ./steps {
   Drawn, Team, add_picture, agreed, answer, box_json, boxes_json, claim_dispute, disputes_left,
-  error_in, id_of, job_in, label, matched_picture, review, status_of, tally_of, url_of,
+  error_in, id_of, job_in, label, matched_picture, p, q, review, status_of, tally_of, url_of,
   wait_for_matching, with_team,
 }
 
@@ -201,5 +201,33 @@ test "of two verdicts that a reviewer sends at once, one counts" {
     expect statuses.sorted() == [204, 409]
     expect agreed(meg, id) == [if statuses[0] == 204 { (10, 10, 40, 40) } else { (11, 10, 40, 40) }]
     expect tally_of(meg, "bo").json_at("mistakes") == `[{"kind":"missed","count":1}]`
+  })
+}
+
+test "labelers can agree two boxes so close that a reviewer is refused them" {
+  with_team(Team { meg, rex, .. } => {
+    both: List<Drawn> = [(100, 100, 100, 100), (110, 105, 100, 100)]
+    id = matched_picture(meg, both, both)
+    expect status_of(meg, id) == "done" and agreed(meg, id) == both
+
+    _ = matched_picture(meg, both, both[..1], "b")
+    claimed = claim_dispute(rex)
+    expect claimed.text_at("reason") == "count"
+    expect error_in(answer(rex, job_in(claimed), both)) == (400, "duplicate_box")
+  })
+}
+
+test "a verdict with several faults is refused for the first, and its boxes are checked in order" {
+  with_team(Team { meg, rex, .. } => {
+    disputed = (140, 50, 50, 50)
+    outside = (490, 0, 20, 20)
+    _ = matched_picture(meg, [p, disputed], [p])
+    job = job_in(claim_dispute(rex))
+    expect answer(rex, :dispute("none", 0), [outside]).status() == 404
+    expect error_in(answer(meg, job, [outside])) == (409, "not_held")
+    expect error_in(answer(rex, job, [p, q, outside])) == (400, "outside_picture")
+    expect error_in(answer(rex, job, [p, q, p])) == (400, "outside_dispute")
+    expect error_in(answer(rex, job, [p, p, q])) == (400, "duplicate_box")
+    expect error_in(answer(rex, job, [disputed, p])) == (409, "already_agreed")
   })
 }

@@ -1,7 +1,7 @@
 // Which verdicts stand when a picture is matched again after a rejection.
 import server/scenarios
 import ./steps {
-  Team, add_picture, agreed, answer, behind_first_apple, boxes_json, claim_dispute, correct,
+  Drawn, Team, add_picture, agreed, answer, behind_first_apple, boxes_json, claim_dispute, correct,
   crash_and_restart, disputes_left, error_in, grades_of, job_in, label, label_last, matched_picture,
   p, q, r, reject, review, status_of, tally_of, wait_for_matching, with_team,
 }
@@ -150,5 +150,46 @@ test "a verdict doesn't stand if a correction has left its apple outside the pic
     } else {
       expect agreed(meg, id).is_empty() and job_in(claim_dispute(rex)) == :dispute(id, 0)
     }
+  })
+}
+
+test "a verdict doesn't stand if even one of its apples is outside the corrected picture" {
+  width = each(32, 33)
+  with_team(Team { meg, ann, bo, cy, di, rex } => {
+    id = add_picture(meg, 900, 400)
+    label(ann, id, 0, [(480, 100, 32, 110)])
+    for tile in 0..2 { label(bo, id, tile, []) }
+    label(cy, id, 1, [])
+    wait_for_matching(meg, id)
+    apples: List<Drawn> = [(480, 100, 32, 50), (480, 160, width, 50)]
+    review(rex, apples)
+    for name in ["bo", "cy"] { _ = reject(meg, id, name) }
+
+    _ = correct(meg, id, `{"width":512}`)
+    label_last(meg, di, id, [])
+    if width == 32 {
+      expect status_of(meg, id) == "done" and agreed(meg, id) == apples
+    } else {
+      expect status_of(meg, id) == "reviewing" and disputes_left(meg, id) == 1
+      expect agreed(meg, id).is_empty()
+    }
+  })
+}
+
+test "an apple that the labelers had agreed isn't gone, so an empty verdict on a piece stands" {
+  with_team(Team { meg, ann, bo, cy, di, rex } => {
+    id = add_picture(meg, 900, 400)
+    apple = (380, 50, 100, 100)
+    for labeler in [ann, bo] { label(labeler, id, 0, [apple]) }
+    label(cy, id, 1, [(5, 95, 10, 10)])
+    label(di, id, 1, [])
+    wait_for_matching(meg, id)
+    review(rex, [], about: (453, 95, 10, 10))
+    expect agreed(meg, id) == [apple]
+
+    for name in ["ann", "bo"] { _ = reject(meg, id, name) }
+    label(cy, id, 0, [])
+    label_last(meg, di, id, [])
+    expect status_of(meg, id) == "done" and agreed(meg, id).is_empty()
   })
 }

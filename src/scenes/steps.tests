@@ -42,9 +42,9 @@ pub fn log_in(name: Str) -> TestClient {
   as_user(name).with_login(try_login(name, "{name} password"))
 }
 
-pub fn post_worker(manager: TestClient, name: Str, role: Str) -> Reply {
-  body = json.object().put("name", name).put("password", "{name} password").put("role", role)
-  manager.post("/workers", body.finish())
+pub fn post_worker(manager: TestClient, name: Str, role: Str, password: Str? = none) -> Reply {
+  body = json.object().put("name", name).put("password", password else "{name} password")
+  manager.post("/workers", body.put("role", role).finish())
 }
 
 pub fn hire(manager: TestClient, name: Str, role: Str) -> TestClient {
