@@ -62,7 +62,7 @@ spec fn is_saved(state: State, id: Str, tile: Int, pair: Pair) -> Bool {
   }
 }
 
-fn reports_of(state: State, id: Str) -> (Grid, List<Pair>) {
+pub fn reports_of(state: State, id: Str) -> (Grid, List<Pair>) {
   claim state.pictures.row(id) is some(picture) and picture.grid == result.0
   claim result.1.size == result.0.tile_count()
   claim every tile, pair in result.1 { is_saved(state, id, tile, pair) }
@@ -89,7 +89,7 @@ pub spec fn is_matching_of(state: State, id: Str, found: Matching) -> Bool {
 }
 
 // The reports were read before this change, and one may have been rejected since.
-fn save_if_current(edit state: State, edit _tx: Tx, id: Text, prepared: Settled?) {
+pub fn save_if_current(edit state: State, edit _tx: Tx, id: Text, prepared: Settled?) {
   settled = prepared else return
   if not is_waiting(state, id) { return }
   (grid, tiles) = reports_of(state, id)

@@ -1,7 +1,7 @@
 // Matching is tried on made-up orchards, where the real apples are known. They're round, hide each
 // other and straddle the tiles, and the labelers' hands shake.
 import random
-import ./geometry { Rect, hull }
+import ./geometry { Box, Rect, hull }
 import ./matching { Drawing, Pair }
 import ./spots { Spot }
 import ./tiling { Grid }
@@ -37,6 +37,11 @@ pub fn Apple.seen_in(self, region: Rect) -> Rect? {
 
 pub fn Apple.rect(self) -> Rect {
   @seen_in(grid.picture()) else panic("its center is in the picture")
+}
+
+// What a labeler who draws exactly would report for a tile's region.
+pub fn boxes_in(region: Rect, apples: [Apple]) -> List<Box> {
+  apples.filter_map(apple => region.locate(try apple.seen_in(region)))
 }
 
 fn clipped(left: Int, top: Int, right: Int, bottom: Int, region: Rect) -> Rect? {
@@ -157,14 +162,14 @@ test "the agreed boxes are real apples, for apples up to ten times as wide as th
 }
 
 // Two tiles, side by side or one above the other.
-fn two_tiles(overlap: Int, is_upright: Bool) -> Grid {
+fn grid_of_two(overlap: Int, is_upright: Bool) -> Grid {
   (width, height) = if is_upright { (512, 1_024 - overlap) } else { (1_024 - overlap, 512) }
   Grid { width, height, tile_size: 512, overlap }
 }
 
 test "two round apples that meet in an overlap are agreed as they are, or disputed" {
   (overlap, is_upright) = (each(32, 64, 128), each(false, true))
-  cuts = two_tiles(overlap, is_upright)
+  cuts = grid_of_two(overlap, is_upright)
   var rng = random.new(4)
   for _ in 0..3_000 {
     // Each ends within a few pixels of the overlap's far side.
@@ -196,7 +201,7 @@ fn partly_hidden(edit rng: random.Rng, cuts: Grid, left: Int, right: Int) -> Lis
 
 test "two partly hidden apples that cross an overlap are agreed as they are, or disputed" {
   (overlap, is_upright) = (each(32, 64, 128), each(false, true))
-  cuts = two_tiles(overlap, false)
+  cuts = grid_of_two(overlap, false)
   var rng = random.new(5), agreed = 0
   for _ in 0..3_000 {
     (end, start) = (512 + rng.between(-8, 40), 512 - overlap - rng.between(-8, 40))
@@ -210,7 +215,7 @@ test "two partly hidden apples that cross an overlap are agreed as they are, or 
       Pair(Drawing { labeler: "ann", rects }, Drawing { labeler: "bo", rects })
     })
 
-    spots = matching.match_picture(two_tiles(overlap, is_upright), tiles)
+    spots = matching.match_picture(grid_of_two(overlap, is_upright), tiles)
     for found in spots.flat_map(spot => spot.apples()) {
       expect seen.map(parts => hull(parts)).has(found.rect)
       agreed += 1

@@ -36,7 +36,7 @@ fn reject(caller: Manager, request: Request, id: Str, rejection: Rejection) -> R
 // Earlier versions didn't save a verdict's grades, or the order of a picture's verdicts. This
 // grades those as if they had been given in the order of their spots, which is how they're handed
 // out.
-fn regrade_old_verdicts(state: State, id: Str) -> List<Grade> {
+pub fn regrade_old_verdicts(state: State, id: Str) -> List<Grade> {
   grid = (state.pictures.get(id) else return []).grid
   var found = List<Spot>(), old_rulings = List<Ruling>()
   for row in state.spots.all().under(id) {

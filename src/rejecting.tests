@@ -1,51 +1,16 @@
 import random
 import ./geometry { Box, Rect }
-import ./helpers { two_tiles }
-import ./labeling
-import ./matcher
-import ./reviewing
-import ./tiling { Grid }
+import ./setup { give_verdict, label, match_now, matched_tile, reject_labeler }
 
-const now = Moment.epoch()
 const whole = Box { x: 50, y: 50, width: 50, height: 50 }
 const left = Box { ..whole, width: 25 }
 const right = Box { ..left, x: 75 }
-
-fn State.label(edit self, labeler: Str, boxes: [Box]) {
-  (id, tile) =
-    queue.claim_next(edit @tile_jobs, @pictures, labeler, now) else panic("there's a tile")
-  _ = labeling.accept_report(edit self, labeler, id, tile, boxes, none)
-}
-
-// A matched picture of one tile.
-pub fn labeled(ann: [Box], bo: [Box]) -> State {
-  var state = State {}
-  state.pictures.insert("a", Picture { url: "a", grid: Grid { ..two_tiles, width: 500 } })
-  state.tile_jobs.insert(("a", 0), Job(2))
-  state.label("ann", ann)
-  state.label("bo", bo)
-  matcher.match_now(edit state, "a")
-  state
-}
-
-fn State.settle(edit self, number: Int, boxes: [Box]) {
-  expect reviewing.give_verdict(edit self, ("a", number), boxes)
-}
 
 // Makes the verdicts so far like those that an earlier version saved.
 fn State.forget_grades(edit self) {
   for key in @spots.all().keys() {
     _ = @spots.update(key, spot => spots.forget_grades(edit spot))
   }
-}
-
-fn State.reject(edit self, labeler: Str) {
-  _ = reject_reports(edit self, "a", labeler, regrade_old_verdicts(self, "a"))
-}
-
-pub fn reject_and_relabel(edit state: State, rejected: Str, labeler: Str, boxes: [Box]) {
-  state.reject(rejected)
-  state.label(labeler, boxes)
 }
 
 fn State.grades(self, labeler: Str) -> (Int, List<(grading.Mistake, Int)>) {
@@ -55,7 +20,7 @@ fn State.grades(self, labeler: Str) -> (Int, List<(grading.Mistake, Int)>) {
 
 test "old verdicts that were given in order are taken back exactly, along with any new ones" {
   old_count = each(0..=4)
-  var state = labeled([left, Box { ..whole, x: 200 }], [right, Box { ..whole, x: 300 }])
+  var state = matched_tile([left, Box { ..whole, x: 200 }], [right, Box { ..whole, x: 300 }])
 
   // These stand for Ann's other pictures.
   others = grading.Tally {
@@ -67,35 +32,35 @@ test "old verdicts that were given in order are taken back exactly, along with a
   state.tallies.put("ann", others)
   verdicts: List<List<Box>> = [[], [Box { ..whole, x: 200 }], [whole], [Box { ..whole, x: 300 }]]
   for number, boxes in verdicts {
-    state.settle(number, boxes)
+    expect give_verdict(edit state, number, boxes)
     if number < old_count { state.forget_grades() }
   }
 
   evidence = state.grades("bo")
-  state.reject("bo")
+  reject_labeler(edit state, "bo")
   expect state.tallies.get("ann") == some(others) and state.grades("bo") == evidence
 }
 
 test "old verdicts that were given out of order leave no count negative, and no box counted twice" {
-  var state = labeled([left, Box { ..whole, x: 200 }], [right])
-  state.settle(2, [whole])
-  for number in 0..2 { state.settle(number, []) }
+  var state = matched_tile([left, Box { ..whole, x: 200 }], [right])
+  expect give_verdict(edit state, 2, [whole])
+  for number in 0..2 { expect give_verdict(edit state, number, []) }
   state.forget_grades()
 
   // In the order of the spots, Ann's first box would have been extra too.
   expect state.grades("ann") == (1, [(:extra, 1)])
-  state.reject("bo")
+  reject_labeler(edit state, "bo")
   expect state.grades("ann") == (0, [])
 
   // The old verdict about her second box stands. Her first overlaps an apple that's gone.
-  state.label("cy", [])
-  matcher.match_now(edit state, "a")
+  label(edit state, "cy", [])
+  match_now(edit state)
   expect state.grades("ann") == (0, [(:extra, 1)]) and state.dispute_jobs.all().keys() == [("a", 0)]
 }
 
 test "old verdicts are taken back once, even if two rejections read them at the same time" {
-  var state = labeled([whole], [])
-  state.settle(0, [whole])
+  var state = matched_tile([whole], [])
+  expect give_verdict(edit state, 0, [whole])
   state.forget_grades()
   mistakes.count(edit state, [Grade { labeler: "bo", mistake: :missed }])
   old_grades = regrade_old_verdicts(state, "a")
@@ -109,7 +74,7 @@ fn State.settle_all(edit self, apples: [Rect]) -> List<Spot> {
   for key in @dispute_jobs.all().keys() {
     spot = @spots.get(key) else panic("a job's spot exists")
     wanted = apples.filter(apple => touches(spot, apple) and not @lists(apple))
-    @settle(key.1, wanted.map(apple => apple.to_box()))
+    expect give_verdict(edit self, key.1, wanted.map(apple => apple.to_box()))
     asked.push(spot)
   }
 
@@ -146,10 +111,11 @@ test "after a rejection, every apple under a disputed box is listed, and no more
   })
 
   for _ in 0..500 {
-    var state = labeled(careless(edit rng, apples), careless(edit rng, apples))
+    var state = matched_tile(careless(edit rng, apples), careless(edit rng, apples))
     before = state.settle_all(apples).map(spot => spot.marks)
-    reject_and_relabel(edit state, "bo", "cy", careless(edit rng, apples))
-    matcher.match_now(edit state, "a")
+    reject_labeler(edit state, "bo")
+    label(edit state, "cy", careless(edit rng, apples))
+    match_now(edit state)
     missing = apples.filter(apple => not state.lists(apple))
     stood += state.verdicts_in("a").size
     for spot in state.settle_all(apples).filter(spot => before.has(spot.marks)) {

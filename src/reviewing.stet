@@ -144,7 +144,13 @@ fn settle(
 }
 
 // A disputed spot stays the same for as long as it has a job, and its picture has no new rejection.
-fn save_verdict(edit state: State, key: JobKey, reviewer: Str, region: Box?, prepared: Prepared) {
+pub fn save_verdict(
+  edit state: State,
+  key: JobKey,
+  reviewer: Str,
+  region: Box?,
+  prepared: Prepared,
+) {
   // A verdict that names a region settles only a dispute that's shown with just that region.
   claim if succeeds and region is some(named) {
     (old state).pictures.row(key.0) is some(picture)
@@ -178,13 +184,13 @@ fn replace_spot(edit state: State, key: JobKey, take settled: Spot) {
 }
 
 // `rejected` is the picture's, as it was when the spot was read.
-data Settlement { rects: List<Rect>, spot: Spot, rejected: List<Text> }
+pub type Settlement { rects: List<Rect>, spot: Spot, rejected: List<Text> }
   where spot.outcome is :reviewed(_)
 
 // A refusal waits for the change, which a repeat of an accepted verdict skips.
-type Prepared = ready(Settlement) | refused(error.Error)
+pub type Prepared = ready(Settlement) | refused(error.Error)
 
-fn prepare(state: State, key: JobKey, reviewer: Str, boxes: [Box]) -> Settlement {
+pub fn prepare(state: State, key: JobKey, reviewer: Str, boxes: [Box]) -> Settlement {
   Picture { grid, rejected, .. } = error.found(state.pictures.get(key.0))
   job = state.dispute_jobs.get(key) else fail queue.not_held()
   if not job.is_held_by(reviewer) { fail queue.not_held() }

@@ -1,37 +1,9 @@
 import random
-import ./matcher
-import ./matching { Drawing, Pair }
-import ./orchard { Apple, grid }
-import ./queue { Job }
-import ./rejecting
+import ./orchard { Apple, boxes_in, grid }
+import ./setup {
+  give_verdict, hold_dispute, label, match_now, matched_picture, matched_tile, reject_labeler,
+}
 import ./standing
-import ./state { Picture, Report }
-
-// A matched picture, in which Ann and Bo drew exactly what each tile shows.
-fn drawn_exactly(apples: [Apple]) -> State {
-  drawn_by(tile => {
-    rects = apples.filter_map(apple => apple.seen_in(grid.tile(tile)))
-    Pair(Drawing { labeler: "ann", rects }, Drawing { labeler: "bo", rects })
-  })
-}
-
-fn drawn_by(draw: fn(Int) -> Pair) -> State {
-  var state = State {}
-  tiles = List.filled_by(grid.tile_count(), draw)
-  state.pictures.insert("a", Picture { url: "a", grid, is_matched: true })
-  for tile, pair in tiles {
-    for drawing in [pair.first, pair.second] {
-      state.reports.insert(("a", tile, drawing.labeler), Report { rects: drawing.rects })
-    }
-  }
-
-  for number, spot in matching.match_picture(grid, tiles) {
-    state.spots.insert(("a", number), spot)
-    if spot.outcome is :disputed(_) { state.dispute_jobs.insert(("a", number), Job(1)) }
-  }
-
-  state
-}
 
 // The apples that have a box in this spot, and aren't settled yet.
 fn right_verdict(state: State, key: JobKey, apples: [Apple]) -> List<Box> {
@@ -48,13 +20,11 @@ test "labelers who drew every apple exactly make no mistakes, however the spots 
   var rng = random.new(1), disputes = 0
   for _ in 0..200 {
     apples = orchard.plant(edit rng, count, widest)
-    var state = drawn_exactly(apples)
-    while queue.claim_next(edit state.dispute_jobs, state.pictures, "rex", Moment.epoch())
-        is some(key) {
-      settlement = prepare(state, key, "rex", right_verdict(state, key, apples))
-      expect settlement.spot.grades().filter(grade => grade.mistake is not none) == []
-      queue.finish(edit state.dispute_jobs, key, "rex")
-      replace_spot(edit state, key, settlement.spot)
+    var state = matched_picture(grid, (_, region) => boxes_in(region, apples))
+    for key in state.dispute_jobs.all().keys() {
+      expect give_verdict(edit state, key.1, right_verdict(state, key, apples))
+      settled = state.spots.get(key) else panic("a verdict keeps its spot")
+      expect settled.grades().filter(grade => grade.mistake is not none) == []
       disputes += 1
     }
   }
@@ -62,36 +32,13 @@ test "labelers who drew every apple exactly make no mistakes, however the spots 
   expect disputes >= 10
 }
 
-// Returns false if the verdict is refused.
-pub fn give_verdict(edit state: State, key: JobKey, boxes: [Box]) -> Bool {
-  var next = copy state
-  expect next.dispute_jobs.update(key, job => { expect job.claim("rex", Moment.epoch()) })
-  save_verdict(
-    edit next,
-    key,
-    "rex",
-    none,
-    :ready(prepare(next, key, "rex", boxes)),
-  ) catch refusal {
-    expect refusal.code == "already_agreed"
-    return false
-  }
-
-  state = next
-  true
-}
-
 test "verdicts that stand are refused and graded just as if they were given in order" {
   var rng = random.new(2), stood = 0, refused = 0
   for _ in 0..30 {
     // Each labeler leaves out half of the apples, and draws some that aren't there.
     apples = orchard.plant(edit rng, 60, 400) + orchard.plant(edit rng, 30, 400)
-    var state = drawn_by(tile => {
-      seen = apples.filter_map(apple => apple.seen_in(grid.tile(tile)))
-      Pair(
-        Drawing { labeler: "ann", rects: seen.filter(_ => rng.chance(0.6)) },
-        Drawing { labeler: "bo", rects: seen.filter(_ => rng.chance(0.6)) },
-      )
+    var state = matched_picture(grid, (_, region) => {
+      boxes_in(region, apples).filter(_ => rng.chance(0.6))
     })
 
     found = state.spots.all().values()
@@ -106,7 +53,7 @@ test "verdicts that stand are refused and graded just as if they were given in o
         if is_allowed and rng.chance(0.3) { rects.push(rect) }
       }
 
-      stands = give_verdict(edit state, key, rects.map(rect => rect.to_box()))
+      stands = give_verdict(edit state, key.1, rects.map(rect => rect.to_box()))
       if stands { stood += 1 } else { refused += 1 }
       boxes = marks.map(mark => mark.id).sorted()
       rulings.push(standing.Ruling { boxes, reviewer: "rex", rects })
@@ -122,16 +69,15 @@ test "verdicts that stand are refused and graded just as if they were given in o
 
 test "a verdict that was graded before a rejection isn't saved in the next matching" {
   box = Box { x: 100, y: 50, width: 50, height: 50 }
-  var state = rejecting.labeled([box], [])
-  key = queue.claim_next(edit state.dispute_jobs, state.pictures, "rex", Moment.epoch())
-    else panic("there's a dispute")
+  var state = matched_tile([box], [])
+  key = hold_dispute(edit state, 0)
   late = prepare(state, key, "rex", [box])
 
   // It's the same spot, and Rex holds it again, but it's Cy who has missed the apple now.
-  rejecting.reject_and_relabel(edit state, "bo", "cy", [])
-  matcher.match_now(edit state, "a")
-  expect queue.claim_next(edit state.dispute_jobs, state.pictures, "rex", Moment.epoch())
-    == some(key)
+  reject_labeler(edit state, "bo")
+  label(edit state, "cy", [])
+  match_now(edit state)
+  _ = hold_dispute(edit state, 0)
   expect save_verdict(edit state, key, "rex", none, :ready(late)) fails error.Error {
     status: 409,
     ..,

@@ -2,7 +2,7 @@
 // would notice if a rule were weakened or removed.
 import server/members
 import ./helpers { drawn, span, two_tiles }
-import ./rejecting
+import ./setup { reject_labeler }
 
 // A job that these workers have done, and that `holder` holds now.
 fn job_of(places: queue.Places, done_by: [Str], holder: Str) -> Job {
@@ -183,21 +183,22 @@ test "a picture is matched once, after all its tiles are done" {
   }
 }
 
-fn State.settle(edit self, number: Int, take spot: Spot) {
+// Puts any spot in a dispute's place, as no route could.
+fn State.replace_dispute(edit self, number: Int, take spot: Spot) {
   @spots.put(("matched", number), spot)
   @dispute_jobs.remove(("matched", number))
 }
 
 test "a spot changes only when the reviewer who holds it settles it" {
   rule = "a spot changes only when the reviewer who holds it settles it"
-  expect broken_by("rex", :reviewer, state => state.settle(1, reviewed_by("rex"))) == ""
-  expect broken_by("rex", :labeler, state => state.settle(1, reviewed_by("rex"))) == rule
-  expect broken_by("meg", :manager, state => state.settle(1, reviewed_by("meg"))) == rule
+  expect broken_by("rex", :reviewer, state => state.replace_dispute(1, reviewed_by("rex"))) == ""
+  expect broken_by("rex", :labeler, state => state.replace_dispute(1, reviewed_by("rex"))) == rule
+  expect broken_by("meg", :manager, state => state.replace_dispute(1, reviewed_by("meg"))) == rule
   for spot in [reviewed_by("meg"), reviewed_by("rex", labeler: "bo"), spot_of(["ann", "bo"])] {
-    expect broken_by("rex", :reviewer, state => state.settle(1, spot)) == rule
+    expect broken_by("rex", :reviewer, state => state.replace_dispute(1, spot)) == rule
   }
 
-  expect broken_by("rex", :reviewer, state => state.settle(0, reviewed_by("rex"))) == rule
+  expect broken_by("rex", :reviewer, state => state.replace_dispute(0, reviewed_by("rex"))) == rule
   expect broken_by("meg", :manager, state => state.spots.remove(("matched", 0))) == rule
 }
 
@@ -267,25 +268,21 @@ test "a dispute leaves the queue with its verdict, and not before or after" {
   ) == disputes_queued
 }
 
-fn State.reject(edit self, id: Str, labeler: Str) {
-  _ = rejecting.reject_reports(edit self, id, labeler, []) catch _ { panic("they have a report") }
-}
-
 test "only a manager rejects a labeler, whatever the picture's status" {
   (role, id) = (each(Role.all), each("new", "labeled", "matched"))
-  expect broken_by("meg", role, state => state.reject(id, "bo"))
+  expect broken_by("meg", role, state => reject_labeler(edit state, "bo", id))
     == if role == :manager { "" } else { "only a manager rejects a labeler" }
 }
 
 test "a rejection is for good, and takes nobody else's report" {
   var rejected = example()
-  rejected.reject("matched", "bo")
+  reject_labeler(edit rejected, "bo", "matched")
   expect broken_from(rejected, "meg", :manager, state => {
     expect state.pictures.update("matched", picture => { picture.rejected = [] })
   }) == "a picture is withdrawn only before its last report, or matched after"
 
   expect broken_by("meg", :manager, state => {
-    state.reject("matched", "bo")
+    reject_labeler(edit state, "bo", "matched")
     state.reports.remove(("matched", 0, "ann"))
     state.tile_jobs.put(("matched", 0), Job(2))
   }) == by_holder
@@ -295,7 +292,7 @@ test "a rejected labeler keeps no report, tile or spot, and gets no tile later" 
   rule = "a rejected labeler has no report, tile or spot in the picture"
   kept = each("report", "tile", "spot")
   expect broken_by("meg", :manager, state => {
-    state.reject("matched", "bo")
+    reject_labeler(edit state, "bo", "matched")
     match kept {
       "report" => {
         state.reports.insert(("matched", 0, "bo"), blank)
@@ -307,7 +304,7 @@ test "a rejected labeler keeps no report, tile or spot, and gets no tile later" 
   }) == rule
 
   var before = example()
-  before.reject("matched", "bo")
+  reject_labeler(edit before, "bo", "matched")
   expect broken_from(before, "bo", :labeler, state => {
     state.tile_jobs.put(("matched", 0), job_of(2, ["ann"], "bo"))
   }) == rule
@@ -318,17 +315,18 @@ const rulings_kept = "only a verdict from before a rejection stands, and just on
 // Rex settled the dispute about Ann's box, and then Bo was rejected.
 fn with_ruling() -> State {
   var state = example()
-  state.settle(1, reviewed_by("rex"))
-  state.reject("matched", "bo")
+  state.replace_dispute(1, reviewed_by("rex"))
+  reject_labeler(edit state, "bo", "matched")
   state
 }
 
 test "a rejection sets just the picture's verdicts aside, until it's matched or withdrawn" {
   var before = example()
-  before.settle(1, reviewed_by("rex"))
-  expect broken_from(before, "meg", :manager, state => state.reject("matched", "bo")) == ""
+  before.replace_dispute(1, reviewed_by("rex"))
+  expect broken_from(before, "meg", :manager, state => reject_labeler(edit state, "bo", "matched"))
+    == ""
   expect broken_from(before, "meg", :manager, state => {
-    state.reject("matched", "bo")
+    reject_labeler(edit state, "bo", "matched")
     state.rulings.put("matched", [])
   }) == rulings_kept
 
