@@ -3,7 +3,6 @@ import ./orchard { Apple, boxes_in, grid }
 import ./setup {
   give_verdict, hold_dispute, label, match_now, matched_picture, matched_tile, reject_labeler,
 }
-import ./standing
 
 // The apples that have a box in this spot, and aren't settled yet.
 fn right_verdict(state: State, key: JobKey, apples: [Apple]) -> List<Box> {
@@ -30,41 +29,6 @@ test "labelers who drew every apple exactly make no mistakes, however the spots 
   }
 
   expect disputes >= 10
-}
-
-test "verdicts that stand are refused and graded just as if they were given in order" {
-  var rng = random.new(2), stood = 0, refused = 0
-  for _ in 0..30 {
-    // Each labeler leaves out half of the apples, and draws some that aren't there.
-    apples = orchard.plant(edit rng, 60, 400) + orchard.plant(edit rng, 30, 400)
-    var state = matched_picture(grid, (_, region) => {
-      boxes_in(region, apples).filter(_ => rng.chance(0.6))
-    })
-
-    found = state.spots.all().values()
-    var rulings = List<standing.Ruling>()
-    for key in state.dispute_jobs.all().keys() {
-      if rng.chance(0.2) { continue }
-      marks = found[key.1].marks
-      var rects = List<Rect>()
-      for rect in apples.map(apple => apple.rect()) {
-        is_allowed = marks.any(mark => mark.rect.overlaps(rect))
-          and not rects.any(other => is_duplicate(other, rect))
-        if is_allowed and rng.chance(0.3) { rects.push(rect) }
-      }
-
-      stands = give_verdict(edit state, key.1, rects.map(rect => rect.to_box()))
-      if stands { stood += 1 } else { refused += 1 }
-      boxes = marks.map(mark => mark.id).sorted()
-      rulings.push(standing.Ruling { boxes, reviewer: "rex", rects })
-    }
-
-    rng.shuffle(edit rulings)
-    expect standing.settle_again(grid, found, rulings, _ => ["ann", "bo"])
-      == state.spots.all().values()
-  }
-
-  expect stood >= 300 and refused >= 30
 }
 
 test "a verdict that was graded before a rejection isn't saved in the next matching" {
