@@ -13,6 +13,7 @@ import ./neighbors { Neighbors, is_duplicate }
 import ./queue { JobKey }
 import ./spots { Spot }
 import ./state { database, Picture, State }
+import ./tiling { Grid }
 
 pub fn add_routes(edit router: http.Router<Text>) {
   router.write("DELETE /disputes/claim", release_dispute)
@@ -28,6 +29,13 @@ pub fn add_routes(edit router: http.Router<Text>) {
 const margin = 32
 
 fn region_of(picture: Picture, spot: Spot) -> Rect { picture.grid.around(spot.extent(), margin) }
+
+// The spot of a dispute that this reviewer holds.
+fn held_spot(state: State, key: JobKey, reviewer: Str) -> Spot {
+  job = state.dispute_jobs.get(key) else fail queue.not_held()
+  if not job.is_held_by(reviewer) { fail queue.not_held() }
+  state.spots.get(key) else panic("a job's spot exists")
+}
 
 // What one labeler drew in one tile. It has no name, so that the reviewer judges only the boxes.
 data DrawingView { tile: Box, boxes: List<Box> }
@@ -48,7 +56,7 @@ fn claim_dispute(reviewer: Reviewer, request: Request) -> Response {
   reply = database.write(request, reviewer.caller, (state, tx) => {
     key = queue.claim_next(edit state.dispute_jobs, state.pictures, tx.user_id, tx.now)
       else return http.empty(204)
-    http.json_of(200, dispute_view(state, key, tx.now + queue.lease))
+    http.json_of(200, dispute_view(state, key, tx.user_id, tx.now + queue.lease))
   })
 
   if not reply.is_repeat or reply.status != 200 { return reply }
@@ -65,15 +73,12 @@ data FirstReply is Json { picture: Text, dispute: Int, held_until: Moment }
 // since. Returns none if they can't have been, and otherwise the dispute as it is now.
 fn show_again(state: State, reviewer: Str, first: FirstReply) -> DisputeView? {
   if state.pictures.has(first.picture) and not state.has_rejection(first.picture) { return none }
-  key: JobKey = (first.picture, first.dispute)
-  job = state.dispute_jobs.get(key) else fail queue.not_held()
-  if not job.is_held_by(reviewer) { fail queue.not_held() }
-  dispute_view(state, key, first.held_until)
+  dispute_view(state, (first.picture, first.dispute), reviewer, first.held_until)
 }
 
-fn dispute_view(state: State, key: JobKey, held_until: Moment) -> DisputeView {
+fn dispute_view(state: State, key: JobKey, reviewer: Str, held_until: Moment) -> DisputeView {
+  spot = held_spot(state, key, reviewer)
   picture = state.pictures.get(key.0) else panic("a job's picture exists")
-  spot = state.spots.get(key) else panic("a job's spot exists")
   :disputed(reason) = spot.outcome else panic("a settled spot has no job")
   region = region_of(picture, spot)
   others = neighbors_of(state, key, region)
@@ -132,7 +137,7 @@ fn settle(
 
   // A large spot takes a second to grade, so that's done before the change.
   prepared: Prepared = database.read(request, state => {
-    Prepared.ready(prepare(state, key, reviewer.caller.id, new.boxes))
+    Prepared.ready(draft_verdict(state, key, reviewer.caller.id, new.boxes))
   }) catch refusal {
     :refused(refusal)
   }
@@ -143,7 +148,19 @@ fn settle(
   })
 }
 
-// A disputed spot stays the same for as long as it has a job, and its picture has no new rejection.
+// A dispute's spot as a verdict will leave it, and the labelers who had been rejected in its
+// picture when it was read.
+pub type Draft { spot: Spot, rejected: List<Text> } where spot.outcome is :reviewed(_)
+
+fn Draft.apples(self) -> List<Rect> {
+  :reviewed(verdict) = @spot.outcome else panic("a draft has a verdict")
+  verdict.rects
+}
+
+// A refusal waits for the change, which a repeat of an accepted verdict skips.
+pub type Prepared = ready(Draft) | refused(error.Error)
+
+// A verdict's refusals come in the order of this function's lines.
 pub fn save_verdict(
   edit state: State,
   key: JobKey,
@@ -159,65 +176,58 @@ pub fn save_verdict(
   }
 
   picture = error.found(state.pictures.get(key.0))
-  queue.finish(edit state.dispute_jobs, key, reviewer)
-  if region is some(named) {
-    spot = state.spots.get(key) else panic("a job's spot exists")
-    queue.check_region(named, region_of(picture, spot))
-  }
-
-  settlement = match prepared {
+  spot = held_spot(state, key, reviewer)
+  if region is some(named) { queue.check_region(named, region_of(picture, spot)) }
+  draft = match prepared {
     :ready(ready) => ready
-    :refused(refusal) => fail refusal
+    :refused(refusal) => fail refusal  // This is where those of `place_apples` come.
   }
 
-  if settlement.rejected != picture.rejected { fail queue.not_held() }
-  check_not_agreed(state, key, settlement.rects)
-  replace_spot(edit state, key, settlement.spot)
-  mistakes.count(edit state, settlement.spot.grades())
+  // A rejection since the draft has ended its dispute, even if a new one has the same number.
+  if draft.rejected != picture.rejected { fail queue.not_held() }
+
+  // Two disputes may be about the same apple, and whoever draws it second is refused.
+  if find_agreed(state, key, draft.apples()) is some(at) {
+    fail error.conflict("box {at} has been agreed already", code: "already_agreed")
+  }
+
+  // A proof can't tell that the draft was read from this same row.
+  if draft.spot.marks != spot.marks { panic("a spot's marks don't change") }
+  queue.finish(edit state.dispute_jobs, key, reviewer)
+  state.spots.put(key, draft.spot)
+  mistakes.count(edit state, draft.spot.grades())
 }
 
-// Tests the marks again, since a proof can't tell that the spot was read from the same row.
-fn replace_spot(edit state: State, key: JobKey, take settled: Spot) {
-  spot = state.spots.get(key) else panic("a job's spot exists")
-  if spot.marks != settled.marks { panic("a spot's marks don't change") }
-  state.spots.put(key, settled)
-}
-
-// `rejected` is the picture's, as it was when the spot was read.
-pub type Settlement { rects: List<Rect>, spot: Spot, rejected: List<Text> }
-  where spot.outcome is :reviewed(_)
-
-// A refusal waits for the change, which a repeat of an accepted verdict skips.
-pub type Prepared = ready(Settlement) | refused(error.Error)
-
-pub fn prepare(state: State, key: JobKey, reviewer: Str, boxes: [Box]) -> Settlement {
+pub fn draft_verdict(state: State, key: JobKey, reviewer: Str, boxes: [Box]) -> Draft {
   Picture { grid, rejected, .. } = error.found(state.pictures.get(key.0))
-  job = state.dispute_jobs.get(key) else fail queue.not_held()
-  if not job.is_held_by(reviewer) { fail queue.not_held() }
-  var spot = state.spots.get(key) else panic("a job's spot exists")
-  rects = grid.picture().place_all(boxes)
+  var spot = held_spot(state, key, reviewer)
+  apples = place_apples(grid, spot, boxes)
+  others = neighbors_of(state, key, hull(apples + [spot.extent()]))
+  grades = others.grade(grid, spot, apples, tile => state.labelers_of(key.0, tile))
+  spot.review(grid, reviewer, apples, grades)
+  Draft { spot, rejected }
+}
+
+// A verdict's boxes have to be in the picture, on its dispute, and of different apples.
+fn place_apples(grid: Grid, spot: Spot, boxes: [Box]) -> List<Rect> {
+  apples = grid.picture().place_all(boxes)
     else fail error.bad_request("a box sticks out of the picture", code: "outside_picture")
 
-  for at, rect in rects {
-    if not spot.marks.any(mark => mark.rect.overlaps(rect)) {
+  for at, apple in apples {
+    if not spot.marks.any(mark => mark.rect.overlaps(apple)) {
       fail error.bad_request("box {at} touches none of the disputed boxes", code: "outside_dispute")
     }
 
-    if rects[..at].any(earlier => is_duplicate(earlier, rect)) {
+    if apples[..at].any(earlier => is_duplicate(earlier, apple)) {
       fail error.bad_request("box {at} repeats an earlier one", code: "duplicate_box")
     }
   }
 
-  others = neighbors_of(state, key, hull(rects + [spot.extent()]))
-  grades = others.grade(grid, spot, rects, tile => state.labelers_of(key.0, tile))
-  spot.review(grid, reviewer, rects, grades)
-  Settlement { rects, spot, rejected }
+  apples
 }
 
-// Two disputes may be about the same apple, and whoever draws it second is refused.
-fn check_not_agreed(state: State, key: JobKey, rects: [Rect]) {
-  if rects.is_empty() { return }
-  if neighbors_of(state, key, hull(rects)).find_agreed(rects) is some(at) {
-    fail error.conflict("box {at} has been agreed already", code: "already_agreed")
-  }
+// The position of the first of these apples that another spot has already.
+fn find_agreed(state: State, key: JobKey, apples: [Rect]) -> Size? {
+  if apples.is_empty() { return none }
+  neighbors_of(state, key, hull(apples)).find_agreed(apples)
 }

@@ -35,7 +35,7 @@ test "a verdict that was graded before a rejection isn't saved in the next match
   box = Box { x: 100, y: 50, width: 50, height: 50 }
   var state = matched_tile([box], [])
   key = hold_dispute(edit state, 0)
-  late = prepare(state, key, "rex", [box])
+  late = draft_verdict(state, key, "rex", [box])
 
   // It's the same spot, and Rex holds it again, but it's Cy who has missed the apple now.
   reject_labeler(edit state, "bo")

@@ -66,8 +66,8 @@ pub fn hold_dispute(edit state: State, number: Int) -> JobKey {
 pub fn give_verdict(edit state: State, number: Int, apples: [Box]) -> Bool {
   var next = copy state
   key = hold_dispute(edit next, number)
-  settlement = reviewing.prepare(next, key, "rex", apples)
-  reviewing.save_verdict(edit next, key, "rex", none, :ready(settlement)) catch refusal {
+  draft = reviewing.draft_verdict(next, key, "rex", apples)
+  reviewing.save_verdict(edit next, key, "rex", none, :ready(draft)) catch refusal {
     expect refusal.code == "already_agreed"
     return false
   }
