@@ -11,7 +11,7 @@ import ./marks { MarkId }
 import ./matching { Drawing, Matching, Pair }
 import ./mistakes
 import ./queue { Job }
-import ./standing { Settled }
+import ./standing { NewSpots }
 import ./state { database, State }
 import ./tiling { Grid }
 
@@ -41,13 +41,13 @@ fn is_waiting(state: State, id: Str) -> Bool {
   state.pictures.has(id) and not state.is_matched(id) and state.tile_jobs.count_under(id) == 0
 }
 
-fn find_spots(job: jobs.Job<Text>) -> Settled? {
+fn find_spots(job: jobs.Job<Text>) -> NewSpots? {
   id = job.value
   ((grid, tiles), earlier) = try store.read_state(database.state(), state => {
-    if is_waiting(state, id) { some((reports_of(state, id), state.rulings_of(id))) } else { none }
+    if is_waiting(state, id) { some((reports_of(state, id), state.set_aside_in(id))) } else { none }
   })
 
-  cores.compute(() => Settled(Matching(grid, tiles), earlier))
+  cores.compute(() => NewSpots(Matching(grid, tiles), earlier))
     else fail error.unavailable("matching was interrupted")
 }
 
@@ -89,23 +89,26 @@ pub spec fn is_matching_of(state: State, id: Str, found: Matching) -> Bool {
 }
 
 // The reports were read before this change, and one may have been rejected since.
-pub fn save_if_current(edit state: State, edit _tx: Tx, id: Text, prepared: Settled?) {
-  settled = prepared else return
+pub fn save_if_current(edit state: State, edit _tx: Tx, id: Text, prepared: NewSpots?) {
+  new = prepared else return
   if not is_waiting(state, id) { return }
   (grid, tiles) = reports_of(state, id)
-  if grid != settled.found.grid or tiles != settled.found.tiles { return }
-  if state.rulings_of(id) != settled.earlier { panic("rulings change only along with reports") }
-  save(edit state, id, settled)
+  if grid != new.found.grid or tiles != new.found.tiles { return }
+  if state.set_aside_in(id) != new.earlier {
+    panic("set-aside verdicts change only along with reports")
+  }
+
+  save(edit state, id, new)
 }
 
-fn save(edit state: State, id: Str, settled: Settled) {
-  spec found = settled.found
+fn save(edit state: State, id: Str, new: NewSpots) {
+  spec found = new.found
   proved require is_waiting(state, id) and is_matching_of(state, id, found)
 
   // The picture's spots are those that matching finds in its saved reports, and no others.
   claim is_matching_of(state, id, found)
   claim if (old state).is_valid() {
-    every number: Int { state.spots.row((id, number)) == settled.spots.get(number) }
+    every number: Int { state.spots.row((id, number)) == new.spots.get(number) }
   }
 
   claim if (old state).is_valid() { state.spots_are_as_drawn() }
@@ -113,9 +116,9 @@ fn save(edit state: State, id: Str, settled: Settled) {
   claim if (old state).is_valid() { state.no_box_is_lost() }
 
   _ = state.pictures.update(id, picture => { picture.is_matched = true })
-  state.rulings.remove(id)
-  mistakes.count(edit state, settled.spots.flat_map(spot => spot.grades()))
-  for number, spot in settled.spots {
+  state.set_aside.remove(id)
+  mistakes.count(edit state, new.spots.flat_map(spot => spot.grades()))
+  for number, spot in new.spots {
     state.spots.insert((id, number), spot)
     if spot.outcome is :disputed(_) { state.dispute_jobs.insert((id, number), Job(1)) }
   }
@@ -136,9 +139,8 @@ fn save(edit state: State, id: Str, settled: Settled) {
     prove state.has_tile(id, box.tile)
     prove is_saved(state, id, box.tile, found.tiles[box.tile])
     prove matching.was_drawn(found.tiles, box)
-    prove settled.spots.any(spot => spot.marks.count(mark => mark.id == box) > 0)
-    if settled.spots.find_where(spot => spot.marks.count(mark => mark.id == box) > 0)
-        is some(number) {
+    prove new.spots.any(spot => spot.marks.count(mark => mark.id == box) > 0)
+    if new.spots.find_where(spot => spot.marks.count(mark => mark.id == box) > 0) is some(number) {
       prove state.times_in_spot(id, number, box) > 0
     }
   }

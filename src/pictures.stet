@@ -218,7 +218,7 @@ fn remove_picture(edit state: State, id: Str) {
   state.pictures.remove(id)
   _ = state.tile_jobs.remove_range(:under(id))
   _ = state.reports.remove_range(:under(id))
-  state.rulings.remove(id)
+  state.set_aside.remove(id)
 }
 
 // The picture's status says whether more boxes may come.

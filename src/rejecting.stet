@@ -12,7 +12,7 @@ import ./mistakes
 import ./pictures
 import ./queue { Job, JobKey }
 import ./spots { Spot }
-import ./standing { Ruling }
+import ./standing { SetAside }
 import ./state { database, Picture, State, is_rejected }
 
 pub fn add_routes(edit router: http.Router<Text>) {
@@ -38,21 +38,21 @@ fn reject(caller: Manager, request: Request, id: Str, rejection: Rejection) -> R
 // out.
 pub fn regrade_old_verdicts(state: State, id: Str) -> List<Grade> {
   grid = (state.pictures.get(id) else return []).grid
-  var found = List<Spot>(), old_rulings = List<Ruling>()
+  var found = List<Spot>(), old_verdicts = List<SetAside>()
   for row in state.spots.all().under(id) {
     spot = row.value()
     if spot.outcome is :reviewed(verdict) {
-      if verdict.grades is none { old_rulings.push(Ruling(spot, verdict)) }
+      if verdict.grades is none { old_verdicts.push(SetAside(spot, verdict)) }
       found.push(Spot(grid, spot.marks))
     } else {
       found.push(spot)
     }
   }
 
-  if old_rulings.is_empty() { return [] }
+  if old_verdicts.is_empty() { return [] }
   labelers = List.filled_by(grid.tile_count(), tile => state.labelers_of(id, tile))
   standing
-    .settle_again(grid, found, old_rulings, tile => labelers[tile])
+    .settle_again(grid, found, old_verdicts, tile => labelers[tile])
     .filter(spot => spot.outcome is :reviewed(_))
     .flat_map(spot => spot.grades())
 }
@@ -101,8 +101,8 @@ pub fn reject_reports(edit state: State, id: Str, labeler: Str, old_grades: [Gra
   mistakes.take_back(edit state, grades, labeler)
 
   // A picture that wasn't matched keeps those that an earlier rejection set aside.
-  rulings = spots.filter_map(((_, spot)) => standing.ruling_of(spot))
-  if not rulings.is_empty() { state.rulings.insert(id, rulings) }
+  verdicts = spots.filter_map(((_, spot)) => SetAside.of(spot))
+  if not verdicts.is_empty() { state.set_aside.insert(id, verdicts) }
   mistakes.count_rejected(edit state, labeler, rejected)
   picture
 }

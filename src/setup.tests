@@ -9,7 +9,7 @@ import ./matching { Matching }
 import ./queue { Job, JobKey }
 import ./rejecting
 import ./reviewing
-import ./standing { Settled }
+import ./standing { NewSpots }
 import ./state { Picture, State }
 import ./tiling { Grid }
 
@@ -43,12 +43,12 @@ pub fn label(edit state: State, labeler: Str, boxes: [Box]) {
 }
 
 // These are the two halves of the matching job.
-pub fn find_spots(state: State) -> Settled {
+pub fn find_spots(state: State) -> NewSpots {
   (grid, tiles) = matcher.reports_of(state, "a")
-  Settled(Matching(grid, tiles), state.rulings_of("a"))
+  NewSpots(Matching(grid, tiles), state.set_aside_in("a"))
 }
 
-pub fn save_spots(edit state: State, found: Settled) {
+pub fn save_spots(edit state: State, found: NewSpots) {
   var tx = saved_state.fake_tx("", now)
   matcher.save_if_current(edit state, edit tx, "a", found)
 }

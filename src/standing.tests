@@ -15,7 +15,7 @@ test "verdicts that stand are refused and graded just as if they were given in o
     })
 
     found = state.spots.all().values()
-    var rulings = List<Ruling>()
+    var verdicts = List<SetAside>()
     for key in state.dispute_jobs.all().keys() {
       if rng.chance(0.2) { continue }
       marks = found[key.1].marks
@@ -28,12 +28,12 @@ test "verdicts that stand are refused and graded just as if they were given in o
 
       stands = give_verdict(edit state, key.1, rects.map(rect => rect.to_box()))
       if stands { stood += 1 } else { refused += 1 }
-      boxes = marks.map(mark => mark.id).sorted()
-      rulings.push(Ruling { boxes, reviewer: "rex", rects })
+      mark_ids = marks.map(mark => mark.id).sorted()
+      verdicts.push(SetAside { mark_ids, reviewer: "rex", rects })
     }
 
-    rng.shuffle(edit rulings)
-    expect settle_again(grid, found, rulings, _ => ["ann", "bo"]) == state.spots.all().values()
+    rng.shuffle(edit verdicts)
+    expect settle_again(grid, found, verdicts, _ => ["ann", "bo"]) == state.spots.all().values()
   }
 
   expect stood >= 300 and refused >= 30
@@ -88,7 +88,7 @@ test "after a rejection, every apple under a disputed box is listed, and no more
     label(edit state, "cy", careless(edit rng, apples))
     match_now(edit state)
     missing = apples.filter(apple => not state.lists(apple))
-    stood += state.verdicts_in("a").size
+    stood += state.verdicts_to_set_aside("a").size
     for spot in state.settle_all(apples).filter(spot => before.has(spot.marks)) {
       asked_again += 1
       expect missing.any(apple => touches(spot, apple))

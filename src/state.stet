@@ -10,7 +10,7 @@ import ./grading { Tally }
 import ./marks { MarkId }
 import ./queue { Job, Queue }
 import ./spots { Spot }
-import ./standing { Ruling }
+import ./standing { SetAside }
 import ./tiling { Grid }
 
 // The server never fetches this. It's passed on to workers, whose tools may open it.
@@ -73,10 +73,10 @@ pub type State {
   pub tallies: store.Table<Text, Tally> = store.Table(),  // by labeler
 
   // By picture, the verdicts of its last matching, from a rejection until it's matched again.
-  pub rulings: store.Table<Text, List<Ruling>, store.OnDisk> = store.Table(),
+  pub set_aside: store.Table<Text, List<SetAside>, store.OnDisk> = store.Table(),
 }
 
-pub State is store.Tables
+pub State is store.Tables { set_aside as "rulings" }
 
 pub fn State.is_matched(self, id: Str) -> Bool { @pictures.get(id)?.is_matched == true }
 
@@ -90,7 +90,7 @@ pub fn State.labelers_of(self, id: Str, tile: Int) -> List<Text> {
   @reports.all().under((id, tile)).keys().map(key => key.2)
 }
 
-pub fn State.rulings_of(self, id: Str) -> List<Ruling> { @rulings.get(id) else [] }
+pub fn State.set_aside_in(self, id: Str) -> List<SetAside> { @set_aside.get(id) else [] }
 
 pub const database = saved_state.Database<State>.new()
 
@@ -100,7 +100,7 @@ pub State is saved_state.Stored {
 
   fn rules(before: State, after: State, edit tx: Tx) {
     // A new table won't compile until it's listed here.
-    State { pictures, tile_jobs, reports, spots, dispute_jobs, tallies: _, rulings: _ } = after
+    State { pictures, tile_jobs, reports, spots, dispute_jobs, tallies: _, set_aside: _ } = after
 
     // Only a manager disables anyone, so this leaves the team at least one.
     stays_enabled = tx.role != Role.manager.rank or tx.members.get(tx.user_id)?.disabled != true
@@ -179,7 +179,7 @@ pub State is saved_state.Stored {
     by_reviewer = spots.all_changes(before.spots, (key, old_spot, new_spot) => {
       spot = new_spot else return not after.is_matched(key.0)
       :reviewed(verdict) = spot.outcome else return old_spot is none
-      if old_spot is none { return before.has_rejection(key.0) }  // See `are_rulings_kept`.
+      if old_spot is none { return before.has_rejection(key.0) }  // See `are_verdicts_kept`.
       is_open = old_spot is some(was) and was.outcome is :disputed(_) and was.marks == spot.marks
       is_held = before.dispute_jobs.get(key) is some(job) and job.is_held_by(tx.user_id)
       is_open and is_held and verdict.reviewer == tx.user_id and tx.role >= Role.reviewer.rank
@@ -187,8 +187,8 @@ pub State is saved_state.Stored {
 
     tx.guard_rule("a spot changes only when the reviewer who holds it settles it", by_reviewer)
 
-    rulings_kept = are_rulings_kept(before, after)
-    tx.guard_rule("only a verdict from before a rejection stands, and just once", rulings_kept)
+    verdicts_kept = are_verdicts_kept(before, after)
+    tx.guard_rule("only a verdict from before a rejection stands, and just once", verdicts_kept)
 
     tiles_queued = are_tiles_queued(before, after)
     tx.guard_rule("a tile is queued until it has two reports", tiles_queued)
@@ -263,27 +263,27 @@ fn are_rejected_out(before: State, after: State) -> Bool {
 }
 
 // A rejection sets a picture's verdicts aside, and the next matching may use only those.
-fn are_rulings_kept(before: State, after: State) -> Bool {
+fn are_verdicts_kept(before: State, after: State) -> Bool {
   by_picture = after.pictures.all_changes(before.pictures, (id, _, new_picture) => {
-    if new_picture is none { return not after.rulings.has(id) }
+    if new_picture is none { return not after.set_aside.has(id) }
     match (before.is_matched(id), after.is_matched(id)) {
-      (true, false) => after.rulings_of(id) == before.verdicts_in(id)
-      (false, true) if before.has_rejection(id) => not after.rulings.has(id)
-        and Set.of(before.rulings_of(id)).has_all(Set.of(after.verdicts_in(id)))
+      (true, false) => after.set_aside_in(id) == before.verdicts_to_set_aside(id)
+      (false, true) if before.has_rejection(id) => not after.set_aside.has(id)
+        and Set.of(before.set_aside_in(id)).has_all(Set.of(after.verdicts_to_set_aside(id)))
       else => true
     }
   })
 
-  by_row = after.rulings.all_changes(before.rulings, (id, _, new_rulings) => {
-    if new_rulings is none { return after.is_matched(id) or not after.pictures.has(id) }
+  by_row = after.set_aside.all_changes(before.set_aside, (id, _, new_verdicts) => {
+    if new_verdicts is none { return after.is_matched(id) or not after.pictures.has(id) }
     before.is_matched(id) and not after.is_matched(id)
   })
 
   by_picture and by_row
 }
 
-pub fn State.verdicts_in(self, id: Str) -> List<Ruling> {
-  @spots.all().under(id).filter_map(row => standing.ruling_of(row.value()))
+pub fn State.verdicts_to_set_aside(self, id: Str) -> List<SetAside> {
+  @spots.all().under(id).filter_map(row => SetAside.of(row.value()))
 }
 
 fn are_tiles_queued(before: State, after: State) -> Bool {

@@ -63,7 +63,7 @@ fn broken_from(before: State, worker: Str, role: Role, make_edit: fn(edit State)
 
 fn State.withdraw(edit self, id: Str) {
   @pictures.remove(id)
-  @rulings.remove(id)
+  @set_aside.remove(id)
   _ = @tile_jobs.remove_range(:under(id))
   _ = @reports.remove_range(:under(id))
 }
@@ -310,10 +310,10 @@ test "a rejected labeler keeps no report, tile or spot, and gets no tile later" 
   }) == rule
 }
 
-const rulings_kept = "only a verdict from before a rejection stands, and just once"
+const verdicts_kept = "only a verdict from before a rejection stands, and just once"
 
 // Rex settled the dispute about Ann's box, and then Bo was rejected.
-fn with_ruling() -> State {
+fn with_verdict_set_aside() -> State {
   var state = example()
   state.replace_dispute(1, reviewed_by("rex"))
   reject_labeler(edit state, "bo", "matched")
@@ -327,23 +327,28 @@ test "a rejection sets just the picture's verdicts aside, until it's matched or 
     == ""
   expect broken_from(before, "meg", :manager, state => {
     reject_labeler(edit state, "bo", "matched")
-    state.rulings.put("matched", [])
-  }) == rulings_kept
+    state.set_aside.put("matched", [])
+  }) == verdicts_kept
 
-  expect broken_by("meg", :manager, state => state.rulings.put("new", [])) == rulings_kept
-  expect broken_from(with_ruling(), "meg", :manager, state => state.rulings.remove("matched"))
-    == rulings_kept
-  expect broken_from(with_ruling(), "meg", :manager, state => state.withdraw("matched")) == ""
-  expect broken_from(with_ruling(), "meg", :manager, state => {
-    rulings = state.rulings_of("matched")
+  expect broken_by("meg", :manager, state => state.set_aside.put("new", [])) == verdicts_kept
+  expect broken_from(
+    with_verdict_set_aside(),
+    "meg",
+    :manager,
+    state => state.set_aside.remove("matched"),
+  ) == verdicts_kept
+  expect broken_from(with_verdict_set_aside(), "meg", :manager, state => state.withdraw("matched"))
+    == ""
+  expect broken_from(with_verdict_set_aside(), "meg", :manager, state => {
+    verdicts = state.set_aside_in("matched")
     state.withdraw("matched")
-    state.rulings.put("matched", rulings)
-  }) == rulings_kept
+    state.set_aside.put("matched", verdicts)
+  }) == verdicts_kept
 }
 
 test "matching settles a spot only with a verdict that was set aside, about the same boxes" {
   (reviewer, labeler, drops) = (each("rex", "meg"), each("ann", "cy"), each(true, false))
-  var before = with_ruling()
+  var before = with_verdict_set_aside()
   for tile in 0..2 {
     before.reports.insert(("matched", tile, "cy"), blank)
     before.tile_jobs.remove(("matched", tile))
@@ -352,8 +357,8 @@ test "matching settles a spot only with a verdict that was set aside, about the 
   expect broken_from(before, "", :labeler, state => {
     state.set_matched("matched")
     state.spots.insert(("matched", 0), reviewed_by(reviewer, labeler))
-    if drops { state.rulings.remove("matched") }
-  }) == if reviewer == "rex" and labeler == "ann" and drops { "" } else { rulings_kept }
+    if drops { state.set_aside.remove("matched") }
+  }) == if reviewer == "rex" and labeler == "ann" and drops { "" } else { verdicts_kept }
 
   expect broken_by("", :labeler, state => {
     state.set_matched("labeled")
