@@ -35,24 +35,25 @@ fn reject(caller: Manager, request: Request, id: Str, rejection: Rejection) -> R
 
 // Earlier versions didn't save a verdict's grades, or the order of a picture's verdicts. This
 // grades those as if they had been given in the order of their spots, which is how they're handed
-// out.
+// out. Each still has its spot and its picture's size, so there's no question of whether it stands.
 pub fn regrade_old_verdicts(state: State, id: Str) -> List<Grade> {
   grid = (state.pictures.get(id) else return []).grid
-  var found = List<Spot>(), old_verdicts = List<SetAside>()
+  var found = List<Spot>(), old_verdicts = List<SetAside?>()
   for row in state.spots.all().under(id) {
     spot = row.value()
     if spot.outcome is :reviewed(verdict) {
-      if verdict.grades is none { old_verdicts.push(SetAside(spot, verdict)) }
+      old_verdicts.push(if verdict.grades is none { SetAside(spot, verdict) } else { none })
       found.push(Spot(grid, spot.marks))
     } else {
+      old_verdicts.push(none)
       found.push(spot)
     }
   }
 
-  if old_verdicts.is_empty() { return [] }
+  if old_verdicts.all(verdict => verdict is none) { return [] }
   labelers = List.filled_by(grid.tile_count(), tile => state.labelers_of(id, tile))
   standing
-    .settle_again(grid, found, old_verdicts, tile => labelers[tile])
+    .give_in_order(grid, found, old_verdicts, tile => labelers[tile])
     .filter(spot => spot.outcome is :reviewed(_))
     .flat_map(spot => spot.grades())
 }

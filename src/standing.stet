@@ -87,8 +87,7 @@ pub fn NewSpots.new(take found: Matching, take earlier: List<SetAside>) -> NewSp
   NewSpots { found, earlier, spots }
 }
 
-// Each verdict is checked and graded as a verdict would be, in the order of the spots. `labelers`
-// has each tile's.
+// Settles each spot that has an earlier verdict which still stands. `labelers` has each tile's.
 pub fn settle_again(
   grid: Grid,
   found: [Spot],
@@ -106,34 +105,88 @@ pub fn settle_again(
     spot == found[number] or is_clear_of_gone_apples(spot, found, earlier)
   }
 
-  var spots = copy found
-  if earlier.is_empty() { return spots }
-  verdicts = verdicts_for(found, earlier)
-  atlas = Atlas(grid.tile_size, List.filled_by(found.size, number => {
-    extent_of(found[number], verdicts[number].map(at => earlier[at].rects) else [])
-  }))
+  if earlier.is_empty() { return copy found }
+  give_in_order(grid, found, verdicts_to_give(grid, found, earlier), labelers)
+}
 
+// For each spot, the earlier verdict about just its marks, unless what has changed around it ends
+// that verdict.
+fn verdicts_to_give(grid: Grid, found: [Spot], earlier: [SetAside]) -> List<SetAside?> {
+  claim result.size == found.size
+  claim every number, given in result {
+    if given is some(verdict) {
+      earlier.has(verdict)
+        and verdict.mark_ids == mark_ids_of(found[number])
+        and is_clear_of_gone_apples(found[number], found, earlier)
+    }
+  }
+
+  positions = positions_for(found, earlier)
   gone = Atlas(grid.tile_size, gone_apples(grid, found, earlier))
-  for number, spot in found {
-    verdict = earlier[verdicts[number] else continue]
-    if spot.outcome is not :disputed(_) { continue }
+  List.filled_by(found.size, number => {
+    verdict = earlier[try positions[number]]
 
     // The reviewer may have left that apple out here only because they had drawn it elsewhere.
-    if spot.marks.any(mark => not gone.overlapping(mark.rect).is_empty()) { continue }
+    if found[number].marks.any(mark => not gone.overlapping(mark.rect).is_empty()) { return none }
 
     // A correction may have made the picture smaller.
-    if not verdict.rects.all(rect => grid.picture().contains(rect)) { continue }
-    var others = Neighbors { region: atlas.extents[number] }
-    for other in atlas.overlapping(others.region) {
-      if other != number { others.add(spots[other]) }
-    }
+    if not verdict.rects.all(rect => grid.picture().contains(rect)) { return none }
+    some(verdict)
+  })
+}
 
+// Gives each disputed spot its verdict, if it has one, as a reviewer would who took them in order.
+// So each is graded against those before it, and refused if it has an apple that's agreed already.
+pub fn give_in_order(
+  grid: Grid,
+  found: [Spot],
+  verdicts: [SetAside?],
+  labelers: fn(Int) -> List<Text>,
+) -> List<Spot> {
+  require verdicts.size == found.size
+  claim result.size == found.size
+  claim every id: MarkId {
+    result.sum(spot => spot.marks.count(mark => mark.id == id))
+      == found.sum(spot => spot.marks.count(mark => mark.id == id))
+  }
+
+  claim every number, spot in result { is_kept_or_given(found[number], spot, verdicts[number]) }
+
+  var spots = copy found
+  atlas = Atlas(grid.tile_size, List.filled_by(found.size, number => {
+    extent_of(found[number], verdicts[number]?.rects else [])
+  }))
+
+  for number, spot in found {
+    verdict = verdicts[number] else continue
+    if spot.outcome is not :disputed(_) { continue }
+    others = neighbors_of(spots, atlas, number)
     if others.find_agreed(verdict.rects) is not none { continue }
     grades = others.grade(grid, spot, verdict.rects, labelers)
     spots[number].review(grid, verdict.reviewer, verdict.rects, grades)
   }
 
   spots
+}
+
+pub spec fn is_kept_or_given(found: Spot, spot: Spot, given: SetAside?) -> Bool {
+  spot.marks == found.marks
+    and (spot == found
+      or (found.outcome is :disputed(_)
+        and spot.outcome is :reviewed(verdict)
+        and given is some(kept)
+        and kept.reviewer == verdict.reviewer
+        and kept.rects == verdict.rects))
+}
+
+// What the other spots have within this one's extent. `atlas` has each spot's.
+fn neighbors_of(spots: [Spot], atlas: Atlas, number: Size) -> Neighbors {
+  var others = Neighbors { region: atlas.extents[number] }
+  for other in atlas.overlapping(others.region) {
+    if other != number { others.add(spots[other]) }
+  }
+
+  others
 }
 
 fn gone_apples(grid: Grid, found: [Spot], earlier: [SetAside]) -> List<Rect> {
@@ -166,7 +219,7 @@ fn has_alike(atlas: Atlas, rect: Rect) -> Bool {
 }
 
 // For each spot, the position of the verdict about just its marks, if there is one.
-fn verdicts_for(spots: [Spot], verdicts: [SetAside]) -> List<Size?> {
+fn positions_for(spots: [Spot], verdicts: [SetAside]) -> List<Size?> {
   claim result.size == spots.size
   claim every number, position in result {
     if position is some(at) {
