@@ -38,24 +38,23 @@ fn reject(caller: Manager, request: Request, id: Str, rejection: Rejection) -> R
 // out. Each still has its spot and its picture's size, so there's no question of whether it stands.
 pub fn regrade_old_verdicts(state: State, id: Str) -> List<Grade> {
   grid = (state.pictures.get(id) else return []).grid
+  if not state.spots.all().under(id).any(row => has_old_verdict(row.value())) { return [] }
   var found = List<Spot>(), old_verdicts = List<SetAside?>()
   for row in state.spots.all().under(id) {
     spot = row.value()
-    if spot.outcome is :reviewed(verdict) {
-      old_verdicts.push(if verdict.grades is none { SetAside(spot, verdict) } else { none })
-      found.push(Spot(grid, spot.marks))
-    } else {
-      old_verdicts.push(none)
-      found.push(spot)
-    }
+    old_verdicts.push(if has_old_verdict(spot) { SetAside.of(spot) } else { none })
+    found.push(if spot.outcome is :reviewed(_) { Spot(grid, spot.marks) } else { spot })
   }
 
-  if old_verdicts.all(verdict => verdict is none) { return [] }
   labelers = List.filled_by(grid.tile_count(), tile => state.labelers_of(id, tile))
   standing
     .give_in_order(grid, found, old_verdicts, tile => labelers[tile])
     .filter(spot => spot.outcome is :reviewed(_))
     .flat_map(spot => spot.grades())
+}
+
+fn has_old_verdict(spot: Spot) -> Bool {
+  spot.outcome is :reviewed(verdict) and verdict.grades is none
 }
 
 // Returns the picture as it is afterward.

@@ -5,19 +5,16 @@ import ./geometry { Rect, hull }
 import ./marks { MarkId, are_alike }
 import ./matching { Matching, is_as_drawn, was_drawn }
 import ./neighbors { Neighbors }
-import ./spots { Spot, Verdict }
+import ./spots { Spot }
 import ./tiling { Grid }
 
 // A verdict as it's kept once a rejection has removed its spot, with the marks that it was about.
 pub data SetAside { mark_ids: List<MarkId>, reviewer: Text, rects: List<Rect> }
 pub SetAside is store.Row { mark_ids as "boxes" }
 
-pub fn SetAside.new(spot: Spot, verdict: Verdict) -> SetAside {
-  SetAside { mark_ids: mark_ids_of(spot), reviewer: verdict.reviewer, rects: verdict.rects }
-}
-
 pub fn SetAside.of(spot: Spot) -> SetAside? {
-  if spot.outcome is :reviewed(verdict) { SetAside(spot, verdict) } else { none }
+  :reviewed(verdict) = spot.outcome else return none
+  SetAside { mark_ids: mark_ids_of(spot), reviewer: verdict.reviewer, rects: verdict.rects }
 }
 
 fn mark_ids_of(spot: Spot) -> List<MarkId> { spot.marks.map(mark => mark.id).sorted() }

@@ -88,7 +88,7 @@ test "after a rejection, every apple under a disputed box is listed, and no more
     label(edit state, "cy", careless(edit rng, apples))
     match_now(edit state)
     missing = apples.filter(apple => not state.lists(apple))
-    stood += state.verdicts_to_set_aside("a").size
+    stood += state.spots.all().values().count(spot => spot.outcome is :reviewed(_))
     for spot in state.settle_all(apples).filter(spot => before.has(spot.marks)) {
       asked_again += 1
       expect missing.any(apple => touches(spot, apple))

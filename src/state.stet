@@ -267,9 +267,9 @@ fn are_verdicts_kept(before: State, after: State) -> Bool {
   by_picture = after.pictures.all_changes(before.pictures, (id, _, new_picture) => {
     if new_picture is none { return not after.set_aside.has(id) }
     match (before.is_matched(id), after.is_matched(id)) {
-      (true, false) => after.set_aside_in(id) == before.verdicts_to_set_aside(id)
+      (true, false) => after.set_aside_in(id) == verdicts_in_spots(before, id)
       (false, true) if before.has_rejection(id) => not after.set_aside.has(id)
-        and Set.of(before.set_aside_in(id)).has_all(Set.of(after.verdicts_to_set_aside(id)))
+        and Set.of(before.set_aside_in(id)).has_all(Set.of(verdicts_in_spots(after, id)))
       else => true
     }
   })
@@ -282,8 +282,10 @@ fn are_verdicts_kept(before: State, after: State) -> Bool {
   by_picture and by_row
 }
 
-pub fn State.verdicts_to_set_aside(self, id: Str) -> List<SetAside> {
-  @spots.all().under(id).filter_map(row => SetAside.of(row.value()))
+// This is how the rule checks `reject_reports`, which gets its verdicts from the spots that it has
+// removed. Calling this there would read them all twice.
+fn verdicts_in_spots(state: State, id: Str) -> List<SetAside> {
+  state.spots.all().under(id).filter_map(row => SetAside.of(row.value()))
 }
 
 fn are_tiles_queued(before: State, after: State) -> Bool {
