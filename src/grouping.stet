@@ -1,7 +1,12 @@
 // Gathers a picture's marks into groups, each of which is about one apple or one disagreement.
 //
-// Each mark is linked to the one that's most like it in each other report. Where several are
-// equally like it, it's linked to them all. So no tie is broken by a name or by an order.
+// Reports are compared two at a time, and any of three rules can link a mark of one to a mark of
+// the other:
+// - One is the other's best match (`BestMatches.accept`).
+// - They could be two tiles' pieces of one apple (`could_continue`).
+// - One may be a slice of the other, and nothing else accounts for it (`Slices.in_doubt`).
+//
+// A group is all the marks that links connect. No rule breaks a tie by a name or by an order.
 import graph
 import ./geometry { hull }
 import ./marks { Mark, MarkId, alike, related }
@@ -40,53 +45,72 @@ fn group_numbers(grid: Grid, marks: [Mark]) -> Map<MarkId, Size> {
   numbers
 }
 
-// Two marks, by their positions in two reports.
+// Two marks, by their positions in reports A and B.
 data Link { a: Size, b: Size, likeness: Int }
+
+fn links(grid: Grid, a_marks: [Mark], b_marks: [Mark]) -> List<Link> {
+  (candidates, best) = compare(a_marks, b_marks)
+  slices = Slices(grid, a_marks, b_marks, candidates)
+  var joined = candidates
+  joined.retain(link => {
+    (a, b) = (a_marks[link.a], b_marks[link.b])
+    could_continue(a, b, link.likeness) or best.accept(link, a, b)
+  })
+
+  joined.append(slices.in_doubt(joined))
+  joined
+}
+
+// The likeness of each mark's best match in the other report.
+data BestMatches { of_a: List<Int>, of_b: List<Int> }
+
+// Finds the marks that may be about the same apple, from which the rules choose their links.
+fn compare(a_marks: [Mark], b_marks: [Mark]) -> (List<Link>, BestMatches) {
+  var candidates = List<Link>()
+  var of_a = List.filled(a_marks.size, 0), of_b = List.filled(b_marks.size, 0)
+  for a, a_mark in a_marks {
+    for b, b_mark in b_marks {
+      likeness = a_mark.likeness(b_mark)
+      if likeness < related { continue }
+      candidates.push(Link { a, b, likeness })
+      of_a[a] = max(of_a[a], likeness)
+      of_b[b] = max(of_b[b], likeness)
+    }
+  }
+
+  (candidates, BestMatches { of_a, of_b })
+}
 
 // Two marks are linked if each is the other's best match. A mark is also linked to a best match
 // that prefers another, if it's mostly inside it. That's how two apples meet the one box around
-// both, while an apple that's only next to another is left apart.
-fn links(grid: Grid, ours: [Mark], theirs: [Mark]) -> List<Link> {
-  var found = List<Link>()
-  var our_best = List.filled(ours.size, 0), their_best = List.filled(theirs.size, 0)
-  for a, our in ours {
-    for b, their in theirs {
-      likeness = our.likeness(their)
-      if likeness < related { continue }
-      found.push(Link { a, b, likeness })
-      our_best[a] = max(our_best[a], likeness)
-      their_best[b] = max(their_best[b], likeness)
-    }
+// both, while an apple that's only next to another is left apart. In a tie, each is a best match.
+fn BestMatches.accept(self, link: Link, a: Mark, b: Mark) -> Bool {
+  match (link.likeness == @of_a[link.a], link.likeness == @of_b[link.b]) {
+    (true, true) => true
+    (true, false) => a.rect.is_mostly_in(b.rect)
+    (false, true) => b.rect.is_mostly_in(a.rect)
+    (false, false) => false
   }
-
-  // Tiles that meet only at a corner show too little of the same apples to tell whose a slice is.
-  (our_tile, their_tile) = (ours[0].id.tile, theirs[0].id.tile)
-  slices = if our_tile != their_tile and grid.are_in_line(our_tile, their_tile) {
-    Slices {
-      ours: found.filter(link => may_be_slice_of(ours[link.a], theirs[link.b])),
-      theirs: found.filter(link => may_be_slice_of(theirs[link.b], ours[link.a])),
-    }
-  } else {
-    Slices {}
-  }
-
-  found.retain(link => {
-    (our, their) = (ours[link.a], theirs[link.b])
-    if could_continue(our, their, link.likeness) { return true }
-    match (link.likeness == our_best[link.a], link.likeness == their_best[link.b]) {
-      (true, true) => true
-      (true, false) => our.rect.is_mostly_in(their.rect)
-      (false, true) => their.rect.is_mostly_in(our.rect)
-      (false, false) => false
-    }
-  })
-
-  found.append(slices.in_doubt(found))
-  found
 }
 
-// The links on which our mark may be a slice of theirs, and those on which theirs may be of ours.
-data Slices { ours: List<Link> = [], theirs: List<Link> = [] }
+// Two tiles' pieces are compared only where the tiles overlap. If two apples both cross that, a
+// piece is often more like the other apple's than its own, so the best match can't be trusted.
+fn could_continue(a: Mark, b: Mark, likeness: Int) -> Bool {
+  a.id.tile != b.id.tile and a.is_cut() and b.is_cut() and likeness >= alike
+}
+
+// The links on which A's mark may be a slice of B's, and those on which B's may be a slice of A's.
+data Slices { a_of_b: List<Link> = [], b_of_a: List<Link> = [] }
+
+fn Slices.new(grid: Grid, a_marks: [Mark], b_marks: [Mark], candidates: [Link]) -> Slices {
+  // Tiles that meet only at a corner show too little of the same apples to tell whose a slice is.
+  (a_tile, b_tile) = (a_marks[0].id.tile, b_marks[0].id.tile)
+  if a_tile == b_tile or not grid.are_in_line(a_tile, b_tile) { return Slices {} }
+  Slices {
+    a_of_b: candidates.filter(link => may_be_slice_of(a_marks[link.a], b_marks[link.b])),
+    b_of_a: candidates.filter(link => may_be_slice_of(b_marks[link.b], a_marks[link.a])),
+  }
+}
 
 // Most of the whole lies beyond the slice's cut, and three quarters of the slice lie inside the
 // whole, as far as the whole's own cut.
@@ -99,24 +123,21 @@ fn may_be_slice_of(slice: Mark, whole: Mark) -> Bool {
 // apples. So a slice is accounted for only if it's joined to a mark that can't be the slice of some
 // other. If not, it's linked to all that it may be a slice of, and a reviewer gets them together.
 fn Slices.in_doubt(self, joined: [Link]) -> List<Link> {
-  if @ours.is_empty() and @theirs.is_empty() { return [] }
-  (by_ours, by_theirs) = (@ours.group_by(link => link.a), @theirs.group_by(link => link.b))
-  var our_sure = Set<Size>(), their_sure = Set<Size>()
+  if @a_of_b.is_empty() and @b_of_a.is_empty() { return [] }
+  wholes_of_a = @a_of_b.group_by(link => link.a)
+  wholes_of_b = @b_of_a.group_by(link => link.b)
+  var accounted_a = Set<Size>(), accounted_b = Set<Size>()
   for link in joined {
-    if not has_another(by_theirs, link.b, link) { our_sure.add(link.a) }
-    if not has_another(by_ours, link.a, link) { their_sure.add(link.b) }
+    if not may_be_slice_of_another(wholes_of_b, link.b, link) { accounted_a.add(link.a) }
+    if not may_be_slice_of_another(wholes_of_a, link.a, link) { accounted_b.add(link.b) }
   }
 
-  @ours.filter(link => not our_sure.has(link.a))
-    + @theirs.filter(link => not their_sure.has(link.b))
+  @a_of_b.filter(link => not accounted_a.has(link.a))
+    + @b_of_a.filter(link => not accounted_b.has(link.b))
 }
 
-fn has_another(links_by_mark: Map<Size, List<Link>>, mark: Size, link: Link) -> Bool {
-  links_by_mark.get(mark) is some(its) and its.any(other => other != link)
-}
-
-// Two tiles' pieces are compared only where the tiles overlap. If two apples both cross that, a
-// piece is often more like the other apple's than its own, so the best match can't be trusted.
-fn could_continue(a: Mark, b: Mark, likeness: Int) -> Bool {
-  a.id.tile != b.id.tile and a.is_cut() and b.is_cut() and likeness >= alike
+// Whether the mark may be a slice of any but the one that `joined` links it to. `wholes` has each
+// mark's links to those that it may be a slice of.
+fn may_be_slice_of_another(wholes: Map<Size, List<Link>>, mark: Size, joined: Link) -> Bool {
+  wholes.get(mark) is some(its) and its.any(link => link != joined)
 }

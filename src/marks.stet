@@ -55,10 +55,10 @@ pub fn Mark.likeness_to(self, apple: Rect) -> Int {
   likeness_within(@rect, @window, apple, everywhere)
 }
 
-// Whether this is a fair drawing of what its tile shows of the apple. A thin slice of a round apple
-// is much shorter than the apple, so a slice only has to lie inside it.
+// Whether this is a fair drawing of what its tile shows of the apple. The edge of a round apple is
+// much shorter than the apple, so if most of it is cut off, the mark only has to lie inside it.
 pub fn Mark.fits(self, grid: Grid, apple: Rect) -> Bool {
   if @likeness_to(apple) >= alike { return true }
-  is_slice = @is_cut() and not apple.is_mostly_in(grid.tile(@id.tile))
-  is_slice and @rect.is_mostly_in(apple)
+  is_mostly_cut_off = @is_cut() and not apple.is_mostly_in(grid.tile(@id.tile))
+  is_mostly_cut_off and @rect.is_mostly_in(apple)
 }

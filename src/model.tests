@@ -58,11 +58,11 @@ fn likeness(a: Drawn, b: Drawn) -> Int { thousandths(b.part_of(a.sides), a.part_
 fn Drawn.is_piece(self) -> Bool { [0, 1, 2, 3].any(side => is_cut(@tile, @sides, side)) }
 
 fn Drawn.fits(self, apple: Sides) -> Bool {
-  is_slice = @is_piece() and not is_half_in(apple, tile_sides(@tile))
-  thousandths(@sides, @part_of(apple)) >= 500 or (is_slice and is_half_in(@sides, apple))
+  is_mostly_cut_off = @is_piece() and not is_half_in(apple, tile_sides(@tile))
+  thousandths(@sides, @part_of(apple)) >= 500 or (is_mostly_cut_off and is_half_in(@sides, apple))
 }
 
-fn Drawn.is_slice_of(self, other: Drawn) -> Bool { @is_piece() and is_half_in(@sides, other.sides) }
+fn Drawn.is_piece_in(self, other: Drawn) -> Bool { @is_piece() and is_half_in(@sides, other.sides) }
 
 fn is_same_report(a: Drawn, b: Drawn) -> Bool { a.tile == b.tile and a.labeler == b.labeler }
 
@@ -156,7 +156,7 @@ fn outcome_of(spot: [Drawn]) -> Text {
     for b in averages {
       is_diagonal = a.tile + b.tile == 3
       if is_diagonal or area(common(a.sides, b.sides)) == 0 or likeness(a, b) >= 500 { continue }
-      if not a.is_slice_of(b) and not b.is_slice_of(a) { return "outline" }
+      if not a.is_piece_in(b) and not b.is_piece_in(a) { return "outline" }
     }
   }
 
