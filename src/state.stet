@@ -99,115 +99,25 @@ pub State is saved_state.Stored {
   keeps_jobs = true
 
   fn rules(before: State, after: State, edit tx: Tx) {
-    // A new table won't compile until it's listed here.
-    State { pictures, tile_jobs, reports, spots, dispute_jobs, tallies: _, set_aside: _ } = after
+    // A new table won't compile until it's listed here, so that its rules aren't forgotten.
+    State {
+      pictures: _,
+      tile_jobs: _,
+      reports: _,
+      spots: _,
+      dispute_jobs: _,
+      tallies: _,
+      set_aside: _,
+    } = after
 
-    // Only a manager disables anyone, so this leaves the team at least one.
-    stays_enabled = tx.role != Role.manager.rank or tx.members.get(tx.user_id)?.disabled != true
-    tx.guard_rule("a manager is still enabled after their own change", stays_enabled)
+    guard_managers(before, after, edit tx)
+    guard_pictures(before, after, edit tx)
+    guard_reports(before, after, edit tx)
+    guard_spots(before, after, edit tx)
+    guard_queues(before, after, edit tx)
 
-    by_manager = pictures.all_changes(before.pictures, (_, old_picture, new_picture) => {
-      (old_picture is not none and new_picture is not none) or tx.role == Role.manager.rank
-    })
-
-    tx.guard_rule("only a manager adds or removes a picture", by_manager)
-
-    paused_by_manager = pictures.all_changes(before.pictures, (_, old_picture, new_picture) => {
-      old_picture?.is_paused == new_picture?.is_paused or tx.role == Role.manager.rank
-    })
-
-    tx.guard_rule("only a manager pauses or resumes a picture", paused_by_manager)
-
-    rejected_by_manager = pictures.all_changes(before.pictures, (_, old_picture, new_picture) => {
-      old_picture?.rejected == new_picture?.rejected or tx.role == Role.manager.rank
-    })
-
-    tx.guard_rule("only a manager rejects a labeler", rejected_by_manager)
-
-    corrected_by_manager = pictures.all_changes(before.pictures, (_, old_picture, new_picture) => {
-      is_same = old_picture?.url == new_picture?.url and old_picture?.grid == new_picture?.grid
-      is_same or tx.role == Role.manager.rank
-    })
-
-    tx.guard_rule("only a manager corrects a picture", corrected_by_manager)
-
-    in_order = pictures.all_changes(before.pictures, (id, old_picture, new_picture) => {
-      was = old_picture else return not after.is_matched(id)
-      picture = new_picture else return before.tile_jobs.count_under(id) > 0
-      if picture == Picture { ..was, is_paused: picture.is_paused } { return true }
-      if picture == Picture { ..was, url: picture.url, grid: picture.grid } { return true }
-      if is_rejection(was, picture) { return tile_jobs.count_under(id) > 0 }
-      picture == Picture { ..was, is_matched: true } and tile_jobs.count_under(id) == 0
-    })
-
-    tx.guard_rule("a picture is withdrawn only before its last report, or matched after", in_order)
-
-    tiles_stay = do_worked_tiles_stay(before, after)
-    tx.guard_rule("a tile that's reported or held keeps its region", tiles_stay)
-
-    by_labeler = reports.all_changes(before.reports, (_, _, new_report) => {
-      new_report is none or tx.role == Role.labeler.rank
-    })
-
-    tx.guard_rule("only a labeler reports", by_labeler)
-
-    by_holder = reports.all_changes(
-      before.reports,
-      ((id, tile, labeler), old_report, new_report) => {
-        if new_report is none {
-          is_withdrawn = not pictures.has(id) and not before.is_matched(id)
-          return is_withdrawn or is_rejected(pictures, id, labeler)
-        }
-
-        is_held = before.tile_jobs.get((id, tile)) is some(job) and job.is_held_by(labeler)
-        old_report is none and is_held and labeler == tx.user_id
-      },
-    )
-
-    tx.guard_rule(
-      "a report is made by its tile's holder, and stays unless it's withdrawn or rejected",
-      by_holder,
-    )
-
-    matched_once = spots.all_changes(before.spots, ((id, _), old_spot, _) => {
-      old_spot is not none
-        or (not before.is_matched(id) and after.is_matched(id) and tile_jobs.count_under(id) == 0)
-    })
-
-    tx.guard_rule("a picture is matched once, after all its tiles are done", matched_once)
-
-    by_reviewer = spots.all_changes(before.spots, (key, old_spot, new_spot) => {
-      spot = new_spot else return not after.is_matched(key.0)
-      :reviewed(verdict) = spot.outcome else return old_spot is none
-      if old_spot is none { return before.has_rejection(key.0) }  // See `are_verdicts_kept`.
-      is_open = old_spot is some(was) and was.outcome is :disputed(_) and was.marks == spot.marks
-      is_held = before.dispute_jobs.get(key) is some(job) and job.is_held_by(tx.user_id)
-      is_open and is_held and verdict.reviewer == tx.user_id and tx.role >= Role.reviewer.rank
-    })
-
-    tx.guard_rule("a spot changes only when the reviewer who holds it settles it", by_reviewer)
-
-    verdicts_kept = are_verdicts_kept(before, after)
-    tx.guard_rule("only a verdict from before a rejection stands, and just once", verdicts_kept)
-
-    tiles_queued = are_tiles_queued(before, after)
-    tx.guard_rule("a tile is queued until it has two reports", tiles_queued)
-
-    disputes_queued = are_disputes_queued(before, after)
-    tx.guard_rule("a spot is queued just while it's disputed", disputes_queued)
-
-    none_held = are_paused_jobs_free(before, after, before.tile_jobs, tile_jobs)
-      and are_paused_jobs_free(before, after, before.dispute_jobs, dispute_jobs)
-    tx.guard_rule("nobody holds a job of a paused picture", none_held)
-
-    rejected_are_out = are_rejected_out(before, after)
-    tx.guard_rule("a rejected labeler has no report, tile or spot in the picture", rejected_are_out)
-
-    // These never run, and are proved of every route and job.
+    // A `proved require` never runs, and is proved of every route and job.
     if not tx.skips_proof {
-      proved require if before.is_valid() { in_order }
-      proved require if before.is_valid() { by_holder }
-      proved require if before.is_valid() { matched_once }
       proved require if before.is_valid() { no_tile_moves_under_a_labeler(before, after) }
 
       // One line for each part of `is_valid`, which is too large to prove at once.
@@ -226,6 +136,56 @@ pub State is saved_state.Stored {
   }
 }
 
+fn guard_managers(before: State, after: State, edit tx: Tx) {
+  if tx.role == Role.manager.rank {
+    // Only a manager disables anyone, so this leaves the team at least one.
+    stays_enabled = tx.members.get(tx.user_id)?.disabled != true
+    tx.guard_rule("a manager is still enabled after their own change", stays_enabled)
+  } else {
+    tx.guard_rule("only a manager adds or removes a picture", is_kept(before, after, _ => true))
+    tx.guard_rule(
+      "only a manager pauses or resumes a picture",
+      is_kept(before, after, it => it.is_paused),
+    )
+    tx.guard_rule("only a manager rejects a labeler", is_kept(before, after, it => it.rejected))
+    tx.guard_rule(
+      "only a manager corrects a picture",
+      is_kept(before, after, it => (it.url, it.grid)),
+    )
+  }
+}
+
+// Whether every picture has this part as it was. One that's added or removed doesn't.
+fn is_kept<T: Equal + Owned>(before: State, after: State, part: fn(Picture) -> T) -> Bool {
+  after.pictures.all_changes(before.pictures, (_, old_picture, new_picture) => {
+    old_picture.map(part) == new_picture.map(part)
+  })
+}
+
+fn guard_pictures(before: State, after: State, edit tx: Tx) {
+  is_followed = do_pictures_follow_their_stages(before, after)
+  tx.guard_rule("a picture is withdrawn only before its last report, or matched after", is_followed)
+  proved require if not tx.skips_proof and before.is_valid() { is_followed }
+
+  tx.guard_rule(
+    "a tile that's reported or held keeps its region",
+    do_worked_tiles_stay(before, after),
+  )
+}
+
+// A picture is labeled and then matched, and only a rejection takes it back. It can be paused or
+// corrected at any stage.
+fn do_pictures_follow_their_stages(before: State, after: State) -> Bool {
+  after.pictures.all_changes(before.pictures, (id, old_picture, new_picture) => {
+    was = old_picture else return not after.is_matched(id)
+    picture = new_picture else return before.tile_jobs.count_under(id) > 0
+    if picture == Picture { ..was, is_paused: picture.is_paused } { return true }
+    if picture == Picture { ..was, url: picture.url, grid: picture.grid } { return true }
+    if is_rejection(was, picture) { return after.tile_jobs.count_under(id) > 0 }
+    picture == Picture { ..was, is_matched: true } and after.tile_jobs.count_under(id) == 0
+  })
+}
+
 // Whether one more labeler is rejected, and the picture is to be matched again.
 fn is_rejection(was: Picture, picture: Picture) -> Bool {
   labeler = picture.rejected.last() else return false
@@ -242,24 +202,69 @@ fn do_worked_tiles_stay(before: State, after: State) -> Bool {
   })
 }
 
-fn are_rejected_out(before: State, after: State) -> Bool {
-  by_picture = after.pictures.all_changes(before.pictures, (id, old_picture, new_picture) => {
-    picture = new_picture else return true
-    if old_picture is none or old_picture?.rejected == some(picture.rejected) { return true }
-    jobs = after.tile_jobs.all().under(id).values()
-    after.spots.count_under(id) == 0 and picture.rejected.all(labeler => {
-      after.reports.count_by(it => it.labeler_and_picture, (labeler, id)) == 0
-        and not jobs.any(job => job.is_held_by(labeler))
-    })
-  })
+fn guard_reports(before: State, after: State, edit tx: Tx) {
+  if tx.role != Role.labeler.rank {
+    tx.guard_rule("only a labeler reports", is_no_report_made(before, after))
+  }
 
-  // Only a tile's holder can report it.
-  by_job = after.tile_jobs.all_changes(before.tile_jobs, ((id, _), _, new_job) => {
-    job = new_job else return true
-    not job.holds.any(hold => is_rejected(after.pictures, id, hold.worker))
-  })
+  by_holders = are_reports_by_holders(before, after, tx.user_id)
+  tx.guard_rule(
+    "a report is made by its tile's holder, and stays unless it's withdrawn or rejected",
+    by_holders,
+  )
 
-  by_picture and by_job
+  proved require if not tx.skips_proof and before.is_valid() { by_holders }
+}
+
+fn is_no_report_made(before: State, after: State) -> Bool {
+  after.reports.all_changes(before.reports, (_, _, new_report) => new_report is none)
+}
+
+fn are_reports_by_holders(before: State, after: State, caller: Str) -> Bool {
+  after.reports.all_changes(before.reports, ((id, tile, labeler), old_report, new_report) => {
+    if new_report is none {
+      is_withdrawn = not after.pictures.has(id) and not before.is_matched(id)
+      return is_withdrawn or is_rejected(after.pictures, id, labeler)
+    }
+
+    is_held = before.tile_jobs.get((id, tile)) is some(job) and job.is_held_by(labeler)
+    old_report is none and is_held and labeler == caller
+  })
+}
+
+fn guard_spots(before: State, after: State, edit tx: Tx) {
+  by_matching = are_spots_added_by_matching(before, after)
+  tx.guard_rule("a picture is matched once, after all its tiles are done", by_matching)
+  proved require if not tx.skips_proof and before.is_valid() { by_matching }
+
+  tx.guard_rule(
+    "a spot changes only when the reviewer who holds it settles it",
+    are_spots_settled_by_holders(before, after, tx.user_id, tx.role),
+  )
+  tx.guard_rule(
+    "only a verdict from before a rejection stands, and just once",
+    are_verdicts_kept(before, after),
+  )
+}
+
+fn are_spots_added_by_matching(before: State, after: State) -> Bool {
+  after.spots.all_changes(before.spots, ((id, _), old_spot, _) => {
+    old_spot is not none
+      or (not before.is_matched(id)
+        and after.is_matched(id)
+        and after.tile_jobs.count_under(id) == 0)
+  })
+}
+
+fn are_spots_settled_by_holders(before: State, after: State, caller: Str, rank: Int) -> Bool {
+  after.spots.all_changes(before.spots, (key, old_spot, new_spot) => {
+    spot = new_spot else return not after.is_matched(key.0)
+    :reviewed(verdict) = spot.outcome else return old_spot is none
+    if old_spot is none { return before.has_rejection(key.0) }  // See `are_verdicts_kept`.
+    is_open = old_spot is some(was) and was.outcome is :disputed(_) and was.marks == spot.marks
+    is_held = before.dispute_jobs.get(key) is some(job) and job.is_held_by(caller)
+    is_open and is_held and verdict.reviewer == caller and rank >= Role.reviewer.rank
+  })
 }
 
 // A rejection sets a picture's verdicts aside, and the next matching may use only those.
@@ -286,6 +291,16 @@ fn are_verdicts_kept(before: State, after: State) -> Bool {
 // removed. Calling this there would read them all twice.
 fn verdicts_in_spots(state: State, id: Str) -> List<SetAside> {
   state.spots.all().under(id).filter_map(row => SetAside.of(row.value()))
+}
+
+fn guard_queues(before: State, after: State, edit tx: Tx) {
+  tx.guard_rule("a tile is queued until it has two reports", are_tiles_queued(before, after))
+  tx.guard_rule("a spot is queued just while it's disputed", are_disputes_queued(before, after))
+  tx.guard_rule("nobody holds a job of a paused picture", are_paused_jobs_free(before, after))
+  tx.guard_rule(
+    "a rejected labeler has no report, tile or spot in the picture",
+    are_rejected_out(before, after),
+  )
 }
 
 fn are_tiles_queued(before: State, after: State) -> Bool {
@@ -340,7 +355,12 @@ fn are_disputes_queued(before: State, after: State) -> Bool {
   by_spot and by_job
 }
 
-fn are_paused_jobs_free(before: State, after: State, old_jobs: Queue, jobs: Queue) -> Bool {
+fn are_paused_jobs_free(before: State, after: State) -> Bool {
+  is_no_paused_job_held(before, after, before.tile_jobs, after.tile_jobs)
+    and is_no_paused_job_held(before, after, before.dispute_jobs, after.dispute_jobs)
+}
+
+fn is_no_paused_job_held(before: State, after: State, old_jobs: Queue, jobs: Queue) -> Bool {
   by_picture = after.pictures.all_changes(before.pictures, (id, _, _) => {
     not is_paused(after.pictures, id) or queue.held_jobs(jobs, id).is_empty()
   })
@@ -348,6 +368,26 @@ fn are_paused_jobs_free(before: State, after: State, old_jobs: Queue, jobs: Queu
   by_job = jobs.all_changes(old_jobs, ((id, _), _, new_job) => {
     job = new_job else return true
     job.holds.is_empty() or not is_paused(after.pictures, id)
+  })
+
+  by_picture and by_job
+}
+
+fn are_rejected_out(before: State, after: State) -> Bool {
+  by_picture = after.pictures.all_changes(before.pictures, (id, old_picture, new_picture) => {
+    picture = new_picture else return true
+    if old_picture is none or old_picture?.rejected == some(picture.rejected) { return true }
+    jobs = after.tile_jobs.all().under(id).values()
+    after.spots.count_under(id) == 0 and picture.rejected.all(labeler => {
+      after.reports.count_by(it => it.labeler_and_picture, (labeler, id)) == 0
+        and not jobs.any(job => job.is_held_by(labeler))
+    })
+  })
+
+  // Only a tile's holder can report it.
+  by_job = after.tile_jobs.all_changes(before.tile_jobs, ((id, _), _, new_job) => {
+    job = new_job else return true
+    not job.holds.any(hold => is_rejected(after.pictures, id, hold.worker))
   })
 
   by_picture and by_job
