@@ -5,8 +5,8 @@ import server/verbs { Verbs }
 import ./access { Manager }
 import ./matcher
 import ./pictures { AllowedGrid, NewPicture }
-import ./queue { Job }
-import ./state { database, Picture, PictureUrl, State, no_tile_moves_under_a_labeler }
+import ./queue { Job, labelers_per_tile }
+import ./state { database, Picture, PictureUrl, State, is_matched, no_tile_moves_under_a_labeler }
 import ./tiling { Grid }
 
 pub fn add_routes(edit router: http.Router<Text>) { router.write("PATCH /pictures/:id", correct) }
@@ -83,7 +83,7 @@ fn replace_tiles(edit state: State, id: Str, was: Grid, grid: Grid) {
   // A matched picture gets no job.
   claim if succeeds
       and (old state).is_valid()
-      and state.is_matched(id)
+      and is_matched(state.pictures, id)
       and state.pictures.row(id)?.grid == some(was) {
     every tile: Int { state.tile_jobs.row((id, tile)) is none }
   }
@@ -107,7 +107,7 @@ fn replace_tiles(edit state: State, id: Str, was: Grid, grid: Grid) {
     }
 
     if tile < grid.tile_count() {
-      state.tile_jobs.put((id, tile), Job(pictures.labelers_per_tile))
+      state.tile_jobs.put((id, tile), Job(labelers_per_tile))
     } else {
       state.tile_jobs.remove((id, tile))
     }

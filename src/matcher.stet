@@ -12,7 +12,7 @@ import ./matching { Drawing, Matching, Pair }
 import ./mistakes
 import ./queue { Job }
 import ./standing { NewSpots }
-import ./state { database, State }
+import ./state { database, State, is_matched }
 import ./tiling { Grid }
 
 data Matches {}  // Each job holds a picture's id.
@@ -38,7 +38,9 @@ pub fn start_if_labeled(state: State, edit tx: Tx, id: Str) {
 // A rejection can overtake a job, which then does nothing. The picture gets another with its last
 // report, so it may also have been matched by then, or withdrawn.
 fn is_waiting(state: State, id: Str) -> Bool {
-  state.pictures.has(id) and not state.is_matched(id) and state.tile_jobs.count_under(id) == 0
+  state.pictures.has(id)
+    and not is_matched(state.pictures, id)
+    and state.tile_jobs.count_under(id) == 0
 }
 
 fn find_spots(job: jobs.Job<Text>) -> NewSpots? {

@@ -23,5 +23,5 @@ test "a matching that has been overtaken saves nothing" {
   setup.save_spots(edit state, late)
   expect state.spots.all().values() == before.spots.all().values()
   expect state.tallies.all().values() == before.tallies.all().values()
-  expect state.is_matched("a") == before.is_matched("a")
+  expect is_matched(state.pictures, "a") == is_matched(before.pictures, "a")
 }

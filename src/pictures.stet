@@ -7,12 +7,10 @@ import ./access { Manager }
 import ./accounts
 import ./geometry { Length }
 import ./paging
-import ./queue { Job, Queue }
+import ./queue { Job, Queue, labelers_per_tile }
 import ./results
-import ./state { database, Picture, PictureUrl, State }
+import ./state { database, Picture, PictureUrl, State, is_matched }
 import ./tiling { Grid, Overlap, TileSize, max_tiles }
-
-pub const labelers_per_tile = 2
 
 pub fn add_routes(edit router: http.Router<Text>) {
   router.write("POST /pictures", add)
@@ -62,13 +60,13 @@ fn status_of(state: State, id: Str) -> Status {
   }
 
   claim if state.is_valid() and result is :done {
-    state.is_matched(id) and every number: Int {
+    is_matched(state.pictures, id) and every number: Int {
       state.spots.row((id, number))?.outcome is not some(:disputed(_))
     }
   }
 
   if state.tile_jobs.count_under(id) > 0 { return :labeling }
-  if not state.is_matched(id) { return :matching }
+  if not is_matched(state.pictures, id) { return :matching }
   if state.dispute_jobs.count_under(id) > 0 { :reviewing } else { :done }
 }
 

@@ -11,6 +11,9 @@ pub data Hold { worker: Text, until: Moment }
 
 pub type Places = Int where 1 <= it <= 2
 
+// Matching works on pairs, so this can't simply be raised. The claims spell out their own 2.
+pub const labelers_per_tile = 2
+
 // A job has a place for each of the different workers that it needs.
 pub type Job {
   pub readonly places: Places,
@@ -27,8 +30,8 @@ pub Job is store.Row, Equal
 
 pub fn Job.new(places: Places) -> Job { Job { places } }
 
-// A job for two workers, which this one has done.
-pub fn Job.half_done(worker: Str) -> Job { Job { places: 2, done_by: [worker] } }
+// The job of a tile that has just this labeler's report.
+pub fn Job.half_done(labeler: Str) -> Job { Job { places: labelers_per_tile, done_by: [labeler] } }
 
 pub fn Job.is_held_by(self, worker: Str) -> Bool { @holds.any(hold => hold.worker == worker) }
 

@@ -12,7 +12,7 @@ import ./mistakes
 import ./neighbors { Neighbors, is_duplicate }
 import ./queue { JobKey }
 import ./spots { Spot }
-import ./state { database, Picture, State }
+import ./state { database, Picture, State, has_rejection }
 import ./tiling { Grid }
 
 pub fn add_routes(edit router: http.Router<Text>) {
@@ -72,7 +72,10 @@ data FirstReply is Json { picture: Text, dispute: Int, held_until: Moment }
 // A claim that repeats an idempotency key gets its first reply, whose boxes may have been rejected
 // since. Returns none if they can't have been, and otherwise the dispute as it is now.
 fn show_again(state: State, reviewer: Str, first: FirstReply) -> DisputeView? {
-  if state.pictures.has(first.picture) and not state.has_rejection(first.picture) { return none }
+  if state.pictures.has(first.picture) and not has_rejection(state.pictures, first.picture) {
+    return none
+  }
+
   dispute_view(state, (first.picture, first.dispute), reviewer, first.held_until)
 }
 

@@ -84,7 +84,7 @@ fn guard_pictures(before: State, after: State, edit tx: Tx) {
 // corrected at any stage.
 fn do_pictures_follow_their_stages(before: State, after: State) -> Bool {
   after.pictures.all_changes(before.pictures, (id, old_picture, new_picture) => {
-    was = old_picture else return not after.is_matched(id)
+    was = old_picture else return not is_matched(after.pictures, id)
     picture = new_picture else return before.tile_jobs.count_under(id) > 0
     if picture == Picture { ..was, is_paused: picture.is_paused } { return true }
     if picture == Picture { ..was, url: picture.url, grid: picture.grid } { return true }
@@ -130,7 +130,7 @@ fn is_no_report_made(before: State, after: State) -> Bool {
 fn are_reports_by_holders(before: State, after: State, caller: Str) -> Bool {
   after.reports.all_changes(before.reports, ((id, tile, labeler), old_report, new_report) => {
     if new_report is none {
-      is_withdrawn = not after.pictures.has(id) and not before.is_matched(id)
+      is_withdrawn = not after.pictures.has(id) and not is_matched(before.pictures, id)
       return is_withdrawn or is_rejected(after.pictures, id, labeler)
     }
 
@@ -157,17 +157,19 @@ fn guard_spots(before: State, after: State, edit tx: Tx) {
 fn are_spots_added_by_matching(before: State, after: State) -> Bool {
   after.spots.all_changes(before.spots, ((id, _), old_spot, _) => {
     old_spot is not none
-      or (not before.is_matched(id)
-        and after.is_matched(id)
+      or (not is_matched(before.pictures, id)
+        and is_matched(after.pictures, id)
         and after.tile_jobs.count_under(id) == 0)
   })
 }
 
 fn are_spots_settled_by_holders(before: State, after: State, caller: Str, rank: Int) -> Bool {
   after.spots.all_changes(before.spots, (key, old_spot, new_spot) => {
-    spot = new_spot else return not after.is_matched(key.0)
+    spot = new_spot else return not is_matched(after.pictures, key.0)
     :reviewed(verdict) = spot.outcome else return old_spot is none
-    if old_spot is none { return before.has_rejection(key.0) }  // See `are_verdicts_kept`.
+
+    // See `are_verdicts_kept`.
+    if old_spot is none { return has_rejection(before.pictures, key.0) }
     is_open = old_spot is some(was) and was.outcome is :disputed(_) and was.marks == spot.marks
     is_held = before.dispute_jobs.get(key) is some(job) and job.is_held_by(caller)
     is_open and is_held and verdict.reviewer == caller and rank >= Role.reviewer.rank
@@ -178,17 +180,20 @@ fn are_spots_settled_by_holders(before: State, after: State, caller: Str, rank: 
 fn are_verdicts_kept(before: State, after: State) -> Bool {
   by_picture = after.pictures.all_changes(before.pictures, (id, _, new_picture) => {
     if new_picture is none { return not after.set_aside.has(id) }
-    match (before.is_matched(id), after.is_matched(id)) {
+    match (is_matched(before.pictures, id), is_matched(after.pictures, id)) {
       (true, false) => after.set_aside_in(id) == verdicts_in_spots(before, id)
-      (false, true) if before.has_rejection(id) => not after.set_aside.has(id)
+      (false, true) if has_rejection(before.pictures, id) => not after.set_aside.has(id)
         and Set.of(before.set_aside_in(id)).has_all(Set.of(verdicts_in_spots(after, id)))
       else => true
     }
   })
 
   by_row = after.set_aside.all_changes(before.set_aside, (id, _, new_verdicts) => {
-    if new_verdicts is none { return after.is_matched(id) or not after.pictures.has(id) }
-    before.is_matched(id) and not after.is_matched(id)
+    if new_verdicts is none {
+      return is_matched(after.pictures, id) or not after.pictures.has(id)
+    }
+
+    is_matched(before.pictures, id) and not is_matched(after.pictures, id)
   })
 
   by_picture and by_row
@@ -241,10 +246,11 @@ fn is_same_but_for_holds(old_job: Job?, new_job: Job?) -> Bool {
 fn State.is_tile_accounted_for(self, id: Str, tile: Int) -> Bool {
   reported = @reports.count_under((id, tile))
   exists = @pictures.get(id) is some(picture) and 0 <= tile < picture.grid.tile_count()
-  job = @tile_jobs.get((id, tile)) else return reported == if exists { 2 } else { 0 }
+  job = @tile_jobs.get((id, tile))
+    else return reported == if exists { labelers_per_tile } else { 0 }
   exists
-    and job.places == 2
-    and reported == job.done_by.size < 2
+    and job.places == labelers_per_tile
+    and reported == job.done_by.size < labelers_per_tile
     and job.done_by.all(labeler => @reports.has((id, tile, labeler)))
 }
 

@@ -6,7 +6,7 @@ import ./helpers { two_tiles }
 import ./labeling
 import ./matcher
 import ./matching { Matching }
-import ./queue { Job, JobKey }
+import ./queue { Job, JobKey, labelers_per_tile }
 import ./rejecting
 import ./reviewing
 import ./standing { NewSpots }
@@ -20,7 +20,7 @@ pub fn matched_picture(grid: Grid, draw: fn(Str, Rect) -> List<Box>) -> State {
   var state = State {}
   state.pictures.insert("a", Picture { url: "a", grid })
   for tile in 0..grid.tile_count() {
-    state.tile_jobs.insert(("a", tile), Job(2))
+    state.tile_jobs.insert(("a", tile), Job(labelers_per_tile))
     for labeler in ["ann", "bo"] { label(edit state, labeler, draw(labeler, grid.tile(tile))) }
   }
 

@@ -9,7 +9,7 @@ import ./access { Role }
 import ./geometry { Rect }
 import ./grading { Tally }
 import ./marks { MarkId }
-import ./queue { Job, Queue }
+import ./queue { Job, Queue, labelers_per_tile }
 import ./spots { Spot }
 import ./standing { SetAside }
 import ./tiling { Grid }
@@ -40,7 +40,14 @@ pub PictureIndexes is store.Indexes<Text, Picture> {
 
 pub type Pictures = store.Table<Text, Picture, store.InMemory, PictureIndexes>
 
+// These take just the table, so that code which is editing a queue of the same State can call them.
+pub fn is_matched(pictures: Pictures, id: Str) -> Bool { pictures.get(id)?.is_matched == true }
+
 pub fn is_paused(pictures: Pictures, id: Str) -> Bool { pictures.get(id)?.is_paused == true }
+
+pub fn has_rejection(pictures: Pictures, id: Str) -> Bool {
+  pictures.get(id) is some(picture) and not picture.rejected.is_empty()
+}
 
 pub fn is_rejected(pictures: Pictures, id: Str, labeler: Str) -> Bool {
   pictures.get(id) is some(picture) and picture.rejected.has(labeler)
@@ -78,12 +85,6 @@ pub type State {
 }
 
 pub State is store.Tables { set_aside as "rulings" }
-
-pub fn State.is_matched(self, id: Str) -> Bool { @pictures.get(id)?.is_matched == true }
-
-pub fn State.has_rejection(self, id: Str) -> Bool {
-  @pictures.get(id) is some(picture) and not picture.rejected.is_empty()
-}
 
 pub fn State.labelers_of(self, id: Str, tile: Int) -> List<Text> {
   claim every labeler: Text { result.has(labeler) == @has_report(id, tile, labeler) }

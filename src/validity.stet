@@ -30,7 +30,7 @@ pub spec fn State.tile_jobs_are_valid(self) -> Bool {
   every id: Text, tile: Int {
     if @tile_jobs.row((id, tile)) is some(job) {
       @has_tile(id, tile)
-        and not @is_matched(id)
+        and not is_matched(@pictures, id)
         and job.places == 2
         and job.done_by.size < 2
         and every labeler: Text { @has_report(id, tile, labeler) == job.done_by.has(labeler) }
@@ -60,7 +60,7 @@ pub spec fn State.disputes_are_valid(self) -> Bool {
     job = @dispute_jobs.row((id, number))
     (job is not none) == is_disputed(spot)
       and (if job is some(open) { open.places == 1 and open.done_by.is_empty() })
-      and (if spot is not none { @is_matched(id) })
+      and (if spot is not none { is_matched(@pictures, id) })
   }
 }
 
@@ -95,7 +95,7 @@ pub spec fn State.no_box_is_in_two_spots(self) -> Bool {
 
 pub spec fn State.no_box_is_lost(self) -> Bool {
   every id: Text, box: MarkId {
-    if @is_matched(id) and @drawn_box(id, box) is not none {
+    if is_matched(@pictures, id) and @drawn_box(id, box) is not none {
       any number: Int { @times_in_spot(id, number, box) > 0 }
     }
   }
