@@ -113,6 +113,13 @@ fn save(edit state: State, id: Str, new: NewSpots) {
     every number: Int { state.spots.row((id, number)) == new.spots.get(number) }
   }
 
+  // No other picture gets a spot.
+  claim every other: Text, number: Int {
+    if other != id {
+      identical(state.spots.row((other, number)), (old state).spots.row((other, number)))
+    }
+  }
+
   claim if (old state).is_valid() { state.spots_are_as_drawn() }
   claim if (old state).is_valid() { state.no_box_is_in_two_spots() }
   claim if (old state).is_valid() { state.no_box_is_lost() }
