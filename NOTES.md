@@ -34,10 +34,10 @@ Claims
 - A worker holds one job at a time. Claiming again returns it, and renews it for 30 minutes.
 - After that someone else may take the place. Until they do, a late answer is accepted.
 - A labeler gets a tile that someone else has done, if there is one, and otherwise the oldest free one. Disputes go oldest picture first. That order includes a job that they've just given back, and a rejected report's place.
-- A job that's lost at a pause has to be claimed again, even once its picture is resumed.
-- A claim that repeats an `idempotency-key` gets its first reply again, and holds nothing new, even if that picture has been paused, corrected or had a rejection since. But a dispute of a picture that has had a rejection is shown as it is now, or gets 409 `not_held` if the reviewer doesn't hold it. README.md has the limits on a repeat.
+- An `idempotency-key` is remembered for a day, and a worker may have 100,000 at once. A repeat of an accepted answer gets its 204 and changes nothing, whatever has happened to the picture since.
+- A claim that repeats a key gets its first reply again, and holds nothing new, even if that picture has been paused, corrected or had a rejection since. But a dispute of a picture that has had a rejection is shown as it is now, or gets 409 `not_held` if the reviewer doesn't hold it.
 - An answer that's refused saves nothing, and the worker keeps the job.
-- An answer's refusals come in this order: 403, 400 for its JSON, 404, `not_held`, `wrong_region`, and then those for where its boxes lie.
+- An answer's refusals come in this order: 403, 400 for its JSON (as for a null or malformed `region`), 404, `not_held`, `wrong_region`, and then those for where its boxes lie.
 
 Matching
 - A picture is matched once all of its tiles are done. So it takes at least two labelers, and has no boxes or disputes until then.
@@ -55,18 +55,24 @@ Reviewing
 - Each box of a verdict has to touch a disputed box. It's refused if it shares seven tenths of its union with another in the verdict, or with one that's agreed already.
 - A verdict is final, unless its picture has a rejection. Each disputed box supports the reviewer's box that it fits best, the first in a tie, or none.
 
+Pausing
+- Whoever holds a job of a picture that's being paused gets 409 `not_held` for their answer, and has to claim again, even once it's resumed.
+- A paused picture keeps its status, counts and boxes, and is still matched if its tiles are done. Once it's resumed, its jobs have their old places in the order.
+
 Rejecting
-- A rejection works in any status, for a disabled labeler, and on a paused picture, which stays paused.
+- A rejection works in any status, for a disabled labeler, and on a paused picture, which stays paused. The picture is `labeling` again, with no apples and no disputes.
 - The rejected labeler loses any tile of the picture that they hold, and reviewers lose its disputes. Other labelers keep their tiles.
-- Holding a tile isn't a report, so rejecting someone who only holds one gets 409 `nothing_to_reject`, and they keep it.
+- Rejecting someone with no report in the picture gets 409 `nothing_to_reject`, even if they hold one of its tiles, which they keep.
 - Once every tile has two reports again, the picture is matched as if the rejected ones had never been sent. Its disputes are numbered afresh.
 - At that matching, a set-aside verdict's apple is *gone* if no spot has just that verdict's drawn boxes any more, and no box that the labelers now agree on is alike to it.
 - A verdict from the last matching stands if the new one has a spot with the same boxes of the same reports, unless one of those overlaps a gone apple, or one of its own boxes would now be refused as `already_agreed` or `outside_picture`. Every other verdict is dropped, and doesn't come back at a later matching.
 
 Correcting
-- A field that's null or unknown gets 400.
-- A tile stays if the corrected values give it the same number and the same region. It keeps its reports, and whoever holds it.
-- Whoever holds a tile that doesn't stay loses it, and has to claim again. They may get the same number with another region.
+- The corrected values are checked together, as a new picture's are. A field that's null or unknown gets 400.
+- The picture keeps its id and its place, and stays paused if it was. Its URL can be corrected at any time, which takes no job from anyone.
+- A new size gives the picture the tiles that it would have been added with. A tile stays if it has the same number and the same region. It keeps its reports, and whoever holds it.
+- Whoever holds a tile that doesn't stay gets 409 `not_held` for their report, and has to claim again.
+- A correction gets 409 `already_labeled` if a tile that has a report wouldn't stay, or a fully labeled picture would get another tile. A rejected report doesn't count, so rejecting or withdrawing is the way round.
 - If every tile that's left has two reports, the picture is matched.
 - Refusals come in this order: 403, 404, 400, `duplicate_url`, `already_labeled`.
 
@@ -80,3 +86,4 @@ Mistakes
 - Tiles of a withdrawn picture, and rejected reports, stay in a labeler's count of `tiles`. The rejected ones also count in `rejected_tiles`.
 - A rejection takes the picture's grades from every labeler who isn't rejected in it, and they're graded afresh as its spots are settled again. Verdicts that stand are graded as if they were given just after the new matching, in the order of their spots.
 - A labeler who is being rejected keeps the grades that they have, and gets no more from that picture.
+- Verdicts that saved no grades are taken back as if they had been given in the order of their disputes. No count goes below 0. If a labeler has no grade of the kind that's worked out for a box, one of their other boxes' is taken in its place, a good one first.
