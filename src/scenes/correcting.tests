@@ -211,7 +211,7 @@ test "a picture that loses its last unfinished tile is matched, and then gets no
 
 test "whatever fails, a correction and a report at once save one of them whole, or neither" {
   set_time_limit(5m)
-  with_team(Team { meg, ann, .. } => {
+  with_team(["ann"], Team { meg, ann, .. } => {
     id = add_picture(meg)
     expect claim_tile(ann).status() == 200
     body = json.object().put("url", url_of("b")).put("tile_size", 256).finish()
@@ -234,7 +234,7 @@ test "whatever fails, a correction and a report at once save one of them whole, 
 
 test "a picture is matched once, even if it's corrected as its last report comes" {
   set_time_limit(5m)
-  with_team(Team { meg, ann, bo, .. } => {
+  with_team(["ann", "bo"], Team { meg, ann, bo, .. } => {
     id = add_picture(meg)
     label(ann, id, 0, [p])
     expect claim_tile(bo).status() == 200
@@ -253,7 +253,7 @@ test "a picture is matched once, even if it's corrected as its last report comes
 }
 
 test "of two corrections and a new picture that want one URL at once, one gets it" {
-  with_team(Team { meg, .. } => {
+  with_team([], Team { meg, .. } => {
     ids = [add_picture(meg), add_picture(meg, name: "b")]
     replies = simulate(only: [], () => tasks.map_index(3, at => {
       if at < 2 {
@@ -270,7 +270,7 @@ test "of two corrections and a new picture that want one URL at once, one gets i
 
 test "two corrections at once both count, unless they don't go together" {
   overlap = each(32, 65)
-  with_team(Team { meg, .. } => {
+  with_team([], Team { meg, .. } => {
     id = add_picture(meg)
     bodies = [`{"tile_size":128}`, json.object().put("overlap", overlap).finish()]
     statuses = simulate(only: [], () => {

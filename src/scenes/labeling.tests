@@ -26,7 +26,7 @@ test "a tile goes to two labelers, who hold one each until they give it back" {
 }
 
 test "when four labelers claim the only tile at once, two get it" {
-  with_team(Team { meg, ann, bo, cy, di, .. } => {
+  with_team(["ann", "bo", "cy", "di"], Team { meg, ann, bo, cy, di, .. } => {
     labelers = [ann, bo, cy, di]
     _ = add_picture(meg, 500, 500)
     statuses = simulate(only: [], () => tasks.map_index(4, at => claim_tile(labelers[at]).status()))
@@ -96,7 +96,7 @@ test "a job says that it's held for 30 minutes" {
 // This runs many times, with a crash, a power loss or a disk fault at each write in turn.
 test "whatever fails, two reports at once are each counted once, and the picture gets matched" {
   set_time_limit(5m)
-  with_team(Team { meg, ann, bo, .. } => {
+  with_team(["ann", "bo"], Team { meg, ann, bo, .. } => {
     labelers = [ann, bo]
     id = add_picture(meg, 400, 300)
     for labeler in labelers { expect claim_tile(labeler).status() == 200 }

@@ -65,7 +65,7 @@ test "only a manager pauses or resumes a picture, and a paused one can be withdr
 }
 
 test "a last report and a pause at once lose no work, and a paused picture is still matched" {
-  with_team(Team { meg, ann, bo, .. } => {
+  with_team(["ann", "bo"], Team { meg, ann, bo, .. } => {
     id = add_picture(meg, 400, 300)
     boxes = [(10, 10, 40, 40)]
     label(ann, id, 0, boxes + [(100, 10, 40, 40)])
@@ -97,9 +97,11 @@ test "a last report and a pause at once lose no work, and a paused picture is st
 
 test "whatever fails, a pause, a verdict and a claim at once leave nobody with a paused job" {
   set_time_limit(5m)
-  with_team(Team { meg, rex, .. } => {
+  with_team(["ann", "bo", "rex"], Team { meg, ann, bo, rex, .. } => {
     sue = hire(meg, "sue", "reviewer")
-    id = matched_picture(meg, [(10, 10, 40, 40), (100, 10, 40, 40)], [])
+    id = add_picture(meg)
+    label(ann, id, 0, [(10, 10, 40, 40), (100, 10, 40, 40)])
+    label_last(meg, bo, id, [])
     job = job_in(claim_dispute(rex))
     replies = simulate(() => tasks.map_index(3, at => match at {
       0 => answer(rex, job, [(10, 10, 40, 40)])

@@ -86,7 +86,7 @@ test "a picture can be withdrawn until its last tile is labeled" {
 }
 
 test "a last report and a withdrawal at once leave the picture whole, or gone" {
-  with_team(Team { meg, ann, bo, .. } => {
+  with_team(["ann", "bo"], Team { meg, ann, bo, .. } => {
     id = add_picture(meg, 400, 300)
     boxes = [(10, 10, 40, 40)]
     label(ann, id, 0, boxes)

@@ -12,7 +12,7 @@ with scenarios
 test "nothing that a labeler is sent depends on what another drew" {
   set_time_limit(2m)
   two_worlds.run(with_server, worlds => {
-    Team { meg, ann, bo, cy, .. } = hire_team()
+    Team { meg, ann, bo, cy, .. } = hire_team(["ann", "bo", "cy"])
     id = add_picture(meg, 900, 500)
     apple = (460, 20, 40, 40)
     expect claim_tile(ann).status() == 200

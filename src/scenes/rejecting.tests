@@ -154,7 +154,7 @@ test "a rejection takes back just the grades that were given, and just that pict
 
 test "whatever fails, a last report and a rejection at once leave no rejected box" {
   set_time_limit(5m)
-  with_team(Team { meg, ann, bo, cy, .. } => {
+  with_team(["ann", "bo", "cy"], Team { meg, ann, bo, cy, .. } => {
     (id, bo_id) = (add_picture(meg), id_of(meg, "bo"))
     label(bo, id, 0, [(90, 40, 70, 70), q])
     expect claim_tile(ann).status() == 200
@@ -189,7 +189,7 @@ test "whatever fails, a last report and a rejection at once leave no rejected bo
 
 test "a verdict and two rejections at once count the verdict once, or not at all" {
   set_time_limit(5m)
-  with_team(Team { meg, ann, bo, cy, rex, .. } => {
+  with_team(["ann", "bo", "cy", "rex"], Team { meg, ann, bo, cy, rex, .. } => {
     (id, bo_id) = (add_picture(meg), id_of(meg, "bo"))
     label(ann, id, 0, [p])
     label_last(meg, bo, id, [])

@@ -4,8 +4,8 @@ import random
 import server/scenarios { TestClient }
 import ./steps {
   Drawn, Job, Team, add_picture, agreed, answer, box_in, box_of, boxes_json, claim_dispute,
-  claim_tile, crash_and_restart, disputes_left, error_in, id_of, job_in, label_last, labeler_names,
-  matched_picture, p, pause, post_rejection, q, reject, resume, status_of, tally_of,
+  claim_tile, crash_and_restart, disputes_left, error_in, id_of, job_in, label, label_last,
+  labeler_names, matched_picture, p, pause, post_rejection, q, reject, resume, status_of, tally_of,
   wait_for_matching, with_key, with_team,
 }
 
@@ -13,9 +13,11 @@ with scenarios
 
 test "whatever fails, a verdict is counted once" {
   set_time_limit(5m)
-  with_team(Team { meg, .. } => {
+  with_team(["ann", "bo"], Team { meg, ann, bo, .. } => {
     boxes = [(10, 10, 40, 40)]
-    id = matched_picture(meg, boxes, [])
+    id = add_picture(meg)
+    label(ann, id, 0, boxes)
+    label_last(meg, bo, id, [])
     job = job_in(claim_dispute(meg))
     reply = simulate(() => answer(with_key(meg), job, boxes))
     if reply.end is :status(204) { expect status_of(meg, id) == "done" }

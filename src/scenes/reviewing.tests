@@ -4,8 +4,8 @@ import tasks
 import server/scenarios
 import ./steps {
   Drawn, Team, add_picture, agreed, answer, box_json, boxes_json, claim_dispute, disputes_left,
-  error_in, id_of, job_in, label, matched_picture, p, q, review, status_of, tally_of, url_of,
-  wait_for_matching, with_team,
+  error_in, id_of, job_in, label, label_last, matched_picture, p, q, review, status_of, tally_of,
+  url_of, wait_for_matching, with_team,
 }
 
 with scenarios
@@ -173,9 +173,11 @@ test "a verdict has up to 1,000 boxes" {
 }
 
 test "two reviewers who draw the same apple at once add it once" {
-  with_team(Team { meg, rex, .. } => {
+  with_team(["ann", "bo", "rex"], Team { meg, ann, bo, rex, .. } => {
     reviewers = [meg, rex]
-    id = matched_picture(meg, [(50, 50, 25, 50)], [(75, 50, 25, 50)])
+    id = add_picture(meg)
+    label(ann, id, 0, [(50, 50, 25, 50)])
+    label_last(meg, bo, id, [(75, 50, 25, 50)])
     claims = reviewers.map(reviewer => claim_dispute(reviewer))
     expect claims.all(claimed => claimed.int_at("disputed_nearby.size") == 1)
 
@@ -191,8 +193,10 @@ test "two reviewers who draw the same apple at once add it once" {
 }
 
 test "of two verdicts that a reviewer sends at once, one counts" {
-  with_team(Team { meg, .. } => {
-    id = matched_picture(meg, [(10, 10, 40, 40)], [])
+  with_team(["ann", "bo"], Team { meg, ann, bo, .. } => {
+    id = add_picture(meg)
+    label(ann, id, 0, [(10, 10, 40, 40)])
+    label_last(meg, bo, id, [])
     job = job_in(claim_dispute(meg))
     statuses = simulate(only: [], () => {
       tasks.map_index(2, at => answer(meg, job, [(10 + at, 10, 40, 40)]).status())

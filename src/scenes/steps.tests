@@ -18,16 +18,24 @@ pub data Team {
   rex: TestClient,
 }
 
-pub fn hire_team() -> Team {
+pub const labeler_names: List<Text> = ["ann", "bo", "cy", "di"]
+const everyone: List<Text> = labeler_names + ["rex"]
+
+// Anyone but Meg who isn't `hired` is a stranger.
+pub fn hire_team(hired: [Text] = everyone) -> Team {
   meg = log_in("meg")
-  [ann, bo, cy, di] =
-    labeler_names.map(name => hire(meg, name, "labeler")) else panic("four were hired")
-  Team { meg, ann, bo, cy, di, rex: hire(meg, "rex", "reviewer") }
+  [ann, bo, cy, di, rex] = everyone.map(name => {
+    role = if name == "rex" { "reviewer" } else { "labeler" }
+    if hired.has(name) { hire(meg, name, role) } else { anonymous() }
+  }) else panic("the team has five workers")
+
+  Team { meg, ann, bo, cy, di, rex }
 }
 
-pub fn with_team(scene: fn(Team)) { with_server(() => scene(hire_team())) }
-
-pub const labeler_names: List<Text> = ["ann", "bo", "cy", "di"]
+// A simulation hires only those that it needs, since it tries more orders if its runs are short.
+pub fn with_team(hired: [Text] = everyone, scene: fn(Team)) {
+  with_server(() => scene(hire_team(hired)))
+}
 
 pub fn crash_and_restart() {
   kill()
